@@ -1,0 +1,41 @@
+// The routes for the cluster's machines.
+import error
+import json { Json }
+import server/http { Created, Reply, Request, Response, Staff }
+import server/verbs { Verbs }
+import ./resources { Cores, Megabytes, Resources }
+import ./state { database, Machine }
+
+pub fn add_routes(edit router: http.Router<Text>) { router.write("POST /machines", add) }
+
+const max_machines = 1_000
+
+// A name goes in paths, so it has no characters that would need escaping there.
+fn is_machine_name(name: Str) -> Bool {
+  1 <= name.size <= 63
+    and name[0] is 'a'..='z' | '0'..='9'
+    and name.bytes.all(c => c is 'a'..='z' | '0'..='9' | '-' | '_' | '.')
+}
+
+type MachineName = Text
+  where is_machine_name(it), "must be a host name in lower case, of at most 63 characters"
+
+data NewMachine is Json { name: MachineName, cores: Cores, memory_mb: Megabytes }
+data MachineView is Json { name: Text, cores: Int, memory_mb: Int }
+
+fn view(name: Str, machine: Machine) -> MachineView {
+  MachineView { name, cores: machine.capacity.cores, memory_mb: machine.capacity.memory_mb }
+}
+
+fn add(admin: Staff<Text>, request: Request, new: NewMachine) -> Response {
+  database.write(request, admin, (state, _) => {
+    if state.machines.has(new.name) { fail error.conflict("That name is taken.", code: "taken") }
+    if state.machines.size() >= max_machines {
+      fail error.conflict("The cluster has too many machines.", code: "too_many_machines")
+    }
+
+    machine = Machine { capacity: Resources { cores: new.cores, memory_mb: new.memory_mb } }
+    state.machines.insert(new.name, machine)
+    Created(view(new.name, machine)).respond()
+  })
+}

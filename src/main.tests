@@ -1,0 +1,43 @@
+// These tests run the real server on a simulated network, disk and clock.
+import json
+import server/scenarios { Reply, TestClient, anonymous, as_user, kill, start }
+
+with scenarios
+
+const admin_settings: List<Text> = ["ADMIN_NAME=root", "ADMIN_PASSWORD=root password"]
+
+fn with_server(scene: fn()) { scenarios.run(main, settings: admin_settings, scene) }
+
+fn log_in(name: Str) -> TestClient {
+  login = json.object().put("name", name).put("password", "{name} password").finish()
+  as_user(name).with_login(anonymous().post("/login", login))
+}
+
+fn register(admin: TestClient, name: Str, cores: Int = 4, memory_mb: Int = 4_000) -> Reply {
+  body = json.object().put("name", name).put("cores", cores).put("memory_mb", memory_mb).finish()
+  admin.post("/machines", body)
+}
+
+test "an administrator registers a machine, whose name is then taken" {
+  with_server(() => {
+    root = log_in("root")
+    expect register(anonymous(), "m1").status() == 401
+    expect register(root, "m1").body == `{"name":"m1","cores":4,"memory_mb":4000}`
+
+    kill()
+    start([])
+    expect register(root, "m1").status() == 409
+  })
+}
+
+test "a machine needs a plain name, some cores and some memory" {
+  with_server(() => {
+    root = log_in("root")
+    for name in ["", "..", "a/b", "Big", "a".repeat(64)] {
+      expect register(root, name).status() == 400
+    }
+
+    expect register(root, "m1", cores: 0).status() == 400
+    expect register(root, "m1", memory_mb: -1).status() == 400
+  })
+}
