@@ -8,9 +8,17 @@ const admin_settings: List<Text> = ["ADMIN_NAME=root", "ADMIN_PASSWORD=root pass
 
 fn with_server(scene: fn()) { scenarios.run(main, settings: admin_settings, scene) }
 
+fn login_of(name: Str) -> Text {
+  json.object().put("name", name).put("password", "{name} password").finish()
+}
+
 fn log_in(name: Str) -> TestClient {
-  login = json.object().put("name", name).put("password", "{name} password").finish()
-  as_user(name).with_login(anonymous().post("/login", login))
+  as_user(name).with_login(anonymous().post("/login", login_of(name)))
+}
+
+fn add_user(admin: TestClient, name: Str) -> TestClient {
+  expect admin.post("/users", login_of(name)).status() == 201
+  log_in(name)
 }
 
 fn register(admin: TestClient, name: Str, cores: Int = 4, memory_mb: Int = 4_000) -> Reply {
@@ -39,5 +47,24 @@ test "a machine needs a plain name, some cores and some memory" {
 
     expect register(root, "m1", cores: 0).status() == 400
     expect register(root, "m1", memory_mb: -1).status() == 400
+  })
+}
+
+test "only an administrator adds users and machines" {
+  with_server(() => {
+    ann = add_user(log_in("root"), "ann")
+    expect anonymous().post("/users", login_of("bo")).status() == 401
+    expect ann.post("/users", login_of("bo")).status() == 403
+    expect register(ann, "m1").status() == 403
+  })
+}
+
+test "a user replaces the password that they were given" {
+  with_server(() => {
+    ann = add_user(log_in("root"), "ann")
+    change = `{"old_password":"ann password","password":"only ann knows"}`
+    expect ann.post("/password", change).status() == 200
+    expect anonymous().post("/login", login_of("ann")).status() == 401
+    expect anonymous().post("/login", `{"name":"ann","password":"only ann knows"}`).status() == 200
   })
 }
