@@ -53,10 +53,17 @@ pub fn Node.has_room(self, share: Resources) -> Bool {
   share.cores <= @free_cores and share.memory_mb <= @free_memory_mb
 }
 
+// Whether this is `before` with one more hold.
+pub spec fn Node.adds(self, before: Node, hold: Hold) -> Bool {
+  @name == before.name
+    and @capacity == before.capacity
+    and @is_responsive == before.is_responsive
+    and is_permutation(@holds, before.holds + [hold])
+}
+
 pub fn Node.hold(edit self, hold: Hold) {
   require @has_room(hold.share)
-  claim @name == old @name and @capacity == old @capacity and @is_responsive == old @is_responsive
-  claim is_permutation(@holds, old @holds + [hold])
+  claim @adds(old self, hold)
 
   at = @holds.partition_point(other => other.until >= hold.until)
   @holds.insert(at, hold)
@@ -66,6 +73,7 @@ pub fn Node.hold(edit self, hold: Hold) {
 
 // Returns the first time from `now` on at which `share` fits, or none if the machine is too small.
 pub fn Node.room_from(self, share: Resources, now: Moment) -> Moment? {
+  claim (result is not none) == @capacity.covers(share)
   claim if result is some(first) { first >= now }
   claim every time: Moment {
     if time >= now {

@@ -1,8 +1,4 @@
-fn at(seconds: Int) -> Moment { Moment.from_seconds(seconds) }
-
-fn share(cores: resources.Cores, memory_mb: resources.Megabytes) -> Resources {
-  Resources { cores, memory_mb }
-}
+import ./samples { at, share }
 
 // It has 8 cores and 800 MB, of which 1 core and 100 MB are free.
 fn busy_node() -> Node {

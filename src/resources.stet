@@ -9,3 +9,14 @@ pub data Resources { cores: Cores, memory_mb: Megabytes }
 pub fn Resources.covers(self, other: Resources) -> Bool {
   other.cores <= @cores and other.memory_mb <= @memory_mb
 }
+
+pub type MachineCount = Int where 1 <= it <= 1_000
+pub type Seconds = Int where 1 <= it <= 31_536_000  // up to a year
+
+// What a job asks for. It takes `share` on each of its machines.
+pub data Need { machines: MachineCount, share: Resources, limit_seconds: Seconds }
+
+// When a job that starts at `start` has to have stopped.
+pub fn Need.deadline(self, start: Moment) -> Moment {
+  start + Duration.from_seconds(@limit_seconds)
+}

@@ -1,0 +1,125 @@
+// One round of scheduling, which decides about each waiting job in turn, oldest first.
+import ./node { Hold, Node }
+import ./reservation { Reservation, could_start, is_earliest, reserve }
+import ./resources { Need }
+
+pub type Decision =
+  | start(List<Size>)  // on the nodes at these indexes
+  | first_blocked(Reservation)
+  | no_room
+  | would_delay_first
+  | too_few_machines
+
+pub type Round {
+  pub readonly now: Moment,
+  pub readonly nodes: List<Node>,
+  pub readonly reservation: Reservation?,  // for the first blocked job, once it's been reached
+}
+  // Whatever has started since, the first blocked job can still start when it was promised.
+  claim if @reservation is some(made) { could_start(@nodes, made.pool, made.need, made.start) }
+
+pub fn Round.new(take nodes: List<Node>, now: Moment) -> Round {
+  Round { now, nodes, reservation: none }
+}
+
+pub fn Round.decide(edit self, need: Need) -> Decision {
+  claim @now == old @now
+
+  // A job is held on all of its machines until its limit, or else nothing changes.
+  claim if result is :start(chosen) {
+    is_gang(old @nodes, chosen, need) and is_held(old @nodes, @nodes, chosen, hold_for(need, @now))
+  } else {
+    @nodes == old @nodes
+  }
+
+  // The first job that's blocked is promised its earliest start, and no later job changes that.
+  claim if result is :first_blocked(made) {
+    old @reservation is none
+      and @reservation == made
+      and made.need == need
+      and is_earliest(@nodes, made, @now)
+  } else {
+    @reservation == old @reservation
+  }
+
+  if @nodes.count(node => can_take(node, need)) < need.machines { return @block(need) }
+  if @reservation is not none { return :would_delay_first }
+
+  chosen = tightest(@nodes, need.machines, node => can_take(node, need))
+  hold_on(edit @nodes, chosen, hold_for(need, @now))
+  :start(chosen)
+}
+
+// Decides about a job that has no room now.
+fn Round.block(edit self, need: Need) -> Decision {
+  if @nodes.count(node => node.capacity.covers(need.share)) < need.machines {
+    return :too_few_machines
+  }
+
+  if @reservation is not none { return :no_room }
+  made = reserve(@nodes, need, @now) else panic("there are enough machines")
+  @reservation = made
+  :first_blocked(made)
+}
+
+fn can_take(node: Node, need: Need) -> Bool { node.is_responsive and node.has_room(need.share) }
+
+fn hold_for(need: Need, start: Moment) -> Hold {
+  Hold { share: need.share, until: need.deadline(start) }
+}
+
+// Returns the indexes of `wanted` suitable nodes. It takes the fullest, which leaves whole machines
+// for large jobs.
+fn tightest(nodes: [Node], wanted: Size, is_suitable: pure fn(Node) -> Bool) -> List<Size> {
+  require nodes.count(is_suitable) >= wanted
+  claim result.size == wanted and are_distinct(result)
+  claim every index in result { index < nodes.size and is_suitable(nodes[index]) }
+
+  var found = List<Size>()
+  for index, node in nodes {
+    invariant found.size == nodes[..index].count(is_suitable) and are_distinct(found)
+    invariant every each in found { each < index and is_suitable(nodes[each]) }
+
+    if is_suitable(node) { found.push(index) }
+  }
+
+  found.sort_by(index => (nodes[index].free_cores, nodes[index].free_memory_mb))
+  found.truncate(wanted)
+  found
+}
+
+fn hold_on(edit nodes: List<Node>, chosen: [Size], hold: Hold) {
+  proved require are_distinct(chosen)
+  proved require every index in chosen { index < nodes.size and nodes[index].has_room(hold.share) }
+  claim is_held(old nodes, nodes, chosen, hold)
+
+  for at, index in chosen {
+    invariant is_held(old nodes, nodes, chosen[..at], hold)
+
+    nodes[index].hold(hold)
+  }
+}
+
+spec fn are_distinct(indexes: [Size]) -> Bool {
+  every i in 0..indexes.size {
+    every j in 0..i { indexes[i] != indexes[j] }
+  }
+}
+
+// `chosen` is as many different machines as the job needs, and each is answering.
+spec fn is_gang(nodes: [Node], chosen: [Size], need: Need) -> Bool {
+  chosen.size == need.machines
+    and are_distinct(chosen)
+    and every index in chosen { index < nodes.size and nodes[index].is_responsive }
+}
+
+// The chosen nodes have gained `hold`, and nothing else has changed.
+spec fn is_held(before: [Node], after: [Node], chosen: [Size], hold: Hold) -> Bool {
+  after.size == before.size and every index in 0..before.size {
+    if chosen.has(index) {
+      after[index].adds(before[index], hold)
+    } else {
+      after[index] == before[index]
+    }
+  }
+}

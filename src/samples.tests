@@ -1,0 +1,17 @@
+// Short ways to write the scheduler's values in tests.
+import ./node { Hold, Node }
+import ./resources { Cores, MachineCount, Megabytes, Need, Resources, Seconds }
+
+pub fn at(seconds: Int) -> Moment { Moment.from_seconds(seconds) }
+pub fn share(cores: Cores, memory_mb: Megabytes) -> Resources { Resources { cores, memory_mb } }
+
+pub fn need(machines: MachineCount, cores: Cores, seconds: Seconds) -> Need {
+  Need { machines, share: share(cores, 1), limit_seconds: seconds }
+}
+
+// A machine with 4 cores. Each hold is its cores, and the second at which it ends.
+pub fn four_cores(holds: [(Cores, Int)], is_responsive: Bool = true) -> Node {
+  var node = Node("m", share(4, 100), is_responsive)
+  for (cores, until) in holds { node.hold(Hold { share: share(cores, 1), until: at(until) }) }
+  node
+}
