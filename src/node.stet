@@ -1,5 +1,5 @@
 // A machine as the scheduler sees it: what it has, and what jobs hold of that until when.
-import ./resources { Resources }
+import ./resources { Resources, Room }
 
 // `until` is when the job has to have stopped. It keeps its share until that's been reported.
 pub data Hold { share: Resources, until: Moment }
@@ -69,6 +69,19 @@ pub fn Node.hold(edit self, hold: Hold) {
   @holds.insert(at, hold)
   @free_cores -= hold.share.cores
   @free_memory_mb -= hold.share.memory_mb
+}
+
+// What would be free at `time`, if every job runs until it has to stop and no other starts.
+pub fn Node.free_at(self, time: Moment) -> Room {
+  claim result.cores == @capacity.cores - held_cores(@holds, time)
+  claim result.memory_mb == @capacity.memory_mb - held_memory(@holds, time)
+
+  var room = Room { cores: @capacity.cores, memory_mb: @capacity.memory_mb }
+  for hold in @holds {
+    if hold.until > time { room = room.less(hold.share) }
+  }
+
+  room
 }
 
 // Returns the first time from `now` on at which `share` fits, or none if the machine is too small.

@@ -1,5 +1,5 @@
 // The earliest start of a job that can't start now.
-import ./node { Node }
+import ./node { Hold, Node, held_cores, held_memory }
 import ./resources { Need }
 
 // The machines that a reservation relies on.
@@ -10,6 +10,34 @@ pub fn Pool.has(self, node: Node) -> Bool { node.is_responsive or self is :with_
 // A promise that enough of the pool's machines will have room for `need` at `start`. It doesn't
 // name them, so a later job may take any one that the rest can do without.
 pub data Reservation { need: Need, start: Moment, pool: Pool }
+
+// Whether the job could have this machine when it's due to start.
+pub fn Reservation.can_use(self, node: Node) -> Bool {
+  claim result == is_usable(self, node)
+
+  @pool.has(node) and node.free_at(@start).fits(@need.share)
+}
+
+pub spec fn is_usable(reservation: Reservation, node: Node) -> Bool {
+  reservation.pool.has(node) and node.fits_at(reservation.need.share, reservation.start)
+}
+
+// Whether the job could have this machine, but not once it has `hold` too.
+pub fn Reservation.would_lose(self, node: Node, hold: Hold) -> Bool {
+  claim result == is_lost(self, node, hold)
+
+  if hold.until <= @start or not @pool.has(node) { return false }
+  room = node.free_at(@start)
+  room.fits(@need.share) and not room.less(hold.share).fits(@need.share)
+}
+
+pub spec fn is_lost(reservation: Reservation, node: Node, hold: Hold) -> Bool {
+  Reservation { need, start, .. } = reservation
+  cores = need.share.cores + hold.share.cores + held_cores(node.holds, start)
+  memory_mb = need.share.memory_mb + hold.share.memory_mb + held_memory(node.holds, start)
+  is_usable(reservation, node) and hold.until > start
+    and (cores > node.capacity.cores or memory_mb > node.capacity.memory_mb)
+}
 
 // Whether the job could start at `time`, if every job runs until it has to stop and no other
 // starts.

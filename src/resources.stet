@@ -10,6 +10,17 @@ pub fn Resources.covers(self, other: Resources) -> Bool {
   other.cores <= @cores and other.memory_mb <= @memory_mb
 }
 
+// What's left of a machine, which may be nothing.
+pub data Room { cores: Int, memory_mb: Int }
+
+pub fn Room.fits(self, share: Resources) -> Bool {
+  share.cores <= @cores and share.memory_mb <= @memory_mb
+}
+
+pub fn Room.less(self, share: Resources) -> Room {
+  Room { cores: @cores - share.cores, memory_mb: @memory_mb - share.memory_mb }
+}
+
 pub type MachineCount = Int where 1 <= it <= 1_000
 pub type Seconds = Int where 1 <= it <= 31_536_000  // up to a year
 

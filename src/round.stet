@@ -1,6 +1,6 @@
 // One round of scheduling, which decides about each waiting job in turn, oldest first.
 import ./node { Hold, Node }
-import ./reservation { Reservation, could_start, is_earliest, reserve }
+import ./reservation { Reservation, could_start, is_earliest, is_lost, is_usable, reserve }
 import ./resources { Need }
 
 pub type Decision =
@@ -14,12 +14,16 @@ pub type Round {
   pub readonly now: Moment,
   pub readonly nodes: List<Node>,
   pub readonly reservation: Reservation?,  // for the first blocked job, once it's been reached
+  spare: Int,  // how many more machines than it needs could be used by that job at its start
 }
   // Whatever has started since, the first blocked job can still start when it was promised.
   claim if @reservation is some(made) { could_start(@nodes, made.pool, made.need, made.start) }
+  claim if @reservation is some(made) {
+    0 <= @spare == @nodes.count(node => is_usable(made, node)) - made.need.machines
+  }
 
 pub fn Round.new(take nodes: List<Node>, now: Moment) -> Round {
-  Round { now, nodes, reservation: none }
+  Round { now, nodes, reservation: none, spare: 0 }
 }
 
 pub fn Round.decide(edit self, need: Need) -> Decision {
@@ -42,11 +46,41 @@ pub fn Round.decide(edit self, need: Need) -> Decision {
     @reservation == old @reservation
   }
 
-  if @nodes.count(node => can_take(node, need)) < need.machines { return @block(need) }
-  if @reservation is not none { return :would_delay_first }
+  // A job that has room starts, unless it would still be running at the first blocked job's start.
+  claim (result is :start(_) | :would_delay_first)
+    == ((old @nodes).count(node => can_take(node, need)) >= need.machines)
+  claim if result is :would_delay_first {
+    @reservation is some(made) and need.deadline(@now) > made.start
+  }
 
-  chosen = tightest(@nodes, need.machines, node => can_take(node, need))
-  hold_on(edit @nodes, chosen, hold_for(need, @now))
+  if @nodes.count(node => can_take(node, need)) < need.machines { return @block(need) }
+
+  hold = hold_for(need, @now)
+  reservation = @reservation else {
+    chosen = tightest(@nodes, need.machines, node => can_take(node, need))
+    hold_on(edit @nodes, chosen, hold)
+    return :start(chosen)
+  }
+
+  // The job takes what the first blocked job won't miss, and then any machines that it can spare.
+  harmless = @nodes.count(node => can_take(node, need) and not reservation.would_lose(node, hold))
+  lost = max(need.machines - harmless, 0)
+  if lost > @spare { return :would_delay_first }
+
+  gaps = tightest(@nodes, need.machines - lost, node => {
+    can_take(node, need) and not reservation.would_lose(node, hold)
+  })
+
+  spared =
+    tightest(@nodes, lost, node => can_take(node, need) and reservation.would_lose(node, hold))
+  spec before = @nodes
+  prove gaps.count(index => is_lost(reservation, before[index], hold)) == 0
+  prove spared.count(index => is_lost(reservation, before[index], hold)) == lost
+  chosen = gaps + spared
+  prove chosen.count(index => is_lost(reservation, before[index], hold)) == lost
+  hold_on(edit @nodes, chosen, hold)
+  proof usable_after(before, @nodes, chosen, hold, reservation)
+  @spare -= lost
   :start(chosen)
 }
 
@@ -59,6 +93,7 @@ fn Round.block(edit self, need: Need) -> Decision {
   if @reservation is not none { return :no_room }
   made = reserve(@nodes, need, @now) else panic("there are enough machines")
   @reservation = made
+  @spare = @nodes.count(node => made.can_use(node)) - need.machines
   :first_blocked(made)
 }
 
@@ -122,4 +157,39 @@ spec fn is_held(before: [Node], after: [Node], chosen: [Size], hold: Hold) -> Bo
       after[index] == before[index]
     }
   }
+}
+
+// A reservation loses just those of the chosen machines that `would_lose` says it does.
+proof fn usable_after(
+  before: [Node],
+  after: [Node],
+  chosen: [Size],
+  hold: Hold,
+  made: Reservation,
+) {
+  require are_distinct(chosen) and is_held(before, after, chosen, hold)
+  require every index in chosen { index < before.size }
+  claim after.count(node => is_usable(made, node))
+    == before.count(node => is_usable(made, node))
+      - chosen.count(index => is_lost(made, before[index], hold))
+
+  if chosen.last() is some(last) {
+    usable_after_one(before[last], after[last], hold, made)
+    count_with(after, last, before[last], node => is_usable(made, node))
+    usable_after(
+      before,
+      after.with_item_at(last, before[last]),
+      chosen[..chosen.size - 1],
+      hold,
+      made,
+    )
+  } else {
+    prove after == before
+  }
+}
+
+proof fn usable_after_one(before: Node, after: Node, hold: Hold, made: Reservation) {
+  require after.adds(before, hold)
+  claim Int(is_usable(made, after))
+    == Int(is_usable(made, before)) - Int(is_lost(made, before, hold))
 }
