@@ -1,12 +1,18 @@
 // The routes for the cluster's machines.
+import codec
 import error
 import json { Json }
-import server/http { Created, Reply, Request, Response, Staff }
+import server/auth
+import server/http { Created, Reply, Request, Response, SignedIn, Staff }
 import server/verbs { Verbs }
 import ./resources { Cores, Megabytes, Resources }
 import ./state { database, Machine }
 
-pub fn add_routes(edit router: http.Router<Text>) { router.write("POST /machines", add) }
+pub fn add_routes(edit router: http.Router<Text>) {
+  router.read("GET /machines", list)
+  router.write("POST /machines", add)
+  router.write("POST /machines/:name/key", replace_key)
+}
 
 const max_machines = 1_000
 
@@ -21,10 +27,22 @@ type MachineName = Text
   where is_machine_name(it), "must be a host name in lower case, of at most 63 characters"
 
 data NewMachine is Json { name: MachineName, cores: Cores, memory_mb: Megabytes }
-data MachineView is Json { name: Text, cores: Int, memory_mb: Int }
+data MachineView is Json { name: Text, cores: Int, memory_mb: Int, is_responsive: Bool }
+data MachineList is Json { machines: List<MachineView> }
 
 fn view(name: Str, machine: Machine) -> MachineView {
-  MachineView { name, cores: machine.capacity.cores, memory_mb: machine.capacity.memory_mb }
+  MachineView {
+    name,
+    cores: machine.capacity.cores,
+    memory_mb: machine.capacity.memory_mb,
+    is_responsive: machine.responsive_until is not none,
+  }
+}
+
+fn list(_: SignedIn<Text>, request: Request) -> MachineList {
+  database.read(request, state => {
+    MachineList { machines: state.machines.all().to_list().map(((name, row)) => view(name, row)) }
+  })
 }
 
 fn add(admin: Staff<Text>, request: Request, new: NewMachine) -> Response {
@@ -34,8 +52,20 @@ fn add(admin: Staff<Text>, request: Request, new: NewMachine) -> Response {
       fail error.conflict("The cluster has too many machines.", code: "too_many_machines")
     }
 
-    machine = Machine { capacity: Resources { cores: new.cores, memory_mb: new.memory_mb } }
+    key = auth.new_token()
+    capacity = Resources { cores: new.cores, memory_mb: new.memory_mb }
+    machine = Machine { capacity, key_hash: codec.hex(key.hash) }
     state.machines.insert(new.name, machine)
-    Created(view(new.name, machine)).respond()
+    Created(view(new.name, machine)).respond().with_token("key", key)
+  })
+}
+
+fn replace_key(admin: Staff<Text>, request: Request, name: Str) -> Response {
+  database.write(request, admin, (state, _) => {
+    key = auth.new_token()
+    var machine = error.found(state.machines.get(name))
+    machine.key_hash = codec.hex(key.hash)
+    state.machines.put(name, machine)
+    http.json_of(200, view(name, machine)).with_token("key", key)
   })
 }

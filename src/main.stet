@@ -9,16 +9,20 @@ import server/http
 import server/members
 import server/saved_state
 import ./accounts
+import ./agents
 import ./machines
 import ./state { admin_role, database }
 
 fn add_routes(edit router: http.Router<Text>) {
   accounts.add_routes(edit router)
+  agents.add_routes(edit router)
   machines.add_routes(edit router)
   router.health("/healthz", () => true)
 }
 
 fn sign_in(request: http.SignInRequest) -> auth.SignIn<Text> {
+  agent = agents.identify(request)
+  if agent is :known(_) { return agent }
   members.identify_caller(request, database.members())
 }
 

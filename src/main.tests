@@ -1,6 +1,6 @@
 // These tests run the real server on a simulated network, disk and clock.
 import json
-import server/scenarios { Reply, TestClient, anonymous, as_user, kill, start }
+import server/scenarios { Reply, TestClient, anonymous, as_user, kill, start, wait }
 
 with scenarios
 
@@ -26,15 +26,30 @@ fn register(admin: TestClient, name: Str, cores: Int = 4, memory_mb: Int = 4_000
   admin.post("/machines", body)
 }
 
+fn agent_with_key(name: Str, issued: Reply) -> TestClient {
+  as_user(name).with_header("authorization", "Bearer {issued.text_at("key")}")
+}
+
+fn poll(agent: TestClient) -> Reply { agent.post("/agent/poll", "") }
+
+// Registers a machine, and returns its agent, which has polled once.
+fn add_machine(admin: TestClient, name: Str, cores: Int = 4) -> TestClient {
+  agent = agent_with_key(name, register(admin, name, cores))
+  expect poll(agent).status() == 200
+  agent
+}
+
 test "an administrator registers a machine, whose name is then taken" {
   with_server(() => {
     root = log_in("root")
     expect register(anonymous(), "m1").status() == 401
-    expect register(root, "m1").body == `{"name":"m1","cores":4,"memory_mb":4000}`
+    expect register(root, "m1").status() == 201
 
     kill()
     start([])
     expect register(root, "m1").status() == 409
+    expect root.get("/machines").json_at("machines")
+      == `[{"name":"m1","cores":4,"memory_mb":4000,"is_responsive":false}]`
   })
 }
 
@@ -66,5 +81,33 @@ test "a user replaces the password that they were given" {
     expect ann.post("/password", change).status() == 200
     expect anonymous().post("/login", login_of("ann")).status() == 401
     expect anonymous().post("/login", `{"name":"ann","password":"only ann knows"}`).status() == 200
+  })
+}
+
+test "an agent's key works only on the agent's routes, and only until it's replaced" {
+  with_server(() => {
+    root = log_in("root")
+    m1 = add_machine(root, "m1")
+    expect m1.get("/machines").status() == 401 and poll(root).status() == 401
+
+    renewed = agent_with_key("m1", root.post("/machines/m1/key", ""))
+    expect poll(m1).status() == 401 and poll(renewed).status() == 200
+  })
+}
+
+test "a machine is responsive for as long as its agent keeps polling" {
+  with_server(() => {
+    root = log_in("root")
+    m1 = add_machine(root, "m1")
+    for _ in 0..5 {
+      wait(60s)
+      expect root.get("/machines").json_at("machines.0.is_responsive") == "true"
+      _ = poll(m1)
+    }
+
+    wait(125s)
+    expect root.get("/machines").json_at("machines.0.is_responsive") == "false"
+    _ = poll(m1)
+    expect root.get("/machines").json_at("machines.0.is_responsive") == "true"
   })
 }

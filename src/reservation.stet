@@ -35,7 +35,8 @@ pub spec fn is_lost(reservation: Reservation, node: Node, hold: Hold) -> Bool {
   Reservation { need, start, .. } = reservation
   cores = need.share.cores + hold.share.cores + held_cores(node.holds, start)
   memory_mb = need.share.memory_mb + hold.share.memory_mb + held_memory(node.holds, start)
-  is_usable(reservation, node) and hold.until > start
+  is_usable(reservation, node)
+    and hold.until > start
     and (cores > node.capacity.cores or memory_mb > node.capacity.memory_mb)
 }
 

@@ -1,0 +1,23 @@
+// What each event does to the stored queue. Nothing here knows about HTTP.
+import ./state { State }
+
+// A machine is unresponsive once this long has passed without a poll.
+const patience = 120s
+
+// Polls are saved no more often than this, so that most of them write nothing.
+const poll_saved_every = 30s
+
+pub fn note_poll(edit state: State, name: Str, now: Moment) {
+  var machine = state.machines.get(name) else panic("an agent's machine is registered")
+  until = now + patience
+  if machine.responsive_until is some(saved) and saved <= until < saved + poll_saved_every {
+    return
+  }
+
+  machine.responsive_until = until
+  state.machines.put(name, machine)
+}
+
+pub fn mark_unresponsive(edit state: State, name: Str) {
+  _ = state.machines.update(name, machine => { machine.responsive_until = none })
+}
