@@ -10,12 +10,14 @@ import server/members
 import server/saved_state
 import ./accounts
 import ./agents
+import ./jobs
 import ./machines
 import ./state { admin_role, database }
 
 fn add_routes(edit router: http.Router<Text>) {
   accounts.add_routes(edit router)
   agents.add_routes(edit router)
+  jobs.add_routes(edit router)
   machines.add_routes(edit router)
   router.health("/healthz", () => true)
 }

@@ -39,6 +39,23 @@ fn add_machine(admin: TestClient, name: Str, cores: Int = 4) -> TestClient {
   agent
 }
 
+fn job_body(machines: Int, cores: Int, seconds: Int, command: Str = "make") -> Text {
+  json.object()
+    .put("command", command)
+    .put("machines", machines)
+    .put("cores", cores)
+    .put("memory_mb", 100)
+    .put("limit_seconds", seconds)
+    .finish()
+}
+
+// Returns the new job's id.
+fn submit(user: TestClient, machines: Int, cores: Int, seconds: Int) -> Text {
+  reply = user.post("/jobs", job_body(machines, cores, seconds))
+  expect reply.status() == 201
+  reply.text_at("id")
+}
+
 test "an administrator registers a machine, whose name is then taken" {
   with_server(() => {
     root = log_in("root")
@@ -109,5 +126,47 @@ test "a machine is responsive for as long as its agent keeps polling" {
     expect root.get("/machines").json_at("machines.0.is_responsive") == "false"
     _ = poll(m1)
     expect root.get("/machines").json_at("machines.0.is_responsive") == "true"
+  })
+}
+
+test "a job is shown to its owner and to administrators, and to nobody else" {
+  with_server(() => {
+    root = log_in("root")
+    (ann, bo) = (add_user(root, "ann"), add_user(root, "bo"))
+    _ = add_machine(root, "m1")
+    id = submit(ann, 1, 2, 60)
+    for viewer in [ann, root] {
+      expect viewer.get("/jobs/{id}").int_at("cores") == 2
+      expect viewer.get("/jobs").text_at("jobs.0.id") == id
+    }
+
+    expect bo.get("/jobs/{id}").status() == 404 and bo.get("/jobs").int_at("jobs.size") == 0
+  })
+}
+
+test "jobs are listed in pages, newest first" {
+  with_server(() => {
+    root = log_in("root")
+    _ = add_machine(root, "m1")
+    ids = [submit(root, 1, 1, 60), submit(root, 1, 1, 60), submit(root, 1, 1, 60)]
+    first = root.get("/jobs?limit=2")
+    expect first.text_at("jobs.0.id") == ids[2] and first.text_at("jobs.1.id") == ids[1]
+    last = root.get("/jobs?limit=2&from={first.text_at("next")}")
+    expect last.text_at("jobs.0.id") == ids[0] and last.json_at("next") == "null"
+  })
+}
+
+test "a job is refused if it makes no sense, or if the cluster could never run it" {
+  with_server(() => {
+    root = log_in("root")
+    _ = add_machine(root, "m1")
+    for body in [job_body(0, 1, 1), job_body(1, 0, 1), job_body(1, 1, 0), job_body(1, 1, 1, "")] {
+      expect root.post("/jobs", body).status() == 400
+    }
+
+    too_much_memory = `{"command":"make","cores":1,"memory_mb":4001,"limit_seconds":1}`
+    for body in [job_body(2, 1, 60), job_body(1, 5, 60), too_much_memory] {
+      expect root.post("/jobs", body).status() == 422
+    }
   })
 }

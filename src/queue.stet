@@ -1,5 +1,20 @@
-// What each event does to the stored queue. Nothing here knows about HTTP.
-import ./state { State }
+// What each event does to the stored queue. Each function is given the time, and uses no port.
+import error
+import ./state { Job, State }
+
+pub fn submit(edit state: State, id: Str, take job: Job) {
+  // Machines that are out of service count here, since the job can wait for them.
+  large_enough = state.machines.all().values().count(it => it.capacity.covers(job.need.share))
+  if large_enough < job.need.machines {
+    fail error.new(
+      422,
+      "The cluster doesn't have enough machines of that size.",
+      code: "never_fits",
+    )
+  }
+
+  state.jobs.insert(id, job)
+}
 
 // A machine is unresponsive once this long has passed without a poll.
 const patience = 120s

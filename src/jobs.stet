@@ -1,0 +1,91 @@
+// The routes for users' jobs.
+import error
+import json { Json }
+import server/http { Created, Reply, Request, Response, SignedIn }
+import server/verbs { Verbs }
+import ./queue
+import ./resources { Cores, MachineCount, Megabytes, Need, Resources, Seconds }
+import ./state { admin_role, Command, database, Job, State }
+
+pub fn add_routes(edit router: http.Router<Text>) {
+  router.write("POST /jobs", submit)
+  router.read("GET /jobs", list)
+  router.read("GET /jobs/:id", show)
+}
+
+fn is_admin(caller: SignedIn<Text>) -> Bool { caller.role >= admin_role }
+
+// Someone else's job gets 404, as if it didn't exist.
+fn job_for(state: State, caller: SignedIn<Text>, id: Str) -> Job {
+  job = error.found(state.jobs.get(id))
+  if job.owner != caller.id and not is_admin(caller) { fail error.not_found() }
+  job
+}
+
+data JobView {
+  id: Text,
+  owner: Text,
+  command: Text,
+  machines: Int,
+  cores: Int,
+  memory_mb: Int,
+  limit_seconds: Int,
+  submitted_at: Moment,
+}
+
+JobView is Json
+
+fn view(id: Str, job: Job) -> JobView {
+  JobView {
+    id,
+    owner: job.owner,
+    command: job.command,
+    machines: job.need.machines,
+    cores: job.need.share.cores,
+    memory_mb: job.need.share.memory_mb,
+    limit_seconds: job.need.limit_seconds,
+    submitted_at: job.submitted_at,
+  }
+}
+
+data NewJob is Json {
+  command: Command,
+  machines: MachineCount = 1,
+  cores: Cores,
+  memory_mb: Megabytes,
+  limit_seconds: Seconds,
+}
+
+fn submit(caller: SignedIn<Text>, request: Request, new: NewJob) -> Response {
+  share = Resources { cores: new.cores, memory_mb: new.memory_mb }
+  need = Need { machines: new.machines, share, limit_seconds: new.limit_seconds }
+  database.write(request, caller, (state, tx) => {
+    id = tx.new_id()
+    job = Job { owner: tx.user_id, command: new.command, need, submitted_at: tx.now }
+    queue.submit(edit state, id, job)
+    Created(view(id, job_for(state, caller, id))).respond()
+  })
+}
+
+fn show(caller: SignedIn<Text>, request: Request, id: Str) -> JobView {
+  database.read(request, state => view(id, job_for(state, caller, id)))
+}
+
+type PageSize = Int where 1 <= it <= 200
+data Wanted is http.Query { from: Text = "", limit: PageSize = 50 }
+
+data JobList { jobs: List<JobView>, next: Text? }
+JobList is Json { writes_null = true }
+
+fn list(caller: SignedIn<Text>, request: Request, wanted: Wanted) -> JobList {
+  database.read(request, state => {
+    page = if is_admin(caller) {
+      state.jobs.all().reversed().page(wanted.from, wanted.limit, (id, job) => view(id, job))
+    } else {
+      own = state.jobs.all_with_key(it => it.owner, caller.id)
+      own.reversed().page(wanted.from, wanted.limit, (id, job) => view(id, job))
+    }
+
+    JobList { jobs: page.items, next: page.next }
+  })
+}
