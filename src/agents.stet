@@ -6,7 +6,7 @@ import server/http { Request, SignedIn }
 import server/jobs as timers
 import server/verbs { Verbs }
 import ./queue
-import ./state { database }
+import ./state { Assignment, database, State }
 
 pub fn add_routes(edit router: http.Router<Text>) {
   router.with(http.Options { caller_kinds: ["agent"] }, group => {
@@ -17,7 +17,7 @@ pub fn add_routes(edit router: http.Router<Text>) {
     timers.when_due(
       database,
       s => s.machines.times(it => it.goes_quiet),
-      (state, _, name) => { queue.mark_unresponsive(edit state, name) },
+      (state, tx, name) => { queue.mark_unresponsive(edit state, name, tx.now) },
     )
   })
 }
@@ -39,14 +39,40 @@ fn machine_of(agent: SignedIn<Text>) -> Text {
   agent.id.strip_prefix(id_prefix) else panic("only agents reach these routes")
 }
 
-data Work is Json {}
+data AssignmentView {
+  job: Text,
+  command: Text,
+  machines: List<Text>,  // all of the job's, in the same order for each agent
+  cores: Int,
+  memory_mb: Int,
+  stop_at: Moment,
+}
 
-fn poll(agent: SignedIn<Text>, _request: Request) -> Work {
+data Work is Json { assignments: List<AssignmentView> }
+
+fn view(state: State, id: Str, assignment: Assignment) -> AssignmentView {
+  job = state.jobs.get(id) else panic("an assignment has its job")
+  run = job.run else panic("an assigned job has started")
+  AssignmentView {
+    job: id,
+    command: job.command,
+    machines: run.parts.map(part => part.machine),
+    cores: assignment.share.cores,
+    memory_mb: assignment.share.memory_mb,
+    stop_at: assignment.stop_at,
+  }
+}
+
+// Each poll lists all of the machine's assignments, so a lost reply loses nothing.
+fn poll(agent: SignedIn<Text>, request: Request) -> Work {
   name = machine_of(agent)
   database.change(agent, (state, tx) => {
     tx.allow_when_full()
     queue.note_poll(edit state, name, tx.now)
   })
 
-  Work {}
+  database.read(request, state => {
+    assigned = state.assignments.all().under(name).to_list()
+    Work { assignments: assigned.map((((_, id), assignment)) => view(state, id, assignment)) }
+  })
 }

@@ -22,6 +22,14 @@ fn job_for(state: State, caller: SignedIn<Text>, id: Str) -> Job {
   job
 }
 
+type Status = waiting | running
+
+fn status_of(job: Job) -> Status {
+  if job.is_waiting() { :waiting } else { :running }
+}
+
+data PartView { machine: Text }
+
 data JobView {
   id: Text,
   owner: Text,
@@ -31,6 +39,9 @@ data JobView {
   memory_mb: Int,
   limit_seconds: Int,
   submitted_at: Moment,
+  status: Status,
+  started_at: Moment?,
+  parts: List<PartView>?,
 }
 
 JobView is Json
@@ -45,6 +56,9 @@ fn view(id: Str, job: Job) -> JobView {
     memory_mb: job.need.share.memory_mb,
     limit_seconds: job.need.limit_seconds,
     submitted_at: job.submitted_at,
+    status: status_of(job),
+    started_at: job.run?.started_at,
+    parts: job.run.map(run => run.parts.map(part => PartView { machine: part.machine })),
   }
 }
 
@@ -62,7 +76,7 @@ fn submit(caller: SignedIn<Text>, request: Request, new: NewJob) -> Response {
   database.write(request, caller, (state, tx) => {
     id = tx.new_id()
     job = Job { owner: tx.user_id, command: new.command, need, submitted_at: tx.now }
-    queue.submit(edit state, id, job)
+    queue.submit(edit state, id, job, tx.now)
     Created(view(id, job_for(state, caller, id))).respond()
   })
 }

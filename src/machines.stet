@@ -6,7 +6,7 @@ import server/auth
 import server/http { Created, Reply, Request, Response, SignedIn, Staff }
 import server/verbs { Verbs }
 import ./resources { Cores, Megabytes, Resources }
-import ./state { database, Machine }
+import ./state { database, Machine, State }
 
 pub fn add_routes(edit router: http.Router<Text>) {
   router.read("GET /machines", list)
@@ -27,21 +27,34 @@ type MachineName = Text
   where is_machine_name(it), "must be a host name in lower case, of at most 63 characters"
 
 data NewMachine is Json { name: MachineName, cores: Cores, memory_mb: Megabytes }
-data MachineView is Json { name: Text, cores: Int, memory_mb: Int, is_responsive: Bool }
+
+data MachineView is Json {
+  name: Text,
+  cores: Int,
+  memory_mb: Int,
+  assigned_cores: Int,
+  assigned_memory_mb: Int,
+  is_responsive: Bool,
+}
+
 data MachineList is Json { machines: List<MachineView> }
 
-fn view(name: Str, machine: Machine) -> MachineView {
+fn view(state: State, name: Str, machine: Machine) -> MachineView {
   MachineView {
     name,
     cores: machine.capacity.cores,
     memory_mb: machine.capacity.memory_mb,
+    assigned_cores: state.assigned_cores(name),
+    assigned_memory_mb: state.assigned_memory_mb(name),
     is_responsive: machine.responsive_until is not none,
   }
 }
 
 fn list(_: SignedIn<Text>, request: Request) -> MachineList {
   database.read(request, state => {
-    MachineList { machines: state.machines.all().to_list().map(((name, row)) => view(name, row)) }
+    MachineList {
+      machines: state.machines.all().to_list().map(((name, row)) => view(state, name, row)),
+    }
   })
 }
 
@@ -56,7 +69,7 @@ fn add(admin: Staff<Text>, request: Request, new: NewMachine) -> Response {
     capacity = Resources { cores: new.cores, memory_mb: new.memory_mb }
     machine = Machine { capacity, key_hash: codec.hex(key.hash) }
     state.machines.insert(new.name, machine)
-    Created(view(new.name, machine)).respond().with_token("key", key)
+    Created(view(state, new.name, machine)).respond().with_token("key", key)
   })
 }
 
@@ -66,6 +79,6 @@ fn replace_key(admin: Staff<Text>, request: Request, name: Str) -> Response {
     var machine = error.found(state.machines.get(name))
     machine.key_hash = codec.hex(key.hash)
     state.machines.put(name, machine)
-    http.json_of(200, view(name, machine)).with_token("key", key)
+    http.json_of(200, view(state, name, machine)).with_token("key", key)
   })
 }

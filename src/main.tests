@@ -1,5 +1,6 @@
 // These tests run the real server on a simulated network, disk and clock.
 import json
+import tasks
 import server/scenarios { Reply, TestClient, anonymous, as_user, kill, start, wait }
 
 with scenarios
@@ -56,6 +57,14 @@ fn submit(user: TestClient, machines: Int, cores: Int, seconds: Int) -> Text {
   reply.text_at("id")
 }
 
+fn status(user: TestClient, id: Str) -> Text { user.get("/jobs/{id}").text_at("status") }
+
+// The ids of the jobs that a poll lists.
+fn assigned(agent: TestClient) -> List<Text> {
+  work = poll(agent)
+  List.filled_by(work.int_at("assignments.size"), i => work.text_at("assignments.{i}.job"))
+}
+
 test "an administrator registers a machine, whose name is then taken" {
   with_server(() => {
     root = log_in("root")
@@ -66,7 +75,8 @@ test "an administrator registers a machine, whose name is then taken" {
     start([])
     expect register(root, "m1").status() == 409
     expect root.get("/machines").json_at("machines")
-      == `[{"name":"m1","cores":4,"memory_mb":4000,"is_responsive":false}]`
+      == `[{"name":"m1","cores":4,"memory_mb":4000,"assigned_cores":0,"assigned_memory_mb":0,`
+        + `"is_responsive":false}]`
   })
 }
 
@@ -168,5 +178,35 @@ test "a job is refused if it makes no sense, or if the cluster could never run i
     for body in [job_body(2, 1, 60), job_body(1, 5, 60), too_much_memory] {
       expect root.post("/jobs", body).status() == 422
     }
+  })
+}
+
+test "a job waits until all of its machines answer, and then each agent is told of it" {
+  with_server(() => {
+    root = log_in("root")
+    m1 = add_machine(root, "m1")
+    m2 = agent_with_key("m2", register(root, "m2"))
+    id = submit(root, 2, 3, 600)
+    expect status(root, id) == "waiting" and assigned(m1) == []
+
+    for agent in [m2, m1] {
+      work = poll(agent)
+      expect work.text_at("assignments.0.job") == id and work.int_at("assignments.0.cores") == 3
+      expect work.text_at("assignments.0.command") == "make"
+      expect work.json_at("assignments.0.machines") == `["m1","m2"]`
+      expect work.is_time_near("assignments.0.stop_at", 600s)
+    }
+
+    expect status(root, id) == "running"
+    expect root.get("/machines").int_at("machines.1.assigned_cores") == 3
+  })
+}
+
+test "jobs that are submitted at once never take more than a machine has" {
+  with_server(() => {
+    root = log_in("root")
+    m1 = add_machine(root, "m1")
+    ids = simulate(only: [], () => tasks.map_index(4, _ => submit(root, 1, 2, 60)))
+    expect assigned(m1) == ids.sorted()[..2]
   })
 }

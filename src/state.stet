@@ -23,25 +23,72 @@ pub MachineIndexes is store.Indexes<Text, Machine> {
 
 pub type Command = Text where 1 <= it.size <= 4_096
 
-pub data Job { owner: Text, command: Command, need: Need, submitted_at: Moment }
+// A job's part on one of its machines.
+pub data Part { machine: Text }
+pub data Run { started_at: Moment, parts: List<Part> }
 
-pub data JobIndexes { owner: store.Index<Text> }
+pub data Job { owner: Text, command: Command, need: Need, submitted_at: Moment, run: Run? = none }
+
+pub fn Job.is_waiting(self) -> Bool { @run is none }
+
+pub data JobIndexes { owner: store.Index<Text>, waiting_id: store.Index<Text> }
 
 pub JobIndexes is store.Indexes<Text, Job> {
-  fn add_keys(edit self, _id: Text, job: Job) { @owner.add(job.owner) }
+  fn add_keys(edit self, id: Text, job: Job) {
+    @owner.add(job.owner)
+    if job.is_waiting() { @waiting_id.add(id) }
+  }
+}
+
+// A job's share of one machine, which it keeps until the agent reports, even after `stop_at`.
+pub data Assignment { share: Resources, stop_at: Moment }
+
+pub data AssignmentIndexes {
+  job: store.Index<Text>,
+  cores_on: store.Index<Text>,
+  memory_on: store.Index<Text>,
+}
+
+pub AssignmentIndexes is store.Indexes<(Text, Text), Assignment> {
+  fn add_keys(edit self, key: (Text, Text), assignment: Assignment) {
+    (machine, job) = key
+    @job.add(job)
+    @cores_on.add_amount(machine, assignment.share.cores)
+    @memory_on.add_amount(machine, assignment.share.memory_mb)
+  }
 }
 
 pub type State {
-  // by name
+  // By name.
   pub machines: store.Table<Text, Machine, store.InMemory, MachineIndexes> = store.Table(),
 
   // By id. Later ids sort after earlier ones, so this is the order of the line.
   pub jobs: store.Table<Text, Job, store.InMemory, JobIndexes> = store.Table(),
+
+  // By machine and job.
+  pub assignments: store.Table<(Text, Text), Assignment, store.InMemory, AssignmentIndexes> =
+    store.Table(),
 }
 
 pub State is store.Tables
 
 pub const database = saved_state.Database<State>.new()
+
+pub fn State.assigned_cores(self, machine: Str) -> Int {
+  @assignments.sum_by(it => it.cores_on, machine)
+}
+
+pub fn State.assigned_memory_mb(self, machine: Str) -> Int {
+  @assignments.sum_by(it => it.memory_on, machine)
+}
+
+fn State.is_within_capacity(self, name: Str) -> Bool {
+  machine = @machines.get(name) else return @assignments.count_under(name) == 0
+  @assigned_cores(name) <= machine.capacity.cores
+    and @assigned_memory_mb(name) <= machine.capacity.memory_mb
+}
+
+fn State.has_started(self, id: Str) -> Bool { @jobs.read(id, job => job.run is not none) == true }
 
 pub State is saved_state.Stored {
   keeps_members = true
@@ -54,7 +101,8 @@ pub State is saved_state.Stored {
 
   // This runs after every change, whichever route made it. If a rule is broken, nothing is saved.
   fn rules(before: State, after: State, edit tx: Tx) {
-    State { machines, jobs } = after  // A new table won't compile until it's listed here.
+    // A new table won't compile until it's listed here.
+    State { machines, jobs, assignments } = after
 
     by_admin = tx.role >= admin_role or machines.all_changes(before.machines, (_, was, now) => {
       was?.capacity == now?.capacity and was?.key_hash == now?.key_hash
@@ -69,5 +117,32 @@ pub State is saved_state.Stored {
     })
 
     tx.guard_rule("a job stays as its owner submitted it", as_submitted)
+
+    within_capacity = assignments.all_changes(
+      before.assignments,
+      ((name, _), _, _) => after.is_within_capacity(name),
+    ) and machines.all_changes(before.machines, (name, _, _) => after.is_within_capacity(name))
+    tx.guard_rule("a machine is never assigned more than it has", within_capacity)
+
+    starts_once = jobs.all_changes(before.jobs, (id, was, now) => match (was, now) {
+      (some(a), some(b)) if not a.is_waiting() => a.run?.started_at == b.run?.started_at
+      (_, some(job)) if job.run is not none =>
+        assignments.count_by(it => it.job, id) == job.need.machines
+      _ => true
+    })
+
+    tx.guard_rule("a job starts once, with all of its machines", starts_once)
+
+    only_at_start = assignments.all_changes(
+      before.assignments,
+      ((_, id), was, now) => match (was, now) {
+        (_, none) => true
+        (some(a), some(b)) => a.share == b.share and b.stop_at <= a.stop_at
+        (none, some(new)) => not before.has_started(id)
+          and after.has_started(id)
+          and jobs.read(id, job => job.need.share) == new.share
+      },
+    )
+    tx.guard_rule("a job is given what it asked for as it starts, and no more later", only_at_start)
   }
 }

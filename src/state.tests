@@ -1,0 +1,75 @@
+// These tests break each rule in `State.rules` on purpose, which the routes never do.
+import ./samples { at, need, share }
+
+// Ann's job "a" has 3 cores of m1's 4, and her job "b" is waiting for 2 cores on each machine.
+fn sample() -> State {
+  var state = State {}
+  for name in ["m1", "m2"] {
+    state.machines.insert(name, Machine { capacity: share(4, 100), key_hash: name })
+  }
+
+  add_job(edit state, "a", need(1, 3, 60))
+  add_job(edit state, "b", need(2, 2, 60))
+  start(edit state, "a", ["m1"])
+  state
+}
+
+fn add_job(edit state: State, id: Str, wanted: Need) {
+  state.jobs.insert(id, Job { owner: "ann", command: "make", need: wanted, submitted_at: at(0) })
+}
+
+fn start(edit state: State, id: Str, machines: [Str], second: Int = 0) {
+  var job = state.jobs.get(id) else panic("there's no such job")
+  job.run = Run { started_at: at(second), parts: machines.map(machine => Part { machine }) }
+  for machine in machines {
+    state.assignments.put((machine, id), Assignment { share: job.need.share, stop_at: at(60) })
+  }
+
+  state.jobs.put(id, job)
+}
+
+// Returns the rule that refuses this edit of the sample, or "" if none does.
+fn broken_by(make_edit: fn(edit State), user: Str = "ann") -> Text {
+  var after = sample(), tx = saved_state.fake_tx(user, at(0))
+  before = copy after
+  make_edit(edit after)
+  saved_state.run_rules(before, after, edit tx)
+  tx.broken_rule.map(rule => "{rule.text()}") else ""
+}
+
+test "only an administrator manages machines" {
+  expect broken_by(state => state.machines.remove("m2")).contains("administrator")
+}
+
+test "a job stays as its owner submitted it" {
+  expect broken_by(state => add_job(edit state, "c", need(1, 1, 1))) == ""
+  expect broken_by(state => add_job(edit state, "c", need(1, 1, 1)), "bo").contains("its owner")
+  expect broken_by(state => state.jobs.remove("b")).contains("its owner")
+  expect broken_by(state => _ = state.jobs.update("b", job => { job.command = "rm" }))
+    .contains("its owner")
+}
+
+test "a machine is never assigned more than it has" {
+  expect broken_by(state => start(edit state, "b", ["m1", "m2"])).contains("more than it has")
+  expect broken_by(state => start(edit state, "b", ["m2", "m3"])).contains("more than it has")
+  for memory_mb in [99, 100] {
+    broken = broken_by(state => {
+      add_job(edit state, "c", Need { ..need(1, 1, 60), share: share(1, memory_mb) })
+      start(edit state, "c", ["m1"])
+    })
+
+    expect broken.contains("more than it has") == (memory_mb == 100)
+  }
+}
+
+test "a job starts once, with all of its machines" {
+  expect broken_by(state => start(edit state, "b", ["m2", "m2"])).contains("all of its machines")
+  expect broken_by(state => start(edit state, "a", ["m1"], second: 5)).contains("starts once")
+}
+
+test "a job is given what it asked for as it starts, and no more later" {
+  for (key, cores, second) in [(("m2", "a"), 3, 60), (("m2", "b"), 2, 60), (("m1", "a"), 3, 61)] {
+    assignment = Assignment { share: share(cores, 1), stop_at: at(second) }
+    expect broken_by(state => state.assignments.put(key, assignment)).contains("no more later")
+  }
+}
