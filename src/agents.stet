@@ -2,7 +2,7 @@
 import codec
 import json { Json }
 import server/auth
-import server/http { Request, SignedIn }
+import server/http { Request, Response, SignedIn }
 import server/jobs as timers
 import server/verbs { Verbs }
 import ./queue
@@ -11,6 +11,7 @@ import ./state { Assignment, database, State }
 pub fn add_routes(edit router: http.Router<Text>) {
   router.with(http.Options { caller_kinds: ["agent"] }, group => {
     group.write("POST /agent/poll", poll)
+    group.write("POST /agent/jobs/:id/report", report)
   })
 
   router.background(() => {
@@ -39,8 +40,11 @@ fn machine_of(agent: SignedIn<Text>) -> Text {
   agent.id.strip_prefix(id_prefix) else panic("only agents reach these routes")
 }
 
+type Action = run | stop
+
 data AssignmentView {
   job: Text,
+  action: Action,
   command: Text,
   machines: List<Text>,  // all of the job's, in the same order for each agent
   cores: Int,
@@ -50,11 +54,12 @@ data AssignmentView {
 
 data Work is Json { assignments: List<AssignmentView> }
 
-fn view(state: State, id: Str, assignment: Assignment) -> AssignmentView {
+fn view(state: State, id: Str, assignment: Assignment, now: Moment) -> AssignmentView {
   job = state.jobs.get(id) else panic("an assignment has its job")
   run = job.run else panic("an assigned job has started")
   AssignmentView {
     job: id,
+    action: if job.should_stop(now) { :stop } else { :run },
     command: job.command,
     machines: run.parts.map(part => part.machine),
     cores: assignment.share.cores,
@@ -71,8 +76,19 @@ fn poll(agent: SignedIn<Text>, request: Request) -> Work {
     queue.note_poll(edit state, name, tx.now)
   })
 
+  now = Clock.now()
   database.read(request, state => {
     assigned = state.assignments.all().under(name).to_list()
-    Work { assignments: assigned.map((((_, id), assignment)) => view(state, id, assignment)) }
+    Work { assignments: assigned.map((((_, id), assignment)) => view(state, id, assignment, now)) }
+  })
+}
+
+data Report is Json { exit_code: Int? }
+
+fn report(agent: SignedIn<Text>, request: Request, id: Str, sent: Report) -> Response {
+  database.write(request, agent, (state, tx) => {
+    tx.allow_when_full()
+    queue.report(edit state, machine_of(agent), id, sent.exit_code, tx.now)
+    http.empty(204)
   })
 }

@@ -5,7 +5,7 @@ import server/http { Created, Reply, Request, Response, SignedIn }
 import server/verbs { Verbs }
 import ./queue
 import ./resources { Cores, MachineCount, Megabytes, Need, Resources, Seconds }
-import ./state { admin_role, Command, database, Job, State }
+import ./state { admin_role, Command, database, Job, Outcome, Part, State }
 
 pub fn add_routes(edit router: http.Router<Text>) {
   router.write("POST /jobs", submit)
@@ -22,13 +22,19 @@ fn job_for(state: State, caller: SignedIn<Text>, id: Str) -> Job {
   job
 }
 
-type Status = waiting | running
+type Status = waiting | running | stopping | ended
 
-fn status_of(job: Job) -> Status {
-  if job.is_waiting() { :waiting } else { :running }
+fn status_of(job: Job, now: Moment) -> Status {
+  if job.ended_at is not none { return :ended }
+  if job.is_waiting() { return :waiting }
+  if job.should_stop(now) { :stopping } else { :running }
 }
 
-data PartView { machine: Text }
+data PartView { machine: Text, exit_code: Int? }
+
+fn part_view(part: Part) -> PartView {
+  PartView { machine: part.machine, exit_code: part.exit_code }
+}
 
 data JobView {
   id: Text,
@@ -42,11 +48,13 @@ data JobView {
   status: Status,
   started_at: Moment?,
   parts: List<PartView>?,
+  outcome: Outcome?,
+  ended_at: Moment?,
 }
 
 JobView is Json
 
-fn view(id: Str, job: Job) -> JobView {
+fn view(id: Str, job: Job, now: Moment) -> JobView {
   JobView {
     id,
     owner: job.owner,
@@ -56,9 +64,11 @@ fn view(id: Str, job: Job) -> JobView {
     memory_mb: job.need.share.memory_mb,
     limit_seconds: job.need.limit_seconds,
     submitted_at: job.submitted_at,
-    status: status_of(job),
+    status: status_of(job, now),
     started_at: job.run?.started_at,
-    parts: job.run.map(run => run.parts.map(part => PartView { machine: part.machine })),
+    parts: job.run.map(run => run.parts.map(part_view)),
+    outcome: job.outcome,
+    ended_at: job.ended_at,
   }
 }
 
@@ -77,12 +87,13 @@ fn submit(caller: SignedIn<Text>, request: Request, new: NewJob) -> Response {
     id = tx.new_id()
     job = Job { owner: tx.user_id, command: new.command, need, submitted_at: tx.now }
     queue.submit(edit state, id, job, tx.now)
-    Created(view(id, job_for(state, caller, id))).respond()
+    Created(view(id, job_for(state, caller, id), tx.now)).respond()
   })
 }
 
 fn show(caller: SignedIn<Text>, request: Request, id: Str) -> JobView {
-  database.read(request, state => view(id, job_for(state, caller, id)))
+  now = Clock.now()
+  database.read(request, state => view(id, job_for(state, caller, id), now))
 }
 
 type PageSize = Int where 1 <= it <= 200
@@ -92,12 +103,13 @@ data JobList { jobs: List<JobView>, next: Text? }
 JobList is Json { writes_null = true }
 
 fn list(caller: SignedIn<Text>, request: Request, wanted: Wanted) -> JobList {
+  now = Clock.now()
   database.read(request, state => {
     page = if is_admin(caller) {
-      state.jobs.all().reversed().page(wanted.from, wanted.limit, (id, job) => view(id, job))
+      state.jobs.all().reversed().page(wanted.from, wanted.limit, (id, job) => view(id, job, now))
     } else {
       own = state.jobs.all_with_key(it => it.owner, caller.id)
-      own.reversed().page(wanted.from, wanted.limit, (id, job) => view(id, job))
+      own.reversed().page(wanted.from, wanted.limit, (id, job) => view(id, job, now))
     }
 
     JobList { jobs: page.items, next: page.next }

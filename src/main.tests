@@ -65,6 +65,18 @@ fn assigned(agent: TestClient) -> List<Text> {
   List.filled_by(work.int_at("assignments.size"), i => work.text_at("assignments.{i}.job"))
 }
 
+fn report(agent: TestClient, id: Str, body: Str = `{"exit_code":0}`) {
+  expect agent.post("/agent/jobs/{id}/report", body).status() == 204
+}
+
+// Lets time pass while these agents go on polling.
+fn pass_minutes(minutes: Int, agents: [TestClient]) {
+  for _ in 0..minutes {
+    wait(60s)
+    for agent in agents { _ = poll(agent) }
+  }
+}
+
 test "an administrator registers a machine, whose name is then taken" {
   with_server(() => {
     root = log_in("root")
@@ -208,5 +220,84 @@ test "jobs that are submitted at once never take more than a machine has" {
     m1 = add_machine(root, "m1")
     ids = simulate(only: [], () => tasks.map_index(4, _ => submit(root, 1, 2, 60)))
     expect assigned(m1) == ids.sorted()[..2]
+  })
+}
+
+test "a short job fills the gap before a large one, and a long job waits behind it" {
+  with_server(() => {
+    root = log_in("root")
+    (m1, m2) = (add_machine(root, "m1"), add_machine(root, "m2"))
+    (first, large) = (submit(root, 1, 4, 600), submit(root, 2, 4, 600))
+    (long, short) = (submit(root, 1, 1, 900), submit(root, 1, 1, 300))
+    expect assigned(m1) == [first] and assigned(m2) == [short]
+
+    report(m2, short)
+    expect assigned(m2) == []
+    report(m1, first)
+    expect assigned(m1) == [large] and assigned(m2) == [large]
+
+    report(m1, large)
+    expect status(root, large) == "running" and assigned(m1) == [long]
+    report(m2, large)
+    expect status(root, large) == "ended"
+    expect root.get("/jobs/{large}").text_at("outcome") == "succeeded"
+  })
+}
+
+test "when one part of a job fails, its other agents are told to stop" {
+  with_server(() => {
+    root = log_in("root")
+    (m1, m2) = (add_machine(root, "m1"), add_machine(root, "m2"))
+    id = submit(root, 2, 4, 600)
+    expect poll(m2).text_at("assignments.0.action") == "run"
+    report(m1, id, `{"exit_code":3}`)
+    expect status(root, id) == "stopping" and poll(m2).text_at("assignments.0.action") == "stop"
+
+    report(m2, id, `{}`)
+    job = root.get("/jobs/{id}")
+    expect job.text_at("status") == "ended" and job.text_at("outcome") == "failed"
+    expect job.json_at("parts") == `[{"machine":"m1","exit_code":3},{"machine":"m2"}]`
+  })
+}
+
+test "a job that reaches its limit keeps its share until its agent has stopped it" {
+  with_server(() => {
+    root = log_in("root")
+    m1 = add_machine(root, "m1")
+    (slow, next) = (submit(root, 1, 4, 50), submit(root, 1, 4, 60))
+    pass_minutes(1, [m1])
+    expect assigned(m1) == [slow] and poll(m1).text_at("assignments.0.action") == "stop"
+
+    report(m1, slow, `{}`)
+    expect root.get("/jobs/{slow}").text_at("outcome") == "timed_out" and assigned(m1) == [next]
+  })
+}
+
+test "a machine that can't stop a job gets no more work until it has" {
+  with_server(() => {
+    root = log_in("root")
+    m1 = add_machine(root, "m1")
+    stuck = submit(root, 1, 1, 10)
+    pass_minutes(3, [m1])
+    next = submit(root, 1, 1, 60)
+    expect assigned(m1) == [stuck]
+
+    report(m1, stuck, `{}`)
+    expect assigned(m1) == [next]
+  })
+}
+
+test "an agent reports only its own work, and a repeated report changes nothing" {
+  with_server(() => {
+    root = log_in("root")
+    (m1, m2) = (add_machine(root, "m1"), add_machine(root, "m2"))
+    (id, waiting) = (submit(root, 1, 4, 600), submit(root, 2, 4, 600))
+    for other in [id, waiting, "unknown"] {
+      expect m2.post("/agent/jobs/{other}/report", `{"exit_code":0}`).status() == 404
+    }
+
+    report(m1, id)
+    report(m1, id, `{"exit_code":1}`)
+    expect root.get("/jobs/{id}").text_at("outcome") == "succeeded"
   })
 }

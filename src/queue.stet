@@ -1,7 +1,7 @@
 // What each event does to the stored queue. Each function is given the time, and uses no port.
 import error
 import ./dispatch { dispatch }
-import ./state { Job, State }
+import ./state { Job, Outcome, State }
 
 pub fn submit(edit state: State, id: Str, take job: Job, now: Moment) {
   // Machines that are out of service count here, since the job can wait for them.
@@ -18,7 +18,47 @@ pub fn submit(edit state: State, id: Str, take job: Job, now: Moment) {
   dispatch(edit state, now)
 }
 
-// A machine is unresponsive once this long has passed without a poll.
+// Records that a job's part on `machine` is over. With no `exit_code`, the agent stopped it.
+pub fn report(edit state: State, machine: Str, id: Str, exit_code: Int?, now: Moment) {
+  var job = error.found(state.jobs.get(id)), run = error.found(job.run)
+  at = error.found(run.parts.find_where(part => part.machine == machine))
+  if not state.assignments.has((machine, id)) { return }  // It was already reported.
+
+  run.parts[at].exit_code = exit_code
+  job.run = run
+  state.assignments.remove((machine, id))
+  match exit_code {
+    some(0) => {}
+    none if job.should_stop(now) => stop(edit state, id, edit job, :timed_out, now)
+    _ => stop(edit state, id, edit job, :failed, now)
+  }
+
+  save_job(edit state, id, job, now)
+  dispatch(edit state, now)
+}
+
+// Settles a job's outcome, unless something else already has, and has its agents stop what's left.
+// The scheduler then expects those shares back at once.
+fn stop(edit state: State, id: Str, edit job: Job, outcome: Outcome, now: Moment) {
+  if job.outcome is not none { return }
+  job.outcome = outcome
+  for key in state.assignments.all_with_key(it => it.job, id).keys() {
+    _ = state.assignments.update(key, held => { held.stop_at = min(held.stop_at, now) })
+  }
+}
+
+// Saves a job that has started or been stopped, and ends it if it has no machine left.
+fn save_job(edit state: State, id: Str, take job: Job, now: Moment) {
+  if state.assignments.count_by(it => it.job, id) == 0 {
+    job.outcome = job.outcome else :succeeded
+    job.ended_at = now
+  }
+
+  state.jobs.put(id, job)
+}
+
+// A machine is unresponsive once its agent has gone this long without polling, or without reporting
+// a job that it should have stopped.
 const patience = 120s
 
 // Polls are saved no more often than this, so that most of them write nothing.
@@ -26,10 +66,13 @@ const poll_saved_every = 30s
 
 pub fn note_poll(edit state: State, name: Str, now: Moment) {
   var machine = state.machines.get(name) else panic("an agent's machine is registered")
-  until = now + patience
-  if machine.responsive_until is some(saved) and saved <= until < saved + poll_saved_every {
-    return
+  var until = now + patience
+  for held in state.assignments.all().under(name).values() {
+    until = min(until, held.stop_at + patience)
   }
+
+  is_saved = machine.responsive_until is some(saved) and saved <= until < saved + poll_saved_every
+  if is_saved or until <= now { return }
 
   was_unresponsive = machine.responsive_until is none
   machine.responsive_until = until

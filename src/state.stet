@@ -24,12 +24,27 @@ pub MachineIndexes is store.Indexes<Text, Machine> {
 pub type Command = Text where 1 <= it.size <= 4_096
 
 // A job's part on one of its machines.
-pub data Part { machine: Text }
+pub data Part { machine: Text, exit_code: Int? = none }
 pub data Run { started_at: Moment, parts: List<Part> }
 
-pub data Job { owner: Text, command: Command, need: Need, submitted_at: Moment, run: Run? = none }
+pub type Outcome = succeeded | failed | timed_out
+
+pub data Job {
+  owner: Text,
+  command: Command,
+  need: Need,
+  submitted_at: Moment,
+  run: Run? = none,
+  // The first thing to go wrong decides it, while other parts may still run.
+  outcome: Outcome? = none,
+  ended_at: Moment? = none,  // when it gave up its last machine
+}
 
 pub fn Job.is_waiting(self) -> Bool { @run is none }
+
+pub fn Job.should_stop(self, now: Moment) -> Bool {
+  @outcome is not none or (@run is some(run) and now >= @need.deadline(run.started_at))
+}
 
 pub data JobIndexes { owner: store.Index<Text>, waiting_id: store.Index<Text> }
 
@@ -144,5 +159,12 @@ pub State is saved_state.Stored {
       },
     )
     tx.guard_rule("a job is given what it asked for as it starts, and no more later", only_at_start)
+
+    ends_once = jobs.all_changes(before.jobs, (id, was, now) => {
+      (was?.outcome is none or was?.outcome == now?.outcome)
+        and (now?.ended_at is none or assignments.count_by(it => it.job, id) == 0)
+    })
+
+    tx.guard_rule("a job's outcome is final, and it holds nothing once it has ended", ends_once)
   }
 }

@@ -73,3 +73,8 @@ test "a job is given what it asked for as it starts, and no more later" {
     expect broken_by(state => state.assignments.put(key, assignment)).contains("no more later")
   }
 }
+
+test "a job holds nothing once it has ended" {
+  expect broken_by(state => _ = state.jobs.update("a", job => { job.ended_at = at(5) }))
+    .contains("holds nothing")
+}
