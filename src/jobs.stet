@@ -11,6 +11,7 @@ pub fn add_routes(edit router: http.Router<Text>) {
   router.write("POST /jobs", submit)
   router.read("GET /jobs", list)
   router.read("GET /jobs/:id", show)
+  router.write("POST /jobs/:id/cancel", cancel)
 }
 
 fn is_admin(caller: SignedIn<Text>) -> Bool { caller.role >= admin_role }
@@ -94,6 +95,15 @@ fn submit(caller: SignedIn<Text>, request: Request, new: NewJob) -> Response {
 fn show(caller: SignedIn<Text>, request: Request, id: Str) -> JobView {
   now = Clock.now()
   database.read(request, state => view(id, job_for(state, caller, id), now))
+}
+
+fn cancel(caller: SignedIn<Text>, request: Request, id: Str) -> Response {
+  database.write(request, caller, (state, tx) => {
+    tx.allow_when_full()
+    _ = job_for(state, caller, id)
+    queue.cancel(edit state, id, tx.now)
+    http.json_of(200, view(id, job_for(state, caller, id), tx.now))
+  })
 }
 
 type PageSize = Int where 1 <= it <= 200

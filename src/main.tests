@@ -69,6 +69,8 @@ fn report(agent: TestClient, id: Str, body: Str = `{"exit_code":0}`) {
   expect agent.post("/agent/jobs/{id}/report", body).status() == 204
 }
 
+fn cancel(user: TestClient, id: Str) -> Reply { user.post("/jobs/{id}/cancel", "") }
+
 // Lets time pass while these agents go on polling.
 fn pass_minutes(minutes: Int, agents: [TestClient]) {
   for _ in 0..minutes {
@@ -299,5 +301,45 @@ test "an agent reports only its own work, and a repeated report changes nothing"
     report(m1, id)
     report(m1, id, `{"exit_code":1}`)
     expect root.get("/jobs/{id}").text_at("outcome") == "succeeded"
+  })
+}
+
+test "canceling the first blocked job frees the machines that were held for it" {
+  with_server(() => {
+    root = log_in("root")
+    (ann, bo) = (add_user(root, "ann"), add_user(root, "bo"))
+    m1 = add_machine(root, "m1")
+    (first, large, long) = (submit(bo, 1, 2, 60), submit(ann, 1, 4, 60), submit(bo, 1, 2, 900))
+    expect cancel(bo, large).status() == 404 and assigned(m1) == [first]
+
+    for _ in 0..2 { expect cancel(ann, large).text_at("outcome") == "canceled" }
+    expect status(ann, large) == "ended" and assigned(m1) == [first, long]
+  })
+}
+
+test "a canceled job keeps its share until it has stopped, and nothing jumps in meanwhile" {
+  with_server(() => {
+    root = log_in("root")
+    m1 = add_machine(root, "m1")
+    (first, large) = (submit(root, 1, 2, 900), submit(root, 1, 4, 60))
+    expect cancel(root, first).text_at("status") == "stopping"
+    _ = submit(root, 1, 2, 600)
+    expect assigned(m1) == [first] and poll(m1).text_at("assignments.0.action") == "stop"
+
+    report(m1, first, `{}`)
+    expect root.get("/jobs/{first}").text_at("outcome") == "canceled" and assigned(m1) == [large]
+  })
+}
+
+test "when a job is canceled just as it finishes, it has one outcome" {
+  with_server(() => {
+    root = log_in("root")
+    m1 = add_machine(root, "m1")
+    id = submit(root, 1, 4, 60)
+    (canceled, _) =
+      simulate(only: [], () => tasks.all(() => cancel(root, id), () => report(m1, id)))
+    outcome = root.get("/jobs/{id}").text_at("outcome")
+    expect (canceled.status(), outcome[..]) is (200, "canceled") | (409, "succeeded")
+    expect assigned(m1) == []
   })
 }

@@ -18,6 +18,18 @@ pub fn submit(edit state: State, id: Str, take job: Job, now: Moment) {
   dispatch(edit state, now)
 }
 
+pub fn cancel(edit state: State, id: Str, now: Moment) {
+  var job = error.found(state.jobs.get(id))
+  if job.outcome == :canceled { return }
+  if job.outcome is not none {
+    fail error.conflict("The job is already over.", code: "over")
+  }
+
+  stop(edit state, id, edit job, :canceled, now)
+  save_job(edit state, id, job, now)
+  dispatch(edit state, now)
+}
+
 // Records that a job's part on `machine` is over. With no `exit_code`, the agent stopped it.
 pub fn report(edit state: State, machine: Str, id: Str, exit_code: Int?, now: Moment) {
   var job = error.found(state.jobs.get(id)), run = error.found(job.run)

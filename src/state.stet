@@ -27,7 +27,7 @@ pub type Command = Text where 1 <= it.size <= 4_096
 pub data Part { machine: Text, exit_code: Int? = none }
 pub data Run { started_at: Moment, parts: List<Part> }
 
-pub type Outcome = succeeded | failed | timed_out
+pub type Outcome = succeeded | failed | timed_out | canceled
 
 pub data Job {
   owner: Text,
@@ -40,7 +40,7 @@ pub data Job {
   ended_at: Moment? = none,  // when it gave up its last machine
 }
 
-pub fn Job.is_waiting(self) -> Bool { @run is none }
+pub fn Job.is_waiting(self) -> Bool { @run is none and @outcome is none }
 
 pub fn Job.should_stop(self, now: Moment) -> Bool {
   @outcome is not none or (@run is some(run) and now >= @need.deadline(run.started_at))
@@ -166,5 +166,11 @@ pub State is saved_state.Stored {
     })
 
     tx.guard_rule("a job's outcome is final, and it holds nothing once it has ended", ends_once)
+
+    canceled_by_owner = tx.role >= admin_role or jobs.all_changes(before.jobs, (_, was, now) => {
+      now?.outcome != :canceled or was?.outcome == :canceled or now?.owner == tx.user_id
+    })
+
+    tx.guard_rule("only its owner or an administrator cancels a job", canceled_by_owner)
   }
 }

@@ -78,3 +78,11 @@ test "a job holds nothing once it has ended" {
   expect broken_by(state => _ = state.jobs.update("a", job => { job.ended_at = at(5) }))
     .contains("holds nothing")
 }
+
+test "only its owner cancels a job" {
+  for user in ["ann", "bo"] {
+    broken =
+      broken_by(state => _ = state.jobs.update("b", job => { job.outcome = :canceled }), user)
+    expect broken.contains("cancels") == (user == "bo")
+  }
+}
