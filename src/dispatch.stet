@@ -15,13 +15,14 @@ pub fn dispatch(edit state: State, now: Moment) {
 }
 
 pub fn nodes_in_service(state: State) -> List<Node> {
-  state.machines.all().to_list().map(((name, machine)) => {
+  state.machines.all().to_list().filter_map(((name, machine)) => {
+    if machine.is_draining { return none }
     var node = Node(name, machine.capacity, is_responsive: machine.responsive_until is not none)
     for assignment in state.assignments.all().under(name).values() {
       node.hold(Hold { share: assignment.share, until: assignment.stop_at })
     }
 
-    node
+    some(node)
   })
 }
 

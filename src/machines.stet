@@ -5,6 +5,7 @@ import json { Json }
 import server/auth
 import server/http { Created, Reply, Request, Response, SignedIn, Staff }
 import server/verbs { Verbs }
+import ./queue
 import ./resources { Cores, Megabytes, Resources }
 import ./state { database, Machine, State }
 
@@ -12,9 +13,10 @@ pub fn add_routes(edit router: http.Router<Text>) {
   router.read("GET /machines", list)
   router.write("POST /machines", add)
   router.write("POST /machines/:name/key", replace_key)
+  router.write("POST /machines/:name/drain", drain)
+  router.write("POST /machines/:name/resume", resume)
+  router.write("DELETE /machines/:name", remove)
 }
-
-const max_machines = 1_000
 
 // A name goes in paths, so it has no characters that would need escaping there.
 fn is_machine_name(name: Str) -> Bool {
@@ -35,6 +37,7 @@ data MachineView is Json {
   assigned_cores: Int,
   assigned_memory_mb: Int,
   is_responsive: Bool,
+  is_draining: Bool,
 }
 
 data MachineList is Json { machines: List<MachineView> }
@@ -47,6 +50,7 @@ fn view(state: State, name: Str, machine: Machine) -> MachineView {
     assigned_cores: state.assigned_cores(name),
     assigned_memory_mb: state.assigned_memory_mb(name),
     is_responsive: machine.responsive_until is not none,
+    is_draining: machine.is_draining,
   }
 }
 
@@ -59,16 +63,11 @@ fn list(_: SignedIn<Text>, request: Request) -> MachineList {
 }
 
 fn add(admin: Staff<Text>, request: Request, new: NewMachine) -> Response {
-  database.write(request, admin, (state, _) => {
-    if state.machines.has(new.name) { fail error.conflict("That name is taken.", code: "taken") }
-    if state.machines.size() >= max_machines {
-      fail error.conflict("The cluster has too many machines.", code: "too_many_machines")
-    }
-
+  database.write(request, admin, (state, tx) => {
     key = auth.new_token()
     capacity = Resources { cores: new.cores, memory_mb: new.memory_mb }
     machine = Machine { capacity, key_hash: codec.hex(key.hash) }
-    state.machines.insert(new.name, machine)
+    queue.add_machine(edit state, new.name, machine, tx.now)
     Created(view(state, new.name, machine)).respond().with_token("key", key)
   })
 }
@@ -80,5 +79,27 @@ fn replace_key(admin: Staff<Text>, request: Request, name: Str) -> Response {
     machine.key_hash = codec.hex(key.hash)
     state.machines.put(name, machine)
     http.json_of(200, view(state, name, machine)).with_token("key", key)
+  })
+}
+
+fn drain(admin: Staff<Text>, request: Request, name: Str) -> Response {
+  set_draining(admin, request, name, true)
+}
+
+fn resume(admin: Staff<Text>, request: Request, name: Str) -> Response {
+  set_draining(admin, request, name, false)
+}
+
+fn set_draining(admin: Staff<Text>, request: Request, name: Str, is_draining: Bool) -> Response {
+  database.write(request, admin, (state, tx) => {
+    queue.set_draining(edit state, name, is_draining, tx.now)
+    http.json_of(200, view(state, name, error.found(state.machines.get(name))))
+  })
+}
+
+fn remove(admin: Staff<Text>, request: Request, name: Str) -> Response {
+  database.write(request, admin, (state, tx) => {
+    queue.remove_machine(edit state, name, tx.now)
+    http.empty(204)
   })
 }

@@ -90,7 +90,7 @@ test "an administrator registers a machine, whose name is then taken" {
     expect register(root, "m1").status() == 409
     expect root.get("/machines").json_at("machines")
       == `[{"name":"m1","cores":4,"memory_mb":4000,"assigned_cores":0,"assigned_memory_mb":0,`
-        + `"is_responsive":false}]`
+        + `"is_responsive":false,"is_draining":false}]`
   })
 }
 
@@ -341,5 +341,49 @@ test "when a job is canceled just as it finishes, it has one outcome" {
     outcome = root.get("/jobs/{id}").text_at("outcome")
     expect (canceled.status(), outcome[..]) is (200, "canceled") | (409, "succeeded")
     expect assigned(m1) == []
+  })
+}
+
+test "a draining machine finishes what it has, and gets nothing new until it's resumed" {
+  with_server(() => {
+    root = log_in("root")
+    m1 = add_machine(root, "m1")
+    first = submit(root, 1, 1, 60)
+    expect root.post("/machines/m1/drain", "").json_at("is_draining") == "true"
+    next = submit(root, 1, 1, 60)
+    expect assigned(m1) == [first] and poll(m1).text_at("assignments.0.action") == "run"
+
+    report(m1, first)
+    expect assigned(m1) == []
+    expect root.post("/machines/m1/resume", "").status() == 200 and assigned(m1) == [next]
+    expect root.post("/machines/m2/drain", "").status() == 404
+  })
+}
+
+test "a large job keeps its hold through an outage, until the dead machine is drained" {
+  with_server(() => {
+    root = log_in("root")
+    (m1, _) = (add_machine(root, "m1"), add_machine(root, "m2"))
+    pass_minutes(3, [m1])
+    (large, small) = (submit(root, 2, 4, 60), submit(root, 1, 1, 900))
+    expect assigned(m1) == []
+
+    _ = root.post("/machines/m2/drain", "")
+    expect assigned(m1) == [small] and status(root, large) == "waiting"
+  })
+}
+
+test "removing a drained machine ends its jobs and its key" {
+  with_server(() => {
+    root = log_in("root")
+    (m1, m2) = (add_machine(root, "m1"), add_machine(root, "m2"))
+    id = submit(root, 2, 4, 600)
+    expect root.delete("/machines/m1").status() == 409
+
+    _ = root.post("/machines/m1/drain", "")
+    expect root.delete("/machines/m1").status() == 204 and poll(m1).status() == 401
+    expect poll(m2).text_at("assignments.0.action") == "stop"
+    report(m2, id, `{}`)
+    expect root.get("/jobs/{id}").text_at("outcome") == "machine_removed"
   })
 }

@@ -1,7 +1,7 @@
 // What each event does to the stored queue. Each function is given the time, and uses no port.
 import error
 import ./dispatch { dispatch }
-import ./state { Job, Outcome, State }
+import ./state { Job, Machine, Outcome, State }
 
 pub fn submit(edit state: State, id: Str, take job: Job, now: Moment) {
   // Machines that are out of service count here, since the job can wait for them.
@@ -67,6 +67,41 @@ fn save_job(edit state: State, id: Str, take job: Job, now: Moment) {
   }
 
   state.jobs.put(id, job)
+}
+
+const max_machines = 1_000
+
+pub fn add_machine(edit state: State, name: Str, take machine: Machine, now: Moment) {
+  if state.machines.has(name) { fail error.conflict("That name is taken.", code: "taken") }
+  if state.machines.size() >= max_machines {
+    fail error.conflict("The cluster has too many machines.", code: "too_many_machines")
+  }
+
+  state.machines.insert(name, machine)
+  dispatch(edit state, now)
+}
+
+pub fn set_draining(edit state: State, name: Str, is_draining: Bool, now: Moment) {
+  is_found = state.machines.update(name, machine => { machine.is_draining = is_draining })
+  if not is_found { fail error.not_found() }
+  dispatch(edit state, now)
+}
+
+// Gives up on any jobs that the machine still has, which is how those of a dead one are ended.
+pub fn remove_machine(edit state: State, name: Str, now: Moment) {
+  if not error.found(state.machines.get(name)).is_draining {
+    fail error.conflict("Drain the machine first.", code: "not_draining")
+  }
+
+  for (_, id) in state.assignments.all().under(name).keys() {
+    var job = state.jobs.get(id) else panic("an assignment has its job")
+    state.assignments.remove((name, id))
+    stop(edit state, id, edit job, :machine_removed, now)
+    save_job(edit state, id, job, now)
+  }
+
+  state.machines.remove(name)
+  dispatch(edit state, now)
 }
 
 // A machine is unresponsive once its agent has gone this long without polling, or without reporting

@@ -10,6 +10,7 @@ pub data Machine {
   capacity: Resources,
   key_hash: Text,                    // of its agent's key
   responsive_until: Moment? = none,  // This is none before its first poll, and once it has passed.
+  is_draining: Bool = false,
 }
 
 pub data MachineIndexes { key_hash: store.Index<Text>, goes_quiet: store.Due }
@@ -27,7 +28,7 @@ pub type Command = Text where 1 <= it.size <= 4_096
 pub data Part { machine: Text, exit_code: Int? = none }
 pub data Run { started_at: Moment, parts: List<Part> }
 
-pub type Outcome = succeeded | failed | timed_out | canceled
+pub type Outcome = succeeded | failed | timed_out | canceled | machine_removed
 
 pub data Job {
   owner: Text,
@@ -120,7 +121,9 @@ pub State is saved_state.Stored {
     State { machines, jobs, assignments } = after
 
     by_admin = tx.role >= admin_role or machines.all_changes(before.machines, (_, was, now) => {
-      was?.capacity == now?.capacity and was?.key_hash == now?.key_hash
+      was?.capacity == now?.capacity
+        and was?.key_hash == now?.key_hash
+        and was?.is_draining == now?.is_draining
     })
 
     tx.guard_rule("only an administrator manages machines", by_admin)
@@ -159,6 +162,12 @@ pub State is saved_state.Stored {
       },
     )
     tx.guard_rule("a job is given what it asked for as it starts, and no more later", only_at_start)
+
+    spares_draining = assignments.all_changes(before.assignments, ((name, _), was, _) => {
+      was is not none or machines.get(name)?.is_draining == false
+    })
+
+    tx.guard_rule("a draining machine gets no new work", spares_draining)
 
     ends_once = jobs.all_changes(before.jobs, (id, was, now) => {
       (was?.outcome is none or was?.outcome == now?.outcome)

@@ -86,3 +86,13 @@ test "only its owner cancels a job" {
     expect broken.contains("cancels") == (user == "bo")
   }
 }
+
+test "a draining machine gets no new work" {
+  var before = sample(), tx = saved_state.fake_tx("ann", at(0))
+  _ = before.machines.update("m2", machine => { machine.is_draining = true })
+  add_job(edit before, "c", need(1, 1, 60))
+  var after = copy before
+  start(edit after, "c", ["m2"])
+  saved_state.run_rules(before, after, edit tx)
+  expect tx.broken_rule is some(rule) and rule.text().contains("draining")
+}
