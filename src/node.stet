@@ -71,6 +71,17 @@ pub fn Node.hold(edit self, hold: Hold) {
   @free_memory_mb -= hold.share.memory_mb
 }
 
+pub fn Node.next_end(self) -> Moment? { @holds.last()?.until }
+
+// Drops the holds that end by `time`.
+pub fn Node.release_through(edit self, time: Moment) {
+  while @holds.last() is some(last) and last.until <= time {
+    @free_cores += last.share.cores
+    @free_memory_mb += last.share.memory_mb
+    _ = @holds.pop()
+  }
+}
+
 // What would be free at `time`, if every job runs until it has to stop and no other starts.
 pub fn Node.free_at(self, time: Moment) -> Room {
   claim result.cores == @capacity.cores - held_cores(@holds, time)

@@ -22,7 +22,9 @@ pub fn Room.less(self, share: Resources) -> Room {
 }
 
 pub type MachineCount = Int where 1 <= it <= 1_000
-pub type Seconds = Int where 1 <= it <= 31_536_000  // up to a year
+
+// Up to 90 days, so that even the end of a full line has a date with a four-digit year.
+pub type Seconds = Int where 1 <= it <= 7_776_000
 
 // What a job asks for. It takes `share` on each of its machines.
 pub data Need { machines: MachineCount, share: Resources, limit_seconds: Seconds }

@@ -26,6 +26,8 @@ pub fn Round.new(take nodes: List<Node>, now: Moment) -> Round {
   Round { now, nodes, reservation: none, spare: 0 }
 }
 
+pub fn Round.into_nodes(take self) -> List<Node> { take @nodes }
+
 pub fn Round.decide(edit self, need: Need) -> Decision {
   claim @now == old @now
 
