@@ -3,6 +3,7 @@ import error
 import json { Json }
 import server/http { Created, Reply, Request, Response, SignedIn }
 import server/verbs { Verbs }
+import ./outlook { Outlook, outlooks }
 import ./queue
 import ./resources { Cores, MachineCount, Megabytes, Need, Resources, Seconds }
 import ./state { admin_role, Command, database, Job, Outcome, Part, State }
@@ -47,6 +48,7 @@ data JobView {
   limit_seconds: Int,
   submitted_at: Moment,
   status: Status,
+  outlook: Outlook? = none,
   started_at: Moment?,
   parts: List<PartView>?,
   outcome: Outcome?,
@@ -73,6 +75,13 @@ fn view(id: Str, job: Job, now: Moment) -> JobView {
   }
 }
 
+// A forecast can be too slow to make while other writers wait, so only reads have an outlook.
+fn with_outlooks(state: State, take views: List<JobView>, now: Moment) -> List<JobView> {
+  found = outlooks(state, views.map(each => each.id), now)
+  for edit each in views { each.outlook = found.get(each.id) }
+  views
+}
+
 data NewJob is Json {
   command: Command,
   machines: MachineCount = 1,
@@ -94,7 +103,9 @@ fn submit(caller: SignedIn<Text>, request: Request, new: NewJob) -> Response {
 
 fn show(caller: SignedIn<Text>, request: Request, id: Str) -> JobView {
   now = Clock.now()
-  database.read(request, state => view(id, job_for(state, caller, id), now))
+  database.read(request, state => {
+    with_outlooks(state, [view(id, job_for(state, caller, id), now)], now)[0]
+  })
 }
 
 fn cancel(caller: SignedIn<Text>, request: Request, id: Str) -> Response {
@@ -122,6 +133,6 @@ fn list(caller: SignedIn<Text>, request: Request, wanted: Wanted) -> JobList {
       own.reversed().page(wanted.from, wanted.limit, (id, job) => view(id, job, now))
     }
 
-    JobList { jobs: page.items, next: page.next }
+    JobList { jobs: with_outlooks(state, page.items, now), next: page.next }
   })
 }

@@ -59,6 +59,8 @@ fn submit(user: TestClient, machines: Int, cores: Int, seconds: Int) -> Text {
 
 fn status(user: TestClient, id: Str) -> Text { user.get("/jobs/{id}").text_at("status") }
 
+fn reason(user: TestClient, id: Str) -> Text { user.get("/jobs/{id}").text_at("outlook.reason") }
+
 // The ids of the jobs that a poll lists.
 fn assigned(agent: TestClient) -> List<Text> {
   work = poll(agent)
@@ -385,5 +387,46 @@ test "removing a drained machine ends its jobs and its key" {
     expect poll(m2).text_at("assignments.0.action") == "stop"
     report(m2, id, `{}`)
     expect root.get("/jobs/{id}").text_at("outcome") == "machine_removed"
+  })
+}
+
+test "each waiting job shows its expected start, and why it isn't sooner" {
+  with_server(() => {
+    root = log_in("root")
+    _ = (add_machine(root, "m1"), add_machine(root, "m2"))
+    _ = submit(root, 1, 4, 600)
+    waiting = [
+      (submit(root, 2, 4, 1_000), "first_in_line", 600s),
+      (submit(root, 1, 4, 2_000), "would_delay_first", 1_600s),
+      (submit(root, 2, 1, 60), "no_room", 3_600s),
+    ]
+
+    for index, (id, why, delay) in waiting {
+      job = root.get("/jobs/{id}")
+      expect job.text_at("outlook.reason") == why
+        and job.is_time_near("outlook.expected_start", delay)
+      expect job.int_at("outlook.place_in_line") == index + 1
+    }
+
+    listed = root.get("/jobs")
+    expect listed.json_at("jobs.2.outlook.held_machines") == `["m1","m2"]`
+    expect not listed.json_at("jobs.3").contains("outlook")
+  })
+}
+
+test "the first job in line says when it waits for an agent or an administrator" {
+  with_server(() => {
+    root = log_in("root")
+    _ = add_machine(root, "m1")
+    (_, id) = (submit(root, 1, 4, 10), submit(root, 1, 4, 60))
+    wait(20s)
+    expect reason(root, id) == "awaiting_stop"
+
+    wait(120s)
+    expect reason(root, id) == "machine_unresponsive"
+    expect root.get("/jobs/{id}").json_at("outlook.expected_start") == "null"
+
+    _ = root.post("/machines/m1/drain", "")
+    expect reason(root, id) == "too_few_machines"
   })
 }
