@@ -2,6 +2,7 @@
 import error
 import json { Json }
 import server/http { Created, Reply, Request, Response, SignedIn }
+import server/jobs as timers
 import server/verbs { Verbs }
 import ./outlook { Outlook, outlooks }
 import ./queue
@@ -13,6 +14,13 @@ pub fn add_routes(edit router: http.Router<Text>) {
   router.read("GET /jobs", list)
   router.read("GET /jobs/:id", show)
   router.write("POST /jobs/:id/cancel", cancel)
+  router.background(() => {
+    timers.when_due(
+      database,
+      s => s.jobs.times(it => it.expires),
+      (state, _, id) => { state.jobs.remove(id) },
+    )
+  })
 }
 
 fn is_admin(caller: SignedIn<Text>) -> Bool { caller.role >= admin_role }

@@ -1,7 +1,7 @@
 // These tests run the real server on a simulated network, disk and clock.
 import json
 import tasks
-import server/scenarios { Reply, TestClient, anonymous, as_user, kill, start, wait }
+import server/scenarios { Reply, TestClient, anonymous, as_user, day, kill, start, wait }
 
 with scenarios
 
@@ -428,5 +428,20 @@ test "the first job in line says when it waits for an agent or an administrator"
 
     _ = root.post("/machines/m1/drain", "")
     expect reason(root, id) == "too_few_machines"
+  })
+}
+
+test "a job is forgotten 90 days after it ends, but never before it ends" {
+  with_server(() => {
+    root = log_in("root")
+    _ = register(root, "m1")
+    (ended, waiting) = (submit(root, 1, 1, 60), submit(root, 1, 1, 60))
+    _ = cancel(root, ended)
+    wait(day * 89)
+    expect status(log_in("root"), ended) == "ended"
+
+    wait(day * 2)
+    expect log_in("root").get("/jobs/{ended}").status() == 404
+    expect status(log_in("root"), waiting) == "waiting"
   })
 }

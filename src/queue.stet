@@ -1,7 +1,12 @@
 // What each event does to the stored queue. Each function is given the time, and uses no port.
 import error
 import ./dispatch { dispatch }
-import ./state { Job, Machine, Outcome, State }
+import ./state { everyone, Job, Machine, Outcome, State }
+
+// These limit the jobs that haven't ended, counting each once for every machine that it needs. That
+// also bounds the work of one round of scheduling, and the rows that it writes.
+const max_parts_per_user = 2_000
+const max_parts = 10_000
 
 pub fn submit(edit state: State, id: Str, take job: Job, now: Moment) {
   // Machines that are out of service count here, since the job can wait for them.
@@ -12,6 +17,14 @@ pub fn submit(edit state: State, id: Str, take job: Job, now: Moment) {
       "The cluster doesn't have enough machines of that size.",
       code: "never_fits",
     )
+  }
+
+  if state.jobs.sum_by(it => it.unended_parts, job.owner) + job.need.machines > max_parts_per_user {
+    fail error.conflict("You have too much in the queue.", code: "over_quota")
+  }
+
+  if state.jobs.sum_by(it => it.unended_parts, everyone) + job.need.machines > max_parts {
+    fail error.conflict("The queue is full.", code: "queue_full")
   }
 
   state.jobs.insert(id, job)

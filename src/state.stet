@@ -47,12 +47,27 @@ pub fn Job.should_stop(self, now: Moment) -> Bool {
   @outcome is not none or (@run is some(run) and now >= @need.deadline(run.started_at))
 }
 
-pub data JobIndexes { owner: store.Index<Text>, waiting_id: store.Index<Text> }
+const ended_jobs_kept = 2_160h  // 90 days
+
+pub data JobIndexes {
+  owner: store.Index<Text>,
+  waiting_id: store.Index<Text>,
+  unended_parts: store.Index<Text>,  // under the job's owner, and again under `everyone`
+  expires: store.Due,
+}
+
+pub const everyone: Str = "*"
 
 pub JobIndexes is store.Indexes<Text, Job> {
   fn add_keys(edit self, id: Text, job: Job) {
     @owner.add(job.owner)
     if job.is_waiting() { @waiting_id.add(id) }
+    if job.ended_at is some(end) {
+      @expires.add(end + ended_jobs_kept)
+    } else {
+      @unended_parts.add_amount(job.owner, job.need.machines)
+      @unended_parts.add_amount(everyone, job.need.machines)
+    }
   }
 }
 
@@ -131,10 +146,13 @@ pub State is saved_state.Stored {
     as_submitted = jobs.all_changes(before.jobs, (_, was, now) => match (was, now) {
       (none, some(job)) => job.owner == tx.user_id
       (some(a), some(b)) => a.owner == b.owner and a.command == b.command and a.need == b.need
-      (_, none) => false
+      (_, none) => was?.ended_at is not none
     })
 
-    tx.guard_rule("a job stays as its owner submitted it", as_submitted)
+    tx.guard_rule(
+      "a job stays as its owner submitted it, and is kept until it has ended",
+      as_submitted,
+    )
 
     within_capacity = assignments.all_changes(
       before.assignments,
@@ -170,7 +188,7 @@ pub State is saved_state.Stored {
     tx.guard_rule("a draining machine gets no new work", spares_draining)
 
     ends_once = jobs.all_changes(before.jobs, (id, was, now) => {
-      (was?.outcome is none or was?.outcome == now?.outcome)
+      (was?.outcome is none or now is none or was?.outcome == now?.outcome)
         and (now?.ended_at is none or assignments.count_by(it => it.job, id) == 0)
     })
 

@@ -96,3 +96,12 @@ test "a draining machine gets no new work" {
   saved_state.run_rules(before, after, edit tx)
   expect tx.broken_rule is some(rule) and rule.text().contains("draining")
 }
+
+test "a job's outcome is final" {
+  var before = sample(), tx = saved_state.fake_tx("ann", at(0))
+  _ = before.jobs.update("a", job => { job.outcome = :failed })
+  var after = copy before
+  _ = after.jobs.update("a", job => { job.outcome = :succeeded })
+  saved_state.run_rules(before, after, edit tx)
+  expect tx.broken_rule is some(rule) and rule.text().contains("final")
+}
