@@ -4,10 +4,13 @@ import server/account { Password }
 import server/http { Anyone, NoLimit, Request, Response, SignedIn, Staff }
 import server/members
 import server/verbs { Verbs }
+import ./queue
 import ./state { database }
 
 pub fn add_routes(edit router: http.Router<Text>) {
   router.write("POST /logout", log_out)
+  router.read("GET /users", list_users)
+  router.write("DELETE /users/:id", remove_user)
 
   // These hash a password, so they get a longer time limit.
   router.with(members.slow, group => {
@@ -41,5 +44,22 @@ fn add_user(admin: Staff<Text>, request: Request, new: NewUser) -> Response {
   hash = members.hash_password(new.password, database)
   database.write(request, admin, (_, tx) => {
     members.add_account(edit tx, new.name, hash, database).to_member().to_response(201)
+  })
+}
+
+data Wanted is http.Query { from: Text = "" }
+data UserList is Json { users: List<members.Member>, next: Text? }
+
+fn list_users(_: Staff<Text>, wanted: Wanted) -> UserList {
+  page = database.members().list(after: wanted.from, limit: 200)
+  UserList { users: page.items, next: page.next }
+}
+
+// Their commands stop running along with their access.
+fn remove_user(admin: Staff<Text>, request: Request, id: Str) -> Response {
+  database.write(request, admin, (state, tx) => {
+    members.remove_account(edit tx, id, members.as_staff(admin), database)
+    queue.cancel_all_of(edit state, id, tx.now)
+    http.empty(204)
   })
 }

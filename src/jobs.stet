@@ -68,7 +68,7 @@ JobView is Json
 fn view(id: Str, job: Job, now: Moment) -> JobView {
   JobView {
     id,
-    owner: job.owner,
+    owner: job.owner_name,
     command: job.command,
     machines: job.need.machines,
     cores: job.need.share.cores,
@@ -103,7 +103,15 @@ fn submit(caller: SignedIn<Text>, request: Request, new: NewJob) -> Response {
   need = Need { machines: new.machines, share, limit_seconds: new.limit_seconds }
   database.write(request, caller, (state, tx) => {
     id = tx.new_id()
-    job = Job { owner: tx.user_id, command: new.command, need, submitted_at: tx.now }
+    owner = tx.members.get(tx.user_id) else panic("the caller is a member")
+    job = Job {
+      owner: owner.id,
+      owner_name: owner.name,
+      command: new.command,
+      need,
+      submitted_at: tx.now,
+    }
+
     queue.submit(edit state, id, job, tx.now)
     Created(view(id, job_for(state, caller, id), tx.now)).respond()
   })

@@ -445,3 +445,29 @@ test "a job is forgotten 90 days after it ends, but never before it ends" {
     expect status(log_in("root"), waiting) == "waiting"
   })
 }
+
+test "removing a user cancels their jobs, and nobody else's" {
+  with_server(() => {
+    root = log_in("root")
+    (ann, bo) = (add_user(root, "ann"), add_user(root, "bo"))
+    m1 = add_machine(root, "m1")
+    (running, waiting, other) = (submit(ann, 1, 2, 60), submit(ann, 1, 4, 60), submit(bo, 1, 2, 90))
+    ann_id = root.get("/users").text_at("users.1.id")
+    expect bo.delete("/users/{ann_id}").status() == 403
+    expect root.delete("/users/{ann_id}").status() == 204 and ann.get("/jobs").status() == 401
+
+    expect [running, waiting, other].map(id => status(root, id)) == ["stopping", "ended", "running"]
+    expect root.get("/jobs/{running}").text_at("owner") == "ann"
+    expect assigned(m1) == [running, other]
+  })
+}
+
+test "a user can be removed even if their name is an email address" {
+  with_server(() => {
+    root = log_in("root")
+    id = root.post("/users", login_of("ann@example.com")).text_at("id")
+    expect root.get("/users").contains(id) and root.delete("/users/{id}").status() == 204
+    expect root.get("/users").int_at("users.size") == 1
+      and root.delete("/users/{id}").status() == 404
+  })
+}

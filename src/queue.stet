@@ -43,6 +43,17 @@ pub fn cancel(edit state: State, id: Str, now: Moment) {
   dispatch(edit state, now)
 }
 
+// It dispatches only at the end, so that none of these jobs starts in place of another.
+pub fn cancel_all_of(edit state: State, owner: Str, now: Moment) {
+  for id in state.jobs.all_with_key(it => it.unended_parts, owner).keys() {
+    var job = state.jobs.get(id) else panic("an indexed job is stored")
+    stop(edit state, id, edit job, :canceled, now)
+    save_job(edit state, id, job, now)
+  }
+
+  dispatch(edit state, now)
+}
+
 // Records that a job's part on `machine` is over. With no `exit_code`, the agent stopped it.
 pub fn report(edit state: State, machine: Str, id: Str, exit_code: Int?, now: Moment) {
   var job = error.found(state.jobs.get(id)), run = error.found(job.run)

@@ -14,7 +14,7 @@ fn cluster(size: Int) -> State {
 // Returns the new job's id, or the code that it's refused with.
 fn try_submit(edit state: State, owner: Str, wanted: Need, now: Moment = at(0)) -> Text {
   id = state.jobs.size().zero_pad(4)
-  job = Job { owner, command: "make", need: wanted, submitted_at: now }
+  job = Job { owner, owner_name: owner, command: "make", need: wanted, submitted_at: now }
   submit(edit state, id, job, now) catch e { return e.client_code() }
   id
 }

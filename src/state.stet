@@ -32,6 +32,7 @@ pub type Outcome = succeeded | failed | timed_out | canceled | machine_removed
 
 pub data Job {
   owner: Text,
+  owner_name: Text,  // This outlasts their account.
   command: Command,
   need: Need,
   submitted_at: Moment,

@@ -15,7 +15,13 @@ fn sample() -> State {
 }
 
 fn add_job(edit state: State, id: Str, wanted: Need) {
-  state.jobs.insert(id, Job { owner: "ann", command: "make", need: wanted, submitted_at: at(0) })
+  state.jobs.insert(id, Job {
+    owner: "ann",
+    owner_name: "ann",
+    command: "make",
+    need: wanted,
+    submitted_at: at(0),
+  })
 }
 
 fn start(edit state: State, id: Str, machines: [Str], second: Int = 0) {
