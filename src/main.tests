@@ -1,6 +1,8 @@
 // These tests run the real server on a simulated network, disk and clock.
 import json
 import tasks
+import server/access_test { Customer }
+import server/request_search
 import server/scenarios { Reply, TestClient, anonymous, as_user, day, kill, start, wait }
 
 with scenarios
@@ -470,4 +472,89 @@ test "a user can be removed even if their name is an email address" {
     expect root.get("/users").int_at("users.size") == 1
       and root.delete("/users/{id}").status() == 404
   })
+}
+
+fn submit_with_key(user: TestClient, i: Int) -> Reply {
+  user.with_header("idempotency-key", "key-{i}").post("/jobs", job_body(2, 4, 3_600))
+}
+
+// This runs many times, each with a different crash, power loss or disk fault inside `simulate`.
+test "whatever fails, an accepted job is kept once, and is on all of its machines or none" {
+  with_server(() => {
+    root = log_in("root")
+    (m1, m2) = (add_machine(root, "m1"), add_machine(root, "m2"))
+    replies = simulate(() => tasks.map_index(2, i => submit_with_key(root, i)))
+    for reply in replies {
+      if reply.end is :status(201) { expect root.get("/jobs").contains(reply.text_at("id")) }
+    }
+
+    expect assigned(m1) == assigned(m2)
+
+    // A client that got no reply can't tell if its job was saved, so it tries again.
+    ids = tasks.map_index(2, i => submit_with_key(root, i).text_at("id")).sorted()
+    expect root.get("/jobs").int_at("jobs.size") == 2
+    expect assigned(m1) == ids[..1] and assigned(m2) == ids[..1]
+  })
+}
+
+test "whatever fails, agents that repeat their reports end one job and start the next" {
+  with_server(() => {
+    root = log_in("root")
+    agents = [add_machine(root, "m1"), add_machine(root, "m2")]
+    (first, next) = (submit(root, 2, 4, 3_600), submit(root, 2, 4, 3_600))
+    replies = simulate(() => {
+      tasks.map_index(2, i => agents[i].post("/agent/jobs/{first}/report", `{"exit_code":0}`))
+    })
+
+    for i, reply in replies {
+      if reply.end is not :status(204) { report(agents[i], first) }
+    }
+
+    expect root.get("/jobs/{first}").text_at("outcome") == "succeeded"
+    for agent in agents { _ = poll(agent) }
+    expect agents.all(agent => assigned(agent) == [next])
+  })
+}
+
+// Every user's jobs go to the same machine.
+fn with_cluster(scene: fn()) {
+  with_server(() => {
+    _ = add_machine(log_in("root"), "shared")
+    scene()
+  })
+}
+
+fn set_up_user(name: Str) -> Customer {
+  root = log_in("root")
+  (user, spare) = (add_user(root, name), log_in(name))
+  for _ in 0..2 { _ = user.post("/jobs", job_body(1, 4, 60, "make {name}")) }
+  Customer {
+    people: [user],
+    staff: [root],
+    staff_only: ["/users/*", "POST DELETE /machines/*"],
+    leavers: [(spare, spare.new_request("POST", "/logout", ""))],
+  }
+}
+
+test "each route keeps users apart" {
+  set_time_limit(5m)
+
+  // Everyone sees the machines' load. Agents serve all users, and the scenes above cover them.
+  access_test.run(with_cluster, set_up_user, [
+    :shared_reply("GET /machines"),
+    :untested("/agent/*"),
+  ])
+}
+
+fn set_up_user_and_agent(name: Str) -> Customer {
+  agent = add_machine(log_in("root"), "machine-{name}")
+  var customer = set_up_user(name)
+  for id in assigned(agent) { report(agent, id) }
+  customer.people.push(agent)
+  customer
+}
+
+// This fails if a generated request breaks a rule in state.stet, causes a panic or gets a 500.
+test "no sequence of requests breaks a rule" (seed: request_search.Seed) {
+  request_search.run(with_server, seed, set_up_user_and_agent)
 }
