@@ -28,9 +28,7 @@ pub fn nodes_in_service(state: State) -> List<Node> {
 
 // The id and the need of each waiting job, oldest first.
 pub fn waiting_line(state: State) -> List<(Text, Need)> {
-  var line = List<(Text, Need)>()
-  for row in state.jobs.all_by(it => it.waiting_id) { line.push((row.key(), row.value().need)) }
-  line
+  state.jobs.all_by(it => it.waiting_id).map(row => (row.key(), row.read(job => job.need)))
 }
 
 fn start(edit state: State, id: Str, machines: [Text], now: Moment) {

@@ -1,0 +1,127 @@
+#!/usr/bin/env python3
+"""Fills the built server to its limits, and prints how long each route then takes.
+
+Usage: slow/full_queue.py PROGRAM [PORT]
+"""
+import http.client
+import json
+import os
+import re
+import subprocess
+import sys
+import tempfile
+import time
+
+PROGRAM = os.path.abspath(sys.argv[1])
+PORT = sys.argv[2] if len(sys.argv) > 2 else "8099"
+MAX_PARTS, MAX_PARTS_PER_USER = 10_000, 2_000
+
+
+class Cluster:
+    def __init__(self, machines, cores):
+        self.connection = http.client.HTTPConnection("127.0.0.1", int(PORT))
+        self.root = self.log_in("root")
+        self.users = []
+        for i in range(MAX_PARTS // MAX_PARTS_PER_USER):
+            self.call("POST", "/users", self.root, name=f"user{i}", password="a long password")
+            self.users.append(self.log_in(f"user{i}"))
+        self.keys = {}
+        for i in range(machines):
+            made = self.call("POST", "/machines", self.root, name=f"m{i}", cores=cores, memory_mb=10**6)
+            self.keys[made["name"]] = made["key"]
+        self.parts, self.polled_at = 0, 0
+
+    def call(self, method, path, token, **body):
+        headers = {"content-type": "application/json"}
+        if token:
+            headers["authorization"] = f"Bearer {token}"
+        self.connection.request(method, path, json.dumps(body) if body else None, headers)
+        reply = self.connection.getresponse()
+        text = reply.read()
+        assert reply.status < 300, (method, path, reply.status, text)
+        return json.loads(text) if text else None
+
+    def log_in(self, name):
+        return self.call("POST", "/login", None, name=name, password="a long password")["token"]
+
+    def keep_polling(self):
+        if time.time() - self.polled_at > 40:
+            for key in self.keys.values():
+                self.call("POST", "/agent/poll", key)
+            self.polled_at = time.time()
+
+    def submit(self, machines, cores, seconds):
+        self.keep_polling()
+        user = self.users[self.parts // MAX_PARTS_PER_USER]
+        self.parts += machines
+        need = dict(machines=machines, cores=cores, memory_mb=1, limit_seconds=seconds)
+        return self.call("POST", "/jobs", user, command="x" * 4096, **need)["id"]
+
+    def timed(self, method, path, token, **body):
+        start = time.time()
+        reply = self.call(method, path, token, **body)
+        route = re.sub("m?[0-9a-f]{32}", "ID", path)
+        print(f"  {method:6} {route:24} {1000 * (time.time() - start):5.0f} ms", flush=True)
+        return reply
+
+    def time_routes(self, running, last):
+        assert self.timed("GET", f"/jobs/{last}", self.root)["outlook"]["expected_start"]
+        self.timed("GET", "/jobs?limit=200", self.root)
+        self.timed("GET", "/machines", self.root)
+        self.timed("POST", f"/agent/jobs/{running}/report", self.keys["m0"], exit_code=0)
+        self.timed("POST", "/agent/poll", self.keys["m0"])
+        self.timed("POST", f"/jobs/{last}/cancel", self.root)
+        self.timed("POST", "/machines/m0/drain", self.root)
+        self.timed("DELETE", "/machines/m0", self.root)
+        user = self.call("GET", "/users", self.root)["users"][-1]
+        self.timed("DELETE", f"/users/{user['id']}", self.root)
+
+
+def long_line_behind_a_wide_job():
+    """Every waiting job has room on most machines, and would delay the first."""
+    cluster = Cluster(machines=1000, cores=8)
+    running = cluster.submit(1000, 1, 7200)
+    for i in range(2):
+        cluster.submit(1000, 1, 7300 + i)
+    cluster.submit(1000, 8, 60)
+    while cluster.parts < MAX_PARTS:
+        last = cluster.submit(1, 1 + cluster.parts % 5, 20_000 + cluster.parts)
+    cluster.time_routes(running, last)
+
+
+def thousands_start_at_once():
+    """One report frees the largest machine for as many jobs as it has cores."""
+    cluster = Cluster(machines=1, cores=4096)
+    running = cluster.submit(1, 4096, 7200)
+    while cluster.parts < MAX_PARTS:
+        last = cluster.submit(1, 1, 7_776_000 - cluster.parts)
+    cluster.time_routes(running, last)
+
+
+def crowded_machines():
+    """Half of the queue is running on a few machines, and the other half has room beside it."""
+    cluster = Cluster(machines=2, cores=4096)
+    running = cluster.submit(2, 1, 7200)
+    while cluster.parts < MAX_PARTS // 2:
+        cluster.submit(2, 1, 7200 + cluster.parts)
+    cluster.submit(2, 4096, 60)
+    while cluster.parts < MAX_PARTS:
+        last = cluster.submit(1, 1, 20_000 + cluster.parts)
+    cluster.time_routes(running, last)
+
+
+for scene in [long_line_behind_a_wide_job, thousands_start_at_once, crowded_machines]:
+    with tempfile.TemporaryDirectory() as folder:
+        settings = {"PORT": PORT, "ADMIN_NAME": "root", "ADMIN_PASSWORD": "a long password"}
+        server = subprocess.Popen(
+            [PROGRAM], cwd=folder, env=settings, stdout=subprocess.PIPE, stderr=subprocess.DEVNULL
+        )
+        try:
+            server.stdout.readline()
+            print(scene.__doc__, flush=True)
+            began = time.time()
+            scene()
+            print(f"  {time.time() - began:.0f} s in all", flush=True)
+        finally:
+            server.terminate()
+            server.wait()
