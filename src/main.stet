@@ -7,11 +7,13 @@ import server/auth
 import server/config
 import server/http
 import server/members
+import server/rules
 import server/saved_state
 import ./accounts
 import ./agents
 import ./jobs
 import ./machines
+import ./queue
 import ./state { admin_role, database }
 
 fn add_routes(edit router: http.Router<Text>) {
@@ -28,6 +30,16 @@ fn sign_in(request: http.SignInRequest) -> auth.SignIn<Text> {
   members.identify_caller(request, database.members())
 }
 
+// If this can't be saved, as on a full disk, the server should still start and answer reads.
+fn note_restart() {
+  database.change(rules.no_caller(), (state, tx) => {
+    tx.allow_when_full()
+    queue.note_restart(edit state, tx.now)
+  }) catch e {
+    Log.line("couldn't give the agents time to poll again: {e}")
+  }
+}
+
 fn main() {
   system.private_file_modes()  // so that this machine's other users can't read what it saves
   host = settings.host("HOST") else "127.0.0.1"
@@ -42,6 +54,7 @@ fn main() {
   http_config.validate(host)
   with saved_state.Store = database.open() {
     members.add_admin_from_env("ADMIN_NAME", "ADMIN_PASSWORD", database, role: admin_role)
+    note_restart()
     cores.each(config.core_count(port), _ => {
       http.serve(
         host,

@@ -558,3 +558,22 @@ fn set_up_user_and_agent(name: Str) -> Customer {
 test "no sequence of requests breaks a rule" (seed: request_search.Seed) {
   request_search.run(with_server, seed, set_up_user_and_agent)
 }
+
+test "the server's own outage doesn't give away the machines that are held for a job" {
+  with_server(() => {
+    root = log_in("root")
+    (m1, m2, m3) = (add_machine(root, "m1"), add_machine(root, "m2"), add_machine(root, "m3"))
+    (soon, late) = (submit(root, 1, 4, 1_000), submit(root, 1, 4, 9_000))
+    (large, _) = (submit(root, 2, 4, 60), submit(root, 1, 4, 5_000))
+
+    kill()
+    wait(300s)
+    start([])
+    wait(5s)
+
+    // If m1 counted as dead until its poll, the large job would wait for m2, and m3 would be free.
+    expect assigned(m2) == [late] and assigned(m3) == [] and assigned(m1) == [soon]
+    report(m1, soon)
+    expect assigned(m3) == [large]
+  })
+}

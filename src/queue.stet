@@ -151,6 +151,15 @@ pub fn note_poll(edit state: State, name: Str, now: Moment) {
   if was_unresponsive { dispatch(edit state, now) }
 }
 
+// No agent could poll while the server was down, so that time isn't held against them.
+pub fn note_restart(edit state: State, now: Moment) {
+  for name in state.machines.all().keys() {
+    _ = state.machines.update(name, machine => {
+      if machine.responsive_until is not none { machine.responsive_until = now + patience }
+    })
+  }
+}
+
 pub fn mark_unresponsive(edit state: State, name: Str, now: Moment) {
   _ = state.machines.update(name, machine => { machine.responsive_until = none })
   dispatch(edit state, now)
