@@ -31,5 +31,7 @@ pub data Need { machines: MachineCount, share: Resources, limit_seconds: Seconds
 
 // When a job that starts at `start` has to have stopped.
 pub fn Need.deadline(self, start: Moment) -> Moment {
+  claim result == start + 1s * @limit_seconds
+
   start + Duration.from_seconds(@limit_seconds)
 }

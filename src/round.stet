@@ -1,6 +1,8 @@
 // One round of scheduling, which decides about each waiting job in turn, oldest first.
 import ./node { Hold, Node }
-import ./reservation { Reservation, could_start, is_earliest, is_lost, is_usable, reserve }
+import ./reservation {
+  Reservation, could_start, has_enough, is_earliest, is_lost, is_usable, reserve,
+}
 import ./resources { Need }
 
 pub type Decision =
@@ -23,6 +25,8 @@ pub type Round {
   }
 
 pub fn Round.new(take nodes: List<Node>, now: Moment) -> Round {
+  claim result.nodes == old nodes and result.now == now and result.reservation is none
+
   Round { now, nodes, reservation: none, spare: 0 }
 }
 
@@ -43,10 +47,16 @@ pub fn Round.decide(edit self, need: Need) -> Decision {
     old @reservation is none
       and @reservation == made
       and made.need == need
+      and made.start >= @now
       and is_earliest(@nodes, made, @now)
+      and (made.pool is :responsive) == has_enough(@nodes, :responsive, need)
   } else {
     @reservation == old @reservation
   }
+
+  // A blocked job goes without that promise only if an older one has it, or if it could never fit.
+  claim if result is :no_room { old @reservation is not none }
+  claim if result is :too_few_machines { not has_enough(@nodes, :with_unresponsive, need) }
 
   // A job that has room starts, unless it would still be running at the first blocked job's start.
   claim (result is :start(_) | :would_delay_first)
