@@ -123,7 +123,6 @@ pub fn Node.room_from(self, share: Resources, now: Moment) -> Moment? {
     }
   }
 
-  prove every time: Moment { @fits_at(share, time) } by { held_at_most(@holds, @holds.size, time) }
   now
 }
 

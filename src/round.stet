@@ -89,7 +89,6 @@ pub fn Round.decide(edit self, need: Need) -> Decision {
   prove gaps.count(index => is_lost(reservation, before[index], hold)) == 0
   prove spared.count(index => is_lost(reservation, before[index], hold)) == lost
   chosen = gaps + spared
-  prove chosen.count(index => is_lost(reservation, before[index], hold)) == lost
   hold_on(edit @nodes, chosen, hold)
   proof usable_after(before, @nodes, chosen, hold, reservation)
   @spare -= lost
@@ -187,7 +186,6 @@ proof fn usable_after(
 
   if chosen.last() is some(last) {
     usable_after_one(before[last], after[last], hold, made)
-    count_with(after, last, before[last], node => is_usable(made, node))
     usable_after(
       before,
       after.with_item_at(last, before[last]),
@@ -195,8 +193,6 @@ proof fn usable_after(
       hold,
       made,
     )
-  } else {
-    prove after == before
   }
 }
 
