@@ -20,3 +20,27 @@
 6. A job that was accepted is never lost, and never started twice.
 7. Only a job's owner and the administrators can see or cancel it, and an agent can only see and
    report the work of its own machine.
+
+## Other rules
+- A machine is unresponsive until its first poll. It's unresponsive again after 90 to 120 seconds
+  without one, or that long without reporting a job that it should have stopped. The time that the
+  server was down doesn't count. An unresponsive machine gets no new work.
+- The first blocked job relies on unresponsive machines only if it can't do without them, and never
+  on draining ones.
+- A job's share of a machine is freed only by that machine's report, or by removing the machine. So
+  an agent that reports late does delay the first blocked job.
+- Each machine's share is freed as its own agent reports. If one part of a job fails, the others are
+  told to stop, and the first thing that went wrong is the outcome. Nothing is retried.
+- An agent is believed: exit code 0 is a success, even if it's reported after the limit.
+- Of the machines that a job may take, it gets the fullest, and those that the first blocked job
+  won't miss come first.
+- A job that the registered machines could never hold is refused with 422. If its machines are
+  removed later, it waits until others are added or it's canceled.
+- Canceling a job that already has another outcome gets 409.
+- When the line is too long to forecast exactly, the rest of it is forecast in strict order, so a
+  small job far back may be told a later start than it gets.
+- A job is forgotten 90 days after it ends.
+- There may be 1,000 machines, each with up to 4,096 cores and 1,000,000,000 MB. A command may have
+  4,096 bytes, and a time limit may be 90 days.
+- Counting each job once for every machine that it needs, a user may have 2,000 that haven't ended,
+  and the whole queue 10,000. Past that, a submission gets 409.

@@ -1,4 +1,102 @@
 # Batch queue with backfill
 
-An HTTP batch queue that holds machines for the oldest blocked job, and lets later jobs use the gaps
-when they won't delay it.
+An HTTP batch queue. Jobs start oldest first. When one doesn't fit, the queue works out its earliest
+start and holds machines for it. Later jobs fill the idle capacity, but only if running to their
+full limits wouldn't delay it.
+
+## Running it
+
+    stet build
+    ADMIN_NAME=root ADMIN_PASSWORD='a long password' tmp/main
+
+It listens on `HOST` and `PORT` (127.0.0.1:8080), and keeps its data in the folder `DATA` (data).
+In another shell, log in, register a machine, and play its agent:
+
+    api() { curl -s "127.0.0.1:8080$2" -H "Authorization: Bearer $1" ${3:+--json "$3"}; echo; }
+    field() { sed "s/.*\"$1\":\"\([^\"]*\)\".*/\1/"; }
+
+    ROOT=$(curl -s 127.0.0.1:8080/login --json '{"name":"root","password":"a long password"}' | field token)
+    KEY=$(api $ROOT /machines '{"name":"m1","cores":8,"memory_mb":32000}' | field key)
+    api $KEY /agent/poll '{}'
+
+    job() { api $ROOT /jobs "{\"command\":\"$1\",\"cores\":$2,\"memory_mb\":1000,\"limit_seconds\":$3}" | field id; }
+    BUILD=$(job build 4 3600)
+    TRAIN=$(job train 8 7200)   # This waits for the whole machine.
+    LINT=$(job lint 2 300)      # This fits in the gap.
+    api $ROOT /jobs/$TRAIN      # Its outlook says "first_in_line", and a start in an hour.
+
+    api $KEY /agent/poll '{}'   # build and lint
+    for id in $BUILD $LINT; do api $KEY /agent/jobs/$id/report '{"exit_code":0}'; done
+    api $KEY /agent/poll '{}'   # train
+
+## The API
+
+Bodies are JSON, and a token or a key goes in `Authorization: Bearer`. To retry a submission safely,
+send an `Idempotency-Key` header. A list that has a `next` goes on at `?from=NEXT`.
+
+| Who | Route | What it does |
+|-|-|-|
+| Anyone | `POST /login` | Takes `name` and `password`, and returns a `token` |
+| Users | `POST /jobs` | Takes `command`, `limit_seconds`, `machines` (1 if left out), and the `cores` and `memory_mb` for each machine |
+| | `GET /jobs`, `GET /jobs/:id` | Your jobs, newest first. An administrator sees everyone's |
+| | `POST /jobs/:id/cancel` | Cancels a waiting or running job |
+| | `GET /machines` | Each machine's size, load and condition |
+| | `POST /password`, `POST /logout` | The first takes `old_password` and `password` |
+| Administrators | `POST /machines` | Takes `name`, `cores` and `memory_mb`, and returns the agent's `key`, just once |
+| | `POST /machines/:name/drain`, `/resume` | Stops giving it new work, or starts again |
+| | `POST /machines/:name/key` | Replaces its key |
+| | `DELETE /machines/:name` | Removes a draining machine, and gives up on any jobs that it still has |
+| | `POST /users`, `GET /users`, `DELETE /users/:id` | The first takes `name` and `password`. Removing a user cancels their jobs |
+| Agents | `POST /agent/poll` | Lists the machine's `assignments` |
+| | `POST /agent/jobs/:id/report` | Takes `exit_code`, or `{}` if the agent stopped the job or never launched it |
+
+A job's `status` is `waiting`, `running`, `stopping` or `ended`. Its `outcome` is `succeeded`,
+`failed`, `timed_out`, `canceled` or `machine_removed`.
+
+**Expected starts.** When you `GET` a waiting job, its `outlook` has its `place_in_line`, an
+`expected_start`, a `reason` and an `explanation` in words. The first blocked job also has
+`held_machines`, which are those that it could start on.
+
+| `reason` | The job |
+|-|-|
+| `first_in_line` | Is the first blocked job. Later jobs can't push its start back |
+| `awaiting_stop` | Is that job, and only waits for agents to report jobs that are due to stop |
+| `machine_unresponsive` | Is that job, and needs a machine that isn't responding |
+| `no_room` | Is behind that job, and doesn't fit now |
+| `would_delay_first` | Fits now, but would delay that job |
+| `too_few_machines` | Wouldn't fit on the machines that aren't draining, even if they were idle |
+| `starting` | Is about to start |
+
+The expected start supposes that every job runs to its limit and no more arrive, so for jobs behind
+the first it can move either way. It's null if it depends on a machine coming back into service.
+
+**An agent** should poll every few seconds. Each assignment has the `job`, its `command`, `cores`,
+`memory_mb` and `machines`, a `stop_at` time, and an `action`, which is `run` or `stop`. It's listed
+in every poll until it's reported, so the agent has to remember what it has launched. The agent
+enforces the limits: it kills the job at `stop_at` or on `stop`, and then reports. Repeating a report
+is harmless.
+
+## How sure it is
+
+**Proved** of the scheduler (src/node.stet, src/reservation.stet and src/round.stet), for any
+machines and any line of jobs:
+- It never holds more cores or memory than a machine has.
+- It starts a job on exactly as many different machines as it asked for, or on none.
+- It promises the first blocked job the earliest time at which that could start on the machines that
+  it may rely on (NOTES.md says which). Whatever it starts later in the same round, that job can still
+  start then, even if every job runs to its limit.
+- A job that has room starts, if no older job is blocked or it would end by the promised start.
+
+**Checked on every change** to the stored data, which is refused otherwise (src/state.stet): no
+machine is assigned more than it has, a job starts once and with all of its machines, a draining
+machine gets nothing new, and only its owner or an administrator cancels a job.
+
+**Only tested:**
+- That a longer job starts whenever some choice of machines wouldn't delay the first blocked job.
+  It's compared with a model that tries every choice.
+- Loading the scheduler from the stored queue and saving its decisions, and so that a promise is
+  kept from one round to the next.
+- The expected starts, the routes, who may see what, and surviving crashes and disk faults.
+
+`slow/full_queue.py tmp/main` fills the queue to its limits, in about seven minutes. There, on four
+cores, a write took up to about 0.2 s, and reading expected starts up to about 0.5 s.

@@ -1,4 +1,8 @@
 // A batch queue with backfill. NOTES.md lists the rules that must always hold.
+//
+// accounts, agents, jobs and machines have the routes, which edit the stored data (state) through
+// queue. After each edit, dispatch runs the scheduler, which is round, reservation and node. For
+// reads, forecast and outlook play the same scheduler forward.
 
 import cores
 import settings
