@@ -25,8 +25,8 @@
 - A machine is unresponsive until its first poll. It's unresponsive again after 90 to 120 seconds
   without one, or that long without reporting a job that it should have stopped. The time that the
   server was down doesn't count. An unresponsive machine gets no new work.
-- The first blocked job relies on unresponsive machines only if it can't do without them, and never
-  on draining ones.
+- The first blocked job relies on as few unresponsive machines as it can, and never on draining
+  ones. So if it needs any, it holds every responsive machine that's large enough.
 - A job's share of a machine is freed only by that machine's report, or by removing the machine. So
   an agent that reports late does delay the first blocked job.
 - Each machine's share is freed as its own agent reports. If one part of a job fails, the others are

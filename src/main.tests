@@ -577,3 +577,19 @@ test "the server's own outage doesn't give away the machines that are held for a
     expect assigned(m3) == [large]
   })
 }
+
+test "a large job keeps its hold through an outage, even if another machine is dead for good" {
+  with_server(() => {
+    root = log_in("root")
+    (m1, m2) = (add_machine(root, "m1"), add_machine(root, "m2"))
+    _ = register(root, "dead")
+    (first, large) = (submit(root, 1, 2, 600), submit(root, 2, 4, 60))
+    _ = submit(root, 1, 2, 9_000)
+    pass_minutes(3, [m1])
+    expect reason(root, large) == "machine_unresponsive" and assigned(m1) == [first]
+
+    report(m1, first)
+    expect assigned(m1) == []
+    expect assigned(m2) == [large] and assigned(m1) == [large]
+  })
+}

@@ -60,7 +60,7 @@ pub fn outlooks(state: State, ids: [Text], now: Moment) -> Map<Text, Outlook> {
 fn reason_for(decision: Decision, now: Moment) -> Reason {
   match decision {
     :start(_) => :starting
-    :first_blocked(made) if made.pool is :with_unresponsive => :machine_unresponsive
+    :first_blocked(made) if made.unresponsive > 0 => :machine_unresponsive
     :first_blocked(made) if made.start == now => :awaiting_stop
     :first_blocked(_) => :first_in_line
     :no_room => :no_room

@@ -1,7 +1,7 @@
 // One round of scheduling, which decides about each waiting job in turn, oldest first.
 import ./node { Hold, Node }
 import ./reservation {
-  Reservation, could_start, has_enough, is_earliest, is_lost, is_usable, reserve,
+  Reservation, could_start, count_ready, has_enough, is_earliest, is_lost, reserve, shortfall,
 }
 import ./resources { Need }
 
@@ -16,12 +16,15 @@ pub type Round {
   pub readonly now: Moment,
   pub readonly nodes: List<Node>,
   pub readonly reservation: Reservation?,  // for the first blocked job, once it's been reached
-  spare: Int,  // how many more machines than it needs could be used by that job at its start
+  // how many more responsive machines than it needs have room for that job at its start
+  spare: Int,
 }
   // Whatever has started since, the first blocked job can still start when it was promised.
-  claim if @reservation is some(made) { could_start(@nodes, made.pool, made.need, made.start) }
+  claim if @reservation is some(made) { could_start(@nodes, made, made.start) }
   claim if @reservation is some(made) {
-    0 <= @spare == @nodes.count(node => is_usable(made, node)) - made.need.machines
+    @spare
+      == count_ready(@nodes, true, made.need.share, made.start)
+        - (made.need.machines - made.unresponsive)
   }
 
 pub fn Round.new(take nodes: List<Node>, now: Moment) -> Round {
@@ -47,16 +50,15 @@ pub fn Round.decide(edit self, need: Need) -> Decision {
     old @reservation is none
       and @reservation == made
       and made.need == need
-      and made.start >= @now
+      and made.unresponsive == shortfall(@nodes, need)
       and is_earliest(@nodes, made, @now)
-      and (made.pool is :responsive) == has_enough(@nodes, :responsive, need)
   } else {
     @reservation == old @reservation
   }
 
   // A blocked job goes without that promise only if an older one has it, or if it could never fit.
   claim if result is :no_room { old @reservation is not none }
-  claim if result is :too_few_machines { not has_enough(@nodes, :with_unresponsive, need) }
+  claim if result is :too_few_machines { not has_enough(@nodes, need) }
 
   // A job that has room starts, unless it would still be running at the first blocked job's start.
   claim (result is :start(_) | :would_delay_first)
@@ -104,7 +106,8 @@ fn Round.block(edit self, need: Need) -> Decision {
   if @reservation is not none { return :no_room }
   made = reserve(@nodes, need, @now) else panic("there are enough machines")
   @reservation = made
-  @spare = @nodes.count(node => made.can_use(node)) - need.machines
+  ready = @nodes.count(node => node.is_responsive and made.can_use(node))
+  @spare = ready - (need.machines - made.unresponsive)
   :first_blocked(made)
 }
 
@@ -179,10 +182,12 @@ proof fn usable_after(
   made: Reservation,
 ) {
   require are_distinct(chosen) and is_held(before, after, chosen, hold)
-  require every index in chosen { index < before.size }
-  claim after.count(node => is_usable(made, node))
-    == before.count(node => is_usable(made, node))
+  require every index in chosen { index < before.size and before[index].is_responsive }
+  claim count_ready(after, true, made.need.share, made.start)
+    == count_ready(before, true, made.need.share, made.start)
       - chosen.count(index => is_lost(made, before[index], hold))
+  claim count_ready(after, false, made.need.share, made.start)
+    == count_ready(before, false, made.need.share, made.start)
 
   if chosen.last() is some(last) {
     usable_after_one(before[last], after[last], hold, made)
@@ -198,6 +203,6 @@ proof fn usable_after(
 
 proof fn usable_after_one(before: Node, after: Node, hold: Hold, made: Reservation) {
   require after.adds(before, hold)
-  claim Int(is_usable(made, after))
-    == Int(is_usable(made, before)) - Int(is_lost(made, before, hold))
+  claim Int(after.fits_at(made.need.share, made.start))
+    == Int(before.fits_at(made.need.share, made.start)) - Int(is_lost(made, before, hold))
 }

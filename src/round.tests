@@ -6,7 +6,7 @@ fn decide_all(take nodes: List<Node>, line: [Need]) -> List<Decision> {
 }
 
 fn promised(wanted: Need, second: Int) -> Decision {
-  :first_blocked(Reservation { need: wanted, start: at(second), pool: :responsive })
+  :first_blocked(Reservation { need: wanted, start: at(second) })
 }
 
 test "jobs start in order, on the fullest machines that have room" {
@@ -69,16 +69,33 @@ fn Host.admits(self, cores: Int, memory: Int, second: Int? = none) -> Bool {
     and tasks.sum(task => task.memory) + memory <= 1 + @extra_memory
 }
 
-fn model_start(hosts: [Host], ask: Ask, counts_down: Bool) -> Int? {
+// When the job could start, if the machines in `back` answer again.
+fn model_start(hosts: [Host], ask: Ask, back: [Size]) -> Int? {
   for second in 0..=4 {
-    ready = hosts.count(host => {
-      (host.is_up or counts_down) and host.admits(ask.cores, ask.memory, second)
-    })
+    var ready = 0
+    for index, host in hosts {
+      if (host.is_up or back.has(index)) and host.admits(ask.cores, ask.memory, second) {
+        ready += 1
+      }
+    }
 
     if ready >= ask.hosts { return second }
   }
 
   none
+}
+
+// When it could start after each of the smallest recoveries that would let it. If the machines that
+// are up will do, that's just one time.
+fn model_starts(hosts: [Host], ask: Ask) -> List<Int> {
+  var recoveries: List<List<Size>> = [[]]
+  for index, host in hosts {
+    if not host.is_up { recoveries += recoveries.map(back => back + [index]) }
+  }
+
+  recoveries.retain(back => model_start(hosts, ask, back) is not none)
+  fewest = recoveries.map(back => back.size).min()
+  recoveries.filter(back => back.size == fewest).filter_map(back => model_start(hosts, ask, back))
 }
 
 // Every set of machines on which the job has room now.
@@ -127,12 +144,12 @@ test "a job starts just when some set of machines wouldn't delay the first block
   line: List<Ask>,
 ) {
   var hosts = drawn.map(host => host.within_capacity())
-  var round = Round(hosts.map(host => host.to_node()), at(0)), first: (Ask, Bool, Int)? = none
+  var round = Round(hosts.map(host => host.to_node()), at(0)), first: (Ask, List<Int>)? = none
   for ask in line {
     possible = model_placements(hosts, ask)
     allowed = possible.filter(chosen => {
-      first is not some((blocked, counts_down, start))
-        or model_start(model_run(hosts, ask, chosen), blocked, counts_down) == start
+      first is not some((blocked, starts))
+        or model_starts(model_run(hosts, ask, chosen), blocked) == starts
     })
 
     decision = round.decide(ask.to_need())
@@ -142,15 +159,14 @@ test "a job starts just when some set of machines wouldn't delay the first block
       hosts = model_run(hosts, ask, chosen)
     } else if not possible.is_empty() {
       expect decision == :would_delay_first
-    } else if model_start(hosts, ask, true) is none {
+    } else if model_starts(hosts, ask).is_empty() {
       expect decision == :too_few_machines
     } else if first is not none {
       expect decision == :no_room
     } else {
-      counts_down = model_start(hosts, ask, false) is none
-      start = model_start(hosts, ask, counts_down) else panic("it fits on idle machines")
-      expect decision is :first_blocked(made) and made.start == at(start)
-      first = (ask, counts_down, start)
+      starts = model_starts(hosts, ask)
+      expect decision is :first_blocked(made) and made.start.seconds() == starts.min()
+      first = (ask, starts)
     }
   }
 }
