@@ -85,15 +85,13 @@ machines and any line of jobs:
 - It promises the first blocked job the earliest time at which that could start on the machines that
   it may rely on (NOTES.md says which). Whatever it starts later in the same round, that job can still
   start then, even if every job runs to its limit.
-- A job that has room starts, if no older job is blocked or it would end by the promised start.
+- A job that has room starts, unless every choice of machines would delay the first blocked job.
 
 **Checked on every change** to the stored data, which is refused otherwise (src/state.stet): no
 machine is assigned more than it has, a job starts once and with all of its machines, a draining
 machine gets nothing new, and only its owner or an administrator cancels a job.
 
 **Only tested:**
-- That a longer job starts whenever some choice of machines wouldn't delay the first blocked job.
-  It's compared with a model that tries every choice.
 - Loading the scheduler from the stored queue and saving its decisions, and so that a promise is
   kept from one round to the next.
 - The expected starts, the routes, who may see what, and surviving crashes and disk faults.

@@ -1,4 +1,6 @@
 // One round of scheduling, which decides about each waiting job in turn, oldest first.
+part proofs/round
+
 import ./node { Hold, Node }
 import ./reservation {
   Reservation, could_start, count_ready, has_enough, is_earliest, is_lost, reserve, shortfall,
@@ -60,11 +62,13 @@ pub fn Round.decide(edit self, need: Need) -> Decision {
   claim if result is :no_room { old @reservation is not none }
   claim if result is :too_few_machines { not has_enough(@nodes, need) }
 
-  // A job that has room starts, unless it would still be running at the first blocked job's start.
+  // A job that has room starts, unless every choice of machines would delay the first blocked job.
   claim (result is :start(_) | :would_delay_first)
     == ((old @nodes).count(node => can_take(node, need)) >= need.machines)
   claim if result is :would_delay_first {
-    @reservation is some(made) and need.deadline(@now) > made.start
+    @reservation is some(made)
+      and need.deadline(@now) > made.start
+      and always_delays(@nodes, need, hold_for(need, @now), made)
   }
 
   if @nodes.count(node => can_take(node, need)) < need.machines { return @block(need) }
@@ -79,7 +83,10 @@ pub fn Round.decide(edit self, need: Need) -> Decision {
   // The job takes what the first blocked job won't miss, and then any machines that it can spare.
   harmless = @nodes.count(node => can_take(node, need) and not reservation.would_lose(node, hold))
   lost = max(need.machines - harmless, 0)
-  if lost > @spare { return :would_delay_first }
+  if lost > @spare {
+    proof no_better_choice(@nodes, need, hold, reservation)
+    return :would_delay_first
+  }
 
   gaps = tightest(@nodes, need.machines - lost, node => {
     can_take(node, need) and not reservation.would_lose(node, hold)
@@ -173,36 +180,13 @@ spec fn is_held(before: [Node], after: [Node], chosen: [Size], hold: Hold) -> Bo
   }
 }
 
-// A reservation loses just those of the chosen machines that `would_lose` says it does.
-proof fn usable_after(
-  before: [Node],
-  after: [Node],
-  chosen: [Size],
-  hold: Hold,
-  made: Reservation,
-) {
-  require are_distinct(chosen) and is_held(before, after, chosen, hold)
-  require every index in chosen { index < before.size and before[index].is_responsive }
-  claim count_ready(after, true, made.need.share, made.start)
-    == count_ready(before, true, made.need.share, made.start)
-      - chosen.count(index => is_lost(made, before[index], hold))
-  claim count_ready(after, false, made.need.share, made.start)
-    == count_ready(before, false, made.need.share, made.start)
-
-  if chosen.last() is some(last) {
-    usable_after_one(before[last], after[last], hold, made)
-    usable_after(
-      before,
-      after.with_item_at(last, before[last]),
-      chosen[..chosen.size - 1],
-      hold,
-      made,
-    )
+// Whichever machines the job was given, the first blocked job could no longer start when promised.
+spec fn always_delays(nodes: [Node], need: Need, hold: Hold, made: Reservation) -> Bool {
+  every chosen: List<Size> {
+    every after: List<Node> {
+      if is_gang(nodes, chosen, need) and is_held(nodes, after, chosen, hold) {
+        not could_start(after, made, made.start)
+      }
+    }
   }
-}
-
-proof fn usable_after_one(before: Node, after: Node, hold: Hold, made: Reservation) {
-  require after.adds(before, hold)
-  claim Int(after.fits_at(made.need.share, made.start))
-    == Int(before.fits_at(made.need.share, made.start)) - Int(is_lost(made, before, hold))
 }
