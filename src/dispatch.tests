@@ -1,0 +1,182 @@
+// Checks rules 3 and 4 in NOTES.md after each of many random events, with a slow model that reads
+// the stored rows, and tries every second and every set of machines.
+import ./play { Ask, Event, Extra, Few, Play, opening }
+import ./resources { Resources }
+
+data Task { job: Text, share: Resources, end: Int }
+data Host { name: Text, capacity: Resources, is_up: Bool, tasks: List<Task> }
+
+fn hosts_in_service(state: State) -> List<Host> {
+  in_service = state.machines.all().to_list().filter(((_, machine)) => not machine.is_draining)
+  in_service.map(((name, machine)) => {
+    held = state.assignments.all().to_list().filter((((on, _), _)) => on == name)
+    tasks = held.map((((_, job), it)) => Task { job, share: it.share, end: it.stop_at.seconds() })
+    Host { name, capacity: machine.capacity, is_up: machine.responsive_until is not none, tasks }
+  })
+}
+
+// With no `second`, this is about now, when even an overdue task is in the way.
+fn Host.admits(self, share: Resources, second: Int? = none) -> Bool {
+  tasks = @tasks.filter(task => second is not some(then) or task.end > then)
+  tasks.sum(task => task.share.cores) + share.cores <= @capacity.cores
+    and tasks.sum(task => task.share.memory_mb) + share.memory_mb <= @capacity.memory_mb
+}
+
+fn subsets(hosts: [Host]) -> List<List<Text>> {
+  var sets: List<List<Text>> = [[]]
+  for host in hosts { sets += sets.map(set => set + [host.name]) }
+  sets
+}
+
+// When the job could start, if the machines in `back` answer again.
+fn first_fit(hosts: [Host], need: Need, back: [Text], now: Int) -> Int? {
+  last_end = hosts.flat_map(host => host.tasks.map(task => task.end)).max() else now
+  for second in now..=max(now, last_end) {
+    ready = hosts.count(it => (it.is_up or back.has(it.name)) and it.admits(need.share, second))
+    if ready >= need.machines { return second }
+  }
+
+  none
+}
+
+// When it could start after each of the smallest recoveries that would let it. If the machines that
+// are up will do, that's just one time.
+fn first_fits(hosts: [Host], need: Need, now: Int) -> List<Int> {
+  enough = subsets(hosts.filter(host => not host.is_up))
+    .filter(back => first_fit(hosts, need, back, now) is not none)
+  fewest = enough.map(back => back.size).min()
+  enough.filter(back => back.size == fewest).filter_map(back => first_fit(hosts, need, back, now))
+}
+
+// The machines as they'd be after each way of starting the job now.
+fn placements(hosts: [Host], need: Need, now: Int) -> List<List<Host>> {
+  task = Task { job: "", share: need.share, end: now + need.limit_seconds }
+  sets = subsets(hosts.filter(host => host.is_up and host.admits(need.share)))
+  sets.filter(set => set.size == need.machines).map(set => {
+    hosts.map(host => if set.has(host.name) {
+      Host { ..host, tasks: host.tasks + [task] }
+    } else {
+      host
+    })
+  })
+}
+
+data Waiting { id: Text, need: Need, fits: List<Int> }
+
+// The waiting jobs that the machines in service could hold, oldest first.
+fn blocked_jobs(play: Play) -> List<Waiting> {
+  hosts = hosts_in_service(play.state)
+  waiting =
+    play.state.jobs.all().to_list().filter(((_, job)) => job.run is none and job.outcome is none)
+  waiting
+    .map(((id, job)) => Waiting { id, need: job.need, fits: first_fits(hosts, job.need, play.now) })
+    .filter(job => not job.fits.is_empty())
+}
+
+// Without the jobs that have just passed it, the first blocked job couldn't start any sooner.
+fn expect_no_delay(before: Play, after: Play) {
+  first = blocked_jobs(after).first() else return
+  without = hosts_in_service(after.state).map(host => Host {
+    ..host,
+    tasks: host.tasks.filter(
+      task => task.job < first.id or before.state.jobs.get(task.job)?.run is not none
+    ),
+  })
+
+  expect first_fits(without, first.need, after.now) == first.fits
+  expect placements(without, first.need, after.now).is_empty()
+}
+
+// Any job that could start now would delay the first blocked job.
+fn expect_no_idle_wait(play: Play) {
+  (hosts, blocked) = (hosts_in_service(play.state), blocked_jobs(play))
+  first = blocked.first() else return
+  for job in blocked[1..] {
+    for placed in placements(hosts, job.need, play.now) {
+      expect first_fits(placed, first.need, play.now) != first.fits
+    }
+  }
+}
+
+// The first blocked job stays first until it starts or is canceled, and its start isn't put back.
+fn expect_promise_kept(before: Play, after: Play) {
+  first = blocked_jobs(before).first() else return
+  if after.state.jobs.get(first.id)?.is_waiting() != true { return }
+  still_first = blocked_jobs(after).first() else panic("it's still waiting")
+  expect still_first.id == first.id
+  for index, second in still_first.fits { expect second <= max(first.fits[index], after.now) }
+}
+
+fn machines_in_service(play: Play) -> List<(Text, Bool)> {
+  hosts_in_service(play.state).map(host => (host.name, host.is_up))
+}
+
+fn play_and_check(events: [Event]) -> Play {
+  var play = Play {}, is_decided = true
+  for event in events {
+    before = copy play
+    play.apply(event)
+    expect_no_delay(before, play)
+    is_same_cluster = machines_in_service(before) == machines_in_service(play)
+    if is_same_cluster { expect_promise_kept(before, play) }
+
+    // Time alone starts nothing. So once the clock is set back, or passes the end of a job that
+    // hasn't been reported, a job may wait until the next change.
+    if event is :clock_set_back or (event is :second_passed and not play.due_parts().is_empty()) {
+      is_decided = false
+    } else if not is_same_cluster
+        or before.state.jobs.all().values() != play.state.jobs.all().values() {
+      is_decided = true
+    }
+
+    if is_decided { expect_no_idle_wait(play) }
+  }
+
+  play
+}
+
+test "whatever happens, no job delays the first blocked one, and none waits for nothing" (
+  machines: [Extra; 4],
+  line: [Ask; 6],
+  events: List<Event>,
+) {
+  _ = play_and_check(opening(machines, line) + events)
+}
+
+// Random events seldom reach the two cases below.
+const four_of_each = Extra { cores: 3, memory: 3 }
+
+fn submitted(machines: Few, cores: Few, seconds: Few) -> Event {
+  :submitted(Ask { machines, cores, memory: 1, seconds, is_anns: true })
+}
+
+test "a new machine can make an older job the first, which leaves other gaps" {
+  play = play_and_check([
+    :replaced(0, Extra { cores: 2, memory: 3 }),
+    :polled(0),
+    :replaced(1, four_of_each),
+    :drained(1, true),
+    submitted(1, 1, 1),
+    submitted(2, 1, 1),
+    submitted(1, 3, 1),
+    submitted(1, 1, 3),
+    :replaced(2, four_of_each),
+  ])
+  expect play.state.jobs.all().values().map(job => job.is_waiting()) == [false, true, true, false]
+}
+
+test "removing a machine stops a job elsewhere, which can leave a gap there" {
+  play = play_and_check([
+    :replaced(0, four_of_each),
+    :polled(0),
+    :replaced(1, four_of_each),
+    :polled(1),
+    submitted(2, 1, 3),
+    :drained(1, true),
+    submitted(1, 2, 1),
+    submitted(1, 3, 1),
+    submitted(1, 1, 3),
+    :replaced(1, four_of_each),
+  ])
+  expect play.state.jobs.all().values().map(job => job.is_waiting()) == [false, false, true, false]
+}

@@ -1,0 +1,99 @@
+// Plays random events on a stored queue. Its machines differ, run short of memory as well as cores,
+// and come and go. An agent only reports when an event says so, and so may be late.
+import ./queue
+import ./resources { Need }
+import ./samples { at, share }
+import ./state { Job, Machine, State }
+
+pub type Few = Int where 1 <= it <= 3
+pub type Which = Int where 0 <= it <= 3
+
+pub data Ask { machines: Few, cores: Few, memory: Few, seconds: Few, is_anns: Bool }
+pub data Extra { cores: Few, memory: Few }  // what a machine has beyond one of each
+
+pub type Event =
+  | submitted(Ask)
+  | reported(Which, exit_code: Few)  // whether or not it's due
+  | reported_due(Which)
+  | canceled(Which)
+  | user_removed
+  | polled(Which)
+  | went_quiet(Which)
+  | drained(Which, Bool)
+  | replaced(Which, Extra)  // It's removed if it's draining, and added if it's missing.
+  | second_passed
+  | clock_set_back
+
+pub data Play { state: State = State {}, now: Int = 0 }
+
+// The events that set up four responsive machines, and then submit these jobs.
+pub fn opening(machines: [Extra; 4], line: [Ask]) -> List<Event> {
+  var events = List<Event>()
+  for index, extra in machines { events += [Event.replaced(index, extra), :polled(index)] }
+  events + line.map(ask => Event.submitted(ask))
+}
+
+// The machine and the job of each part that should have stopped.
+pub fn Play.due_parts(self) -> List<(Text, Text)> {
+  @state.assignments.all().to_list().filter(((_, held)) => held.stop_at <= at(@now)).map(it => it.0)
+}
+
+fn pick(parts: [(Text, Text)], which: Which) -> (Text, Text)? {
+  if parts.is_empty() { none } else { parts[which % parts.size] }
+}
+
+// Each event is at most one change, as one request or one timer would make.
+pub fn Play.apply(edit self, event: Event) {
+  now = at(@now)
+  match event {
+    :submitted(ask) => @submit(ask)
+    :reported(which, code) => if pick(@state.assignments.all().keys(), which) is some((name, id)) {
+      queue.report(edit @state, name, id, code - 1, now)
+    }
+    :reported_due(which) => if pick(@due_parts(), which) is some((name, id)) {
+      queue.report(edit @state, name, id, none, now)
+    }
+    :canceled(which) => {
+      live = @state.jobs.all().to_list().filter(((_, job)) => job.outcome is none)
+      if live.get(which) is some((id, _)) { queue.cancel(edit @state, id, now) }
+    }
+    :user_removed => queue.cancel_all_of(edit @state, "ann", now)
+    :polled(which) => if @state.machines.has("m{which}") {
+      queue.note_poll(edit @state, "m{which}", now)
+    }
+    :went_quiet(which) => queue.mark_unresponsive(edit @state, "m{which}", now)
+    :drained(which, is_draining) => if @state.machines.has("m{which}") {
+      queue.set_draining(edit @state, "m{which}", is_draining, now)
+    }
+    :replaced(which, extra) => @replace("m{which}", extra)
+    :second_passed => @now += 1
+    :clock_set_back => @now -= 2
+  }
+}
+
+fn Play.submit(edit self, ask: Ask) {
+  need = Need {
+    machines: ask.machines,
+    share: share(ask.cores, ask.memory),
+    limit_seconds: ask.seconds,
+  }
+
+  owner = if ask.is_anns { "ann" } else { "bo" }
+  job = Job { owner, owner_name: owner, command: "make", need, submitted_at: at(@now) }
+  large = @state.machines.all().values().count(machine => {
+    machine.capacity.cores >= ask.cores and machine.capacity.memory_mb >= ask.memory
+  })
+
+  queue.submit(edit @state, @state.jobs.size().zero_pad(4), job, at(@now)) catch e {
+    expect e.client_code() == "never_fits" and large < ask.machines
+  }
+}
+
+fn Play.replace(edit self, name: Str, extra: Extra) {
+  found = @state.machines.get(name) else {
+    machine = Machine { capacity: share(1 + extra.cores, 1 + extra.memory), key_hash: name }
+    return queue.add_machine(edit @state, name, machine, at(@now))
+  }
+
+  if found.is_draining { queue.remove_machine(edit @state, name, at(@now)) }
+}
