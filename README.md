@@ -67,8 +67,9 @@ A job's `status` is `waiting`, `running`, `stopping` or `ended`. Its `outcome` i
 | `too_few_machines` | Wouldn't fit on the machines that aren't draining, even if they were idle |
 | `starting` | Is about to start |
 
-The expected start supposes that every job runs to its limit and no more arrive, so for jobs behind
-the first it can move either way. It's null if it depends on a machine coming back into service.
+The expected start supposes that every job runs to its limit, that parts which end together are
+reported together, and that no more jobs arrive. So for jobs behind the first it can move either way.
+It's null if it depends on a machine coming back into service.
 
 **An agent** should poll every few seconds. Each assignment has the `job`, its `command`, `cores`,
 `memory_mb` and `machines`, a `stop_at` time, and an `action`, which is `run` or `stop`. It's listed

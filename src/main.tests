@@ -1,6 +1,7 @@
 // These tests run the real server on a simulated network, disk and clock.
 import json
 import tasks
+import time
 import server/access_test { Customer }
 import server/request_search
 import server/scenarios { Reply, TestClient, anonymous, as_user, day, kill, start, wait }
@@ -74,6 +75,19 @@ fn report(agent: TestClient, id: Str, body: Str = `{"exit_code":0}`) {
 }
 
 fn cancel(user: TestClient, id: Str) -> Reply { user.post("/jobs/{id}/cancel", "") }
+
+fn stop_what_is_due(agent: TestClient) {
+  work = poll(agent)
+  for i in 0..work.int_at("assignments.size") {
+    if work.text_at("assignments.{i}.action") == "stop" {
+      report(agent, work.text_at("assignments.{i}.job"), `{}`)
+    }
+  }
+}
+
+fn time_at(reply: Reply, path: Str) -> Moment {
+  time.parse(reply.text_at(path)) else panic("that isn't a time")
+}
 
 // Lets time pass while these agents go on polling.
 fn pass_minutes(minutes: Int, agents: [TestClient]) {
@@ -591,5 +605,28 @@ test "a large job keeps its hold through an outage, even if another machine is d
     report(m1, first)
     expect assigned(m1) == []
     expect assigned(m2) == [large] and assigned(m1) == [large]
+  })
+}
+
+test "jobs that run to their limits start when their owners were told that they would" {
+  with_server(() => {
+    root = log_in("root")
+    agents = [add_machine(root, "m1"), add_machine(root, "m2")]
+    ids = [(1, 4, 120), (2, 4, 60), (1, 4, 180), (1, 4, 60), (1, 3, 120), (2, 2, 60)].map(
+      ((machines, cores, seconds)) => submit(root, machines, cores, seconds)
+    )
+    waiting = ids.filter(id => status(root, id) == "waiting")
+    expected = waiting.map(id => time_at(root.get("/jobs/{id}"), "outlook.expected_start"))
+    expect waiting.size == 4
+
+    for _ in 0..7 {
+      wait(61s)
+      for agent in agents { stop_what_is_due(agent) }
+    }
+
+    // Each job that it waited for was reported a second or two late.
+    for index, id in waiting {
+      expect 0s <= time_at(root.get("/jobs/{id}"), "started_at") - expected[index] < 10s
+    }
   })
 }
