@@ -4,7 +4,10 @@ import tasks
 import time
 import server/access_test { Customer }
 import server/request_search
-import server/scenarios { Reply, TestClient, anonymous, as_user, day, kill, start, wait }
+import server/scenarios {
+  Reply, TestClient, anonymous, as_user, day, kill, move_clock, power_loss, send_sigterm, start,
+  wait,
+}
 
 with scenarios
 
@@ -627,6 +630,40 @@ test "jobs that run to their limits start when their owners were told that they 
     // Each job that it waited for was reported a second or two late.
     for index, id in waiting {
       expect 0s <= time_at(root.get("/jobs/{id}"), "started_at") - expected[index] < 10s
+    }
+  })
+}
+
+type Restart = no_restart | after_sigterm | after_kill | after_power_loss
+
+test "the line keeps its order when the clock is set back, even across a restart" {
+  (restart, step) = (each(Restart.all), each(10s, day * 400))
+  with_server(() => {
+    var root = log_in("root")
+    m1 = add_machine(root, "m1")
+    var ids: List<Text> = [submit(root, 1, 4, 60)]
+    for _ in 0..2 {
+      ids.push(submit(root, 1, 4, 60))
+      match restart {
+        :no_restart => {}
+        :after_sigterm => send_sigterm()
+        :after_kill => kill()
+        :after_power_loss => power_loss()
+      }
+
+      move_clock(-step)
+      if restart is not :no_restart { start([]) }
+      root = log_in("root")  // A session that began far in the future is no longer accepted.
+      ids.push(submit(root, 1, 4, 60))
+    }
+
+    for place, id in ids[1..] {
+      expect root.get("/jobs/{id}").int_at("outlook.place_in_line") == place + 1
+    }
+
+    for id in ids {
+      expect assigned(m1) == [id]
+      report(m1, id)
     }
   })
 }
