@@ -4,6 +4,7 @@ import tasks
 import time
 import server/access_test { Customer }
 import server/request_search
+import server/two_worlds
 import server/scenarios {
   Reply, TestClient, anonymous, as_user, day, kill, move_clock, power_loss, send_sigterm, start,
   wait,
@@ -556,10 +557,31 @@ fn set_up_user(name: Str) -> Customer {
 test "each route keeps users apart" {
   set_time_limit(5m)
 
-  // Everyone sees the machines' load. Agents serve all users, and the scenes above cover them.
+  // Everyone sees the machines' load. Agents serve all users, so the next test keeps them apart.
   access_test.run(with_cluster, set_up_user, [
     :shared_reply("GET /machines"),
     :untested("/agent/*"),
+  ])
+}
+
+// Here a customer is one machine. Its jobs fill it, so the next customer's go to the next machine.
+fn set_up_machine(name: Str) -> Customer {
+  root = log_in("root")
+  agent = add_machine(root, "machine-{name}")
+  for _ in 0..2 { _ = root.post("/jobs", job_body(1, 2, 9_000, "make {name}")) }
+  expect assigned(agent).size == 2
+  Customer { people: [agent] }
+}
+
+test "each agent's route keeps machines apart" {
+  set_time_limit(5m)
+
+  access_test.run(with_server, set_up_machine, [
+    :untested("/jobs/*"),
+    :untested("/machines/*"),
+    :untested("/users/*"),
+    :untested("/password"),
+    :untested("/logout"),
   ])
 }
 
@@ -665,5 +687,67 @@ test "the line keeps its order when the clock is set back, even across a restart
       expect assigned(m1) == [id]
       report(m1, id)
     }
+  })
+}
+
+// The secret job runs on m1 or waits, and Bo and m2 have work of their own.
+test "nobody but its owner, its agent and the administrators can tell what a job runs" {
+  set_time_limit(5m)
+
+  machines = each(1, 2)
+  two_worlds.run(with_server, worlds => {
+    root = log_in("root")
+    (ann, bo) = (add_user(root, "ann"), add_user(root, "bo"))
+    m2 = add_machine(root, "m2")
+    _ = (submit(bo, 1, 4, 600), add_machine(root, "m1"))
+    _ = worlds.secretly_either(
+      owner: ann,
+      outsiders: [bo, m2, anonymous()],
+      () => ann.post("/jobs", job_body(machines, 4, 600, "pay the bonuses")),
+      () => ann.post("/jobs", job_body(machines, 4, 600, "plan the layoffs")),
+    )
+    _ = (submit(bo, 1, 4, 900), poll(m2))
+  })
+}
+
+test "an agent's key opens no route of a user's, and no user can act as an agent" {
+  with_server(() => {
+    root = log_in("root")
+    (ann, m1) = (add_user(root, "ann"), add_machine(root, "m1"))
+    id = submit(ann, 1, 4, 60)
+    for path in ["/jobs", "/jobs/{id}", "/machines", "/users"] {
+      expect m1.get(path).status() == 401
+    }
+
+    for path in ["/jobs", "/jobs/{id}/cancel", "/machines/m1/key", "/machines/m1/drain", "/users"] {
+      expect m1.post(path, "").status() == 401
+    }
+
+    for user in [ann, root, anonymous()] {
+      expect poll(user).status() == 401
+      expect user.post("/agent/jobs/{id}/report", `{"exit_code":0}`).status() == 401
+    }
+
+    expect status(ann, id) == "running"
+  })
+}
+
+test "when a machine is removed just as its agent calls, the job ends in one way or the other" {
+  with_server(() => {
+    root = log_in("root")
+    m1 = add_machine(root, "m1")
+    id = submit(root, 1, 4, 60)
+    _ = root.post("/machines/m1/drain", "")
+    (removed, polled, reported) = simulate(
+      only: [],
+      () => tasks.all(
+        () => root.delete("/machines/m1"),
+        () => poll(m1),
+        () => m1.post("/agent/jobs/{id}/report", `{"exit_code":0}`),
+      ),
+    )
+    outcome = root.get("/jobs/{id}").text_at("outcome")
+    expect removed.status() == 204 and polled.status() is 200 | 401
+    expect (reported.status(), outcome[..]) is (204, "succeeded") | (401, "machine_removed")
   })
 }
