@@ -18,7 +18,7 @@ pub fn add_routes(edit router: http.Router<Text>) {
     timers.when_due(
       database,
       s => s.jobs.times(it => it.expires),
-      (state, _, id) => { state.jobs.remove(id) },
+      (state, _, id) => { queue.forget(edit state, id) },
     )
   })
 }

@@ -32,23 +32,23 @@ pub fn submit(edit state: State, id: Str, take job: Job, now: Moment) {
 }
 
 pub fn cancel(edit state: State, id: Str, now: Moment) {
-  var job = error.found(state.jobs.get(id))
+  job = error.found(state.jobs.get(id))
   if job.outcome == :canceled { return }
   if job.outcome is not none {
     fail error.conflict("The job is already over.", code: "over")
   }
 
-  stop(edit state, id, edit job, :canceled, now)
-  save_job(edit state, id, job, now)
+  cut_short(edit state, id, :canceled, now)
   dispatch(edit state, now)
 }
 
 // It dispatches only at the end, so that none of these jobs starts in place of another.
 pub fn cancel_all_of(edit state: State, owner: Str, now: Moment) {
   for id in state.jobs.all_with_key(it => it.unended_parts, owner).keys() {
-    var job = state.jobs.get(id) else panic("an indexed job is stored")
-    stop(edit state, id, edit job, :canceled, now)
-    save_job(edit state, id, job, now)
+    invariant identical(state.machines, old state.machines) and only_frees(old state, state)
+    invariant if (old state).is_valid() { state.is_valid() }
+
+    cut_short(edit state, id, :canceled, now)
   }
 
   dispatch(edit state, now)
@@ -73,6 +73,37 @@ pub fn report(edit state: State, machine: Str, id: Str, exit_code: Int?, now: Mo
   dispatch(edit state, now)
 }
 
+// Ends a job early, or has its agents stop it if it has any.
+fn cut_short(edit state: State, id: Str, outcome: Outcome, now: Moment) {
+  claim identical(state.machines, old state.machines) and only_frees(old state, state)
+  claim if (old state).is_valid() { state.is_valid() }
+
+  var job = state.jobs.get(id) else panic("a job that hasn't ended is stored")
+  stop(edit state, id, edit job, outcome, now)
+  save_job(edit state, id, job, now)
+}
+
+// Jobs may have ended, and shares may have been freed or become due sooner, but nothing has
+// started.
+spec fn only_frees(before: State, after: State) -> Bool {
+  every name: Text {
+    every id: Text {
+      if after.assignments.row((name, id)) is some(held) {
+        before.assignments.row((name, id)) is some(was)
+          and held.share == was.share
+          and held.stop_at <= was.stop_at
+      }
+    }
+  }
+    and every id: Text {
+      after.jobs.row(id) == before.jobs.row(id)
+        or (before.jobs.row(id) is some(was)
+          and after.jobs.row(id) is some(job)
+          and job.outcome is not none
+          and job == Job { ..was, outcome: was.outcome else job.outcome, ended_at: job.ended_at })
+    }
+}
+
 // Settles a job's outcome, unless something else already has, and has its agents stop what's left.
 // The scheduler then expects those shares back at once.
 fn stop(edit state: State, id: Str, edit job: Job, outcome: Outcome, now: Moment) {
@@ -91,6 +122,11 @@ fn save_job(edit state: State, id: Str, take job: Job, now: Moment) {
   }
 
   state.jobs.put(id, job)
+}
+
+pub fn forget(edit state: State, id: Str) {
+  if state.jobs.get(id)?.ended_at is none { panic("only a job that has ended expires") }
+  state.jobs.remove(id)
 }
 
 const max_machines = 1_000
@@ -117,11 +153,14 @@ pub fn remove_machine(edit state: State, name: Str, now: Moment) {
     fail error.conflict("Drain the machine first.", code: "not_draining")
   }
 
-  for (_, id) in state.assignments.all().under(name).keys() {
-    var job = state.jobs.get(id) else panic("an assignment has its job")
+  keys = state.assignments.all().under(name).keys()
+  for done, (_, id) in keys {
+    invariant identical(state.machines, old state.machines) and only_frees(old state, state)
+    invariant if (old state).is_valid() { state.is_valid() }
+    invariant every i in 0..done { state.assignments.row(keys[i]) is none }
+
     state.assignments.remove((name, id))
-    stop(edit state, id, edit job, :machine_removed, now)
-    save_job(edit state, id, job, now)
+    cut_short(edit state, id, :machine_removed, now)
   }
 
   state.machines.remove(name)

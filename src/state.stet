@@ -1,4 +1,6 @@
 // The stored data, and the rules that every change to it has to follow.
+part stored_facts
+
 import error
 import server/saved_state { Tx }
 import server/store
@@ -52,7 +54,7 @@ const ended_jobs_kept = 2_160h  // 90 days
 
 pub data JobIndexes {
   owner: store.Index<Text>,
-  waiting_id: store.Index<Text>,
+  waiting: store.Index<Text>,        // under `everyone`
   unended_parts: store.Index<Text>,  // under the job's owner, and again under `everyone`
   expires: store.Due,
 }
@@ -60,9 +62,9 @@ pub data JobIndexes {
 pub const everyone: Str = "*"
 
 pub JobIndexes is store.Indexes<Text, Job> {
-  fn add_keys(edit self, id: Text, job: Job) {
+  fn add_keys(edit self, _id: Text, job: Job) {
     @owner.add(job.owner)
-    if job.is_waiting() { @waiting_id.add(id) }
+    if job.is_waiting() { @waiting.add(everyone) }
     if job.ended_at is some(end) {
       @expires.add(end + ended_jobs_kept)
     } else {
@@ -161,14 +163,18 @@ pub State is saved_state.Stored {
     ) and machines.all_changes(before.machines, (name, _, _) => after.is_within_capacity(name))
     tx.guard_rule("a machine is never assigned more than it has", within_capacity)
 
-    starts_once = jobs.all_changes(before.jobs, (id, was, now) => match (was, now) {
+    starts_once = jobs.all_changes(before.jobs, (_, was, now) => match (was, now) {
       (some(a), some(b)) if not a.is_waiting() => a.run?.started_at == b.run?.started_at
-      (_, some(job)) if job.run is not none =>
-        assignments.count_by(it => it.job, id) == job.need.machines
       _ => true
     })
 
-    tx.guard_rule("a job starts once, with all of its machines", starts_once)
+    starts_whole = jobs.all_changes(before.jobs, (id, was, now) => {
+      was?.run is not none
+        or now?.run is none
+        or assignments.count_by(it => it.job, id) == now?.need.machines
+    })
+
+    tx.guard_rule("a job starts once, with all of its machines", starts_once and starts_whole)
 
     only_at_start = assignments.all_changes(
       before.assignments,
@@ -200,5 +206,16 @@ pub State is saved_state.Stored {
     })
 
     tx.guard_rule("only its owner or an administrator cancels a job", canceled_by_owner)
+
+    // These are proved of every route and timer, including any that's added later.
+    if not tx.skips_proof {
+      proved require if before.is_valid() { after.is_valid() }
+
+      // The numbers are those in NOTES.md.
+      proved require if before.is_valid() { are_started_whole(before, after) }  // 2
+      proved require if before.is_valid() { only_at_start }                     // 2
+      proved require if before.is_valid() { spares_draining }                   // 5
+      proved require if before.is_valid() { as_submitted and starts_once }      // 6
+    }
   }
 }

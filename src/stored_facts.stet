@@ -1,0 +1,37 @@
+// The terms in which the rules are proved of the stored data. They read the rows, and no index.
+part of state
+
+// How many machines the job has a share of.
+pub spec fn State.machine_count(self, id: Str) -> Int {
+  @assignments.entries().count(((key, _)) => key.1 == id)
+}
+
+// What's true of the stored data between changes. The proofs of the rules below start from this.
+pub spec fn State.is_valid(self) -> Bool {
+  every name: Text {
+    every id: Text {
+      if @assignments.row((name, id)) is not none {
+        @machines.row(name) is not none
+          and @jobs.row(id) is some(job)
+          and job.run is not none
+          and job.ended_at is none
+      }
+    }
+  }
+    and every id: Text {
+      if @jobs.row(id) is some(job) and job.ended_at is not none { job.outcome is not none }
+    }
+}
+
+// Each job that has started since `before` has a share of as many machines as it asked for.
+pub spec fn are_started_whole(before: State, after: State) -> Bool {
+  every id: Text {
+    if before.jobs.row(id)?.run is none
+        and after.jobs.row(id) is some(job)
+        and job.run is not none {
+      after.machine_count(id) == job.need.machines
+    }
+  }
+}
+
+pub proof fn new_state_is_valid() { claim State {}.is_valid() }
