@@ -1,12 +1,15 @@
 // Runs the scheduler on the stored queue, and saves what it starts.
+part proofs/dispatch
+
 import ./node { Hold, Node }
 import ./resources { Need }
-import ./round { Round }
+import ./round { Round, is_held }
 import ./state { Assignment, everyone, Job, Machine, Part, Run, State }
 
 // Starts every job that may start. Call it after each edit that could change the scheduler's mind.
 pub fn dispatch(edit state: State, now: Moment) {
   claim if (old state).is_valid() { state.is_valid() and only_starts(old state, state, now) }
+  claim if (old state).fits_machines() { state.fits_machines() }
 
   var round = Round(nodes_in_service(state), now)
   line = waiting_line(state)
@@ -19,8 +22,10 @@ pub fn dispatch(edit state: State, now: Moment) {
     }
 
     invariant if (old state).is_valid() { state.is_valid() }
+    invariant if (old state).fits_machines() { state.fits_machines() }
     invariant if (old state).is_valid() { only_starts(old state, state, now) }
 
+    spec nodes = round.nodes
     if round.decide(need) is :start(chosen) {
       spec before = state
       names = chosen.map(index => round.nodes[index].name)
@@ -28,6 +33,16 @@ pub fn dispatch(edit state: State, now: Moment) {
       prove if before.is_valid() { before.machine_count(id) == 0 }
       prove names.size == need.machines
       prove every name in names { before.machines.row(name)?.is_draining == false }
+      proof still_mirrors(
+        nodes,
+        round.nodes,
+        chosen,
+        names,
+        before,
+        state,
+        id,
+        assignment_for(need, now),
+      )
     }
   }
 }
@@ -68,7 +83,16 @@ spec fn mirrors(nodes: [Node], state: State) -> Bool {
 }
 
 spec fn stands_for(node: Node, state: State) -> Bool {
-  state.machines.row(node.name) is some(machine) and not machine.is_draining
+  state.machines.row(node.name) is some(machine)
+    and not machine.is_draining
+    and node.capacity == machine.capacity
+    and has_load(node, state)
+}
+
+// The node's holds add up to its machine's assignments.
+spec fn has_load(node: Node, state: State) -> Bool {
+  node.free_cores == node.capacity.cores - state.cores_on(node.name)
+    and node.free_memory_mb == node.capacity.memory_mb - state.memory_on(node.name)
 }
 
 pub fn nodes_in_service(state: State) -> List<Node> {
@@ -79,10 +103,16 @@ pub fn nodes_in_service(state: State) -> List<Node> {
 }
 
 fn node_for(state: State, name: Str, machine: Machine) -> Node {
-  claim result.name == name
+  claim result.name == name and result.capacity == machine.capacity and has_load(result, state)
 
   var node = Node(name, machine.capacity, is_responsive: machine.responsive_until is not none)
-  for assignment in state.assignments.all().under(name).values() {
+  rows = state.assignments_on(name)
+  for at, (_, assignment) in rows {
+    invariant node.name == name and node.capacity == machine.capacity
+    invariant node.free_cores == machine.capacity.cores - rows[..at].sum(row => row.1.share.cores)
+    invariant node.free_memory_mb
+      == machine.capacity.memory_mb - rows[..at].sum(row => row.1.share.memory_mb)
+
     node.hold(Hold { share: assignment.share, until: assignment.stop_at })
   }
 
@@ -145,5 +175,11 @@ spec fn assigns(before: State, after: State, id: Str, machines: [Text], new: Ass
     and every other: Text {
       after.machine_count(other)
         == before.machine_count(other) + if other == id { machines.size } else { 0 }
+    }
+    and every name: Text {
+      after.cores_on(name)
+          == before.cores_on(name) + (if machines.has(name) { new.share.cores } else { 0 })
+        and after.memory_on(name)
+          == before.memory_on(name) + (if machines.has(name) { new.share.memory_mb } else { 0 })
     }
 }

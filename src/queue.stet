@@ -62,7 +62,7 @@ pub fn report(edit state: State, machine: Str, id: Str, exit_code: Int?, now: Mo
 
   run.parts[at].exit_code = exit_code
   job.run = run
-  state.assignments.remove((machine, id))
+  free_share(edit state, machine, id)
   match exit_code {
     some(0) => {}
     none if job.should_stop(now) => stop(edit state, id, edit job, :timed_out, now)
@@ -71,6 +71,15 @@ pub fn report(edit state: State, machine: Str, id: Str, exit_code: Int?, now: Mo
 
   save_job(edit state, id, job, now)
   dispatch(edit state, now)
+}
+
+fn free_share(edit state: State, machine: Str, id: Str) {
+  claim identical(state.machines, old state.machines) and identical(state.jobs, old state.jobs)
+  claim only_frees(old state, state)
+  claim state.assignments.row((machine, id)) is none
+  claim state.assignments.differs_only_at(old state.assignments, (machine, id))
+
+  state.assignments.remove((machine, id))
 }
 
 // Ends a job early, or has its agents stop it if it has any.
@@ -95,6 +104,10 @@ spec fn only_frees(before: State, after: State) -> Bool {
       }
     }
   }
+    and every name: Text {
+      after.cores_on(name) <= before.cores_on(name)
+        and after.memory_on(name) <= before.memory_on(name)
+    }
     and every id: Text {
       after.jobs.row(id) == before.jobs.row(id)
         or (before.jobs.row(id) is some(was)
@@ -107,9 +120,18 @@ spec fn only_frees(before: State, after: State) -> Bool {
 // Settles a job's outcome, unless something else already has, and has its agents stop what's left.
 // The scheduler then expects those shares back at once.
 fn stop(edit state: State, id: Str, edit job: Job, outcome: Outcome, now: Moment) {
+  claim job == Job { ..old job, outcome: (old job).outcome else outcome }
+  claim identical(state.machines, old state.machines) and identical(state.jobs, old state.jobs)
+  claim only_frees(old state, state)
+  claim every key: (Text, Text) {
+    (state.assignments.row(key) is none) == ((old state).assignments.row(key) is none)
+  }
+
   if job.outcome is not none { return }
   job.outcome = outcome
   for key in state.assignments.all_with_key(it => it.job, id).keys() {
+    invariant only_frees(old state, state)
+
     _ = state.assignments.update(key, held => { held.stop_at = min(held.stop_at, now) })
   }
 }
@@ -153,18 +175,28 @@ pub fn remove_machine(edit state: State, name: Str, now: Moment) {
     fail error.conflict("Drain the machine first.", code: "not_draining")
   }
 
+  give_up_on(edit state, name, now)
+  state.machines.remove(name)
+  dispatch(edit state, now)
+}
+
+fn give_up_on(edit state: State, name: Str, now: Moment) {
+  claim identical(state.machines, old state.machines) and only_frees(old state, state)
+  claim if (old state).is_valid() { state.is_valid() }
+  claim every id: Text { state.assignments.row((name, id)) is none }
+  claim state.cores_on(name) == 0 and state.memory_on(name) == 0
+
   keys = state.assignments.all().under(name).keys()
   for done, (_, id) in keys {
     invariant identical(state.machines, old state.machines) and only_frees(old state, state)
     invariant if (old state).is_valid() { state.is_valid() }
     invariant every i in 0..done { state.assignments.row(keys[i]) is none }
 
-    state.assignments.remove((name, id))
+    free_share(edit state, name, id)
     cut_short(edit state, id, :machine_removed, now)
   }
 
-  state.machines.remove(name)
-  dispatch(edit state, now)
+  prove every (key, _) in state.assignments.entries() { key.0 != name }
 }
 
 // A machine is unresponsive once its agent has gone this long without polling, or without reporting

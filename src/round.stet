@@ -163,14 +163,14 @@ spec fn are_distinct(indexes: [Size]) -> Bool {
 }
 
 // `chosen` is as many different machines as the job needs, and each is answering.
-spec fn is_gang(nodes: [Node], chosen: [Size], need: Need) -> Bool {
+pub spec fn is_gang(nodes: [Node], chosen: [Size], need: Need) -> Bool {
   chosen.size == need.machines
     and are_distinct(chosen)
     and every index in chosen { index < nodes.size and nodes[index].is_responsive }
 }
 
 // The chosen nodes have gained `hold`, and nothing else has changed.
-spec fn is_held(before: [Node], after: [Node], chosen: [Size], hold: Hold) -> Bool {
+pub spec fn is_held(before: [Node], after: [Node], chosen: [Size], hold: Hold) -> Bool {
   after.size == before.size and every index in 0..before.size {
     if chosen.has(index) {
       after[index].adds(before[index], hold)

@@ -108,6 +108,21 @@ pub State is store.Tables
 
 pub const database = saved_state.Database<State>.new()
 
+pub fn State.assignments_on(self, machine: Str) -> List<((Text, Text), Assignment)> {
+  claim result == @assignments.entries().filter(row => row.0.0 == machine)
+
+  rows = @assignments.all().under(machine).to_list()
+  spec all = @assignments.entries()
+  spec own = all.filter(row => row.0.0 == machine)
+  prove all.strictly_sorted((a, b) => a.0 < b.0)
+  prove own.strictly_sorted((a, b) => a.0 < b.0)
+  prove rows.strictly_sorted((a, b) => a.0 < b.0)
+  prove every row in rows { own.has(row) }
+  prove every row in own { rows.has(row) }
+  proof same_members_sorted(rows, own, (a, b) => a.0 < b.0)
+  rows
+}
+
 pub fn State.assigned_cores(self, machine: Str) -> Int {
   @assignments.sum_by(it => it.cores_on, machine)
 }
@@ -212,10 +227,11 @@ pub State is saved_state.Stored {
       proved require if before.is_valid() { after.is_valid() }
 
       // The numbers are those in NOTES.md.
-      proved require if before.is_valid() { are_started_whole(before, after) }  // 2
-      proved require if before.is_valid() { only_at_start }                     // 2
-      proved require if before.is_valid() { spares_draining }                   // 5
-      proved require if before.is_valid() { as_submitted and starts_once }      // 6
+      proved require if before.is_valid() and before.fits_machines() { after.fits_machines() }  // 1
+      proved require if before.is_valid() { are_started_whole(before, after) }                  // 2
+      proved require if before.is_valid() { only_at_start }                                     // 2
+      proved require if before.is_valid() { spares_draining }                                   // 5
+      proved require if before.is_valid() { as_submitted and starts_once }                      // 6
     }
   }
 }

@@ -6,6 +6,22 @@ pub spec fn State.machine_count(self, id: Str) -> Int {
   @assignments.entries().count(((key, _)) => key.1 == id)
 }
 
+pub spec fn State.cores_on(self, name: Str) -> Int {
+  @assignments.entries().sum(((key, held)) => if key.0 == name { held.share.cores } else { 0 })
+}
+
+pub spec fn State.memory_on(self, name: Str) -> Int {
+  @assignments.entries().sum(((key, held)) => if key.0 == name { held.share.memory_mb } else { 0 })
+}
+
+// No machine is assigned more than it has. One that isn't registered has nothing.
+pub spec fn State.fits_machines(self) -> Bool {
+  every name: Text {
+    @cores_on(name) <= (@machines.row(name)?.capacity.cores else 0)
+      and @memory_on(name) <= (@machines.row(name)?.capacity.memory_mb else 0)
+  }
+}
+
 // What's true of the stored data between changes. The proofs of the rules below start from this.
 pub spec fn State.is_valid(self) -> Bool {
   every name: Text {
@@ -34,4 +50,4 @@ pub spec fn are_started_whole(before: State, after: State) -> Bool {
   }
 }
 
-pub proof fn new_state_is_valid() { claim State {}.is_valid() }
+pub proof fn new_state_is_valid() { claim State {}.is_valid() and State {}.fits_machines() }
