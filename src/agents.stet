@@ -6,7 +6,7 @@ import server/http { Request, Response, SignedIn }
 import server/jobs as timers
 import server/verbs { Verbs }
 import ./queue
-import ./state { Assignment, database, State }
+import ./state { agent_prefix, Assignment, database, machine_of_agent, State }
 
 pub fn add_routes(edit router: http.Router<Text>) {
   router.with(http.Options { caller_kinds: ["agent"] }, group => {
@@ -23,21 +23,18 @@ pub fn add_routes(edit router: http.Router<Text>) {
   })
 }
 
-// Agents and users share one set of ids, and no user's id begins with this.
-const id_prefix: Str = "machine:"
-
 pub fn identify(request: http.SignInRequest) -> auth.SignIn<Text> {
   agent = auth.by_hash(request.bearer(), hash => {
     (name, _) =
       database.state().machines.find(it => it.key_hash, codec.hex(hash)) else return :unknown
-    :found("{id_prefix}{name}", 0)
+    :found("{agent_prefix}{name}", 0)
   })
 
   auth.restrict_to_routes_of_kind("agent", agent)
 }
 
-fn machine_of(agent: SignedIn<Text>) -> Text {
-  agent.id.strip_prefix(id_prefix) else panic("only agents reach these routes")
+fn machine_of(agent_id: Str) -> Text {
+  machine_of_agent(agent_id) else panic("only agents reach these routes")
 }
 
 type Action = run | stop
@@ -70,7 +67,7 @@ fn view(state: State, id: Str, assignment: Assignment, now: Moment) -> Assignmen
 
 // Each poll lists all of the machine's assignments, so a lost reply loses nothing.
 fn poll(agent: SignedIn<Text>, request: Request) -> Work {
-  name = machine_of(agent)
+  name = machine_of(agent.id)
   database.change(agent, (state, tx) => {
     tx.allow_when_full()
     queue.note_poll(edit state, name, tx.now)
@@ -88,7 +85,7 @@ data Report is Json { exit_code: Int? }
 fn report(agent: SignedIn<Text>, request: Request, id: Str, sent: Report) -> Response {
   database.write(request, agent, (state, tx) => {
     tx.allow_when_full()
-    queue.report(edit state, machine_of(agent), id, sent.exit_code, tx.now)
+    queue.report(edit state, machine_of(tx.user_id), id, sent.exit_code, tx.now)
     http.empty(204)
   })
 }

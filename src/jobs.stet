@@ -23,12 +23,14 @@ pub fn add_routes(edit router: http.Router<Text>) {
   })
 }
 
-fn is_admin(caller: SignedIn<Text>) -> Bool { caller.role >= admin_role }
+data Viewer { id: Text, is_admin: Bool }
+
+fn Viewer.new(id: Str, role: Int) -> Viewer { Viewer { id, is_admin: role >= admin_role } }
 
 // Someone else's job gets 404, as if it didn't exist.
-fn job_for(state: State, caller: SignedIn<Text>, id: Str) -> Job {
+fn job_for(state: State, viewer: Viewer, id: Str) -> Job {
   job = error.found(state.jobs.get(id))
-  if job.owner != caller.id and not is_admin(caller) { fail error.not_found() }
+  if job.owner != viewer.id and not viewer.is_admin { fail error.not_found() }
   job
 }
 
@@ -113,23 +115,28 @@ fn submit(caller: SignedIn<Text>, request: Request, new: NewJob) -> Response {
     }
 
     queue.submit(edit state, id, job, tx.now)
-    Created(view(id, job_for(state, caller, id), tx.now)).respond()
+    Created(view(id, job_for(state, Viewer(tx.user_id, tx.role), id), tx.now)).respond()
   })
 }
 
 fn show(caller: SignedIn<Text>, request: Request, id: Str) -> JobView {
   now = Clock.now()
   database.read(request, state => {
-    with_outlooks(state, [view(id, job_for(state, caller, id), now)], now)[0]
+    with_outlooks(
+      state,
+      [view(id, job_for(state, Viewer(caller.id, caller.role), id), now)],
+      now,
+    )[0]
   })
 }
 
 fn cancel(caller: SignedIn<Text>, request: Request, id: Str) -> Response {
   database.write(request, caller, (state, tx) => {
     tx.allow_when_full()
-    _ = job_for(state, caller, id)
+    viewer = Viewer(tx.user_id, tx.role)
+    _ = job_for(state, viewer, id)
     queue.cancel(edit state, id, tx.now)
-    http.json_of(200, view(id, job_for(state, caller, id), tx.now))
+    http.json_of(200, view(id, job_for(state, viewer, id), tx.now))
   })
 }
 
@@ -142,7 +149,7 @@ JobList is Json { writes_null = true }
 fn list(caller: SignedIn<Text>, request: Request, wanted: Wanted) -> JobList {
   now = Clock.now()
   database.read(request, state => {
-    page = if is_admin(caller) {
+    page = if caller.role >= admin_role {
       state.jobs.all().reversed().page(wanted.from, wanted.limit, (id, job) => view(id, job, now))
     } else {
       own = state.jobs.all_with_key(it => it.owner, caller.id)

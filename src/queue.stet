@@ -48,6 +48,11 @@ pub fn cancel_all_of(edit state: State, owner: Str, now: Moment) {
     invariant identical(state.machines, old state.machines) and only_frees(old state, state)
     invariant if (old state).is_valid() { state.is_valid() }
 
+    invariant only_ends_as(old state, state, :canceled)
+    invariant every key: (Text, Text) {
+      (state.assignments.row(key) is none) == ((old state).assignments.row(key) is none)
+    }
+
     cut_short(edit state, id, :canceled, now)
   }
 
@@ -56,10 +61,29 @@ pub fn cancel_all_of(edit state: State, owner: Str, now: Moment) {
 
 // Records that a job's part on `machine` is over. With no `exit_code`, the agent stopped it.
 pub fn report(edit state: State, machine: Str, id: Str, exit_code: Int?, now: Moment) {
-  var job = error.found(state.jobs.get(id)), run = error.found(job.run)
+  run = error.found(error.found(state.jobs.get(id)).run)
   at = error.found(run.parts.find_where(part => part.machine == machine))
   if not state.assignments.has((machine, id)) { return }  // It was already reported.
 
+  end_part(edit state, machine, id, at, exit_code, now)
+  dispatch(edit state, now)
+}
+
+fn end_part(edit state: State, machine: Str, id: Str, at: Size, exit_code: Int?, now: Moment) {
+  claim identical(state.machines, old state.machines) and only_frees(old state, state)
+  claim if (old state).is_valid() { state.is_valid() }
+  claim state.jobs.differs_only_at(old state.jobs, id)
+  claim if state.jobs.row(id)?.outcome == :canceled {
+    (old state).jobs.row(id)?.outcome == :canceled
+  }
+
+  claim every key: (Text, Text) {
+    (state.assignments.row(key) is none)
+      == ((key.0 == machine and key.1 == id) or (old state).assignments.row(key) is none)
+  }
+
+  var job = state.jobs.get(id) else panic("an assignment has its job")
+  var run = job.run else panic("an assigned job has started")
   run.parts[at].exit_code = exit_code
   job.run = run
   free_share(edit state, machine, id)
@@ -70,7 +94,6 @@ pub fn report(edit state: State, machine: Str, id: Str, exit_code: Int?, now: Mo
   }
 
   save_job(edit state, id, job, now)
-  dispatch(edit state, now)
 }
 
 fn free_share(edit state: State, machine: Str, id: Str) {
@@ -86,6 +109,10 @@ fn free_share(edit state: State, machine: Str, id: Str) {
 fn cut_short(edit state: State, id: Str, outcome: Outcome, now: Moment) {
   claim identical(state.machines, old state.machines) and only_frees(old state, state)
   claim if (old state).is_valid() { state.is_valid() }
+  claim only_ends_as(old state, state, outcome) and state.jobs.differs_only_at(old state.jobs, id)
+  claim every key: (Text, Text) {
+    (state.assignments.row(key) is none) == ((old state).assignments.row(key) is none)
+  }
 
   var job = state.jobs.get(id) else panic("a job that hasn't ended is stored")
   stop(edit state, id, edit job, outcome, now)
@@ -112,9 +139,24 @@ spec fn only_frees(before: State, after: State) -> Bool {
       after.jobs.row(id) == before.jobs.row(id)
         or (before.jobs.row(id) is some(was)
           and after.jobs.row(id) is some(job)
-          and job.outcome is not none
-          and job == Job { ..was, outcome: was.outcome else job.outcome, ended_at: job.ended_at })
+          and goes_on(was, job))
     }
+}
+
+// It's the same job, with the same start, and any outcome that it had.
+spec fn goes_on(was: Job, job: Job) -> Bool {
+  not job.is_waiting()
+    and job.run?.started_at == was.run?.started_at
+    and job
+      == Job { ..was, run: job.run, outcome: was.outcome else job.outcome, ended_at: job.ended_at }
+}
+
+// No job has been given any other outcome.
+spec fn only_ends_as(before: State, after: State, outcome: Outcome) -> Bool {
+  every id: Text {
+    after.jobs.row(id)?.outcome == before.jobs.row(id)?.outcome
+      or after.jobs.row(id)?.outcome == outcome
+  }
 }
 
 // Settles a job's outcome, unless something else already has, and has its agents stop what's left.
@@ -164,6 +206,19 @@ pub fn add_machine(edit state: State, name: Str, take machine: Machine, now: Mom
 }
 
 pub fn set_draining(edit state: State, name: Str, is_draining: Bool, now: Moment) {
+  // Every job that has started goes on just as it was.
+  claim if (old state).is_valid() {
+    every key: (Text, Text) {
+      if (old state).assignments.row(key) is some(held) {
+        state.assignments.row(key) == held and state.jobs.row(key.1) == (old state).jobs.row(key.1)
+      }
+    }
+  }
+
+  claim if succeeds and (old state).is_valid() {
+    state.machines.row(name)?.is_draining == is_draining
+  }
+
   is_found = state.machines.update(name, machine => { machine.is_draining = is_draining })
   if not is_found { fail error.not_found() }
   dispatch(edit state, now)
@@ -183,14 +238,23 @@ pub fn remove_machine(edit state: State, name: Str, now: Moment) {
 fn give_up_on(edit state: State, name: Str, now: Moment) {
   claim identical(state.machines, old state.machines) and only_frees(old state, state)
   claim if (old state).is_valid() { state.is_valid() }
-  claim every id: Text { state.assignments.row((name, id)) is none }
+  claim only_ends_as(old state, state, :machine_removed)
+  claim every key: (Text, Text) {
+    (state.assignments.row(key) is none)
+      == (key.0 == name or (old state).assignments.row(key) is none)
+  }
+
   claim state.cores_on(name) == 0 and state.memory_on(name) == 0
 
   keys = state.assignments.all().under(name).keys()
   for done, (_, id) in keys {
     invariant identical(state.machines, old state.machines) and only_frees(old state, state)
     invariant if (old state).is_valid() { state.is_valid() }
-    invariant every i in 0..done { state.assignments.row(keys[i]) is none }
+    invariant only_ends_as(old state, state, :machine_removed)
+    invariant every key: (Text, Text) {
+      (state.assignments.row(key) is none)
+        == (keys[..done].has(key) or (old state).assignments.row(key) is none)
+    }
 
     free_share(edit state, name, id)
     cut_short(edit state, id, :machine_removed, now)

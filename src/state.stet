@@ -8,6 +8,11 @@ import ./resources { Need, Resources }
 
 pub const admin_role = 1
 
+// Agents and users share one set of ids, and no user's id begins with this.
+pub const agent_prefix: Str = "machine:"
+
+pub fn machine_of_agent(caller_id: Str) -> Text? { caller_id.strip_prefix(agent_prefix) }
+
 pub data Machine {
   capacity: Resources,
   key_hash: Text,                    // of its agent's key
@@ -159,7 +164,8 @@ pub State is saved_state.Stored {
         and was?.is_draining == now?.is_draining
     })
 
-    tx.guard_rule("only an administrator manages machines", by_admin)
+    kept_by_admin = tx.keeps_rule("only an administrator manages machines", by_admin)
+    proved require kept_by_admin
 
     as_submitted = jobs.all_changes(before.jobs, (_, was, now) => match (was, now) {
       (none, some(job)) => job.owner == tx.user_id
@@ -222,16 +228,34 @@ pub State is saved_state.Stored {
 
     tx.guard_rule("only its owner or an administrator cancels a job", canceled_by_owner)
 
+    agent = machine_of_agent(tx.user_id)
+    freed_by_agent = assignments.all_changes(before.assignments, ((name, _), _, now) => {
+      now is not none or agent == name or not machines.has(name)
+    })
+
+    tx.guard_rule("a share is freed only by its own agent, or with its machine", freed_by_agent)
+
+    reported_by_agent = jobs.all_changes(before.jobs, (id, was, now) => {
+      was?.outcome is not none
+        or now?.outcome is not some(:succeeded | :failed | :timed_out)
+        or (agent is some(name) and before.assignments.has((name, id)))
+    })
+
+    tx.guard_rule("only a job's own agents say how it went", reported_by_agent)
+
     // These are proved of every route and timer, including any that's added later.
     if not tx.skips_proof {
       proved require if before.is_valid() { after.is_valid() }
 
       // The numbers are those in NOTES.md.
       proved require if before.is_valid() and before.fits_machines() { after.fits_machines() }  // 1
-      proved require if before.is_valid() { are_started_whole(before, after) }                  // 2
-      proved require if before.is_valid() { only_at_start }                                     // 2
-      proved require if before.is_valid() { spares_draining }                                   // 5
-      proved require if before.is_valid() { as_submitted and starts_once }                      // 6
+      proved require if before.is_valid() { are_started_whole(before, after) }  // 2
+      proved require if before.is_valid() { only_at_start }  // 2
+      proved require if before.is_valid() { spares_draining }  // 5
+      proved require if before.is_valid() { as_submitted and starts_once }  // 6
+      proved require if before.is_valid() { canceled_by_owner }  // 7
+      proved require if before.is_valid() { freed_by_agent }  // 5 and 7
+      proved require if before.is_valid() { reported_by_agent }  // 7
     }
   }
 }

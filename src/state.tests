@@ -111,3 +111,19 @@ test "a job's outcome is final" {
   saved_state.run_rules(before, after, edit tx)
   expect tx.broken_rule is some(rule) and rule.text().contains("final")
 }
+
+test "a share is freed only by its own agent" {
+  for caller in ["machine:m1", "machine:m2", "m1", "ann"] {
+    broken = broken_by(state => state.assignments.remove(("m1", "a")), caller)
+    expect broken.contains("its own agent") == (caller != "machine:m1")
+  }
+}
+
+test "only a job's own agents say how it went" {
+  outcome = each(Outcome.succeeded, :failed, :timed_out)
+  for caller in ["machine:m1", "machine:m2", "ann"] {
+    broken =
+      broken_by(state => _ = state.jobs.update("a", job => { job.outcome = outcome }), caller)
+    expect broken.contains("how it went") == (caller != "machine:m1")
+  }
+}
