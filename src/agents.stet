@@ -74,10 +74,24 @@ fn poll(agent: SignedIn<Text>, request: Request) -> Work {
   })
 
   now = Clock.now()
-  database.read(request, state => {
-    assigned = state.assignments.all().under(name).to_list()
-    Work { assignments: assigned.map((((_, id), assignment)) => view(state, id, assignment, now)) }
-  })
+  database.read(request, state => work_for(state, name, now))
+}
+
+fn work_for(state: State, machine: Str, now: Moment) -> Work {
+  // An agent is shown its own machine's jobs, all of them, and no others.
+  claim every shown in result.assignments {
+    state.assignments.row((machine, shown.job)) is not none
+      and state.jobs.row(shown.job)?.command == shown.command
+  }
+
+  claim every id: Text {
+    if state.assignments.row((machine, id)) is not none {
+      any shown in result.assignments { shown.job == id }
+    }
+  }
+
+  assigned = state.assignments_on(machine)
+  Work { assignments: assigned.map((((_, id), assignment)) => view(state, id, assignment, now)) }
 }
 
 data Report is Json { exit_code: Int? }

@@ -3,6 +3,7 @@ import error
 import json { Json }
 import server/http { Created, Reply, Request, Response, SignedIn }
 import server/jobs as timers
+import server/store
 import server/verbs { Verbs }
 import ./outlook { Outlook, outlooks }
 import ./queue
@@ -23,15 +24,42 @@ pub fn add_routes(edit router: http.Router<Text>) {
   })
 }
 
-data Viewer { id: Text, is_admin: Bool }
+pub data Viewer { id: Text, role: Int }
 
-fn Viewer.new(id: Str, role: Int) -> Viewer { Viewer { id, is_admin: role >= admin_role } }
+fn Viewer.new(id: Str, role: Int) -> Viewer { Viewer { id, role } }
+fn Viewer.is_admin(self) -> Bool { @role >= admin_role }
+
+spec fn may_see(state: State, viewer: Viewer, id: Str) -> Bool {
+  state.jobs.row(id) is some(job) and (job.owner == viewer.id or viewer.role >= admin_role)
+}
 
 // Someone else's job gets 404, as if it didn't exist.
 fn job_for(state: State, viewer: Viewer, id: Str) -> Job {
+  claim succeeds == may_see(state, viewer, id)
+  claim if succeeds { state.jobs.row(id) == result }
+
   job = error.found(state.jobs.get(id))
-  if job.owner != viewer.id and not viewer.is_admin { fail error.not_found() }
+  if job.owner != viewer.id and not viewer.is_admin() { fail error.not_found() }
   job
+}
+
+type Lookup = found(Job) | refused(error.Error)
+
+fn look_up(state: State, viewer: Viewer, id: Str) -> Lookup {
+  :found(job_for(state, viewer, id) catch refusal { return :refused(refusal) })
+}
+
+// Nothing calls this. It proves that asking for someone else's job gets the very same refusal as if
+// the job didn't exist.
+pub fn hidden_job_seems_missing(edit state: State, viewer: Viewer, id: Str) -> ProofOnly<Bool>
+    fails nothing {
+  claim result
+
+  if viewer.role >= admin_role or state.jobs.get(id)?.owner == viewer.id { return proof_only(true) }
+  with_job = look_up(state, viewer, id)
+  state.jobs.remove(id)
+  without_job = look_up(state, viewer, id)
+  proof_only(identical(with_job, without_job))
 }
 
 type Status = waiting | running | stopping | ended
@@ -149,13 +177,22 @@ JobList is Json { writes_null = true }
 fn list(caller: SignedIn<Text>, request: Request, wanted: Wanted) -> JobList {
   now = Clock.now()
   database.read(request, state => {
-    page = if caller.role >= admin_role {
-      state.jobs.all().reversed().page(wanted.from, wanted.limit, (id, job) => view(id, job, now))
-    } else {
-      own = state.jobs.all_with_key(it => it.owner, caller.id)
-      own.reversed().page(wanted.from, wanted.limit, (id, job) => view(id, job, now))
-    }
-
+    page = page_for(state, Viewer(caller.id, caller.role), wanted, now)
     JobList { jobs: with_outlooks(state, page.items, now), next: page.next }
   })
+}
+
+fn page_for(state: State, viewer: Viewer, wanted: Wanted, now: Moment) -> store.Page<JobView> {
+  claim if succeeds {
+    every shown in result.items {
+      may_see(state, viewer, shown.id) and state.jobs.row(shown.id)?.command == shown.command
+    }
+  }
+
+  if viewer.is_admin() {
+    state.jobs.all().reversed().page(wanted.from, wanted.limit, (id, job) => view(id, job, now))
+  } else {
+    own = state.jobs.all_with_key(it => it.owner, viewer.id)
+    own.reversed().page(wanted.from, wanted.limit, (id, job) => view(id, job, now))
+  }
 }
