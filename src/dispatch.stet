@@ -1,8 +1,15 @@
 // Runs the scheduler on the stored queue, and saves what it starts.
-part proofs/dispatch
+part proofs/dispatch, proofs/mirror
 
-import ./node { Hold, Node }
-import ./resources { Need }
+import ./node { Hold, Node, held_cores, held_memory }
+import ./promise {
+  can_start, has_room, host_of, hosts_ready, in_service, is_first, is_in_line, keeps_promise,
+  kept_in_turn, takes_nothing,
+}
+import ./reservation {
+  Reservation, could_start, count_large, count_ready, has_enough, is_earliest, shortfall,
+}
+import ./resources { Need, Resources }
 import ./round { Round, is_held }
 import ./state { Assignment, everyone, Job, Machine, Part, Run, State }
 
@@ -11,8 +18,19 @@ pub fn dispatch(edit state: State, now: Moment) {
   claim if (old state).is_valid() { state.is_valid() and only_starts(old state, state, now) }
   claim if (old state).fits_machines() { state.fits_machines() }
 
+  // `earlier` is the state before the caller's own edits.
+  claim every earlier: State {
+    if (old state).is_valid() and takes_nothing(earlier, old state) {
+      keeps_promise(earlier, state, now)
+    }
+  }
+
   var round = Round(nodes_in_service(state), now)
   line = waiting_line(state)
+  spec loaded = round.nodes
+
+  // The first job that the machines could hold either starts or is promised a start.
+  spec first = line.find_where(((_, need)) => has_enough(loaded, need)) else line.size
   for at, (id, need) in line {
     invariant identical(state.machines, old state.machines)
       and mirrors(round.nodes, state)
@@ -24,6 +42,12 @@ pub fn dispatch(edit state: State, now: Moment) {
     invariant if (old state).is_valid() { state.is_valid() }
     invariant if (old state).fits_machines() { state.fits_machines() }
     invariant if (old state).is_valid() { only_starts(old state, state, now) }
+    invariant if at <= first {
+      round.reservation is none and round.nodes == loaded
+    } else {
+      state.jobs.row(line[first].0)?.is_waiting() == false
+        or is_promised(round, loaded, line[first].1)
+    }
 
     spec nodes = round.nodes
     if round.decide(need) is :start(chosen) {
@@ -44,6 +68,15 @@ pub fn dispatch(edit state: State, now: Moment) {
         assignment_for(need, now),
       )
     }
+  }
+
+  proof promise_is_saved(old state, state, loaded, line, first, round)
+  prove every earlier: State {
+    if (old state).is_valid() and takes_nothing(earlier, old state) {
+      keeps_promise(earlier, state, now)
+    }
+  } by {
+    kept_in_turn(earlier, old state, state, now)
   }
 }
 
@@ -75,40 +108,27 @@ spec fn is_start(was: Job, job: Job, now: Moment) -> Bool {
   was.is_waiting() and job.run?.started_at == now and job == Job { ..was, run: job.run }
 }
 
-// Each node stands for a different machine that's in service.
-spec fn mirrors(nodes: [Node], state: State) -> Bool {
-  every j in 0..nodes.size {
-    stands_for(nodes[j], state) and every i in 0..j { nodes[i].name != nodes[j].name }
-  }
-}
-
-spec fn stands_for(node: Node, state: State) -> Bool {
-  state.machines.row(node.name) is some(machine)
-    and not machine.is_draining
-    and node.capacity == machine.capacity
-    and has_load(node, state)
-}
-
-// The node's holds add up to its machine's assignments.
-spec fn has_load(node: Node, state: State) -> Bool {
-  node.free_cores == node.capacity.cores - state.cores_on(node.name)
-    and node.free_memory_mb == node.capacity.memory_mb - state.memory_on(node.name)
-}
-
 pub fn nodes_in_service(state: State) -> List<Node> {
   claim mirrors(result, state)
 
-  in_service = state.machines.all().to_list().filter(((_, machine)) => not machine.is_draining)
-  in_service.map(((name, machine)) => node_for(state, name, machine))
+  rows = state.machines.all().to_list().filter(((_, machine)) => not machine.is_draining)
+  rows.map(((name, machine)) => node_for(state, name, machine))
 }
 
 fn node_for(state: State, name: Str, machine: Machine) -> Node {
-  claim result.name == name and result.capacity == machine.capacity and has_load(result, state)
+  claim is_host(result, host_of(name, machine)) and has_load(result, state)
 
   var node = Node(name, machine.capacity, is_responsive: machine.responsive_until is not none)
   rows = state.assignments_on(name)
   for at, (_, assignment) in rows {
-    invariant node.name == name and node.capacity == machine.capacity
+    invariant is_host(node, host_of(name, machine))
+    invariant every time: Moment {
+      held_cores(node.holds, time)
+          == rows[..at].sum(row => if row.1.stop_at > time { row.1.share.cores } else { 0 })
+        and held_memory(node.holds, time)
+          == rows[..at].sum(row => if row.1.stop_at > time { row.1.share.memory_mb } else { 0 })
+    }
+
     invariant node.free_cores == machine.capacity.cores - rows[..at].sum(row => row.1.share.cores)
     invariant node.free_memory_mb
       == machine.capacity.memory_mb - rows[..at].sum(row => row.1.share.memory_mb)
@@ -121,13 +141,7 @@ fn node_for(state: State, name: Str, machine: Machine) -> Node {
 
 // The id and the need of each waiting job, oldest first.
 pub fn waiting_line(state: State) -> List<(Text, Need)> {
-  claim every (id, need) in result {
-    state.jobs.row(id) is some(job) and job.is_waiting() and job.need == need
-  }
-
-  claim every j in 0..result.size {
-    every i in 0..j { result[i].0 < result[j].0 }
-  }
+  claim is_line(result, state)
 
   state.jobs.all_with_key(it => it.waiting, everyone).keys().map(id => {
     (id, state.jobs.read(id, job => job.need) else panic("an indexed job is stored"))
@@ -153,33 +167,16 @@ fn start(edit state: State, id: Str, machines: [Text], now: Moment) {
   for at, machine in machines {
     invariant assigns(old state, state, id, machines[..at], assignment)
 
-    state.assignments.insert((machine, id), assignment)
+    assign(edit state, machine, id, assignment)
   }
 
   job.run = Run { started_at: now, parts: machines.map(machine => Part { machine }) }
   state.jobs.put(id, job)
 }
 
-// The job has gained this assignment on each of these machines, and no other has changed.
-spec fn assigns(before: State, after: State, id: Str, machines: [Text], new: Assignment) -> Bool {
-  every name: Text {
-    every other: Text {
-      if other == id and machines.has(name) {
-        before.assignments.row((name, other)) is none
-          and after.assignments.row((name, other)) == new
-      } else {
-        after.assignments.row((name, other)) == before.assignments.row((name, other))
-      }
-    }
-  }
-    and every other: Text {
-      after.machine_count(other)
-        == before.machine_count(other) + if other == id { machines.size } else { 0 }
-    }
-    and every name: Text {
-      after.cores_on(name)
-          == before.cores_on(name) + (if machines.has(name) { new.share.cores } else { 0 })
-        and after.memory_on(name)
-          == before.memory_on(name) + (if machines.has(name) { new.share.memory_mb } else { 0 })
-    }
+fn assign(edit state: State, machine: Text, id: Str, new: Assignment) {
+  claim identical(state.machines, old state.machines) and identical(state.jobs, old state.jobs)
+  claim assigns(old state, state, id, [machine], new)
+
+  state.assignments.insert((machine, id), new)
 }

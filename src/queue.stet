@@ -1,6 +1,7 @@
 // What each event does to the stored queue. Each function is given the time, and uses no port.
 import error
 import ./dispatch { dispatch }
+import ./promise { holds_no_more }
 import ./state { everyone, Job, Machine, Outcome, State }
 
 // These limit the jobs that haven't ended, counting each once for every machine that it needs. That
@@ -25,6 +26,11 @@ pub fn submit(edit state: State, id: Str, take job: Job, now: Moment) {
 
   if state.jobs.sum_by(it => it.unended_parts, everyone) + job.need.machines > max_parts {
     fail error.conflict("The queue is full.", code: "queue_full")
+  }
+
+  // The store promises that new ids sort last, but the proof of rule 3 can't see that.
+  if not state.jobs.all().from(id).keys().is_empty() {
+    fail error.other("a new job's id doesn't sort after all the others")
   }
 
   state.jobs.insert(id, job)
@@ -131,6 +137,7 @@ spec fn only_frees(before: State, after: State) -> Bool {
       }
     }
   }
+    and holds_no_more(before, after)
     and every name: Text {
       after.cores_on(name) <= before.cores_on(name)
         and after.memory_on(name) <= before.memory_on(name)

@@ -137,3 +137,10 @@ test "a stream of small jobs can't keep a large one waiting" {
   // The three free cores each fit four, m0's other cores two each, and m1's other cores one each.
   expect passed_it == 3 * 4 + 3 * 2 + 3
 }
+
+test "a job whose id would jump the line isn't saved" {
+  var state = cluster(1)
+  _ = try_submit(edit state, "ann", need(1, 1, 60))
+  job = state.jobs.get("0000") else panic("it was just submitted")
+  expect submit(edit state, "0", job, at(0)) fails error.Error { status: 500, .. }
+}

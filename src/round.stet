@@ -60,7 +60,7 @@ pub fn Round.decide(edit self, need: Need) -> Decision {
 
   // A blocked job goes without that promise only if an older one has it, or if it could never fit.
   claim if result is :no_room { old @reservation is not none }
-  claim if result is :too_few_machines { not has_enough(@nodes, need) }
+  claim (result is :too_few_machines) == not has_enough(old @nodes, need)
 
   // A job that has room starts, unless every choice of machines would delay the first blocked job.
   claim (result is :start(_) | :would_delay_first)

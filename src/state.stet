@@ -4,6 +4,7 @@ part stored_facts
 import error
 import server/saved_state { Tx }
 import server/store
+import ./promise { keeps_promise, kept_if_nothing_is_taken }
 import ./resources { Need, Resources }
 
 pub const admin_role = 1
@@ -245,12 +246,14 @@ pub State is saved_state.Stored {
 
     // These are proved of every route and timer, including any that's added later.
     if not tx.skips_proof {
+      proof kept_if_nothing_is_taken(before, after, tx.now)
       proved require if before.is_valid() { after.is_valid() }
 
       // The numbers are those in NOTES.md.
       proved require if before.is_valid() and before.fits_machines() { after.fits_machines() }  // 1
       proved require if before.is_valid() { are_started_whole(before, after) }  // 2
       proved require if before.is_valid() { only_at_start }  // 2
+      proved require if before.is_valid() { keeps_promise(before, after, tx.now) }  // 3
       proved require if before.is_valid() { spares_draining }  // 5
       proved require if before.is_valid() { as_submitted and starts_once }  // 6
       proved require if before.is_valid() { canceled_by_owner }  // 7

@@ -14,6 +14,20 @@ pub spec fn State.memory_on(self, name: Str) -> Int {
   @assignments.entries().sum(((key, held)) => if key.0 == name { held.share.memory_mb } else { 0 })
 }
 
+// What's still held at `time`, if every job runs until it has to stop.
+pub spec fn State.cores_held(self, name: Str, time: Moment) -> Int {
+  @assignments.entries()
+    .sum(((key, held)) => if key.0 == name and held.stop_at > time { held.share.cores } else { 0 })
+}
+
+pub spec fn State.memory_held(self, name: Str, time: Moment) -> Int {
+  @assignments.entries().sum(((key, held)) => if key.0 == name and held.stop_at > time {
+    held.share.memory_mb
+  } else {
+    0
+  })
+}
+
 // No machine is assigned more than it has. One that isn't registered has nothing.
 pub spec fn State.fits_machines(self) -> Bool {
   every name: Text {

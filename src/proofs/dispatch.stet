@@ -42,4 +42,121 @@ proof fn added_load(before: Node, after: Node, hold: Hold) {
   require after.adds(before, hold)
   claim after.free_cores == before.free_cores - hold.share.cores
   claim after.free_memory_mb == before.free_memory_mb - hold.share.memory_mb
+  claim every time: Moment {
+    held_cores(after.holds, time)
+        == held_cores(before.holds, time) + (if hold.until > time { hold.share.cores } else { 0 })
+      and held_memory(after.holds, time)
+        == held_memory(before.holds, time)
+          + (if hold.until > time { hold.share.memory_mb } else { 0 })
+  }
+}
+
+// The round has promised this job the earliest start that it had on the `loaded` nodes.
+spec fn is_promised(round: Round, loaded: [Node], need: Need) -> Bool {
+  round.reservation is some(made)
+    and made.need == need
+    and made.unresponsive == shortfall(loaded, need)
+    and is_earliest(loaded, made, round.now)
+}
+
+// What the round promised on its nodes is true of the rows.
+proof fn promise_is_saved(
+  before: State,
+  after: State,
+  loaded: [Node],
+  line: [(Text, Need)],
+  first: Int,
+  round: Round,
+) {
+  require mirrors(loaded, before) and mirrors(round.nodes, after) and is_line(line, before)
+  require identical(after.machines, before.machines)
+  require first == (line.find_where(((_, need)) => has_enough(loaded, need)) else line.size)
+  require if first < line.size {
+    after.jobs.row(line[first].0)?.is_waiting() == false
+      or is_promised(round, loaded, line[first].1)
+  }
+
+  claim if only_starts(before, after, round.now) { keeps_promise(before, after, round.now) }
+
+  if only_starts(before, after, round.now) {
+    prove every id: Text {
+      if after.jobs.row(id)?.is_waiting() == true { after.jobs.row(id) == before.jobs.row(id) }
+    }
+
+    prove every id: Text {
+      if is_first(before, id) and after.jobs.row(id) is some(job) and job.is_waiting() {
+        is_first(after, id) and every time: Moment {
+          if time >= round.now and can_start(before, job.need, time) {
+            can_start(after, job.need, time)
+          }
+        }
+      }
+    } by {
+      first_is_found(before, loaded, line, id)
+      prove is_first(after, id)
+      prove after.jobs.row(id)?.need == line[first].1
+      starts_no_later(before, after, loaded, round, line[first].1)
+    }
+  }
+}
+
+proof fn first_is_found(state: State, nodes: [Node], line: [(Text, Need)], id: Text) {
+  require mirrors(nodes, state) and is_line(line, state) and is_first(state, id)
+  claim line.find_where(((_, need)) => has_enough(nodes, need)) is some(first)
+    and line[first].0 == id
+
+  prove every i in 0..line.size {
+    has_enough(nodes, line[i].1) == is_in_line(state, line[i].0)
+  } by {
+    same_sizes(nodes, in_service(state), line[i].1.share)
+  }
+}
+
+proof fn starts_no_later(before: State, after: State, loaded: [Node], round: Round, need: Need) {
+  require mirrors(loaded, before) and mirrors(round.nodes, after)
+  require identical(after.machines, before.machines) and is_promised(round, loaded, need)
+  claim every time: Moment {
+    if time >= round.now and can_start(before, need, time) { can_start(after, need, time) }
+  }
+
+  if round.reservation is some(made) {
+    same_sizes(loaded, in_service(before), need.share)
+    prove every time: Moment {
+      if time >= round.now and can_start(before, need, time) { can_start(after, need, time) }
+    } by {
+      same_room(loaded, before, need.share, time)
+      same_room(round.nodes, after, need.share, time)
+      prove could_start(loaded, made, time)
+      room_stays(round.nodes, need.share, made.start, time)
+    }
+  }
+}
+
+proof fn same_sizes(nodes: [Node], hosts: [promise.Host], share: Resources) {
+  require nodes.size == hosts.size and every i in 0..nodes.size { is_host(nodes[i], hosts[i]) }
+  claim nodes.count(node => node.capacity.covers(share))
+    == hosts.count(host => host.capacity.covers(share))
+  claim count_large(nodes, true, share)
+    == hosts.count(host => host.is_responsive and host.capacity.covers(share))
+}
+
+proof fn same_room(nodes: [Node], state: State, share: Resources, time: Moment) {
+  require mirrors(nodes, state)
+  claim count_ready(nodes, true, share, time) == hosts_ready(state, true, share, time)
+  claim count_ready(nodes, false, share, time) == hosts_ready(state, false, share, time)
+
+  prove every i in 0..nodes.size {
+    nodes[i].fits_at(share, time) == has_room(state, in_service(state)[i], share, time)
+  }
+}
+
+// While nothing starts, a machine that has room goes on having it.
+proof fn room_stays(nodes: [Node], share: Resources, time: Moment, later: Moment) {
+  require time <= later
+  claim count_ready(nodes, true, share, time) <= count_ready(nodes, true, share, later)
+  claim count_ready(nodes, false, share, time) <= count_ready(nodes, false, share, later)
+
+  prove every node in nodes {
+    if node.fits_at(share, time) { node.fits_at(share, later) }
+  }
 }
