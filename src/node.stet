@@ -50,6 +50,10 @@ pub spec fn held_memory(holds: [Hold], time: Moment) -> Int {
 
 // Whether `share` fits beside all that's held, even by jobs that should have stopped by now.
 pub fn Node.has_room(self, share: Resources) -> Bool {
+  claim result
+    == (share.cores + total_cores(@holds) <= @capacity.cores
+      and share.memory_mb + total_memory(@holds) <= @capacity.memory_mb)
+
   share.cores <= @free_cores and share.memory_mb <= @free_memory_mb
 }
 

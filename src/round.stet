@@ -64,7 +64,8 @@ pub fn Round.decide(edit self, need: Need) -> Decision {
 
   // A job that has room starts, unless every choice of machines would delay the first blocked job.
   claim (result is :start(_) | :would_delay_first)
-    == ((old @nodes).count(node => can_take(node, need)) >= need.machines)
+    == ((old @nodes).count(node => node.is_responsive and node.has_room(need.share))
+      >= need.machines)
   claim if result is :would_delay_first {
     @reservation is some(made)
       and need.deadline(@now) > made.start
@@ -121,6 +122,8 @@ fn Round.block(edit self, need: Need) -> Decision {
 fn can_take(node: Node, need: Need) -> Bool { node.is_responsive and node.has_room(need.share) }
 
 fn hold_for(need: Need, start: Moment) -> Hold {
+  claim result.share == need.share and result.until == start + 1s * need.limit_seconds
+
   Hold { share: need.share, until: need.deadline(start) }
 }
 

@@ -206,6 +206,7 @@ pub State is saved_state.Stored {
         (none, some(new)) => not before.has_started(id)
           and after.has_started(id)
           and jobs.read(id, job => job.need.share) == new.share
+          and jobs.read(id, job => job.need.deadline(tx.now)) == new.stop_at
       },
     )
     tx.guard_rule("a job is given what it asked for as it starts, and no more later", only_at_start)
@@ -252,7 +253,7 @@ pub State is saved_state.Stored {
       // The numbers are those in NOTES.md.
       proved require if before.is_valid() and before.fits_machines() { after.fits_machines() }  // 1
       proved require if before.is_valid() { are_started_whole(before, after) }  // 2
-      proved require if before.is_valid() { only_at_start }  // 2
+      proved require if before.is_valid() { only_at_start }  // 2 and 3
       proved require if before.is_valid() { keeps_promise(before, after, tx.now) }  // 3
       proved require if before.is_valid() { spares_draining }  // 5
       proved require if before.is_valid() { as_submitted and starts_once }  // 6

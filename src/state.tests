@@ -127,3 +127,14 @@ test "only a job's own agents say how it went" {
     expect broken.contains("how it went") == (caller != "machine:m1")
   }
 }
+
+test "a job's share is planned for its full limit" {
+  for seconds in [59, 60, 61] {
+    broken = broken_by(state => {
+      add_job(edit state, "c", need(1, 1, seconds))
+      start(edit state, "c", ["m2"])
+    })
+
+    expect broken.contains("what it asked for") == (seconds != 60)
+  }
+}
