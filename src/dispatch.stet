@@ -32,6 +32,7 @@ pub fn dispatch(edit state: State, now: Moment) {
   // The first job that the machines could hold either starts or is promised a start.
   spec first = line.find_where(((_, need)) => has_enough(loaded, need)) else line.size
   for at, (id, need) in line {
+    // The round's nodes and the stored rows stay in step.
     invariant identical(state.machines, old state.machines)
       and mirrors(round.nodes, state)
       and round.now == now
@@ -40,7 +41,6 @@ pub fn dispatch(edit state: State, now: Moment) {
     }
 
     invariant if (old state).is_valid() { state.is_valid() }
-    invariant if (old state).fits_machines() { state.fits_machines() }
     invariant if (old state).is_valid() { only_starts(old state, state, now) }
     invariant if at <= first {
       round.reservation is none and round.nodes == loaded

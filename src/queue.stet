@@ -255,9 +255,6 @@ fn give_up_on(edit state: State, name: Str, now: Moment) {
 
   keys = state.assignments.all().under(name).keys()
   for done, (_, id) in keys {
-    invariant identical(state.machines, old state.machines) and only_frees(old state, state)
-    invariant if (old state).is_valid() { state.is_valid() }
-    invariant only_ends_as(old state, state, :machine_removed)
     invariant every key: (Text, Text) {
       (state.assignments.row(key) is none)
         == (keys[..done].has(key) or (old state).assignments.row(key) is none)

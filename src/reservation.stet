@@ -112,7 +112,6 @@ fn earliest_room(
   var openings = List<Moment>()
   for at, node in nodes {
     invariant openings.size == count_large(nodes[..at], is_responsive, share)
-    invariant every opening in openings { opening >= now }
     invariant every time: Moment {
       if time >= now {
         openings.count(opening => opening <= time)

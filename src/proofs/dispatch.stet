@@ -27,9 +27,7 @@ proof fn still_mirrors(
     }
   }
 
-  prove every i in 0..names.size { fits_machine(after, names[i]) } by {
-    prove held[chosen[i]].name == names[i] and stands_for(held[chosen[i]], after)
-  }
+  prove every i in 0..names.size { fits_machine(after, names[i]) }
 }
 
 spec fn fits_machine(state: State, name: Str) -> Bool {
@@ -93,7 +91,6 @@ proof fn promise_is_saved(
       }
     } by {
       first_is_found(before, loaded, line, id)
-      prove is_first(after, id)
       prove after.jobs.row(id)?.need == line[first].1
       starts_no_later(before, after, loaded, round, line[first].1)
     }

@@ -10,6 +10,7 @@ pub proof fn kept_if_nothing_is_taken(before: State, after: State, now: Moment) 
         if can_start(before, need, time) { can_start(after, need, time) }
       }
     } by {
+      // No fewer machines of either kind have room.
       ready_no_later(before, after, true, need.share, time)
       ready_no_later(before, after, false, need.share, time)
     }

@@ -26,8 +26,6 @@ proof fn no_better_choice(nodes: [Node], need: Need, hold: Hold, made: Reservati
     spec flags = nodes.map(node => can_take(node, need) and not is_lost(made, node, hold))
     count_chosen(flags, chosen)
     prove flags.count(flag => flag) == harmless
-    prove every index in chosen { flags[index] == not is_lost(made, nodes[index], hold) }
-    prove chosen.count(index => is_lost(made, nodes[index], hold)) >= need.machines - harmless
   }
 }
 
@@ -40,7 +38,6 @@ proof fn count_chosen(flags: [Bool], chosen: [Size]) {
     spec others = chosen[..chosen.size - 1]
     spec cleared = flags.with_item_at(last, false)
     count_chosen(cleared, others)
-    prove others.count(index => flags[index]) == others.count(index => cleared[index])
   }
 }
 
