@@ -5,6 +5,10 @@
   draining, it holds nothing, and later jobs pass it until enough machines are back. If their agents
   have only stopped answering, it goes on holding the others, since a short outage shouldn't cost it
   its turn. That can leave machines idle until an administrator drains the dead one.
+- **May a short outage cost a job its turn, if it could do without that machine?** Today it may. The
+  job is then promised the later start that the responsive machines allow, and a job that fits before
+  that may take a machine that was held. If the silent one comes back, the first job is left
+  waiting for the one that passed it.
 - **Is a job's time limit counted from its assignment, or from its launch?** From its assignment,
   since that's the only end that can be planned for. So the wait for the agent's next poll comes out
   of the job's time.

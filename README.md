@@ -79,23 +79,56 @@ is harmless.
 
 ## How sure it is
 
-**Proved** of the scheduler (src/node.stet, src/reservation.stet and src/round.stet), for any
-machines and any line of jobs:
-- It never holds more cores or memory than a machine has.
-- It starts a job on exactly as many different machines as it asked for, or on none.
+The numbers are those of the rules in NOTES.md.
+
+**Proved of the stored data,** for every route and timer, including any that's added later
+(`State.rules` in src/state.stet):
+- No machine is assigned more cores or memory than it has (1).
+- A job starts on exactly as many machines as it asked for, with the share that it asked for on each,
+  planned for its full limit. It gets nothing more later (2).
+- No change puts back the earliest time at which the first blocked job could start, or takes its
+  place from it, unless it changes which machines are in service or answering (3). That time supposes
+  that each job is reported by its limit, so a late agent does delay the real start.
+- A draining machine gets no new work. A share is freed only by its own machine's agent, or by
+  removing the machine (5).
+- A job is kept as it was submitted until it has ended, and starts at most once (6).
+- Only its owner or an administrator cancels a job, only its own agents say how it went, and only an
+  administrator manages machines (7).
+
+These proofs start from an empty store, and show that each change leaves it in order
+(src/stored_facts.stet). Nothing checks that of data which an older build saved. They trust Stet's
+store, and say nothing of a change that's refused or panics, which saves nothing.
+
+**Proved of one round of scheduling** (src/node.stet, src/reservation.stet and src/round.stet), for
+any machines and any line of jobs:
 - It promises the first blocked job the earliest time at which that could start on the machines that
   it may rely on (NOTES.md says which). Whatever it starts later in the same round, that job can still
-  start then, even if every job runs to its limit.
-- A job that has room starts, unless every choice of machines would delay the first blocked job.
+  start then, even if every job runs to its limit (3).
+- A job that has room starts, unless every choice of machines would delay the first blocked job (4).
 
-**Checked on every change** to the stored data, which is refused otherwise (src/state.stet): no
-machine is assigned more than it has, a job starts once and with all of its machines, a draining
-machine gets nothing new, and only its owner or an administrator cancels a job.
+**Proved of single functions:**
+- The scheduler is given just the machines in service, with their stored loads, and every waiting job
+  in the order of their ids (src/dispatch.stet).
+- Draining a machine leaves every running job as it was (5, src/queue.stet).
+- Looking up or listing jobs gives a user only their own, unless they're an administrator, and someone
+  else's job gets the very same refusal as one that doesn't exist (7, src/jobs.stet).
+- A poll lists all of that machine's jobs, and no others (7, src/agents.stet).
+
+The last two trust sign-in, and each handler to pass the real caller and send that answer. They don't
+hide how busy the queue is, which anyone can tell from the machines' load and their own jobs' outlooks.
+
+**Checked on every change,** which is refused otherwise: the rules on stored data above, apart from
+the one on the first blocked job. Two more are only checked: that a job's outcome is final, and that a
+new job's id sorts after all others, so that it joins the back of the line.
 
 **Only tested:**
-- Loading the scheduler from the stored queue and saving its decisions, and so that a promise is
-  kept from one round to the next.
-- The expected starts, the routes, who may see what, and surviving crashes and disk faults.
+- That a round is run after every event that could let a job start, and so rule 4 from one event to
+  the next. Random events on an uneven cluster are compared with a model that tries every choice of
+  machines (src/dispatch.tests).
+- The expected starts, by playing the queue forward (src/outlook.tests).
+- That new ids do sort last, even across a restart with the clock set back.
+- That valid requests are accepted, signing in, and what each route sends to other users and agents.
+- When a machine counts as unresponsive, the quotas, and surviving crashes and disk faults.
 
 `slow/full_queue.py tmp/main` fills the queue to its limits, in about seven minutes. There, on four
 cores, a write took up to about 0.2 s, and reading expected starts up to about 0.5 s.

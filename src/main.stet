@@ -2,7 +2,8 @@
 //
 // accounts, agents, jobs and machines have the routes, which edit the stored data (state) through
 // queue. After each edit, dispatch runs the scheduler, which is round, reservation and node. For
-// reads, forecast and outlook play the same scheduler forward.
+// reads, forecast and outlook play the same scheduler forward. stored_facts and promise define
+// what's proved of the stored data, and proofs/ has the lemmas.
 
 import cores
 import settings
