@@ -90,7 +90,7 @@ The numbers are those of the rules in NOTES.md.
   place from it, unless it changes which machines are in service or answering (3). That time supposes
   that each job is reported by its limit, so a late agent does delay the real start.
 - A draining machine gets no new work. A share is freed only by its own machine's agent, or by
-  removing the machine (5).
+  removing the machine, and its `stop_at` comes forward only once its job has an outcome (5).
 - A job is kept as it was submitted until it has ended, and starts at most once (6).
 - Only its owner or an administrator cancels a job, only its own agents say how it went, and only an
   administrator manages machines (7).

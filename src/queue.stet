@@ -54,7 +54,7 @@ pub fn cancel_all_of(edit state: State, owner: Str, now: Moment) {
     invariant identical(state.machines, old state.machines) and only_frees(old state, state)
     invariant if (old state).is_valid() { state.is_valid() }
 
-    invariant only_ends_as(old state, state, :canceled)
+    invariant only_ends_as(old state, state, :canceled) and keeps_time(old state, state)
     invariant every key: (Text, Text) {
       (state.assignments.row(key) is none) == ((old state).assignments.row(key) is none)
     }
@@ -78,7 +78,7 @@ pub fn report(edit state: State, machine: Str, id: Str, exit_code: Int?, now: Mo
 fn end_part(edit state: State, machine: Str, id: Str, at: Size, exit_code: Int?, now: Moment) {
   claim identical(state.machines, old state.machines) and only_frees(old state, state)
   claim if (old state).is_valid() { state.is_valid() }
-  claim state.jobs.differs_only_at(old state.jobs, id)
+  claim state.jobs.differs_only_at(old state.jobs, id) and keeps_time(old state, state)
   claim if state.jobs.row(id)?.outcome == :canceled {
     (old state).jobs.row(id)?.outcome == :canceled
   }
@@ -116,6 +116,7 @@ fn cut_short(edit state: State, id: Str, outcome: Outcome, now: Moment) {
   claim identical(state.machines, old state.machines) and only_frees(old state, state)
   claim if (old state).is_valid() { state.is_valid() }
   claim only_ends_as(old state, state, outcome) and state.jobs.differs_only_at(old state.jobs, id)
+  claim keeps_time(old state, state)
   claim every key: (Text, Text) {
     (state.assignments.row(key) is none) == ((old state).assignments.row(key) is none)
   }
@@ -158,6 +159,15 @@ spec fn goes_on(was: Job, job: Job) -> Bool {
       == Job { ..was, run: job.run, outcome: was.outcome else job.outcome, ended_at: job.ended_at }
 }
 
+// Only a job that has an outcome is due to stop any sooner.
+spec fn keeps_time(before: State, after: State) -> Bool {
+  every key: (Text, Text) {
+    if after.assignments.row(key) is some(held) {
+      before.assignments.row(key) == held or after.jobs.row(key.1)?.outcome is not none
+    }
+  }
+}
+
 // No job has been given any other outcome.
 spec fn only_ends_as(before: State, after: State, outcome: Outcome) -> Bool {
   every id: Text {
@@ -174,6 +184,12 @@ fn stop(edit state: State, id: Str, edit job: Job, outcome: Outcome, now: Moment
   claim only_frees(old state, state)
   claim every key: (Text, Text) {
     (state.assignments.row(key) is none) == ((old state).assignments.row(key) is none)
+  }
+
+  claim every key: (Text, Text) {
+    if key.1 != id {
+      state.assignments.row(key) == (old state).assignments.row(key)
+    }
   }
 
   if job.outcome is not none { return }
@@ -245,7 +261,7 @@ pub fn remove_machine(edit state: State, name: Str, now: Moment) {
 fn give_up_on(edit state: State, name: Str, now: Moment) {
   claim identical(state.machines, old state.machines) and only_frees(old state, state)
   claim if (old state).is_valid() { state.is_valid() }
-  claim only_ends_as(old state, state, :machine_removed)
+  claim only_ends_as(old state, state, :machine_removed) and keeps_time(old state, state)
   claim every key: (Text, Text) {
     (state.assignments.row(key) is none)
       == (key.0 == name or (old state).assignments.row(key) is none)

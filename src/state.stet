@@ -145,6 +145,10 @@ fn State.is_within_capacity(self, name: Str) -> Bool {
 
 fn State.has_started(self, id: Str) -> Bool { @jobs.read(id, job => job.run is not none) == true }
 
+fn State.has_outcome(self, id: Str) -> Bool {
+  @jobs.read(id, job => job.outcome is not none) == true
+}
+
 pub State is saved_state.Stored {
   keeps_members = true
 
@@ -211,6 +215,12 @@ pub State is saved_state.Stored {
     )
     tx.guard_rule("a job is given what it asked for as it starts, and no more later", only_at_start)
 
+    keeps_its_time = assignments.all_changes(before.assignments, ((_, id), was, now) => {
+      was is none or now is none or was?.stop_at == now?.stop_at or after.has_outcome(id)
+    })
+
+    tx.guard_rule("a job keeps its full time until it has an outcome", keeps_its_time)
+
     spares_draining = assignments.all_changes(before.assignments, ((name, _), was, _) => {
       was is not none or machines.get(name)?.is_draining == false
     })
@@ -256,6 +266,7 @@ pub State is saved_state.Stored {
       proved require if before.is_valid() { only_at_start }  // 2 and 3
       proved require if before.is_valid() { keeps_promise(before, after, tx.now) }  // 3
       proved require if before.is_valid() { spares_draining }  // 5
+      proved require if before.is_valid() { keeps_its_time }  // 5 and 7
       proved require if before.is_valid() { as_submitted and starts_once }  // 6
       proved require if before.is_valid() { canceled_by_owner }  // 7
       proved require if before.is_valid() { freed_by_agent }  // 5 and 7

@@ -138,3 +138,14 @@ test "a job's share is planned for its full limit" {
     expect broken.contains("what it asked for") == (seconds != 60)
   }
 }
+
+test "a job keeps its full time until it has an outcome" {
+  for outcome in [none, some(Outcome.canceled)] {
+    broken = broken_by(state => {
+      _ = state.jobs.update("a", job => { job.outcome = outcome })
+      _ = state.assignments.update(("m1", "a"), held => { held.stop_at = at(59) })
+    })
+
+    expect if outcome is none { broken.contains("its full time") } else { broken == "" }
+  }
+}
