@@ -92,7 +92,8 @@ The numbers are those of the rules in NOTES.md.
 - A draining machine gets no new work. A share is freed only by its own machine's agent, or by
   removing the machine, and its `stop_at` comes forward only once its job has an outcome (5).
 - A job is kept as it was submitted until it has ended, and starts at most once (6).
-- Only its owner or an administrator cancels a job, only its own agents say how it went, and only an
+- Only its owner or an administrator cancels a job, and only its own agents say that it succeeded,
+  failed or timed out. Its one other outcome needs the removal of a machine that it's on, and only an
   administrator manages machines (7).
 
 These proofs start from an empty store, and show that each change leaves it in order

@@ -267,6 +267,12 @@ fn give_up_on(edit state: State, name: Str, now: Moment) {
       == (key.0 == name or (old state).assignments.row(key) is none)
   }
 
+  claim every id: Text {
+    if (old state).assignments.row((name, id)) is none {
+      state.jobs.row(id) == (old state).jobs.row(id)
+    }
+  }
+
   claim state.cores_on(name) == 0 and state.memory_on(name) == 0
 
   keys = state.assignments.all().under(name).keys()

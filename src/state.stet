@@ -145,6 +145,14 @@ fn State.is_within_capacity(self, name: Str) -> Bool {
 
 fn State.has_started(self, id: Str) -> Bool { @jobs.read(id, job => job.run is not none) == true }
 
+fn State.machines_of(self, id: Str) -> List<Text> {
+  claim every name: Text {
+    result.has(name) == (@assignments.row((name, id)) is not none)
+  }
+
+  @assignments.all_with_key(it => it.job, id).keys().map(key => key.0)
+}
+
 fn State.has_outcome(self, id: Str) -> Bool {
   @jobs.read(id, job => job.outcome is not none) == true
 }
@@ -255,6 +263,14 @@ pub State is saved_state.Stored {
 
     tx.guard_rule("only a job's own agents say how it went", reported_by_agent)
 
+    lost_with_machine = jobs.all_changes(before.jobs, (id, was, now) => {
+      was?.outcome is not none
+        or now?.outcome != :machine_removed
+        or before.machines_of(id).any(name => not machines.has(name))
+    })
+
+    tx.guard_rule("a job is given up on only if it loses a machine", lost_with_machine)
+
     // These are proved of every route and timer, including any that's added later.
     if not tx.skips_proof {
       proof kept_if_nothing_is_taken(before, after, tx.now)
@@ -271,6 +287,7 @@ pub State is saved_state.Stored {
       proved require if before.is_valid() { canceled_by_owner }  // 7
       proved require if before.is_valid() { freed_by_agent }  // 5 and 7
       proved require if before.is_valid() { reported_by_agent }  // 7
+      proved require if before.is_valid() { lost_with_machine }  // 5 and 7
     }
   }
 }

@@ -35,8 +35,8 @@ fn start(edit state: State, id: Str, machines: [Str], second: Int = 0) {
 }
 
 // Returns the rule that refuses this edit of the sample, or "" if none does.
-fn broken_by(make_edit: fn(edit State), user: Str = "ann") -> Text {
-  var after = sample(), tx = saved_state.fake_tx(user, at(0))
+fn broken_by(make_edit: fn(edit State), user: Str = "ann", role: Int = 0) -> Text {
+  var after = sample(), tx = saved_state.fake_tx(user, at(0), role)
   before = copy after
   make_edit(edit after)
   saved_state.run_rules(before, after, edit tx)
@@ -148,4 +148,16 @@ test "a job keeps its full time until it has an outcome" {
 
     expect if outcome is none { broken.contains("its full time") } else { broken == "" }
   }
+}
+
+// Job "a" is on m1 alone, and "b" is on no machine.
+test "a job is given up on only if it loses a machine" {
+  (id, removed) = (each("a", "b"), each("none", "m1", "m2"))
+  broken = broken_by(state => {
+    _ = state.jobs.update(id, job => { job.outcome = :machine_removed })
+    state.assignments.remove((removed, "a"))
+    state.machines.remove(removed)
+  }, "root", admin_role)
+
+  expect if id == "a" and removed == "m1" { broken == "" } else { broken.contains("given up on") }
 }
