@@ -119,8 +119,8 @@ The last two trust sign-in, and each handler to pass the real caller and send th
 hide how busy the queue is, which anyone can tell from the machines' load and their own jobs' outlooks.
 
 **Checked on every change,** which is refused otherwise: the rules on stored data above, apart from
-the one on the first blocked job. Two more are only checked: that a job's outcome is final, and that a
-new job's id sorts after all others, so that it joins the back of the line.
+the one on the first blocked job. That a job's outcome is final is checked too, and isn't proved.
+Each submission checks that its id sorts after all others, so that it joins the back of the line.
 
 **Only tested:**
 - That a round is run after every event that could let a job start, and so rule 4 from one event to
@@ -131,5 +131,5 @@ new job's id sorts after all others, so that it joins the back of the line.
 - That valid requests are accepted, signing in, and what each route sends to other users and agents.
 - When a machine counts as unresponsive, the quotas, and surviving crashes and disk faults.
 
-`slow/full_queue.py tmp/main` fills the queue to its limits, in about seven minutes. There, on four
-cores, a write took up to about 0.2 s, and reading expected starts up to about 0.5 s.
+`slow/full_queue.py tmp/main` fills the queue to its limits, in about nine minutes. There, on four
+cores, a write took up to about 0.35 s, and reading expected starts up to about 0.5 s.
