@@ -751,3 +751,41 @@ test "when a machine is removed just as its agent calls, the job ends in one way
     expect (reported.status(), outcome[..]) is (204, "succeeded") | (401, "machine_removed")
   })
 }
+
+// The large job is held m1, once `soon` ends there, and m3. The last job would take m3 if m1
+// counted as dead. Returns the agents and `soon`.
+fn hold_m1_and_m3(root: TestClient) -> (List<TestClient>, Text) {
+  agents = ["m1", "m2", "m3"].map(name => add_machine(root, name))
+  (soon, _) = (submit(root, 1, 3, 1_000), submit(root, 1, 4, 9_000))
+  _ = (submit(root, 2, 4, 60), submit(root, 1, 4, 5_000))
+  (agents, soon)
+}
+
+test "a machine that was slow to stop a job stays responsive once it has reported it" {
+  with_server(() => {
+    root = log_in("root")
+    (agents, _) = hold_m1_and_m3(root)
+    slow = submit(root, 1, 1, 1)
+    pass_minutes(1, agents)
+    wait(10s)
+    report(agents[0], slow, `{}`)
+
+    wait(55s)
+    expect assigned(agents[2]) == []
+  })
+}
+
+test "an agent has its full time to report a job that fell due while the server was down" {
+  with_server(() => {
+    root = log_in("root")
+    (agents, _) = hold_m1_and_m3(root)
+    _ = submit(root, 1, 1, 10)
+    kill()
+    wait(125s)
+    start([])
+    for agent in agents { _ = poll(agent) }
+
+    wait(10s)
+    expect assigned(agents[2]) == []
+  })
+}
