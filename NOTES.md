@@ -28,7 +28,8 @@
 ## Other rules
 - A machine is unresponsive until its first poll. It's unresponsive again after 90 to 120 seconds
   without one, or that long without reporting a job that it should have stopped. The time that the
-  server was down doesn't count. An unresponsive machine gets no new work.
+  server was down doesn't count. While it's responsive, reporting an overdue job counts as a poll. An
+  unresponsive machine gets no new work.
 - The first blocked job relies on as few unresponsive machines as it can, and never on draining
   ones. So if it needs any, it holds every responsive machine that's large enough.
 - A job's share of a machine is freed only by that machine's report, or by removing the machine. So

@@ -69,9 +69,12 @@ pub fn cancel_all_of(edit state: State, owner: Str, now: Moment) {
 pub fn report(edit state: State, machine: Str, id: Str, exit_code: Int?, now: Moment) {
   run = error.found(error.found(state.jobs.get(id)).run)
   at = error.found(run.parts.find_where(part => part.machine == machine))
-  if not state.assignments.has((machine, id)) { return }  // It was already reported.
+  held = state.assignments.get((machine, id)) else return  // It was already reported.
 
   end_part(edit state, machine, id, at, exit_code, now)
+
+  // Polls earned the agent no time while this job was overdue, so the report makes up for them.
+  if held.stop_at < now and is_responsive(state, machine) { hear_from(edit state, machine, now) }
   dispatch(edit state, now)
 }
 
@@ -297,23 +300,34 @@ const patience = 120s
 const poll_saved_every = 30s
 
 pub fn note_poll(edit state: State, name: Str, now: Moment) {
+  was_responsive = is_responsive(state, name)
+  hear_from(edit state, name, now)
+  if is_responsive(state, name) and not was_responsive { dispatch(edit state, now) }
+}
+
+fn is_responsive(state: State, name: Str) -> Bool {
+  state.machines.get(name)?.responsive_until is not none
+}
+
+// Gives the agent more time, as far as the jobs that it has yet to report allow.
+fn hear_from(edit state: State, name: Str, now: Moment) {
   var machine = state.machines.get(name) else panic("an agent's machine is registered")
   var until = now + patience
   for held in state.assignments.all().under(name).values() {
-    until = min(until, held.stop_at + patience)
+    awaited_since = max(held.stop_at, state.up_since else held.stop_at)
+    until = min(until, awaited_since + patience)
   }
 
   is_saved = machine.responsive_until is some(saved) and saved <= until < saved + poll_saved_every
   if is_saved or until <= now { return }
 
-  was_unresponsive = machine.responsive_until is none
   machine.responsive_until = until
   state.machines.put(name, machine)
-  if was_unresponsive { dispatch(edit state, now) }
 }
 
 // No agent could poll while the server was down, so that time isn't held against them.
 pub fn note_restart(edit state: State, now: Moment) {
+  state.up_since = now
   for name in state.machines.all().keys() {
     _ = state.machines.update(name, machine => {
       if machine.responsive_until is not none { machine.responsive_until = now + patience }

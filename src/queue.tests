@@ -151,8 +151,6 @@ type AgentEvent = polled | given_job(Pause) | reported(Which) | waited(Pause) | 
 // What the server has seen of m0's agent, in seconds.
 data Seen { now: Int = 0, up_since: Int = 0, polled: Int = 0, heard: Int = 0 }
 
-fn is_responsive(state: State) -> Bool { state.machines.get("m0")?.responsive_until is not none }
-
 // How long the server has been up and waiting, either since `last` or for a job that's due.
 fn Seen.wait_since(self, last: Int, state: State) -> Int {
   due = state.assignments.all().values().map(held => held.stop_at.seconds()).min() else last
@@ -182,7 +180,8 @@ test "a machine turns unresponsive just when it has kept the server waiting for 
       :polled => {
         note_poll(edit state, "m0", now)
         seen = Seen { ..seen, polled: seen.now, heard: seen.now }
-        expect is_responsive(state) or state.assignments.all().values().any(it => it.stop_at < now)
+        expect is_responsive(state, "m0")
+          or state.assignments.all().values().any(it => it.stop_at < now)
       }
       :given_job(seconds) => _ = try_submit(edit state, "ann", need(1, 1, seconds), now)
       :reported(which) => if state.assignments.all().to_list().get(which) is some((key, held)) {
