@@ -1,3 +1,4 @@
+import tasks
 import ./resources { Need }
 import ./samples { at, need, share }
 
@@ -196,4 +197,36 @@ test "a machine turns unresponsive just when it has kept the server waiting for 
       }
     }
   }
+}
+
+// 1,000 machines run job "0000", and job "0001" waits for them all. These jobs wait behind it.
+fn behind_widest_jobs(line: [Need]) -> State {
+  var state = cluster(1_000)
+  for name in state.machines.all().keys() {
+    _ = state.machines.update(name, machine => { machine.responsive_until = at(120) })
+  }
+
+  for cores in [1, 4] { _ = try_submit(edit state, "ann", need(1_000, cores, 60)) }
+  for index, wanted in line {
+    job = Job { owner: "bo", owner_name: "bo", command: "make", need: wanted, submitted_at: at(0) }
+    state.jobs.insert((2 + index).zero_pad(4), job)
+  }
+
+  state
+}
+
+// Returns how many shares are left after the reports, or fails if they take more CPU time.
+fn shares_after_reports(line: [Need], reports: Int, cpu: Duration) -> Int {
+  tasks.isolated(limits: tasks.Limits { cpu: :total(cpu) }, () => {
+    var state = behind_widest_jobs(line)
+    for i in 0..reports { report(edit state, "m{i}", "0000", 0, at(1)) }
+    state.assignments.size()
+  })
+}
+
+test "a wide job's agents can report it quickly, however long the line is" {
+  set_time_limit(120s)
+
+  line = List.filled_by(8_000, i => need(1, 1 + i % 4, 1_000 + i))
+  expect shares_after_reports(line, 100, cpu: 12s) == 900
 }
