@@ -1,3 +1,4 @@
+import random
 import tasks
 import ./resources { Need }
 import ./samples { at, need, share }
@@ -229,4 +230,33 @@ test "a wide job's agents can report it quickly, however long the line is" {
 
   line = List.filled_by(8_000, i => need(1, 1 + i % 4, 1_000 + i))
   expect shares_after_reports(line, 100, cpu: 12s) == 900
+}
+
+// A network fault or a rolling upgrade sends one of these for every machine.
+test "no event that each machine can send at once is slow, on a long line of mixed sizes" {
+  set_time_limit(120s)
+
+  var rng = random.new(each(1, 2, 3)), line = List<Need>()
+  for _ in 0..8_000 {
+    wanted = share(1 + rng.below(4), 1 + rng.below(100))
+    line.push(Need {
+      machines: 1 + rng.below(3),
+      share: wanted,
+      limit_seconds: 61 + rng.below(9_000),
+    })
+  }
+
+  left = tasks.isolated(limits: tasks.Limits { cpu: :total(12s) }, () => {
+    var state = behind_widest_jobs(line)
+    for name in state.machines.all().limit(25).keys() {
+      mark_unresponsive(edit state, name, at(1))
+      note_poll(edit state, name, at(1))
+      report(edit state, name, "0000", 0, at(1))
+      set_draining(edit state, name, false, at(1))
+    }
+
+    state.assignments.size()
+  })
+
+  expect left == 975
 }
