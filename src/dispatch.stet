@@ -45,12 +45,11 @@ pub fn dispatch(edit state: State, now: Moment) {
     invariant if at <= first {
       round.reservation is none and round.nodes == loaded
     } else {
-      state.jobs.row(line[first].0)?.is_waiting() == false
-        or is_promised(round, loaded, line[first].1)
+      state.jobs.row(line[first].0)?.is_waiting() == false or round.promises(loaded, line[first].1)
     }
 
     spec nodes = round.nodes
-    if round.decide(need) is :start(chosen) {
+    if round.try_start(need) is some(chosen) {
       spec before = state
       names = chosen.map(index => round.nodes[index].name)
       start(edit state, id, names, now)

@@ -20,7 +20,12 @@ pub type Round {
   pub readonly reservation: Reservation?,  // for the first blocked job, once it's been reached
   // how many more responsive machines than it needs have room for that job at its start
   spare: Int,
+  // the smallest jobs that `try_start` has turned down since the last start
+  refused: List<Need>,
 }
+  claim every need in @refused {
+    @reservation is some(made) and must_wait(@nodes, need, @now, made)
+  }
   // Whatever has started since, the first blocked job can still start when it was promised.
   claim if @reservation is some(made) { could_start(@nodes, made, made.start) }
   claim if @reservation is some(made) {
@@ -32,10 +37,58 @@ pub type Round {
 pub fn Round.new(take nodes: List<Node>, now: Moment) -> Round {
   claim result.nodes == old nodes and result.now == now and result.reservation is none
 
-  Round { now, nodes, reservation: none, spare: 0 }
+  Round { now, nodes, reservation: none, spare: 0, refused: [] }
 }
 
 pub fn Round.into_nodes(take self) -> List<Node> { take @nodes }
+
+// Past this many, looking through them would cost about as much as looking at the machines.
+const max_refused = 100
+
+// This is `decide` for a caller that needs no reason. It doesn't look at the machines for a job
+// that's no smaller than one that has to wait, which is most of a long line.
+pub fn Round.try_start(edit self, need: Need) -> List<Size>? {
+  claim @now == old @now
+  claim if result is not none { has_enough(old @nodes, need) }
+  claim if result is some(chosen) {
+    is_gang(old @nodes, chosen, need) and is_held(old @nodes, @nodes, chosen, hold_for(need, @now))
+  } else {
+    @nodes == old @nodes
+  }
+
+  // The first job that's blocked is promised its earliest start, and no later job changes that.
+  claim if result is none and old @reservation is none and has_enough(old @nodes, need) {
+    @promises(old @nodes, need)
+  } else {
+    @reservation == old @reservation
+  }
+
+  // A job that has room starts, unless every choice of machines would delay the first blocked job.
+  claim if result is none
+      and @nodes.count(node => node.is_responsive and node.has_room(need.share)) >= need.machines {
+    @reservation is some(made) and always_delays(@nodes, need, hold_for(need, @now), made)
+  }
+
+  if @reservation is some(made)
+      and @refused.first_where(other => is_no_smaller(need, other, @now, made)) is some(smaller) {
+    proof larger_waits_too(@nodes, need, smaller, @now, made)
+    return none
+  }
+
+  if @decide(need) is :start(chosen) { return chosen }
+  made = try @reservation
+  now = @now
+  @refused.retain(other => not is_no_smaller(other, need, now, made))
+  if @refused.size < max_refused { @refused.push(need) }
+  none
+}
+
+// A time limit matters only in whether it ends by the first blocked job's start.
+fn is_no_smaller(need: Need, other: Need, now: Moment, made: Reservation) -> Bool {
+  need.machines >= other.machines
+    and need.share.covers(other.share)
+    and (need.deadline(now) > made.start or other.deadline(now) <= made.start)
+}
 
 pub fn Round.decide(edit self, need: Need) -> Decision {
   claim @now == old @now
@@ -72,6 +125,10 @@ pub fn Round.decide(edit self, need: Need) -> Decision {
       and always_delays(@nodes, need, hold_for(need, @now), made)
   }
 
+  claim if result is not :start(_) and @reservation is some(made) {
+    must_wait(@nodes, need, @now, made)
+  }
+
   if @nodes.count(node => can_take(node, need)) < need.machines { return @block(need) }
 
   hold = hold_for(need, @now)
@@ -102,6 +159,7 @@ pub fn Round.decide(edit self, need: Need) -> Decision {
   hold_on(edit @nodes, chosen, hold)
   proof usable_after(before, @nodes, chosen, hold, reservation)
   @spare -= lost
+  @refused.clear()
   :start(chosen)
 }
 
@@ -192,4 +250,22 @@ spec fn always_delays(nodes: [Node], need: Need, hold: Hold, made: Reservation) 
       }
     }
   }
+}
+
+// Too few machines have room for the job, or it would take more than the first blocked job can
+// spare.
+spec fn must_wait(nodes: [Node], need: Need, now: Moment, made: Reservation) -> Bool {
+  hold = hold_for(need, now)
+  harmless = nodes.count(node => can_take(node, need) and not is_lost(made, node, hold))
+  spare =
+    count_ready(nodes, true, made.need.share, made.start) - (made.need.machines - made.unresponsive)
+  nodes.count(node => can_take(node, need)) < need.machines or need.machines - harmless > spare
+}
+
+// The round has promised this job the earliest start that it had on the `loaded` nodes.
+pub spec fn Round.promises(self, loaded: [Node], need: Need) -> Bool {
+  @reservation is some(made)
+    and made.need == need
+    and made.unresponsive == shortfall(loaded, need)
+    and is_earliest(loaded, made, @now)
 }

@@ -145,6 +145,7 @@ test "a job starts just when some set of machines wouldn't delay the first block
 ) {
   var hosts = drawn.map(host => host.within_capacity())
   var round = Round(hosts.map(host => host.to_node()), at(0)), first: (Ask, List<Int>)? = none
+  var quick = copy round
   for ask in line {
     possible = model_placements(hosts, ask)
     allowed = possible.filter(chosen => {
@@ -153,6 +154,7 @@ test "a job starts just when some set of machines wouldn't delay the first block
     })
 
     decision = round.decide(ask.to_need())
+    expect quick.try_start(ask.to_need()) == if decision is :start(on) { some(on) } else { none }
     if not allowed.is_empty() {
       :start(chosen) = decision else panic("it should have started")
       expect allowed.has(chosen.sorted())

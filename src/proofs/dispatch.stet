@@ -49,14 +49,6 @@ proof fn added_load(before: Node, after: Node, hold: Hold) {
   }
 }
 
-// The round has promised this job the earliest start that it had on the `loaded` nodes.
-spec fn is_promised(round: Round, loaded: [Node], need: Need) -> Bool {
-  round.reservation is some(made)
-    and made.need == need
-    and made.unresponsive == shortfall(loaded, need)
-    and is_earliest(loaded, made, round.now)
-}
-
 // What the round promised on its nodes is true of the rows.
 proof fn promise_is_saved(
   before: State,
@@ -70,8 +62,7 @@ proof fn promise_is_saved(
   require identical(after.machines, before.machines)
   require first == (line.find_where(((_, need)) => has_enough(loaded, need)) else line.size)
   require if first < line.size {
-    after.jobs.row(line[first].0)?.is_waiting() == false
-      or is_promised(round, loaded, line[first].1)
+    after.jobs.row(line[first].0)?.is_waiting() == false or round.promises(loaded, line[first].1)
   }
 
   claim if only_starts(before, after, round.now) { keeps_promise(before, after, round.now) }
@@ -111,7 +102,7 @@ proof fn first_is_found(state: State, nodes: [Node], line: [(Text, Need)], id: T
 
 proof fn starts_no_later(before: State, after: State, loaded: [Node], round: Round, need: Need) {
   require mirrors(loaded, before) and mirrors(round.nodes, after)
-  require identical(after.machines, before.machines) and is_promised(round, loaded, need)
+  require identical(after.machines, before.machines) and round.promises(loaded, need)
   claim every time: Moment {
     if time >= round.now and can_start(before, need, time) { can_start(after, need, time) }
   }

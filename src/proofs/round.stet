@@ -79,3 +79,27 @@ proof fn had_room(before: Node, after: Node, hold: Hold) {
   require after.adds(before, hold)
   claim before.has_room(hold.share)
 }
+
+// Any machine that would do for the larger job would do for the smaller.
+proof fn larger_waits_too(
+  nodes: [Node],
+  need: Need,
+  smaller: Need,
+  now: Moment,
+  made: Reservation,
+) {
+  require is_no_smaller(need, smaller, now, made) and must_wait(nodes, smaller, now, made)
+  claim if nodes.count(node => can_take(node, need)) >= need.machines {
+    always_delays(nodes, need, hold_for(need, now), made)
+  }
+
+  prove nodes.count(node => can_take(node, need)) <= nodes.count(node => can_take(node, smaller))
+  prove nodes.count(node => can_take(node, need) and not is_lost(made, node, hold_for(need, now)))
+    <= nodes.count(
+      node => can_take(node, smaller) and not is_lost(made, node, hold_for(smaller, now))
+    )
+
+  if nodes.count(node => can_take(node, need)) >= need.machines {
+    no_better_choice(nodes, need, hold_for(need, now), made)
+  }
+}
