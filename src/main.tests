@@ -789,3 +789,17 @@ test "an agent has its full time to report a job that fell due while the server 
     expect assigned(agents[2]) == []
   })
 }
+
+test "a job that's said to be about to start does start, though only time has passed" {
+  with_server(() => {
+    root = log_in("root")
+    agents = ["m1", "m2", "m3"].map(name => add_machine(root, name))
+    _ = (submit(root, 1, 4, 10), submit(root, 1, 4, 20), submit(root, 2, 4, 60))
+    long = submit(root, 1, 4, 900)
+
+    // Once both running jobs are due, the large job can do without m3.
+    wait(25s)
+    expect reason(root, long) == "starting"
+    expect assigned(agents[2]) == [long]
+  })
+}
