@@ -112,7 +112,7 @@ fn machines_in_service(play: Play) -> List<(Text, Bool)> {
 }
 
 fn play_and_check(events: [Event]) -> Play {
-  var play = Play {}, is_decided = true
+  var play = Play {}, is_decided = true, seconds_polled = Set<Int>()
   for event in events {
     before = copy play
     play.apply(event)
@@ -120,13 +120,18 @@ fn play_and_check(events: [Event]) -> Play {
     is_same_cluster = machines_in_service(before) == machines_in_service(play)
     if is_same_cluster { expect_promise_kept(before, play) }
 
-    // Time alone starts nothing. So once the clock is set back, or passes the end of a job that
-    // hasn't been reported, a job may wait until the next change.
+    // Once the clock is set back, or passes the end of a job that hasn't been reported, a job may
+    // wait until the next change, or the first poll of a new second.
     if event is :clock_set_back or (event is :second_passed and not play.due_parts().is_empty()) {
       is_decided = false
     } else if not is_same_cluster
         or before.state.jobs.all().values() != play.state.jobs.all().values() {
       is_decided = true
+    }
+
+    if event is :polled(which) and play.state.machines.has("m{which}") {
+      if not seconds_polled.has(play.now) { is_decided = true }
+      seconds_polled.add(play.now)
     }
 
     if is_decided { expect_no_idle_wait(play) }
@@ -141,6 +146,19 @@ test "whatever happens, no job delays the first blocked one, and none waits for 
   events: List<Event>,
 ) {
   _ = play_and_check(opening(machines, line) + events)
+}
+
+test "wherever the clock moves, the next poll fills any gap that it has opened" (
+  machines: [Extra; 4],
+  line: [Ask; 10],
+  goes_back: List<Bool>,
+) {
+  var events = opening(machines, line)
+  for is_back in goes_back {
+    events += [if is_back { Event.clock_set_back } else { :second_passed }, :polled(0)]
+  }
+
+  _ = play_and_check(events)
 }
 
 // Random events seldom reach the two cases below.
