@@ -34,8 +34,8 @@
   ones. So if it needs any, it holds every responsive machine that's large enough.
 - A job's share of a machine is freed only by that machine's report, or by removing the machine. So
   an agent that reports late does delay the first blocked job.
-- Time alone starts nothing. If a gap opens only because the clock was set back, or because a job
-  has passed its limit unreported, it's filled at the next change to a job or a machine.
+- If a gap opens only because the clock was set back, or because a job has passed its limit
+  unreported, any agent's poll fills it. Polls look for such gaps at most once a second.
 - Each machine's share is freed as its own agent reports. If one part of a job fails, the others are
   told to stop, and the first thing that went wrong is the outcome. Nothing is retried.
 - An agent is believed: exit code 0 is a success, even if it's reported after the limit.

@@ -299,10 +299,21 @@ const patience = 120s
 // Polls are saved no more often than this, so that most of them write nothing.
 const poll_saved_every = 30s
 
+// A gap can open just because the clock has moved, so polls run a round, but at most this often.
+const round_every = 1s
+
 pub fn note_poll(edit state: State, name: Str, now: Moment) {
   was_responsive = is_responsive(state, name)
   hear_from(edit state, name, now)
-  if is_responsive(state, name) and not was_responsive { dispatch(edit state, now) }
+  if (is_responsive(state, name) and not was_responsive) or is_round_due(state, now) {
+    state.polled_round_at = now
+    dispatch(edit state, now)
+  }
+}
+
+fn is_round_due(state: State, now: Moment) -> Bool {
+  is_recent = state.polled_round_at is some(last) and last <= now < last + round_every
+  not is_recent and state.jobs.count_by(it => it.waiting, everyone) > 0
 }
 
 fn is_responsive(state: State, name: Str) -> Bool {

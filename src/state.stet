@@ -109,7 +109,8 @@ pub type State {
   pub assignments: store.Table<(Text, Text), Assignment, store.InMemory, AssignmentIndexes> =
     store.Table(),
 
-  pub up_since: Moment? = none,  // when the server last started
+  pub up_since: Moment? = none,         // when the server last started
+  pub polled_round_at: Moment? = none,  // when a poll last ran the scheduler
 }
 
 pub State is store.Tables
@@ -171,7 +172,7 @@ pub State is saved_state.Stored {
   // This runs after every change, whichever route made it. If a rule is broken, nothing is saved.
   fn rules(before: State, after: State, edit tx: Tx) {
     // A new table won't compile until it's listed here.
-    State { machines, jobs, assignments, up_since: _ } = after
+    State { machines, jobs, assignments, up_since: _, polled_round_at: _ } = after
 
     by_admin = tx.role >= admin_role or machines.all_changes(before.machines, (_, was, now) => {
       was?.capacity == now?.capacity
