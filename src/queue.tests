@@ -260,3 +260,18 @@ test "no event that each machine can send at once is slow, on a long line of mix
 
   expect left == 975
 }
+
+fn job_of(owner: Str, command_size: Int, wanted: Need = need(1, 1, 60)) -> Job {
+  command = "x".repeat(command_size)
+  Job { owner, owner_name: owner, command, need: wanted, submitted_at: at(0) }
+}
+
+test "submitting and canceling jobs doesn't fill the store" {
+  var state = cluster(1)
+  for i in 0..15_000 {
+    submit(edit state, i.zero_pad(5), job_of("ann", 4_096), at(0))
+    cancel(edit state, i.zero_pad(5), at(0))
+  }
+
+  expect state.jobs.all().values().sum(job => job.command.size) <= 50_000_000
+}
