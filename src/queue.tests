@@ -275,3 +275,23 @@ test "submitting and canceling jobs doesn't fill the store" {
 
   expect state.jobs.all().values().sum(job => job.command.size) <= 50_000_000
 }
+
+test "a user can always submit more, and loses only their own jobs that ended longest ago" {
+  set_time_limit(120s)
+
+  var rng = random.new(each(1, 2)), state = cluster(1_000)
+  for id, owner in ["bo", "ann", "ann"] { submit(edit state, "0{id}", job_of(owner, 1), at(0)) }
+  cancel(edit state, "00", at(0))
+  ids = List.filled_by(800, i => "1{i.zero_pad(3)}")
+  for second, id in ids {
+    job = job_of("ann", 1 + rng.below(4_096), need(1_000 - rng.below(500), 1, 60))
+    submit(edit state, id, job, at(second))
+    expect state.bytes_of("ann") <= 50_000_000
+    cancel(edit state, id, at(second))
+    if second == 500 { cancel(edit state, "01", at(second)) }  // It's old, but ends late.
+  }
+
+  kept = state.jobs.all().keys()
+  expect kept[..3] == ["00", "01", "02"] and kept[3..] == ids.last_items(kept.size - 3)
+  expect state.bytes_of("ann") > 49_890_000
+}

@@ -58,6 +58,12 @@ pub fn Job.should_stop(self, now: Moment) -> Bool {
 
 const ended_jobs_kept = 2_160h  // 90 days
 
+// How much one user's jobs may take of the store, including those that have ended.
+pub const max_bytes_per_user = 50_000_000
+
+// About how much the job takes of the store, once it has run.
+pub fn Job.stored_bytes(self) -> Size { 400 + @command.size + 100 * @need.machines }
+
 pub data JobIndexes {
   owner: store.Index<Text>,
   waiting: store.Index<Text>,        // under `everyone`
@@ -69,7 +75,7 @@ pub const everyone: Str = "*"
 
 pub JobIndexes is store.Indexes<Text, Job> {
   fn add_keys(edit self, _id: Text, job: Job) {
-    @owner.add(job.owner)
+    @owner.add_amount(job.owner, job.stored_bytes())
     if job.is_waiting() { @waiting.add(everyone) }
     if job.ended_at is some(end) {
       @expires.add(end + ended_jobs_kept)
@@ -140,6 +146,8 @@ pub fn State.assigned_memory_mb(self, machine: Str) -> Int {
   @assignments.sum_by(it => it.memory_on, machine)
 }
 
+pub fn State.bytes_of(self, owner: Str) -> Int { @jobs.sum_by(it => it.owner, owner) }
+
 fn State.is_within_capacity(self, name: Str) -> Bool {
   machine = @machines.get(name) else return @assignments.count_under(name) == 0
   @assigned_cores(name) <= machine.capacity.cores
@@ -193,6 +201,11 @@ pub State is saved_state.Stored {
       "a job stays as its owner submitted it, and is kept until it has ended",
       as_submitted,
     )
+
+    // An older build may have saved more, which then mustn't grow.
+    within_allowance =
+      after.bytes_of(tx.user_id) <= max(max_bytes_per_user, before.bytes_of(tx.user_id))
+    tx.guard_rule("a user's jobs take no more than their share of the store", within_allowance)
 
     within_capacity = assignments.all_changes(
       before.assignments,

@@ -161,3 +161,12 @@ test "a job is given up on only if it loses a machine" {
 
   expect if id == "a" and removed == "m1" { broken == "" } else { broken.contains("given up on") }
 }
+
+test "a user's jobs take no more than their share of the store" {
+  count = each(497, 498)
+  broken = broken_by(state => {
+    for i in 0..count { add_job(edit state, "c{i}", need(1_000, 1, 60)) }
+  })
+
+  expect if count == 497 { broken == "" } else { broken.contains("share of the store") }
+}
