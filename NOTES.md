@@ -46,7 +46,9 @@
 - Canceling a job that already has another outcome gets 409.
 - When the line is too long to forecast exactly, the rest of it is forecast in strict order, so a
   small job far back may be told a later start than it gets.
-- A job is forgotten 90 days after it ends.
+- A job is forgotten 90 days after it ends, or sooner if its owner's jobs would take over 50 MB. A
+  submission then pushes out their jobs that ended longest ago. A job counts as its command, 400
+  bytes, and 100 for each machine.
 - There may be 1,000 machines, each with up to 4,096 cores and 1,000,000,000 MB. A command may have
   4,096 bytes, and a time limit may be 90 days.
 - Counting each job once for every machine that it needs, a user may have 2,000 that haven't ended,

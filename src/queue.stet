@@ -2,7 +2,7 @@
 import error
 import ./dispatch { dispatch }
 import ./promise { holds_no_more }
-import ./state { everyone, Job, Machine, Outcome, State }
+import ./state { everyone, Job, Machine, max_bytes_per_user, Outcome, State }
 
 // These limit the jobs that haven't ended, counting each once for every machine that it needs. That
 // also bounds the work of one round of scheduling, and the rows that it writes.
@@ -33,8 +33,37 @@ pub fn submit(edit state: State, id: Str, take job: Job, now: Moment) {
     fail error.other("a new job's id doesn't sort after all the others")
   }
 
+  make_room_for(edit state, job)
   state.jobs.insert(id, job)
   dispatch(edit state, now)
+}
+
+// Forgets the owner's jobs that ended longest ago. To refuse the new one instead could lock a busy
+// user out for 90 days.
+fn make_room_for(edit state: State, job: Job) {
+  claim only_forgets(old state, state, job.owner)
+
+  allowed = max(max_bytes_per_user, state.bytes_of(job.owner))
+  while state.bytes_of(job.owner) + job.stored_bytes() > allowed {
+    invariant only_forgets(old state, state, job.owner)
+
+    oldest = state.jobs.all_by(it => it.ended).under(job.owner).limit(1).keys()
+    [id] = oldest else panic("the jobs that haven't ended take far less than the allowance")
+    forget(edit state, id)
+  }
+}
+
+// Nothing has changed, except that some of this owner's ended jobs are gone.
+spec fn only_forgets(before: State, after: State, owner: Str) -> Bool {
+  identical(after.machines, before.machines)
+    and identical(after.assignments, before.assignments)
+    and every id: Text {
+      after.jobs.row(id) == before.jobs.row(id)
+        or (after.jobs.row(id) is none
+          and before.jobs.row(id) is some(was)
+          and was.owner == owner
+          and was.ended_at is not none)
+    }
 }
 
 pub fn cancel(edit state: State, id: Str, now: Moment) {

@@ -66,8 +66,9 @@ pub fn Job.stored_bytes(self) -> Size { 400 + @command.size + 100 * @need.machin
 
 pub data JobIndexes {
   owner: store.Index<Text>,
-  waiting: store.Index<Text>,        // under `everyone`
-  unended_parts: store.Index<Text>,  // under the job's owner, and again under `everyone`
+  waiting: store.Index<Text>,          // under `everyone`
+  unended_parts: store.Index<Text>,    // under the job's owner, and again under `everyone`
+  ended: store.Index<(Text, Moment)>,  // by owner, and then by when it ended
   expires: store.Due,
 }
 
@@ -78,6 +79,7 @@ pub JobIndexes is store.Indexes<Text, Job> {
     @owner.add_amount(job.owner, job.stored_bytes())
     if job.is_waiting() { @waiting.add(everyone) }
     if job.ended_at is some(end) {
+      @ended.add((job.owner, end))
       @expires.add(end + ended_jobs_kept)
     } else {
       @unended_parts.add_amount(job.owner, job.need.machines)
