@@ -84,6 +84,15 @@ fn work_for(state: State, machine: Str, now: Moment) -> Work {
       and state.jobs.row(shown.job)?.command == shown.command
   }
 
+  // It's told the very share and deadline that the scheduler counts on, and when to stop.
+  claim every shown in result.assignments {
+    state.assignments.row((machine, shown.job)) is some(held)
+      and shown.cores == held.share.cores
+      and shown.memory_mb == held.share.memory_mb
+      and shown.stop_at == held.stop_at
+      and (state.jobs.row(shown.job)?.outcome is none or shown.action is :stop)
+  }
+
   claim every id: Text {
     if state.assignments.row((machine, id)) is not none {
       any shown in result.assignments { shown.job == id }

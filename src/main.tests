@@ -229,6 +229,7 @@ test "a job waits until all of its machines answer, and then each agent is told 
       work = poll(agent)
       expect work.text_at("assignments.0.job") == id and work.int_at("assignments.0.cores") == 3
       expect work.text_at("assignments.0.command") == "make"
+      expect work.int_at("assignments.0.memory_mb") == 100
       expect work.json_at("assignments.0.machines") == `["m1","m2"]`
       expect work.is_time_near("assignments.0.stop_at", 600s)
     }
