@@ -91,7 +91,8 @@ The numbers are those of the rules in NOTES.md.
   that each job is reported by its limit, so a late agent does delay the real start.
 - A draining machine gets no new work. A share is freed only by its own machine's agent, or by
   removing the machine, and its `stop_at` comes forward only once its job has an outcome (5).
-- A job is kept as it was submitted until it has ended, and starts at most once (6).
+- A job is kept until it has ended, with the owner, command and needs that it was submitted with. It
+  starts at most once, and its outcome is final (6).
 - Only its owner or an administrator cancels a job, and only its own agents say that it succeeded,
   failed or timed out. Its one other outcome needs the removal of a machine that it's on, and only an
   administrator manages machines (7).
@@ -119,7 +120,7 @@ The last two trust sign-in, and each handler to pass the real caller and send th
 hide how busy the queue is, which anyone can tell from the machines' load and their own jobs' outlooks.
 
 **Checked on every change,** which is refused otherwise: the rules on stored data above, apart from
-the one on the first blocked job. That a job's outcome is final is checked too, and isn't proved.
+the one on the first blocked job. That a user's jobs take at most 50 MB is only checked.
 Each submission checks that its id sorts after all others, so that it joins the back of the line.
 
 **Only tested:**

@@ -253,9 +253,12 @@ pub State is saved_state.Stored {
 
     tx.guard_rule("a draining machine gets no new work", spares_draining)
 
-    ends_once = jobs.all_changes(before.jobs, (id, was, now) => {
-      (was?.outcome is none or now is none or was?.outcome == now?.outcome)
-        and (now?.ended_at is none or assignments.count_by(it => it.job, id) == 0)
+    keeps_outcome = jobs.all_changes(before.jobs, (_, was, now) => {
+      was?.outcome is none or now is none or was?.outcome == now?.outcome
+    })
+
+    ends_once = keeps_outcome and jobs.all_changes(before.jobs, (id, _, now) => {
+      now?.ended_at is none or assignments.count_by(it => it.job, id) == 0
     })
 
     tx.guard_rule("a job's outcome is final, and it holds nothing once it has ended", ends_once)
@@ -302,6 +305,7 @@ pub State is saved_state.Stored {
       proved require if before.is_valid() { spares_draining }  // 5
       proved require if before.is_valid() { keeps_its_time }  // 5 and 7
       proved require if before.is_valid() { as_submitted and starts_once }  // 6
+      proved require if before.is_valid() { keeps_outcome }  // 6
       proved require if before.is_valid() { canceled_by_owner }  // 7
       proved require if before.is_valid() { freed_by_agent }  // 5 and 7
       proved require if before.is_valid() { reported_by_agent }  // 7
