@@ -8,10 +8,18 @@
 - **May a short outage cost a job its turn, if it could do without that machine?** Today it may. The
   job is then promised the later start that the responsive machines allow, and a job that fits before
   that may take a machine that was held. If the silent one comes back, the first job is left
-  waiting for the one that passed it.
+  waiting for the one that passed it. The alternative is to hold machines for both starts, which leaves
+  more of them idle while one is dead.
+- **May the first blocked job rely on a job that's due to stop, but hasn't been reported?** Today it
+  may, so a long job can take an idle machine that the first would need if that job turned out to be
+  stuck. The alternative is to spare no machine until those reports are in.
 - **Is a job's time limit counted from its assignment, or from its launch?** From its assignment,
   since that's the only end that can be planned for. So the wait for the agent's next poll comes out
-  of the job's time.
+  of the job's time. A job whose limit is shorter than that wait, or than an outage of the server just
+  then, ends as `timed_out` without ever running. The alternative is to plan an allowance for launching.
+- **Is 50 MB of history enough for a user?** That's about 90,000 short jobs. Past it, their oldest are
+  forgotten early, so a user can also push a job out of an administrator's sight. The alternatives are
+  to refuse their new jobs, or to keep the history on disk.
 - **Who may submit jobs?** A job runs a command on the company's machines, so nobody can sign up.
   An administrator makes each account.
 

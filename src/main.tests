@@ -804,3 +804,26 @@ test "a job that's said to be about to start does start, though only time has pa
     expect assigned(agents[2]) == [long]
   })
 }
+
+// The next two show what happens today in two of the open questions in NOTES.md.
+test "an outage costs a job its turn, if it could do without that machine" {
+  with_server(() => {
+    root = log_in("root")
+    (agents, soon) = hold_m1_and_m3(root)
+    pass_minutes(3, agents[1..])
+    expect assigned(agents[0]) == [soon] and assigned(agents[2]).size == 1
+    expect root.get("/jobs").is_time_near("jobs.1.outlook.expected_start", 4_940s)
+  })
+}
+
+test "a job that's due to stop counts as gone, even if its agent then fails to stop it" {
+  with_server(() => {
+    root = log_in("root")
+    agents = ["m1", "m2", "m3"].map(name => add_machine(root, name))
+    (wide, large) = (submit(root, 2, 4, 600), submit(root, 2, 4, 60))
+    _ = cancel(root, wide)
+    long = submit(root, 1, 4, 900)
+    report(agents[0], wide, `{}`)
+    expect assigned(agents[2]) == [long] and reason(root, large) == "awaiting_stop"
+  })
+}
