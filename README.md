@@ -59,7 +59,7 @@ A job's `status` is `waiting`, `running`, `stopping` or `ended`. Its `outcome` i
 
 | `reason` | The job |
 |-|-|
-| `first_in_line` | Is the first blocked job. Later jobs can't push its start back |
+| `first_in_line` | Is the first blocked job. Later jobs can't push its start back, while agents answer and report on time |
 | `awaiting_stop` | Is that job, and only waits for agents to report jobs that are due to stop |
 | `machine_unresponsive` | Is that job, and needs a machine that isn't responding |
 | `no_room` | Is behind that job, and doesn't fit now |
@@ -88,7 +88,8 @@ The numbers are those of the rules in NOTES.md.
   planned for its full limit. It gets nothing more later (2).
 - No change puts back the earliest time at which the first blocked job could start, or takes its
   place from it, unless it changes which machines are in service or answering (3). That time supposes
-  that each job is reported by its limit, so a late agent does delay the real start.
+  that each job is reported by its limit, so a late agent does delay the real start. This is about the
+  job that was first before the change, and not one that becomes first during it.
 - A draining machine gets no new work. A share is freed only by its own machine's agent, or by
   removing the machine, and its `stop_at` comes forward only once its job has an outcome (5).
 - A job is kept until it has ended, with the owner, command and needs that it was submitted with. It
@@ -112,9 +113,11 @@ any machines and any line of jobs:
 - The scheduler is given just the machines in service, with their stored loads, and every waiting job
   in the order of their ids (src/dispatch.stet).
 - Draining a machine leaves every running job as it was (5, src/queue.stet).
+- Making room for a user's new job forgets only their own jobs that have ended (6, src/queue.stet).
 - Looking up or listing jobs gives a user only their own, unless they're an administrator, and someone
   else's job gets the very same refusal as one that doesn't exist (7, src/jobs.stet).
-- A poll lists all of that machine's jobs, and no others (7, src/agents.stet).
+- A poll lists all of that machine's jobs, and no others, with the cores, memory and `stop_at` that
+  were assigned. It says to stop any that has an outcome (1 and 7, src/agents.stet).
 
 The last two trust sign-in, and each handler to pass the real caller and send that answer. They don't
 hide how busy the queue is, which anyone can tell from the machines' load and their own jobs' outlooks.
@@ -124,9 +127,12 @@ the one on the first blocked job. That a user's jobs take at most 50 MB is only 
 Each submission checks that its id sorts after all others, so that it joins the back of the line.
 
 **Only tested:**
-- That a round is run after every event that could let a job start, and so rule 4 from one event to
-  the next. Random events on an uneven cluster are compared with a model that tries every choice of
-  machines (src/dispatch.tests).
+- That a round is run after every event that could let a job start, and is asked about every waiting
+  job. So that's rule 4 from one event to the next, and rule 3 in a change that makes another job the
+  first or changes the machines. Random events on an uneven cluster are compared with a model that
+  tries every choice of machines (src/dispatch.tests).
+- Which outcome a job gets, that its agents are told its other machines, and that a list of jobs
+  leaves none out.
 - The expected starts, by playing the queue forward (src/outlook.tests).
 - That new ids do sort last, even across a restart with the clock set back.
 - That valid requests are accepted, signing in, and what each route sends to other users and agents.
