@@ -93,12 +93,6 @@ proof fn larger_waits_too(
     always_delays(nodes, need, hold_for(need, now), made)
   }
 
-  prove nodes.count(node => can_take(node, need)) <= nodes.count(node => can_take(node, smaller))
-  prove nodes.count(node => can_take(node, need) and not is_lost(made, node, hold_for(need, now)))
-    <= nodes.count(
-      node => can_take(node, smaller) and not is_lost(made, node, hold_for(smaller, now))
-    )
-
   if nodes.count(node => can_take(node, need)) >= need.machines {
     no_better_choice(nodes, need, hold_for(need, now), made)
   }
