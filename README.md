@@ -138,5 +138,8 @@ Each submission checks that its id sorts after all others, so that it joins the 
 - That valid requests are accepted, signing in, and what each route sends to other users and agents.
 - When a machine counts as unresponsive, the quotas, and surviving crashes and disk faults.
 
-`slow/full_queue.py tmp/main` fills the queue to its limits, in about nine minutes. There, on four
-cores, a write took up to about 0.35 s, and reading expected starts up to about 0.5 s.
+`slow/full_queue.py tmp/main` fills the queue to its limits, in about three minutes. There, on four
+cores, a write took up to about 0.25 s, and reading expected starts up to about 0.5 s. Each report runs
+a round, which usually takes about 10 ms, since it skips any job that's no smaller than one that has
+to wait. If each job in a full line is smaller than all before it, none is skipped, and the reports of
+a 1,000-machine job can hold up other writes for about a minute.
