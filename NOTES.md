@@ -1,27 +1,7 @@
 # Notes
 
 ## Open questions
-- **Does a job keep its place while the machines that it needs are out of service?** If they're
-  draining, it holds nothing, and later jobs pass it until enough machines are back. If their agents
-  have only stopped answering, it goes on holding the others, since a short outage shouldn't cost it
-  its turn. That can leave machines idle until an administrator drains the dead one.
-- **May a short outage cost a job its turn, if it could do without that machine?** Today it may. The
-  job is then promised the later start that the responsive machines allow, and a job that fits before
-  that may take a machine that was held. If the silent one comes back, the first job is left
-  waiting for the one that passed it. The alternative is to hold machines for both starts, which leaves
-  more of them idle while one is dead.
-- **May the first blocked job rely on a job that's due to stop, but hasn't been reported?** Today it
-  may, so a long job can take an idle machine that the first would need if that job turned out to be
-  stuck. The alternative is to spare no machine until those reports are in.
-- **Is a job's time limit counted from its assignment, or from its launch?** From its assignment,
-  since that's the only end that can be planned for. So the wait for the agent's next poll comes out
-  of the job's time. A job whose limit is shorter than that wait, or than an outage of the server just
-  then, ends as `timed_out` without ever running. The alternative is to plan an allowance for launching.
-- **Is 50 MB of history enough for a user?** That's about 90,000 short jobs. Past it, their oldest are
-  forgotten early, so a user can also push a job out of an administrator's sight. The alternatives are
-  to refuse their new jobs, or to keep the history on disk.
-- **Who may submit jobs?** A job runs a command on the company's machines, so nobody can sign up.
-  An administrator makes each account.
+None.
 
 ## Rules that must always hold
 1. A machine is never assigned more cores or memory than it has.
@@ -32,14 +12,31 @@
 6. A job that was accepted is never lost, and never started twice.
 7. Only a job's owner and the administrators can see or cancel it, and an agent can only see and
    report the work of its own machine.
+8. No machine is ever held for a job that can't start without a down machine.
+9. A machine going down, or coming back, never costs a job its place in line, and never stops or
+   restarts a running one.
+10. Only an administrator can set someone else's password.
 
 ## Other rules
 - A machine is unresponsive until its first poll. It's unresponsive again after 90 to 120 seconds
   without one, or that long without reporting a job that it should have stopped. The time that the
   server was down doesn't count. While it's responsive, reporting an overdue job counts as a poll. An
   unresponsive machine gets no new work.
-- The first blocked job relies on as few unresponsive machines as it can, and never on draining
-  ones. So if it needs any, it holds every responsive machine that's large enough.
+- A machine is down once it has been unresponsive, for whatever reason, for `DOWN_AFTER_SECONDS` on
+  end. If it has never polled, that counts from its registration. Within 5 seconds, and with no
+  request, it's down and the jobs that can then start have started.
+- A machine stops being down as soon as it's responsive, and in no other way. A later outage gets a
+  whole new wait. Draining is separate, and only an administrator changes it.
+- After a restart, a down machine is still down. One that was only unresponsive begins its wait
+  again, as does one in older data.
+- A machine that's down or draining is out of service. A job that can't do without it holds nothing
+  and keeps its place, and later jobs pass it until enough machines are back.
+- The first blocked job relies on as few unresponsive machines as it can, and never on those that are
+  out of service. So if it needs any, it holds every responsive machine that's large enough.
+- A job that could do without a silent machine is promised the start that the responsive ones allow,
+  even if that costs it its turn.
+- The first blocked job may rely on a job that's due to stop, but hasn't been reported.
+- A time limit counts from the job's assignment, and not from its launch.
 - A job's share of a machine is freed only by that machine's report, or by removing the machine. So
   an agent that reports late does delay the first blocked job.
 - If a gap opens only because the clock was set back, or because a job has passed its limit
@@ -49,8 +46,8 @@
 - An agent is believed: exit code 0 is a success, even if it's reported after the limit.
 - Of the machines that a job may take, it gets the fullest, and those that the first blocked job
   won't miss come first.
-- A job that the registered machines could never hold is refused with 422. If its machines are
-  removed later, it waits until others are added or it's canceled.
+- A job that the registered machines could never hold is refused with 422. Those that are out of
+  service count. If its machines are removed later, it waits until others are added or it's canceled.
 - Canceling a job that already has another outcome gets 409.
 - When the line is too long to forecast exactly, the rest of it is forecast in strict order, so a
   small job far back may be told a later start than it gets.
@@ -61,3 +58,8 @@
   4,096 bytes, and a time limit may be 90 days.
 - Counting each job once for every machine that it needs, a user may have 2,000 that haven't ended,
   and the whole queue 10,000. Past that, a submission gets 409.
+- Administrators make the accounts. A job runs a command on the company's machines, so nobody can
+  sign up.
+- An administrator can set an ordinary user's password, but no administrator's. The old password and
+  all of that user's tokens stop working, and their jobs go on. The new password is never logged, or
+  saved as it was sent.
