@@ -47,6 +47,7 @@ send an `Idempotency-Key` header. A list that has a `next` goes on at `?from=NEX
 | | `POST /machines/:name/key` | Replaces its key |
 | | `DELETE /machines/:name` | Removes a draining machine, and gives up on any jobs that it still has |
 | | `POST /users`, `GET /users`, `DELETE /users/:id` | The first takes `name` and `password`. Removing a user cancels their jobs |
+| | `POST /users/:id/password` | Takes a new `password` for a user who isn't an administrator. Their tokens stop working, and their jobs go on. Whoever sets it can log in as them, until they change it |
 | Agents | `POST /agent/poll` | Lists the machine's `assignments` |
 | | `POST /agent/jobs/:id/report` | Takes `exit_code`, or `{}` if the agent stopped the job or never launched it |
 

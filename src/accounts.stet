@@ -16,7 +16,10 @@ pub fn add_routes(edit router: http.Router<Text>) {
   router.with(members.slow, group => {
     group.write("POST /login", log_in)
     group.write("POST /password", change_password)
-    group.with(http.Options { sensitive: true }, secret => secret.write("POST /users", add_user))
+    group.with(http.Options { sensitive: true }, secret => {
+      secret.write("POST /users", add_user)
+      secret.write("POST /users/:id/password", reset_password)
+    })
   })
 }
 
@@ -44,6 +47,17 @@ fn add_user(admin: Staff<Text>, request: Request, new: NewUser) -> Response {
   hash = members.hash_password(new.password, database)
   database.write(request, admin, (_, tx) => {
     members.add_account(edit tx, new.name, hash, database).to_member().to_response(201)
+  })
+}
+
+data PasswordReset is Json { password: Text }
+
+// This ends the user's sessions. `as_staff` doesn't cover an administrator's account.
+fn reset_password(admin: Staff<Text>, request: Request, id: Str, new: PasswordReset) -> Response {
+  hash = members.hash_password(new.password, database)
+  database.write(request, admin, (_, tx) => {
+    members.set_password(edit tx, id, hash, members.as_staff(admin), database)
+    http.empty(204)
   })
 }
 

@@ -6,8 +6,8 @@ import server/access_test { Customer }
 import server/request_search
 import server/two_worlds
 import server/scenarios {
-  Reply, TestClient, anonymous, as_user, day, kill, move_clock, power_loss, send_sigterm, start,
-  wait,
+  Reply, TestClient, anonymous, as_user, checkpoint, count_writes_containing, day, kill, move_clock,
+  power_loss, send_sigterm, start, wait,
 }
 
 with scenarios
@@ -805,7 +805,6 @@ test "a job that's said to be about to start does start, though only time has pa
   })
 }
 
-// The next two show what happens today in two of the open questions in NOTES.md.
 test "an outage costs a job its turn, if it could do without that machine" {
   with_server(() => {
     root = log_in("root")
@@ -825,5 +824,104 @@ test "a job that's due to stop counts as gone, even if its agent then fails to s
     long = submit(root, 1, 4, 900)
     report(agents[0], wide, `{}`)
     expect assigned(agents[2]) == [long] and reason(root, large) == "awaiting_stop"
+  })
+}
+
+const new_password: Str = "a brand new password"
+
+fn try_log_in(name: Str, password: Str) -> Reply {
+  anonymous().post("/login", json.object().put("name", name).put("password", password).finish())
+}
+
+fn id_of(name: Str) -> Text { try_log_in(name, "{name} password").text_at("id") }
+
+fn reset_password(caller: TestClient, id: Str, password: Str = new_password) -> Reply {
+  caller.post("/users/{id}/password", json.object().put("password", password).finish())
+}
+
+test "a reset ends a user's password and tokens, and leaves them their jobs" {
+  name = each("ann", "ann@example.com")
+  with_server(() => {
+    root = log_in("root")
+    (ann, elsewhere, m1) = (add_user(root, name), log_in(name), add_machine(root, "m1"))
+    (running, waiting) = (submit(ann, 1, 4, 600), submit(ann, 1, 4, 600))
+    jobs_before = ann.get("/jobs").json_at("jobs")
+    expect reset_password(root, id_of(name)).status() == 204
+
+    for _ in 0..2 {
+      expect ann.get("/jobs").status() == 401 and elsewhere.get("/jobs").status() == 401
+      expect try_log_in(name, "{name} password").status() == 401
+      back = as_user(name).with_login(try_log_in(name, new_password))
+      expect back.get("/jobs").json_at("jobs") == jobs_before
+      expect assigned(m1) == [running] and status(back, waiting) == "waiting"
+
+      power_loss()
+      start([])
+    }
+  })
+}
+
+test "a reset takes an administrator, a good password and an ordinary user's id" {
+  with_server(() => {
+    root = log_in("root")
+    (ann, bo, m1) = (add_user(root, "ann"), add_user(root, "bo"), add_machine(root, "m1"))
+    for id in [id_of("ann"), id_of("bo"), id_of("root"), "unknown"] {
+      expect reset_password(bo, id).status() == 403
+      for stranger in [m1, anonymous()] { expect reset_password(stranger, id).status() == 401 }
+    }
+
+    for bad in ["x", "", "password", "x".repeat(4_097)] {
+      expect reset_password(root, id_of("ann"), bad).status() == 400
+    }
+
+    for id in ["unknown", "machine:m1"] { expect reset_password(root, id).status() == 404 }
+    expect reset_password(root, id_of("root")).status() == 403
+
+    for (name, user) in [("ann", ann), ("bo", bo), ("root", root)] {
+      expect user.get("/jobs").status() == 200
+      expect try_log_in(name, "{name} password").status() == 200
+    }
+  })
+}
+
+test "a new password isn't logged or saved, whether or not the reset is refused" {
+  with_server(() => {
+    root = log_in("root")
+    (ann, since) = (add_user(root, "ann"), checkpoint())
+    id = id_of("ann")
+    expect reset_password(ann, id).status() == 403 and reset_password(root, "no").status() == 404
+    for body in [`{"password":["NEW"]}`, `{"password":"NEW"`, `{"pasword":"NEW"}`] {
+      expect root.post("/users/{id}/password", body.replace("NEW", new_password)).status() == 400
+    }
+
+    expect reset_password(root.with_header("idempotency-key", "reset"), id).status() == 204
+    wait(10s)
+    expect since.was_logged(id) and count_writes_containing(id) > 0
+    expect since.places_reached(new_password) == [] and count_writes_containing(new_password) == 0
+  })
+}
+
+test "whoever uses the old password during a reset is shut out too" {
+  with_server(() => {
+    root = log_in("root")
+    ann = add_user(root, "ann")
+    id = id_of("ann")
+    (reset, login, change) = simulate(
+      only: [],
+      () => tasks.all(
+        () => reset_password(root, id),
+        () => try_log_in("ann", "ann password"),
+        () => ann.post(
+          "/password",
+          `{"old_password":"ann password","password":"a thief's choice"}`,
+        ),
+      ),
+    )
+    expect reset.status() == 204 and try_log_in("ann", new_password).status() == 200
+    for reply in [login, change] {
+      if reply.status() == 200 {
+        expect as_user("ann").with_login(reply).get("/jobs").status() == 401
+      }
+    }
   })
 }
