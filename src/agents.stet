@@ -5,6 +5,7 @@ import server/auth
 import server/http { Request, Response, SignedIn }
 import server/jobs as timers
 import server/verbs { Verbs }
+import ./outage { down_after }
 import ./queue
 import ./state { agent_prefix, Assignment, database, machine_of_agent, State }
 
@@ -18,7 +19,21 @@ pub fn add_routes(edit router: http.Router<Text>) {
     timers.when_due(
       database,
       s => s.machines.times(it => it.goes_quiet),
-      (state, tx, name) => { queue.mark_unresponsive(edit state, name, tx.now) },
+      (state, tx, name) => {
+        tx.allow_when_full()
+        queue.mark_unresponsive(edit state, name, tx.now, down_after())
+      },
+    )
+  })
+
+  router.background(() => {
+    timers.when_due(
+      database,
+      s => s.machines.times(it => it.goes_down),
+      (state, tx, _) => {
+        tx.allow_when_full()
+        queue.mark_down(edit state, tx.now)
+      },
     )
   })
 }

@@ -5,6 +5,7 @@ import json { Json }
 import server/auth
 import server/http { Created, Reply, Request, Response, SignedIn, Staff }
 import server/verbs { Verbs }
+import ./outage { down_after }
 import ./queue
 import ./resources { Cores, Megabytes, Resources }
 import ./state { database, Machine, State }
@@ -37,6 +38,7 @@ data MachineView is Json {
   assigned_cores: Int,
   assigned_memory_mb: Int,
   is_responsive: Bool,
+  is_down: Bool,
   is_draining: Bool,
 }
 
@@ -50,6 +52,7 @@ fn view(state: State, name: Str, machine: Machine) -> MachineView {
     assigned_cores: state.assigned_cores(name),
     assigned_memory_mb: state.assigned_memory_mb(name),
     is_responsive: machine.responsive_until is not none,
+    is_down: machine.is_down,
     is_draining: machine.is_draining,
   }
 }
@@ -67,7 +70,7 @@ fn add(admin: Staff<Text>, request: Request, new: NewMachine) -> Response {
     key = auth.new_token()
     capacity = Resources { cores: new.cores, memory_mb: new.memory_mb }
     machine = Machine { capacity, key_hash: codec.hex(key.hash) }
-    queue.add_machine(edit state, new.name, machine, tx.now)
+    queue.add_machine(edit state, new.name, machine, tx.now, down_after())
     Created(view(state, new.name, machine)).respond().with_token("key", key)
   })
 }

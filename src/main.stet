@@ -18,6 +18,7 @@ import ./accounts
 import ./agents
 import ./jobs
 import ./machines
+import ./outage { DownAfter, down_after }
 import ./queue
 import ./state { admin_role, database }
 
@@ -39,7 +40,7 @@ fn sign_in(request: http.SignInRequest) -> auth.SignIn<Text> {
 fn note_restart() {
   database.change(rules.no_caller(), (state, tx) => {
     tx.allow_when_full()
-    queue.note_restart(edit state, tx.now)
+    queue.note_restart(edit state, tx.now, down_after())
   }) catch e {
     Log.line("couldn't give the agents time to poll again: {e}")
   }
@@ -49,6 +50,7 @@ fn main() {
   system.private_file_modes()  // so that this machine's other users can't read what it saves
   host = settings.host("HOST") else "127.0.0.1"
   port = settings.port("PORT") else 8080
+  wait = DownAfter.from_env()
   http_config = http.Config {
     max_body: 65_536,
     staff_role: admin_role,
@@ -57,7 +59,7 @@ fn main() {
 
   // Check the settings first, since opening the data may upgrade it, and that can't be undone.
   http_config.validate(host)
-  with saved_state.Store = database.open() {
+  with settings.Given = settings.give(wait), saved_state.Store = database.open() {
     members.add_admin_from_env("ADMIN_NAME", "ADMIN_PASSWORD", database, role: admin_role)
     note_restart()
     cores.each(config.core_count(port), _ => {

@@ -7,7 +7,7 @@ import server/request_search
 import server/two_worlds
 import server/scenarios {
   Reply, TestClient, anonymous, as_user, checkpoint, count_writes_containing, day, kill, move_clock,
-  power_loss, send_sigterm, start, wait,
+  power_loss, run_command, send_sigterm, start, wait,
 }
 
 with scenarios
@@ -112,7 +112,7 @@ test "an administrator registers a machine, whose name is then taken" {
     expect register(root, "m1").status() == 409
     expect root.get("/machines").json_at("machines")
       == `[{"name":"m1","cores":4,"memory_mb":4000,"assigned_cores":0,"assigned_memory_mb":0,`
-        + `"is_responsive":false,"is_draining":false}]`
+        + `"is_responsive":false,"is_down":false,"is_draining":false}]`
   })
 }
 
@@ -923,5 +923,91 @@ test "whoever uses the old password during a reset is shut out too" {
         expect as_user("ann").with_login(reply).get("/jobs").status() == 401
       }
     }
+  })
+}
+
+fn with_down_after(seconds: Int, scene: fn()) {
+  scenarios.run(main, settings: admin_settings + ["DOWN_AFTER_SECONDS={seconds}"], scene)
+}
+
+// Returns the agents of m1 and m2, which have polled, and of m3, which hasn't.
+fn add_three_machines(root: TestClient) -> List<TestClient> {
+  agents = ["m1", "m2", "m3"].map(name => agent_with_key(name, register(root, name, 4, 8_000)))
+  for agent in agents[..2] { _ = poll(agent) }
+  agents
+}
+
+fn m3_is(root: TestClient, condition: Str) -> Bool {
+  json.decode<Bool>(root.get("/machines").json_at("machines.2.is_{condition}"))
+}
+
+test "a machine is down after 900 unresponsive seconds, and its job goes on" {
+  with_server(() => {
+    root = log_in("root")
+    agents = add_three_machines(root)
+    _ = poll(agents[2])
+    id = submit(root, 3, 4, 86_400)
+    work = poll(agents[2])
+    expect work.text_at("assignments.0.action") == "run"
+
+    // The second outage gets a whole new wait.
+    for _ in 0..2 {
+      pass_minutes(1, agents[..2])
+      while m3_is(root, "responsive") { wait(500ms) }
+      pass_minutes(14, agents[..2])
+      wait(59s)
+      expect not m3_is(root, "down")
+      wait(6s)
+      expect m3_is(root, "down") and status(root, id) == "running"
+      expect root.get("/machines").int_at("machines.2.assigned_cores") == 4
+      expect poll(agents[2]).body == work.body and not m3_is(root, "down")
+      for agent in agents[..2] { expect assigned(agent) == [id] }
+    }
+  })
+}
+
+test "a machine that polls but can't stop a job goes down after the same wait" {
+  with_down_after(100, () => {
+    root = log_in("root")
+    agents = add_three_machines(root)
+    _ = poll(agents[2])
+    stuck = submit(root, 3, 1, 10)
+    for agent in agents[..2] { report(agent, stuck) }
+    pass_minutes(3, agents)
+    expect not m3_is(root, "responsive") and not m3_is(root, "down")
+    pass_minutes(1, agents)
+    expect m3_is(root, "down") and assigned(agents[2]) == [stuck]
+
+    report(agents[2], stuck, `{}`)
+    expect m3_is(root, "down")
+    expect assigned(agents[2]) == [] and not m3_is(root, "down")
+  })
+}
+
+test "after a restart, a machine that was only unresponsive begins its wait again" {
+  with_down_after(each(60, 86_400), () => {
+    root = log_in("root")
+    _ = add_three_machines(root)
+    wait(50s)
+    send_sigterm()
+    wait(1h)
+    start(["DOWN_AFTER_SECONDS=60"])
+    wait(55s)
+    expect not m3_is(root, "down")
+    wait(10s)
+    expect m3_is(root, "down")
+  })
+}
+
+test "a bad wait stops the server before it touches its data" {
+  scenarios.run(main, autostart: false, settings: admin_settings, () => {
+    for value in ["0", "86401", "soon", "-5", "1.5", "5s", ""] {
+      ended = run_command("DOWN_AFTER_SECONDS={value}")
+      expect ended.exit_code == 2 and ended.stderr.contains("DOWN_AFTER_SECONDS")
+    }
+
+    expect count_writes_containing("root") == 0
+    start(["DOWN_AFTER_SECONDS=1"])
+    expect count_writes_containing("root") > 0
   })
 }

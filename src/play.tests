@@ -24,6 +24,8 @@ pub type Event =
   | second_passed
   | clock_set_back
 
+const down_after = 1s
+
 pub data Play { state: State = State {}, now: Int = 0 }
 
 // The events that set up four responsive machines, and then submit these jobs.
@@ -61,7 +63,7 @@ pub fn Play.apply(edit self, event: Event) {
     :polled(which) => if @state.machines.has("m{which}") {
       queue.note_poll(edit @state, "m{which}", now)
     }
-    :went_quiet(which) => queue.mark_unresponsive(edit @state, "m{which}", now)
+    :went_quiet(which) => queue.mark_unresponsive(edit @state, "m{which}", now, down_after)
     :drained(which, is_draining) => if @state.machines.has("m{which}") {
       queue.set_draining(edit @state, "m{which}", is_draining, now)
     }
@@ -92,7 +94,7 @@ fn Play.submit(edit self, ask: Ask) {
 fn Play.replace(edit self, name: Str, extra: Extra) {
   found = @state.machines.get(name) else {
     machine = Machine { capacity: share(1 + extra.cores, 1 + extra.memory), key_hash: name }
-    return queue.add_machine(edit @state, name, machine, at(@now))
+    return queue.add_machine(edit @state, name, machine, at(@now), down_after)
   }
 
   if found.is_draining { queue.remove_machine(edit @state, name, at(@now)) }

@@ -250,12 +250,19 @@ pub fn forget(edit state: State, id: Str) {
 
 const max_machines = 1_000
 
-pub fn add_machine(edit state: State, name: Str, take machine: Machine, now: Moment) {
+pub fn add_machine(
+  edit state: State,
+  name: Str,
+  take machine: Machine,
+  now: Moment,
+  down_after: Duration,
+) {
   if state.machines.has(name) { fail error.conflict("That name is taken.", code: "taken") }
   if state.machines.size() >= max_machines {
     fail error.conflict("The cluster has too many machines.", code: "too_many_machines")
   }
 
+  machine.down_at = now + down_after
   state.machines.insert(name, machine)
   dispatch(edit state, now)
 }
@@ -362,20 +369,41 @@ fn hear_from(edit state: State, name: Str, now: Moment) {
   if is_saved or until <= now { return }
 
   machine.responsive_until = until
+  machine.down_at = none
+  machine.is_down = false
   state.machines.put(name, machine)
 }
 
 // No agent could poll while the server was down, so that time isn't held against them.
-pub fn note_restart(edit state: State, now: Moment) {
+pub fn note_restart(edit state: State, now: Moment, down_after: Duration) {
   state.up_since = now
   for name in state.machines.all().keys() {
     _ = state.machines.update(name, machine => {
-      if machine.responsive_until is not none { machine.responsive_until = now + patience }
+      if machine.responsive_until is not none {
+        machine.responsive_until = now + patience
+      } else if not machine.is_down {
+        machine.down_at = now + down_after
+      }
     })
   }
 }
 
-pub fn mark_unresponsive(edit state: State, name: Str, now: Moment) {
-  _ = state.machines.update(name, machine => { machine.responsive_until = none })
+pub fn mark_unresponsive(edit state: State, name: Str, now: Moment, down_after: Duration) {
+  if not is_responsive(state, name) { return }
+  _ = state.machines.update(name, machine => {
+    machine.responsive_until = none
+    machine.down_at = now + down_after
+  })
+
   dispatch(edit state, now)
+}
+
+// Marks every machine whose wait has run out.
+pub fn mark_down(edit state: State, now: Moment) {
+  for name in state.machines.all_by(it => it.goes_down.index).through(now).keys() {
+    _ = state.machines.update(name, machine => {
+      machine.down_at = none
+      machine.is_down = true
+    })
+  }
 }

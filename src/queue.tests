@@ -36,8 +36,11 @@ test "quotas count each machine of each job that hasn't ended" {
 test "a cluster has at most 1,000 machines" {
   var state = cluster(999)
   machine = Machine { capacity: share(1, 1), key_hash: "new" }
-  add_machine(edit state, "last", machine, at(0))
-  expect add_machine(edit state, "extra", machine, at(0)) fails error.Error { status: 409, .. }
+  add_machine(edit state, "last", machine, at(0), 900s)
+  expect add_machine(edit state, "extra", machine, at(0), 900s) fails error.Error {
+    status: 409,
+    ..,
+  }
 }
 
 type Few = Int where 1 <= it <= 3
@@ -151,7 +154,16 @@ type Pause = Int where 1 <= it <= 130
 type AgentEvent = polled | given_job(Pause) | reported(Which) | waited(Pause) | server_down(Pause)
 
 // What the server has seen of m0's agent, in seconds.
-data Seen { now: Int = 0, up_since: Int = 0, polled: Int = 0, heard: Int = 0 }
+data Seen {
+  now: Int = 0,
+  up_since: Int = 0,
+  polled: Int = 0,
+  heard: Int = 0,
+  went_quiet: Int = 0,
+  is_down: Bool = false,
+}
+
+const short_wait = 60s
 
 // How long the server has been up and waiting, either since `last` or for a job that's due.
 fn Seen.wait_since(self, last: Int, state: State) -> Int {
@@ -159,13 +171,18 @@ fn Seen.wait_since(self, last: Int, state: State) -> Int {
   @now - max(min(last, due), @up_since)
 }
 
-// Lets a second pass, and does what the timer would.
+// Lets a second pass, and does what the timers would.
 fn Seen.tick(edit self, edit state: State) {
   @now += 1
+  if not is_responsive(state, "m0") and @now - max(@went_quiet, @up_since) >= 60 { @is_down = true }
+  mark_down(edit state, at(@now))
+  expect state.machines.get("m0")?.is_down == @is_down
+
   until = state.machines.get("m0")?.responsive_until else return
   if until <= at(@now) {
     expect @wait_since(@polled, state) >= 90
-    mark_unresponsive(edit state, "m0", at(@now))
+    mark_unresponsive(edit state, "m0", at(@now), short_wait)
+    @went_quiet = @now
   } else {
     expect @wait_since(@heard, state) < 120
   }
@@ -194,9 +211,13 @@ test "a machine turns unresponsive just when it has kept the server waiting for 
       :server_down(seconds) => {
         seen.now += seconds
         seen.up_since = seen.now
-        note_restart(edit state, at(seen.now))
+        note_restart(edit state, at(seen.now), short_wait)
       }
     }
+
+    // It goes down only as time passes, and comes back only by being responsive.
+    if is_responsive(state, "m0") { seen.is_down = false }
+    expect state.machines.get("m0")?.is_down == seen.is_down
   }
 }
 
@@ -249,7 +270,7 @@ test "no event that each machine can send at once is slow, on a long line of mix
   left = tasks.isolated(limits: tasks.Limits { cpu: :total(12s) }, () => {
     var state = behind_widest_jobs(line)
     for name in state.machines.all().limit(25).keys() {
-      mark_unresponsive(edit state, name, at(1))
+      mark_unresponsive(edit state, name, at(1), 900s)
       note_poll(edit state, name, at(1))
       report(edit state, name, "0000", 0, at(1))
       set_draining(edit state, name, false, at(1))

@@ -19,14 +19,23 @@ pub data Machine {
   key_hash: Text,                    // of its agent's key
   responsive_until: Moment? = none,  // This is none before its first poll, and once it has passed.
   is_draining: Bool = false,
+  down_at: Moment? = none,  // This is set while it's unresponsive, until it's down.
+  is_down: Bool = false,
 }
 
-pub data MachineIndexes { key_hash: store.Index<Text>, goes_quiet: store.Due }
+pub data GoingDown {}
+
+pub data MachineIndexes {
+  key_hash: store.Index<Text>,
+  goes_quiet: store.Due,
+  goes_down: store.Due<GoingDown>,
+}
 
 pub MachineIndexes is store.Indexes<Text, Machine> {
   fn add_keys(edit self, _name: Text, machine: Machine) {
     @key_hash.add_unique(machine.key_hash)
     @goes_quiet.add(machine.responsive_until)
+    @goes_down.add(machine.down_at)
   }
 }
 
