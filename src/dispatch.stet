@@ -110,7 +110,7 @@ spec fn is_start(was: Job, job: Job, now: Moment) -> Bool {
 pub fn nodes_in_service(state: State) -> List<Node> {
   claim mirrors(result, state)
 
-  rows = state.machines.all().to_list().filter(((_, machine)) => not machine.is_draining)
+  rows = state.machines.all().to_list().filter(((_, machine)) => machine.is_in_service())
   rows.map(((name, machine)) => node_for(state, name, machine))
 }
 

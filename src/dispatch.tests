@@ -1,13 +1,15 @@
-// Checks rules 3 and 4 in NOTES.md after each of many random events, with a slow model that reads
-// the stored rows, and tries every second and every set of machines.
-import ./play { Ask, Event, Extra, Few, Play, opening }
+// Checks rules 3, 4, 8 and 9 in NOTES.md after each of many random events, with a slow model that
+// reads the stored rows, and tries every second and every set of machines.
+import ./play { Ask, Event, Extra, Few, Play, Which, opening, outage }
 import ./resources { Resources }
 
 data Task { job: Text, share: Resources, end: Int }
 data Host { name: Text, capacity: Resources, is_up: Bool, tasks: List<Task> }
 
 fn hosts_in_service(state: State) -> List<Host> {
-  in_service = state.machines.all().to_list().filter(((_, machine)) => not machine.is_draining)
+  in_service = state.machines.all()
+    .to_list()
+    .filter(((_, machine)) => not (machine.is_draining or machine.is_down))
   in_service.map(((name, machine)) => {
     held = state.assignments.all().to_list().filter((((on, _), _)) => on == name)
     tasks = held.map((((_, job), it)) => Task { job, share: it.share, end: it.stop_at.seconds() })
@@ -107,6 +109,19 @@ fn expect_promise_kept(before: Play, after: Play) {
   for index, second in still_first.fits { expect second <= max(first.fits[index], after.now) }
 }
 
+// Waiting jobs may start, but no job is lost or stopped, and those that had started are as they
+// were.
+fn expect_jobs_go_on(before: Play, after: Play) {
+  for (key, held) in before.state.assignments.all().to_list() {
+    expect after.state.assignments.get(key) == held
+  }
+
+  for (id, was) in before.state.jobs.all().to_list() {
+    job = after.state.jobs.get(id)
+    expect job == Job { ..was, run: was.run else job?.run }
+  }
+}
+
 fn machines_in_service(play: Play) -> List<(Text, Bool)> {
   hosts_in_service(play.state).map(host => (host.name, host.is_up))
 }
@@ -117,6 +132,7 @@ fn play_and_check(events: [Event]) -> Play {
     before = copy play
     play.apply(event)
     expect_no_delay(before, play)
+    if event is :waits_checked | :polled(_) { expect_jobs_go_on(before, play) }
     is_same_cluster = machines_in_service(before) == machines_in_service(play)
     if is_same_cluster { expect_promise_kept(before, play) }
 
@@ -159,6 +175,16 @@ test "wherever the clock moves, the next poll fills any gap that it has opened" 
   }
 
   _ = play_and_check(events)
+}
+
+test "as machines go down and come back, no job is delayed, stopped or left waiting for nothing" (
+  machines: [Extra; 4],
+  line: [Ask; 10],
+  dead: [Which; 2],
+  events: List<Event>,
+) {
+  returns = dead.map(which => Event.polled(which))
+  _ = play_and_check(opening(machines, line) + outage(dead) + events + returns)
 }
 
 // Random events seldom reach the two cases below.

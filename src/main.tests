@@ -6,8 +6,8 @@ import server/access_test { Customer }
 import server/request_search
 import server/two_worlds
 import server/scenarios {
-  Reply, TestClient, anonymous, as_user, checkpoint, count_writes_containing, day, kill, move_clock,
-  power_loss, run_command, send_sigterm, start, wait,
+  Reply, TestClient, anonymous, as_user, becomes_true, checkpoint, count_writes_containing, day,
+  kill, move_clock, power_loss, run_command, send_sigterm, start, wait,
 }
 
 with scenarios
@@ -1009,5 +1009,103 @@ test "a bad wait stops the server before it touches its data" {
     expect count_writes_containing("root") == 0
     start(["DOWN_AFTER_SECONDS=1"])
     expect count_writes_containing("root") > 0
+  })
+}
+
+fn expect_outlook(user: TestClient, id: Str, why: Str, place: Int, start_json: Str, held: Str) {
+  job = user.get("/jobs/{id}")
+  expect job.text_at("outlook.reason") == why and job.int_at("outlook.place_in_line") == place
+  expect job.json_at("outlook.expected_start") == start_json
+  expect job.json_at("outlook.held_machines") == held
+}
+
+// Submits a job that needs m3 and a small one behind it, and returns them once m3 has gone down.
+fn wait_out_m3(root: TestClient) -> (Text, Text) {
+  (wide, small) = (submit(root, 3, 4, 3_600), submit(root, 1, 1, 600))
+  expect reason(root, wide) == "machine_unresponsive" and reason(root, small) == "would_delay_first"
+  expect not m3_is(root, "down")
+  wait(10s)
+  (wide, small)
+}
+
+test "once a machine is down, nothing is held for a job that needs it" {
+  with_down_after(5, () => {
+    root = log_in("root")
+    _ = add_three_machines(root)
+    (wide, small) = wait_out_m3(root)
+    expect status(root, small) == "running" and m3_is(root, "down") and not m3_is(root, "draining")
+    expect_outlook(root, wide, "too_few_machines", 1, "null", "[]")
+    expect root.post("/jobs", job_body(3, 4, 3_600)).status() == 201
+    expect root.delete("/machines/m3").status() == 409
+  })
+}
+
+test "when a down machine comes back, the job that needs it is first again" {
+  with_down_after(5, () => {
+    root = log_in("root")
+    agents = add_three_machines(root)
+    (wide, small) = wait_out_m3(root)
+    pair = submit(root, 2, 4, 3_600)
+    stop_at = poll(agents[0]).json_at("assignments.0.stop_at")
+    expect_outlook(root, pair, "first_in_line", 2, stop_at, `["m1","m2"]`)
+
+    _ = poll(agents[2])
+    expect not m3_is(root, "down") and status(root, small) == "running"
+    expect_outlook(root, wide, "first_in_line", 1, stop_at, `["m1","m2","m3"]`)
+    expect reason(root, pair) == "would_delay_first"
+
+    report(agents[0], small)
+    expect agents.all(agent => assigned(agent) == [wide])
+  })
+}
+
+test "only its agent brings a down machine back, and that leaves it draining" {
+  with_down_after(5, () => {
+    root = log_in("root")
+    var m3 = add_three_machines(root)[2]
+    (wide, _) = wait_out_m3(root)
+    for action in ["drain", "resume", "key"] {
+      reply = root.post("/machines/m3/{action}", "")
+      expect reply.json_at("is_down") == "true" and reason(root, wide) == "too_few_machines"
+      if action == "key" { m3 = agent_with_key("m3", reply) }
+    }
+
+    power_loss()
+    start([])
+    expect m3_is(root, "down") and reason(root, wide) == "too_few_machines"
+
+    _ = (root.post("/machines/m3/drain", ""), poll(m3))
+    expect not m3_is(root, "down") and m3_is(root, "draining")
+    expect reason(root, wide) == "too_few_machines"
+  })
+}
+
+test "a machine that polls just as its wait runs out isn't left down" {
+  with_down_after(5, () => {
+    root = log_in("root")
+    m1 = add_machine(root, "m1")
+    m2 = agent_with_key("m2", register(root, "m2"))
+    due = checkpoint().at + 5_000
+    (wide, small) = (submit(root, 2, 4, 3_600), submit(root, 1, 1, 600))
+    simulate(only: [], () => {
+      wait(Duration.from_ms(due - checkpoint().at))
+      _ = tasks.all(() => poll(m1), () => poll(m2))
+    })
+
+    wait(10s)
+    expect root.get("/machines").json_at("machines.1.is_down") == "false"
+    if assigned(m1) == [small] { report(m1, small) }
+    expect assigned(m1) == [wide] and assigned(m2) == [wide]
+  })
+}
+
+test "whatever fails as a machine's wait runs out, it goes down and the next job starts" {
+  with_down_after(2, () => {
+    root = log_in("root")
+    _ = add_three_machines(root)
+    (wide, small) = (submit(root, 3, 4, 3_600), submit(root, 1, 1, 3_600))
+    simulate(() => wait(3s))
+    expect becomes_true(70s, () => m3_is(root, "down"))
+    expect status(root, small) == "running" and reason(root, wide) == "too_few_machines"
   })
 }

@@ -19,6 +19,7 @@ pub type Event =
   | user_removed
   | polled(Which)
   | went_quiet(Which)
+  | waits_checked  // Those that went quiet a second ago or more go down.
   | drained(Which, Bool)
   | replaced(Which, Extra)  // It's removed if it's draining, and added if it's missing.
   | second_passed
@@ -33,6 +34,11 @@ pub fn opening(machines: [Extra; 4], line: [Ask]) -> List<Event> {
   var events = List<Event>()
   for index, extra in machines { events += [Event.replaced(index, extra), :polled(index)] }
   events + line.map(ask => Event.submitted(ask))
+}
+
+// The events that take these machines down together.
+pub fn outage(machines: [Which]) -> List<Event> {
+  machines.map(which => Event.went_quiet(which)) + [Event.second_passed, :waits_checked]
 }
 
 // The machine and the job of each part that should have stopped.
@@ -64,6 +70,7 @@ pub fn Play.apply(edit self, event: Event) {
       queue.note_poll(edit @state, "m{which}", now)
     }
     :went_quiet(which) => queue.mark_unresponsive(edit @state, "m{which}", now, down_after)
+    :waits_checked => queue.mark_down(edit @state, now)
     :drained(which, is_draining) => if @state.machines.has("m{which}") {
       queue.set_draining(edit @state, "m{which}", is_draining, now)
     }

@@ -23,7 +23,9 @@ pub spec fn keeps_promise(before: State, after: State, now: Moment) -> Bool {
 pub spec data Host { name: Text, capacity: Resources, is_responsive: Bool }
 
 pub spec fn in_service(state: State) -> [Host] {
-  state.machines.entries().filter(row => not row.1.is_draining).map(row => host_of(row.0, row.1))
+  state.machines.entries()
+    .filter(row => not row.1.is_draining and not row.1.is_down)
+    .map(row => host_of(row.0, row.1))
 }
 
 pub spec fn host_of(name: Text, machine: Machine) -> Host {

@@ -398,7 +398,8 @@ pub fn mark_unresponsive(edit state: State, name: Str, now: Moment, down_after: 
   dispatch(edit state, now)
 }
 
-// Marks every machine whose wait has run out.
+// Marks every machine whose wait has run out. After a restart that may be all of them at once, and
+// a round for each would take too long.
 pub fn mark_down(edit state: State, now: Moment) {
   for name in state.machines.all_by(it => it.goes_down.index).through(now).keys() {
     _ = state.machines.update(name, machine => {
@@ -406,4 +407,6 @@ pub fn mark_down(edit state: State, now: Moment) {
       machine.is_down = true
     })
   }
+
+  dispatch(edit state, now)
 }

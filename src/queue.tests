@@ -282,6 +282,28 @@ test "no event that each machine can send at once is slow, on a long line of mix
   expect left == 975
 }
 
+test "all of the machines can go down at once quickly, however long the line is" {
+  set_time_limit(120s)
+
+  line = List.filled_by(8_000, i => need(1, 1 + i % 4, 1_000 + i))
+  down = tasks.isolated(limits: tasks.Limits { cpu: :total(12s) }, () => {
+    var state = behind_widest_jobs(line)
+
+    // This is how an older build saved an unresponsive machine, with no wait.
+    for name in state.machines.all().keys() {
+      _ = state.machines.update(name, machine => { machine.responsive_until = none })
+    }
+
+    note_restart(edit state, at(10), 5s)
+    mark_down(edit state, at(14))
+    early = state.machines.all().values().count(it => it.is_down)
+    mark_down(edit state, at(15))
+    (early, state.machines.all().values().count(it => it.is_down))
+  })
+
+  expect down == (0, 1_000)
+}
+
 fn job_of(owner: Str, command_size: Int, wanted: Need = need(1, 1, 60)) -> Job {
   command = "x".repeat(command_size)
   Job { owner, owner_name: owner, command, need: wanted, submitted_at: at(0) }

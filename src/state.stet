@@ -23,6 +23,8 @@ pub data Machine {
   is_down: Bool = false,
 }
 
+pub fn Machine.is_in_service(self) -> Bool { not @is_draining and not @is_down }
+
 pub data GoingDown {}
 
 pub data MachineIndexes {
