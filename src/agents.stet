@@ -25,17 +25,6 @@ pub fn add_routes(edit router: http.Router<Text>) {
       },
     )
   })
-
-  router.background(() => {
-    timers.when_due(
-      database,
-      s => s.machines.times(it => it.goes_down),
-      (state, tx, _) => {
-        tx.allow_when_full()
-        queue.mark_down(edit state, tx.now)
-      },
-    )
-  })
 }
 
 pub fn identify(request: http.SignInRequest) -> auth.SignIn<Text> {

@@ -3,7 +3,8 @@
 // accounts, agents, jobs and machines have the routes, which edit the stored data (state) through
 // queue. After each edit, dispatch runs the scheduler, which is round, reservation and node. For
 // reads, forecast and outlook play the same scheduler forward. stored_facts and promise define
-// what's proved of the stored data, and proofs/ has the lemmas.
+// what's proved of the stored data, and proofs/ has the lemmas. outage times the wait after which a
+// machine is down.
 
 import cores
 import settings
@@ -12,21 +13,21 @@ import server/auth
 import server/config
 import server/http
 import server/members
-import server/rules
 import server/saved_state
 import ./accounts
 import ./agents
 import ./jobs
 import ./machines
-import ./outage { DownAfter, down_after }
+import ./outage { DownAfter }
 import ./queue
 import ./state { admin_role, database }
 
-fn add_routes(edit router: http.Router<Text>) {
+fn add_routes(edit router: http.Router<Text>, is_restart_noted: Bool) {
   accounts.add_routes(edit router)
   agents.add_routes(edit router)
   jobs.add_routes(edit router)
   machines.add_routes(edit router)
+  router.background(() => outage.mark_machines_down(is_restart_noted))
   router.health("/healthz", () => true)
 }
 
@@ -37,13 +38,13 @@ fn sign_in(request: http.SignInRequest) -> auth.SignIn<Text> {
 }
 
 // If this can't be saved, as on a full disk, the server should still start and answer reads.
-fn note_restart() {
-  database.change(rules.no_caller(), (state, tx) => {
-    tx.allow_when_full()
-    queue.note_restart(edit state, tx.now, down_after())
-  }) catch e {
+fn try_note_restart() -> Bool {
+  outage.note_restart() catch e {
     Log.line("couldn't give the agents time to poll again: {e}")
+    return false
   }
+
+  true
 }
 
 fn main() {
@@ -61,7 +62,7 @@ fn main() {
   http_config.validate(host)
   with settings.Given = settings.give(wait), saved_state.Store = database.open() {
     members.add_admin_from_env("ADMIN_NAME", "ADMIN_PASSWORD", database, role: admin_role)
-    note_restart()
+    is_restart_noted = try_note_restart()
     cores.each(config.core_count(port), _ => {
       http.serve(
         host,
@@ -69,7 +70,7 @@ fn main() {
         http_config,
         sign_in,
         http.coded_errors,
-        add_routes,
+        router => add_routes(edit router, is_restart_noted),
         store: database.upkeep(),
       )
     })

@@ -7,7 +7,7 @@ import server/request_search
 import server/two_worlds
 import server/scenarios {
   Reply, TestClient, anonymous, as_user, becomes_true, checkpoint, count_writes_containing, day,
-  kill, move_clock, power_loss, run_command, send_sigterm, start, wait,
+  kill, move_clock, power_loss, run_command, send_sigterm, set_disk_fault, start, wait,
 }
 
 with scenarios
@@ -1107,5 +1107,24 @@ test "whatever fails as a machine's wait runs out, it goes down and the next job
     simulate(() => wait(3s))
     expect becomes_true(70s, () => m3_is(root, "down"))
     expect status(root, small) == "running" and reason(root, wide) == "too_few_machines"
+  })
+}
+
+test "a machine begins its wait again even if the server restarts on a full disk" {
+  with_down_after(60, () => {
+    root = log_in("root")
+    _ = add_three_machines(root)
+    kill()
+    wait(1h)
+    set_disk_fault(:full)
+    start([])
+    wait(5s)
+    expect not m3_is(root, "down")
+
+    set_disk_fault(:ok)
+    wait(50s)
+    expect not m3_is(root, "down")
+    wait(15s)
+    expect m3_is(root, "down")
   })
 }
