@@ -15,6 +15,7 @@ import time
 PROGRAM = os.path.abspath(sys.argv[1])
 PORT = sys.argv[2] if len(sys.argv) > 2 else "8099"
 MAX_PARTS, MAX_PARTS_PER_USER = 10_000, 2_000
+DOWN_AFTER_SECONDS = 5
 
 
 class Cluster:
@@ -50,11 +51,11 @@ class Cluster:
                 self.call("POST", "/agent/poll", key)
             self.polled_at = time.time()
 
-    def submit(self, machines, cores, seconds):
+    def submit(self, machines, cores, seconds, memory_mb=1):
         self.keep_polling()
         user = self.users[self.parts // MAX_PARTS_PER_USER]
         self.parts += machines
-        need = dict(machines=machines, cores=cores, memory_mb=1, limit_seconds=seconds)
+        need = dict(machines=machines, cores=cores, memory_mb=memory_mb, limit_seconds=seconds)
         return self.call("POST", "/jobs", user, command="x" * 4096, **need)["id"]
 
     def timed(self, method, path, token, **body):
@@ -74,6 +75,7 @@ class Cluster:
         self.timed("POST", "/machines/m0/drain", self.root)
         self.timed("DELETE", "/machines/m0", self.root)
         user = self.call("GET", "/users", self.root)["users"][-1]
+        self.timed("POST", f"/users/{user['id']}/password", self.root, password="long" * 1024)
         self.timed("DELETE", f"/users/{user['id']}", self.root)
 
 
@@ -110,9 +112,39 @@ def crowded_machines():
     cluster.time_routes(running, last)
 
 
-for scene in [long_line_behind_a_wide_job, thousands_start_at_once, crowded_machines]:
+def mass_outage():
+    """All machines but one die at once, and each job in the line is smaller than all before it."""
+    cluster = Cluster(machines=1000, cores=4096)
+    cluster.submit(1000, 1, 7200)
+    wide = cluster.submit(1000, 4096, 60)
+    small = cluster.submit(1, 1, 20_000, memory_mb=MAX_PARTS)
+    while cluster.parts < MAX_PARTS:
+        cluster.submit(1, 1, 20_000, memory_mb=MAX_PARTS - cluster.parts)
+    assert cluster.call("GET", f"/jobs/{small}", cluster.root)["status"] == "waiting"
+
+    quiet_at, down_at, give_up_at = {}, {}, time.time() + 400
+    while len(down_at) < 999:
+        assert time.time() < give_up_at
+        cluster.call("POST", "/agent/poll", cluster.keys["m0"])
+        for machine in cluster.call("GET", "/machines", cluster.root)["machines"]:
+            if not machine["is_responsive"]:
+                quiet_at.setdefault(machine["name"], time.time())
+            if machine["is_down"]:
+                down_at.setdefault(machine["name"], time.time())
+        time.sleep(0.05)
+
+    late = max(down_at[name] - quiet_at[name] for name in down_at) - DOWN_AFTER_SECONDS
+    print(f"  each went down at most {1000 * late:.0f} ms late", flush=True)
+    assert late < 5
+    assert cluster.timed("GET", f"/jobs/{wide}", cluster.root)["outlook"]["reason"] == "too_few_machines"
+    assert cluster.call("GET", f"/jobs/{small}", cluster.root)["status"] == "running"
+    cluster.timed("POST", "/agent/poll", cluster.keys["m999"])
+
+
+for scene in [long_line_behind_a_wide_job, thousands_start_at_once, crowded_machines, mass_outage]:
     with tempfile.TemporaryDirectory() as folder:
         settings = {"PORT": PORT, "ADMIN_NAME": "root", "ADMIN_PASSWORD": "a long password"}
+        settings["DOWN_AFTER_SECONDS"] = str(DOWN_AFTER_SECONDS)
         server = subprocess.Popen(
             [PROGRAM], cwd=folder, env=settings, stdout=subprocess.PIPE, stderr=subprocess.DEVNULL
         )
