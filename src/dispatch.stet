@@ -55,7 +55,7 @@ pub fn dispatch(edit state: State, now: Moment) {
       start(edit state, id, names, now)
       prove if before.is_valid() { before.machine_count(id) == 0 }
       prove names.size == need.machines
-      prove every name in names { before.machines.row(name)?.is_draining == false }
+      prove every name in names { before.machines.row(name)?.is_in_service() == true }
       proof still_mirrors(
         nodes,
         round.nodes,
@@ -80,7 +80,7 @@ pub fn dispatch(edit state: State, now: Moment) {
 }
 
 // Some waiting jobs have started, and nothing else has changed. Each has all of its machines, none
-// of which is draining.
+// of which is draining or down.
 pub spec fn only_starts(before: State, after: State, now: Moment) -> Bool {
   identical(after.machines, before.machines)
     and every id: Text {
@@ -94,7 +94,7 @@ pub spec fn only_starts(before: State, after: State, now: Moment) -> Bool {
       every id: Text {
         after.assignments.row((name, id)) == before.assignments.row((name, id))
           or (before.assignments.row((name, id)) is none
-            and before.machines.row(name)?.is_draining == false
+            and before.machines.row(name)?.is_in_service() == true
             and before.jobs.row(id) is some(was)
             and was.is_waiting()
             and after.jobs.row(id)?.run is not none
@@ -103,12 +103,25 @@ pub spec fn only_starts(before: State, after: State, now: Moment) -> Bool {
     }
 }
 
+spec fn needs_no_down_machine(state: State, need: Need) -> Bool {
+  state.machines.entries().count(row => not row.1.is_down and row.1.capacity.covers(need.share))
+    >= need.machines
+}
+
 spec fn is_start(was: Job, job: Job, now: Moment) -> Bool {
   was.is_waiting() and job.run?.started_at == now and job == Job { ..was, run: job.run }
 }
 
 pub fn nodes_in_service(state: State) -> List<Node> {
   claim mirrors(result, state)
+
+  // Rule 8. A round holds machines only for a job that its nodes are enough for.
+  claim every need: Need {
+    if has_enough(result, need) { needs_no_down_machine(state, need) }
+  } by {
+    same_sizes(result, in_service(state), need.share)
+    none_is_down(state, need.share)
+  }
 
   rows = state.machines.all().to_list().filter(((_, machine)) => machine.is_in_service())
   rows.map(((name, machine)) => node_for(state, name, machine))

@@ -1,7 +1,7 @@
 // What each event does to the stored queue. Each function is given the time, and uses no port.
 import error
 import ./dispatch { dispatch }
-import ./promise { holds_no_more }
+import ./promise { holds_no_more, keeps_promise, takes_nothing }
 import ./state { everyone, Job, Machine, max_bytes_per_user, Outcome, State }
 
 // These limit the jobs that haven't ended, counting each once for every machine that it needs. That
@@ -10,6 +10,9 @@ const max_parts_per_user = 2_000
 const max_parts = 10_000
 
 pub fn submit(edit state: State, id: Str, take job: Job, now: Moment) {
+  require job.ended_at is none
+  claim if succeeds and (old state).is_valid() { keeps_promise(old state, state, now) }
+
   // Machines that are out of service count here, since the job can wait for them.
   large_enough = state.machines.all().values().count(it => it.capacity.covers(job.need.share))
   if large_enough < job.need.machines {
@@ -35,6 +38,8 @@ pub fn submit(edit state: State, id: Str, take job: Job, now: Moment) {
 
   make_room_for(edit state, job)
   state.jobs.insert(id, job)
+  prove takes_nothing(old state, state)
+  prove if (old state).is_valid() { state.is_valid() }
   dispatch(edit state, now)
 }
 
@@ -339,6 +344,8 @@ const poll_saved_every = 30s
 const round_every = 1s
 
 pub fn note_poll(edit state: State, name: Str, now: Moment) {
+  claim if (old state).is_valid() { disturbs_no_job(old state, state) }
+
   was_responsive = is_responsive(state, name)
   hear_from(edit state, name, now)
   if (is_responsive(state, name) and not was_responsive) or is_round_due(state, now) {
@@ -401,12 +408,52 @@ pub fn mark_unresponsive(edit state: State, name: Str, now: Moment, down_after: 
 // Marks every machine whose wait has run out. After a restart that may be all of them at once, and
 // a round for each would take too long.
 pub fn mark_down(edit state: State, now: Moment) {
-  for name in state.machines.all_by(it => it.goes_down.index).through(now).keys() {
+  claim if (old state).is_valid() { disturbs_no_job(old state, state) }
+
+  end_waits(edit state, now)
+  dispatch(edit state, now)
+}
+
+fn end_waits(edit state: State, now: Moment) {
+  claim identical(state.jobs, old state.jobs)
+    and identical(state.assignments, old state.assignments)
+  claim every name: Text {
+    state.machines.row(name) == after_wait((old state).machines.row(name), now)
+  }
+
+  due = state.machines.all_by(it => it.goes_down.index).through(now).keys()
+  for done, name in due {
+    invariant every other: Text {
+      was = (old state).machines.row(other)
+      state.machines.row(other) == if due[..done].has(other) { after_wait(was, now) } else { was }
+    }
+
     _ = state.machines.update(name, machine => {
       machine.down_at = none
       machine.is_down = true
     })
   }
+}
 
-  dispatch(edit state, now)
+spec fn after_wait(row: Machine?, now: Moment) -> Machine? {
+  if row is some(machine) and machine.down_at is some(time) and time <= now {
+    Machine { ..machine, down_at: none, is_down: true }
+  } else {
+    row
+  }
+}
+
+// Rule 9. Every job and share is as it was, except that waiting jobs may have started. The line is
+// in the order of the ids, so the others keep their places.
+spec fn disturbs_no_job(before: State, after: State) -> Bool {
+  every key: (Text, Text) {
+    if before.assignments.row(key) is some(held) { after.assignments.row(key) == held }
+  }
+    and every id: Text {
+      after.jobs.row(id) == before.jobs.row(id)
+        or (before.jobs.row(id) is some(was)
+          and after.jobs.row(id) is some(job)
+          and was.is_waiting()
+          and job == Job { ..was, run: job.run })
+    }
 }

@@ -264,6 +264,23 @@ pub State is saved_state.Stored {
 
     tx.guard_rule("a draining machine gets no new work", spares_draining)
 
+    spares_down = assignments.all_changes(before.assignments, ((name, _), was, _) => {
+      was is not none or machines.get(name)?.is_down == false
+    })
+
+    tx.guard_rule("a down machine gets no new work", spares_down)
+
+    down_while_silent = machines.all_changes(before.machines, (_, was, now) => match now {
+      some(machine) if was?.is_down == true => machine.is_down == (machine.responsive_until is none)
+      some(machine) => not machine.is_down or machine.responsive_until is none
+      none => true
+    })
+
+    tx.guard_rule(
+      "a down machine is unresponsive, and stays down until it isn't",
+      down_while_silent,
+    )
+
     keeps_outcome = jobs.all_changes(before.jobs, (_, was, now) => {
       was?.outcome is none or now is none or was?.outcome == now?.outcome
     })
@@ -321,6 +338,8 @@ pub State is saved_state.Stored {
       proved require if before.is_valid() { freed_by_agent }  // 5 and 7
       proved require if before.is_valid() { reported_by_agent }  // 7
       proved require if before.is_valid() { lost_with_machine }  // 5 and 7
+      proved require if before.is_valid() { spares_down }
+      proved require if before.is_valid() { down_while_silent }
     }
   }
 }

@@ -170,3 +170,28 @@ test "a user's jobs take no more than their share of the store" {
 
   expect if count == 497 { broken == "" } else { broken.contains("share of the store") }
 }
+
+test "a down machine gets no new work" {
+  broken = broken_by(state => {
+    _ = state.machines.update("m2", machine => { machine.is_down = true })
+    add_job(edit state, "c", need(1, 1, 60))
+    start(edit state, "c", ["m2"])
+  })
+
+  expect broken.contains("down machine gets no")
+}
+
+test "a down machine is unresponsive, and stays down until it isn't" {
+  (was_down, is_down, is_responsive) = (each(false, true), each(false, true), each(false, true))
+  var before = sample(), tx = saved_state.fake_tx("root", at(0), admin_role)
+  _ = before.machines.update("m2", machine => { machine.is_down = was_down })
+  var after = copy before
+  _ = after.machines.update("m2", machine => {
+    machine.is_down = is_down
+    if is_responsive { machine.responsive_until = at(120) }
+  })
+
+  saved_state.run_rules(before, after, edit tx)
+  is_wrong = (was_down, is_down, is_responsive) is (_, true, true) | (true, false, false)
+  expect (tx.broken_rule is some(rule) and rule.text().contains("stays down")) == is_wrong
+}

@@ -51,6 +51,11 @@ pub spec fn State.is_valid(self) -> Bool {
     and every id: Text {
       if @jobs.row(id) is some(job) and job.ended_at is not none { job.outcome is not none }
     }
+    and every name: Text {
+      if @machines.row(name) is some(machine) and machine.responsive_until is not none {
+        machine.down_at is none and not machine.is_down
+      }
+    }
 }
 
 // Each job that has started since `before` has a share of as many machines as it asked for.

@@ -128,6 +128,11 @@ proof fn same_sizes(nodes: [Node], hosts: [promise.Host], share: Resources) {
     == hosts.count(host => host.is_responsive and host.capacity.covers(share))
 }
 
+proof fn none_is_down(state: State, share: Resources) {
+  claim in_service(state).count(host => host.capacity.covers(share))
+    <= state.machines.entries().count(row => not row.1.is_down and row.1.capacity.covers(share))
+}
+
 proof fn same_room(nodes: [Node], state: State, share: Resources, time: Moment) {
   require mirrors(nodes, state)
   claim count_ready(nodes, true, share, time) == hosts_ready(state, true, share, time)

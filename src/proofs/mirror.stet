@@ -18,7 +18,7 @@ spec fn is_host(node: Node, host: promise.Host) -> Bool {
 
 spec fn stands_for(node: Node, state: State) -> Bool {
   state.machines.row(node.name) is some(machine)
-    and not machine.is_draining
+    and machine.is_in_service()
     and node.capacity == machine.capacity
     and has_load(node, state)
 }
