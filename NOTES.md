@@ -29,6 +29,8 @@ None.
   whole new wait. Draining is separate, and only an administrator changes it.
 - After a restart, a down machine is still down. One that was only unresponsive begins its wait
   again, as does one in older data. If the disk is full then, the wait begins once it can be saved.
+- A restart gives every agent its full time to report overdue jobs. So a machine that's down over a
+  job that it can't stop is responsive again if it polls then, and later gets a whole new wait.
 - A machine that's down or draining is out of service. A job that can't do without it holds nothing
   and keeps its place, and later jobs pass it until enough machines are back.
 - The first blocked job relies on as few unresponsive machines as it can, and never on those that are

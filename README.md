@@ -10,6 +10,9 @@ full limits wouldn't delay it.
     ADMIN_NAME=root ADMIN_PASSWORD='a long password' tmp/main
 
 It listens on `HOST` and `PORT` (127.0.0.1:8080), and keeps its data in the folder `DATA` (data).
+`DOWN_AFTER_SECONDS` (900) is how long a machine may be unresponsive before it's down. The server
+won't start unless that's a whole number from 1 to 86,400.
+
 In another shell, log in, register a machine, and play its agent:
 
     api() { curl -s "127.0.0.1:8080$2" -H "Authorization: Bearer $1" ${3:+--json "$3"}; echo; }
@@ -40,7 +43,7 @@ send an `Idempotency-Key` header. A list that has a `next` goes on at `?from=NEX
 | Users | `POST /jobs` | Takes `command`, `limit_seconds`, `machines` (1 if left out), and the `cores` and `memory_mb` for each machine |
 | | `GET /jobs`, `GET /jobs/:id` | Your jobs, newest first. An administrator sees everyone's |
 | | `POST /jobs/:id/cancel` | Cancels a waiting or running job |
-| | `GET /machines` | Each machine's size, load and condition |
+| | `GET /machines` | Each machine's size and load, and whether it `is_responsive`, `is_down` or `is_draining` |
 | | `POST /password`, `POST /logout` | The first takes `old_password` and `password` |
 | Administrators | `POST /machines` | Takes `name`, `cores` and `memory_mb`, and returns the agent's `key`, just once |
 | | `POST /machines/:name/drain`, `/resume` | Stops giving it new work, or starts again |
@@ -54,6 +57,9 @@ send an `Idempotency-Key` header. A list that has a `next` goes on at `?from=NEX
 A job's `status` is `waiting`, `running`, `stopping` or `ended`. Its `outcome` is `succeeded`,
 `failed`, `timed_out`, `canceled` or `machine_removed`.
 
+**A time limit counts from assignment,** and the job is only launched at its agent's next poll. So
+allow for that wait in `limit_seconds`, or a very short job may time out without ever running.
+
 **Expected starts.** When you `GET` a waiting job, its `outlook` has its `place_in_line`, an
 `expected_start`, a `reason` and an `explanation` in words. The first blocked job also has
 `held_machines`, which are those that it could start on.
@@ -62,10 +68,10 @@ A job's `status` is `waiting`, `running`, `stopping` or `ended`. Its `outcome` i
 |-|-|
 | `first_in_line` | Is the first blocked job. Later jobs can't push its start back, while agents answer and report on time |
 | `awaiting_stop` | Is that job, and only waits for agents to report jobs that are due to stop |
-| `machine_unresponsive` | Is that job, and needs a machine that isn't responding |
+| `machine_unresponsive` | Is that job, and needs a machine that isn't responding, but isn't down yet |
 | `no_room` | Is behind that job, and doesn't fit now |
 | `would_delay_first` | Fits now, but would delay that job |
-| `too_few_machines` | Wouldn't fit on the machines that aren't draining, even if they were idle |
+| `too_few_machines` | Wouldn't fit on the machines that aren't draining or down, even if they were idle |
 | `starting` | Is about to start |
 
 The expected start supposes that every job runs to its limit, that parts which end together are
@@ -77,6 +83,13 @@ It's null if it depends on a machine coming back into service.
 in every poll until it's reported, so the agent has to remember what it has launched. The agent
 enforces the limits: it kills the job at `stop_at` or on `stop`, and then reports. Repeating a report
 is harmless.
+
+**A dead machine.** A machine is unresponsive until its first poll, and again after about two minutes
+without one, or without reporting a job that it should have stopped. A job that needs it goes on
+holding the other machines, as through a reboot. After `DOWN_AFTER_SECONDS` of that, the machine is
+*down*, and out of service until it's responsive again. A job that can't do without it then holds
+nothing, and keeps its place. Jobs that are already on it keep their shares. To give up on those,
+drain the machine and remove it.
 
 ## How sure it is
 
@@ -93,6 +106,7 @@ The numbers are those of the rules in NOTES.md.
   job that was first before the change, and not one that becomes first during it.
 - A draining machine gets no new work. A share is freed only by its own machine's agent, or by
   removing the machine, and its `stop_at` comes forward only once its job has an outcome (5).
+- A down machine gets no new work. It's never responsive, and it stays down until it is.
 - A job is kept until it has ended, with the owner, command and needs that it was submitted with. It
   starts at most once, and its outcome is final (6).
 - Only its owner or an administrator cancels a job, and only its own agents say that it succeeded,
@@ -113,6 +127,10 @@ any machines and any line of jobs:
 **Proved of single functions:**
 - The scheduler is given just the machines in service, with their stored loads, and every waiting job
   in the order of their ids (src/dispatch.stet).
+- A job that those machines could hold can do without any that's down, and a round holds machines for
+  no other job (8, src/dispatch.stet and src/round.stet).
+- The timer's change marks as down just the machines whose stored wait has run out. That change and a
+  poll leave every job and share as it was, except that waiting jobs may start (9, src/queue.stet).
 - Draining a machine leaves every running job as it was (5, src/queue.stet).
 - Making room for a user's new job forgets only their own jobs that have ended (6, src/queue.stet).
 - Looking up or listing jobs gives a user only their own, unless they're an administrator, and someone
@@ -137,10 +155,14 @@ Each submission checks that its id sorts after all others, so that it joins the 
 - The expected starts, by playing the queue forward (src/outlook.tests).
 - That new ids do sort last, even across a restart with the clock set back.
 - That valid requests are accepted, signing in, and what each route sends to other users and agents.
-- When a machine counts as unresponsive, the quotas, and surviving crashes and disk faults.
+- That only an administrator sets someone else's password (10), and what a reset does. Stet's
+  server/members checks the role, and package.stet forbids the opt-out from that check.
+- When a machine counts as unresponsive, when its wait begins and ends, and that the timer then runs.
+- The quotas, and surviving crashes and disk faults.
 
-`slow/full_queue.py tmp/main` fills the queue to its limits, in about three minutes. There, on four
+`slow/full_queue.py tmp/main` fills the queue to its limits, in about ten minutes. There, on four
 cores, a write took up to about 0.25 s, and reading expected starts up to about 0.5 s. Each report runs
 a round, which usually takes about 10 ms, since it skips any job that's no smaller than one that has
 to wait. If each job in a full line is smaller than all before it, none is skipped, and the reports of
-a 1,000-machine job can hold up other writes for about a minute.
+a 1,000-machine job can hold up other writes for about a minute. When 999 machines died at once with
+such a line, each was down within 0.5 s of its wait running out.
