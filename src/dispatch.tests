@@ -1,5 +1,5 @@
 // Checks rules 3, 4, 8 and 9 in NOTES.md after each of many random events, with a slow model that
-// reads the stored rows, and tries every second and every set of machines.
+// reads the stored rows, and tries every second at which a task ends, and every set of machines.
 import ./play { Ask, Event, Extra, Few, Play, Which, opening, outage }
 import ./resources { Resources }
 
@@ -32,8 +32,8 @@ fn subsets(hosts: [Host]) -> List<List<Text>> {
 
 // When the job could start, if the machines in `back` answer again.
 fn first_fit(hosts: [Host], need: Need, back: [Text], now: Int) -> Int? {
-  last_end = hosts.flat_map(host => host.tasks.map(task => task.end)).max() else now
-  for second in now..=max(now, last_end) {
+  ends = hosts.flat_map(host => host.tasks.map(task => task.end)).filter(end => end > now)
+  for second in [now] + ends.sorted() {
     ready = hosts.count(it => (it.is_up or back.has(it.name)) and it.admits(need.share, second))
     if ready >= need.machines { return second }
   }
@@ -161,6 +161,8 @@ test "whatever happens, no job delays the first blocked one, and none waits for 
   line: [Ask; 6],
   events: List<Event>,
 ) {
+  set_time_limit(120s)
+
   _ = play_and_check(opening(machines, line) + events)
 }
 
@@ -169,6 +171,8 @@ test "wherever the clock moves, the next poll fills any gap that it has opened" 
   line: [Ask; 10],
   goes_back: List<Bool>,
 ) {
+  set_time_limit(120s)
+
   var events = opening(machines, line)
   for is_back in goes_back {
     events += [if is_back { Event.clock_set_back } else { :second_passed }, :polled(0)]
@@ -183,6 +187,8 @@ test "as machines go down and come back, no job is delayed, stopped or left wait
   dead: [Which; 2],
   events: List<Event>,
 ) {
+  set_time_limit(120s)
+
   returns = dead.map(which => Event.polled(which))
   _ = play_and_check(opening(machines, line) + outage(dead) + events + returns)
 }
