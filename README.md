@@ -165,4 +165,4 @@ cores, a write took up to about 0.25 s, and reading expected starts up to about 
 a round, which usually takes about 10 ms, since it skips any job that's no smaller than one that has
 to wait. If each job in a full line is smaller than all before it, none is skipped, and the reports of
 a 1,000-machine job can hold up other writes for about a minute. When 999 machines died at once with
-such a line, each was down within 0.5 s of its wait running out.
+such a line, each was down within 0.7 s of its wait running out.
