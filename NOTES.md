@@ -16,6 +16,10 @@ None.
 9. A machine going down, or coming back, never costs a job its place in line, and never stops or
    restarts a running one.
 10. Only an administrator can set someone else's password.
+11. No submission, ending job or change of weight ever puts another job ahead of the first blocked
+    job, or puts back its start.
+12. Once a waiting job's owner has no older job left, no newer job ever moves ahead of it in line.
+13. A user's own waiting jobs always stand in the order submitted.
 
 ## Other rules
 - A machine is unresponsive until its first poll. It's unresponsive again after 90 to 120 seconds
@@ -32,7 +36,16 @@ None.
 - A restart gives every agent its full time to report overdue jobs. So a machine that's down over a
   job that it can't stop is responsive again if it polls then, and later gets a whole new wait.
 - A machine that's down or draining is out of service. A job that can't do without it holds nothing
-  and keeps its place, and later jobs pass it until enough machines are back.
+  and stays in line, and later jobs pass it until enough machines are back.
+- A backlog counts an older waiting job whatever it's waiting for. It counts a started job's cores on
+  each machine until that share is freed, even if the job is stopping or the machine is out of
+  service. Memory, time limits and past use don't count.
+- A place stays fixed until its job starts or is canceled, through restarts, changes of weight, and
+  machines coming and going. Newly fixed places keep their order, behind those fixed earlier.
+- A weight belongs to an account, and any account may be given one, including an administrator's. It
+  applies at once to jobs that are already waiting. A new account begins at 10, whatever its name.
+- In older data every weight is 10, and the job that was first blocked when the oldest came first
+  stays first. Its place is fixed, as are those of the jobs ahead of it.
 - The first blocked job relies on as few unresponsive machines as it can, and never on those that are
   out of service. So if it needs any, it holds every responsive machine that's large enough.
 - A job that could do without a silent machine is promised the start that the responsive ones allow,
@@ -51,8 +64,10 @@ None.
 - A job that the registered machines could never hold is refused with 422. Those that are out of
   service count. If its machines are removed later, it waits until others are added or it's canceled.
 - Canceling a job that already has another outcome gets 409.
-- When the line is too long to forecast exactly, the rest of it is forecast in strict order, so a
-  small job far back may be told a later start than it gets.
+- A forecast supposes that each share leaves its owner's backlog at its `stop_at`, even on a machine
+  that's out of service.
+- When the line is too long to forecast exactly, the rest of it is forecast strictly in the order that
+  it then has, so a job far back may be told a start well before or after the one that it gets.
 - A job is forgotten 90 days after it ends, or sooner if its owner's jobs would take over 50 MB. A
   submission then pushes out their jobs that ended longest ago. A job counts as its command, 400
   bytes, and 100 for each machine.
