@@ -1,16 +1,20 @@
 // Accounts. A job runs a command on the company's machines, so nobody can sign up by themselves.
+import error
 import json { Json }
 import server/account { Password }
 import server/http { Anyone, NoLimit, Request, Response, SignedIn, Staff }
 import server/members
+import server/store
 import server/verbs { Verbs }
 import ./queue
-import ./state { database }
+import ./state { admin_role, database, State, Weight }
 
 pub fn add_routes(edit router: http.Router<Text>) {
   router.write("POST /logout", log_out)
   router.read("GET /users", list_users)
   router.write("DELETE /users/:id", remove_user)
+  router.write("POST /users/:id/weight", set_weight)
+  router.read("GET /usage", list_usage)
 
   // These hash a password, so they get a longer time limit.
   router.with(members.slow, group => {
@@ -61,18 +65,56 @@ fn reset_password(admin: Staff<Text>, request: Request, id: Str, new: PasswordRe
   })
 }
 
+data NewWeight is Json { weight: Weight }
+
+fn set_weight(admin: Staff<Text>, request: Request, id: Str, new: NewWeight) -> Response {
+  database.write(request, admin, (state, tx) => {
+    _ = error.found(tx.members.get(id))
+    queue.set_weight(edit state, id, new.weight, tx.now)
+    http.empty(204)
+  })
+}
+
+const page_size = 200
+
 data Wanted is http.Query { from: Text = "" }
 data UserList is Json { users: List<members.Member>, next: Text? }
 
 fn list_users(_: Staff<Text>, wanted: Wanted) -> UserList {
-  page = database.members().list(after: wanted.from, limit: 200)
+  page = database.members().list(after: wanted.from, limit: page_size)
   UserList { users: page.items, next: page.next }
+}
+
+data Usage { id: Text, name: Text, weight: Int, assigned_cores: Int = 0, waiting_cores: Int = 0 }
+data UsageList is Json { users: List<Usage>, next: Text? }
+
+fn list_usage(caller: SignedIn<Text>, request: Request, wanted: Wanted) -> UsageList {
+  page = if caller.role >= admin_role {
+    database.members().list(after: wanted.from, limit: page_size)
+  } else {
+    store.Page { items: if database.members().get(caller.id) is some(own) { [own] } else { [] } }
+  }
+
+  database.read(request, state => {
+    UsageList { users: page.items.map(member => usage_of(state, member)), next: page.next }
+  })
+}
+
+fn usage_of(state: State, member: members.Member) -> Usage {
+  var usage = Usage { id: member.id, name: member.name, weight: state.weight_of(member.id) }
+  for (id, job) in state.jobs.all_with_key(it => it.unended_parts, member.id).to_list() {
+    cores = state.cores_of(id, job)
+    if job.is_waiting() { usage.waiting_cores += cores } else { usage.assigned_cores += cores }
+  }
+
+  usage
 }
 
 // Their commands stop running along with their access.
 fn remove_user(admin: Staff<Text>, request: Request, id: Str) -> Response {
   database.write(request, admin, (state, tx) => {
     members.remove_account(edit tx, id, members.as_staff(admin), database)
+    state.weights.remove(id)
     queue.cancel_all_of(edit state, id, tx.now)
     http.empty(204)
   })

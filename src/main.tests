@@ -581,6 +581,7 @@ test "each agent's route keeps machines apart" {
     :untested("/jobs/*"),
     :untested("/machines/*"),
     :untested("/users/*"),
+    :untested("/usage"),
     :untested("/password"),
     :untested("/logout"),
   ])
@@ -1126,5 +1127,103 @@ test "a machine begins its wait again even if the server restarts on a full disk
     expect not m3_is(root, "down")
     wait(15s)
     expect m3_is(root, "down")
+  })
+}
+
+fn set_weight(caller: TestClient, id: Str, weight: Int) -> Reply {
+  caller.post("/users/{id}/weight", json.object().put("weight", weight).finish())
+}
+
+// Each account's name, weight, assigned cores and waiting cores.
+fn usage(caller: TestClient) -> List<(Text, Int, Int, Int)> {
+  reply = caller.get("/usage")
+  List.filled_by(
+    reply.int_at("users.size"),
+    i => (
+      reply.text_at("users.{i}.name"),
+      reply.int_at("users.{i}.weight"),
+      reply.int_at("users.{i}.assigned_cores"),
+      reply.int_at("users.{i}.waiting_cores"),
+    ),
+  )
+}
+
+test "a weight takes an administrator, a whole number from 1 to 100 and any account's id" {
+  with_server(() => {
+    root = log_in("root")
+    (bo, m1) = (add_user(root, "bo"), add_machine(root, "m1"))
+    id = id_of("bo")
+    expect set_weight(bo, id, 50).status() == 403
+    for stranger in [m1, anonymous()] {
+      expect set_weight(stranger, id, 50).status() == 401 and stranger.get("/usage").status() == 401
+    }
+
+    for bad in ["0", "101", "1.5", "-1", "null", "true", `"5"`] {
+      expect root.post("/users/{id}/weight", "\{\"weight\":{bad}}").status() == 400
+    }
+
+    expect root.post("/users/{id}/weight", `{}`).status() == 400
+    for other in ["unknown", "machine:m1", "bo"] {
+      expect set_weight(root, other, 50).status() == 404
+    }
+
+    expect usage(root) == [("root", 10, 0, 0), ("bo", 10, 0, 0)]
+
+    expect set_weight(root, id_of("root"), 1).status() == 204
+    expect set_weight(root, id, 100).status() == 204
+    power_loss()
+    start([])
+    expect usage(root) == [("root", 1, 0, 0), ("bo", 100, 0, 0)]
+  })
+}
+
+test "a new account with a removed one's name has neither its weight nor its usage" {
+  name = each("bo", "bo@example.com")
+  with_server(() => {
+    root = log_in("root")
+    (bo, _) = (add_user(root, name), add_machine(root, "m1"))
+    (id, _) = (id_of(name), submit(bo, 1, 4, 600))
+    expect set_weight(root, id, 50).status() == 204 and usage(bo) == [(name, 50, 4, 0)]
+    expect root.delete("/users/{id}").status() == 204 and set_weight(root, id, 50).status() == 404
+    expect usage(add_user(root, name)) == [(name, 10, 0, 0)]
+  })
+}
+
+test "usage counts a share until it's freed, even if it's stopping or its machine is draining" {
+  with_server(() => {
+    root = log_in("root")
+    (ann, bo) = (add_user(root, "ann"), add_user(root, "bo"))
+    (m1, m2) = (add_machine(root, "m1"), add_machine(root, "m2"))
+    (wide, _, _) = (submit(ann, 2, 3, 600), submit(ann, 2, 4, 600), submit(bo, 2, 2, 900))
+    _ = (cancel(ann, wide), root.post("/machines/m2/drain", ""))
+    expect usage(root) == [("root", 10, 0, 0), ("ann", 10, 6, 8), ("bo", 10, 0, 4)]
+
+    report(m1, wide, `{}`)
+    expect usage(ann) == [("ann", 10, 3, 8)] and usage(bo) == [("bo", 10, 0, 4)]
+    report(m2, wide, `{}`)
+    expect usage(ann) == [("ann", 10, 0, 8)]
+  })
+}
+
+test "usage is paged like the list of users" {
+  set_time_limit(120s)
+
+  with_server(() => {
+    root = log_in("root")
+    for i in 0..200 {
+      expect root.post("/users", login_of("user{i}")).status() == 201
+    }
+
+    next = root.get("/users").text_at("next")
+    expect root.get("/usage").text_at("next") == next
+    for (query, size) in [("", 200), ("?from={next}", 1)] {
+      (users, rows) = (root.get("/users{query}"), root.get("/usage{query}"))
+      expect rows.int_at("users.size") == size and rows.contains("next") == users.contains("next")
+      for i in 0..size {
+        expect rows.text_at("users.{i}.id") == users.text_at("users.{i}.id")
+      }
+    }
+
+    expect usage(log_in("user199")) == [("user199", 10, 0, 0)]
   })
 }

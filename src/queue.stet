@@ -2,7 +2,7 @@
 import error
 import ./dispatch { dispatch }
 import ./promise { holds_no_more, keeps_promise, takes_nothing }
-import ./state { everyone, Job, Machine, max_bytes_per_user, Outcome, State }
+import ./state { everyone, Job, Machine, max_bytes_per_user, Outcome, State, Weight }
 
 // These limit the jobs that haven't ended, counting each once for every machine that it needs. That
 // also bounds the work of one round of scheduling, and the rows that it writes.
@@ -251,6 +251,11 @@ fn save_job(edit state: State, id: Str, take job: Job, now: Moment) {
 pub fn forget(edit state: State, id: Str) {
   if state.jobs.get(id)?.ended_at is none { panic("only a job that has ended expires") }
   state.jobs.remove(id)
+}
+
+pub fn set_weight(edit state: State, owner: Str, weight: Weight, now: Moment) {
+  state.weights.put(owner, weight)
+  dispatch(edit state, now)
 }
 
 const max_machines = 1_000

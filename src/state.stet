@@ -117,6 +117,11 @@ pub AssignmentIndexes is store.Indexes<(Text, Text), Assignment> {
   }
 }
 
+// How large a share of the machines an account is due, compared with the others.
+pub type Weight = Int where 1 <= it <= 100
+
+const usual_weight = 10
+
 pub type State {
   // By name.
   pub machines: store.Table<Text, Machine, store.InMemory, MachineIndexes> = store.Table(),
@@ -127,6 +132,9 @@ pub type State {
   // By machine and job.
   pub assignments: store.Table<(Text, Text), Assignment, store.InMemory, AssignmentIndexes> =
     store.Table(),
+
+  // By account id, for those that have been given one.
+  pub weights: store.Table<Text, Weight> = store.Table(),
 
   pub up_since: Moment? = none,         // when the server last started
   pub polled_round_at: Moment? = none,  // when a poll last ran the scheduler
@@ -157,6 +165,19 @@ pub fn State.assigned_cores(self, machine: Str) -> Int {
 
 pub fn State.assigned_memory_mb(self, machine: Str) -> Int {
   @assignments.sum_by(it => it.memory_on, machine)
+}
+
+pub fn State.weight_of(self, owner: Str) -> Weight { @weights.get(owner) else usual_weight }
+
+// The cores that a job waits for, or else those that it holds.
+pub fn State.cores_of(self, id: Str, job: Job) -> Int {
+  machines = if job.is_waiting() {
+    job.need.machines
+  } else {
+    @assignments.count_by(it => it.job, id)
+  }
+
+  job.need.share.cores * machines
 }
 
 pub fn State.bytes_of(self, owner: Str) -> Int { @jobs.sum_by(it => it.owner, owner) }
@@ -193,7 +214,7 @@ pub State is saved_state.Stored {
   // This runs after every change, whichever route made it. If a rule is broken, nothing is saved.
   fn rules(before: State, after: State, edit tx: Tx) {
     // A new table won't compile until it's listed here.
-    State { machines, jobs, assignments, up_since: _, polled_round_at: _ } = after
+    State { machines, jobs, assignments, weights, up_since: _, polled_round_at: _ } = after
 
     by_admin = tx.role >= admin_role or machines.all_changes(before.machines, (_, was, now) => {
       was?.capacity == now?.capacity
@@ -203,6 +224,11 @@ pub State is saved_state.Stored {
 
     kept_by_admin = tx.keeps_rule("only an administrator manages machines", by_admin)
     proved require kept_by_admin
+
+    weighed_by_admin =
+      tx.role >= admin_role or weights.all_changes(before.weights, (_, was, now) => was == now)
+    kept_weights = tx.keeps_rule("only an administrator changes a weight", weighed_by_admin)
+    proved require kept_weights
 
     as_submitted = jobs.all_changes(before.jobs, (_, was, now) => match (was, now) {
       (none, some(job)) => job.owner == tx.user_id

@@ -47,6 +47,11 @@ test "only an administrator manages machines" {
   expect broken_by(state => state.machines.remove("m2")).contains("administrator")
 }
 
+test "only an administrator changes a weight" {
+  expect broken_by(state => state.weights.put("ann", 50)).contains("changes a weight")
+  expect broken_by(state => state.weights.put("ann", 50), "root", admin_role) == ""
+}
+
 test "a job stays as its owner submitted it" {
   expect broken_by(state => add_job(edit state, "c", need(1, 1, 1))) == ""
   expect broken_by(state => add_job(edit state, "c", need(1, 1, 1)), "bo").contains("its owner")
