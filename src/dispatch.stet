@@ -1,6 +1,7 @@
-// Runs the scheduler on the stored queue, and saves what it starts.
+// Runs the scheduler on the stored queue, and saves what it starts and the places that it fixes.
 part proofs/dispatch, proofs/mirror
 
+import ./line { Waiting, fix_places, waiting_line }
 import ./node { Hold, Node, held_cores, held_memory }
 import ./promise {
   can_start, has_room, host_of, hosts_ready, in_service, is_first, is_in_line, keeps_promise,
@@ -11,7 +12,7 @@ import ./reservation {
 }
 import ./resources { Need, Resources }
 import ./round { Round, is_held }
-import ./state { Assignment, everyone, Job, Machine, Part, Run, State }
+import ./state { Assignment, Job, Machine, Part, Run, State }
 
 // Starts every job that may start. Call it after each edit that could change the scheduler's mind.
 pub fn dispatch(edit state: State, now: Moment) {
@@ -25,19 +26,19 @@ pub fn dispatch(edit state: State, now: Moment) {
     }
   }
 
-  var round = Round(nodes_in_service(state), now)
+  var round = Round(nodes_in_service(state), now), first_blocked: Size? = none
   line = waiting_line(state)
   spec loaded = round.nodes
 
   // The first job that the machines could hold either starts or is promised a start.
-  spec first = line.find_where(((_, need)) => has_enough(loaded, need)) else line.size
-  for at, (id, need) in line {
+  spec first = line.find_where(job => has_enough(loaded, job.need)) else line.size
+  for at, Waiting { id, need, .. } in line {
     // The round's nodes and the stored rows stay in step.
     invariant identical(state.machines, old state.machines)
       and mirrors(round.nodes, state)
       and round.now == now
     invariant every i in at..line.size {
-      state.jobs.row(line[i].0) == (old state).jobs.row(line[i].0)
+      state.jobs.row(line[i].id) == (old state).jobs.row(line[i].id)
     }
 
     invariant if (old state).is_valid() { state.is_valid() }
@@ -45,7 +46,8 @@ pub fn dispatch(edit state: State, now: Moment) {
     invariant if at <= first {
       round.reservation is none and round.nodes == loaded
     } else {
-      state.jobs.row(line[first].0)?.is_waiting() == false or round.promises(loaded, line[first].1)
+      state.jobs.row(line[first].id)?.is_waiting() == false
+        or round.promises(loaded, line[first].need)
     }
 
     spec nodes = round.nodes
@@ -66,8 +68,12 @@ pub fn dispatch(edit state: State, now: Moment) {
         id,
         assignment_for(need, now),
       )
+    } else if first_blocked is none and round.reservation is not none {
+      first_blocked = at
     }
   }
+
+  if first_blocked is some(at) { fix_places(edit state, line[..=at]) }
 
   proof promise_is_saved(old state, state, loaded, line, first, round)
   prove every earlier: State {
@@ -151,15 +157,6 @@ fn node_for(state: State, name: Str, machine: Machine) -> Node {
   node
 }
 
-// The id and the need of each waiting job, oldest first.
-pub fn waiting_line(state: State) -> List<(Text, Need)> {
-  claim is_line(result, state)
-
-  state.jobs.all_with_key(it => it.waiting, everyone).keys().map(id => {
-    (id, state.jobs.read(id, job => job.need) else panic("an indexed job is stored"))
-  })
-}
-
 fn assignment_for(need: Need, start: Moment) -> Assignment {
   Assignment { share: need.share, stop_at: need.deadline(start) }
 }
@@ -184,6 +181,7 @@ fn start(edit state: State, id: Str, machines: [Text], now: Moment) {
 
   job.run = Run { started_at: now, parts: machines.map(machine => Part { machine }) }
   state.jobs.put(id, job)
+  state.fixed_places.remove(id)
 }
 
 fn assign(edit state: State, machine: Text, id: Str, new: Assignment) {

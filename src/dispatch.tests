@@ -63,15 +63,15 @@ fn placements(hosts: [Host], need: Need, now: Int) -> List<List<Host>> {
   })
 }
 
-data Waiting { id: Text, need: Need, fits: List<Int> }
+data Blocked { id: Text, need: Need, fits: List<Int> }
 
 // The waiting jobs that the machines in service could hold, oldest first.
-fn blocked_jobs(play: Play) -> List<Waiting> {
+fn blocked_jobs(play: Play) -> List<Blocked> {
   hosts = hosts_in_service(play.state)
   waiting =
     play.state.jobs.all().to_list().filter(((_, job)) => job.run is none and job.outcome is none)
   waiting
-    .map(((id, job)) => Waiting { id, need: job.need, fits: first_fits(hosts, job.need, play.now) })
+    .map(((id, job)) => Blocked { id, need: job.need, fits: first_fits(hosts, job.need, play.now) })
     .filter(job => not job.fits.is_empty())
 }
 
@@ -109,7 +109,7 @@ fn expect_promise_kept(before: Play, after: Play) {
   for index, second in still_first.fits { expect second <= max(first.fits[index], after.now) }
 }
 
-// Waiting jobs may start, but no job is lost or stopped, and those that had started are as they
+// Blocked jobs may start, but no job is lost or stopped, and those that had started are as they
 // were.
 fn expect_jobs_go_on(before: Play, after: Play) {
   for (key, held) in before.state.assignments.all().to_list() {

@@ -1227,3 +1227,26 @@ test "usage is paged like the list of users" {
     expect usage(log_in("user199")) == [("user199", 10, 0, 0)]
   })
 }
+
+fn is_fixed(user: TestClient, id: Str) -> Bool {
+  json.decode<Bool>(user.get("/jobs/{id}").json_at("outlook.is_place_fixed"))
+}
+
+test "the first blocked job's place is fixed, with those ahead of it, and stays so" {
+  with_server(() => {
+    root = log_in("root")
+    _ = (add_machine(root, "m1"), add_machine(root, "m2"))
+    _ = (submit(root, 1, 4, 600), root.post("/machines/m2/drain", ""))
+    wide = submit(root, 2, 4, 600)
+    expect not is_fixed(root, wide)  // No job is blocked yet.
+
+    (first, next, last) =
+      (submit(root, 1, 4, 900), submit(root, 1, 4, 900), submit(root, 1, 4, 900))
+    expect [wide, first, next].map(id => is_fixed(root, id)) == [true, true, false]
+
+    _ = (cancel(root, first), root.post("/machines/m1/drain", ""))
+    power_loss()
+    start([])
+    expect [wide, next, last].map(id => is_fixed(root, id)) == [true, true, false]
+  })
+}

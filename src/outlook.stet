@@ -1,7 +1,8 @@
 // What a user is told about a waiting job: when it's expected to start, and why not sooner.
 import json { Json }
-import ./dispatch { nodes_in_service, waiting_line }
+import ./dispatch { nodes_in_service }
 import ./forecast { expected_starts }
+import ./line { waiting_line }
 import ./node { Node }
 import ./reservation { Reservation }
 import ./round { Decision, Round }
@@ -22,6 +23,7 @@ pub data Outlook {
   reason: Reason,
   explanation: Text,
   place_in_line: Int,
+  is_place_fixed: Bool,
   held_machines: List<Text>,
 }
 
@@ -30,22 +32,23 @@ pub Outlook is Json { writes_null = true }
 // Returns the outlook of each of these jobs that's waiting.
 pub fn outlooks(state: State, ids: [Text], now: Moment) -> Map<Text, Outlook> {
   var found = Map<Text, Outlook>()
-  wanted = Set.of(ids.filter(id => state.jobs.read(id, job => job.is_waiting()) == true))
+  wanted = Set.of(ids.filter(id => state.is_waiting(id)))
   if wanted.is_empty() { return found }
 
   (nodes, line) = (nodes_in_service(state), waiting_line(state))
-  starts = expected_starts(nodes, line.map(((_, need)) => need), now)
+  starts = expected_starts(nodes, line.map(job => job.need), now)
   var round = Round(nodes, now), decisions = List<Decision>()
-  for (_, need) in line { decisions.push(round.decide(need)) }
+  for job in line { decisions.push(round.decide(job.need)) }
 
-  for index, (id, _) in line {
-    if not wanted.has(id) { continue }
+  for index, job in line {
+    if not wanted.has(job.id) { continue }
     reason = reason_for(decisions[index], now)
-    found[id] = Outlook {
+    found[job.id] = Outlook {
       expected_start: starts[index],
       reason,
       explanation: reason.explanation,
       place_in_line: index + 1,
+      is_place_fixed: job.fixed_place is not none,
       held_machines: if decisions[index] is :first_blocked(made) {
         held_for(made, round.nodes)
       } else {

@@ -161,6 +161,7 @@ fn cut_short(edit state: State, id: Str, outcome: Outcome, now: Moment) {
   var job = state.jobs.get(id) else panic("a job that hasn't ended is stored")
   stop(edit state, id, edit job, outcome, now)
   save_job(edit state, id, job, now)
+  state.fixed_places.remove(id)
 }
 
 // Jobs may have ended, and shares may have been freed or become due sooner, but nothing has

@@ -133,6 +133,9 @@ pub type State {
   pub assignments: store.Table<(Text, Text), Assignment, store.InMemory, AssignmentIndexes> =
     store.Table(),
 
+  // By job id, for the waiting jobs whose places are fixed. A lower number is further ahead.
+  pub fixed_places: store.Table<Text, Int> = store.Table(),
+
   // By account id, for those that have been given one.
   pub weights: store.Table<Text, Weight> = store.Table(),
 
@@ -188,6 +191,8 @@ fn State.is_within_capacity(self, name: Str) -> Bool {
     and @assigned_memory_mb(name) <= machine.capacity.memory_mb
 }
 
+pub fn State.is_waiting(self, id: Str) -> Bool { @jobs.read(id, job => job.is_waiting()) == true }
+
 fn State.has_started(self, id: Str) -> Bool { @jobs.read(id, job => job.run is not none) == true }
 
 fn State.machines_of(self, id: Str) -> List<Text> {
@@ -214,7 +219,8 @@ pub State is saved_state.Stored {
   // This runs after every change, whichever route made it. If a rule is broken, nothing is saved.
   fn rules(before: State, after: State, edit tx: Tx) {
     // A new table won't compile until it's listed here.
-    State { machines, jobs, assignments, weights, up_since: _, polled_round_at: _ } = after
+    State { machines, jobs, assignments, fixed_places, weights, up_since: _, polled_round_at: _ } =
+      after
 
     by_admin = tx.role >= admin_role or machines.all_changes(before.machines, (_, was, now) => {
       was?.capacity == now?.capacity
@@ -345,6 +351,12 @@ pub State is saved_state.Stored {
     })
 
     tx.guard_rule("a job is given up on only if it loses a machine", lost_with_machine)
+
+    stays_fixed = fixed_places.all_changes(before.fixed_places, (id, was, now) => {
+      if after.is_waiting(id) { was is none or was == now } else { now is none }
+    })
+
+    tx.guard_rule("a place stays fixed for as long as its job waits", stays_fixed)
 
     // These are proved of every route and timer, including any that's added later.
     if not tx.skips_proof {

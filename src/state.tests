@@ -200,3 +200,23 @@ test "a down machine is unresponsive, and stays down until it isn't" {
   is_wrong = (was_down, is_down, is_responsive) is (_, true, true) | (true, false, false)
   expect (tx.broken_rule is some(rule) and rule.text().contains("stays down")) == is_wrong
 }
+
+test "a place stays fixed for as long as its job waits" {
+  (place, is_canceled) = (each(none, some(1), some(2)), each(false, true))
+  var before = sample(), tx = saved_state.fake_tx("ann", at(0))
+  before.fixed_places.put("b", 1)
+  var after = copy before
+  if is_canceled {
+    _ = after.jobs.update("b", job => { job.outcome = :canceled })
+  }
+
+  if place is some(number) {
+    after.fixed_places.put("b", number)
+  } else {
+    after.fixed_places.remove("b")
+  }
+
+  saved_state.run_rules(before, after, edit tx)
+  is_wrong = (place, is_canceled) is (some(2), _) | (none, false)
+  expect (tx.broken_rule is some(rule) and rule.text().contains("stays fixed")) == is_wrong
+}

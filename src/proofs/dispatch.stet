@@ -54,15 +54,16 @@ proof fn promise_is_saved(
   before: State,
   after: State,
   loaded: [Node],
-  line: [(Text, Need)],
+  line: [Waiting],
   first: Int,
   round: Round,
 ) {
   require mirrors(loaded, before) and mirrors(round.nodes, after) and is_line(line, before)
   require identical(after.machines, before.machines)
-  require first == (line.find_where(((_, need)) => has_enough(loaded, need)) else line.size)
+  require first == (line.find_where(job => has_enough(loaded, job.need)) else line.size)
   require if first < line.size {
-    after.jobs.row(line[first].0)?.is_waiting() == false or round.promises(loaded, line[first].1)
+    after.jobs.row(line[first].id)?.is_waiting() == false
+      or round.promises(loaded, line[first].need)
   }
 
   claim if only_starts(before, after, round.now) { keeps_promise(before, after, round.now) }
@@ -82,21 +83,20 @@ proof fn promise_is_saved(
       }
     } by {
       first_is_found(before, loaded, line, id)
-      prove after.jobs.row(id)?.need == line[first].1
-      starts_no_later(before, after, loaded, round, line[first].1)
+      prove after.jobs.row(id)?.need == line[first].need
+      starts_no_later(before, after, loaded, round, line[first].need)
     }
   }
 }
 
-proof fn first_is_found(state: State, nodes: [Node], line: [(Text, Need)], id: Text) {
+proof fn first_is_found(state: State, nodes: [Node], line: [Waiting], id: Text) {
   require mirrors(nodes, state) and is_line(line, state) and is_first(state, id)
-  claim line.find_where(((_, need)) => has_enough(nodes, need)) is some(first)
-    and line[first].0 == id
+  claim line.find_where(job => has_enough(nodes, job.need)) is some(first) and line[first].id == id
 
   prove every i in 0..line.size {
-    has_enough(nodes, line[i].1) == is_in_line(state, line[i].0)
+    has_enough(nodes, line[i].need) == is_in_line(state, line[i].id)
   } by {
-    same_sizes(nodes, in_service(state), line[i].1.share)
+    same_sizes(nodes, in_service(state), line[i].need.share)
   }
 }
 

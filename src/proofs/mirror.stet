@@ -34,17 +34,17 @@ spec fn has_load(node: Node, state: State) -> Bool {
 }
 
 // It has every waiting job, once and in order.
-spec fn is_line(line: [(Text, Need)], state: State) -> Bool {
-  every (id, need) in line {
-    state.jobs.row(id) is some(job) and job.is_waiting() and job.need == need
+spec fn is_line(line: [Waiting], state: State) -> Bool {
+  every each in line {
+    state.jobs.row(each.id) is some(job) and job.is_waiting() and job.need == each.need
   }
     and every id: Text {
       if state.jobs.row(id)?.is_waiting() == true {
-        any i in 0..line.size { line[i].0 == id }
+        any i in 0..line.size { line[i].id == id }
       }
     }
     and every j in 0..line.size {
-      every i in 0..j { line[i].0 < line[j].0 }
+      every i in 0..j { line[i].id < line[j].id }
     }
 }
 
