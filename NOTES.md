@@ -45,7 +45,8 @@ None.
 - A weight belongs to an account, and any account may be given one, including an administrator's. It
   applies at once to jobs that are already waiting. A new account begins at 10, whatever its name.
 - In older data every weight is 10, and the job that was first blocked when the oldest came first
-  stays first. Its place is fixed, as are those of the jobs ahead of it.
+  stays first. Its place is fixed, as are those of the jobs ahead of it. If the disk is full as the
+  data is opened, that's saved with the first change that can be, for the line as that change leaves it.
 - The first blocked job relies on as few unresponsive machines as it can, and never on those that are
   out of service. So if it needs any, it holds every responsive machine that's large enough.
 - A job that could do without a silent machine is promised the start that the responsive ones allow,

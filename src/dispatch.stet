@@ -1,7 +1,7 @@
 // Runs the scheduler on the stored queue, and saves what it starts and the places that it fixes.
 part proofs/dispatch, proofs/mirror
 
-import ./line { Waiting, fix_places, waiting_line }
+import ./line { Waiting, fix_places, upgrade_line, waiting_line }
 import ./node { Hold, Node, held_cores, held_memory }
 import ./promise {
   can_start, has_room, host_of, hosts_ready, in_service, is_first, is_in_line, keeps_promise,
@@ -26,6 +26,7 @@ pub fn dispatch(edit state: State, now: Moment) {
     }
   }
 
+  upgrade_line(edit state)
   var round = Round(nodes_in_service(state), now), first_blocked: Size? = none
   line = waiting_line(state)
   spec loaded = round.nodes

@@ -23,3 +23,18 @@ pub fn fix_places(edit state: State, front: [Waiting]) {
     }
   }
 }
+
+// In an older build's data the oldest job came first, and no place was fixed. This fixes them up to
+// the job that was first blocked, so that it stays first. The server does that as it starts, but on
+// a full disk it's left to the first round that can be saved.
+pub fn upgrade_line(edit state: State) {
+  if state.is_line_upgraded { return }
+  state.is_line_upgraded = true
+  machines = state.machines.all().values().filter(machine => machine.is_in_service())
+  line = waiting_line(state)
+  first = line.find_where(job => {
+    machines.count(machine => machine.capacity.covers(job.need.share)) >= job.need.machines
+  })
+
+  if first is some(at) { fix_places(edit state, line[..=at]) }
+}

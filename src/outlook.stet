@@ -2,7 +2,7 @@
 import json { Json }
 import ./dispatch { nodes_in_service }
 import ./forecast { expected_starts }
-import ./line { waiting_line }
+import ./line { upgrade_line, waiting_line }
 import ./node { Node }
 import ./reservation { Reservation }
 import ./round { Decision, Round }
@@ -35,6 +35,9 @@ pub fn outlooks(state: State, ids: [Text], now: Moment) -> Map<Text, Outlook> {
   wanted = Set.of(ids.filter(id => state.is_waiting(id)))
   if wanted.is_empty() { return found }
 
+  // A full disk may have kept this from being saved.
+  if not state.is_line_upgraded { return outlooks(upgraded(copy state), ids, now) }
+
   (nodes, line) = (nodes_in_service(state), waiting_line(state))
   starts = expected_starts(nodes, line.map(job => job.need), now)
   var round = Round(nodes, now), decisions = List<Decision>()
@@ -58,6 +61,11 @@ pub fn outlooks(state: State, ids: [Text], now: Moment) -> Map<Text, Outlook> {
   }
 
   found
+}
+
+fn upgraded(take state: State) -> State {
+  upgrade_line(edit state)
+  state
 }
 
 fn reason_for(decision: Decision, now: Moment) -> Reason {

@@ -1,6 +1,7 @@
 // What each event does to the stored queue. Each function is given the time, and uses no port.
 import error
 import ./dispatch { dispatch }
+import ./line { upgrade_line }
 import ./promise { holds_no_more, keeps_promise, takes_nothing }
 import ./state { everyone, Job, Machine, max_bytes_per_user, Outcome, State, Weight }
 
@@ -389,6 +390,7 @@ fn hear_from(edit state: State, name: Str, now: Moment) {
 
 // No agent could poll while the server was down, so that time isn't held against them.
 pub fn note_restart(edit state: State, now: Moment, down_after: Duration) {
+  upgrade_line(edit state)
   state.up_since = now
   for name in state.machines.all().keys() {
     _ = state.machines.update(name, machine => {

@@ -141,6 +141,7 @@ pub type State {
 
   pub up_since: Moment? = none,         // when the server last started
   pub polled_round_at: Moment? = none,  // when a poll last ran the scheduler
+  pub is_line_upgraded: Bool = false,   // Older builds had no fixed places. See `upgrade_line`.
 }
 
 pub State is store.Tables
@@ -219,8 +220,16 @@ pub State is saved_state.Stored {
   // This runs after every change, whichever route made it. If a rule is broken, nothing is saved.
   fn rules(before: State, after: State, edit tx: Tx) {
     // A new table won't compile until it's listed here.
-    State { machines, jobs, assignments, fixed_places, weights, up_since: _, polled_round_at: _ } =
-      after
+    State {
+      machines,
+      jobs,
+      assignments,
+      fixed_places,
+      weights,
+      up_since: _,
+      polled_round_at: _,
+      is_line_upgraded: _,
+    } = after
 
     by_admin = tx.role >= admin_role or machines.all_changes(before.machines, (_, was, now) => {
       was?.capacity == now?.capacity

@@ -1,0 +1,62 @@
+import ./outlook { outlooks }
+import ./queue
+import ./samples { at, need, share }
+import ./state { Assignment, Job, Machine, Part, Run }
+
+// What an older build saved, with one machine of 4 cores. Each job is its id, its machines and its
+// limit, and takes 2 cores. The id ends with its owner. The first two jobs are running.
+fn older_data(jobs: [(Text, Int, Int)]) -> State {
+  var state = State {}
+  state.machines.insert("m1", Machine {
+    capacity: share(4, 100),
+    key_hash: "m1",
+    responsive_until: at(120),
+  })
+
+  for index, (id, machines, seconds) in jobs {
+    (owner, wanted) = (id[1..], need(machines, 2, seconds))
+    var job = Job { owner, owner_name: owner, command: "make", need: wanted, submitted_at: at(0) }
+    if index < 2 {
+      job.run = Run { started_at: at(0), parts: [Part { machine: "m1" }] }
+      state.assignments.insert(("m1", id), Assignment { share: wanted.share, stop_at: at(seconds) })
+    }
+
+    state.jobs.insert(id, job)
+  }
+
+  state
+}
+
+// The ids in line, with a star for each fixed place.
+fn shown_line(state: State) -> List<Text> {
+  rows = outlooks(state, state.jobs.all().keys(), at(0)).entry_list()
+  rows
+    .sorted_by(row => row.value.place_in_line)
+    .map(row => if row.value.is_place_fixed { "{row.key}*" } else { row.key })
+}
+
+type Opening = nothing_saved | restart_saved | poll_saved
+
+fn open_older(jobs: [(Text, Int, Int)], how: Opening) -> State {
+  var state = older_data(jobs)
+  match how {
+    :nothing_saved => {}
+    :restart_saved => queue.note_restart(edit state, at(0), 900s)
+    :poll_saved => queue.note_poll(edit state, "m1", at(0))
+  }
+
+  expect state.is_line_upgraded == (how is not :nothing_saved)
+  state
+}
+
+test "in older data, the first blocked job and those ahead of it keep their places" {
+  jobs: List<(Text, Int, Int)> = [
+    ("1a", 1, 60),
+    ("2a", 1, 60),
+    ("3a", 2, 60),
+    ("4a", 1, 60),
+    ("5b", 1, 60),
+  ]
+  expect shown_line(open_older(jobs, each(Opening.all))) == ["3a*", "4a*", "5b"]
+  expect shown_line(open_older(jobs[..3], each(Opening.all))) == ["3a"]
+}
