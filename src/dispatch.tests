@@ -1,5 +1,7 @@
-// Checks rules 3, 4, 8 and 9 in NOTES.md after each of many random events, with a slow model that
-// reads the stored rows, and tries every second at which a task ends, and every set of machines.
+// Checks rules 3, 4, 8, 9 and 11 to 13 in NOTES.md after each of many random events, with a slow
+// model that reads the stored rows, and tries every second at which a task ends, and every set of
+// machines.
+import ./order_model { line_between }
 import ./play { Ask, Event, Extra, Few, Play, Which, opening, outage }
 import ./resources { Resources }
 
@@ -65,25 +67,24 @@ fn placements(hosts: [Host], need: Need, now: Int) -> List<List<Host>> {
 
 data Blocked { id: Text, need: Need, fits: List<Int> }
 
-// The waiting jobs that the machines in service could hold, oldest first.
+// The waiting jobs that the machines in service could hold, in the order of the line.
 fn blocked_jobs(play: Play) -> List<Blocked> {
   hosts = hosts_in_service(play.state)
-  waiting =
-    play.state.jobs.all().to_list().filter(((_, job)) => job.run is none and job.outcome is none)
-  waiting
-    .map(((id, job)) => Blocked { id, need: job.need, fits: first_fits(hosts, job.need, play.now) })
+  line_between(play.state, play.state)
+    .map(place => {
+      need = play.state.jobs.get(place.id)?.need else panic("it's in line")
+      Blocked { id: place.id, need, fits: first_fits(hosts, need, play.now) }
+    })
     .filter(job => not job.fits.is_empty())
 }
 
 // Without the jobs that have just passed it, the first blocked job couldn't start any sooner.
 fn expect_no_delay(before: Play, after: Play) {
   first = blocked_jobs(after).first() else return
-  without = hosts_in_service(after.state).map(host => Host {
-    ..host,
-    tasks: host.tasks.filter(
-      task => task.job < first.id or before.state.jobs.get(task.job)?.run is not none
-    ),
-  })
+  met = line_between(before.state, after.state).map(place => place.id)
+  behind = met[(met.find(first.id) else panic("it's in line"))..]
+  without = hosts_in_service(after.state)
+    .map(host => Host { ..host, tasks: host.tasks.filter(task => not behind.has(task.job)) })
 
   expect first_fits(without, first.need, after.now) == first.fits
   expect placements(without, first.need, after.now).is_empty()
@@ -110,7 +111,7 @@ fn expect_promise_kept(before: Play, after: Play) {
 }
 
 // Blocked jobs may start, but no job is lost or stopped, and those that had started are as they
-// were.
+// were. The rest keep their order.
 fn expect_jobs_go_on(before: Play, after: Play) {
   for (key, held) in before.state.assignments.all().to_list() {
     expect after.state.assignments.get(key) == held
@@ -119,6 +120,41 @@ fn expect_jobs_go_on(before: Play, after: Play) {
   for (id, was) in before.state.jobs.all().to_list() {
     job = after.state.jobs.get(id)
     expect job == Job { ..was, run: was.run else job?.run }
+  }
+
+  still_waiting = waiting_line(before.state).filter(job => after.state.is_waiting(job.id))
+  expect waiting_line(after.state).map(job => job.id) == still_waiting.map(job => job.id)
+}
+
+// The line is the model's, and just the places up to the first blocked job's have been fixed.
+fn expect_fair_order(before: Play, after: Play) {
+  line = waiting_line(after.state)
+  met = line_between(before.state, after.state).filter(place => after.state.is_waiting(place.id))
+  expect line.map(job => (job.id, job.backlog)) == met.map(place => (place.id, place.backlog))
+
+  first = blocked_jobs(after).first()?.id
+  fixed_through = line.find_where(job => job.id == first) else -1
+  for index, job in line {
+    expect (job.fixed_place is not none)
+      == (index <= fixed_through or before.state.fixed_places.has(job.id))
+  }
+
+  expect after.state.fixed_places.size() == line.count(job => job.fixed_place is not none)
+}
+
+// Rules 11 to 13, which say nothing of backlogs, weights or fixed places.
+fn expect_nobody_overtaken(before: Play, after: Play) {
+  (was, line) = (waiting_line(before.state).map(job => job.id), waiting_line(after.state))
+  (first, jobs) = (blocked_jobs(before).first()?.id, before.state.jobs.all().to_list())
+  for index, job in line {
+    expect line[..index].all(ahead => ahead.owner != job.owner or ahead.id < job.id)
+
+    place = was.find(job.id) else continue
+    passers = line[..index].filter(ahead => not was[..place].has(ahead.id))
+    if job.id == first { expect passers.is_empty() }
+    if not jobs.any(((id, it)) => id < job.id and it.owner == job.owner and it.ended_at is none) {
+      expect passers.all(passer => passer.id < job.id)
+    }
   }
 }
 
@@ -131,6 +167,8 @@ fn play_and_check(events: [Event]) -> Play {
   for event in events {
     before = copy play
     play.apply(event)
+    expect_fair_order(before, play)
+    expect_nobody_overtaken(before, play)
     expect_no_delay(before, play)
     if event is :waits_checked | :polled(_) { expect_jobs_go_on(before, play) }
     is_same_cluster = machines_in_service(before) == machines_in_service(play)
@@ -197,7 +235,7 @@ test "as machines go down and come back, no job is delayed, stopped or left wait
 const four_of_each = Extra { cores: 3, memory: 3 }
 
 fn submitted(machines: Few, cores: Few, seconds: Few) -> Event {
-  :submitted(Ask { machines, cores, memory: 1, seconds, is_anns: true })
+  :submitted(Ask { machines, cores, memory: 1, seconds, user: 1 })
 }
 
 test "a new machine can make an older job the first, which leaves other gaps" {

@@ -1,32 +1,90 @@
 // When each waiting job is expected to start. It plays the real scheduler forward, supposing that
 // every job runs to its limit, no more are submitted, and no machine comes or goes.
+import ./line { Waiting, turn_of }
 import ./node { Node }
-import ./resources { Need }
 import ./round { Round }
 
 // How many machines and holds a forecast may look at in search of gaps. Past that, it supposes
-// that the jobs which are left start strictly in order, which is far quicker to work out.
+// that the jobs which are left start strictly in the order that they then have, which is far
+// quicker to work out.
 const usual_effort = 30_000_000
+
+// Cores that a started job holds, which count in the backlog of its owner's newer jobs.
+pub data Held { job: Text, owner: Text, cores: Int, until: Moment }
+
+fn ends_sooner(a: Held, b: Held) -> Bool { a.until < b.until }
+
+// The waiting jobs' backlogs as time goes by. A job is known by its index in the line as it is now.
+type Backlogs {
+  line: [Waiting],
+  held: Heap<Held>,
+  cores: List<Int>,
+  ages: List<Size>,              // how many of the jobs are older
+  owned: Map<Text, List<Size>>,  // oldest first
+}
+
+fn Backlogs.new(line: [Waiting], take held: List<Held>) -> Backlogs {
+  var ages = List<Size>.filled(line.size, 0), owned = Map<Text, List<Size>>()
+  for age, index in List.filled_by(line.size, i => i).sorted_by(i => line[i].id[..]) {
+    ages[index] = age
+    owned.get_or_insert(line[index].owner, []).push(index)
+  }
+
+  Backlogs {
+    line,
+    held: Heap.of(held, ends_sooner),
+    cores: line.map(job => job.backlog),
+    ages,
+    owned,
+  }
+}
+
+// This changes no backlog yet, since the job holds just the cores that it waited for.
+fn Backlogs.start(edit self, job: Waiting, time: Moment) {
+  cores = job.need.share.cores * job.need.machines
+  until = job.need.deadline(time)
+  @held.push(Held { job: job.id, owner: job.owner, cores, until }, ends_sooner)
+}
+
+fn Backlogs.release_through(edit self, time: Moment) {
+  while @held.peek() is some(next) and next.until <= time {
+    ended = @held.pop(ends_sooner) else panic("it isn't empty")
+    own = @owned.get(ended.owner) else continue
+    for index in own[own.partition_point(i => @line[i].id <= ended.job)..] {
+      @cores[index] -= ended.cores
+    }
+  }
+}
+
+// Sorts the jobs that a round has left waiting. The one in front is the first blocked job, so its
+// place is fixed by now, like any that were to begin with.
+fn Backlogs.reorder(self, edit waiting: List<Int>) {
+  if waiting.is_empty() { return }
+  fixed = 1 + waiting[1..].partition_point(i => @line[i].fixed_place is not none)
+  waiting[fixed..].sort_by(i => (turn_of(@cores[i], @line[i].weight), @ages[i]))
+}
 
 // A job has no start if it can only run, or only has its turn, once some machine is back in
 // service.
 pub fn expected_starts(
   take nodes: List<Node>,
-  line: [Need],
+  line: [Waiting],
+  take held: List<Held>,
   now: Moment,
   effort: Int = usual_effort,
 ) -> List<Moment?> {
   var starts = List<Moment?>.filled(line.size, none), waiting = List.filled_by(line.size, i => i)
-  var time = now, effort_left = effort
+  var time = now, effort_left = effort, backlogs = Backlogs(line, held)
   while not waiting.is_empty() {
     effort_per_job = nodes.sum(node => 1 + node.holds.size)
     var round = Round(nodes, time)
     waiting.retain(index => {
       if effort_left <= 0 and round.reservation is not none { return true }
       effort_left -= effort_per_job
-      match round.decide(line[index]) {
+      match round.decide(line[index].need) {
         :start(_) => {
           starts[index] = time
+          backlogs.start(line[index], time)
           false
         }
         :too_few_machines => false
@@ -39,6 +97,10 @@ pub fn expected_starts(
     nodes = round.into_nodes()
     time = max(time, nodes.filter_map(node => node.next_end()).min() else break)
     for edit node in nodes { node.release_through(time) }
+    if effort_left > 0 {
+      backlogs.release_through(time)
+      backlogs.reorder(edit waiting)
+    }
   }
 
   starts

@@ -1,16 +1,49 @@
-// The order of the line.
+// The order of the line: first the fixed places, and then each user in turn, by their weights.
 import ./resources { Need }
-import ./state { everyone, State }
+import ./state { everyone, State, Weight }
 
-pub data Waiting { id: Text, need: Need, fixed_place: Int? }
+pub data Waiting {
+  id: Text,
+  owner: Text,
+  need: Need,
+  backlog: Int,  // the cores that its owner's older jobs hold or wait for
+  weight: Weight,
+  fixed_place: Int?,
+}
+
+// The backlog for each unit of weight, in ten-thousandths. Rounding down changes no comparison,
+// since two such fractions that differ at all differ by more than that.
+pub fn turn_of(backlog: Int, weight: Weight) -> Int { backlog * 10_000 / weight }
 
 // The waiting jobs, from the first place to the last.
 pub fn waiting_line(state: State) -> List<Waiting> {
-  state.jobs.all_with_key(it => it.waiting, everyone).keys().map(id => Waiting {
-    id,
-    need: state.jobs.read(id, job => job.need) else panic("an indexed job is stored"),
-    fixed_place: state.fixed_places.get(id),
+  var line = oldest_first(state)
+
+  // The sort is stable, so a tie goes to the older job.
+  line.sort_by(job => match job.fixed_place {
+    some(place) => (0, place)
+    none => (1, turn_of(job.backlog, job.weight))
   })
+
+  line
+}
+
+fn oldest_first(state: State) -> List<Waiting> {
+  var line = List<Waiting>(), totals = Map<Text, Int>()
+  for id in state.jobs.all_with_key(it => it.unended_parts, everyone).keys() {
+    (owner, need, is_waiting, cores) = state.jobs.read(id, job => {
+      (job.owner, job.need, job.is_waiting(), state.cores_of(id, job))
+    }) else panic("an indexed job is stored")
+
+    backlog = totals.get(owner) else 0
+    totals[owner] = backlog + cores
+    if is_waiting {
+      (weight, fixed_place) = (state.weight_of(owner), state.fixed_places.get(id))
+      line.push(Waiting { id, owner, need, backlog, weight, fixed_place })
+    }
+  }
+
+  line
 }
 
 // Fixes the places of those jobs at the `front` of the line that are still waiting. They keep their
@@ -31,7 +64,7 @@ pub fn upgrade_line(edit state: State) {
   if state.is_line_upgraded { return }
   state.is_line_upgraded = true
   machines = state.machines.all().values().filter(machine => machine.is_in_service())
-  line = waiting_line(state)
+  line = oldest_first(state)
   first = line.find_where(job => {
     machines.count(machine => machine.capacity.covers(job.need.share)) >= job.need.machines
   })

@@ -60,3 +60,24 @@ test "in older data, the first blocked job and those ahead of it keep their plac
   expect shown_line(open_older(jobs, each(Opening.all))) == ["3a*", "4a*", "5b"]
   expect shown_line(open_older(jobs[..3], each(Opening.all))) == ["3a"]
 }
+
+test "in older data, the jobs behind the first blocked one take turns" {
+  later: List<(Text, Int, Int)> = ["3a", "4a", "5a", "6b", "7b"].map(id => (id, 1, 3_600))
+  running: List<(Text, Int, Int)> = [("1a", 1, 1_000), ("2a", 1, 2_000)]
+  state = open_older(running + later, each(Opening.all))
+  expect shown_line(state) == ["3a*", "6b", "7b", "4a", "5a"]
+  found = outlooks(state, state.jobs.all().keys(), at(0)).values()
+  expect found.map(it => it.backlog_cores) == [4, 0, 2, 6, 8]
+  expect found.filter_map(it => it.expected_start) == [1_000, 2_000, 8_200, 4_600, 5_600].map(at)
+}
+
+test "turns compare just as the fractions do, even at the largest backlog" {
+  (a, b) = (each(1..=100), each(1..=100))
+  base = 81_920  // A user may have 8,192,000 cores in line.
+  for extra in 0..a {
+    (backlog, near) = (base * a + extra, base * b + extra * b / a)
+    for other in near..=near + 1 {
+      expect (turn_of(backlog, a) - turn_of(other, b)).sign() == (backlog * b - other * a).sign()
+    }
+  }
+}

@@ -538,15 +538,18 @@ test "whatever fails, agents that repeat their reports end one job and start the
 // Every user's jobs go to the same machine.
 fn with_cluster(scene: fn()) {
   with_server(() => {
-    _ = add_machine(log_in("root"), "shared")
+    _ = add_machine(log_in("root"), "shared", cores: 100)
     scene()
   })
 }
 
-fn set_up_user(name: Str) -> Customer {
+fn set_up_user(name: Str, job_cores: [Int]) -> Customer {
   root = log_in("root")
   (user, spare) = (add_user(root, name), log_in(name))
-  for _ in 0..2 { _ = user.post("/jobs", job_body(1, 4, 60, "make {name}")) }
+  for cores in job_cores {
+    _ = user.post("/jobs", job_body(1, cores, 60, "make {name}"))
+  }
+
   Customer {
     people: [user],
     staff: [root],
@@ -555,11 +558,20 @@ fn set_up_user(name: Str) -> Customer {
   }
 }
 
+// A place in line may depend on other users' newer jobs, which this test would take for a leak. So
+// each user's first job runs at once, and the weights keep the second user's others at the back.
+fn set_up_weighted_user(name: Str) -> Customer {
+  root = log_in("root")
+  customer = set_up_user(name, [1, 60, 60])
+  _ = set_weight(root, id_of(name), if name == access_test.names[0] { 100 } else { 1 })
+  customer
+}
+
 test "each route keeps users apart" {
   set_time_limit(5m)
 
   // Everyone sees the machines' load. Agents serve all users, so the next test keeps them apart.
-  access_test.run(with_cluster, set_up_user, [
+  access_test.run(with_cluster, set_up_weighted_user, [
     :shared_reply("GET /machines"),
     :untested("/agent/*"),
   ])
@@ -589,7 +601,7 @@ test "each agent's route keeps machines apart" {
 
 fn set_up_user_and_agent(name: Str) -> Customer {
   agent = add_machine(log_in("root"), "machine-{name}")
-  var customer = set_up_user(name)
+  var customer = set_up_user(name, [4, 4])
   for id in assigned(agent) { report(agent, id) }
   customer.people.push(agent)
   customer
@@ -1248,5 +1260,196 @@ test "the first blocked job's place is fixed, with those ahead of it, and stays 
     power_loss()
     start([])
     expect [wide, next, last].map(id => is_fixed(root, id)) == [true, true, false]
+  })
+}
+
+// Plays the cases for fair shares. Jobs A1, A2 and so on are ann's, B are bo's, C are cy's and D
+// are di's.
+type Sharing {
+  root: TestClient,
+  agents: List<TestClient>,
+  users: List<TestClient>,
+  ids: Map<Text, Text>,
+}
+
+fn Sharing.new(machines: Size) -> Sharing {
+  root = log_in("root")
+  users = ["ann", "bo", "cy", "di"].map(name => add_user(root, name))
+  agents =
+    List.filled_by(machines, i => agent_with_key("m{i + 1}", register(root, "m{i + 1}", 4, 8_000)))
+  for agent in agents { _ = poll(agent) }
+  Sharing { root, agents, users, ids: Map() }
+}
+
+fn Sharing.add(edit self, names: Str, cores: Int, seconds: Int = 3_600, machines: Int = 1) {
+  for name in names.words() {
+    @ids[name] = submit(@users[name[0] - 'A'], machines, cores, seconds)
+  }
+}
+
+fn Sharing.id(self, name: Str) -> Text { @ids.get(name) else panic("there's no such job") }
+fn Sharing.job(self, name: Str) -> Reply { @root.get("/jobs/{@id(name)}") }
+fn Sharing.start_of(self, name: Str) -> Moment { time_at(@job(name), "outlook.expected_start") }
+
+fn Sharing.stop_of(self, name: Str) -> Moment {
+  job = @job(name)
+  time_at(job, "started_at") + 1s * job.int_at("limit_seconds")
+}
+
+fn Sharing.reasons(self, names: Str) -> Text {
+  names.words().map(name => reason(@root, @id(name))).join(" ")
+}
+
+fn Sharing.running_on(self, machine: Size) -> Text {
+  ids = assigned(@agents[machine])
+  @ids.keys().filter(name => ids.has(@id(name))).join(" ")
+}
+
+// Each waiting job with its backlog, and a star if its place is fixed.
+fn Sharing.line(self) -> Text {
+  waiting = @ids.keys().filter(name => status(@root, @id(name)) == "waiting")
+  var shown = List<Text>.filled(waiting.size, "")
+  for name in waiting {
+    (job, star) = (@job(name), if is_fixed(@root, @id(name)) { "*" } else { "" })
+    shown[job.int_at("outlook.place_in_line") - 1] =
+      "{name}{star} ({job.int_at("outlook.backlog_cores")})"
+  }
+
+  shown.join(", ")
+}
+
+fn ann_then_bo() -> Sharing {
+  var it = Sharing(machines: 1)
+  it.add("A1", 2, 1_000)
+  it.add("A2", 2, 2_000)
+  it.add("A3 A4 A5 B1 B2", 2)
+  it
+}
+
+test "users take turns, and expected starts allow for the order changing" {
+  with_server(() => {
+    it = ann_then_bo()
+    expect it.running_on(0) == "A1 A2" and it.line() == "A3* (4), B1 (0), B2 (2), A4 (6), A5 (8)"
+    expect it.reasons("A3 B1 B2 A4 A5") == "first_in_line no_room no_room no_room no_room"
+    expect not it.job("B1").text_at("outlook.explanation").contains("older")
+    (a3, b1) = (it.start_of("A3"), it.start_of("B1"))
+    expect a3 == it.stop_of("A1") and b1 == it.stop_of("A2")
+    expect ["A4", "A5", "B2"].map(name => it.start_of(name))
+      == [a3 + 3_600s, b1 + 3_600s, a3 + 7_200s]
+  })
+}
+
+test "a newcomer goes just behind the first blocked job, and a restart changes nothing" {
+  with_server(() => {
+    var it = ann_then_bo()
+    report(it.agents[0], it.id("A1"))
+    expect it.running_on(0) == "A2 A3"
+    report(it.agents[0], it.id("A2"))
+    expect it.running_on(0) == "A3 B1" and it.line() == "A4* (2), B2 (2), A5 (4)"
+
+    promised = it.start_of("A4")
+    it.add("C1", 2)
+    for _ in 0..2 {
+      expect it.line() == "A4* (2), C1 (0), B2 (2), A5 (4)" and it.start_of("A4") == promised
+      power_loss()
+      start([])
+    }
+  })
+}
+
+test "a weight reorders the waiting jobs at once, but not the first blocked one" {
+  with_server(() => {
+    it = ann_then_bo()
+    _ = set_weight(it.root, id_of("ann"), 29)
+    expect it.line() == "A3* (4), B1 (0), B2 (2), A4 (6), A5 (8)"
+
+    _ = set_weight(it.root, id_of("ann"), 30)
+    for _ in 0..2 {
+      expect it.line() == "A3* (4), B1 (0), A4 (6), B2 (2), A5 (8)"
+      power_loss()
+      start([])
+    }
+
+    _ = (set_weight(it.root, id_of("ann"), 1), set_weight(it.root, id_of("bo"), 100))
+    expect it.line() == "A3* (4), B1 (0), B2 (2), A4 (6), A5 (8)"
+    expect it.start_of("A3") == it.stop_of("A1") and it.start_of("B2") == it.stop_of("A1") + 3_600s
+  })
+}
+
+test "gaps are filled in the order of the line" {
+  with_server(() => {
+    var it = Sharing(machines: 2)
+    it.add("A1", 4)
+    it.add("A2", 4, machines: 2)
+    it.add("B1", 4, 7_200)
+    expect it.running_on(0) == "A1" and it.line() == "A2* (4), B1 (0)"
+    expect it.reasons("B1") == "would_delay_first" and it.start_of("A2") == it.stop_of("A1")
+
+    it.add("C1 C2 A3 B2 D1", 2, 600)
+    expect it.running_on(1) == "C1 C2" and it.line() == "A2* (4), B1 (0), D1 (0), B2 (4), A3 (12)"
+    expect it.start_of("A2") == it.stop_of("A1")
+
+    report(it.agents[1], it.id("C1"))
+    expect it.running_on(1) == "C2 D1" and it.line() == "A2* (4), B1 (0), B2 (4), A3 (12)"
+    expect it.start_of("A2") == it.stop_of("A1")
+  })
+}
+
+test "a place stays fixed when a machine comes back and another job is first again" {
+  with_server(() => {
+    var it = Sharing(machines: 2)
+    it.add("A1", 4)
+    _ = it.root.post("/machines/m2/drain", "")
+    it.add("A2", 4, machines: 2)
+    it.add("A3 B1", 4, 7_200)
+    expect it.running_on(0) == "A1" and it.line() == "A2* (4), A3* (12), B1 (0)"
+    expect it.reasons("A2 A3") == "too_few_machines first_in_line"
+
+    _ = it.root.post("/machines/m2/resume", "")
+    expect it.line() == "A2* (4), A3* (12), B1 (0)"
+    expect it.reasons("A2 A3 B1") == "first_in_line would_delay_first would_delay_first"
+
+    report(it.agents[0], it.id("A1"))
+    expect it.running_on(1) == "A2" and it.line() == "A3* (8), B1 (0)"
+  })
+}
+
+test "a backlog falls as each machine's share is freed" {
+  with_server(() => {
+    var it = Sharing(machines: 2)
+    it.add("A1", 3, machines: 2)
+    it.add("C1", 4, machines: 2)
+    it.add("A2 B1 B2", 4, 7_200)
+    expect it.line() == "C1* (0), B1 (0), B2 (4), A2 (6)"
+
+    report(it.agents[0], it.id("A1"))
+    expect it.running_on(0) == "" and it.line() == "C1* (0), B1 (0), A2 (3), B2 (4)"
+    expect usage(it.users[1]) == [("bo", 10, 0, 8)]
+    expect usage(it.root) == [
+      ("root", 10, 0, 0),
+      ("ann", 10, 3, 4),
+      ("bo", 10, 0, 8),
+      ("cy", 10, 0, 8),
+      ("di", 10, 0, 0),
+    ]
+  })
+}
+
+test "when a report, a submission and a new weight come at once, the first blocked job starts" {
+  with_server(() => {
+    it = ann_then_bo()
+    ann = id_of("ann")
+    (_, newcomer, _) = simulate(
+      only: [],
+      () => tasks.all(
+        () => report(it.agents[0], it.id("A1")),
+        () => submit(it.users[2], 1, 2, 3_600),
+        () => set_weight(it.root, ann, 100),
+      ),
+    )
+    expect it.running_on(0) == "A2 A3" and is_fixed(it.root, it.id("B1"))
+    for index, id in [it.id("B1"), newcomer, it.id("A4"), it.id("A5"), it.id("B2")] {
+      expect it.root.get("/jobs/{id}").int_at("outlook.place_in_line") == index + 1
+    }
   })
 }

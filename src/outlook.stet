@@ -1,7 +1,7 @@
 // What a user is told about a waiting job: when it's expected to start, and why not sooner.
 import json { Json }
 import ./dispatch { nodes_in_service }
-import ./forecast { expected_starts }
+import ./forecast { Held, expected_starts }
 import ./line { upgrade_line, waiting_line }
 import ./node { Node }
 import ./reservation { Reservation }
@@ -13,9 +13,9 @@ pub table Reason       | explanation: Str {
   first_in_line        | "It's first in line. Machines are held for it, and it starts once their jobs have ended."
   awaiting_stop        | "It's first in line, and starts once agents report the jobs that are due to stop."
   machine_unresponsive | "It's first in line, and needs a machine that isn't responding."
-  no_room              | "It's behind an older job, and too few machines have the cores and memory free."
+  no_room              | "It's behind another job, and too few machines have the cores and memory free."
   would_delay_first    | "It has room now, but running to its limit would delay the job that's first in line."
-  too_few_machines     | "Too few machines of its size are in service. It keeps its place until they're back."
+  too_few_machines     | "Too few machines of its size are in service. It stays in line until they're back."
 }
 
 pub data Outlook {
@@ -24,6 +24,7 @@ pub data Outlook {
   explanation: Text,
   place_in_line: Int,
   is_place_fixed: Bool,
+  backlog_cores: Int,
   held_machines: List<Text>,
 }
 
@@ -39,7 +40,7 @@ pub fn outlooks(state: State, ids: [Text], now: Moment) -> Map<Text, Outlook> {
   if not state.is_line_upgraded { return outlooks(upgraded(copy state), ids, now) }
 
   (nodes, line) = (nodes_in_service(state), waiting_line(state))
-  starts = expected_starts(nodes, line.map(job => job.need), now)
+  starts = expected_starts(nodes, line, held_shares(state), now)
   var round = Round(nodes, now), decisions = List<Decision>()
   for job in line { decisions.push(round.decide(job.need)) }
 
@@ -52,6 +53,7 @@ pub fn outlooks(state: State, ids: [Text], now: Moment) -> Map<Text, Outlook> {
       explanation: reason.explanation,
       place_in_line: index + 1,
       is_place_fixed: job.fixed_place is not none,
+      backlog_cores: job.backlog,
       held_machines: if decisions[index] is :first_blocked(made) {
         held_for(made, round.nodes)
       } else {
@@ -61,6 +63,16 @@ pub fn outlooks(state: State, ids: [Text], now: Moment) -> Map<Text, Outlook> {
   }
 
   found
+}
+
+// Those on machines that are out of service count too.
+fn held_shares(state: State) -> List<Held> {
+  state.assignments.all().to_list().map((((_, id), assignment)) => Held {
+    job: id,
+    owner: state.jobs.read(id, job => job.owner) else panic("an assignment has its job"),
+    cores: assignment.share.cores,
+    until: assignment.stop_at,
+  })
 }
 
 fn upgraded(take state: State) -> State {

@@ -3,12 +3,12 @@
 import ./queue
 import ./resources { Need }
 import ./samples { at, share }
-import ./state { Job, Machine, State }
+import ./state { Job, Machine, State, Weight }
 
 pub type Few = Int where 1 <= it <= 3
 pub type Which = Int where 0 <= it <= 3
 
-pub data Ask { machines: Few, cores: Few, memory: Few, seconds: Few, is_anns: Bool }
+pub data Ask { machines: Few, cores: Few, memory: Few, seconds: Few, user: Few }
 pub data Extra { cores: Few, memory: Few }  // what a machine has beyond one of each
 
 pub type Event =
@@ -17,6 +17,7 @@ pub type Event =
   | reported_due(Which)
   | canceled(Which)
   | user_removed
+  | weighed(user: Few, Weight)
   | polled(Which)
   | went_quiet(Which)
   | waits_checked  // Those that went quiet a second ago or more go down.
@@ -65,7 +66,8 @@ pub fn Play.apply(edit self, event: Event) {
       live = @state.jobs.all().to_list().filter(((_, job)) => job.outcome is none)
       if live.get(which) is some((id, _)) { queue.cancel(edit @state, id, now) }
     }
-    :user_removed => queue.cancel_all_of(edit @state, "ann", now)
+    :user_removed => queue.cancel_all_of(edit @state, "u1", now)
+    :weighed(user, weight) => queue.set_weight(edit @state, "u{user}", weight, now)
     :polled(which) => if @state.machines.has("m{which}") {
       queue.note_poll(edit @state, "m{which}", now)
     }
@@ -87,7 +89,7 @@ fn Play.submit(edit self, ask: Ask) {
     limit_seconds: ask.seconds,
   }
 
-  owner = if ask.is_anns { "ann" } else { "bo" }
+  owner = "u{ask.user}"
   job = Job { owner, owner_name: owner, command: "make", need, submitted_at: at(@now) }
   large = @state.machines.all().values().count(machine => {
     machine.capacity.cores >= ask.cores and machine.capacity.memory_mb >= ask.memory

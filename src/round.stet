@@ -1,4 +1,4 @@
-// One round of scheduling, which decides about each waiting job in turn, oldest first.
+// One round of scheduling, which decides about each waiting job in the order of the line.
 part proofs/round
 
 import ./node { Hold, Node }
@@ -111,7 +111,8 @@ pub fn Round.decide(edit self, need: Need) -> Decision {
     @reservation == old @reservation
   }
 
-  // A blocked job goes without that promise only if an older one has it, or if it could never fit.
+  // A blocked job goes without that promise only if one ahead of it has it, or if it could never
+  // fit.
   claim if result is :no_room { old @reservation is not none }
   claim (result is :too_few_machines) == not has_enough(old @nodes, need)
 

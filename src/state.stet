@@ -126,7 +126,7 @@ pub type State {
   // By name.
   pub machines: store.Table<Text, Machine, store.InMemory, MachineIndexes> = store.Table(),
 
-  // By id. Later ids sort after earlier ones, so this is the order of the line.
+  // By id. Later ids sort after earlier ones, so this is oldest first.
   pub jobs: store.Table<Text, Job, store.InMemory, JobIndexes> = store.Table(),
 
   // By machine and job.
