@@ -96,15 +96,16 @@ fn list_usage(caller: SignedIn<Text>, request: Request, wanted: Wanted) -> Usage
   }
 
   database.read(request, state => {
-    UsageList { users: page.items.map(member => usage_of(state, member)), next: page.next }
+    held = state.held_cores_by_job()
+    UsageList { users: page.items.map(member => usage_of(state, held, member)), next: page.next }
   })
 }
 
-fn usage_of(state: State, member: members.Member) -> Usage {
+fn usage_of(state: State, held: Map<Text, Int>, member: members.Member) -> Usage {
   var usage = Usage { id: member.id, name: member.name, weight: state.weight_of(member.id) }
   for (id, job) in state.jobs.all_with_key(it => it.unended_parts, member.id).to_list() {
-    cores = state.cores_of(id, job)
-    if job.is_waiting() { usage.waiting_cores += cores } else { usage.assigned_cores += cores }
+    if job.is_waiting() { usage.waiting_cores += job.need.total_cores() }
+    usage.assigned_cores += held.get(id) else 0
   }
 
   usage

@@ -18,31 +18,39 @@ fn ends_sooner(a: Held, b: Held) -> Bool { a.until < b.until }
 type Backlogs {
   line: [Waiting],
   held: Heap<Held>,
-  cores: List<Int>,
-  ages: List<Size>,              // how many of the jobs are older
   owned: Map<Text, List<Size>>,  // oldest first
+  ages: List<Size>,              // how many of the jobs are older
+  cores: List<Int>,
+  ranks: List<Int>,  // Each is a turn and an age in one number, which is quick to sort by.
 }
 
 fn Backlogs.new(line: [Waiting], take held: List<Held>) -> Backlogs {
-  var ages = List<Size>.filled(line.size, 0), owned = Map<Text, List<Size>>()
-  for age, index in List.filled_by(line.size, i => i).sorted_by(i => line[i].id[..]) {
-    ages[index] = age
-    owned.get_or_insert(line[index].owner, []).push(index)
-  }
-
-  Backlogs {
+  var backlogs = Backlogs {
     line,
     held: Heap.of(held, ends_sooner),
-    cores: line.map(job => job.backlog),
-    ages,
-    owned,
+    owned: Map(),
+    ages: List.filled(line.size, 0),
+    cores: List.filled(line.size, 0),
+    ranks: List.filled(line.size, 0),
   }
+
+  for age, index in List.filled_by(line.size, i => i).sorted_by(i => line[i].id[..]) {
+    backlogs.owned.get_or_insert(line[index].owner, []).push(index)
+    backlogs.ages[index] = age
+    backlogs.set(index, line[index].backlog)
+  }
+
+  backlogs
+}
+
+fn Backlogs.set(edit self, index: Size, cores: Int) {
+  @cores[index] = cores
+  @ranks[index] = turn_of(cores, @line[index].weight) * @line.size + @ages[index]
 }
 
 // This changes no backlog yet, since the job holds just the cores that it waited for.
 fn Backlogs.start(edit self, job: Waiting, time: Moment) {
-  cores = job.need.share.cores * job.need.machines
-  until = job.need.deadline(time)
+  (cores, until) = (job.need.total_cores(), job.need.deadline(time))
   @held.push(Held { job: job.id, owner: job.owner, cores, until }, ends_sooner)
 }
 
@@ -51,7 +59,7 @@ fn Backlogs.release_through(edit self, time: Moment) {
     ended = @held.pop(ends_sooner) else panic("it isn't empty")
     own = @owned.get(ended.owner) else continue
     for index in own[own.partition_point(i => @line[i].id <= ended.job)..] {
-      @cores[index] -= ended.cores
+      @set(index, @cores[index] - ended.cores)
     }
   }
 }
@@ -61,7 +69,7 @@ fn Backlogs.release_through(edit self, time: Moment) {
 fn Backlogs.reorder(self, edit waiting: List<Int>) {
   if waiting.is_empty() { return }
   fixed = 1 + waiting[1..].partition_point(i => @line[i].fixed_place is not none)
-  waiting[fixed..].sort_by(i => (turn_of(@cores[i], @line[i].weight), @ages[i]))
+  waiting[fixed..].sort_by_int(i => @ranks[i])
 }
 
 // A job has no start if it can only run, or only has its turn, once some machine is back in

@@ -30,16 +30,20 @@ pub fn waiting_line(state: State) -> List<Waiting> {
 
 fn oldest_first(state: State) -> List<Waiting> {
   var line = List<Waiting>(), totals = Map<Text, Int>()
-  for id in state.jobs.all_with_key(it => it.unended_parts, everyone).keys() {
-    (owner, need, is_waiting, cores) = state.jobs.read(id, job => {
-      (job.owner, job.need, job.is_waiting(), state.cores_of(id, job))
-    }) else panic("an indexed job is stored")
+  if state.jobs.count_by(it => it.waiting, everyone) == 0 { return line }
 
-    backlog = totals.get(owner) else 0
-    totals[owner] = backlog + cores
+  // On a long line, it's quicker to read these whole than to search them for each job.
+  (held, fixed_places) = (state.held_cores_by_job(), state.fixed_places.all().to_map())
+  for id in state.jobs.all_with_key(it => it.unended_parts, everyone).keys() {
+    (owner, need, is_waiting) = state.jobs.read(id, job => (job.owner, job.need, job.is_waiting()))
+      else panic("an indexed job is stored")
+    edit total = totals.get_or_insert(owner, 0)
     if is_waiting {
-      (weight, fixed_place) = (state.weight_of(owner), state.fixed_places.get(id))
-      line.push(Waiting { id, owner, need, backlog, weight, fixed_place })
+      (weight, fixed_place) = (state.weight_of(owner), fixed_places.get(id))
+      line.push(Waiting { id, owner, need, backlog: total, weight, fixed_place })
+      total += need.total_cores()
+    } else {
+      total += held.get(id) else 0
     }
   }
 

@@ -32,13 +32,16 @@ pub Outlook is Json { writes_null = true }
 
 // Returns the outlook of each of these jobs that's waiting.
 pub fn outlooks(state: State, ids: [Text], now: Moment) -> Map<Text, Outlook> {
-  var found = Map<Text, Outlook>()
   wanted = Set.of(ids.filter(id => state.is_waiting(id)))
-  if wanted.is_empty() { return found }
+  if wanted.is_empty() { return Map() }
+  if state.is_line_upgraded { return outlooks_of(state, wanted, now) }
 
-  // A full disk may have kept this from being saved.
-  if not state.is_line_upgraded { return outlooks(upgraded(copy state), ids, now) }
+  // A full disk has kept the upgrade from being saved.
+  outlooks_of(upgraded(copy state), wanted, now)
+}
 
+fn outlooks_of(state: State, wanted: Set<Text>, now: Moment) -> Map<Text, Outlook> {
+  var found = Map<Text, Outlook>()
   (nodes, line) = (nodes_in_service(state), waiting_line(state))
   starts = expected_starts(nodes, line, held_shares(state), now)
   var round = Round(nodes, now), decisions = List<Decision>()

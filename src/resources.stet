@@ -29,6 +29,8 @@ pub type Seconds = Int where 1 <= it <= 7_776_000
 // What a job asks for. It takes `share` on each of its machines.
 pub data Need { machines: MachineCount, share: Resources, limit_seconds: Seconds }
 
+pub fn Need.total_cores(self) -> Int { @share.cores * @machines }
+
 // When a job that starts at `start` has to have stopped.
 pub fn Need.deadline(self, start: Moment) -> Moment {
   claim result == start + 1s * @limit_seconds

@@ -173,15 +173,14 @@ pub fn State.assigned_memory_mb(self, machine: Str) -> Int {
 
 pub fn State.weight_of(self, owner: Str) -> Weight { @weights.get(owner) else usual_weight }
 
-// The cores that a job waits for, or else those that it holds.
-pub fn State.cores_of(self, id: Str, job: Job) -> Int {
-  machines = if job.is_waiting() {
-    job.need.machines
-  } else {
-    @assignments.count_by(it => it.job, id)
+// The cores of the shares that haven't been freed, for each job that has any.
+pub fn State.held_cores_by_job(self) -> Map<Text, Int> {
+  var held = Map<Text, Int>()
+  for ((_, id), assignment) in @assignments.all().to_list() {
+    held.get_or_insert(id, 0) += assignment.share.cores
   }
 
-  job.need.share.cores * machines
+  held
 }
 
 pub fn State.bytes_of(self, owner: Str) -> Int { @jobs.sum_by(it => it.owner, owner) }
