@@ -19,11 +19,11 @@ DOWN_AFTER_SECONDS = 5
 
 
 class Cluster:
-    def __init__(self, machines, cores):
+    def __init__(self, machines, cores, users=MAX_PARTS // MAX_PARTS_PER_USER, take_turns=False):
         self.connection = http.client.HTTPConnection("127.0.0.1", int(PORT))
         self.root = self.log_in("root")
-        self.users = []
-        for i in range(MAX_PARTS // MAX_PARTS_PER_USER):
+        self.users, self.take_turns = [], take_turns
+        for i in range(users):
             self.call("POST", "/users", self.root, name=f"user{i}", password="a long password")
             self.users.append(self.log_in(f"user{i}"))
         self.keys = {}
@@ -53,7 +53,7 @@ class Cluster:
 
     def submit(self, machines, cores, seconds, memory_mb=1):
         self.keep_polling()
-        user = self.users[self.parts // MAX_PARTS_PER_USER]
+        user = self.users[self.parts % len(self.users) if self.take_turns else self.parts // MAX_PARTS_PER_USER]
         self.parts += machines
         need = dict(machines=machines, cores=cores, memory_mb=memory_mb, limit_seconds=seconds)
         return self.call("POST", "/jobs", user, command="x" * 4096, **need)["id"]
@@ -69,12 +69,13 @@ class Cluster:
         assert self.timed("GET", f"/jobs/{last}", self.root)["outlook"]["expected_start"]
         self.timed("GET", "/jobs?limit=200", self.root)
         self.timed("GET", "/machines", self.root)
+        user = self.timed("GET", "/usage", self.root)["users"][-1]
+        self.timed("POST", f"/users/{user['id']}/weight", self.root, weight=100)
         self.timed("POST", f"/agent/jobs/{running}/report", self.keys["m0"], exit_code=0)
         self.timed("POST", "/agent/poll", self.keys["m0"])
         self.timed("POST", f"/jobs/{last}/cancel", self.root)
         self.timed("POST", "/machines/m0/drain", self.root)
         self.timed("DELETE", "/machines/m0", self.root)
-        user = self.call("GET", "/users", self.root)["users"][-1]
         self.timed("POST", f"/users/{user['id']}/password", self.root, password="long" * 1024)
         self.timed("DELETE", f"/users/{user['id']}", self.root)
 
@@ -112,6 +113,32 @@ def crowded_machines():
     cluster.time_routes(running, last)
 
 
+def users_take_turns():
+    """Forty users with different weights share one core, so each job that ends reorders the line."""
+    cluster = Cluster(machines=1, cores=1, users=40, take_turns=True)
+    for i, user in enumerate(cluster.call("GET", "/usage", cluster.root)["users"]):
+        cluster.call("POST", f"/users/{user['id']}/weight", cluster.root, weight=1 + i)
+    running = cluster.submit(1, 1, 7200)
+    while cluster.parts < MAX_PARTS:
+        last = cluster.submit(1, 1, 20_000 + cluster.parts)
+    cluster.time_routes(running, last)
+
+
+def whole_line_is_fixed_at_once():
+    """Every waiting job needs a draining machine, until one that doesn't is blocked behind them all."""
+    cluster = Cluster(machines=1, cores=4096)
+    cluster.call("POST", "/machines/m0/drain", cluster.root)
+    while cluster.parts < MAX_PARTS - 1:
+        cluster.submit(1, 4096, 7200)
+    cluster.call("POST", "/machines", cluster.root, name="small", cores=1, memory_mb=1)
+    last = cluster.timed("POST", "/jobs", cluster.users[-1], command="x", cores=1, memory_mb=1, limit_seconds=60)
+    outlook = cluster.timed("GET", f"/jobs/{last['id']}", cluster.root)["outlook"]
+    assert outlook["is_place_fixed"] and outlook["place_in_line"] == MAX_PARTS
+    cluster.timed("POST", "/machines/m0/resume", cluster.root)
+    running = cluster.call("POST", "/agent/poll", cluster.keys["m0"])["assignments"][0]["job"]
+    cluster.timed("POST", f"/agent/jobs/{running}/report", cluster.keys["m0"], exit_code=0)
+
+
 def mass_outage():
     """All machines but one die at once, and each job in the line is smaller than all before it."""
     cluster = Cluster(machines=1000, cores=4096)
@@ -141,7 +168,16 @@ def mass_outage():
     cluster.timed("POST", "/agent/poll", cluster.keys["m999"])
 
 
-for scene in [long_line_behind_a_wide_job, thousands_start_at_once, crowded_machines, mass_outage]:
+SCENES = [
+    long_line_behind_a_wide_job,
+    thousands_start_at_once,
+    crowded_machines,
+    users_take_turns,
+    whole_line_is_fixed_at_once,
+    mass_outage,
+]
+
+for scene in SCENES:
     with tempfile.TemporaryDirectory() as folder:
         settings = {"PORT": PORT, "ADMIN_NAME": "root", "ADMIN_PASSWORD": "a long password"}
         settings["DOWN_AFTER_SECONDS"] = str(DOWN_AFTER_SECONDS)
