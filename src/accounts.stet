@@ -115,8 +115,7 @@ fn usage_of(state: State, held: Map<Text, Int>, member: members.Member) -> Usage
 fn remove_user(admin: Staff<Text>, request: Request, id: Str) -> Response {
   database.write(request, admin, (state, tx) => {
     members.remove_account(edit tx, id, members.as_staff(admin), database)
-    state.weights.remove(id)
-    queue.cancel_all_of(edit state, id, tx.now)
+    queue.remove_user(edit state, id, tx.now)
     http.empty(204)
   })
 }

@@ -1,11 +1,15 @@
 // Runs the scheduler on the stored queue, and saves what it starts and the places that it fixes.
-part proofs/dispatch, proofs/mirror
+part proofs/dispatch, proofs/fixing, proofs/mirror
 
-import ./line { Waiting, fix_places, upgrade_line, waiting_line }
+import ./line {
+  Waiting, counts_the_same, fix_places, fixes, has_each_job, has_own_in_order, is_in_order,
+  keeps_order, one_is_ahead, only_fixes, own_jobs_stay_in_order, same_turns, upgrade_line,
+  waiting_line,
+}
 import ./node { Hold, Node, held_cores, held_memory }
 import ./promise {
-  can_start, has_room, host_of, hosts_ready, in_service, is_first, is_in_line, keeps_promise,
-  kept_in_turn, takes_nothing,
+  can_start, fixes_nothing, keeps_fixed, kept_if_nothing_is_taken, has_room, host_of, hosts_ready,
+  in_service, is_first, is_in_line, keeps_promise, kept_in_turn, takes_nothing,
 }
 import ./reservation {
   Reservation, could_start, count_large, count_ready, has_enough, is_earliest, shortfall,
@@ -18,6 +22,8 @@ import ./state { Assignment, Job, Machine, Part, Run, State }
 pub fn dispatch(edit state: State, now: Moment) {
   claim if (old state).is_valid() { state.is_valid() and only_starts(old state, state, now) }
   claim if (old state).fits_machines() { state.fits_machines() }
+  claim if (old state).is_valid() { state.has_first_fixed() }
+  claim if (old state).is_valid() and (old state).is_line_upgraded { keeps_order(old state, state) }
 
   // `earlier` is the state before the caller's own edits.
   claim every earlier: State {
@@ -27,8 +33,25 @@ pub fn dispatch(edit state: State, now: Moment) {
   }
 
   upgrade_line(edit state)
-  var round = Round(nodes_in_service(state), now), first_blocked: Size? = none
+  spec upgraded = state
   line = waiting_line(state)
+  first_blocked = start_jobs(edit state, line, now)
+  spec started = state
+  proof front_has_own_in_order(upgraded, started, line, first_blocked, now)
+  if first_blocked is some(at) { fix_places(edit state, line[..=at]) }
+
+  proof first_is_fixed(upgraded, started, state, line, first_blocked, now)
+  proof order_is_kept(upgraded, started, state, line, first_blocked, now)
+  proof promise_is_kept(old state, upgraded, started, state, now)
+}
+
+// Returns where the first blocked job is in the line, if there is one.
+fn start_jobs(edit state: State, line: [Waiting], now: Moment) -> Size? {
+  proved require has_each_job(line, state) and is_in_order(line, state)
+  claim if (old state).is_valid() { has_started_jobs(old state, state, line, result, now) }
+  claim if (old state).fits_machines() { state.fits_machines() }
+
+  var round = Round(nodes_in_service(state), now), first_blocked: Size? = none
   spec loaded = round.nodes
 
   // The first job that the machines could hold either starts or is promised a start.
@@ -44,6 +67,15 @@ pub fn dispatch(edit state: State, now: Moment) {
 
     invariant if (old state).is_valid() { state.is_valid() }
     invariant if (old state).is_valid() { only_starts(old state, state, now) }
+    invariant if (old state).is_valid() { counts_the_same(old state, state) }
+    invariant fixes_nothing(old state, state)
+    invariant (first_blocked is none) == (round.reservation is none)
+    invariant if first_blocked is some(index) {
+      index < at and is_in_line(state, line[index].id)
+    } else {
+      every i in 0..at { not is_in_line(state, line[i].id) }
+    }
+
     invariant if at <= first {
       round.reservation is none and round.nodes == loaded
     } else {
@@ -52,11 +84,13 @@ pub fn dispatch(edit state: State, now: Moment) {
     }
 
     spec nodes = round.nodes
+    proof same_sizes(nodes, in_service(state), need.share)
     if round.try_start(need) is some(chosen) {
       spec before = state
       names = chosen.map(index => round.nodes[index].name)
       start(edit state, id, names, now)
       prove if before.is_valid() { before.machine_count(id) == 0 }
+      prove if before.is_valid() { before.cores_held_by(id) == 0 }
       prove names.size == need.machines
       prove every name in names { before.machines.row(name)?.is_in_service() == true }
       proof still_mirrors(
@@ -74,16 +108,8 @@ pub fn dispatch(edit state: State, now: Moment) {
     }
   }
 
-  if first_blocked is some(at) { fix_places(edit state, line[..=at]) }
-
   proof promise_is_saved(old state, state, loaded, line, first, round)
-  prove every earlier: State {
-    if (old state).is_valid() and takes_nothing(earlier, old state) {
-      keeps_promise(earlier, state, now)
-    }
-  } by {
-    kept_in_turn(earlier, old state, state, now)
-  }
+  first_blocked
 }
 
 // Some waiting jobs have started, and nothing else has changed. Each has all of its machines, none
@@ -164,6 +190,8 @@ fn assignment_for(need: Need, start: Moment) -> Assignment {
 
 fn start(edit state: State, id: Str, machines: [Text], now: Moment) {
   claim identical(state.machines, old state.machines)
+  claim state.fixed_places.differs_only_at(old state.fixed_places, id)
+    and state.fixed_places.row(id) is none
   claim state.jobs.differs_only_at(old state.jobs, id)
   claim (old state).jobs.row(id) is some(was)
     and state.jobs.row(id) is some(job)

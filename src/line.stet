@@ -1,6 +1,8 @@
 // The order of the line: first the fixed places, and then each user in turn, by their weights.
-import ./resources { Need }
-import ./state { everyone, State, Weight }
+part proofs/line
+
+import ./resources { Need, Resources }
+import ./state { everyone, Machine, State, Weight }
 
 pub data Waiting {
   id: Text,
@@ -17,26 +19,47 @@ pub fn turn_of(backlog: Int, weight: Weight) -> Int { backlog * 10_000 / weight 
 
 // The waiting jobs, from the first place to the last.
 pub fn waiting_line(state: State) -> List<Waiting> {
+  claim has_each_job(result, state) and is_in_order(result, state)
+
   var line = oldest_first(state)
+  spec by_age = line
 
   // The sort is stable, so a tie goes to the older job.
-  line.sort_by(job => match job.fixed_place {
-    some(place) => (0, place)
-    none => (1, turn_of(job.backlog, job.weight))
-  })
-
+  line.sort_by(job => job.standing())
+  proof sorted_into_order(line, by_age, state)
   line
 }
 
+fn Waiting.standing(self) -> (Int, Int) {
+  if @fixed_place is some(place) { (0, place) } else { (1, turn_of(@backlog, @weight)) }
+}
+
 fn oldest_first(state: State) -> List<Waiting> {
+  claim has_each_job(result, state) and is_oldest_first(result)
+
   var line = List<Waiting>(), totals = Map<Text, Int>()
   if state.jobs.count_by(it => it.waiting, everyone) == 0 { return line }
 
   // On a long line, it's quicker to read these whole than to search them for each job.
   (held, fixed_places) = (state.held_cores_by_job(), state.fixed_places.all().to_map())
-  for id in state.jobs.all_with_key(it => it.unended_parts, everyone).keys() {
+  ids = state.jobs.all_with_key(it => it.unended_parts, everyone).keys()
+  for at, id in ids {
+    invariant every owner: Text {
+      (totals.get(owner) else 0) == ids[..at].sum(older => state.cores_counted(older, owner))
+    }
+
+    invariant every job in line { describes(job, state) and ids[..at].has(job.id) }
+    invariant every i in 0..at {
+      if state.waits(ids[i]) {
+        any job in line { job.id == ids[i] }
+      }
+    }
+
+    invariant is_oldest_first(line)
+
     (owner, need, is_waiting) = state.jobs.read(id, job => (job.owner, job.need, job.is_waiting()))
       else panic("an indexed job is stored")
+    proof backlog_is_total(state, ids, at, owner)
     edit total = totals.get_or_insert(owner, 0)
     if is_waiting {
       (weight, fixed_place) = (state.weight_of(owner), fixed_places.get(id))
@@ -53,9 +76,23 @@ fn oldest_first(state: State) -> List<Waiting> {
 // Fixes the places of those jobs at the `front` of the line that are still waiting. They keep their
 // order, behind any that were fixed earlier.
 pub fn fix_places(edit state: State, front: [Waiting]) {
+  claim only_fixes(old state, state) and fixes(old state, state, front)
+  claim if (old state).is_valid() and has_own_in_order(front, old state) { state.is_valid() }
+
   last = state.fixed_places.all().values().max() else 0
+  prove every id: Text {
+    if state.fixed_places.row(id) is some(place) { place <= last }
+  }
+
   for at, job in front {
-    if job.fixed_place is none and state.is_waiting(job.id) {
+    invariant only_fixes(old state, state) and fixes(old state, state, front[..at])
+    invariant every id: Text {
+      if state.fixed_places.row(id) is some(place) { place <= last + at }
+    }
+
+    invariant if (old state).is_valid() and has_own_in_order(front, old state) { state.is_valid() }
+
+    if not state.fixed_places.has(job.id) and state.is_waiting(job.id) {
       state.fixed_places.put(job.id, last + 1 + at)
     }
   }
@@ -65,6 +102,14 @@ pub fn fix_places(edit state: State, front: [Waiting]) {
 // the job that was first blocked, so that it stays first. The server does that as it starts, but on
 // a full disk it's left to the first round that can be saved.
 pub fn upgrade_line(edit state: State) {
+  claim only_fixes(old state, state) and state.is_line_upgraded
+  claim if (old state).is_line_upgraded { identical(state, old state) }
+  claim if (old state).is_valid() { state.is_valid() }
+  claim if (old state).is_valid()
+      and ((old state).has_first_fixed() or not (old state).is_line_upgraded) {
+    state.has_first_fixed()
+  }
+
   if state.is_line_upgraded { return }
   state.is_line_upgraded = true
   machines = state.machines.all().values().filter(machine => machine.is_in_service())
@@ -73,5 +118,14 @@ pub fn upgrade_line(edit state: State) {
     machines.count(machine => machine.capacity.covers(job.need.share)) >= job.need.machines
   })
 
-  if first is some(at) { fix_places(edit state, line[..=at]) }
+  prove every share: Resources {
+    state.machines_for(share) == machines.count(machine => machine.capacity.covers(share))
+  } by {
+    counts_machines(state, machines, share)
+  }
+
+  if first is some(at) {
+    fix_places(edit state, line[..=at])
+    prove state.could_hold(line[at].id) and state.fixed_places.row(line[at].id) is not none
+  }
 }

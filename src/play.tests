@@ -66,7 +66,7 @@ pub fn Play.apply(edit self, event: Event) {
       live = @state.jobs.all().to_list().filter(((_, job)) => job.outcome is none)
       if live.get(which) is some((id, _)) { queue.cancel(edit @state, id, now) }
     }
-    :user_removed => queue.cancel_all_of(edit @state, "u1", now)
+    :user_removed => queue.remove_user(edit @state, "u1", now)
     :weighed(user, weight) => queue.set_weight(edit @state, "u{user}", weight, now)
     :polled(which) => if @state.machines.has("m{which}") {
       queue.note_poll(edit @state, "m{which}", now)

@@ -1,4 +1,4 @@
-// Rule 3 in NOTES.md from one change to the next, in terms of the stored rows alone.
+// Rules 3 and 11 in NOTES.md from one change to the next, in terms of the stored rows alone.
 part proofs/promise
 
 import ./resources { Need, Resources }
@@ -9,11 +9,27 @@ import ./state { Machine, State }
 pub spec fn keeps_promise(before: State, after: State, now: Moment) -> Bool {
   opaque
 
-  if in_service(after) == in_service(before) {
-    every id: Text {
-      if is_first(before, id) and after.jobs.row(id) is some(job) and job.is_waiting() {
-        is_first(after, id) and every time: Moment {
-          if time >= now and can_start(before, job.need, time) { can_start(after, job.need, time) }
+  keeps_fixed(before, after)
+    and if in_service(after) == in_service(before) {
+      every id: Text {
+        if is_first(before, id) and after.jobs.row(id) is some(job) and job.is_waiting() {
+          is_first(after, id) and every time: Moment {
+            if time >= now and can_start(before, job.need, time) {
+              can_start(after, job.need, time)
+            }
+          }
+        }
+      }
+    }
+}
+
+// A waiting job keeps its fixed place, and no job gets ahead of it.
+pub spec fn keeps_fixed(before: State, after: State) -> Bool {
+  every id: Text {
+    if after.waits(id) and before.fixed_places.row(id) is some(place) {
+      after.fixed_places.row(id) == place and every other: Text {
+        if after.fixed_places.row(other) is some(it) and it <= place {
+          before.fixed_places.row(other) == it
         }
       }
     }
@@ -32,10 +48,11 @@ pub spec fn host_of(name: Text, machine: Machine) -> Host {
   Host { name, capacity: machine.capacity, is_responsive: machine.responsive_until is not none }
 }
 
-// It's the oldest waiting job that the machines in service could hold.
+// It's the first job in line that the machines in service could hold. `State.has_first_fixed` says
+// that there's no such job whose place isn't fixed.
 pub spec fn is_first(state: State, id: Text) -> Bool {
-  is_in_line(state, id) and every older: Text {
-    if older < id { not is_in_line(state, older) }
+  is_in_line(state, id) and state.fixed_places.row(id) is not none and every other: Text {
+    if state.is_fixed_ahead(other, id) { not is_in_line(state, other) }
   }
 }
 
@@ -65,14 +82,20 @@ pub spec fn has_room(state: State, host: Host, share: Resources, time: Moment) -
     and share.memory_mb + state.memory_held(host.name, time) <= host.capacity.memory_mb
 }
 
-// Nothing is held for longer, and any new waiting job is at the back of the line.
+// Nothing is held for longer, and no new waiting job has a fixed place.
 pub spec fn takes_nothing(before: State, after: State) -> Bool {
-  holds_no_more(before, after) and every id: Text {
+  holds_no_more(before, after) and fixes_nothing(before, after) and every id: Text {
     if after.jobs.row(id) is some(job) and job.is_waiting() {
-      before.jobs.row(id) == job or every other: Text {
-        if before.jobs.row(other) is not none { other < id }
-      }
+      before.jobs.row(id) == job or after.fixed_places.row(id) is none
     }
+  }
+}
+
+// The fixed places are as they were, except for those of jobs that no longer wait.
+pub spec fn fixes_nothing(before: State, after: State) -> Bool {
+  every id: Text {
+    after.fixed_places.row(id) == before.fixed_places.row(id)
+      or (after.fixed_places.row(id) is none and not after.waits(id))
   }
 }
 

@@ -1,9 +1,14 @@
 // What each event does to the stored queue. Each function is given the time, and uses no port.
 import error
-import ./dispatch { dispatch }
-import ./line { upgrade_line }
-import ./promise { holds_no_more, keeps_promise, takes_nothing }
-import ./state { everyone, Job, Machine, max_bytes_per_user, Outcome, State, Weight }
+import ./dispatch { dispatch, fixing_keeps_promise, only_starts }
+import ./line { keeps_order, upgrade_line }
+import ./promise {
+  fixes_nothing, holds_no_more, keeps_promise, kept_if_nothing_is_taken, takes_nothing,
+}
+import ./resources { Resources }
+import ./state {
+  everyone, first_stays_fixed, Job, Machine, max_bytes_per_user, Outcome, State, Weight,
+}
 
 // These limit the jobs that haven't ended, counting each once for every machine that it needs. That
 // also bounds the work of one round of scheduling, and the rows that it writes.
@@ -13,6 +18,28 @@ const max_parts = 10_000
 pub fn submit(edit state: State, id: Str, take job: Job, now: Moment) {
   require job.ended_at is none
   claim if succeeds and (old state).is_valid() { keeps_promise(old state, state, now) }
+
+  accept(edit state, id, job)
+  dispatch(edit state, now)
+}
+
+fn accept(edit state: State, id: Str, take job: Job) {
+  require job.ended_at is none
+  claim identical(state.machines, old state.machines)
+    and identical(state.assignments, old state.assignments)
+  claim if succeeds {
+    (old state).jobs.row(id) is none and state.jobs.row(id) == old job
+  }
+
+  claim every other: Text {
+    other == id
+      or state.jobs.row(other) == (old state).jobs.row(other)
+      or (state.jobs.row(other) is none and (old state).jobs.row(other)?.ended_at is not none)
+  }
+
+  claim if succeeds and (old state).is_valid() {
+    state.is_valid() and takes_nothing(old state, state)
+  }
 
   // Machines that are out of service count here, since the job can wait for them.
   large_enough = state.machines.all().values().count(it => it.capacity.covers(job.need.share))
@@ -32,16 +59,13 @@ pub fn submit(edit state: State, id: Str, take job: Job, now: Moment) {
     fail error.conflict("The queue is full.", code: "queue_full")
   }
 
-  // The store promises that new ids sort last, but the proof of rule 3 can't see that.
+  // The store promises that new ids sort last, but the proof of rule 13 can't see that.
   if not state.jobs.all().from(id).keys().is_empty() {
     fail error.other("a new job's id doesn't sort after all the others")
   }
 
   make_room_for(edit state, job)
   state.jobs.insert(id, job)
-  prove takes_nothing(old state, state)
-  prove if (old state).is_valid() { state.is_valid() }
-  dispatch(edit state, now)
 }
 
 // Forgets the owner's jobs that ended longest ago. To refuse the new one instead could lock a busy
@@ -83,8 +107,9 @@ pub fn cancel(edit state: State, id: Str, now: Moment) {
   dispatch(edit state, now)
 }
 
-// It dispatches only at the end, so that none of these jobs starts in place of another.
-pub fn cancel_all_of(edit state: State, owner: Str, now: Moment) {
+// Cancels their jobs and forgets their weight. It dispatches only at the end, so that none of these
+// jobs starts in place of another.
+pub fn remove_user(edit state: State, owner: Str, now: Moment) {
   for id in state.jobs.all_with_key(it => it.unended_parts, owner).keys() {
     invariant identical(state.machines, old state.machines) and only_frees(old state, state)
     invariant if (old state).is_valid() { state.is_valid() }
@@ -97,6 +122,8 @@ pub fn cancel_all_of(edit state: State, owner: Str, now: Moment) {
     cut_short(edit state, id, :canceled, now)
   }
 
+  state.weights.remove(owner)
+  prove takes_nothing(old state, state)
   dispatch(edit state, now)
 }
 
@@ -110,6 +137,8 @@ pub fn report(edit state: State, machine: Str, id: Str, exit_code: Int?, now: Mo
 
   // Polls earned the agent no time while this job was overdue, so the report makes up for them.
   if held.stop_at < now and is_responsive(state, machine) { hear_from(edit state, machine, now) }
+  prove takes_nothing(old state, state)
+  prove if (old state).is_valid() { state.is_valid() }
   dispatch(edit state, now)
 }
 
@@ -178,6 +207,7 @@ spec fn only_frees(before: State, after: State) -> Bool {
     }
   }
     and holds_no_more(before, after)
+    and fixes_nothing(before, after)
     and every name: Text {
       after.cores_on(name) <= before.cores_on(name)
         and after.memory_on(name) <= before.memory_on(name)
@@ -295,6 +325,8 @@ pub fn set_draining(edit state: State, name: Str, is_draining: Bool, now: Moment
 
   is_found = state.machines.update(name, machine => { machine.is_draining = is_draining })
   if not is_found { fail error.not_found() }
+  prove takes_nothing(old state, state)
+  prove if (old state).is_valid() { state.is_valid() }
   dispatch(edit state, now)
 }
 
@@ -306,6 +338,8 @@ pub fn remove_machine(edit state: State, name: Str, now: Moment) {
 
   give_up_on(edit state, name, now)
   state.machines.remove(name)
+  prove takes_nothing(old state, state)
+  prove if (old state).is_valid() { state.is_valid() }
   dispatch(edit state, now)
 }
 
@@ -352,11 +386,22 @@ const round_every = 1s
 
 pub fn note_poll(edit state: State, name: Str, now: Moment) {
   claim if (old state).is_valid() { disturbs_no_job(old state, state) }
+  claim if (old state).is_valid() { state.is_valid() and keeps_promise(old state, state, now) }
+  claim if (old state).is_valid() and (old state).has_first_fixed() { state.has_first_fixed() }
+  claim if (old state).is_valid() {
+    only_starts(State { ..old state, machines: state.machines }, state, now)
+  }
+
+  claim only_hears(old state, state, name)
+  claim if (old state).is_valid() and (old state).fits_machines() { state.fits_machines() }
 
   was_responsive = is_responsive(state, name)
   hear_from(edit state, name, now)
+  proof first_stays_fixed(old state, state)
+  proof kept_if_nothing_is_taken(old state, state, now)
   if (is_responsive(state, name) and not was_responsive) or is_round_due(state, now) {
     state.polled_round_at = now
+    prove takes_nothing(old state, state)
     dispatch(edit state, now)
   }
 }
@@ -372,6 +417,14 @@ fn is_responsive(state: State, name: Str) -> Bool {
 
 // Gives the agent more time, as far as the jobs that it has yet to report allow.
 fn hear_from(edit state: State, name: Str, now: Moment) {
+  claim only_hears(old state, state, name)
+  claim if (old state).is_valid() { state.is_valid() }
+
+  // Only a machine that has just become responsive can have come back into service.
+  claim if (old state).is_valid() and is_responsive(state, name) == is_responsive(old state, name) {
+    every share: Resources { state.machines_for(share) == (old state).machines_for(share) }
+  }
+
   var machine = state.machines.get(name) else panic("an agent's machine is registered")
   var until = now + patience
   for held in state.assignments.all().under(name).values() {
@@ -388,11 +441,34 @@ fn hear_from(edit state: State, name: Str, now: Moment) {
   state.machines.put(name, machine)
 }
 
+// No machine has changed, except that this one may be responsive for longer, and no longer down.
+spec fn only_hears(before: State, after: State, name: Str) -> Bool {
+  every other: Text {
+    after.machines.row(other) == before.machines.row(other)
+      or (other == name
+        and before.machines.row(other) is some(was)
+        and after.machines.row(other) is some(machine)
+        and machine.responsive_until is not none
+        and machine == Machine {
+          ..was,
+          responsive_until: machine.responsive_until,
+          down_at: none,
+          is_down: false,
+        })
+  }
+}
+
 // No agent could poll while the server was down, so that time isn't held against them.
 pub fn note_restart(edit state: State, now: Moment, down_after: Duration) {
+  claim if (old state).is_valid() { keeps_promise(old state, state, now) }
+  claim if (old state).is_valid() and (old state).has_first_fixed() { state.has_first_fixed() }
+
   upgrade_line(edit state)
+  spec upgraded = state
   state.up_since = now
   for name in state.machines.all().keys() {
+    invariant every share: Resources { state.machines_for(share) == upgraded.machines_for(share) }
+
     _ = state.machines.update(name, machine => {
       if machine.responsive_until is not none {
         machine.responsive_until = now + patience
@@ -401,6 +477,9 @@ pub fn note_restart(edit state: State, now: Moment, down_after: Duration) {
       }
     })
   }
+
+  proof first_stays_fixed(upgraded, state)
+  proof fixing_keeps_promise(old state, state, now)
 }
 
 pub fn mark_unresponsive(edit state: State, name: Str, now: Moment, down_after: Duration) {
@@ -419,6 +498,8 @@ pub fn mark_down(edit state: State, now: Moment) {
   claim if (old state).is_valid() { disturbs_no_job(old state, state) }
 
   end_waits(edit state, now)
+  prove takes_nothing(old state, state)
+  prove if (old state).is_valid() { state.is_valid() }
   dispatch(edit state, now)
 }
 
@@ -451,8 +532,8 @@ spec fn after_wait(row: Machine?, now: Moment) -> Machine? {
   }
 }
 
-// Rule 9. Every job and share is as it was, except that waiting jobs may have started. The line is
-// in the order of the ids, so the others keep their places.
+// Rule 9. Every job and share is as it was, except that waiting jobs may have started. The others
+// keep their order.
 spec fn disturbs_no_job(before: State, after: State) -> Bool {
   every key: (Text, Text) {
     if before.assignments.row(key) is some(held) { after.assignments.row(key) == held }
@@ -464,4 +545,5 @@ spec fn disturbs_no_job(before: State, after: State) -> Bool {
           and was.is_waiting()
           and job == Job { ..was, run: job.run })
     }
+    and if before.is_line_upgraded { keeps_order(before, after) }
 }

@@ -175,8 +175,16 @@ pub fn State.weight_of(self, owner: Str) -> Weight { @weights.get(owner) else us
 
 // The cores of the shares that haven't been freed, for each job that has any.
 pub fn State.held_cores_by_job(self) -> Map<Text, Int> {
+  claim every id: Text { (result.get(id) else 0) == @cores_held_by(id) }
+
   var held = Map<Text, Int>()
-  for ((_, id), assignment) in @assignments.all().to_list() {
+  rows = @assignments.all().to_list()
+  for at, ((_, id), assignment) in rows {
+    invariant every job: Text {
+      (held.get(job) else 0)
+        == rows[..at].sum(((key, it)) => if key.1 == job { it.share.cores } else { 0 })
+    }
+
     held.get_or_insert(id, 0) += assignment.share.cores
   }
 
@@ -369,13 +377,14 @@ pub State is saved_state.Stored {
     // These are proved of every route and timer, including any that's added later.
     if not tx.skips_proof {
       proof kept_if_nothing_is_taken(before, after, tx.now)
+      proof first_stays_fixed(before, after)
       proved require if before.is_valid() { after.is_valid() }
 
       // The numbers are those in NOTES.md.
       proved require if before.is_valid() and before.fits_machines() { after.fits_machines() }  // 1
       proved require if before.is_valid() { are_started_whole(before, after) }  // 2
       proved require if before.is_valid() { only_at_start }  // 2 and 3
-      proved require if before.is_valid() { keeps_promise(before, after, tx.now) }  // 3
+      proved require if before.is_valid() { keeps_promise(before, after, tx.now) }  // 3 and 11
       proved require if before.is_valid() { spares_draining }  // 5
       proved require if before.is_valid() { keeps_its_time }  // 5 and 7
       proved require if before.is_valid() { as_submitted and starts_once }  // 6
@@ -384,6 +393,9 @@ pub State is saved_state.Stored {
       proved require if before.is_valid() { freed_by_agent }  // 5 and 7
       proved require if before.is_valid() { reported_by_agent }  // 7
       proved require if before.is_valid() { lost_with_machine }  // 5 and 7
+
+      // 11
+      proved require if before.is_valid() and before.has_first_fixed() { after.has_first_fixed() }
       proved require if before.is_valid() { spares_down }
       proved require if before.is_valid() { down_while_silent }
     }

@@ -58,7 +58,8 @@ proof fn promise_is_saved(
   first: Int,
   round: Round,
 ) {
-  require mirrors(loaded, before) and mirrors(round.nodes, after) and is_line(line, before)
+  require mirrors(loaded, before) and mirrors(round.nodes, after)
+  require has_each_job(line, before) and is_in_order(line, before) and fixes_nothing(before, after)
   require identical(after.machines, before.machines)
   require first == (line.find_where(job => has_enough(loaded, job.need)) else line.size)
   require if first < line.size {
@@ -66,9 +67,11 @@ proof fn promise_is_saved(
       or round.promises(loaded, line[first].need)
   }
 
-  claim if only_starts(before, after, round.now) { keeps_promise(before, after, round.now) }
+  claim if before.is_valid() and only_starts(before, after, round.now) {
+    keeps_promise(before, after, round.now)
+  }
 
-  if only_starts(before, after, round.now) {
+  if before.is_valid() and only_starts(before, after, round.now) {
     prove every id: Text {
       if after.jobs.row(id)?.is_waiting() == true { after.jobs.row(id) == before.jobs.row(id) }
     }
@@ -90,7 +93,8 @@ proof fn promise_is_saved(
 }
 
 proof fn first_is_found(state: State, nodes: [Node], line: [Waiting], id: Text) {
-  require mirrors(nodes, state) and is_line(line, state) and is_first(state, id)
+  require mirrors(nodes, state) and state.is_valid() and is_first(state, id)
+  require has_each_job(line, state) and is_in_order(line, state)
   claim line.find_where(job => has_enough(nodes, job.need)) is some(first) and line[first].id == id
 
   prove every i in 0..line.size {

@@ -33,21 +33,6 @@ spec fn has_load(node: Node, state: State) -> Bool {
     }
 }
 
-// It has every waiting job, once and in order.
-spec fn is_line(line: [Waiting], state: State) -> Bool {
-  every each in line {
-    state.jobs.row(each.id) is some(job) and job.is_waiting() and job.need == each.need
-  }
-    and every id: Text {
-      if state.jobs.row(id)?.is_waiting() == true {
-        any i in 0..line.size { line[i].id == id }
-      }
-    }
-    and every j in 0..line.size {
-      every i in 0..j { line[i].id < line[j].id }
-    }
-}
-
 // The job has gained this assignment on each of these machines, and no other has changed.
 spec fn assigns(before: State, after: State, id: Str, machines: [Text], new: Assignment) -> Bool {
   every name: Text {
@@ -62,7 +47,10 @@ spec fn assigns(before: State, after: State, id: Str, machines: [Text], new: Ass
   }
     and every other: Text {
       after.machine_count(other)
-        == before.machine_count(other) + if other == id { machines.size } else { 0 }
+          == before.machine_count(other) + if other == id { machines.size } else { 0 }
+        and after.cores_held_by(other)
+          == before.cores_held_by(other)
+            + if other == id { new.share.cores * machines.size } else { 0 }
     }
     and every name: Text {
       after.cores_on(name)

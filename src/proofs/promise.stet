@@ -29,15 +29,13 @@ proof fn ready_no_later(
     >= hosts_ready(before, is_responsive, share, time)
 }
 
-// An edit that takes nothing, and then a round of scheduling that keeps the promise.
+// An edit that keeps the promise, and then a step of scheduling that keeps it too.
 pub proof fn kept_in_turn(before: State, edited: State, after: State, now: Moment) {
-  require takes_nothing(before, edited) and keeps_promise(edited, after, now)
+  require keeps_promise(before, edited, now) and keeps_promise(edited, after, now)
   require identical(after.machines, edited.machines)
   require every id: Text {
     if after.jobs.row(id)?.is_waiting() == true { after.jobs.row(id) == edited.jobs.row(id) }
   }
 
   claim keeps_promise(before, after, now)
-
-  kept_if_nothing_is_taken(before, edited, now)
 }
