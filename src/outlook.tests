@@ -4,7 +4,8 @@ import sim
 import ./dispatch { dispatch }
 import ./play { Ask, Event, Extra, Play, opening }
 import ./queue
-import ./samples { at }
+import ./samples { at, need, share }
+import ./state { Job, Machine }
 
 fn after_events(events: [Event]) -> Play {
   var play = Play {}
@@ -67,4 +68,30 @@ test "whichever agent reports first, the first job starts when expected, as do a
     if is_first or is_before_tie { expect start == promised }
     if outlook.reason is :too_few_machines | :machine_unresponsive { expect start is none }
   }
+}
+
+test "a script behind someone's sweep of 1,500 jobs waits one hour, and not 37" {
+  set_time_limit(120s)
+
+  var play = Play {}
+  for i in 0..10 {
+    machine = Machine { capacity: share(4, 100), key_hash: "{i}", responsive_until: at(120) }
+    play.state.machines.insert("m{i}", machine)
+  }
+
+  for i in 0..=1_500 {
+    (owner, seconds) = if i < 1_500 { ("ann", 3_600) } else { ("bo", 60) }
+    job = Job {
+      owner,
+      owner_name: owner,
+      command: "make",
+      need: need(1, 1, seconds),
+      submitted_at: at(0),
+    }
+
+    queue.submit(edit play.state, i.zero_pad(4), job, at(0))
+  }
+
+  script = all_outlooks(play).get("1500") else panic("it's waiting")
+  expect script.place_in_line == 2 and script.expected_start == at(3_600)
 }
