@@ -1,8 +1,8 @@
 # Batch queue with backfill
 
-An HTTP batch queue. Jobs start oldest first. When one doesn't fit, the queue works out its earliest
-start and holds machines for it. Later jobs fill the idle capacity, but only if running to their
-full limits wouldn't delay it.
+An HTTP batch queue. Users take turns in one line. When the first job doesn't fit, the queue works
+out its earliest start and holds machines for it. Jobs behind it fill the idle capacity, but only if
+running to their full limits wouldn't delay it.
 
 ## Running it
 
@@ -32,6 +32,30 @@ In another shell, log in, register a machine, and play its agent:
     for id in $BUILD $LINT; do api $KEY /agent/jobs/$id/report '{"exit_code":0}'; done
     api $KEY /agent/poll '{}'   # train
 
+## The order of the line
+
+A waiting job's *backlog* is the cores that its owner's older jobs hold or are waiting for. Each
+account has a *weight*, which is 10 until an administrator changes it. Jobs stand in line by backlog
+divided by weight, lowest first, and a tie goes to the older job. So each user's own jobs are oldest
+first, and the line is reordered as jobs end.
+
+The exception is a *fixed* place. As soon as a job is the first blocked job, its place is fixed, along
+with those of any jobs ahead of it that lack machines in service. Fixed places come before all
+others, and last until the job starts or is canceled.
+
+Say that there's one machine with 4 cores, and each job takes 2. Ann submits A1 to A5, and then Bo
+submits B1 and B2. A1 and A2 run, and the line is:
+
+| Place | 1 | 2 | 3 | 4 | 5 |
+|-|-|-|-|-|-|
+| Job | A3 (fixed) | B1 | B2 | A4 | A5 |
+| Backlog | 4 | 0 | 2 | 6 | 8 |
+
+If Ann's weight were 30, A4 would tie with B2 (6/30 and 2/10), and go ahead of it as the older job.
+
+**A newcomer still waits for cores to come free,** since nothing that's running is stopped. Here B1
+is second in line, but it can't start until both A1 and A2 have ended.
+
 ## The API
 
 Bodies are JSON, and a token or a key goes in `Authorization: Bearer`. To retry a submission safely,
@@ -44,6 +68,7 @@ send an `Idempotency-Key` header. A list that has a `next` goes on at `?from=NEX
 | | `GET /jobs`, `GET /jobs/:id` | Your jobs, newest first. An administrator sees everyone's |
 | | `POST /jobs/:id/cancel` | Cancels a waiting or running job |
 | | `GET /machines` | Each machine's size and load, and whether it `is_responsive`, `is_down` or `is_draining` |
+| | `GET /usage` | Lists `users`, each with its `id`, `name`, `weight`, `assigned_cores` and `waiting_cores`. An administrator sees every account, and others just their own |
 | | `POST /password`, `POST /logout` | The first takes `old_password` and `password` |
 | Administrators | `POST /machines` | Takes `name`, `cores` and `memory_mb`, and returns the agent's `key`, just once |
 | | `POST /machines/:name/drain`, `/resume` | Stops giving it new work, or starts again |
@@ -51,6 +76,7 @@ send an `Idempotency-Key` header. A list that has a `next` goes on at `?from=NEX
 | | `DELETE /machines/:name` | Removes a draining machine, and gives up on any jobs that it still has |
 | | `POST /users`, `GET /users`, `DELETE /users/:id` | The first takes `name` and `password`. Removing a user cancels their jobs |
 | | `POST /users/:id/password` | Takes a new `password` for a user who isn't an administrator. Their tokens stop working, and their jobs go on. Whoever sets it can log in as them, until they change it |
+| | `POST /users/:id/weight` | Takes any account's new `weight`, from 1 to 100. It applies at once, also to jobs that are waiting |
 | Agents | `POST /agent/poll` | Lists the machine's `assignments` |
 | | `POST /agent/jobs/:id/report` | Takes `exit_code`, or `{}` if the agent stopped the job or never launched it |
 
@@ -60,9 +86,9 @@ A job's `status` is `waiting`, `running`, `stopping` or `ended`. Its `outcome` i
 **A time limit counts from assignment,** and the job is only launched at its agent's next poll. So
 allow for that wait in `limit_seconds`, or a very short job may time out without ever running.
 
-**Expected starts.** When you `GET` a waiting job, its `outlook` has its `place_in_line`, an
-`expected_start`, a `reason` and an `explanation` in words. The first blocked job also has
-`held_machines`, which are those that it could start on.
+**Expected starts.** When you `GET` a waiting job, its `outlook` has its `place_in_line`, its
+`backlog_cores`, whether `is_place_fixed`, an `expected_start`, a `reason` and an `explanation` in
+words. The first blocked job also has `held_machines`, which are those that it could start on.
 
 | `reason` | The job |
 |-|-|
@@ -76,7 +102,8 @@ allow for that wait in `limit_seconds`, or a very short job may time out without
 
 The expected start supposes that every job runs to its limit, that parts which end together are
 reported together, and that no more jobs arrive. So for jobs behind the first it can move either way.
-It's null if it depends on a machine coming back into service.
+It allows for the line being reordered as jobs end, so a job further back may be told an earlier
+start. It's null if it depends on a machine coming back into service.
 
 **An agent** should poll every few seconds. Each assignment has the `job`, its `command`, `cores`,
 `memory_mb` and `machines`, a `stop_at` time, and an `action`, which is `run` or `stop`. It's listed
@@ -88,7 +115,7 @@ is harmless.
 without one, or without reporting a job that it should have stopped. A job that needs it goes on
 holding the other machines, as through a reboot. After `DOWN_AFTER_SECONDS` of that, the machine is
 *down*, and out of service until it's responsive again. A job that can't do without it then holds
-nothing, and keeps its place. Jobs that are already on it keep their shares. To give up on those,
+nothing, and stays in line. Jobs that are already on it keep their shares. To give up on those,
 drain the machine and remove it.
 
 ## How sure it is
@@ -100,10 +127,14 @@ The numbers are those of the rules in NOTES.md.
 - No machine is assigned more cores or memory than it has (1).
 - A job starts on exactly as many machines as it asked for, with the share that it asked for on each,
   planned for its full limit. It gets nothing more later (2).
-- No change puts back the earliest time at which the first blocked job could start, or takes its
-  place from it, unless it changes which machines are in service or answering (3). That time supposes
+- No change puts back the earliest time at which the first blocked job could start, or takes its place
+  from it, unless it changes which machines are in service or answering (3 and 11). That time supposes
   that each job is reported by its limit, so a late agent does delay the real start. This is about the
   job that was first before the change, and not one that becomes first during it.
+- The first blocked job's place is always fixed. A waiting job never loses a fixed place, and no
+  change puts another job ahead of it (11).
+- A user's own waiting jobs stand in the order submitted (13, with src/proofs/line.stet).
+- Only an administrator changes a weight.
 - A draining machine gets no new work. A share is freed only by its own machine's agent, or by
   removing the machine, and its `stop_at` comes forward only once its job has an outcome (5).
 - A down machine gets no new work. It's never responsive, and it stays down until it is.
@@ -126,11 +157,17 @@ any machines and any line of jobs:
 
 **Proved of single functions:**
 - The scheduler is given just the machines in service, with their stored loads, and every waiting job
-  in the order of their ids (src/dispatch.stet).
+  in the order described above, with the right backlogs, compared exactly (src/dispatch.stet and
+  src/line.stet).
+- A round leaves the jobs that still wait in the order that they had, whatever it starts or fixes,
+  once older data has been upgraded (src/dispatch.stet).
+- If a job's owner has no older job left, any newer job that's ahead of it has a fixed place
+  (src/proofs/line.stet). Rule 12 follows from these two, but that last step is only tested.
 - A job that those machines could hold can do without any that's down, and a round holds machines for
   no other job (8, src/dispatch.stet and src/round.stet).
 - The timer's change marks as down just the machines whose stored wait has run out. That change and a
-  poll leave every job and share as it was, except that waiting jobs may start (9, src/queue.stet).
+  poll leave every job and share as it was, except that waiting jobs may start, and the others keep
+  their order (9, src/queue.stet).
 - Draining a machine leaves every running job as it was (5, src/queue.stet).
 - Making room for a user's new job forgets only their own jobs that have ended (6, src/queue.stet).
 - Looking up or listing jobs gives a user only their own, unless they're an administrator, and someone
@@ -142,14 +179,19 @@ The last two trust sign-in, and each handler to pass the real caller and send th
 hide how busy the queue is, which anyone can tell from the machines' load and their own jobs' outlooks.
 
 **Checked on every change,** which is refused otherwise: the rules on stored data above, apart from
-the one on the first blocked job. That a user's jobs take at most 50 MB is only checked.
-Each submission checks that its id sorts after all others, so that it joins the back of the line.
+those on the first blocked job and on a user's own order. That a fixed place lasts is checked too. That
+a user's jobs take at most 50 MB is only checked. Each submission checks that its id sorts after all
+others, so that it counts as the newest.
 
 **Only tested:**
 - That a round is run after every event that could let a job start, and is asked about every waiting
   job. So that's rule 4 from one event to the next, and rule 3 in a change that makes another job the
   first or changes the machines. Random events on an uneven cluster are compared with a model that
   tries every choice of machines (src/dispatch.tests).
+- That no place is fixed beyond the first blocked job's, and what an outlook and `GET /usage` show.
+  The same random events, with three users and changing weights, are compared with a slow model of the
+  order (src/order_model.tests).
+- That the first blocked job of older data stays first (src/line.tests).
 - Which outcome a job gets, that its agents are told its other machines, and that a list of jobs
   leaves none out.
 - The expected starts, by playing the queue forward (src/outlook.tests).
@@ -160,9 +202,10 @@ Each submission checks that its id sorts after all others, so that it joins the 
 - When a machine counts as unresponsive, when its wait begins and ends, and that the timer then runs.
 - The quotas, and surviving crashes and disk faults.
 
-`slow/full_queue.py tmp/main` fills the queue to its limits, in about ten minutes. There, on four
-cores, a write took up to about 0.25 s, and reading expected starts up to about 0.5 s. Each report runs
-a round, which usually takes about 10 ms, since it skips any job that's no smaller than one that has
-to wait. If each job in a full line is smaller than all before it, none is skipped, and the reports of
-a 1,000-machine job can hold up other writes for about a minute. When 999 machines died at once with
-such a line, each was down within 0.7 s of its wait running out.
+`slow/full_queue.py tmp/main` fills the queue to its limits, in about fifteen minutes. There, on four
+cores, a write took up to about 0.25 s, and reading expected starts usually up to about 0.3 s, or 1 s
+when 40 users shared one core. Each report runs a round, which usually takes 10 to 25 ms, since it skips
+any job that's no smaller than one that has to wait. If each job in a full line is smaller than all
+before it, none is skipped, and the reports of a 1,000-machine job can hold up other writes for about a
+minute. When 999 machines died at once with such a line, each was down within 0.7 s of its wait running
+out.
