@@ -80,10 +80,6 @@ pub fn fix_places(edit state: State, front: [Waiting]) {
   claim if (old state).is_valid() and has_own_in_order(front, old state) { state.is_valid() }
 
   last = state.fixed_places.all().values().max() else 0
-  prove every id: Text {
-    if state.fixed_places.row(id) is some(place) { place <= last }
-  }
-
   for at, job in front {
     invariant only_fixes(old state, state) and fixes(old state, state, front[..at])
     invariant every id: Text {

@@ -397,8 +397,6 @@ pub fn note_poll(edit state: State, name: Str, now: Moment) {
 
   was_responsive = is_responsive(state, name)
   hear_from(edit state, name, now)
-  proof first_stays_fixed(old state, state)
-  proof kept_if_nothing_is_taken(old state, state, now)
   if (is_responsive(state, name) and not was_responsive) or is_round_due(state, now) {
     state.polled_round_at = now
     prove takes_nothing(old state, state)

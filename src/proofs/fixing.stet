@@ -45,7 +45,6 @@ proof fn front_has_own_in_order(
       }
     } by {
       own_jobs_stay_in_order(before, older, line[j].id)
-      comes_earlier(before, line, older, j)
     }
   }
 }
@@ -54,10 +53,6 @@ proof fn comes_earlier(state: State, line: [Waiting], id: Text, at: Int) {
   require state.is_valid() and has_each_job(line, state) and is_in_order(line, state)
   require 0 <= at < line.size and state.waits(id) and state.is_ahead(id, line[at].id)
   claim any i in 0..at { line[i].id == id }
-
-  one_is_ahead(state, id, line[at].id)
-  prove any i in 0..line.size { line[i].id == id }
-  prove every i in at..line.size { line[i].id != id }
 }
 
 proof fn first_is_fixed(
@@ -79,13 +74,6 @@ proof fn first_is_fixed(
   if before.is_valid() {
     prove every id: Text { after.could_hold(id) == is_in_line(started, id) } by {
       if after.jobs.row(id) is some(job) { same_machines_for(after, job.need.share) }
-    }
-
-    if first_blocked is some(at) {
-      prove front_of(line, first_blocked)[at].id == line[at].id
-      prove after.could_hold(line[at].id) and after.fixed_places.row(line[at].id) is not none
-    } else {
-      prove every id: Text { not is_in_line(started, id) }
     }
   }
 }
@@ -152,6 +140,7 @@ proof fn promise_is_kept(
   prove every earlier: State {
     if before.is_valid() and takes_nothing(earlier, before) { keeps_promise(earlier, after, now) }
   } by {
+    // The promise is carried through the caller's edit, and then through each step of the round.
     kept_if_nothing_is_taken(earlier, before, now)
     kept_in_turn(earlier, before, upgraded, now)
     kept_in_turn(earlier, upgraded, started, now)

@@ -47,17 +47,9 @@ proof fn backlog_is_total(state: State, ids: [Text], at: Int, owner: Text) {
 
   spec all = state.job_ids()
   spec older = all.filter(id => id < ids[at] and state.jobs.row(id)?.ended_at is none)
-  prove all.strictly_sorted((a, b) => a < b)
   prove older.strictly_sorted((a, b) => a < b)
-  prove every id in older { ids[..at].has(id) }
   prove every id in ids[..at] { all.has(id) }
-  prove every id in ids[..at] { older.has(id) }
   same_members_sorted(older, ids[..at], (a, b) => a < b)
-  prove state.backlog_of(ids[at], owner) == older.sum(id => state.cores_counted(id, owner))
-}
-
-proof fn backlog_is_not_negative(state: State, id: Text, owner: Text) {
-  claim state.backlog_of(id, owner) >= 0
 }
 
 // Rounding a turn down changes no comparison.
@@ -65,13 +57,8 @@ proof fn turns_are_exact(a: Int, a_weight: Int, b: Int, b_weight: Int) {
   require a >= 0 and b >= 0 and 1 <= a_weight <= 100 and 1 <= b_weight <= 100
   claim (a * 10_000 / a_weight < b * 10_000 / b_weight) == (a * b_weight < b * a_weight)
 
-  spec (first, second) = (a * 10_000 / a_weight, b * 10_000 / b_weight)
-  spec both = a_weight * b_weight
-  prove 1 <= both <= 10_000
   scaled_turn(a, a_weight, b_weight)
   scaled_turn(b, b_weight, a_weight)
-  prove if first < second { (first + 1) * both <= second * both }
-  prove if first >= second { first * both >= second * both }
 }
 
 proof fn scaled_turn(backlog: Int, weight: Int, other: Int) {
@@ -79,8 +66,6 @@ proof fn scaled_turn(backlog: Int, weight: Int, other: Int) {
 
   spec turn = backlog * 10_000 / weight
   claim turn * (weight * other) <= 10_000 * (backlog * other) < (turn + 1) * (weight * other)
-
-  prove turn * weight <= backlog * 10_000 < (turn + 1) * weight
 }
 
 proof fn sorted_into_order(line: [Waiting], by_age: [Waiting], state: State) {
@@ -92,7 +77,6 @@ proof fn sorted_into_order(line: [Waiting], by_age: [Waiting], state: State) {
 
   claim has_each_job(line, state) and is_in_order(line, state)
 
-  prove every entry in line { describes(entry, state) }
   prove every j in 0..line.size {
     every i in 0..j {
       state.is_ahead(line[i].id, line[j].id) and line[i].id != line[j].id
@@ -117,8 +101,6 @@ proof fn standing_is_order(a: Waiting, b: Waiting, state: State) {
   require describes(a, state) and describes(b, state) and stands_before(a, b)
   claim state.is_ahead(a.id, b.id) and a.id != b.id
 
-  backlog_is_not_negative(state, a.id, a.owner)
-  backlog_is_not_negative(state, b.id, b.owner)
   turns_are_exact(a.backlog, a.weight, b.backlog, b.weight)
   turns_are_exact(b.backlog, b.weight, a.backlog, a.weight)
 }
@@ -127,12 +109,6 @@ proof fn standing_is_order(a: Waiting, b: Waiting, state: State) {
 pub proof fn own_jobs_stay_in_order(state: State, older: Text, newer: Text) {
   require state.is_valid() and state.are_own_in_line(older, newer)
   claim state.is_ahead(older, newer) and not state.is_ahead(newer, older)
-
-  if state.jobs.row(older)?.owner is some(owner) {
-    prove state.backlog_of(older, owner) <= state.backlog_of(newer, owner)
-    prove state.has_earlier_turn(older, newer)
-    one_is_ahead(state, older, newer)
-  }
 }
 
 // Half of rule 12. Once a job's owner has no older job left, a newer job is only ahead of it if
@@ -149,9 +125,6 @@ pub proof fn first_of_user_is_not_passed(state: State, id: Text, newer: Text) {
   }
 
   claim if state.is_ahead(newer, id) { state.fixed_places.row(newer) is not none }
-
-  if state.jobs.row(id)?.owner is some(owner) { prove state.backlog_of(id, owner) == 0 }
-  if state.jobs.row(newer)?.owner is some(owner) { backlog_is_not_negative(state, newer, owner) }
 }
 
 pub proof fn one_is_ahead(state: State, a: Text, b: Text) {
@@ -188,11 +161,6 @@ pub proof fn same_turns(before: State, after: State) {
   }
 
   spec (was, ids) = (before.job_ids(), after.job_ids())
-  prove was.strictly_sorted((a, b) => a < b) and ids.strictly_sorted((a, b) => a < b)
-  prove every id in was { after.jobs.row(id) is not none }
-  prove every id in was { ids.has(id) }
-  prove every id in ids { before.jobs.row(id) is not none }
-  prove every id in ids { was.has(id) }
   same_members_sorted(was, ids, (a, b) => a < b)
   prove every id: Text {
     every owner: Text { after.backlog_of(id, owner) == before.backlog_of(id, owner) }
