@@ -40,10 +40,11 @@ None.
 - A backlog counts an older waiting job whatever it's waiting for. It counts a started job's cores on
   each machine until that share is freed, even if the job is stopping or the machine is out of
   service. Memory, time limits and past use don't count.
-- A place stays fixed until its job starts or is canceled, through restarts, changes of weight, and
-  machines coming and going. Newly fixed places keep their order, behind those fixed earlier.
-- A weight belongs to an account, and any account may be given one, including an administrator's. It
-  applies at once to jobs that are already waiting. A new account begins at 10, whatever its name.
+- A fixed place lasts through restarts, changes of weight, and machines coming and going. Newly fixed
+  places keep their order, behind those fixed earlier.
+- A job that lacks machines in service has its place fixed only once it, or a job behind it, is the
+  first blocked job. Until then, other users' jobs may move ahead of it as they would of any other.
+- A new account's weight is 10, even if it has a removed account's name.
 - In older data every weight is 10, and the job that was first blocked when the oldest came first
   stays first. Its place is fixed, as are those of the jobs ahead of it. If the disk is full as the
   data is opened, that's saved with the first change that can be, for the line as that change leaves it.
