@@ -202,10 +202,9 @@ others, so that it counts as the newest.
 - When a machine counts as unresponsive, when its wait begins and ends, and that the timer then runs.
 - The quotas, and surviving crashes and disk faults.
 
-`slow/full_queue.py tmp/main` fills the queue to its limits, in about fifteen minutes. There, on four
-cores, a write took up to about 0.25 s, and reading expected starts usually up to about 0.3 s, or 1 s
-when 40 users shared one core. Each report runs a round, which usually takes 10 to 25 ms, since it skips
-any job that's no smaller than one that has to wait. If each job in a full line is smaller than all
-before it, none is skipped, and the reports of a 1,000-machine job can hold up other writes for about a
-minute. When 999 machines died at once with such a line, each was down within 0.7 s of its wait running
-out.
+`slow/full_queue.py tmp/main` fills the queue to its limits, in about ten minutes. There, on four cores,
+a write took up to about 0.25 s, and reading expected starts usually up to about 0.3 s, or 0.7 s when 40
+users shared one core. Each report runs a round, which usually takes 10 to 25 ms, since it skips any job
+that's no smaller than one that has to wait. If each job in a full line is smaller than all before it,
+none is skipped, and the reports of a 1,000-machine job can hold up other writes for about a minute.
+When 999 machines died at once with such a line, each was down within 0.7 s of its wait running out.
