@@ -1,7 +1,12 @@
 # Notes
 
 ## Open questions
-None.
+- **Should a running job get more time at the first blocked job's expense?** The ticket on limits says
+  that a limit may go up, and doesn't mention rules 3 and 11, so those stand: a longer limit gets 409
+  if it would put back the first blocked job's start. Otherwise a job could jump the line with a short
+  limit and then raise it. The refusal also covers a job that never jumped the line. If that could
+  raise its limit, it would put back a promised start, and could let a long job into the gap before
+  lowering it again. The price is that, on a busy cluster, a running job often can't get more time.
 
 ## Rules that must always hold
 1. A machine is never assigned more cores or memory than it has.
@@ -16,10 +21,15 @@ None.
 9. A machine going down, or coming back, never costs a job its place in line, and never stops or
    restarts a running one.
 10. Only an administrator can set someone else's password.
-11. No submission, ending job or change of weight ever puts another job ahead of the first blocked
-    job, or puts back its start.
+11. No submission, ending job, or change of a weight or a limit ever puts another job ahead of the
+    first blocked job, or puts back its start.
 12. Once a waiting job's owner has no older job left, no newer job ever moves ahead of it in line.
 13. A user's own waiting jobs always stand in the order submitted.
+14. Only a job's owner or an administrator can change its limit.
+15. Changing a limit never costs a job its place in line, never restarts it, and never changes its
+    command, machines, cores or memory.
+16. While a job is running, every machine that still has it is told the same `stop_at`: its start plus
+    the limit that the job shows.
 
 ## Other rules
 - A machine is unresponsive until its first poll. It's unresponsive again after 90 to 120 seconds
@@ -54,6 +64,11 @@ None.
   even if that costs it its turn.
 - The first blocked job may rely on a job that's due to stop, but hasn't been reported.
 - A time limit counts from the job's assignment, and not from its launch.
+- A longer limit may put back any waiting job but the first blocked one. That one is protected from
+  administrators too, and even while it needs an unresponsive machine and shows no expected start.
+- A shorter limit may bring the first blocked job's start forward, and then can't be raised back.
+- A longer limit isn't new work, so a job on a draining or down machine may have one.
+- If an agent misses a longer limit, and stops the job at the old `stop_at`, the job has `failed`.
 - A job's share of a machine is freed only by that machine's report, or by removing the machine. So
   an agent that reports late does delay the first blocked job.
 - If a gap opens only because the clock was set back, or because a job has passed its limit
