@@ -15,6 +15,7 @@ pub fn add_routes(edit router: http.Router<Text>) {
   router.read("GET /jobs", list)
   router.read("GET /jobs/:id", show)
   router.write("POST /jobs/:id/cancel", cancel)
+  router.write("POST /jobs/:id/limit", set_limit)
   router.background(() => {
     timers.when_due(
       database,
@@ -164,6 +165,17 @@ fn cancel(caller: SignedIn<Text>, request: Request, id: Str) -> Response {
     viewer = Viewer(tx.user_id, tx.role)
     _ = job_for(state, viewer, id)
     queue.cancel(edit state, id, tx.now)
+    http.json_of(200, view(id, job_for(state, viewer, id), tx.now))
+  })
+}
+
+data NewLimit is Json { limit_seconds: Seconds }
+
+fn set_limit(caller: SignedIn<Text>, request: Request, id: Str, new: NewLimit) -> Response {
+  database.write(request, caller, (state, tx) => {
+    viewer = Viewer(tx.user_id, tx.role)
+    _ = job_for(state, viewer, id)
+    queue.set_limit(edit state, id, new.limit_seconds, tx.now)
     http.json_of(200, view(id, job_for(state, viewer, id), tx.now))
   })
 }

@@ -546,9 +546,10 @@ fn with_cluster(scene: fn()) {
 fn set_up_user(name: Str, job_cores: [Int]) -> Customer {
   root = log_in("root")
   (user, spare) = (add_user(root, name), log_in(name))
-  for cores in job_cores {
-    _ = user.post("/jobs", job_body(1, cores, 60, "make {name}"))
-  }
+  ids = job_cores.map(
+    cores => user.post("/jobs", job_body(1, cores, 60, "make {name}")).text_at("id")
+  )
+  expect set_limit(user, ids[ids.size - 1], 90).status() == 200
 
   Customer {
     people: [user],
@@ -714,13 +715,14 @@ test "nobody but its owner, its agent and the administrators can tell what a job
     (ann, bo) = (add_user(root, "ann"), add_user(root, "bo"))
     m2 = add_machine(root, "m2")
     _ = (submit(bo, 1, 4, 600), add_machine(root, "m1"))
-    _ = worlds.secretly_either(
+    secret = worlds.secretly_either(
       owner: ann,
       outsiders: [bo, m2, anonymous()],
       () => ann.post("/jobs", job_body(machines, 4, 600, "pay the bonuses")),
       () => ann.post("/jobs", job_body(machines, 4, 600, "plan the layoffs")),
     )
     _ = (submit(bo, 1, 4, 900), poll(m2))
+    for outsider in [bo, m2, anonymous()] { _ = set_limit(outsider, secret.text_at("id"), 60) }
   })
 }
 
@@ -1451,5 +1453,54 @@ test "when a report, a submission and a new weight come at once, the first block
     for index, id in [it.id("B1"), newcomer, it.id("A4"), it.id("A5"), it.id("B2")] {
       expect it.root.get("/jobs/{id}").int_at("outlook.place_in_line") == index + 1
     }
+  })
+}
+
+fn set_limit(caller: TestClient, id: Str, seconds: Int) -> Reply {
+  caller.post("/jobs/{id}/limit", json.object().put("limit_seconds", seconds).finish())
+}
+
+// The job's owner asks.
+fn Sharing.set_limit(self, name: Str, seconds: Int) -> Reply {
+  set_limit(@users[name[0] - 'A'], @id(name), seconds)
+}
+
+// What each of the machine's assignments says to do, and when to stop.
+fn Sharing.orders(self, machine: Size) -> List<(Text, Moment)> {
+  work = poll(@agents[machine])
+  List.filled_by(work.int_at("assignments.size"), i => {
+    (work.text_at("assignments.{i}.action"), time_at(work, "assignments.{i}.stop_at"))
+  })
+}
+
+test "a waiting job starts at once if its new limit lets it fill a gap" {
+  with_server(() => {
+    var it = Sharing(machines: 1)
+    it.add("A1", 2)
+    it.add("B1", 4, 600)
+    it.add("C1", 2, 7_200)
+    expect it.line() == "B1* (0), C1 (0)" and it.reasons("C1") == "would_delay_first"
+
+    expect it.set_limit("C1", 5_000).int_at("limit_seconds") == 5_000
+    expect it.line() == "B1* (0), C1 (0)" and it.reasons("C1") == "would_delay_first"
+
+    reply = it.set_limit("C1", 600)
+    expect reply.status() == 200 and reply.text_at("status") == "running"
+    expect it.orders(0) == [("run", it.stop_of("A1")), ("run", time_at(reply, "started_at") + 600s)]
+  })
+}
+
+test "a waiting job keeps its place, fixed or not, whatever its limit" {
+  with_server(() => {
+    it = ann_then_bo()
+    for name, seconds in Map.of_pairs([("A3", 7_776_000), ("B1", 1), ("A4", 3_600), ("A5", 9)]) {
+      expect it.set_limit(name, seconds).text_at("status") == "waiting"
+      power_loss()
+      start([])
+      expect it.job(name).int_at("limit_seconds") == seconds
+      expect it.line() == "A3* (4), B1 (0), B2 (2), A4 (6), A5 (8)"
+    }
+
+    expect cancel(it.root, it.id("A5")).status() == 200 and it.set_limit("A5", 9).status() == 409
   })
 }

@@ -5,7 +5,7 @@ import ./line { keeps_order, upgrade_line }
 import ./promise {
   fixes_nothing, holds_no_more, keeps_promise, kept_if_nothing_is_taken, takes_nothing,
 }
-import ./resources { Resources }
+import ./resources { Resources, Seconds }
 import ./state {
   everyone, first_stays_fixed, Job, Machine, max_bytes_per_user, Outcome, State, Weight,
 }
@@ -104,6 +104,19 @@ pub fn cancel(edit state: State, id: Str, now: Moment) {
   }
 
   cut_short(edit state, id, :canceled, now)
+  dispatch(edit state, now)
+}
+
+pub fn set_limit(edit state: State, id: Str, limit: Seconds, now: Moment) {
+  job = error.found(state.jobs.get(id))
+  if job.should_stop(now) {
+    fail error.conflict("The job is stopping or has ended.", code: "over")
+  }
+
+  if job.run is not none { fail error.conflict("The job has started.", code: "started") }
+  if limit == job.need.limit_seconds { return }
+
+  state.jobs.put(id, job.with_limit(limit))
   dispatch(edit state, now)
 }
 

@@ -5,7 +5,7 @@ import error
 import server/saved_state { Tx }
 import server/store
 import ./promise { keeps_promise, kept_if_nothing_is_taken }
-import ./resources { Need, Resources }
+import ./resources { Need, Resources, Seconds }
 
 pub const admin_role = 1
 
@@ -65,6 +65,10 @@ pub fn Job.is_waiting(self) -> Bool { @run is none and @outcome is none }
 
 pub fn Job.should_stop(self, now: Moment) -> Bool {
   @outcome is not none or (@run is some(run) and now >= @need.deadline(run.started_at))
+}
+
+pub fn Job.with_limit(self, limit_seconds: Seconds) -> Job {
+  Job { ..self, need: Need { ..@need, limit_seconds } }
 }
 
 const ended_jobs_kept = 2_160h  // 90 days
@@ -254,13 +258,27 @@ pub State is saved_state.Stored {
 
     as_submitted = jobs.all_changes(before.jobs, (_, was, now) => match (was, now) {
       (none, some(job)) => job.owner == tx.user_id
-      (some(a), some(b)) => a.owner == b.owner and a.command == b.command and a.need == b.need
+      (some(a), some(b)) => a.owner == b.owner
+        and a.command == b.command
+        and b.need == Need { ..a.need, limit_seconds: b.need.limit_seconds }
       (_, none) => was?.ended_at is not none
     })
 
     tx.guard_rule(
-      "a job stays as its owner submitted it, and is kept until it has ended",
+      "a job stays as its owner submitted it, but for its limit, and is kept until it has ended",
       as_submitted,
+    )
+
+    limited_by_owner = jobs.all_changes(before.jobs, (_, was, now) => match (was, now) {
+      (some(a), some(b)) if a.need.limit_seconds != b.need.limit_seconds => {
+        (a.owner == tx.user_id or tx.role >= admin_role) and not a.should_stop(tx.now)
+      }
+      _ => true
+    })
+
+    tx.guard_rule(
+      "only its owner or an administrator changes a job's limit, and not once it should stop",
+      limited_by_owner,
     )
 
     // An older build may have saved more, which then mustn't grow.
@@ -393,6 +411,7 @@ pub State is saved_state.Stored {
       proved require if before.is_valid() { freed_by_agent }  // 5 and 7
       proved require if before.is_valid() { reported_by_agent }  // 7
       proved require if before.is_valid() { lost_with_machine }  // 5 and 7
+      proved require if before.is_valid() { limited_by_owner }  // 14
 
       // 11
       proved require if before.is_valid() and before.has_first_fixed() { after.has_first_fixed() }

@@ -60,6 +60,31 @@ test "a job stays as its owner submitted it" {
     .contains("its owner")
 }
 
+test "a job keeps its machines, cores and memory" {
+  changed = each(need(1, 2, 60), need(2, 3, 60), Need { ..need(2, 2, 60), share: share(2, 2) })
+  expect broken_by(state => _ = state.jobs.update("b", job => { job.need = changed }))
+    .contains("submitted it")
+}
+
+fn set_limit(edit state: State, id: Str, seconds: Seconds) {
+  _ = state.jobs.update(id, job => { job.need.limit_seconds = seconds })
+}
+
+test "only its owner or an administrator changes a job's limit" {
+  (user, role) = each(("ann", 0), ("root", admin_role), ("bo", 0), ("machine:m1", 0), ("", 0))
+  broken = broken_by(state => set_limit(edit state, "b", 90), user, role)
+  expect if user is "ann" | "root" { broken == "" } else { broken.contains("a job's limit") }
+}
+
+test "a job's limit is final once it should stop" {
+  var before = sample(), tx = saved_state.fake_tx("ann", at(60))
+  _ = before.jobs.update("b", job => { job.outcome = :canceled })
+  var after = copy before
+  set_limit(edit after, each("a", "b"), 90)
+  saved_state.run_rules(before, after, edit tx)
+  expect tx.broken_rule is some(rule) and rule.text().contains("once it should stop")
+}
+
 test "a machine is never assigned more than it has" {
   expect broken_by(state => start(edit state, "b", ["m1", "m2"])).contains("more than it has")
   expect broken_by(state => start(edit state, "b", ["m2", "m3"])).contains("more than it has")
