@@ -12,7 +12,7 @@ import ./promise {
   in_service, is_first, is_in_line, keeps_promise, kept_in_turn, takes_nothing,
 }
 import ./reservation {
-  Reservation, could_start, count_large, count_ready, has_enough, is_earliest, shortfall,
+  Reservation, could_start, count_large, count_ready, has_enough, is_earliest, reserve, shortfall,
 }
 import ./resources { Need, Resources }
 import ./round { Round, is_held }
@@ -143,6 +143,22 @@ spec fn needs_no_down_machine(state: State, need: Need) -> Bool {
 
 spec fn is_start(was: Job, job: Job, now: Moment) -> Bool {
   was.is_waiting() and job.run?.started_at == now and job == Job { ..was, run: job.run }
+}
+
+// The start that the first blocked job is promised, if there is such a job.
+pub fn first_reservation(state: State, now: Moment) -> Reservation? {
+  (nodes, line) = (nodes_in_service(state), waiting_line(state))
+  first = try line.find_where(job => {
+    nodes.count(node => node.capacity.covers(job.need.share)) >= job.need.machines
+  })
+
+  reserve(nodes, line[first].need, now)
+}
+
+// Whether the job could no longer start when it was promised.
+pub fn is_put_back(state: State, promised: Reservation, now: Moment) -> Bool {
+  made = reserve(nodes_in_service(state), promised.need, now) else return true
+  made.start > promised.start
 }
 
 pub fn nodes_in_service(state: State) -> List<Node> {

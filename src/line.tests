@@ -1,3 +1,4 @@
+import error
 import ./outlook { outlooks }
 import ./queue
 import ./samples { at, need, share }
@@ -80,4 +81,12 @@ test "turns compare just as the fractions do, even at the largest backlog" {
       expect (turn_of(backlog, a) - turn_of(other, b)).sign() == (backlog * b - other * a).sign()
     }
   }
+}
+
+test "in older data, a longer limit can't put back the job that was first blocked" {
+  var state = older_data([("1a", 1, 60), ("2a", 1, 90), ("3a", 1, 60), ("4b", 1, 60)])
+
+  // By backlog alone this would be first, and it has to wait for both jobs anyway.
+  _ = state.jobs.update("4b", job => { job.need = need(1, 4, 60) })
+  expect queue.set_limit(edit state, "1a", 61, at(0)) fails error.Error { status: 409, .. }
 }

@@ -1,6 +1,6 @@
 // What each event does to the stored queue. Each function is given the time, and uses no port.
 import error
-import ./dispatch { dispatch, fixing_keeps_promise, only_starts }
+import ./dispatch { dispatch, first_reservation, fixing_keeps_promise, is_put_back, only_starts }
 import ./line { keeps_order, upgrade_line }
 import ./promise {
   fixes_nothing, holds_no_more, keeps_promise, kept_if_nothing_is_taken, takes_nothing,
@@ -113,11 +113,37 @@ pub fn set_limit(edit state: State, id: Str, limit: Seconds, now: Moment) {
     fail error.conflict("The job is stopping or has ended.", code: "over")
   }
 
-  if job.run is not none { fail error.conflict("The job has started.", code: "started") }
   if limit == job.need.limit_seconds { return }
+  if job.with_limit(limit).should_stop(now) {
+    fail error.conflict(
+      "That limit has already run out. To stop the job, cancel it.",
+      code: "limit_passed",
+    )
+  }
 
-  state.jobs.put(id, job.with_limit(limit))
+  // Older data has the right job first only once it's been upgraded.
+  upgrade_line(edit state)
+  promised = first_reservation(state, now)
+  save_limit(edit state, id, limit)
+
+  // Rules 3 and 11. The store discards the edits of a change that fails.
+  if promised is some(made) and is_put_back(state, made, now) {
+    fail error.conflict(
+      "Running to that limit would delay the job that's first in line.",
+      code: "would_delay_first",
+    )
+  }
+
   dispatch(edit state, now)
+}
+
+fn save_limit(edit state: State, id: Str, limit: Seconds) {
+  job = (state.jobs.get(id) else panic("it was just found")).with_limit(limit)
+  state.jobs.put(id, job)
+  stop_at = job.deadline() else return
+  for key in state.assignments.all_with_key(it => it.job, id).keys() {
+    _ = state.assignments.update(key, held => { held.stop_at = stop_at })
+  }
 }
 
 // Cancels their jobs and forgets their weight. It dispatches only at the end, so that none of these

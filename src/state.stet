@@ -67,6 +67,9 @@ pub fn Job.should_stop(self, now: Moment) -> Bool {
   @outcome is not none or (@run is some(run) and now >= @need.deadline(run.started_at))
 }
 
+// When its limit runs out, if it has started.
+pub fn Job.deadline(self) -> Moment? { @run.map(run => @need.deadline(run.started_at)) }
+
 pub fn Job.with_limit(self, limit_seconds: Seconds) -> Job {
   Job { ..self, need: Need { ..@need, limit_seconds } }
 }
@@ -219,6 +222,10 @@ fn State.has_outcome(self, id: Str) -> Bool {
   @jobs.read(id, job => job.outcome is not none) == true
 }
 
+fn State.is_deadline(self, id: Str, time: Moment?) -> Bool {
+  @jobs.read(id, job => job.deadline() == time) == true
+}
+
 pub State is saved_state.Stored {
   keeps_members = true
 
@@ -309,7 +316,9 @@ pub State is saved_state.Stored {
       before.assignments,
       ((_, id), was, now) => match (was, now) {
         (_, none) => true
-        (some(a), some(b)) => a.share == b.share and b.stop_at <= a.stop_at
+        (some(a), some(b)) => a.share == b.share
+          and (b.stop_at <= a.stop_at
+            or (after.is_deadline(id, b.stop_at) and not before.has_outcome(id)))
         (none, some(new)) => not before.has_started(id)
           and after.has_started(id)
           and jobs.read(id, job => job.need.share) == new.share
@@ -319,10 +328,24 @@ pub State is saved_state.Stored {
     tx.guard_rule("a job is given what it asked for as it starts, and no more later", only_at_start)
 
     keeps_its_time = assignments.all_changes(before.assignments, ((_, id), was, now) => {
-      was is none or now is none or was?.stop_at == now?.stop_at or after.has_outcome(id)
+      was is none
+        or now is none
+        or was?.stop_at == now?.stop_at
+        or after.has_outcome(id)
+        or after.is_deadline(id, now?.stop_at)
     })
 
     tx.guard_rule("a job keeps its full time until it has an outcome", keeps_its_time)
+
+    moves_together = jobs.all_changes(before.jobs, (id, was, now) => {
+      was?.run is none
+        or now is none
+        or was?.need == now?.need
+        or after.machines_of(id)
+          .all(name => after.is_deadline(id, assignments.get((name, id))?.stop_at))
+    })
+
+    tx.guard_rule("a new limit reaches every machine that has the job", moves_together)
 
     spares_draining = assignments.all_changes(before.assignments, ((name, _), was, _) => {
       was is not none or machines.get(name)?.is_draining == false

@@ -85,6 +85,19 @@ test "a job's limit is final once it should stop" {
   expect tx.broken_rule is some(rule) and rule.text().contains("once it should stop")
 }
 
+test "a new limit reaches every machine that has the job" {
+  var before = sample(), tx = saved_state.fake_tx("ann", at(0))
+  add_job(edit before, "c", need(2, 1, 60))
+  start(edit before, "c", ["m1", "m2"])
+  (limit, second) = (each(30, 90), each(30, 60, 90))
+  var after = copy before
+  set_limit(edit after, "c", limit)
+  _ = after.assignments.update(("m1", "c"), held => { held.stop_at = at(limit) })
+  _ = after.assignments.update(("m2", "c"), held => { held.stop_at = at(second) })
+  saved_state.run_rules(before, after, edit tx)
+  expect (tx.broken_rule is none) == (second == limit)
+}
+
 test "a machine is never assigned more than it has" {
   expect broken_by(state => start(edit state, "b", ["m1", "m2"])).contains("more than it has")
   expect broken_by(state => start(edit state, "b", ["m2", "m3"])).contains("more than it has")
