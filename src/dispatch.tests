@@ -1,8 +1,8 @@
-// Checks rules 3, 4, 8, 9 and 11 to 13 in NOTES.md after each of many random events, with a slow
-// model that reads the stored rows, and tries every second at which a task ends, and every set of
-// machines.
+// Checks rules 3, 4, 8, 9, 11 to 13, 15 and 16 in NOTES.md after each of many random events, with a
+// slow model that reads the stored rows, and tries every second at which a task ends, and every set
+// of machines.
 import ./order_model { line_between }
-import ./play { Ask, Event, Extra, Few, Play, Which, opening, outage }
+import ./play { Ask, Event, Extra, Few, Limit, Play, Which, opening, outage }
 import ./resources { Resources }
 
 data Task { job: Text, share: Resources, end: Int }
@@ -102,12 +102,64 @@ fn expect_no_idle_wait(play: Play) {
 }
 
 // The first blocked job stays first until it starts or is canceled, and its start isn't put back.
-fn expect_promise_kept(before: Play, after: Play) {
+fn expect_promise_kept(before: Play, after: Play, event: Event) {
   first = blocked_jobs(before).first() else return
   if after.state.jobs.get(first.id)?.is_waiting() != true { return }
   still_first = blocked_jobs(after).first() else panic("it's still waiting")
   expect still_first.id == first.id
+
+  // A new limit may take one of several silent machines, if another could be ready as soon.
+  if event is :limited(_, _) and first.fits.size > 1 {
+    expect soonest(still_first.fits) <= soonest(first.fits)
+    return
+  }
+
   for index, second in still_first.fits { expect second <= max(first.fits[index], after.now) }
+}
+
+fn soonest(fits: [Int]) -> Int { fits.min() else panic("the machines could hold it") }
+
+// Whether the job may have this limit, going by the ticket and by rule 11.
+fn allows_limit(play: Play, id: Str, seconds: Limit) -> Bool {
+  job = play.state.jobs.get(id) else panic("it's stored")
+  if job.outcome is not none { return false }
+  start = job.run?.started_at.seconds() else return true
+  if start + min(seconds, job.need.limit_seconds) <= play.now { return false }
+
+  first = blocked_jobs(play).first() else return true
+  hosts = hosts_in_service(play.state).map(host => Host {
+    ..host,
+    tasks: host.tasks.map(task => if task.job == id {
+      Task { ..task, end: start + seconds }
+    } else {
+      task
+    }),
+  })
+
+  soonest(first_fits(hosts, first.need, play.now)) <= soonest(first.fits)
+}
+
+// The limit is changed if it may be. Apart from that, and from jobs that start, all is as it was.
+fn expect_only_limit_changed(before: Play, after: Play, id: Str, seconds: Limit) {
+  var expected = copy before
+  if allows_limit(before, id, seconds) {
+    _ = expected.state.jobs.update(id, job => { job.need.limit_seconds = seconds })
+    for key in expected.state.assignments.all().keys().filter(key => key.1 == id) {
+      start = before.state.jobs.get(id)?.run?.started_at else panic("it has a share")
+      _ = expected.state.assignments.update(key, held => { held.stop_at = start + 1s * seconds })
+    }
+  }
+
+  expect_jobs_go_on(expected, after)
+}
+
+fn expect_true_stop_times(play: Play) {
+  for ((_, id), held) in play.state.assignments.all().to_list() {
+    job = play.state.jobs.get(id) else panic("an assignment has its job")
+    if job.outcome is none {
+      expect job.run?.started_at == held.stop_at - 1s * job.need.limit_seconds
+    }
+  }
 }
 
 // Blocked jobs may start, but no job is lost or stopped, and those that had started are as they
@@ -171,8 +223,13 @@ fn play_and_check(events: [Event]) -> Play {
     expect_nobody_overtaken(before, play)
     expect_no_delay(before, play)
     if event is :waits_checked | :polled(_) { expect_jobs_go_on(before, play) }
+    if event is :limited(which, seconds) and before.unended_job(which) is some(id) {
+      expect_only_limit_changed(before, play, id, seconds)
+    }
+
+    expect_true_stop_times(play)
     is_same_cluster = machines_in_service(before) == machines_in_service(play)
-    if is_same_cluster { expect_promise_kept(before, play) }
+    if is_same_cluster { expect_promise_kept(before, play, event) }
 
     // Once the clock is set back, or passes the end of a job that hasn't been reported, a job may
     // wait until the next change, or the first poll of a new second.
@@ -229,6 +286,21 @@ test "as machines go down and come back, no job is delayed, stopped or left wait
 
   returns = dead.map(which => Event.polled(which))
   _ = play_and_check(opening(machines, line) + outage(dead) + events + returns)
+}
+
+test "a limit is refused only if it has to be, and then any job that can start does" (
+  machines: [Extra; 4],
+  line: [Ask; 8],
+  quiet: List<Which>,
+  limits: [(u8, Limit); 8],
+) {
+  set_time_limit(120s)
+
+  silences = quiet.first_items(3).map(which => Event.went_quiet(which))
+  changes = limits.map(((which, seconds)) => Event.limited(which, seconds))
+  _ = play_and_check(
+    opening(machines, line) + changes[..4] + silences + [Event.second_passed] + changes[4..]
+  )
 }
 
 // Random events seldom reach the two cases below.

@@ -1672,3 +1672,40 @@ test "a job on a draining machine may have more time, and fails if its agent mis
     expect it.job("A1").text_at("outcome") == "failed"
   })
 }
+
+test "when two limits and a submission come at once, both machines are told the one that's shown" {
+  with_server(() => {
+    var it = Sharing(machines: 2)
+    it.add("A1", 4, machines: 2)
+    (longer, shorter, next) = simulate(
+      only: [],
+      () => tasks.all(
+        () => it.set_limit("A1", 7_200),
+        () => set_limit(it.root, it.id("A1"), 1_000),
+        () => submit(it.users[1], 1, 4, 600),
+      ),
+    )
+    expect shorter.status() == 200
+    expect longer.status() == 200 or longer.text_at("error") == "would_delay_first"
+    limit = it.job("A1").int_at("limit_seconds")
+    expect limit == 1_000 or (limit == 7_200 and longer.status() == 200)
+    for machine in 0..2 { expect it.orders(machine) == [("run", it.stop_of("A1"))] }
+    expect time_at(it.root.get("/jobs/{next}"), "outlook.expected_start") == it.stop_of("A1")
+  })
+}
+
+test "whatever fails, a new limit reaches the job and all of its machines, or none of them" {
+  with_server(() => {
+    root = log_in("root")
+    agents = [add_machine(root, "m1"), add_machine(root, "m2")]
+    id = submit(root, 2, 4, 3_600)
+    reply = simulate(() => set_limit(root, id, 7_200))
+    job = root.get("/jobs/{id}")
+    limit = job.int_at("limit_seconds")
+    expect limit == 7_200 or (limit == 3_600 and reply.end is not :status(200))
+    for agent in agents {
+      expect time_at(poll(agent), "assignments.0.stop_at")
+        == time_at(job, "started_at") + 1s * limit
+    }
+  })
+}

@@ -7,6 +7,7 @@ import ./state { Job, Machine, State, Weight }
 
 pub type Few = Int where 1 <= it <= 3
 pub type Which = Int where 0 <= it <= 3
+pub type Limit = Int where 1 <= it <= 5
 
 pub data Ask { machines: Few, cores: Few, memory: Few, seconds: Few, user: Few }
 pub data Extra { cores: Few, memory: Few }  // what a machine has beyond one of each
@@ -16,6 +17,7 @@ pub type Event =
   | reported(Which, exit_code: Few)  // whether or not it's due
   | reported_due(Which)
   | canceled(Which)
+  | limited(job: u8, Limit)
   | user_removed
   | weighed(user: Few, Weight)
   | polled(Which)
@@ -51,6 +53,11 @@ fn pick(parts: [(Text, Text)], which: Which) -> (Text, Text)? {
   if parts.is_empty() { none } else { parts[which % parts.size] }
 }
 
+pub fn Play.unended_job(self, which: u8) -> Text? {
+  ids = @state.jobs.all().keys().filter(id => @state.jobs.get(id)?.ended_at is none)
+  if ids.is_empty() { none } else { ids[Int(which) % ids.size] }
+}
+
 // Each event is at most one change, as one request or one timer would make.
 pub fn Play.apply(edit self, event: Event) {
   now = at(@now)
@@ -65,6 +72,14 @@ pub fn Play.apply(edit self, event: Event) {
     :canceled(which) => {
       live = @state.jobs.all().to_list().filter(((_, job)) => job.outcome is none)
       if live.get(which) is some((id, _)) { queue.cancel(edit @state, id, now) }
+    }
+    :limited(which, seconds) => if @unended_job(which) is some(id) {
+      // As in the store, a change that fails is discarded.
+      saved = copy @state
+      queue.set_limit(edit @state, id, seconds, now) catch e {
+        expect e.status == 409
+        @state = saved
+      }
     }
     :user_removed => queue.remove_user(edit @state, "u1", now)
     :weighed(user, weight) => queue.set_weight(edit @state, "u{user}", weight, now)
