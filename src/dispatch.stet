@@ -147,17 +147,41 @@ spec fn is_start(was: Job, job: Job, now: Moment) -> Bool {
 
 // The start that the first blocked job is promised, if there is such a job.
 pub fn first_reservation(state: State, now: Moment) -> Reservation? {
+  claim every id: Text {
+    if state.is_valid() and is_first(state, id) {
+      result is some(made)
+        and state.jobs.row(id)?.need == made.need
+        and is_soonest(state, made, now)
+    }
+  }
+
   (nodes, line) = (nodes_in_service(state), waiting_line(state))
+  prove every id: Text {
+    if state.is_valid() and is_first(state, id) {
+      line.find_where(job => has_enough(nodes, job.need)) is some(at) and line[at].id == id
+    }
+  } by {
+    first_is_found(state, nodes, line, id)
+  }
+
   first = try line.find_where(job => {
     nodes.count(node => node.capacity.covers(job.need.share)) >= job.need.machines
   })
 
-  reserve(nodes, line[first].need, now)
+  made = try reserve(nodes, line[first].need, now)
+  proof earliest_is_soonest(nodes, state, made, now)
+  made
 }
 
 // Whether the job could no longer start when it was promised.
 pub fn is_put_back(state: State, promised: Reservation, now: Moment) -> Bool {
-  made = reserve(nodes_in_service(state), promised.need, now) else return true
+  claim every time: Moment {
+    if not result and time >= promised.start { can_start(state, promised.need, time) }
+  }
+
+  nodes = nodes_in_service(state)
+  made = reserve(nodes, promised.need, now) else return true
+  proof earliest_is_soonest(nodes, state, made, now)
   made.start > promised.start
 }
 

@@ -1,13 +1,16 @@
 // What each event does to the stored queue. Each function is given the time, and uses no port.
+part proofs/limit
+
 import error
 import ./dispatch { dispatch, first_reservation, fixing_keeps_promise, is_put_back, only_starts }
-import ./line { keeps_order, upgrade_line }
+import ./line { counts_the_same, keeps_order, only_fixes, same_turns, upgrade_line }
 import ./promise {
-  fixes_nothing, holds_no_more, keeps_promise, kept_if_nothing_is_taken, takes_nothing,
+  can_start, fixes_nothing, holds_no_more, in_service, is_first, is_in_line, keeps_promise,
+  kept_in_turn, kept_if_nothing_is_taken, takes_nothing,
 }
-import ./resources { Resources, Seconds }
+import ./resources { Need, Resources, Seconds }
 import ./state {
-  everyone, first_stays_fixed, Job, Machine, max_bytes_per_user, Outcome, State, Weight,
+  Assignment, everyone, first_stays_fixed, Job, Machine, max_bytes_per_user, Outcome, State, Weight,
 }
 
 // These limit the jobs that haven't ended, counting each once for every machine that it needs. That
@@ -108,6 +111,20 @@ pub fn cancel(edit state: State, id: Str, now: Moment) {
 }
 
 pub fn set_limit(edit state: State, id: Str, limit: Seconds, now: Moment) {
+  claim if succeeds and (old state).is_valid() { keeps_promise(old state, state, now) }
+
+  // Rule 15.
+  claim if succeeds and (old state).is_valid() and (old state).is_line_upgraded {
+    keeps_order(old state, state)
+  }
+
+  claim if succeeds and (old state).is_valid() {
+    (old state).jobs.row(id) is some(was)
+      and state.jobs.row(id) is some(job)
+      and job
+        == Job { ..was, need: Need { ..was.need, limit_seconds: limit }, run: was.run else job.run }
+  }
+
   job = error.found(state.jobs.get(id))
   if job.should_stop(now) {
     fail error.conflict("The job is stopping or has ended.", code: "over")
@@ -123,6 +140,7 @@ pub fn set_limit(edit state: State, id: Str, limit: Seconds, now: Moment) {
 
   // Older data has the right job first only once it's been upgraded.
   upgrade_line(edit state)
+  spec upgraded = state
   promised = first_reservation(state, now)
   save_limit(edit state, id, limit)
 
@@ -134,14 +152,28 @@ pub fn set_limit(edit state: State, id: Str, limit: Seconds, now: Moment) {
     )
   }
 
+  spec edited = state
+  proof limit_disturbs_nothing(upgraded, edited, id, limit, now)
   dispatch(edit state, now)
+  proof limit_keeps_line(old state, upgraded, edited, state, id, limit, now)
 }
 
 fn save_limit(edit state: State, id: Str, limit: Seconds) {
+  claim if (old state).is_valid() { only_sets_limit(old state, state, id, limit) }
+  claim holds_the_same(old state, state)
+
   job = (state.jobs.get(id) else panic("it was just found")).with_limit(limit)
   state.jobs.put(id, job)
   stop_at = job.deadline() else return
-  for key in state.assignments.all_with_key(it => it.job, id).keys() {
+  keys = state.assignments.all_with_key(it => it.job, id).keys()
+  for done, key in keys {
+    invariant holds_the_same(old state, state)
+    invariant every other: (Text, Text) {
+      was = (old state).assignments.row(other)
+      state.assignments.row(other)
+        == if keys[..done].has(other) { stopping_at(was, stop_at) } else { was }
+    }
+
     _ = state.assignments.update(key, held => { held.stop_at = stop_at })
   }
 }

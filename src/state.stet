@@ -440,6 +440,11 @@ pub State is saved_state.Stored {
       proved require if before.is_valid() and before.has_first_fixed() { after.has_first_fixed() }
       proved require if before.is_valid() { spares_down }
       proved require if before.is_valid() { down_while_silent }
+
+      // 16
+      proved require if before.is_valid() and before.has_true_stop_times() {
+        after.has_true_stop_times()
+      }
     }
   }
 }

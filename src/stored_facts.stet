@@ -85,6 +85,19 @@ pub spec fn State.fits_machines(self) -> Bool {
   }
 }
 
+// Until a job has an outcome, each of its shares is due to stop at its start plus its limit.
+pub spec fn State.has_true_stop_times(self) -> Bool {
+  every name: Text {
+    every id: Text {
+      if @assignments.row((name, id)) is some(held)
+          and @jobs.row(id) is some(job)
+          and job.outcome is none {
+        job.run is some(run) and held.stop_at == run.started_at + 1s * job.need.limit_seconds
+      }
+    }
+  }
+}
+
 // What's true of the stored data between changes. The proofs of the rules below start from this.
 pub spec fn State.is_valid(self) -> Bool {
   every name: Text {
@@ -165,6 +178,7 @@ pub spec fn are_started_whole(before: State, after: State) -> Bool {
 
 pub proof fn new_state_is_valid() {
   claim State {}.is_valid() and State {}.fits_machines() and State {}.has_first_fixed()
+  claim State {}.has_true_stop_times()
 }
 
 // A change that leaves the line and the machines in service alone needs no round of scheduling.

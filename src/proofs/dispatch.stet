@@ -124,6 +124,26 @@ proof fn starts_no_later(before: State, after: State, loaded: [Node], round: Rou
   }
 }
 
+// `is_earliest`, in terms of the rows.
+pub spec fn is_soonest(state: State, made: Reservation, now: Moment) -> Bool {
+  made.start >= now and every time: Moment {
+    if time >= now { can_start(state, made.need, time) == (time >= made.start) }
+  }
+}
+
+proof fn earliest_is_soonest(nodes: [Node], state: State, made: Reservation, now: Moment) {
+  require mirrors(nodes, state) and is_earliest(nodes, made, now)
+  require made.unresponsive == shortfall(nodes, made.need)
+  claim is_soonest(state, made, now)
+
+  same_sizes(nodes, in_service(state), made.need.share)
+  prove every time: Moment {
+    can_start(state, made.need, time) == could_start(nodes, made, time)
+  } by {
+    same_room(nodes, state, made.need.share, time)
+  }
+}
+
 proof fn same_sizes(nodes: [Node], hosts: [promise.Host], share: Resources) {
   require nodes.size == hosts.size and every i in 0..nodes.size { is_host(nodes[i], hosts[i]) }
   claim nodes.count(node => node.capacity.covers(share))

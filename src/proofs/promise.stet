@@ -29,12 +29,14 @@ proof fn ready_no_later(
     >= hosts_ready(before, is_responsive, share, time)
 }
 
-// An edit that keeps the promise, and then a step of scheduling that keeps it too.
+// An edit that keeps the promise, and then another step that keeps it too.
 pub proof fn kept_in_turn(before: State, edited: State, after: State, now: Moment) {
   require keeps_promise(before, edited, now) and keeps_promise(edited, after, now)
   require identical(after.machines, edited.machines)
   require every id: Text {
-    if after.jobs.row(id)?.is_waiting() == true { after.jobs.row(id) == edited.jobs.row(id) }
+    if after.jobs.row(id) is some(job) and job.is_waiting() {
+      edited.jobs.row(id) is some(was) and job == was.with_limit(job.need.limit_seconds)
+    }
   }
 
   claim keeps_promise(before, after, now)

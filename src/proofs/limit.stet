@@ -1,0 +1,92 @@
+// The terms and the lemmas behind the claims on `set_limit`.
+part of queue
+
+// The job has this limit, its shares are due to stop when that runs out, and nothing else has
+// changed.
+spec fn only_sets_limit(before: State, after: State, id: Str, limit: Seconds) -> Bool {
+  identical(after, State { ..before, jobs: after.jobs, assignments: after.assignments })
+    and after.jobs.differs_only_at(before.jobs, id)
+    and before.jobs.row(id) is some(was)
+    and after.jobs.row(id) == was.with_limit(limit)
+    and every key: (Text, Text) {
+      held = before.assignments.row(key)
+      if key.1 == id and was.with_limit(limit).deadline() is some(time) {
+        after.assignments.row(key) == stopping_at(held, time)
+      } else {
+        after.assignments.row(key) == held
+      }
+    }
+}
+
+spec fn stopping_at(row: Assignment?, stop_at: Moment) -> Assignment? {
+  held = row else return none
+  Assignment { ..held, stop_at }
+}
+
+// Each machine and each job holds as much as it did, though maybe not for as long.
+spec fn holds_the_same(before: State, after: State) -> Bool {
+  every name: Text {
+    after.cores_on(name) == before.cores_on(name)
+      and after.memory_on(name) == before.memory_on(name)
+  } and every id: Text { after.cores_held_by(id) == before.cores_held_by(id) }
+}
+
+// The first blocked job could still start at any time at which it could have before.
+spec fn delays_no_first(before: State, after: State, now: Moment) -> Bool {
+  every id: Text {
+    every time: Moment {
+      if is_first(before, id)
+          and before.jobs.row(id) is some(job)
+          and time >= now
+          and can_start(before, job.need, time) {
+        can_start(after, job.need, time)
+      }
+    }
+  }
+}
+
+proof fn limit_disturbs_nothing(before: State, after: State, id: Str, limit: Seconds, now: Moment) {
+  require holds_the_same(before, after)
+  require if before.is_valid() {
+    only_sets_limit(before, after, id, limit) and delays_no_first(before, after, now)
+  }
+
+  claim if before.is_valid() { after.is_valid() and keeps_promise(before, after, now) }
+  claim if before.is_valid() {
+    every a: Text {
+      every b: Text { after.is_ahead(a, b) == before.is_ahead(a, b) }
+    }
+  }
+
+  if before.is_valid() {
+    prove every other: Text { is_in_line(after, other) == is_in_line(before, other) }
+    same_turns(before, after)
+  }
+}
+
+// Joins the steps of `set_limit`: the upgrade, the edit and the round.
+proof fn limit_keeps_line(
+  before: State,
+  upgraded: State,
+  edited: State,
+  after: State,
+  id: Str,
+  limit: Seconds,
+  now: Moment,
+) {
+  require only_fixes(before, upgraded)
+  require if before.is_valid() {
+    only_sets_limit(upgraded, edited, id, limit)
+      and keeps_promise(upgraded, edited, now)
+      and only_starts(edited, after, now)
+      and keeps_promise(edited, after, now)
+  }
+
+  claim if before.is_valid() { keeps_promise(before, after, now) }
+
+  if before.is_valid() {
+    fixing_keeps_promise(before, upgraded, now)
+    kept_in_turn(before, upgraded, edited, now)
+    kept_in_turn(before, edited, after, now)
+  }
+}
