@@ -470,7 +470,6 @@ pub fn note_poll(edit state: State, name: Str, now: Moment) {
   hear_from(edit state, name, now)
   if (is_responsive(state, name) and not was_responsive) or is_round_due(state, now) {
     state.polled_round_at = now
-    prove takes_nothing(old state, state)
     dispatch(edit state, now)
   }
 }

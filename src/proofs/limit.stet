@@ -86,7 +86,7 @@ proof fn limit_keeps_line(
 
   if before.is_valid() {
     fixing_keeps_promise(before, upgraded, now)
-    kept_in_turn(before, upgraded, edited, now)
-    kept_in_turn(before, edited, after, now)
+    kept_in_turn(before, upgraded, edited, now)  // through the edit
+    kept_in_turn(before, edited, after, now)     // and through the round
   }
 }

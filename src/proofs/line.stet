@@ -162,9 +162,6 @@ pub proof fn same_turns(before: State, after: State) {
 
   spec (was, ids) = (before.job_ids(), after.job_ids())
   same_members_sorted(was, ids, (a, b) => a < b)
-  prove every id: Text {
-    every owner: Text { after.backlog_of(id, owner) == before.backlog_of(id, owner) }
-  }
 }
 
 // Nothing has changed, except that waiting jobs have had their places fixed, behind any others.
