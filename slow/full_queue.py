@@ -71,6 +71,8 @@ class Cluster:
         self.timed("GET", "/machines", self.root)
         user = self.timed("GET", "/usage", self.root)["users"][-1]
         self.timed("POST", f"/users/{user['id']}/weight", self.root, weight=100)
+        self.timed("POST", f"/jobs/{last}/limit", self.root, limit_seconds=7_776_000)
+        self.timed("POST", f"/jobs/{running}/limit", self.root, limit_seconds=7000)
         self.timed("POST", f"/agent/jobs/{running}/report", self.keys["m0"], exit_code=0)
         self.timed("POST", "/agent/poll", self.keys["m0"])
         self.timed("POST", f"/jobs/{last}/cancel", self.root)
@@ -134,6 +136,7 @@ def whole_line_is_fixed_at_once():
     last = cluster.timed("POST", "/jobs", cluster.users[-1], command="x", cores=1, memory_mb=1, limit_seconds=60)
     outlook = cluster.timed("GET", f"/jobs/{last['id']}", cluster.root)["outlook"]
     assert outlook["is_place_fixed"] and outlook["place_in_line"] == MAX_PARTS
+    cluster.timed("POST", f"/jobs/{last['id']}/limit", cluster.root, limit_seconds=7_776_000)
     cluster.timed("POST", "/machines/m0/resume", cluster.root)
     running = cluster.call("POST", "/agent/poll", cluster.keys["m0"])["assignments"][0]["job"]
     cluster.timed("POST", f"/agent/jobs/{running}/report", cluster.keys["m0"], exit_code=0)
@@ -142,12 +145,13 @@ def whole_line_is_fixed_at_once():
 def mass_outage():
     """All machines but one die at once, and each job in the line is smaller than all before it."""
     cluster = Cluster(machines=1000, cores=4096)
-    cluster.submit(1000, 1, 7200)
+    running = cluster.submit(1000, 1, 7200)
     wide = cluster.submit(1000, 4096, 60)
     small = cluster.submit(1, 1, 20_000, memory_mb=MAX_PARTS)
     while cluster.parts < MAX_PARTS:
         cluster.submit(1, 1, 20_000, memory_mb=MAX_PARTS - cluster.parts)
     assert cluster.call("GET", f"/jobs/{small}", cluster.root)["status"] == "waiting"
+    cluster.timed("POST", f"/jobs/{running}/limit", cluster.root, limit_seconds=7000)
 
     quiet_at, down_at, give_up_at = {}, {}, time.time() + 400
     while len(down_at) < 999:
