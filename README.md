@@ -67,6 +67,7 @@ send an `Idempotency-Key` header. A list that has a `next` goes on at `?from=NEX
 | Users | `POST /jobs` | Takes `command`, `limit_seconds`, `machines` (1 if left out), and the `cores` and `memory_mb` for each machine |
 | | `GET /jobs`, `GET /jobs/:id` | Your jobs, newest first. An administrator sees everyone's |
 | | `POST /jobs/:id/cancel` | Cancels a waiting or running job |
+| | `POST /jobs/:id/limit` | Takes a new `limit_seconds` for a waiting or running job |
 | | `GET /machines` | Each machine's size and load, and whether it `is_responsive`, `is_down` or `is_draining` |
 | | `GET /usage` | Lists `users`, each with its `id`, `name`, `weight`, `assigned_cores` and `waiting_cores`. An administrator sees every account, and others just their own |
 | | `POST /password`, `POST /logout` | The first takes `old_password` and `password` |
@@ -86,13 +87,24 @@ A job's `status` is `waiting`, `running`, `stopping` or `ended`. Its `outcome` i
 **A time limit counts from assignment,** and the job is only launched at its agent's next poll. So
 allow for that wait in `limit_seconds`, or a very short job may time out without ever running.
 
+**Changing a limit.** A job's owner or an administrator can move its limit up or down. A waiting job
+keeps its place, and starts at once if it can now fill a gap. A running job's limit still counts from
+its assignment. Ask in good time, since an agent that hasn't polled still has the old `stop_at`, and
+stops the job then. A change that can't be made gets 409, and leaves everything as it was.
+
+| `error` | Why |
+|-|-|
+| `over` | The job is stopping or has ended |
+| `limit_passed` | The new limit has already run out. To stop a job, cancel it |
+| `would_delay_first` | The job is running, and the longer limit would put back the first blocked job's start |
+
 **Expected starts.** When you `GET` a waiting job, its `outlook` has its `place_in_line`, its
 `backlog_cores`, whether `is_place_fixed`, an `expected_start`, a `reason` and an `explanation` in
 words. The first blocked job also has `held_machines`, which are those that it could start on.
 
 | `reason` | The job |
 |-|-|
-| `first_in_line` | Is the first blocked job. Later jobs can't push its start back, while agents answer and report on time |
+| `first_in_line` | Is the first blocked job. Later jobs and longer limits can't push its start back, while agents answer and report on time |
 | `awaiting_stop` | Is that job, and only waits for agents to report jobs that are due to stop |
 | `machine_unresponsive` | Is that job, and needs a machine that isn't responding, but isn't down yet |
 | `no_room` | Is behind that job, and doesn't fit now |
@@ -108,8 +120,8 @@ start. It's null if it depends on a machine coming back into service.
 **An agent** should poll every few seconds. Each assignment has the `job`, its `command`, `cores`,
 `memory_mb` and `machines`, a `stop_at` time, and an `action`, which is `run` or `stop`. It's listed
 in every poll until it's reported, so the agent has to remember what it has launched. The agent
-enforces the limits: it kills the job at `stop_at` or on `stop`, and then reports. Repeating a report
-is harmless.
+enforces the limits: it kills the job at `stop_at` or on `stop`, and then reports. Follow the
+`stop_at` of the latest poll, since a new limit moves it either way. Repeating a report is harmless.
 
 **A dead machine.** A machine is unresponsive until its first poll, and again after about two minutes
 without one, or without reporting a job that it should have stopped. A job that needs it goes on
@@ -126,20 +138,26 @@ The numbers are those of the rules in NOTES.md.
 (`State.rules` in src/state.stet):
 - No machine is assigned more cores or memory than it has (1).
 - A job starts on exactly as many machines as it asked for, with the share that it asked for on each,
-  planned for its full limit. It gets nothing more later (2).
+  planned for its full limit. It gets nothing more later, except time from a new limit (2).
+- Until a job has an outcome, each share that it still has is due to stop at its start plus its
+  limit (16).
+- Only its owner or an administrator changes a job's limit, and not once it's stopping or has
+  ended (14).
 - No change puts back the earliest time at which the first blocked job could start, or takes its place
   from it, unless it changes which machines are in service or answering (3 and 11). That time supposes
   that each job is reported by its limit, so a late agent does delay the real start. This is about the
-  job that was first before the change, and not one that becomes first during it.
+  job that was first before the change, and not one that becomes first during it. A new limit keeps
+  this rule by working that time out again on every call, and being refused if it's later.
 - The first blocked job's place is always fixed. A waiting job never loses a fixed place, and no
   change puts another job ahead of it (11).
 - A user's own waiting jobs stand in the order submitted (13, with src/proofs/line.stet).
 - Only an administrator changes a weight.
 - A draining machine gets no new work. A share is freed only by its own machine's agent, or by
-  removing the machine, and its `stop_at` comes forward only once its job has an outcome (5).
+  removing the machine, and its `stop_at` comes forward only with its job's limit, or once the job has
+  an outcome (5).
 - A down machine gets no new work. It's never responsive, and it stays down until it is.
-- A job is kept until it has ended, with the owner, command and needs that it was submitted with. It
-  starts at most once, and its outcome is final (6).
+- A job is kept until it has ended, with the owner, command, machine count, cores and memory that it
+  was submitted with. It starts at most once, and its outcome is final (6 and 15).
 - Only its owner or an administrator cancels a job, and only its own agents say that it succeeded,
   failed or timed out. Its one other outcome needs the removal of a machine that it's on, and only an
   administrator manages machines (7).
@@ -168,6 +186,8 @@ any machines and any line of jobs:
 - The timer's change marks as down just the machines whose stored wait has run out. That change and a
   poll leave every job and share as it was, except that waiting jobs may start, and the others keep
   their order (9, src/queue.stet).
+- A limit that's accepted is the one that the job then has, and the jobs that still wait keep their
+  order, once older data has been upgraded (15, src/queue.stet).
 - Draining a machine leaves every running job as it was (5, src/queue.stet).
 - Making room for a user's new job forgets only their own jobs that have ended (6, src/queue.stet).
 - Looking up or listing jobs gives a user only their own, unless they're an administrator, and someone
@@ -191,6 +211,9 @@ others, so that it counts as the newest.
 - That no place is fixed beyond the first blocked job's, and what an outlook and `GET /usage` show.
   The same random events, with three users and changing weights, are compared with a slow model of the
   order (src/order_model.tests).
+- That a limit is refused only when it has to be, that one which has run out is refused, and that no
+  other job is disturbed. The same random events include new limits. That a job shows its stored limit
+  is tested through the routes.
 - That the first blocked job of older data stays first (src/line.tests).
 - Which outcome a job gets, that its agents are told its other machines, and that a list of jobs
   leaves none out.
