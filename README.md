@@ -132,7 +132,8 @@ drain the machine and remove it.
 
 ## How sure it is
 
-The numbers are those of the rules in NOTES.md.
+The numbers are those of the rules in NOTES.md. Every rule on who may see or do something trusts
+sign-in, and each route to pass on the real caller. Those two are only tested.
 
 **Proved of the stored data,** for every route and timer, including any that's added later
 (`State.rules` in src/state.stet):
@@ -143,19 +144,22 @@ The numbers are those of the rules in NOTES.md.
   limit (16).
 - Only its owner or an administrator changes a job's limit, and not once it's stopping or has
   ended (14).
-- No change puts back the earliest time at which the first blocked job could start, or takes its place
-  from it, unless it changes which machines are in service or answering (3 and 11). That time supposes
-  that each job is reported by its limit, so a late agent does delay the real start. This is about the
-  job that was first before the change, and not one that becomes first during it. A new limit keeps
-  this rule by working that time out again on every call, and being refused if it's later.
-- The first blocked job's place is always fixed. A waiting job never loses a fixed place, and no
-  change puts another job ahead of it (11).
+- While the same machines are in service and answering, the first blocked job stays first until it
+  starts or is canceled, and no change puts back its earliest start (3 and 11). A new limit is checked
+  against that start on every call. The real start can still be later:
+  - The earliest start supposes that agents report each job by its limit.
+  - If the job needs an unresponsive machine, it supposes that whichever has room first comes back. So
+    a longer limit may be accepted on another, and delay the job if only that one returns.
+  - A job isn't protected until it's first, or while it lacks machines in service, as during a drain.
+    Jobs that start or get more time meanwhile can delay it.
+- The first blocked job's place is always fixed. A fixed place lasts as long as its job waits, and no
+  job moves ahead of it in line (11).
 - A user's own waiting jobs stand in the order submitted (13, with src/proofs/line.stet).
 - Only an administrator changes a weight.
-- A draining machine gets no new work. A share is freed only by its own machine's agent, or by
-  removing the machine, and its `stop_at` comes forward only with its job's limit, or once the job has
-  an outcome (5).
-- A down machine gets no new work. It's never responsive, and it stays down until it is.
+- A machine that's draining or down gets no new job, though those that it has may get more time (5).
+- A job keeps its share of a machine until that agent reports it, or the machine is removed. Its
+  `stop_at` comes forward only with a shorter limit, or once it has an outcome (5).
+- A down machine stays down until it's responsive again, and no longer.
 - A job is kept until it has ended, with the owner, command, machine count, cores and memory that it
   was submitted with. It starts at most once, and its outcome is final (6 and 15).
 - Only its owner or an administrator cancels a job, and only its own agents say that it succeeded,
@@ -181,11 +185,10 @@ any machines and any line of jobs:
   once older data has been upgraded (src/dispatch.stet).
 - If a job's owner has no older job left, any newer job that's ahead of it has a fixed place
   (src/proofs/line.stet). Rule 12 follows from these two, but that last step is only tested.
-- A job that those machines could hold can do without any that's down, and a round holds machines for
-  no other job (8, src/dispatch.stet and src/round.stet).
-- The timer's change marks as down just the machines whose stored wait has run out. That change and a
-  poll leave every job and share as it was, except that waiting jobs may start, and the others keep
-  their order (9, src/queue.stet).
+- A round holds machines only for a job that can do without any that's down (8, src/dispatch.stet and
+  src/round.stet).
+- The timer marks as down just the machines whose stored wait has run out. Neither that nor a poll
+  disturbs a running job or reorders the line, though waiting jobs may start (9, src/queue.stet).
 - A limit that's accepted is the one that the job then has, and the jobs that still wait keep their
   order, once older data has been upgraded (15, src/queue.stet).
 - Draining a machine leaves every running job as it was (5, src/queue.stet).
@@ -193,10 +196,11 @@ any machines and any line of jobs:
 - Looking up or listing jobs gives a user only their own, unless they're an administrator, and someone
   else's job gets the very same refusal as one that doesn't exist (7, src/jobs.stet).
 - A poll lists all of that machine's jobs, and no others, with the cores, memory and `stop_at` that
-  were assigned. It says to stop any that has an outcome (1 and 7, src/agents.stet).
+  were assigned. It says to stop any that has an outcome (1 and 7, src/agents.stet). That it says
+  `run` for the others, until their limits pass, is only tested.
 
-The last two trust sign-in, and each handler to pass the real caller and send that answer. They don't
-hide how busy the queue is, which anyone can tell from the machines' load and their own jobs' outlooks.
+The last two trust each route to send that answer. They don't hide how busy the queue is, which any
+user can tell from the machines' load and their own jobs' outlooks.
 
 **Checked on every change,** which is refused otherwise: the rules on stored data above, apart from
 those on the first blocked job and on a user's own order. That a fixed place lasts is checked too. That
@@ -231,3 +235,5 @@ users shared one core. Each report runs a round, which usually takes 10 to 25 ms
 that's no smaller than one that has to wait. If each job in a full line is smaller than all before it,
 none is skipped, and the reports of a 1,000-machine job can hold up other writes for about a minute.
 When 999 machines died at once with such a line, each was down within 0.7 s of its wait running out.
+The script doesn't try a write that starts 9,000 jobs on 1,000 machines. That takes about a second, and
+can be refused for it (REVIEWS.md).
