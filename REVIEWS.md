@@ -66,3 +66,82 @@ README.md or NOTES.md allows each of these. I tried them, and each could hurt a 
   it, the reports of a 1,000-machine job took 48 s in all, and a poll waited 24 s.
 - **Many readers make expected starts slow.** With 9,900 jobs on 20 machines, one reader waited 0.06 s.
   With 100 at once, they usually waited 1.5 s, and at worst 12 s. None failed, and polls stayed quick.
+
+## 2027-01-07, second review, at 035e0f3
+
+I looked where the review above didn't, and didn't retry its two bugs. The code hasn't changed since.
+These found nothing wrong:
+- Opening 48 random queues that four older builds had saved (58cf3ad, aedab4a, 3812e79 and ff17728).
+  Jobs, polls, tokens, idempotency keys and the first blocked job's start were kept, and every job ended.
+- Over 48,000 expected starts, places and reasons, compared with a model of my own that plays the line
+  forward, with machines that were draining, silent, down, or removed and registered again.
+- 1,000 agents polling every 5 s for four minutes, while 20 users kept the queue full. No request
+  took over 0.3 s, and every machine was responsive at the end.
+- Data files that were cut short, changed or missing, a linked data folder, and a second server on
+  the same one. It kept every job or refused to start, except that a journal cut in half after a
+  `kill -9` lost its later jobs, with a line in the log.
+- Filling a memory limit of 256 MB. Submissions got 507, and polls and reports went on.
+
+To fill the disk, I set the built server's file size limit to 0, and also used `set_disk_fault(:full)`
+in a scene. Both fail every write. I didn't fill a real file system, where the store's small reserve
+may put off bug 1. I moved the clock only in scenes.
+
+### Bugs
+
+**1. A full disk is held against the agents, and the first blocked job loses its machines for 30 days.**
+Machines have 4 cores, and each job asks for 4 on each of its machines.
+1. m1, m2 and m3 poll, in that order. Ann submits A1 (3,600 s), which runs on m1, and A2 (7,776,000 s),
+   which runs on m2.
+2. Bo submits B1 (2 machines, 600 s), which is expected in an hour, and holds m1 and m3. Cy submits
+   C1 (2,592,000 s), which waits with `would_delay_first`.
+3. Do either of these:
+   - (a) Stop the server for 130 s, start it on a full disk, and free the disk 5 s later. The agents
+     next poll 3 s after that.
+   - (b) Leave the server running, with the disk full for 125 s, and then free it. All three agents
+     poll every few seconds throughout.
+
+*Right answer:* C1 still waits, and B1 is expected at the same time as before, as they are after (a)
+with a good disk. NOTES.md says that a machine is unresponsive after 90 to 120 seconds without a
+poll, and that "the time that the server was down doesn't count". In (a) the server has been up for
+8 s, and in (b) no agent has missed a poll. So rule 3 still protects B1.
+
+*What happened:* in both, C1 started on m3 once the disk was freed, and B1 was then expected in 30 days.
+That lasts after every agent has polled. In (a), all three machines showed `is_responsive: false` 8 s
+after the start. Polls got 507 and no assignments while the disk was full, though other reads worked.
+This depends on timing. On the built server, I saw (a) in 6 of 8 runs with the disk full for 2 to 30 s,
+and (b) in 3 of 3. Scenes showed both.
+
+**2. After the clock is set back, a dead machine stays responsive, and is given new jobs.**
+1. m1 and m2 poll. Set the server's clock back an hour (`move_clock(-1h)`).
+2. m1 never polls again, while m2 polls every minute for 30 minutes.
+3. Submit a job (1 machine, 4 cores, 60 s).
+
+*Right answer:* m1 is unresponsive after two minutes, and down 900 s later, as NOTES.md says. The job
+runs on m2, which is idle. NOTES.md and README.md allow for a clock that's set back, and make no
+exception here.
+
+*What happened:* after 30 minutes, m1 showed `is_responsive: true` and `is_down: false`. The job was
+shown as `running` on m1, where nothing will launch it, and jobs aren't retried.
+
+### For the owner to decide
+README.md or NOTES.md allows each of these, or doesn't say. I tried them, and each could hurt a user.
+- **A two-minute reboot can cost the first blocked job a month.** After step 2 of bug 1, m1 is silent
+  for 125 s. C1 takes m3, and B1 goes from an hour to 30 days, though m1 is back long before A1 ends.
+  The same happened when no agent could reach the server for 130 s, when its process was paused that
+  long, and when its clock jumped 150 s forward. The job keeps its hold only if no other
+  machine is large enough, however long that one is busy for.
+- **A job that's slow to stop lets a long one past.** On three machines, A (2 machines) runs and
+  B (2 machines) waits. A is canceled, and a 30-day job at once takes the idle machine. One of A's
+  agents reported and the other had died, so B was then expected in 30 days.
+- **An administrator can never be shut out.** A new `ADMIN_NAME` adds a second one, but the first's
+  token still works. Removing the first, or setting their password, gets 403 `outranked`. So someone
+  who has left, or a leaked password, can go on running commands on every machine.
+- **Ten jobs that can't start can close the queue.** On 1,000 machines, with one drained, five users each
+  submitted two jobs that need them all. Every core was idle, and even the administrator's one-core job
+  got 409 `queue_full`.
+- **A job that ran out of time can show `failed`.** It did when an agent reported `{}` 50 ms before
+  `stop_at`, as one with a fast clock would. It also did when one part exited with 1 after the limit,
+  just before the other was reported as stopped. The user isn't told that a longer limit would help.
+- **A server that's short of memory can refuse its agents.** With `STET_MEMORY=64M` filled by 5,278
+  waiting jobs, a report that would have started 4,096 of them got 507, and so did the next poll.
+  README.md doesn't say how much memory to allow.
