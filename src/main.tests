@@ -820,16 +820,6 @@ test "a job that's said to be about to start does start, though only time has pa
   })
 }
 
-test "an outage costs a job its turn, if it could do without that machine" {
-  with_server(() => {
-    root = log_in("root")
-    (agents, soon) = hold_m1_and_m3(root)
-    pass_minutes(3, agents[1..])
-    expect assigned(agents[0]) == [soon] and assigned(agents[2]).size == 1
-    expect root.get("/jobs").is_time_near("jobs.1.outlook.expected_start", 4_940s)
-  })
-}
-
 test "a job that's due to stop counts as gone, even if its agent then fails to stop it" {
   with_server(() => {
     root = log_in("root")
@@ -1707,5 +1697,105 @@ test "whatever fails, a new limit reaches the job and all of its machines, or no
       expect time_at(poll(agent), "assignments.0.stop_at")
         == time_at(job, "started_at") + 1s * limit
     }
+  })
+}
+
+// Lets time pass while the agents of these machines poll every five seconds.
+fn Sharing.pass(self, time: Duration, polling: [Size]) {
+  for _ in 0..time.seconds() / 5 {
+    wait(5s)
+    for machine in polling { _ = poll(@agents[machine]) }
+  }
+}
+
+// B1 is held m1, once A1 ends there in an hour, and m3. C1 would take m3 for 30 days.
+fn long_job_behind_b1() -> Sharing {
+  var it = Sharing(machines: 3)
+  it.add("A1", 4)
+  it.add("A2", 4, 7_776_000)
+  it.add("B1", 4, 600, machines: 2)
+  it.add("C1", 4, 2_592_000)
+  expect it.running_on(0) == "A1" and it.running_on(1) == "A2"
+  it.expect_b1_keeps_its_turn()
+  it
+}
+
+fn Sharing.expect_b1_keeps_its_turn(self) {
+  expect status(@root, @id("C1")) == "waiting"
+  expect @reasons("B1 C1") == "first_in_line would_delay_first"
+  expect @start_of("B1") == @stop_of("A1")
+}
+
+test "a reboot doesn't cost the first blocked job its turn, though it could do without that machine" {
+  with_server(() => {
+    it = long_job_behind_b1()
+    it.pass(125s, polling: [1, 2])
+    expect status(it.root, it.id("C1")) == "waiting"
+    expect it.reasons("B1 C1") == "first_in_line would_delay_first"
+    expect it.start_of("B1") == it.stop_of("A2")
+    expect it.job("B1").json_at("outlook.held_machines") == `["m2","m3"]`
+
+    _ = poll(it.agents[0])
+    it.expect_b1_keeps_its_turn()
+    report(it.agents[0], it.id("A1"))
+    expect it.running_on(0) == "B1" and it.running_on(2) == "B1"
+  })
+}
+
+test "during an outage, a job that's harmless whichever machines come back starts at once" {
+  with_server(() => {
+    var it = long_job_behind_b1()
+    it.pass(125s, polling: [1, 2])
+    it.add("D1", 4, 600)
+    expect it.running_on(2) == "D1" and it.reasons("C1") == "no_room"
+  })
+}
+
+test "once a silent machine is down, nothing more is held in case it comes back" {
+  with_down_after(10, () => {
+    it = long_job_behind_b1()
+    it.pass(125s, polling: [1, 2])
+    m1 = it.root.get("/machines").json_at("machines.0")
+    expect m1.contains(`"is_responsive":false,"is_down":false`) and it.running_on(2) == ""
+
+    it.pass(10s, polling: [1, 2])
+    expect it.root.get("/machines").json_at("machines.0.is_down") == "true"
+    expect it.running_on(2) == "C1" and it.reasons("B1") == "first_in_line"
+    expect it.start_of("B1") == it.stop_of("A2")
+  })
+}
+
+type Blackout = no_network | full_disk | restart_on_full_disk
+
+test "the first blocked job keeps its turn when no poll gets through, whichever agent is back first" {
+  set_time_limit(120s)
+
+  blackout = each(Blackout.all)
+  order = each([0, 1, 2], [0, 2, 1], [1, 0, 2], [1, 2, 0], [2, 0, 1], [2, 1, 0])
+  with_server(() => {
+    it = long_job_behind_b1()
+    match blackout {
+      :no_network => wait(130s)
+      :full_disk => {
+        set_disk_fault(:full)
+        it.pass(125s, polling: [0, 1, 2])
+      }
+      :restart_on_full_disk => {
+        send_sigterm()
+        wait(130s)
+        set_disk_fault(:full)
+        start([])
+        wait(5s)
+      }
+    }
+
+    set_disk_fault(:ok)
+    for machine in order {
+      wait(3s)
+      _ = poll(it.agents[machine])
+    }
+
+    it.pass(10s, polling: [0, 1, 2])
+    it.expect_b1_keeps_its_turn()
   })
 }
