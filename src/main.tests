@@ -1799,3 +1799,24 @@ test "the first blocked job keeps its turn when no poll gets through, whichever 
     it.expect_b1_keeps_its_turn()
   })
 }
+
+test "a job that filled a gap can't have more time just because its machine is silent" {
+  newcomers = each("m3", "m3 m4")
+  with_server(() => {
+    var it = Sharing(machines: 2)
+    it.add("A1", 4)
+    it.add("B1", 4, 600, machines: 2)
+    it.add("C1", 4, 3_000)
+    expect it.running_on(1) == "C1"
+    for name in newcomers.words() { expect register(it.root, name).status() == 201 }
+    it.expect_refused("C1", 7_776_000, "would_delay_first")
+
+    it.pass(125s, polling: [0])
+    refusal = it.set_limit("C1", 7_776_000)
+    expect refusal.status() == 409 and refusal.text_at("error") == "would_delay_first"
+    expect it.set_limit("C1", 2_000).status() == 200
+
+    _ = poll(it.agents[1])
+    expect it.start_of("B1") == it.stop_of("A1")
+  })
+}
