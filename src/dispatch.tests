@@ -43,13 +43,11 @@ fn first_fit(hosts: [Host], need: Need, back: [Text], now: Int) -> Int? {
   none
 }
 
-// When it could start after each of the smallest recoveries that would let it. If the machines that
-// are up will do, that's just one time.
+// When it could start after each recovery that would let it, whether all of the silent machines
+// come back, some or none.
 fn first_fits(hosts: [Host], need: Need, now: Int) -> List<Int> {
-  enough = subsets(hosts.filter(host => not host.is_up))
-    .filter(back => first_fit(hosts, need, back, now) is not none)
-  fewest = enough.map(back => back.size).min()
-  enough.filter(back => back.size == fewest).filter_map(back => first_fit(hosts, need, back, now))
+  subsets(hosts.filter(host => not host.is_up))
+    .filter_map(back => first_fit(hosts, need, back, now))
 }
 
 // The machines as they'd be after each way of starting the job now.
@@ -102,22 +100,13 @@ fn expect_no_idle_wait(play: Play) {
 }
 
 // The first blocked job stays first until it starts or is canceled, and its start isn't put back.
-fn expect_promise_kept(before: Play, after: Play, event: Event) {
+fn expect_promise_kept(before: Play, after: Play) {
   first = blocked_jobs(before).first() else return
   if after.state.jobs.get(first.id)?.is_waiting() != true { return }
   still_first = blocked_jobs(after).first() else panic("it's still waiting")
   expect still_first.id == first.id
-
-  // A new limit may take one of several silent machines, if another could be ready as soon.
-  if event is :limited(_, _) and first.fits.size > 1 {
-    expect soonest(still_first.fits) <= soonest(first.fits)
-    return
-  }
-
   for index, second in still_first.fits { expect second <= max(first.fits[index], after.now) }
 }
-
-fn soonest(fits: [Int]) -> Int { fits.min() else panic("the machines could hold it") }
 
 // Whether the job may have this limit, going by the ticket and by rule 11.
 fn allows_limit(play: Play, id: Str, seconds: Limit) -> Bool {
@@ -136,7 +125,11 @@ fn allows_limit(play: Play, id: Str, seconds: Limit) -> Bool {
     }),
   })
 
-  soonest(first_fits(hosts, first.need, play.now)) <= soonest(first.fits)
+  for index, second in first_fits(hosts, first.need, play.now) {
+    if second > first.fits[index] { return false }
+  }
+
+  true
 }
 
 // The limit is changed if it may be. Apart from that, and from jobs that start, all is as it was.
@@ -229,7 +222,7 @@ fn play_and_check(events: [Event]) -> Play {
 
     expect_true_stop_times(play)
     is_same_cluster = machines_in_service(before) == machines_in_service(play)
-    if is_same_cluster { expect_promise_kept(before, play, event) }
+    if is_same_cluster { expect_promise_kept(before, play) }
 
     // Once the clock is set back, or passes the end of a job that hasn't been reported, a job may
     // wait until the next change, or the first poll of a new second.
@@ -301,6 +294,20 @@ test "a limit is refused only if it has to be, and then any job that can start d
   _ = play_and_check(
     opening(machines, line) + changes[..4] + silences + [Event.second_passed] + changes[4..]
   )
+}
+
+test "whichever silent machines come back, no job that started or got more time delays the first" (
+  machines: [Extra; 4],
+  line: [Ask; 5],
+  quiet: [Which; 2],
+  later: [(Ask, u8, Limit); 5],
+  events: List<Event>,
+) {
+  set_time_limit(120s)
+
+  var during = quiet.map(which => Event.went_quiet(which))
+  for (ask, which, seconds) in later { during += [Event.submitted(ask), :limited(which, seconds)] }
+  _ = play_and_check(opening(machines, line) + during + events)
 }
 
 // Random events seldom reach the two cases below.

@@ -85,17 +85,26 @@ fn model_start(hosts: [Host], ask: Ask, back: [Size]) -> Int? {
   none
 }
 
-// When it could start after each of the smallest recoveries that would let it. If the machines that
-// are up will do, that's just one time.
-fn model_starts(hosts: [Host], ask: Ask) -> List<Int> {
-  var recoveries: List<List<Size>> = [[]]
+// Every set of the silent machines: all, some or none.
+fn recoveries(hosts: [Host]) -> List<List<Size>> {
+  var sets: List<List<Size>> = [[]]
   for index, host in hosts {
-    if not host.is_up { recoveries += recoveries.map(back => back + [index]) }
+    if not host.is_up { sets += sets.map(back => back + [index]) }
   }
 
-  recoveries.retain(back => model_start(hosts, ask, back) is not none)
-  fewest = recoveries.map(back => back.size).min()
-  recoveries.filter(back => back.size == fewest).filter_map(back => model_start(hosts, ask, back))
+  sets
+}
+
+// When it could start after each recovery that would let it.
+fn model_starts(hosts: [Host], ask: Ask) -> List<Int> {
+  recoveries(hosts).filter_map(back => model_start(hosts, ask, back))
+}
+
+// The start that it's told, which relies on as few silent machines as it can.
+fn model_promise(hosts: [Host], ask: Ask) -> Int? {
+  recoveries(hosts)
+    .filter_map(back => model_start(hosts, ask, back).map(second => (back.size, second)))
+    .min()?.1
 }
 
 // Every set of machines on which the job has room now.
@@ -166,9 +175,8 @@ test "a job starts just when some set of machines wouldn't delay the first block
     } else if first is not none {
       expect decision == :no_room
     } else {
-      starts = model_starts(hosts, ask)
-      expect decision is :first_blocked(made) and made.start.seconds() == starts.min()
-      first = (ask, starts)
+      expect decision is :first_blocked(made) and made.start.seconds() == model_promise(hosts, ask)
+      first = (ask, model_starts(hosts, ask))
     }
   }
 }
