@@ -1,18 +1,12 @@
 # Notes
 
-## Open questions
-- **Should a running job get more time at the first blocked job's expense?** The ticket on limits says
-  that a limit may go up, and doesn't mention rules 3 and 11, so those stand: a longer limit gets 409
-  if it would put back the first blocked job's start. Otherwise a job could jump the line with a short
-  limit and then raise it. The refusal also covers a job that never jumped the line. If that could
-  raise its limit, it would put back a promised start, and could let a long job into the gap before
-  lowering it again. The price is that, on a busy cluster, a running job often can't get more time.
-
 ## Rules that must always hold
 1. A machine is never assigned more cores or memory than it has.
 2. A job gets all of its machines together, or none.
-3. A job passes the first blocked job only if running to its full limit wouldn't delay that job.
-4. A job isn't kept waiting if it fits now and wouldn't delay the first blocked job.
+3. A job passes the first blocked job only if running to its full limit wouldn't delay that job,
+   whichever of the unresponsive machines in service come back: all, some or none.
+4. A job isn't kept waiting if it fits now and wouldn't delay the first blocked job in any of those
+   events.
 5. A draining machine gets no new work, and finishes what it has.
 6. A job that was accepted is never lost, and never started twice.
 7. Only a job's owner and the administrators can see or cancel it, and an agent can only see and
@@ -58,10 +52,12 @@
 - In older data every weight is 10, and the job that was first blocked when the oldest came first
   stays first. Its place is fixed, as are those of the jobs ahead of it. If the disk is full as the
   data is opened, that's saved with the first change that can be, for the line as that change leaves it.
-- The first blocked job relies on as few unresponsive machines as it can, and never on those that are
-  out of service. So if it needs any, it holds every responsive machine that's large enough.
-- A job that could do without a silent machine is promised the start that the responsive ones allow,
-  even if that costs it its turn.
+- The first blocked job's outlook relies on as few unresponsive machines as it can, and never on
+  those that are out of service. So if it needs any, it holds every responsive machine that's large
+  enough. If it needs none, it's told the start that the responsive ones allow.
+- An idle machine that's silent, or has never polled, could come back at any moment. If the first
+  blocked job could then start, even a one-second job waits for the room that it would use, until
+  that machine polls, is drained or is down.
 - The first blocked job may rely on a job that's due to stop, but hasn't been reported.
 - A time limit counts from the job's assignment, and not from its launch.
 - A longer limit may put back any waiting job but the first blocked one. That one is protected from
@@ -82,7 +78,7 @@
   service count. If its machines are removed later, it waits until others are added or it's canceled.
 - Canceling a job that already has another outcome gets 409.
 - A forecast supposes that each share leaves its owner's backlog at its `stop_at`, even on a machine
-  that's out of service.
+  that's out of service. It also supposes that an unresponsive machine neither returns nor goes down.
 - When the line is too long to forecast exactly, the rest of it is forecast strictly in the order that
   it then has, so a job far back may be told a start well before or after the one that it gets.
 - A job is forgotten 90 days after it ends, or sooner if its owner's jobs would take over 50 MB. A

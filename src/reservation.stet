@@ -8,6 +8,7 @@ pub data Reservation {
   need: Need,
   start: Moment,
   unresponsive: Size = 0,  // how many of those machines aren't answering
+  soonest: Moment,         // when it could start if every machine that isn't answering came back
 }
 
 // Whether the job could have this machine when it's due to start.
@@ -19,20 +20,42 @@ pub fn Reservation.can_use(self, node: Node) -> Bool {
 
 // Whether the job could have this machine, but not once it has `hold` too.
 pub fn Reservation.would_lose(self, node: Node, hold: Hold) -> Bool {
-  claim result == is_lost(self, node, hold)
+  claim result == is_lost(node, @need.share, hold, @start)
 
-  if hold.until <= @start { return false }
-  room = node.free_at(@start)
-  room.fits(@need.share) and not room.less(hold.share).fits(@need.share)
+  takes_room(node, @need.share, hold, @start)
 }
 
-pub spec fn is_lost(reservation: Reservation, node: Node, hold: Hold) -> Bool {
-  Reservation { need, start, .. } = reservation
-  cores = need.share.cores + hold.share.cores + held_cores(node.holds, start)
-  memory_mb = need.share.memory_mb + hold.share.memory_mb + held_memory(node.holds, start)
-  node.fits_at(need.share, start)
-    and hold.until > start
+// The same, at any time before `start` at which the job could start if unresponsive machines came
+// back. Just enough of them might, so it has no machine to spare then.
+pub fn Reservation.could_miss(self, node: Node, hold: Hold) -> Bool {
+  claim result == is_missed(self, node, hold)
+
+  if @soonest >= min(@start, hold.until) { return false }
+  time = node.room_from(@need.share, @soonest) else return false
+  time < @start and takes_room(node, @need.share, hold, time)
+}
+
+fn takes_room(node: Node, share: Resources, hold: Hold, time: Moment) -> Bool {
+  claim result == is_lost(node, share, hold, time)
+
+  if hold.until <= time { return false }
+  room = node.free_at(time)
+  room.fits(share) and not room.less(hold.share).fits(share)
+}
+
+// The machine has room for `share` at `time`, but not once it has `hold` too.
+pub spec fn is_lost(node: Node, share: Resources, hold: Hold, time: Moment) -> Bool {
+  cores = share.cores + hold.share.cores + held_cores(node.holds, time)
+  memory_mb = share.memory_mb + hold.share.memory_mb + held_memory(node.holds, time)
+  node.fits_at(share, time)
+    and hold.until > time
     and (cores > node.capacity.cores or memory_mb > node.capacity.memory_mb)
+}
+
+pub spec fn is_missed(made: Reservation, node: Node, hold: Hold) -> Bool {
+  any time: Moment {
+    made.soonest <= time < made.start and is_lost(node, made.need.share, hold, time)
+  }
 }
 
 // How many of the machines that are answering, or of those that aren't, have room at `time`.
@@ -61,78 +84,97 @@ pub spec fn could_start(nodes: [Node], made: Reservation, time: Moment) -> Bool 
     and count_ready(nodes, false, made.need.share, time) >= made.unresponsive
 }
 
-// The job could start when it's promised, and at no time before that.
+// The same, if every unresponsive machine came back.
+pub spec fn might_start(nodes: [Node], need: Need, time: Moment) -> Bool {
+  count_ready(nodes, true, need.share, time) + count_ready(nodes, false, need.share, time)
+    >= need.machines
+}
+
+// The job could start when it's promised, and at no time before that. So too for its `soonest`.
 pub spec fn is_earliest(nodes: [Node], made: Reservation, now: Moment) -> Bool {
-  made.start >= now and every time: Moment {
-    if time >= now { could_start(nodes, made, time) == (time >= made.start) }
-  }
+  made.unresponsive == shortfall(nodes, made.need)
+    and now <= made.soonest <= made.start
+    and every time: Moment {
+      if time >= now {
+        could_start(nodes, made, time) == (time >= made.start)
+          and might_start(nodes, made.need, time) == (time >= made.soonest)
+      }
+    }
 }
 
 // Returns none if the job wouldn't fit even on idle machines.
 //
-// It relies on as few unresponsive machines as it can. If it relied on more, a dead machine would
-// look idle, and the job would wait for it while later jobs kept the live ones busy. If it relied
-// on none, a short outage would give away the machines held so far.
+// Its start relies on as few unresponsive machines as it can. If it relied on more, a dead machine
+// would look idle, and the job would wait for it while later jobs kept the live ones busy.
 pub fn reserve(nodes: [Node], need: Need, now: Moment) -> Reservation? {
   claim (result is not none) == has_enough(nodes, need)
-  claim if result is some(made) {
-    made.need == need
-      and made.unresponsive == shortfall(nodes, need)
-      and is_earliest(nodes, made, now)
-  }
+  claim if result is some(made) { made.need == need and is_earliest(nodes, made, now) }
 
-  answering = nodes.count(node => node.is_responsive and node.capacity.covers(need.share))
-  unresponsive = max(need.machines - answering, 0)
+  answering = openings(nodes, true, need.share, now)
+  silent = openings(nodes, false, need.share, now)
+  unresponsive = max(need.machines - answering.size, 0)
   start = max(
-    try earliest_room(nodes, true, need.share, need.machines - unresponsive, now),
-    try earliest_room(nodes, false, need.share, unresponsive, now),
+    try first_with(answering, need.machines - unresponsive, now),
+    try first_with(silent, unresponsive, now),
   )
 
-  Reservation { need, start, unresponsive }
+  soonest = if silent.is_empty() {
+    start
+  } else {
+    first_with(answering + silent, need.machines, now) else panic("there are enough machines")
+  }
+
+  Reservation { need, start, unresponsive, soonest }
 }
 
-// When `wanted` of the machines that are answering, or of those that aren't, first have room.
-fn earliest_room(
-  nodes: [Node],
-  is_responsive: Bool,
-  share: Resources,
-  wanted: Size,
-  now: Moment,
-) -> Moment? {
-  claim (result is not none) == (count_large(nodes, is_responsive, share) >= wanted)
-  claim if result is some(start) {
-    start >= now and every time: Moment {
-      if time >= now {
-        (count_ready(nodes, is_responsive, share, time) >= wanted) == (time >= start)
-      }
+// When each large enough machine first has room, of those that are answering or those that aren't.
+fn openings(nodes: [Node], is_responsive: Bool, share: Resources, now: Moment) -> List<Moment> {
+  claim result.size == count_large(nodes, is_responsive, share)
+  claim every time: Moment {
+    if time >= now {
+      result.count(opening => opening <= time) == count_ready(nodes, is_responsive, share, time)
     }
   }
 
-  if wanted == 0 { return now }
-  var openings = List<Moment>()
+  var found = List<Moment>()
   for at, node in nodes {
-    invariant openings.size == count_large(nodes[..at], is_responsive, share)
+    invariant found.size == count_large(nodes[..at], is_responsive, share)
     invariant every time: Moment {
       if time >= now {
-        openings.count(opening => opening <= time)
+        found.count(opening => opening <= time)
           == count_ready(nodes[..at], is_responsive, share, time)
       }
     }
 
     if node.is_responsive == is_responsive and node.room_from(share, now) is some(opening) {
-      openings.push(opening)
+      found.push(opening)
     }
   }
 
-  openings.sort()
-  start = try openings.get(wanted - 1)
-  prove every time: Moment {
-    (openings.count(opening => opening <= time) >= wanted) == (start <= time)
-  } by {
-    count_up_to(openings, wanted - 1, time)
+  found
+}
+
+// The first time from `now` on by which `wanted` of these times have come.
+fn first_with(times: [Moment], wanted: Size, now: Moment) -> Moment? {
+  claim (result is not none) == (times.size >= wanted)
+  claim if result is some(first) {
+    first >= now and every time: Moment {
+      if time >= now {
+        (times.count(each => each <= time) >= wanted) == (time >= first)
+      }
+    }
   }
 
-  start
+  if wanted == 0 { return now }
+  sorted = times.sorted()
+  first = try sorted.get(wanted - 1)
+  prove every time: Moment {
+    (sorted.count(each => each <= time) >= wanted) == (first <= time)
+  } by {
+    count_up_to(sorted, wanted - 1, time)
+  }
+
+  max(first, now)
 }
 
 proof fn count_up_to(times: [Moment], at: Int, time: Moment) {

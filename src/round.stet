@@ -3,9 +3,9 @@ part proofs/round
 
 import ./node { Hold, Node }
 import ./reservation {
-  Reservation, could_start, count_ready, has_enough, is_earliest, is_lost, reserve, shortfall,
+  Reservation, could_start, count_ready, has_enough, is_earliest, is_lost, is_missed, reserve,
 }
-import ./resources { Need }
+import ./resources { Need, Resources }
 
 pub type Decision =
   | start(List<Size>)  // on the nodes at these indexes
@@ -26,8 +26,8 @@ pub type Round {
   claim every need in @refused {
     @reservation is some(made) and must_wait(@nodes, need, @now, made)
   }
-  // Whatever has started since, the first blocked job can still start when it was promised.
-  claim if @reservation is some(made) { could_start(@nodes, made, made.start) }
+  // Whatever has started since, the first blocked job's earliest start is still as it was promised.
+  claim if @reservation is some(made) { is_earliest(@nodes, made, @now) }
   claim if @reservation is some(made) {
     @spare
       == count_ready(@nodes, true, made.need.share, made.start)
@@ -66,7 +66,7 @@ pub fn Round.try_start(edit self, need: Need) -> List<Size>? {
   // A job that has room starts, unless every choice of machines would delay the first blocked job.
   claim if result is none
       and @nodes.count(node => node.is_responsive and node.has_room(need.share)) >= need.machines {
-    @reservation is some(made) and always_delays(@nodes, need, hold_for(need, @now), made)
+    @reservation is some(made) and always_delays(@nodes, need, made.need, @now)
   }
 
   if @reservation is some(made)
@@ -83,11 +83,13 @@ pub fn Round.try_start(edit self, need: Need) -> List<Size>? {
   none
 }
 
-// A time limit matters only in whether it ends by the first blocked job's start.
+// Time limits differ only if one ends between the first blocked job's soonest start and its start.
 fn is_no_smaller(need: Need, other: Need, now: Moment, made: Reservation) -> Bool {
   need.machines >= other.machines
     and need.share.covers(other.share)
-    and (need.deadline(now) > made.start or other.deadline(now) <= made.start)
+    and (need.limit_seconds >= other.limit_seconds
+      or need.deadline(now) > made.start
+      or other.deadline(now) <= made.soonest)
 }
 
 pub fn Round.decide(edit self, need: Need) -> Decision {
@@ -105,7 +107,6 @@ pub fn Round.decide(edit self, need: Need) -> Decision {
     old @reservation is none
       and @reservation == made
       and made.need == need
-      and made.unresponsive == shortfall(@nodes, need)
       and is_earliest(@nodes, made, @now)
   } else {
     @reservation == old @reservation
@@ -122,43 +123,43 @@ pub fn Round.decide(edit self, need: Need) -> Decision {
       >= need.machines)
   claim if result is :would_delay_first {
     @reservation is some(made)
-      and need.deadline(@now) > made.start
-      and always_delays(@nodes, need, hold_for(need, @now), made)
+      and need.deadline(@now) > made.soonest
+      and always_delays(@nodes, need, made.need, @now)
   }
 
   claim if result is not :start(_) and @reservation is some(made) {
     must_wait(@nodes, need, @now, made)
   }
 
-  if @nodes.count(node => can_take(node, need)) < need.machines { return @block(need) }
+  if @nodes.count(node => can_take(node, need.share)) < need.machines { return @block(need) }
 
   hold = hold_for(need, @now)
   reservation = @reservation else {
-    chosen = tightest(@nodes, need.machines, node => can_take(node, need))
+    chosen = tightest(@nodes, need.machines, node => can_take(node, need.share))
     hold_on(edit @nodes, chosen, hold)
     return :start(chosen)
   }
 
   // The job takes what the first blocked job won't miss, and then any machines that it can spare.
-  harmless = @nodes.count(node => can_take(node, need) and not reservation.would_lose(node, hold))
+  harmless = @nodes.count(node => is_gap(node, hold, reservation))
   lost = max(need.machines - harmless, 0)
-  if lost > @spare {
-    proof no_better_choice(@nodes, need, hold, reservation)
+  if lost > @spare
+      or (lost > 0 and lost > @nodes.count(node => is_spare(node, hold, reservation))) {
+    proof no_better_choice(@nodes, need, @now, reservation)
     return :would_delay_first
   }
 
-  gaps = tightest(@nodes, need.machines - lost, node => {
-    can_take(node, need) and not reservation.would_lose(node, hold)
-  })
-
-  spared =
-    tightest(@nodes, lost, node => can_take(node, need) and reservation.would_lose(node, hold))
+  gaps = tightest(@nodes, need.machines - lost, node => is_gap(node, hold, reservation))
+  spared = tightest(@nodes, lost, node => is_spare(node, hold, reservation))
   spec before = @nodes
-  prove gaps.count(index => is_lost(reservation, before[index], hold)) == 0
-  prove spared.count(index => is_lost(reservation, before[index], hold)) == lost
+  prove gaps.count(index => is_lost(before[index], reservation.need.share, hold, reservation.start))
+    == 0
+  prove spared.count(
+    index => is_lost(before[index], reservation.need.share, hold, reservation.start)
+  ) == lost
   chosen = gaps + spared
   hold_on(edit @nodes, chosen, hold)
-  proof usable_after(before, @nodes, chosen, hold, reservation)
+  proof delays_nothing(before, @nodes, chosen, hold, reservation, @now)
   @spare -= lost
   @refused.clear()
   :start(chosen)
@@ -178,7 +179,17 @@ fn Round.block(edit self, need: Need) -> Decision {
   :first_blocked(made)
 }
 
-fn can_take(node: Node, need: Need) -> Bool { node.is_responsive and node.has_room(need.share) }
+fn can_take(node: Node, share: Resources) -> Bool { node.is_responsive and node.has_room(share) }
+
+// The machine can take `hold`, and the first blocked job would never miss that room.
+fn is_gap(node: Node, hold: Hold, made: Reservation) -> Bool {
+  can_take(node, hold.share) and not made.would_lose(node, hold) and not made.could_miss(node, hold)
+}
+
+// It would miss that room only at its start, when other machines may do as well.
+fn is_spare(node: Node, hold: Hold, made: Reservation) -> Bool {
+  can_take(node, hold.share) and made.would_lose(node, hold) and not made.could_miss(node, hold)
+}
 
 fn hold_for(need: Need, start: Moment) -> Hold {
   claim result.share == need.share and result.until == start + 1s * need.limit_seconds
@@ -242,31 +253,45 @@ pub spec fn is_held(before: [Node], after: [Node], chosen: [Size], hold: Hold) -
   }
 }
 
-// Whichever machines the job was given, the first blocked job could no longer start when promised.
-spec fn always_delays(nodes: [Node], need: Need, hold: Hold, made: Reservation) -> Bool {
+// Whichever machines the job was given, the `first` blocked job's earliest start could be put back.
+spec fn always_delays(nodes: [Node], need: Need, first: Need, now: Moment) -> Bool {
   every chosen: List<Size> {
     every after: List<Node> {
-      if is_gang(nodes, chosen, need) and is_held(nodes, after, chosen, hold) {
-        not could_start(after, made, made.start)
+      if is_gang(nodes, chosen, need) and is_held(nodes, after, chosen, hold_for(need, now)) {
+        any time: Moment { time >= now and is_delayed(nodes, after, first, time) }
       }
     }
   }
 }
 
-// Too few machines have room for the job, or it would take more than the first blocked job can
+// If just enough unresponsive machines came back, which may be none, the job could have started at
+// `time`, and no longer can.
+spec fn is_delayed(before: [Node], after: [Node], need: Need, time: Moment) -> Bool {
+  back = max(need.machines - count_ready(before, true, need.share, time), 0)
+  back <= count_ready(before, false, need.share, time)
+    and count_ready(after, true, need.share, time) + back < need.machines
+}
+
+// Too few machines are left for the job, or it would take more than the first blocked job can
 // spare.
 spec fn must_wait(nodes: [Node], need: Need, now: Moment, made: Reservation) -> Bool {
   hold = hold_for(need, now)
-  harmless = nodes.count(node => can_take(node, need) and not is_lost(made, node, hold))
+  allowed = nodes.count(node => is_allowed(node, hold, made))
+  harmless = nodes.count(node => is_harmless(node, hold, made))
   spare =
     count_ready(nodes, true, made.need.share, made.start) - (made.need.machines - made.unresponsive)
-  nodes.count(node => can_take(node, need)) < need.machines or need.machines - harmless > spare
+  allowed < need.machines or need.machines - harmless > spare
+}
+
+spec fn is_allowed(node: Node, hold: Hold, made: Reservation) -> Bool {
+  can_take(node, hold.share) and not is_missed(made, node, hold)
+}
+
+spec fn is_harmless(node: Node, hold: Hold, made: Reservation) -> Bool {
+  is_allowed(node, hold, made) and not is_lost(node, made.need.share, hold, made.start)
 }
 
 // The round has promised this job the earliest start that it had on the `loaded` nodes.
 pub spec fn Round.promises(self, loaded: [Node], need: Need) -> Bool {
-  @reservation is some(made)
-    and made.need == need
-    and made.unresponsive == shortfall(loaded, need)
-    and is_earliest(loaded, made, @now)
+  @reservation is some(made) and made.need == need and is_earliest(loaded, made, @now)
 }

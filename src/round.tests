@@ -6,7 +6,7 @@ fn decide_all(take nodes: List<Node>, line: [Need]) -> List<Decision> {
 }
 
 fn promised(wanted: Need, second: Int) -> Decision {
-  :first_blocked(Reservation { need: wanted, start: at(second) })
+  :first_blocked(Reservation { need: wanted, start: at(second), soonest: at(second) })
 }
 
 test "jobs start in order, on the fullest machines that have room" {
@@ -51,6 +51,14 @@ test "nothing takes a held machine while the blocked job waits for an overdue on
   nodes = [four_cores([]), four_cores([(4, -5)])]
   expect decide_all(nodes, [need(2, 4, 60), need(1, 1, 1)])
     == [promised(need(2, 4, 60), 0), :would_delay_first]
+}
+
+test "a job leaves any machine that the blocked job could use if a silent one came back" {
+  silent = four_cores([(4, 50)], is_responsive: false)
+  nodes = [silent, four_cores([(4, 900)]), four_cores([(2, 70)]), four_cores([])]
+  line = [need(3, 4, 60), need(1, 4, 71), need(2, 2, 71), need(1, 2, 70), need(1, 4, 70)]
+  expect decide_all(nodes, line)[1..]
+    == [:would_delay_first, :would_delay_first, :start([2]), :start([3])]
 }
 
 // The rest of this file is a slow model of the spec, which tries every second and every set of

@@ -1,31 +1,53 @@
 // The lemmas behind the claims in round.stet.
 part of round
 
-// Any choice has at most the harmless machines, so it takes the rest from the first blocked job.
-proof fn no_better_choice(nodes: [Node], need: Need, hold: Hold, made: Reservation) {
-  spec harmless = nodes.count(node => can_take(node, need) and not is_lost(made, node, hold))
-  spec spare =
-    count_ready(nodes, true, made.need.share, made.start) - (made.need.machines - made.unresponsive)
-
-  require hold.share == need.share and need.machines - harmless > spare
-
-  claim always_delays(nodes, need, hold, made)
+// Any choice takes a machine that the first blocked job could miss, or more than it can spare.
+proof fn no_better_choice(nodes: [Node], need: Need, now: Moment, made: Reservation) {
+  require is_earliest(nodes, made, now) and must_wait(nodes, need, now, made)
+  claim always_delays(nodes, need, made.need, now)
 
   prove every chosen: List<Size> {
     every after: List<Node> {
-      if is_gang(nodes, chosen, need) and is_held(nodes, after, chosen, hold) {
-        not could_start(after, made, made.start)
+      if is_gang(nodes, chosen, need) and is_held(nodes, after, chosen, hold_for(need, now)) {
+        any time: Moment { time >= now and is_delayed(nodes, after, made.need, time) }
       }
     }
   } by {
-    usable_after(nodes, after, chosen, hold, made)
-    prove every index in chosen { can_take(nodes[index], need) } by {
+    choice_delays(nodes, after, chosen, need, now, made)
+  }
+}
+
+proof fn choice_delays(
+  nodes: [Node],
+  after: [Node],
+  chosen: [Size],
+  need: Need,
+  now: Moment,
+  made: Reservation,
+) {
+  require is_earliest(nodes, made, now) and must_wait(nodes, need, now, made)
+  require is_gang(nodes, chosen, need) and is_held(nodes, after, chosen, hold_for(need, now))
+  claim any time: Moment { time >= now and is_delayed(nodes, after, made.need, time) }
+
+  spec hold = hold_for(need, now)
+  if chosen.find_where(index => is_missed(made, nodes[index], hold)) is some(at) {
+    prove every time: Moment {
+      if made.soonest <= time < made.start
+          and is_lost(nodes[chosen[at]], made.need.share, hold, time) {
+        is_delayed(nodes, after, made.need, time)
+      }
+    } by {
+      usable_after(nodes, after, chosen, hold, made.need.share, time)
+    }
+  } else {
+    usable_after(nodes, after, chosen, hold, made.need.share, made.start)
+    prove every index in chosen { is_allowed(nodes[index], hold, made) } by {
       had_room(nodes[index], after[index], hold)
     }
 
-    spec flags = nodes.map(node => can_take(node, need) and not is_lost(made, node, hold))
-    count_chosen(flags, chosen)
-    prove flags.count(flag => flag) == harmless
+    count_chosen(nodes.map(node => is_allowed(node, hold, made)), chosen)
+    count_chosen(nodes.map(node => is_harmless(node, hold, made)), chosen)
+    prove is_delayed(nodes, after, made.need, made.start)
   }
 }
 
@@ -41,38 +63,64 @@ proof fn count_chosen(flags: [Bool], chosen: [Size]) {
   }
 }
 
-// A reservation loses just those of the chosen machines that `would_lose` says it does.
-proof fn usable_after(
+// A start that takes only what the first blocked job won't miss or can spare leaves it as it was.
+proof fn delays_nothing(
   before: [Node],
   after: [Node],
   chosen: [Size],
   hold: Hold,
   made: Reservation,
+  now: Moment,
+) {
+  spec lost = chosen.count(index => is_lost(before[index], made.need.share, hold, made.start))
+  spec ready = count_ready(before, true, made.need.share, made.start)
+
+  require are_distinct(chosen) and is_held(before, after, chosen, hold)
+  require every index in chosen {
+    index < before.size and is_allowed(before[index], hold, made)
+  }
+
+  require is_earliest(before, made, now) and ready - lost >= made.need.machines - made.unresponsive
+
+  claim is_earliest(after, made, now)
+  claim count_ready(after, true, made.need.share, made.start) == ready - lost
+
+  usable_after(before, after, chosen, hold, made.need.share, made.start)
+}
+
+// The machines that lose their room are just those of the chosen that `is_lost` says do.
+proof fn usable_after(
+  before: [Node],
+  after: [Node],
+  chosen: [Size],
+  hold: Hold,
+  share: Resources,
+  time: Moment,
 ) {
   require are_distinct(chosen) and is_held(before, after, chosen, hold)
   require every index in chosen { index < before.size and before[index].is_responsive }
-  claim count_ready(after, true, made.need.share, made.start)
-    == count_ready(before, true, made.need.share, made.start)
-      - chosen.count(index => is_lost(made, before[index], hold))
-  claim count_ready(after, false, made.need.share, made.start)
-    == count_ready(before, false, made.need.share, made.start)
+  claim count_ready(after, true, share, time)
+    == count_ready(before, true, share, time)
+      - chosen.count(index => is_lost(before[index], share, hold, time))
+  claim count_ready(after, false, share, time) == count_ready(before, false, share, time)
 
   if chosen.last() is some(last) {
-    usable_after_one(before[last], after[last], hold, made)
+    usable_after_one(before[last], after[last], hold, share, time)
     usable_after(
       before,
       after.with_item_at(last, before[last]),
       chosen[..chosen.size - 1],
       hold,
-      made,
+      share,
+      time,
     )
   }
 }
 
-proof fn usable_after_one(before: Node, after: Node, hold: Hold, made: Reservation) {
+proof fn usable_after_one(before: Node, after: Node, hold: Hold, share: Resources, time: Moment) {
   require after.adds(before, hold)
-  claim Int(after.fits_at(made.need.share, made.start))
-    == Int(before.fits_at(made.need.share, made.start)) - Int(is_lost(made, before, hold))
+  claim Int(after.fits_at(share, time))
+    == Int(before.fits_at(share, time)) - Int(is_lost(before, share, hold, time))
 }
 
 proof fn had_room(before: Node, after: Node, hold: Hold) {
@@ -89,11 +137,8 @@ proof fn larger_waits_too(
   made: Reservation,
 ) {
   require is_no_smaller(need, smaller, now, made) and must_wait(nodes, smaller, now, made)
-  claim if nodes.count(node => can_take(node, need)) >= need.machines {
-    always_delays(nodes, need, hold_for(need, now), made)
-  }
+  require is_earliest(nodes, made, now)
+  claim always_delays(nodes, need, made.need, now)
 
-  if nodes.count(node => can_take(node, need)) >= need.machines {
-    no_better_choice(nodes, need, hold_for(need, now), made)
-  }
+  no_better_choice(nodes, need, now, made)
 }
