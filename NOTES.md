@@ -16,7 +16,8 @@
    restarts a running one.
 10. Only an administrator can set someone else's password.
 11. No submission, ending job, or change of a weight or a limit ever puts another job ahead of the
-    first blocked job, or puts back its start.
+    first blocked job, or puts back its start, whichever of the unresponsive machines in service come
+    back. So a running job never gets more time at its expense, even one that never jumped the line.
 12. Once a waiting job's owner has no older job left, no newer job ever moves ahead of it in line.
 13. A user's own waiting jobs always stand in the order submitted.
 14. Only a job's owner or an administrator can change its limit.

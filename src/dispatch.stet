@@ -8,12 +8,11 @@ import ./line {
 }
 import ./node { Hold, Node, held_cores, held_memory }
 import ./promise {
-  can_start, fixes_nothing, keeps_fixed, kept_if_nothing_is_taken, has_room, host_of, hosts_ready,
-  in_service, is_first, is_in_line, keeps_promise, kept_in_turn, takes_nothing,
+  delays_no_first, hosts_ready, fixes_nothing, keeps_fixed, kept_if_nothing_is_taken, has_room,
+  host_of, in_service, is_first, is_in_line, keeps_promise, kept_in_turn, starts_no_later,
+  takes_nothing,
 }
-import ./reservation {
-  Reservation, could_start, count_large, count_ready, has_enough, is_earliest, reserve, shortfall,
-}
+import ./reservation { count_usable, has_enough, is_put_back, keeps_start }
 import ./resources { Need, Resources }
 import ./round { Round, is_held }
 import ./state { Assignment, Job, Machine, Part, Run, State }
@@ -145,44 +144,27 @@ spec fn is_start(was: Job, job: Job, now: Moment) -> Bool {
   was.is_waiting() and job.run?.started_at == now and job == Job { ..was, run: job.run }
 }
 
-// The start that the first blocked job is promised, if there is such a job.
-pub fn first_reservation(state: State, now: Moment) -> Reservation? {
-  claim every id: Text {
-    if state.is_valid() and is_first(state, id) {
-      result is some(made)
-        and state.jobs.row(id)?.need == made.need
-        and is_soonest(state, made, now)
-    }
-  }
+// Whether an edit to running jobs' shares puts back the first blocked job's earliest start.
+pub fn delays_first(before: State, after: State, now: Moment) -> Bool {
+  proved require identical(after.machines, before.machines)
+  claim if before.is_valid() and not result { delays_no_first(before, after, now) }
 
-  (nodes, line) = (nodes_in_service(state), waiting_line(state))
+  (nodes, line) = (nodes_in_service(before), waiting_line(before))
   prove every id: Text {
-    if state.is_valid() and is_first(state, id) {
+    if before.is_valid() and is_first(before, id) {
       line.find_where(job => has_enough(nodes, job.need)) is some(at) and line[at].id == id
     }
   } by {
-    first_is_found(state, nodes, line, id)
+    first_is_found(before, nodes, line, id)
   }
 
-  first = try line.find_where(job => {
+  first = line.find_where(job => {
     nodes.count(node => node.capacity.covers(job.need.share)) >= job.need.machines
-  })
+  }) else return false
 
-  made = try reserve(nodes, line[first].need, now)
-  proof earliest_is_soonest(nodes, state, made, now)
-  made
-}
-
-// Whether the job could no longer start when it was promised.
-pub fn is_put_back(state: State, promised: Reservation, now: Moment) -> Bool {
-  claim every time: Moment {
-    if not result and time >= promised.start { can_start(state, promised.need, time) }
-  }
-
-  nodes = nodes_in_service(state)
-  made = reserve(nodes, promised.need, now) else return true
-  proof earliest_is_soonest(nodes, state, made, now)
-  made.start > promised.start
+  edited = nodes_in_service(after)
+  proof start_is_kept(before, after, nodes, edited, line[first].need, now)
+  is_put_back(nodes, edited, line[first].need, now)
 }
 
 pub fn nodes_in_service(state: State) -> List<Node> {

@@ -4,23 +4,35 @@ part proofs/promise
 import ./resources { Need, Resources }
 import ./state { Machine, State }
 
-// No change puts back the first blocked job, unless it changes which machines are in service or
-// answering. It stays first, and could still start at any time at which it could have before.
+// No change puts back the first blocked job. It stays first, and could start no later. Both sides
+// are judged on the machines as the change leaves them, so this covers the jobs that start as a
+// machine falls silent or comes back.
 pub spec fn keeps_promise(before: State, after: State, now: Moment) -> Bool {
   opaque
 
-  keeps_fixed(before, after)
-    and if in_service(after) == in_service(before) {
-      every id: Text {
-        if is_first(before, id) and after.jobs.row(id) is some(job) and job.is_waiting() {
-          is_first(after, id) and every time: Moment {
-            if time >= now and can_start(before, job.need, time) {
-              can_start(after, job.need, time)
-            }
-          }
-        }
-      }
+  was = State { ..before, machines: after.machines }
+  keeps_fixed(before, after) and every id: Text {
+    if is_first(was, id) and after.jobs.row(id) is some(job) and job.is_waiting() {
+      is_first(after, id) and starts_no_later(was, after, job.need, now)
     }
+  }
+}
+
+// Whichever machines come back, the job could still start at any time at which it could have.
+pub spec fn starts_no_later(before: State, after: State, need: Need, now: Moment) -> Bool {
+  every back: List<Text> {
+    every time: Moment {
+      if time >= now and can_start(before, need, back, time) { can_start(after, need, back, time) }
+    }
+  }
+}
+
+pub spec fn delays_no_first(before: State, after: State, now: Moment) -> Bool {
+  every id: Text {
+    if is_first(before, id) and before.jobs.row(id) is some(job) {
+      starts_no_later(before, after, job.need, now)
+    }
+  }
 }
 
 // A waiting job keeps its fixed place, and no job gets ahead of it.
@@ -62,19 +74,16 @@ pub spec fn is_in_line(state: State, id: Text) -> Bool {
     and in_service(state).count(host => host.capacity.covers(job.need.share)) >= job.need.machines
 }
 
-// Whether the job could start at `time`, on as few unresponsive machines as it can, if every job
-// runs until it has to stop and no other starts.
-pub spec fn can_start(state: State, need: Need, time: Moment) -> Bool {
-  answering =
-    in_service(state).count(host => host.is_responsive and host.capacity.covers(need.share))
-  unresponsive = max(need.machines - answering, 0)
-  hosts_ready(state, true, need.share, time) >= need.machines - unresponsive
-    and hosts_ready(state, false, need.share, time) >= unresponsive
+// Whether the job could start at `time`, on the machines that are answering and those that come
+// `back`, if every job runs until it has to stop and no other starts.
+pub spec fn can_start(state: State, need: Need, back: [Text], time: Moment) -> Bool {
+  hosts_ready(state, back, need.share, time) >= need.machines
 }
 
-pub spec fn hosts_ready(state: State, is_responsive: Bool, share: Resources, time: Moment) -> Int {
-  in_service(state)
-    .count(host => host.is_responsive == is_responsive and has_room(state, host, share, time))
+pub spec fn hosts_ready(state: State, back: [Text], share: Resources, time: Moment) -> Int {
+  in_service(state).count(host => {
+    (host.is_responsive or back.has(host.name)) and has_room(state, host, share, time)
+  })
 }
 
 pub spec fn has_room(state: State, host: Host, share: Resources, time: Moment) -> Bool {

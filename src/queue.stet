@@ -2,10 +2,10 @@
 part proofs/limit
 
 import error
-import ./dispatch { dispatch, first_reservation, fixing_keeps_promise, is_put_back, only_starts }
+import ./dispatch { delays_first, dispatch, fixing_keeps_promise, only_starts }
 import ./line { counts_the_same, keeps_order, only_fixes, same_turns, upgrade_line }
 import ./promise {
-  can_start, fixes_nothing, holds_no_more, in_service, is_first, is_in_line, keeps_promise,
+  delays_no_first, fixes_nothing, holds_no_more, in_service, is_first, is_in_line, keeps_promise,
   kept_in_turn, kept_if_nothing_is_taken, takes_nothing,
 }
 import ./resources { Need, Resources, Seconds }
@@ -140,12 +140,11 @@ pub fn set_limit(edit state: State, id: Str, limit: Seconds, now: Moment) {
 
   // Older data has the right job first only once it's been upgraded.
   upgrade_line(edit state)
-  spec upgraded = state
-  promised = first_reservation(state, now)
+  upgraded = copy state
   save_limit(edit state, id, limit)
 
   // Rules 3 and 11. The store discards the edits of a change that fails.
-  if promised is some(made) and is_put_back(state, made, now) {
+  if delays_first(upgraded, state, now) {
     fail error.conflict(
       "Running to that limit would delay the job that's first in line.",
       code: "would_delay_first",

@@ -127,6 +127,47 @@ pub fn reserve(nodes: [Node], need: Need, now: Moment) -> Reservation? {
   Reservation { need, start, unresponsive, soonest }
 }
 
+// Whether the job's earliest start is later on the nodes `after` than it was on those `before`, if
+// all of the unresponsive machines come back, or some of them, or none.
+pub fn is_put_back(before: [Node], after: [Node], need: Need, now: Moment) -> Bool {
+  proved require are_same_machines(before, after)
+  claim result or keeps_start(before, after, need, now)
+
+  soonest = reserve(before, need, now)?.soonest else return false
+
+  // Until the responsive machines are enough by themselves, it may need any machine that has room.
+  assured = first_with(openings(after, true, need.share, now), need.machines, now)
+  for index, node in before {
+    time = node.room_from(need.share, soonest) else continue
+    is_assured = assured is some(start) and start <= time
+    if not is_assured and not after[index].free_at(time).fits(need.share) { return true }
+  }
+
+  false
+}
+
+pub spec fn are_same_machines(before: [Node], after: [Node]) -> Bool {
+  after.size == before.size and every i in 0..before.size {
+    after[i].name == before[i].name and after[i].is_responsive == before[i].is_responsive
+  }
+}
+
+// Whichever machines come back, the job could still start at any time at which it could have.
+pub spec fn keeps_start(before: [Node], after: [Node], need: Need, now: Moment) -> Bool {
+  every back: List<Text> {
+    every time: Moment {
+      if time >= now and count_usable(before, back, need.share, time) >= need.machines {
+        count_usable(after, back, need.share, time) >= need.machines
+      }
+    }
+  }
+}
+
+// How many machines have room at `time`, of those that are answering or that come `back`.
+pub spec fn count_usable(nodes: [Node], back: [Text], share: Resources, time: Moment) -> Int {
+  nodes.count(node => (node.is_responsive or back.has(node.name)) and node.fits_at(share, time))
+}
+
 // When each large enough machine first has room, of those that are answering or those that aren't.
 fn openings(nodes: [Node], is_responsive: Bool, share: Resources, now: Moment) -> List<Moment> {
   claim result.size == count_large(nodes, is_responsive, share)

@@ -3,7 +3,8 @@ part proofs/round
 
 import ./node { Hold, Node }
 import ./reservation {
-  Reservation, could_start, count_ready, has_enough, is_earliest, is_lost, is_missed, reserve,
+  Reservation, could_start, count_ready, has_enough, is_earliest, is_lost, is_missed, keeps_start,
+  reserve,
 }
 import ./resources { Need, Resources }
 
@@ -63,6 +64,9 @@ pub fn Round.try_start(edit self, need: Need) -> List<Size>? {
     @reservation == old @reservation
   }
 
+  // Nor does a later job put back its start, whichever unresponsive machines come back.
+  claim if old @reservation is some(made) { keeps_start(old @nodes, @nodes, made.need, @now) }
+
   // A job that has room starts, unless every choice of machines would delay the first blocked job.
   claim if result is none
       and @nodes.count(node => node.is_responsive and node.has_room(need.share)) >= need.machines {
@@ -111,6 +115,9 @@ pub fn Round.decide(edit self, need: Need) -> Decision {
   } else {
     @reservation == old @reservation
   }
+
+  // Nor does a later job put back its start, whichever unresponsive machines come back.
+  claim if old @reservation is some(made) { keeps_start(old @nodes, @nodes, made.need, @now) }
 
   // A blocked job goes without that promise only if one ahead of it has it, or if it could never
   // fit.
@@ -291,7 +298,11 @@ spec fn is_harmless(node: Node, hold: Hold, made: Reservation) -> Bool {
   is_allowed(node, hold, made) and not is_lost(node, made.need.share, hold, made.start)
 }
 
-// The round has promised this job the earliest start that it had on the `loaded` nodes.
+// The round has promised this job the earliest start that it had on the `loaded` nodes, and has
+// put that back in no event.
 pub spec fn Round.promises(self, loaded: [Node], need: Need) -> Bool {
-  @reservation is some(made) and made.need == need and is_earliest(loaded, made, @now)
+  @reservation is some(made)
+    and made.need == need
+    and is_earliest(loaded, made, @now)
+    and keeps_start(loaded, @nodes, need, @now)
 }

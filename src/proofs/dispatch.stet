@@ -78,16 +78,12 @@ proof fn promise_is_saved(
 
     prove every id: Text {
       if is_first(before, id) and after.jobs.row(id) is some(job) and job.is_waiting() {
-        is_first(after, id) and every time: Moment {
-          if time >= round.now and can_start(before, job.need, time) {
-            can_start(after, job.need, time)
-          }
-        }
+        is_first(after, id) and starts_no_later(before, after, job.need, round.now)
       }
     } by {
       first_is_found(before, loaded, line, id)
       prove after.jobs.row(id)?.need == line[first].need
-      starts_no_later(before, after, loaded, round, line[first].need)
+      start_is_kept(before, after, loaded, round.nodes, line[first].need, round.now)
     }
   }
 }
@@ -104,43 +100,27 @@ proof fn first_is_found(state: State, nodes: [Node], line: [Waiting], id: Text) 
   }
 }
 
-proof fn starts_no_later(before: State, after: State, loaded: [Node], round: Round, need: Need) {
-  require mirrors(loaded, before) and mirrors(round.nodes, after)
-  require identical(after.machines, before.machines) and round.promises(loaded, need)
-  claim every time: Moment {
-    if time >= round.now and can_start(before, need, time) { can_start(after, need, time) }
-  }
+// What's true of the nodes is true of the rows that they mirror.
+proof fn start_is_kept(
+  before: State,
+  after: State,
+  loaded: [Node],
+  nodes: [Node],
+  need: Need,
+  now: Moment,
+) {
+  require mirrors(loaded, before) and mirrors(nodes, after)
+  claim if keeps_start(loaded, nodes, need, now) { starts_no_later(before, after, need, now) }
 
-  if round.reservation is some(made) {
-    same_sizes(loaded, in_service(before), need.share)
-    prove every time: Moment {
-      if time >= round.now and can_start(before, need, time) { can_start(after, need, time) }
-    } by {
-      same_room(loaded, before, need.share, time)
-      same_room(round.nodes, after, need.share, time)
-      prove could_start(loaded, made, time)
-      room_stays(round.nodes, need.share, made.start, time)
+  prove every back: List<Text> {
+    every time: Moment {
+      count_usable(loaded, back, need.share, time) == hosts_ready(before, back, need.share, time)
+        and count_usable(nodes, back, need.share, time)
+          == hosts_ready(after, back, need.share, time)
     }
-  }
-}
-
-// `is_earliest`, in terms of the rows.
-pub spec fn is_soonest(state: State, made: Reservation, now: Moment) -> Bool {
-  made.start >= now and every time: Moment {
-    if time >= now { can_start(state, made.need, time) == (time >= made.start) }
-  }
-}
-
-proof fn earliest_is_soonest(nodes: [Node], state: State, made: Reservation, now: Moment) {
-  require mirrors(nodes, state) and is_earliest(nodes, made, now)
-  require made.unresponsive == shortfall(nodes, made.need)
-  claim is_soonest(state, made, now)
-
-  same_sizes(nodes, in_service(state), made.need.share)
-  prove every time: Moment {
-    can_start(state, made.need, time) == could_start(nodes, made, time)
   } by {
-    same_room(nodes, state, made.need.share, time)
+    same_room(loaded, before, back, need.share, time)
+    same_room(nodes, after, back, need.share, time)
   }
 }
 
@@ -148,8 +128,6 @@ proof fn same_sizes(nodes: [Node], hosts: [promise.Host], share: Resources) {
   require nodes.size == hosts.size and every i in 0..nodes.size { is_host(nodes[i], hosts[i]) }
   claim nodes.count(node => node.capacity.covers(share))
     == hosts.count(host => host.capacity.covers(share))
-  claim count_large(nodes, true, share)
-    == hosts.count(host => host.is_responsive and host.capacity.covers(share))
 }
 
 proof fn none_is_down(state: State, share: Resources) {
@@ -157,23 +135,11 @@ proof fn none_is_down(state: State, share: Resources) {
     <= state.machines.entries().count(row => not row.1.is_down and row.1.capacity.covers(share))
 }
 
-proof fn same_room(nodes: [Node], state: State, share: Resources, time: Moment) {
+proof fn same_room(nodes: [Node], state: State, back: [Text], share: Resources, time: Moment) {
   require mirrors(nodes, state)
-  claim count_ready(nodes, true, share, time) == hosts_ready(state, true, share, time)
-  claim count_ready(nodes, false, share, time) == hosts_ready(state, false, share, time)
+  claim count_usable(nodes, back, share, time) == hosts_ready(state, back, share, time)
 
   prove every i in 0..nodes.size {
     nodes[i].fits_at(share, time) == has_room(state, in_service(state)[i], share, time)
-  }
-}
-
-// While nothing starts, a machine that has room goes on having it.
-proof fn room_stays(nodes: [Node], share: Resources, time: Moment, later: Moment) {
-  require time <= later
-  claim count_ready(nodes, true, share, time) <= count_ready(nodes, true, share, later)
-  claim count_ready(nodes, false, share, time) <= count_ready(nodes, false, share, later)
-
-  prove every node in nodes {
-    if node.fits_at(share, time) { node.fits_at(share, later) }
   }
 }

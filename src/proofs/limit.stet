@@ -31,20 +31,6 @@ spec fn holds_the_same(before: State, after: State) -> Bool {
   } and every id: Text { after.cores_held_by(id) == before.cores_held_by(id) }
 }
 
-// The first blocked job could still start at any time at which it could have before.
-spec fn delays_no_first(before: State, after: State, now: Moment) -> Bool {
-  every id: Text {
-    every time: Moment {
-      if is_first(before, id)
-          and before.jobs.row(id) is some(job)
-          and time >= now
-          and can_start(before, job.need, time) {
-        can_start(after, job.need, time)
-      }
-    }
-  }
-}
-
 proof fn limit_disturbs_nothing(before: State, after: State, id: Str, limit: Seconds, now: Moment) {
   require holds_the_same(before, after)
   require if before.is_valid() {

@@ -4,29 +4,21 @@ part of promise
 pub proof fn kept_if_nothing_is_taken(before: State, after: State, now: Moment) {
   claim if takes_nothing(before, after) { keeps_promise(before, after, now) }
 
-  if takes_nothing(before, after) and in_service(after) == in_service(before) {
-    prove every need: Need {
-      every time: Moment {
-        if can_start(before, need, time) { can_start(after, need, time) }
-      }
-    } by {
-      // No fewer machines of either kind have room.
-      ready_no_later(before, after, true, need.share, time)
-      ready_no_later(before, after, false, need.share, time)
+  if takes_nothing(before, after) {
+    spec was = State { ..before, machines: after.machines }
+    prove every need: Need { starts_no_later(was, after, need, now) } by {
+      ready_no_later(was, after, need.share)
     }
   }
 }
 
-proof fn ready_no_later(
-  before: State,
-  after: State,
-  is_responsive: Bool,
-  share: Resources,
-  time: Moment,
-) {
-  require holds_no_more(before, after) and in_service(after) == in_service(before)
-  claim hosts_ready(after, is_responsive, share, time)
-    >= hosts_ready(before, is_responsive, share, time)
+proof fn ready_no_later(before: State, after: State, share: Resources) {
+  require holds_no_more(before, after) and identical(after.machines, before.machines)
+  claim every back: List<Text> {
+    every time: Moment {
+      hosts_ready(after, back, share, time) >= hosts_ready(before, back, share, time)
+    }
+  }
 }
 
 // An edit that keeps the promise, and then another step that keeps it too.

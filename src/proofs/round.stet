@@ -82,7 +82,7 @@ proof fn delays_nothing(
 
   require is_earliest(before, made, now) and ready - lost >= made.need.machines - made.unresponsive
 
-  claim is_earliest(after, made, now)
+  claim is_earliest(after, made, now) and keeps_start(before, after, made.need, now)
   claim count_ready(after, true, made.need.share, made.start) == ready - lost
 
   usable_after(before, after, chosen, hold, made.need.share, made.start)
