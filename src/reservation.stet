@@ -1,4 +1,6 @@
 // The earliest start of a job that can't start now.
+part proofs/reservation
+
 import ./node { Hold, Node, held_cores, held_memory }
 import ./resources { Need, Resources }
 
@@ -133,16 +135,23 @@ pub fn is_put_back(before: [Node], after: [Node], need: Need, now: Moment) -> Bo
   proved require are_same_machines(before, after)
   claim result or keeps_start(before, after, need, now)
 
+  proof usable_is_large(before, need.share)
   soonest = reserve(before, need, now)?.soonest else return false
 
   // Until the responsive machines are enough by themselves, it may need any machine that has room.
   assured = first_with(openings(after, true, need.share, now), need.machines, now)
   for index, node in before {
+    invariant every i in 0..index {
+      keeps_room(before[i], after[i], need.share, soonest, assured)
+    }
+
     time = node.room_from(need.share, soonest) else continue
     is_assured = assured is some(start) and start <= time
     if not is_assured and not after[index].free_at(time).fits(need.share) { return true }
+    proof room_stays(after[index], need.share, time)
   }
 
+  proof loses_nothing(before, after, need, now, soonest, assured)
   false
 }
 
@@ -216,13 +225,4 @@ fn first_with(times: [Moment], wanted: Size, now: Moment) -> Moment? {
   }
 
   max(first, now)
-}
-
-proof fn count_up_to(times: [Moment], at: Int, time: Moment) {
-  require 0 <= at < times.size
-  require every i in 0..times.size {
-    every j in i..times.size { times[i] <= times[j] }
-  }
-
-  claim (times.count(each => each <= time) > at) == (times[at] <= time)
 }

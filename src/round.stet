@@ -3,8 +3,8 @@ part proofs/round
 
 import ./node { Hold, Node }
 import ./reservation {
-  Reservation, could_start, count_ready, has_enough, is_earliest, is_lost, is_missed, keeps_start,
-  reserve,
+  Reservation, could_start, count_back, count_large, count_ready, count_usable, has_enough,
+  is_earliest, is_lost, is_missed, keeps_start, might_start, reserve, shortfall, usable_adds_up,
 }
 import ./resources { Need, Resources }
 

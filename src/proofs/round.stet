@@ -38,6 +38,9 @@ proof fn choice_delays(
       }
     } by {
       usable_after(nodes, after, chosen, hold, made.need.share, time)
+      one_is_lost(nodes, chosen, at, hold, made.need.share, time)
+      ready_is_large(nodes, made.need.share, time)
+      prove not could_start(nodes, made, time) and might_start(nodes, made.need, time)
     }
   } else {
     usable_after(nodes, after, chosen, hold, made.need.share, made.start)
@@ -45,10 +48,43 @@ proof fn choice_delays(
       had_room(nodes[index], after[index], hold)
     }
 
-    count_chosen(nodes.map(node => is_allowed(node, hold, made)), chosen)
-    count_chosen(nodes.map(node => is_harmless(node, hold, made)), chosen)
+    fewest_lost(nodes, chosen, hold, made)
+    prove could_start(nodes, made, made.start)
     prove is_delayed(nodes, after, made.need, made.start)
   }
+}
+
+proof fn one_is_lost(
+  nodes: [Node],
+  chosen: [Size],
+  at: Int,
+  hold: Hold,
+  share: Resources,
+  time: Moment,
+) {
+  require 0 <= at < chosen.size and every index in chosen { index < nodes.size }
+  require is_lost(nodes[chosen[at]], share, hold, time)
+  claim chosen.count(index => is_lost(nodes[index], share, hold, time)) >= 1
+}
+
+proof fn ready_is_large(nodes: [Node], share: Resources, time: Moment) {
+  claim count_ready(nodes, true, share, time) <= count_large(nodes, true, share)
+}
+
+// A choice has at most the harmless machines, so it takes the rest from the first blocked job.
+proof fn fewest_lost(nodes: [Node], chosen: [Size], hold: Hold, made: Reservation) {
+  require are_distinct(chosen)
+  require every index in chosen { index < nodes.size and is_allowed(nodes[index], hold, made) }
+  claim chosen.size <= nodes.count(node => is_allowed(node, hold, made))
+  claim chosen.count(index => is_lost(nodes[index], made.need.share, hold, made.start))
+    >= chosen.size - nodes.count(node => is_harmless(node, hold, made))
+
+  spec allowed = nodes.map(node => is_allowed(node, hold, made))
+  count_chosen(allowed, chosen)
+  prove chosen.count(index => allowed[index]) == chosen.size
+  spec harmless = nodes.map(node => is_harmless(node, hold, made))
+  count_chosen(harmless, chosen)
+  prove harmless.count(flag => flag) == nodes.count(node => is_harmless(node, hold, made))
 }
 
 // No more of the chosen flags are set than of them all.
@@ -86,6 +122,106 @@ proof fn delays_nothing(
   claim count_ready(after, true, made.need.share, made.start) == ready - lost
 
   usable_after(before, after, chosen, hold, made.need.share, made.start)
+  prove could_start(after, made, made.start)
+  same_large(before, after, chosen, hold, made.need.share)
+  prove every time: Moment {
+    if time >= now { stays_ready(before, after, made, time) }
+  } by {
+    ready_at(before, after, chosen, hold, made, time)
+  }
+
+  prove every time: Moment {
+    if time >= now {
+      could_start(after, made, time) == (time >= made.start)
+        and might_start(after, made.need, time) == (time >= made.soonest)
+    }
+  } by {
+    prove stays_ready(before, after, made, time)
+    prove could_start(before, made, time) == (time >= made.start)
+    prove might_start(before, made.need, time) == (time >= made.soonest)
+  }
+
+  prove every back: List<Text> {
+    every time: Moment {
+      if time >= now and count_usable(before, back, made.need.share, time) >= made.need.machines {
+        count_usable(after, back, made.need.share, time) >= made.need.machines
+      }
+    }
+  } by {
+    usable_adds_up(before, back, made.need.share, time)
+    usable_adds_up(after, back, made.need.share, time)
+    same_back(before, after, chosen, hold, back, made.need.share, time)
+    ready_is_large(before, made.need.share, time)
+    prove stays_ready(before, after, made, time) and might_start(before, made.need, time)
+  }
+}
+
+// No responsive machine is lost from the job's soonest start until its start, and then enough are
+// left.
+spec fn stays_ready(before: [Node], after: [Node], made: Reservation, time: Moment) -> Bool {
+  share = made.need.share
+  count_ready(after, false, share, time) == count_ready(before, false, share, time)
+    and count_ready(after, true, share, time) <= count_ready(before, true, share, time)
+    and if time >= made.start {
+      could_start(after, made, time)
+    } else {
+      time < made.soonest
+        or count_ready(after, true, share, time) == count_ready(before, true, share, time)
+    }
+}
+
+proof fn ready_at(
+  before: [Node],
+  after: [Node],
+  chosen: [Size],
+  hold: Hold,
+  made: Reservation,
+  time: Moment,
+) {
+  require are_distinct(chosen) and is_held(before, after, chosen, hold)
+  require every index in chosen {
+    index < before.size and is_allowed(before[index], hold, made)
+  }
+
+  require could_start(after, made, made.start)
+  claim stays_ready(before, after, made, time)
+
+  usable_after(before, after, chosen, hold, made.need.share, time)
+  if time >= made.start {
+    ready_stays(after, made.need.share, made.start, time)
+  } else if time >= made.soonest {
+    prove every index in chosen { not is_lost(before[index], made.need.share, hold, time) }
+  }
+}
+
+// While nothing starts, a machine that has room goes on having it.
+proof fn ready_stays(nodes: [Node], share: Resources, time: Moment, later: Moment) {
+  require time <= later
+  claim count_ready(nodes, true, share, time) <= count_ready(nodes, true, share, later)
+  claim count_ready(nodes, false, share, time) <= count_ready(nodes, false, share, later)
+
+  prove every node in nodes {
+    if node.fits_at(share, time) { node.fits_at(share, later) }
+  }
+}
+
+proof fn same_large(before: [Node], after: [Node], chosen: [Size], hold: Hold, share: Resources) {
+  require is_held(before, after, chosen, hold)
+  claim count_large(after, true, share) == count_large(before, true, share)
+}
+
+proof fn same_back(
+  before: [Node],
+  after: [Node],
+  chosen: [Size],
+  hold: Hold,
+  back: [Text],
+  share: Resources,
+  time: Moment,
+) {
+  require is_held(before, after, chosen, hold)
+  require every index in chosen { index < before.size and before[index].is_responsive }
+  claim count_back(after, back, share, time) == count_back(before, back, share, time)
 }
 
 // The machines that lose their room are just those of the chosen that `is_lost` says do.
