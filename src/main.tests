@@ -1820,3 +1820,36 @@ test "a job that filled a gap can't have more time just because its machine is s
     expect it.start_of("B1") == it.stop_of("A1")
   })
 }
+
+// Restarts the server with this as its ADMIN_NAME.
+fn appoint(name: Str) {
+  start(["ADMIN_NAME={name}", "ADMIN_PASSWORD={name} password"])
+}
+
+test "a new administrator removes the one who has left, for good" {
+  with_server(() => {
+    root = log_in("root")
+    _ = register(root, "m1")
+    (job, root_id) = (submit(root, 1, 4, 600), id_of("root"))
+    appoint("boss")
+    (boss, boss_id) = (log_in("boss"), id_of("boss"))
+    for refusal in [
+      root.delete("/users/{boss_id}"),
+      boss.delete("/users/{boss_id}"),
+      reset_password(boss, root_id),
+    ] {
+      expect refusal.status() == 403 and refusal.text_at("error") == "outranked"
+    }
+
+    expect boss.delete("/users/{root_id}").status() == 204
+    for name in ["boss", "root", "chief"] {
+      expect boss.get("/jobs/{job}").text_at("outcome") == "canceled"
+      expect root.get("/jobs").status() == 401
+        and try_log_in("root", "root password").status() == 401
+      appoint(name)
+    }
+
+    expect log_in("chief").delete("/users/{boss_id}").status() == 204
+    expect boss.get("/jobs").status() == 401
+  })
+}
