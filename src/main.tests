@@ -1853,3 +1853,43 @@ test "a new administrator removes the one who has left, for good" {
     expect boss.get("/jobs").status() == 401
   })
 }
+
+test "an account is removed just by a later administrator, or by any if it isn't one itself" {
+  set_time_limit(120s)
+
+  // They join in this order, which isn't that of their names, nor of the clock.
+  (names, admins) = (["root", "ann", "zed", "boss", "bo"], ["root", "zed", "boss"])
+  (caller, target) = (each(0..5), each(0..5))
+  with_server(() => {
+    for name in names[1..] {
+      move_clock(-1h)
+      if admins.has(name) { appoint(name) } else { _ = add_user(log_in("root"), name) }
+    }
+
+    (client, id) = (log_in(names[caller]), id_of(names[target]))
+    (by_admin, of_admin) = (admins.has(names[caller]), admins.has(names[target]))
+    if of_admin { expect reset_password(client, id).status() == 403 }
+
+    is_allowed = by_admin and (not of_admin or target < caller)
+    expect client.delete("/users/{id}").status() == if is_allowed { 204 } else { 403 }
+    for index, name in names {
+      expect try_log_in(name, "{name} password").status()
+        == if is_allowed and index == target { 401 } else { 200 }
+    }
+  })
+}
+
+test "when all of the administrators remove each other at once, just the latest is left" {
+  set_time_limit(120s)
+
+  names = ["root", "zed", "boss"]
+  with_server(() => {
+    for name in names[1..] { appoint(name) }
+    (admins, ids) = (names.map(name => log_in(name)), names.map(name => id_of(name)))
+    _ = simulate(
+      only: [],
+      () => tasks.map_index(9, i => admins[i / 3].delete("/users/{ids[i % 3]}")),
+    )
+    expect admins.map(admin => admin.get("/users").status()) == [401, 401, 200]
+  })
+}
