@@ -25,6 +25,7 @@
     command, machines, cores or memory.
 16. While a job is running, every machine that still has it is told the same `stop_at`: its start plus
     the limit that the job shows.
+17. Only a later administrator can remove an administrator, so there is always one left.
 
 ## Other rules
 - A machine is unresponsive until its first poll. It's unresponsive again after 90 to 120 seconds
@@ -91,6 +92,8 @@
   and the whole queue 10,000. Past that, a submission gets 409.
 - Administrators make the accounts. A job runs a command on the company's machines, so nobody can
   sign up.
+- Each new administrator's `role` is one higher than any other, so they're later whatever the clock
+  says. Those in older data all have role 1, and are in the order of the clock when each was added.
 - An administrator can set an ordinary user's password, but no administrator's. The old password and
   all of that user's tokens stop working, and their jobs go on. The new password is never logged, or
   saved as it was sent.

@@ -32,6 +32,18 @@ In another shell, log in, register a machine, and play its agent:
     for id in $BUILD $LINT; do api $KEY /agent/jobs/$id/report '{"exit_code":0}'; done
     api $KEY /agent/poll '{}'   # train
 
+**When an administrator leaves,** a later one can remove them. If there isn't one yet:
+
+1. Restart the server with an `ADMIN_NAME` that's new, and isn't any account's name, and a new
+   `ADMIN_PASSWORD`. That adds an administrator.
+2. Log in as that one, and find the old one's `id` in `GET /users`.
+3. `DELETE /users/:id`. Their password and tokens stop working, and their jobs are canceled. Starting
+   with their name again doesn't bring them back.
+4. Remove any accounts that they made for themselves, and replace any passwords and machine keys that
+   they know.
+
+Removing yourself or a later administrator gets 403, as does setting any administrator's password.
+
 ## The order of the line
 
 A waiting job's *backlog* is the cores that its owner's older jobs hold or are waiting for. Each
@@ -75,7 +87,7 @@ send an `Idempotency-Key` header. A list that has a `next` goes on at `?from=NEX
 | | `POST /machines/:name/drain`, `/resume` | Stops giving it new work, or starts again |
 | | `POST /machines/:name/key` | Replaces its key |
 | | `DELETE /machines/:name` | Removes a draining machine, and gives up on any jobs that it still has |
-| | `POST /users`, `GET /users`, `DELETE /users/:id` | The first takes `name` and `password`. Removing a user cancels their jobs |
+| | `POST /users`, `GET /users`, `DELETE /users/:id` | The first takes `name` and `password`. Removing a user, or an earlier administrator, cancels their jobs |
 | | `POST /users/:id/password` | Takes a new `password` for a user who isn't an administrator. Their tokens stop working, and their jobs go on. Whoever sets it can log in as them, until they change it |
 | | `POST /users/:id/weight` | Takes any account's new `weight`, from 1 to 100. It applies at once, also to jobs that are waiting |
 | Agents | `POST /agent/poll` | Lists the machine's `assignments` |
@@ -225,7 +237,9 @@ others, so that it counts as the newest.
 - That new ids do sort last, even across a restart with the clock set back.
 - That valid requests are accepted, signing in, and what each route sends to other users and agents.
 - That only an administrator sets someone else's password (10), and what a reset does. Stet's
-  server/members checks the role, and package.stet forbids the opt-out from that check.
+  server/members checks the role, and package.stet keeps the opt-out from that check to
+  src/admins.stet, which may not set passwords.
+- That only a later administrator removes an administrator (17), for every pair of five accounts.
 - When a machine counts as unresponsive, when its wait begins and ends, and that the timer then runs.
 - The quotas, and surviving crashes and disk faults.
 

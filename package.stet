@@ -7,5 +7,7 @@ limits src/main.stet
   // `including` lets an operator link a subfolder to another disk, which they name in MORE_DATA.
   may edit ($DATA or data) including $MORE_DATA
   nobody may use saved_state.Tx.skip_proof
-  // Without this opt-out, it takes an administrator to set someone else's password.
-  nobody may use members.allowed_by_app
+  // The opt-out is for removing an administrator of older data. It's kept away from passwords, so
+  // it takes an administrator to set someone else's.
+  only src/admins may use members.allowed_by_app
+  only src/accounts may use members.set_password

@@ -6,6 +6,7 @@ import server/http { Anyone, NoLimit, Request, Response, SignedIn, Staff }
 import server/members
 import server/store
 import server/verbs { Verbs }
+import ./admins
 import ./queue
 import ./state { admin_role, database, State, Weight }
 
@@ -56,10 +57,15 @@ fn add_user(admin: Staff<Text>, request: Request, new: NewUser) -> Response {
 
 data PasswordReset is Json { password: Text }
 
-// This ends the user's sessions. `as_staff` doesn't cover an administrator's account.
+// This ends the user's sessions.
 fn reset_password(admin: Staff<Text>, request: Request, id: Str, new: PasswordReset) -> Response {
   hash = members.hash_password(new.password, database)
   database.write(request, admin, (_, tx) => {
+    // `as_staff` would cover an earlier administrator.
+    if tx.members.get(id) is some(member) and member.role >= admin_role {
+      fail error.new(403, code: "outranked")
+    }
+
     members.set_password(edit tx, id, hash, members.as_staff(admin), database)
     http.empty(204)
   })
@@ -114,7 +120,7 @@ fn usage_of(state: State, held: Map<Text, Int>, member: members.Member) -> Usage
 // Their commands stop running along with their access.
 fn remove_user(admin: Staff<Text>, request: Request, id: Str) -> Response {
   database.write(request, admin, (state, tx) => {
-    members.remove_account(edit tx, id, members.as_staff(admin), database)
+    admins.remove_account(edit tx, admin, id)
     queue.remove_user(edit state, id, tx.now)
     http.empty(204)
   })

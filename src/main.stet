@@ -15,6 +15,7 @@ import server/http
 import server/members
 import server/saved_state
 import ./accounts
+import ./admins
 import ./agents
 import ./jobs
 import ./machines
@@ -61,7 +62,7 @@ fn main() {
   // Check the settings first, since opening the data may upgrade it, and that can't be undone.
   http_config.validate(host)
   with settings.Given = settings.give(wait), saved_state.Store = database.open() {
-    members.add_admin_from_env("ADMIN_NAME", "ADMIN_PASSWORD", database, role: admin_role)
+    admins.add_from_env()
     is_restart_noted = try_note_restart()
     cores.each(config.core_count(port), _ => {
       http.serve(

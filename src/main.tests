@@ -1893,3 +1893,36 @@ test "when all of the administrators remove each other at once, just the latest 
     expect admins.map(admin => admin.get("/users").status()) == [401, 401, 200]
   })
 }
+
+// Adds an administrator as older builds did, with the same role as any other.
+fn older_build(_name: Str) -> u8 {
+  with saved_state.Store = database.open() {
+    members.add_admin_from_env("OLDER_NAME", "OLDER_PASSWORD", database, role: 1)
+    database.close()
+  } catch _ {
+    return 1
+  }
+
+  0
+}
+
+test "the administrators that an older build added are in order too, and before any new one" {
+  scenarios.run(main, autostart: false, other_programs: older_build, () => {
+    for name in ["root", "zed", "boss"] {
+      settings = "DATA=data OLDER_NAME={name} 'OLDER_PASSWORD={name} password'"
+      expect run_command(settings, program: "older").exit_code == 0
+      wait(1s)
+    }
+
+    appoint("boss")
+    (root, zed, boss) = (id_of("root"), id_of("zed"), id_of("boss"))
+    expect log_in("boss").get("/users").int_at("users.2.role") == 1
+    expect reset_password(log_in("zed"), root).status() == 403
+    expect [boss, zed, root].map(id => log_in("zed").delete("/users/{id}").status())
+      == [403, 403, 204]
+
+    appoint("chief")
+    expect log_in("boss").delete("/users/{id_of("chief")}").status() == 403
+    for id in [boss, zed] { expect log_in("chief").delete("/users/{id}").status() == 204 }
+  })
+}

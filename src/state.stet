@@ -7,7 +7,7 @@ import server/store
 import ./promise { keeps_promise, kept_if_nothing_is_taken }
 import ./resources { Need, Resources, Seconds }
 
-pub const admin_role = 1
+pub const admin_role = 1  // the first administrator's. Each later one's is higher.
 
 // Agents and users share one set of ids, and no user's id begins with this.
 pub const agent_prefix: Str = "machine:"
