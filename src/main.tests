@@ -1,14 +1,19 @@
 // These tests run the real server on a simulated network, disk and clock.
 import json
+import random
 import tasks
 import time
 import server/access_test { Customer }
 import server/request_search
+import server/rules
 import server/two_worlds
 import server/scenarios {
   Reply, TestClient, anonymous, as_user, becomes_true, checkpoint, count_writes_containing, day,
   kill, move_clock, power_loss, run_command, send_sigterm, set_disk_fault, start, wait,
 }
+
+import ./samples { need }
+import ./state { Job }
 
 with scenarios
 
@@ -1924,5 +1929,81 @@ test "the administrators that an older build added are in order too, and before 
     appoint("chief")
     expect log_in("boss").delete("/users/{id_of("chief")}").status() == 403
     for id in [boss, zed] { expect log_in("chief").delete("/users/{id}").status() == 204 }
+  })
+}
+
+// Saves 8,990 small jobs with the longest command, for each user in turn. It runs no round, so this
+// is far quicker than submitting them.
+fn add_small_jobs(_name: Str) -> u8 {
+  store = database.open() catch _ { return 1 }
+  operator = store.operator()
+  with saved_state.Store = take store {
+    users = database.members().list().items.filter(member => member.role == 0)
+    for user in users {
+      database.change(rules.no_caller(), (state, tx) => {
+        tx.act_for(operator, user.id)
+        for _ in 0..8_990 / users.size {
+          state.jobs.insert(tx.new_id(), Job {
+            owner: user.id,
+            owner_name: user.name,
+            command: "x".repeat(4_096),
+            need: need(1, 1, 7_200),
+            submitted_at: tx.now,
+          })
+        }
+      })
+    }
+
+    database.close()
+  } catch _ {
+    return 1
+  }
+
+  0
+}
+
+// Registers 1,000 of the largest machines, of which m0 has the most memory, and five users.
+fn with_largest_cluster(scene: fn(TestClient, [TestClient])) {
+  scenarios.run(main, settings: admin_settings, other_programs: add_small_jobs, () => {
+    root = log_in("root")
+    for name in ["ann", "bo", "cy", "di", "ed"] { _ = add_user(root, name) }
+    var rng = random.new(1)
+    agents = List.filled_by(1_000, i => {
+      memory_mb = if i == 0 { 40_000_000 } else { 9_980_000 + rng.below(20_001) }
+      agent_with_key("m{i}", register(root, "m{i}", 4_096, memory_mb))
+    })
+
+    for agent in agents { _ = poll(agent) }
+    scene(root, agents)
+  })
+}
+
+fn fill_the_line() {
+  send_sigterm()
+  expect run_command("", program: "filler").exit_code == 0
+  start([])
+}
+
+fn submit_to_m0(user: TestClient, cores: Int) {
+  body = job_body(1, cores, 3_600).replace(`"memory_mb":100`, `"memory_mb":30000000`)
+  expect user.post("/jobs", body).status() == 201
+}
+
+// The five users' running jobs take one core each.
+fn small_jobs_running(root: TestClient) -> Int { usage(root)[1..].sum(row => row.2) }
+
+test "on a full queue, the first blocked job can be canceled, or a machine that it needs drained" {
+  set_time_limit(5m)
+
+  is_canceled = each(true, false)
+  with_largest_cluster((root, _) => {
+    submit_to_m0(root, 1)
+    wide = submit(root, 1_000, 4_096, 3_600)
+    submit_to_m0(log_in("ann"), 4_096)
+    fill_the_line()
+    expect root.post("/machines/m1/resume", "").status() == 200 and small_jobs_running(root) == 0
+
+    reply = if is_canceled { cancel(root, wide) } else { root.post("/machines/m1/drain", "") }
+    expect reply.status() == 200 and small_jobs_running(root) == 8_990
   })
 }
