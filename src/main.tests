@@ -1962,26 +1962,21 @@ fn add_small_jobs(_name: Str) -> u8 {
   0
 }
 
-// Registers 1,000 of the largest machines, of which m0 has the most memory, and five users.
-fn with_largest_cluster(scene: fn(TestClient, [TestClient])) {
-  scenarios.run(main, settings: admin_settings, other_programs: add_small_jobs, () => {
-    root = log_in("root")
-    for name in ["ann", "bo", "cy", "di", "ed"] { _ = add_user(root, name) }
-    var rng = random.new(1)
-    agents = List.filled_by(1_000, i => {
-      memory_mb = if i == 0 { 40_000_000 } else { 9_980_000 + rng.below(20_001) }
-      agent_with_key("m{i}", register(root, "m{i}", 4_096, memory_mb))
-    })
-
-    for agent in agents { _ = poll(agent) }
-    scene(root, agents)
+// Registers five users, and 1,000 of the largest machines, of which m0 has the most memory. Returns
+// the agents.
+fn add_largest_cluster(root: TestClient) -> List<TestClient> {
+  for name in ["ann", "bo", "cy", "di", "ed"] { _ = add_user(root, name) }
+  var rng = random.new(1)
+  List.filled_by(1_000, i => {
+    memory_mb = if i == 0 { 40_000_000 } else { 9_980_000 + rng.below(20_001) }
+    agent_with_key("m{i}", register(root, "m{i}", 4_096, memory_mb))
   })
 }
 
-fn fill_the_line() {
+fn fill_the_line(settings: [Text] = []) {
   send_sigterm()
   expect run_command("", program: "filler").exit_code == 0
-  start([])
+  start(settings)
 }
 
 fn submit_to_m0(user: TestClient, cores: Int) {
@@ -1992,18 +1987,80 @@ fn submit_to_m0(user: TestClient, cores: Int) {
 // The five users' running jobs take one core each.
 fn small_jobs_running(root: TestClient) -> Int { usage(root)[1..].sum(row => row.2) }
 
-test "on a full queue, the first blocked job can be canceled, or a machine that it needs drained" {
+test "on a full queue, the first blocked job can be canceled, or lose a machine that it needs" {
   set_time_limit(5m)
 
-  is_canceled = each(true, false)
-  with_largest_cluster((root, _) => {
+  trigger = each(Trigger.cancellation, :machine_drained, :machine_down)
+  scenarios.run(main, settings: admin_settings, other_programs: add_small_jobs, () => {
+    root = log_in("root")
+    for index, agent in add_largest_cluster(root) {
+      if index != 1 or trigger is not :machine_down { _ = poll(agent) }
+    }
+
     submit_to_m0(root, 1)
     wide = submit(root, 1_000, 4_096, 3_600)
     submit_to_m0(log_in("ann"), 4_096)
-    fill_the_line()
+    fill_the_line(["DOWN_AFTER_SECONDS=5"])
     expect root.post("/machines/m1/resume", "").status() == 200 and small_jobs_running(root) == 0
 
-    reply = if is_canceled { cancel(root, wide) } else { root.post("/machines/m1/drain", "") }
-    expect reply.status() == 200 and small_jobs_running(root) == 8_990
+    match trigger {
+      :cancellation => expect cancel(root, wide).status() == 200
+      :machine_drained => expect root.post("/machines/m1/drain", "").status() == 200
+      else => wait(10s)
+    }
+
+    expect small_jobs_running(root) == 8_990
+  })
+}
+
+type Trigger =
+  | submission
+  | cancellation
+  | new_limit
+  | new_weight
+  | user_removed
+  | machine_added
+  | machine_drained
+  | machine_resumed
+  | machine_removed
+  | poll
+  | report
+  | machine_silent
+  | machine_down
+
+// No round has seen the small jobs, so they all start in whichever change runs the next one.
+test "whichever request or timer lets a full line start, it goes through" {
+  set_time_limit(10m)
+
+  trigger = each(Trigger.all)
+  scenarios.run(main, settings: admin_settings, other_programs: add_small_jobs, () => {
+    root = log_in("root")
+    for name in ["ann", "bo", "cy", "di", "ed"] { _ = add_user(root, name) }
+    agents = List.filled_by(4, i => agent_with_key("m{i}", register(root, "m{i}", 4_096, 500_000)))
+    for agent in agents { _ = poll(agent) }
+    job = submit(root, 1, 1, 600)
+    _ = (register(root, "spare"), root.post("/machines/spare/drain", ""))
+    fill_the_line(if trigger is :machine_down { ["DOWN_AFTER_SECONDS=5"] } else { [] })
+    _ = add_user(root, "fay")
+    wait(2s)
+    expect small_jobs_running(root) == 0
+
+    match trigger {
+      :submission => _ = submit(root, 1, 1, 60)
+      :cancellation => expect cancel(root, job).status() == 200
+      :new_limit => expect set_limit(root, job, 60).status() == 200
+      :new_weight => expect set_weight(root, id_of("fay"), 1).status() == 204
+      :user_removed => expect root.delete("/users/{id_of("fay")}").status() == 204
+      :machine_added => expect register(root, "new").status() == 201
+      :machine_drained => expect root.post("/machines/m0/drain", "").status() == 200
+      :machine_resumed => expect root.post("/machines/spare/resume", "").status() == 200
+      :machine_removed => expect root.delete("/machines/spare").status() == 204
+      :poll => expect poll(agents[0]).status() == 200
+      :report => report(agents[0], job)
+      :machine_silent => wait(125s)
+      :machine_down => wait(10s)
+    }
+
+    expect small_jobs_running(root) == 8_990
   })
 }
