@@ -26,6 +26,8 @@
 16. While a job is running, every machine that still has it is told the same `stop_at`: its start plus
     the limit that the job shows.
 17. Only a later administrator can remove an administrator, so there is always one left.
+18. A request within the documented limits is never refused because of the jobs that it lets start,
+    and nor is a timer's change.
 
 ## Other rules
 - A machine is unresponsive until its first poll. It's unresponsive again after 90 to 120 seconds

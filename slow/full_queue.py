@@ -6,6 +6,7 @@ Usage: slow/full_queue.py PROGRAM [PORT]
 import http.client
 import json
 import os
+import random
 import re
 import subprocess
 import sys
@@ -28,9 +29,11 @@ class Cluster:
             self.users.append(self.log_in(f"user{i}"))
         self.keys = {}
         for i in range(machines):
-            made = self.call("POST", "/machines", self.root, name=f"m{i}", cores=cores, memory_mb=10**6)
-            self.keys[made["name"]] = made["key"]
+            self.keys[f"m{i}"] = self.register(f"m{i}", cores, 10**6)
         self.parts, self.polled_at = 0, 0
+
+    def register(self, name, cores, memory_mb):
+        return self.call("POST", "/machines", self.root, name=name, cores=cores, memory_mb=memory_mb)["key"]
 
     def call(self, method, path, token, **body):
         headers = {"content-type": "application/json"}
@@ -64,6 +67,15 @@ class Cluster:
         route = re.sub("m?[0-9a-f]{32}", "ID", path)
         print(f"  {method:6} {route:24} {1000 * (time.time() - start):5.0f} ms", flush=True)
         return reply
+
+    def submit_as_root(self, machines, cores, memory_mb):
+        self.keep_polling()
+        self.parts += machines
+        need = dict(machines=machines, cores=cores, memory_mb=memory_mb, limit_seconds=3600)
+        return self.call("POST", "/jobs", self.root, command="x", **need)["id"]
+
+    def running_cores(self):
+        return sum(user["assigned_cores"] for user in self.call("GET", "/usage", self.root)["users"][1:])
 
     def time_routes(self, running, last):
         assert self.timed("GET", f"/jobs/{last}", self.root)["outlook"]["expected_start"]
@@ -172,6 +184,47 @@ def mass_outage():
     cluster.timed("POST", "/agent/poll", cluster.keys["m999"])
 
 
+def whole_line_starts_on_a_busy_server():
+    """Canceling the first blocked job starts 8,990 others, while other programs keep every core busy."""
+    cluster = Cluster(machines=0, cores=0, take_turns=True)
+    for i in range(1000):
+        memory_mb = 40_000_000 if i == 0 else random.randint(9_980_000, 10_000_000)
+        cluster.keys[f"m{i}"] = cluster.register(f"m{i}", 4096, memory_mb)
+    cluster.submit_as_root(1, 1, 30_000_000)
+    wide = cluster.submit_as_root(1000, 4096, 100)
+    cluster.submit(1, 4096, 3600, memory_mb=30_000_000)
+    for _ in range(8990):
+        cluster.submit(1, 1, 7200, memory_mb=100)
+    assert cluster.running_cores() == 0
+
+    spin = [sys.executable, "-c", "import time\nend = time.time() + 60\nwhile time.time() < end: pass"]
+    spinners = [subprocess.Popen(spin) for _ in range(4 * os.cpu_count())]
+    try:
+        cluster.timed("POST", f"/jobs/{wide}/cancel", cluster.root)
+    finally:
+        for spinner in spinners:
+            spinner.kill()
+            spinner.wait()
+    assert cluster.running_cores() == 8990
+
+
+def whole_line_starts_beside_a_silent_machine():
+    """The whole line starts on a few machines, each job weighed against the return of a silent one."""
+    cluster = Cluster(machines=4, cores=4096, take_turns=True)
+    running = cluster.submit_as_root(4, 1, 600_000)
+    wide = cluster.submit_as_root(4, 4096, 1)
+    cluster.submit_as_root(1, 1, 600_000)
+    while cluster.parts < MAX_PARTS:
+        last = cluster.submit(1, 1, 7200)
+    assert cluster.running_cores() == 0
+
+    cluster.register("silent", 4096, 10**6)
+    cluster.timed("POST", f"/jobs/{running}/limit", cluster.root, limit_seconds=3500)
+    cluster.timed("GET", f"/jobs/{last}", cluster.root)
+    cluster.timed("POST", f"/jobs/{wide}/cancel", cluster.root)
+    assert cluster.running_cores() == MAX_PARTS - 9
+
+
 SCENES = [
     long_line_behind_a_wide_job,
     thousands_start_at_once,
@@ -179,6 +232,8 @@ SCENES = [
     users_take_turns,
     whole_line_is_fixed_at_once,
     mass_outage,
+    whole_line_starts_on_a_busy_server,
+    whole_line_starts_beside_a_silent_machine,
 ]
 
 for scene in SCENES:

@@ -8,14 +8,17 @@ import server/store
 import server/verbs { Verbs }
 import ./admins
 import ./queue
+import ./round_limits { runs_a_round }
 import ./state { admin_role, database, State, Weight }
 
 pub fn add_routes(edit router: http.Router<Text>) {
   router.write("POST /logout", log_out)
   router.read("GET /users", list_users)
-  router.write("DELETE /users/:id", remove_user)
-  router.write("POST /users/:id/weight", set_weight)
   router.read("GET /usage", list_usage)
+  router.with(runs_a_round, group => {
+    group.write("DELETE /users/:id", remove_user)
+    group.write("POST /users/:id/weight", set_weight)
+  })
 
   // These hash a password, so they get a longer time limit.
   router.with(members.slow, group => {

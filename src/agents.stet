@@ -7,10 +7,11 @@ import server/jobs as timers
 import server/verbs { Verbs }
 import ./outage { down_after }
 import ./queue
+import ./round_limits { runs_a_round }
 import ./state { agent_prefix, Assignment, database, machine_of_agent, State }
 
 pub fn add_routes(edit router: http.Router<Text>) {
-  router.with(http.Options { caller_kinds: ["agent"] }, group => {
+  router.with(http.Options { ..runs_a_round, caller_kinds: ["agent"] }, group => {
     group.write("POST /agent/poll", poll)
     group.write("POST /agent/jobs/:id/report", report)
   })

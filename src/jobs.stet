@@ -8,14 +8,18 @@ import server/verbs { Verbs }
 import ./outlook { Outlook, outlooks }
 import ./queue
 import ./resources { Cores, MachineCount, Megabytes, Need, Resources, Seconds }
+import ./round_limits { runs_a_round }
 import ./state { admin_role, Command, database, Job, Outcome, Part, State }
 
 pub fn add_routes(edit router: http.Router<Text>) {
-  router.write("POST /jobs", submit)
   router.read("GET /jobs", list)
   router.read("GET /jobs/:id", show)
-  router.write("POST /jobs/:id/cancel", cancel)
-  router.write("POST /jobs/:id/limit", set_limit)
+  router.with(runs_a_round, group => {
+    group.write("POST /jobs", submit)
+    group.write("POST /jobs/:id/cancel", cancel)
+    group.write("POST /jobs/:id/limit", set_limit)
+  })
+
   router.background(() => {
     timers.when_due(
       database,

@@ -8,15 +8,18 @@ import server/verbs { Verbs }
 import ./outage { down_after }
 import ./queue
 import ./resources { Cores, Megabytes, Resources }
+import ./round_limits { runs_a_round }
 import ./state { database, Machine, State }
 
 pub fn add_routes(edit router: http.Router<Text>) {
   router.read("GET /machines", list)
-  router.write("POST /machines", add)
   router.write("POST /machines/:name/key", replace_key)
-  router.write("POST /machines/:name/drain", drain)
-  router.write("POST /machines/:name/resume", resume)
-  router.write("DELETE /machines/:name", remove)
+  router.with(runs_a_round, group => {
+    group.write("POST /machines", add)
+    group.write("POST /machines/:name/drain", drain)
+    group.write("POST /machines/:name/resume", resume)
+    group.write("DELETE /machines/:name", remove)
+  })
 }
 
 // A name goes in paths, so it has no characters that would need escaping there.

@@ -21,6 +21,7 @@ import ./jobs
 import ./machines
 import ./outage { DownAfter }
 import ./queue
+import ./round_limits { round_cpu }
 import ./state { admin_role, database }
 
 fn add_routes(edit router: http.Router<Text>, is_restart_noted: Bool) {
@@ -55,6 +56,7 @@ fn main() {
   wait = DownAfter.from_env()
   http_config = http.Config {
     max_body: 65_536,
+    max_background_slice: round_cpu,
     staff_role: admin_role,
     logged_params: ["id", "name"],
   }
