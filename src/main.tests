@@ -2064,3 +2064,27 @@ test "whichever request or timer lets a full line start, it goes through" {
     expect small_jobs_running(root) == 8_990
   })
 }
+
+// Whether the machine at this index is responsive, and whether it's down.
+fn condition_of(root: TestClient, machine: Size) -> (Bool, Bool) {
+  shown = root.get("/machines")
+  (
+    json.decode<Bool>(shown.json_at("machines.{machine}.is_responsive")),
+    json.decode<Bool>(shown.json_at("machines.{machine}.is_down")),
+  )
+}
+
+test "after the clock is set back, a dead machine gets no new job, and goes down" {
+  with_server(() => {
+    var it = Sharing(machines: 2)
+    move_clock(-1h)
+    it.pass(150s, polling: [1])
+    expect condition_of(it.root, 0) == (false, false) and condition_of(it.root, 1) == (true, false)
+    it.add("A1", 4, 60)
+    expect it.running_on(1) == "A1"
+
+    report(it.agents[1], it.id("A1"))
+    it.pass(910s, polling: [1])
+    expect condition_of(it.root, 0) == (false, true) and condition_of(it.root, 1) == (true, false)
+  })
+}
