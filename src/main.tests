@@ -2088,3 +2088,46 @@ test "after the clock is set back, a dead machine gets no new job, and goes down
     expect condition_of(it.root, 0) == (false, true) and condition_of(it.root, 1) == (true, false)
   })
 }
+
+// The ways in which a machine can keep the server waiting. In the last two, its agent goes on
+// polling.
+type Trouble = never_polled | died | ignores_cancel | ignores_limit
+
+test "however a machine fails, setting the clock back only begins its waits again" {
+  set_time_limit(5m)
+
+  (trouble, step) = (each(Trouble.all), each(45s, 200s, 1h))
+  (delay, is_restarted) = (each(0s, 60s, 140s), each(false, true))
+  with_down_after(60, () => {
+    root = log_in("root")
+    m1 = agent_with_key("m1", register(root, "m1"))
+    if trouble is not :never_polled { _ = poll(m1) }
+    job = submit(root, 1, 1, 86_400)
+    if trouble is :ignores_cancel { _ = cancel(root, job) }
+    is_polling = trouble is :ignores_cancel | :ignores_limit
+    stop_at = if is_polling { poll(m1).json_at("assignments.0.stop_at") } else { "" }
+    wait(delay)
+
+    if is_restarted { send_sigterm() }
+    move_clock(-step)
+    if is_restarted { start([]) }
+    if trouble is :ignores_limit {
+      _ = poll(m1)
+      _ = submit(root, 1, 1, 1)
+    }
+
+    // It stays down, even as the clock passes the old times again.
+    for seconds in 10..=450 by 10 {
+      wait(10s)
+      if is_polling { expect poll(m1).json_at("assignments.0.stop_at") == stop_at }
+      (is_responsive, is_down) = condition_of(root, 0)
+      if trouble is not :never_polled and delay + 1s * seconds < 90s { expect is_responsive }
+      if delay + 1s * seconds < if trouble is :never_polled { 60s } else { 150s } {
+        expect not is_down
+      }
+
+      if seconds >= 120 + 30 { expect not is_responsive }
+      if seconds >= (if trouble is :never_polled { 0 } else { 120 }) + 60 + 30 { expect is_down }
+    }
+  })
+}
