@@ -41,6 +41,10 @@
   whole new wait. Draining is separate, and only an administrator changes it.
 - After a restart, a down machine is still down. One that was only unresponsive begins its wait
   again, as does one in older data. If the disk is full then, the wait begins once it can be saved.
+- If the clock is set back, then within 5 seconds any wait for unresponsive or for down that would
+  end later than a new one begins again. That includes the wait for a job that has been told to stop,
+  though its `stop_at` stays as it was. A job that had only passed its limit follows the clock.
+- A poll that can't be saved, as on a full disk, doesn't count.
 - A restart gives every agent its full time to report overdue jobs. So a machine that's down over a
   job that it can't stop is responsive again if it polls then, and later gets a whole new wait.
 - A machine that's down or draining is out of service. A job that can't do without it holds nothing

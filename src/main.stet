@@ -30,6 +30,7 @@ fn add_routes(edit router: http.Router<Text>, is_restart_noted: Bool) {
   jobs.add_routes(edit router)
   machines.add_routes(edit router)
   router.background(() => outage.mark_machines_down(is_restart_noted))
+  router.background(outage.watch_the_clock)
   router.health("/healthz", () => true)
 }
 

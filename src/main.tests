@@ -2114,6 +2114,9 @@ test "however a machine fails, setting the clock back only begins its waits agai
     if trouble is :ignores_limit {
       _ = poll(m1)
       _ = submit(root, 1, 1, 1)
+
+      // Its limit follows the clock, and the wait for its report begins only then.
+      while poll(m1).text_at("assignments.1.action") == "run" { wait(1s) }
     }
 
     // It stays down, even as the clock passes the old times again.
@@ -2129,5 +2132,19 @@ test "however a machine fails, setting the clock back only begins its waits agai
       if seconds >= 120 + 30 { expect not is_responsive }
       if seconds >= (if trouble is :never_polled { 0 } else { 120 }) + 60 + 30 { expect is_down }
     }
+  })
+}
+
+test "a small step back of the clock cuts no machine's wait short" {
+  with_down_after(30, () => {
+    root = log_in("root")
+    _ = register(root, "m1")
+    move_clock(-55s)
+    wait(20s)
+    _ = register(root, "m2")
+    wait(25s)
+    expect condition_of(root, 0) == (false, true) and condition_of(root, 1) == (false, false)
+    wait(15s)
+    expect condition_of(root, 1) == (false, true)
   })
 }

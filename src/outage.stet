@@ -1,5 +1,6 @@
-// How long a machine may be unresponsive before it's down, and the timer that then marks it.
+// How long a machine may be unresponsive before it's down, and the timers that keep to that.
 import settings
+import tasks
 import server/jobs as timers
 import server/rules
 import ./queue
@@ -35,7 +36,22 @@ pub fn mark_machines_down(is_restart_noted: Bool) {
     s => s.machines.times(it => it.goes_down),
     (state, tx, _) => {
       tx.allow_when_full()
-      queue.mark_down(edit state, tx.now)
+      queue.mark_down(edit state, tx.now, clock: Clock.now())
     },
   )
+}
+
+// Run this in the background. Nothing tells the server that its clock has been set back, and every
+// agent may be dead, so it looks every few seconds.
+pub fn watch_the_clock() {
+  while tasks.sleep(5s) is :woke {
+    database.change(rules.no_caller(), (state, tx) => {
+      tx.allow_when_full()
+
+      // `tx.now` stands still through a step back of up to a minute, which stretches a wait too.
+      queue.shorten_waits(edit state, Clock.now(), down_after())
+    }) catch e {
+      Log.line("couldn't check the machines' waits against the clock: {e}")
+    }
+  }
 }

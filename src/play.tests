@@ -87,7 +87,7 @@ pub fn Play.apply(edit self, event: Event) {
       queue.note_poll(edit @state, "m{which}", now)
     }
     :went_quiet(which) => queue.mark_unresponsive(edit @state, "m{which}", now, down_after)
-    :waits_checked => queue.mark_down(edit @state, now)
+    :waits_checked => queue.mark_down(edit @state, now, clock: now)
     :drained(which, is_draining) => if @state.machines.has("m{which}") {
       queue.set_draining(edit @state, "m{which}", is_draining, now)
     }

@@ -206,7 +206,7 @@ pub fn report(edit state: State, machine: Str, id: Str, exit_code: Int?, now: Mo
   end_part(edit state, machine, id, at, exit_code, now)
 
   // Polls earned the agent no time while this job was overdue, so the report makes up for them.
-  if held.stop_at < now and is_responsive(state, machine) { hear_from(edit state, machine, now) }
+  if held.due_at() < now and is_responsive(state, machine) { hear_from(edit state, machine, now) }
   prove takes_nothing(old state, state)
   prove if (old state).is_valid() { state.is_valid() }
   dispatch(edit state, now)
@@ -495,7 +495,7 @@ fn hear_from(edit state: State, name: Str, now: Moment) {
   var machine = state.machines.get(name) else panic("an agent's machine is registered")
   var until = now + patience
   for held in state.assignments.all().under(name).values() {
-    awaited_since = max(held.stop_at, state.up_since else held.stop_at)
+    awaited_since = max(held.due_at(), state.up_since else held.due_at())
     until = min(until, awaited_since + patience)
   }
 
@@ -549,6 +549,51 @@ pub fn note_restart(edit state: State, now: Moment, down_after: Duration) {
   proof fixing_keeps_promise(old state, state, now)
 }
 
+// The waits are stored as times, so setting the clock back stretches them. This begins again any
+// that would now end later than a new one, and otherwise changes nothing.
+pub fn shorten_waits(edit state: State, now: Moment, down_after: Duration) {
+  claim if (old state).is_valid() { state.is_valid() and takes_nothing(old state, state) }
+  claim if (old state).has_first_fixed() { state.has_first_fixed() }
+
+  state.up_since = state.up_since.map(time => min(time, now))
+  (quiet_at, down_at) = (now + patience, now + down_after)
+  stretched = state.machines.all_by(it => it.goes_quiet.index).after(quiet_at).keys()
+    + state.machines.all_by(it => it.goes_down.index).after(down_at).keys()
+  for name in stretched {
+    invariant every share: Resources {
+      state.machines_for(share) == (old state).machines_for(share)
+    }
+
+    _ = state.machines.update(name, machine => {
+      machine.responsive_until = machine.responsive_until.map(time => min(time, quiet_at))
+      machine.down_at = machine.down_at.map(time => min(time, down_at))
+    })
+  }
+
+  await_stops_again(edit state, now)
+  proof first_stays_fixed(old state, state)
+}
+
+// A time limit follows the clock, but a job that has an outcome is due to stop whatever that says.
+fn await_stops_again(edit state: State, now: Moment) {
+  claim identical(state, State { ..old state, assignments: state.assignments })
+  claim only_frees(old state, state) and keeps_stop_times(old state, state)
+
+  for (key, held) in state.assignments.all().to_list() {
+    invariant only_frees(old state, state) and keeps_stop_times(old state, state)
+
+    if held.due_at() > now and state.has_outcome(key.1) {
+      _ = state.assignments.update(key, it => { it.due_again_at = now })
+    }
+  }
+}
+
+spec fn keeps_stop_times(before: State, after: State) -> Bool {
+  every key: (Text, Text) {
+    after.assignments.row(key)?.stop_at == before.assignments.row(key)?.stop_at
+  }
+}
+
 pub fn mark_unresponsive(edit state: State, name: Str, now: Moment, down_after: Duration) {
   if not is_responsive(state, name) { return }
   _ = state.machines.update(name, machine => {
@@ -560,11 +605,12 @@ pub fn mark_unresponsive(edit state: State, name: Str, now: Moment, down_after: 
 }
 
 // Marks every machine whose wait has run out. After a restart that may be all of them at once, and
-// a round for each would take too long.
-pub fn mark_down(edit state: State, now: Moment) {
+// a round for each would take too long. The waits go by the `clock`, which is behind `now` for up
+// to a minute after it's set back.
+pub fn mark_down(edit state: State, now: Moment, clock: Moment) {
   claim if (old state).is_valid() { disturbs_no_job(old state, state) }
 
-  end_waits(edit state, now)
+  end_waits(edit state, clock)
   prove takes_nothing(old state, state)
   prove if (old state).is_valid() { state.is_valid() }
   dispatch(edit state, now)

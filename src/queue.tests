@@ -175,7 +175,7 @@ fn Seen.wait_since(self, last: Int, state: State) -> Int {
 fn Seen.tick(edit self, edit state: State) {
   @now += 1
   if not is_responsive(state, "m0") and @now - max(@went_quiet, @up_since) >= 60 { @is_down = true }
-  mark_down(edit state, at(@now))
+  mark_down(edit state, at(@now), clock: at(@now))
   expect state.machines.get("m0")?.is_down == @is_down
 
   until = state.machines.get("m0")?.responsive_until else return
@@ -295,9 +295,9 @@ test "all of the machines can go down at once quickly, however long the line is"
     }
 
     note_restart(edit state, at(10), 5s)
-    mark_down(edit state, at(14))
+    mark_down(edit state, at(14), clock: at(14))
     early = state.machines.all().values().count(it => it.is_down)
-    mark_down(edit state, at(15))
+    mark_down(edit state, at(15), clock: at(15))
     (early, state.machines.all().values().count(it => it.is_down))
   })
 

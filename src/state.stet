@@ -107,7 +107,15 @@ pub JobIndexes is store.Indexes<Text, Job> {
 }
 
 // A job's share of one machine, which it keeps until the agent reports, even after `stop_at`.
-pub data Assignment { share: Resources, stop_at: Moment }
+pub data Assignment {
+  share: Resources,
+  stop_at: Moment,
+  // This is set if the job was told to stop, and the clock was then set back to before `stop_at`.
+  due_again_at: Moment? = none,
+}
+
+// When the server begins to wait for the agent's report.
+pub fn Assignment.due_at(self) -> Moment { @due_again_at else @stop_at }
 
 pub data AssignmentIndexes {
   job: store.Index<Text>,
@@ -146,9 +154,9 @@ pub type State {
   // By account id, for those that have been given one.
   pub weights: store.Table<Text, Weight> = store.Table(),
 
-  pub up_since: Moment? = none,         // when the server last started
+  pub up_since: Moment? = none,  // when the server last started, or earlier if the clock went back
   pub polled_round_at: Moment? = none,  // when a poll last ran the scheduler
-  pub is_line_upgraded: Bool = false,   // Older builds had no fixed places. See `upgrade_line`.
+  pub is_line_upgraded: Bool = false,  // Older builds had no fixed places. See `upgrade_line`.
 }
 
 pub State is store.Tables
@@ -218,7 +226,7 @@ fn State.machines_of(self, id: Str) -> List<Text> {
   @assignments.all_with_key(it => it.job, id).keys().map(key => key.0)
 }
 
-fn State.has_outcome(self, id: Str) -> Bool {
+pub fn State.has_outcome(self, id: Str) -> Bool {
   @jobs.read(id, job => job.outcome is not none) == true
 }
 
