@@ -175,7 +175,6 @@ pub fn nodes_in_service(state: State) -> List<Node> {
     if has_enough(result, need) { needs_no_down_machine(state, need) }
   } by {
     same_sizes(result, in_service(state), need.share)
-    none_is_down(state, need.share)
   }
 
   rows = state.machines.all().to_list().filter(((_, machine)) => machine.is_in_service())

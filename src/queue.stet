@@ -545,7 +545,6 @@ pub fn note_restart(edit state: State, now: Moment, down_after: Duration) {
     })
   }
 
-  proof first_stays_fixed(upgraded, state)
   proof fixing_keeps_promise(old state, state, now)
 }
 

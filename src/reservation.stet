@@ -135,7 +135,6 @@ pub fn is_put_back(before: [Node], after: [Node], need: Need, now: Moment) -> Bo
   proved require are_same_machines(before, after)
   claim result or keeps_start(before, after, need, now)
 
-  proof usable_is_large(before, need.share)
   soonest = reserve(before, need, now)?.soonest else return false
 
   // Until the responsive machines are enough by themselves, it may need any machine that has room.
@@ -148,7 +147,6 @@ pub fn is_put_back(before: [Node], after: [Node], need: Need, now: Moment) -> Bo
     time = node.room_from(need.share, soonest) else continue
     is_assured = assured is some(start) and start <= time
     if not is_assured and not after[index].free_at(time).fits(need.share) { return true }
-    proof room_stays(after[index], need.share, time)
   }
 
   proof loses_nothing(before, after, need, now, soonest, assured)
@@ -187,15 +185,7 @@ fn openings(nodes: [Node], is_responsive: Bool, share: Resources, now: Moment) -
   }
 
   var found = List<Moment>()
-  for at, node in nodes {
-    invariant found.size == count_large(nodes[..at], is_responsive, share)
-    invariant every time: Moment {
-      if time >= now {
-        found.count(opening => opening <= time)
-          == count_ready(nodes[..at], is_responsive, share, time)
-      }
-    }
-
+  for node in nodes {
     if node.is_responsive == is_responsive and node.room_from(share, now) is some(opening) {
       found.push(opening)
     }

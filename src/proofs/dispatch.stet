@@ -82,7 +82,6 @@ proof fn promise_is_saved(
       }
     } by {
       first_is_found(before, loaded, line, id)
-      prove after.jobs.row(id)?.need == line[first].need
       start_is_kept(before, after, loaded, round.nodes, line[first].need, round.now)
     }
   }
@@ -119,6 +118,7 @@ proof fn start_is_kept(
           == hosts_ready(after, back, need.share, time)
     }
   } by {
+    // Each count of nodes is the same count of rows, before and after.
     same_room(loaded, before, back, need.share, time)
     same_room(nodes, after, back, need.share, time)
   }
@@ -128,11 +128,6 @@ proof fn same_sizes(nodes: [Node], hosts: [promise.Host], share: Resources) {
   require nodes.size == hosts.size and every i in 0..nodes.size { is_host(nodes[i], hosts[i]) }
   claim nodes.count(node => node.capacity.covers(share))
     == hosts.count(host => host.capacity.covers(share))
-}
-
-proof fn none_is_down(state: State, share: Resources) {
-  claim in_service(state).count(host => host.capacity.covers(share))
-    <= state.machines.entries().count(row => not row.1.is_down and row.1.capacity.covers(share))
 }
 
 proof fn same_room(nodes: [Node], state: State, back: [Text], share: Resources, time: Moment) {

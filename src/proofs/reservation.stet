@@ -25,21 +25,6 @@ spec fn keeps_room(
   }
 }
 
-// While nothing starts, a machine that has room goes on having it.
-proof fn room_stays(node: Node, share: Resources, time: Moment) {
-  claim every later: Moment {
-    if time <= later and node.fits_at(share, time) { node.fits_at(share, later) }
-  }
-}
-
-proof fn usable_is_large(nodes: [Node], share: Resources) {
-  claim every back: List<Text> {
-    every time: Moment {
-      count_usable(nodes, back, share, time) <= nodes.count(node => node.capacity.covers(share))
-    }
-  }
-}
-
 // How many of the unresponsive machines that come `back` have room at `time`.
 pub spec fn count_back(nodes: [Node], back: [Text], share: Resources, time: Moment) -> Int {
   nodes.count(node => not node.is_responsive and back.has(node.name) and node.fits_at(share, time))
@@ -82,25 +67,5 @@ proof fn loses_nothing(
         count_usable(after, back, need.share, time) >= need.machines
       }
     }
-  } by {
-    usable_adds_up(before, back, need.share, time)
-    usable_adds_up(after, back, need.share, time)
-    prove might_start(before, need, time)
-    no_fewer_usable(before, after, back, need.share, time)
-  }
-}
-
-proof fn no_fewer_usable(
-  before: [Node],
-  after: [Node],
-  back: [Text],
-  share: Resources,
-  time: Moment,
-) {
-  require are_same_machines(before, after)
-  claim if every i in 0..before.size {
-    if before[i].fits_at(share, time) { after[i].fits_at(share, time) }
-  } {
-    count_usable(after, back, share, time) >= count_usable(before, back, share, time)
   }
 }

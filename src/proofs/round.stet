@@ -40,7 +40,6 @@ proof fn choice_delays(
       usable_after(nodes, after, chosen, hold, made.need.share, time)
       one_is_lost(nodes, chosen, at, hold, made.need.share, time)
       ready_is_large(nodes, made.need.share, time)
-      prove not could_start(nodes, made, time) and might_start(nodes, made.need, time)
     }
   } else {
     usable_after(nodes, after, chosen, hold, made.need.share, made.start)
@@ -49,8 +48,6 @@ proof fn choice_delays(
     }
 
     fewest_lost(nodes, chosen, hold, made)
-    prove could_start(nodes, made, made.start)
-    prove is_delayed(nodes, after, made.need, made.start)
   }
 }
 
@@ -81,10 +78,8 @@ proof fn fewest_lost(nodes: [Node], chosen: [Size], hold: Hold, made: Reservatio
 
   spec allowed = nodes.map(node => is_allowed(node, hold, made))
   count_chosen(allowed, chosen)
-  prove chosen.count(index => allowed[index]) == chosen.size
   spec harmless = nodes.map(node => is_harmless(node, hold, made))
   count_chosen(harmless, chosen)
-  prove harmless.count(flag => flag) == nodes.count(node => is_harmless(node, hold, made))
 }
 
 // No more of the chosen flags are set than of them all.
@@ -122,23 +117,11 @@ proof fn delays_nothing(
   claim count_ready(after, true, made.need.share, made.start) == ready - lost
 
   usable_after(before, after, chosen, hold, made.need.share, made.start)
-  prove could_start(after, made, made.start)
   same_large(before, after, chosen, hold, made.need.share)
   prove every time: Moment {
     if time >= now { stays_ready(before, after, made, time) }
   } by {
     ready_at(before, after, chosen, hold, made, time)
-  }
-
-  prove every time: Moment {
-    if time >= now {
-      could_start(after, made, time) == (time >= made.start)
-        and might_start(after, made.need, time) == (time >= made.soonest)
-    }
-  } by {
-    prove stays_ready(before, after, made, time)
-    prove could_start(before, made, time) == (time >= made.start)
-    prove might_start(before, made.need, time) == (time >= made.soonest)
   }
 
   prove every back: List<Text> {
@@ -152,7 +135,6 @@ proof fn delays_nothing(
     usable_adds_up(after, back, made.need.share, time)
     same_back(before, after, chosen, hold, back, made.need.share, time)
     ready_is_large(before, made.need.share, time)
-    prove stays_ready(before, after, made, time) and might_start(before, made.need, time)
   }
 }
 
