@@ -11,7 +11,8 @@ running to their full limits wouldn't delay it.
 
 It listens on `HOST` and `PORT` (127.0.0.1:8080), and keeps its data in the folder `DATA` (data).
 `DOWN_AFTER_SECONDS` (900) is how long a machine may be unresponsive before it's down. The server
-won't start unless that's a whole number from 1 to 86,400.
+won't start unless that's a whole number from 1 to 86,400. Allow it 512 MB of memory for a full queue,
+and more for the jobs that have ended, since it refuses writes with 507 when memory is short.
 
 In another shell, log in, register a machine, and play its agent:
 
@@ -108,7 +109,7 @@ stops the job then. A change that can't be made gets 409, and leaves everything 
 |-|-|
 | `over` | The job is stopping or has ended |
 | `limit_passed` | The new limit has already run out. To stop a job, cancel it |
-| `would_delay_first` | The job is running, and the longer limit would put back the first blocked job's start |
+| `would_delay_first` | The job is running, and the longer limit would put back the first blocked job's start, or could if unresponsive machines come back |
 
 **Expected starts.** When you `GET` a waiting job, its `outlook` has its `place_in_line`, its
 `backlog_cores`, whether `is_place_fixed`, an `expected_start`, a `reason` and an `explanation` in
@@ -120,7 +121,7 @@ words. The first blocked job also has `held_machines`, which are those that it c
 | `awaiting_stop` | Is that job, and only waits for agents to report jobs that are due to stop |
 | `machine_unresponsive` | Is that job, and needs a machine that isn't responding, but isn't down yet |
 | `no_room` | Is behind that job, and doesn't fit now |
-| `would_delay_first` | Fits now, but would delay that job |
+| `would_delay_first` | Fits now, but would delay that job, or could if unresponsive machines come back |
 | `too_few_machines` | Wouldn't fit on the machines that aren't draining or down, even if they were idle |
 | `starting` | Is about to start |
 
@@ -136,11 +137,13 @@ enforces the limits: it kills the job at `stop_at` or on `stop`, and then report
 `stop_at` of the latest poll, since a new limit moves it either way. Repeating a report is harmless.
 
 **A dead machine.** A machine is unresponsive until its first poll, and again after about two minutes
-without one, or without reporting a job that it should have stopped. A job that needs it goes on
-holding the other machines, as through a reboot. After `DOWN_AFTER_SECONDS` of that, the machine is
-*down*, and out of service until it's responsive again. A job that can't do without it then holds
-nothing, and stays in line. Jobs that are already on it keep their shares. To give up on those,
-drain the machine and remove it.
+without one, or without reporting a job that it should have stopped. Until it's down, it may come
+back, as after a reboot. So no job passes the first blocked job, or gets more time, if that would
+delay it when all, some or none of the unresponsive machines return. After `DOWN_AFTER_SECONDS` of
+that, the machine is *down*, and out of service until it's responsive again. A job that can't do
+without it then holds nothing, and stays in line. Jobs that are already on it keep their shares. To
+give up on those, drain the machine and remove it. Setting the clock back can begin these two waits
+again, and adds about 5 seconds more at most.
 
 ## How sure it is
 
@@ -156,12 +159,12 @@ sign-in, and each route to pass on the real caller. Those two are only tested.
   limit (16).
 - Only its owner or an administrator changes a job's limit, and not once it's stopping or has
   ended (14).
-- While the same machines are in service and answering, the first blocked job stays first until it
-  starts or is canceled, and no change puts back its earliest start (3 and 11). A new limit is checked
-  against that start on every call. The real start can still be later:
+- The first blocked job stays first until it starts or is canceled, or machines enter or leave service.
+  No job that starts or gets more time puts back its earliest start, whichever of the unresponsive
+  machines in service come back (3 and 11). That includes the change in which a machine falls silent or
+  returns. A new limit is checked against those starts on every call. The real start can still be later:
   - The earliest start supposes that agents report each job by its limit.
-  - If the job needs an unresponsive machine, it supposes that whichever has room first comes back. So
-    a longer limit may be accepted on another, and delay the job if only that one returns.
+  - A machine that it would have used may not come back.
   - A job isn't protected until it's first, or while it lacks machines in service, as during a drain.
     Jobs that start or get more time meanwhile can delay it.
 - The first blocked job's place is always fixed. A fixed place lasts as long as its job waits, and no
@@ -186,8 +189,9 @@ store, and say nothing of a change that's refused or panics, which saves nothing
 any machines and any line of jobs:
 - It promises the first blocked job the earliest time at which that could start on the machines that
   it may rely on (NOTES.md says which). Whatever it starts later in the same round, that job can still
-  start then, even if every job runs to its limit (3).
-- A job that has room starts, unless every choice of machines would delay the first blocked job (4).
+  start as early, whichever unresponsive machines come back, even if every job runs to its limit (3).
+- A job that has room starts, unless every choice of machines would delay the first blocked job in
+  one of those events (4).
 
 **Proved of single functions:**
 - The scheduler is given just the machines in service, with their stored loads, and every waiting job
@@ -222,8 +226,8 @@ others, so that it counts as the newest.
 **Only tested:**
 - That a round is run after every event that could let a job start, and is asked about every waiting
   job. So that's rule 4 from one event to the next, and rule 3 in a change that makes another job the
-  first or changes the machines. Random events on an uneven cluster are compared with a model that
-  tries every choice of machines (src/dispatch.tests).
+  first. Random events on an uneven cluster are compared with a model that tries every choice of
+  machines, and every set of silent ones that could come back (src/dispatch.tests).
 - That no place is fixed beyond the first blocked job's, and what an outlook and `GET /usage` show.
   The same random events, with three users and changing weights, are compared with a slow model of the
   order (src/order_model.tests).
@@ -239,15 +243,19 @@ others, so that it counts as the newest.
 - That only an administrator sets someone else's password (10), and what a reset does. Stet's
   server/members checks the role, and package.stet keeps the opt-out from that check to
   src/admins.stet, which may not set passwords.
-- That only a later administrator removes an administrator (17), for every pair of five accounts.
-- When a machine counts as unresponsive, when its wait begins and ends, and that the timer then runs.
+- That only a later administrator removes an administrator (17). Among those that an older build added,
+  that trusts the clock not to have been set back past the earlier one in between.
+- When a machine counts as unresponsive, when its wait begins and ends, and that the timer then runs,
+  also after the clock is set back.
+- That each route and timer goes through when it lets 8,990 jobs start (18). Such a change may take
+  60 s of CPU time (src/round_limits.stet), and a new route that runs a round has to ask for that.
 - The quotas, and surviving crashes and disk faults.
 
 `slow/full_queue.py tmp/main` fills the queue to its limits, in about ten minutes. There, on four cores,
-a write took up to about 0.25 s, and reading expected starts usually up to about 0.3 s, or 0.7 s when 40
+a write took up to about 0.3 s, and reading expected starts usually up to about 0.3 s, or 0.7 s when 40
 users shared one core. Each report runs a round, which usually takes 10 to 25 ms, since it skips any job
 that's no smaller than one that has to wait. If each job in a full line is smaller than all before it,
 none is skipped, and the reports of a 1,000-machine job can hold up other writes for about a minute.
 When 999 machines died at once with such a line, each was down within 0.7 s of its wait running out.
-The script doesn't try a write that starts 9,000 jobs on 1,000 machines. That takes about a second, and
-can be refused for it (REVIEWS.md).
+A write that starts 9,000 jobs takes about a second, and other writes wait for it. It took 6 s with
+four busy programs for each core.

@@ -4,7 +4,7 @@
 // queue. After each edit, dispatch runs the scheduler, which is round, reservation and node. For
 // reads, forecast and outlook play the same scheduler forward. stored_facts and promise define
 // what's proved of the stored data, and proofs/ has the lemmas. outage times the wait after which a
-// machine is down.
+// machine is down, and admins keeps the administrators in order.
 
 import cores
 import settings
