@@ -3,31 +3,29 @@
 ## Rules that must always hold
 1. A machine is never assigned more cores or memory than it has.
 2. A job gets all of its machines together, or none.
-3. A job passes the first blocked job only if running to its full limit wouldn't delay that job,
-   whichever of the unresponsive machines in service come back: all, some or none.
+3. No submission, ending job, or change of a weight or a limit ever puts another job ahead of the
+   first blocked job, or puts back its start. So a job starts out of turn, or gets more time, only if
+   running to its full limit wouldn't delay that job, whichever of the unresponsive machines in
+   service come back: all, some or none.
 4. A job isn't kept waiting if it fits now and wouldn't delay the first blocked job in any of those
    events.
 5. A draining machine gets no new work, and finishes what it has.
 6. A job that was accepted is never lost, and never started twice.
-7. Only a job's owner and the administrators can see or cancel it, and an agent can only see and
-   report the work of its own machine.
+7. Only a job's owner and the administrators can see it, cancel it or change its limit. An agent can
+   only see and report the work of its own machine.
 8. No machine is ever held for a job that can't start without a down machine.
 9. A machine going down, or coming back, never costs a job its place in line, and never stops or
    restarts a running one.
-10. Only an administrator can set someone else's password.
-11. No submission, ending job, or change of a weight or a limit ever puts another job ahead of the
-    first blocked job, or puts back its start, whichever of the unresponsive machines in service come
-    back. So a running job never gets more time at its expense, even one that never jumped the line.
-12. Once a waiting job's owner has no older job left, no newer job ever moves ahead of it in line.
-13. A user's own waiting jobs always stand in the order submitted.
-14. Only a job's owner or an administrator can change its limit.
-15. Changing a limit never costs a job its place in line, never restarts it, and never changes its
+10. Once a waiting job's owner has no older job left, no newer job ever moves ahead of it in line.
+11. A user's own waiting jobs always stand in the order submitted.
+12. Changing a limit never costs a job its place in line, never restarts it, and never changes its
     command, machines, cores or memory.
-16. While a job is running, every machine that still has it is told the same `stop_at`: its start plus
+13. While a job is running, every machine that still has it is told the same `stop_at`: its start plus
     the limit that the job shows.
-17. Only a later administrator can remove an administrator, so there is always one left.
-18. A request within the documented limits is never refused because of the jobs that it lets start,
+14. A request within the documented limits is never refused because of the jobs that it lets start,
     and nor is a timer's change.
+15. Only an administrator can set someone else's password.
+16. Only a later administrator can remove an administrator, so there is always one left.
 
 ## Other rules
 - A machine is unresponsive until its first poll. It's unresponsive again after 90 to 120 seconds

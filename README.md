@@ -156,27 +156,27 @@ sign-in, and each route to pass on the real caller. Those two are only tested.
 - A job starts on exactly as many machines as it asked for, with the share that it asked for on each,
   planned for its full limit. It gets nothing more later, except time from a new limit (2).
 - Until a job has an outcome, each share that it still has is due to stop at its start plus its
-  limit (16).
+  limit (13).
 - Only its owner or an administrator changes a job's limit, and not once it's stopping or has
-  ended (14).
+  ended (7).
 - The first blocked job stays first until it starts or is canceled, or machines enter or leave service.
   No job that starts or gets more time puts back its earliest start, whichever of the unresponsive
-  machines in service come back (3 and 11). That includes the change in which a machine falls silent or
+  machines in service come back (3). That includes the change in which a machine falls silent or
   returns. A new limit is checked against those starts on every call. The real start can still be later:
   - The earliest start supposes that agents report each job by its limit.
   - A machine that it would have used may not come back.
   - A job isn't protected until it's first, or while it lacks machines in service, as during a drain.
     Jobs that start or get more time meanwhile can delay it.
 - The first blocked job's place is always fixed. A fixed place lasts as long as its job waits, and no
-  job moves ahead of it in line (11).
-- A user's own waiting jobs stand in the order submitted (13, with src/proofs/line.stet).
+  job moves ahead of it in line (3).
+- A user's own waiting jobs stand in the order submitted (11, with src/proofs/line.stet).
 - Only an administrator changes a weight.
 - A machine that's draining or down gets no new job, though those that it has may get more time (5).
 - A job keeps its share of a machine until that agent reports it, or the machine is removed. Its
   `stop_at` comes forward only with a shorter limit, or once it has an outcome (5).
 - A down machine stays down until it's responsive again, and no longer.
 - A job is kept until it has ended, with the owner, command, machine count, cores and memory that it
-  was submitted with. It starts at most once, and its outcome is final (6 and 15).
+  was submitted with. It starts at most once, and its outcome is final (6 and 12).
 - Only its owner or an administrator cancels a job, and only its own agents say that it succeeded,
   failed or timed out. Its one other outcome needs the removal of a machine that it's on, and only an
   administrator manages machines (7).
@@ -200,13 +200,13 @@ any machines and any line of jobs:
 - A round leaves the jobs that still wait in the order that they had, whatever it starts or fixes,
   once older data has been upgraded (src/dispatch.stet).
 - If a job's owner has no older job left, any newer job that's ahead of it has a fixed place
-  (src/proofs/line.stet). Rule 12 follows from these two, but that last step is only tested.
+  (src/proofs/line.stet). Rule 10 follows from these two, but that last step is only tested.
 - A round holds machines only for a job that can do without any that's down (8, src/dispatch.stet and
   src/round.stet).
 - The timer marks as down just the machines whose stored wait has run out. Neither that nor a poll
   disturbs a running job or reorders the line, though waiting jobs may start (9, src/queue.stet).
 - A limit that's accepted is the one that the job then has, and the jobs that still wait keep their
-  order, once older data has been upgraded (15, src/queue.stet).
+  order, once older data has been upgraded (12, src/queue.stet).
 - Draining a machine leaves every running job as it was (5, src/queue.stet).
 - Making room for a user's new job forgets only their own jobs that have ended (6, src/queue.stet).
 - Looking up or listing jobs gives a user only their own, unless they're an administrator, and someone
@@ -240,14 +240,14 @@ others, so that it counts as the newest.
 - The expected starts, by playing the queue forward (src/outlook.tests).
 - That new ids do sort last, even across a restart with the clock set back.
 - That valid requests are accepted, signing in, and what each route sends to other users and agents.
-- That only an administrator sets someone else's password (10), and what a reset does. Stet's
+- That only an administrator sets someone else's password (15), and what a reset does. Stet's
   server/members checks the role, and package.stet keeps the opt-out from that check to
   src/admins.stet, which may not set passwords.
-- That only a later administrator removes an administrator (17). Among those that an older build added,
+- That only a later administrator removes an administrator (16). Among those that an older build added,
   that trusts the clock not to have been set back past the earlier one in between.
 - When a machine counts as unresponsive, when its wait begins and ends, and that the timer then runs,
   also after the clock is set back.
-- That each route and timer goes through when it lets 8,990 jobs start (18). Such a change may take
+- That each route and timer goes through when it lets 8,990 jobs start (14). Such a change may take
   60 s of CPU time (src/round_limits.stet), and a new route that runs a round has to ask for that.
 - The quotas, and surviving crashes and disk faults.
 

@@ -1,6 +1,6 @@
-// Checks rules 3, 4, 8, 9, 11 to 13, 15 and 16 in NOTES.md after each of many random events, with a
-// slow model that reads the stored rows, and tries every second at which a task ends, and every set
-// of machines.
+// Checks rules 3, 4 and 8 to 13 in NOTES.md after each of many random events, with a slow model
+// that reads the stored rows, and tries every second at which a task ends, and every set of
+// machines.
 import ./order_model { line_between }
 import ./play { Ask, Event, Extra, Few, Limit, Play, Which, opening, outage }
 import ./resources { Resources }
@@ -108,7 +108,7 @@ fn expect_promise_kept(before: Play, after: Play) {
   for index, second in still_first.fits { expect second <= max(first.fits[index], after.now) }
 }
 
-// Whether the job may have this limit, going by the ticket and by rule 11.
+// Whether the job may have this limit, going by README.md and by rule 3.
 fn allows_limit(play: Play, id: Str, seconds: Limit) -> Bool {
   job = play.state.jobs.get(id) else panic("it's stored")
   if job.outcome is not none { return false }
@@ -187,7 +187,7 @@ fn expect_fair_order(before: Play, after: Play) {
   expect after.state.fixed_places.size() == line.count(job => job.fixed_place is not none)
 }
 
-// Rules 11 to 13, which say nothing of backlogs, weights or fixed places.
+// Rules 3, 10 and 11, which say nothing of backlogs, weights or fixed places.
 fn expect_nobody_overtaken(before: Play, after: Play) {
   (was, line) = (waiting_line(before.state).map(job => job.id), waiting_line(after.state))
   (first, jobs) = (blocked_jobs(before).first()?.id, before.state.jobs.all().to_list())

@@ -1,4 +1,4 @@
-// Rules 3 and 11 in NOTES.md from one change to the next, in terms of the stored rows alone.
+// Rule 3 in NOTES.md from one change to the next, in terms of the stored rows alone.
 part proofs/promise
 
 import ./resources { Need, Resources }

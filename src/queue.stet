@@ -62,7 +62,7 @@ fn accept(edit state: State, id: Str, take job: Job) {
     fail error.conflict("The queue is full.", code: "queue_full")
   }
 
-  // The store promises that new ids sort last, but the proof of rule 13 can't see that.
+  // The store promises that new ids sort last, but the proof of rule 11 can't see that.
   if not state.jobs.all().from(id).keys().is_empty() {
     fail error.other("a new job's id doesn't sort after all the others")
   }
@@ -113,7 +113,7 @@ pub fn cancel(edit state: State, id: Str, now: Moment) {
 pub fn set_limit(edit state: State, id: Str, limit: Seconds, now: Moment) {
   claim if succeeds and (old state).is_valid() { keeps_promise(old state, state, now) }
 
-  // Rule 15.
+  // Rule 12.
   claim if succeeds and (old state).is_valid() and (old state).is_line_upgraded {
     keeps_order(old state, state)
   }
@@ -143,7 +143,7 @@ pub fn set_limit(edit state: State, id: Str, limit: Seconds, now: Moment) {
   upgraded = copy state
   save_limit(edit state, id, limit)
 
-  // Rules 3 and 11. The store discards the edits of a change that fails.
+  // Rule 3. The store discards the edits of a change that fails.
   if delays_first(upgraded, state, now) {
     fail error.conflict(
       "Running to that limit would delay the job that's first in line.",

@@ -433,7 +433,7 @@ pub State is saved_state.Stored {
       proved require if before.is_valid() and before.fits_machines() { after.fits_machines() }  // 1
       proved require if before.is_valid() { are_started_whole(before, after) }  // 2
       proved require if before.is_valid() { only_at_start }  // 2 and 3
-      proved require if before.is_valid() { keeps_promise(before, after, tx.now) }  // 3 and 11
+      proved require if before.is_valid() { keeps_promise(before, after, tx.now) }  // 3
       proved require if before.is_valid() { spares_draining }  // 5
       proved require if before.is_valid() { keeps_its_time }  // 5 and 7
       proved require if before.is_valid() { as_submitted and starts_once }  // 6
@@ -442,14 +442,16 @@ pub State is saved_state.Stored {
       proved require if before.is_valid() { freed_by_agent }  // 5 and 7
       proved require if before.is_valid() { reported_by_agent }  // 7
       proved require if before.is_valid() { lost_with_machine }  // 5 and 7
-      proved require if before.is_valid() { limited_by_owner }  // 14
+      proved require if before.is_valid() { limited_by_owner }  // 7
 
-      // 11
+      // 3
       proved require if before.is_valid() and before.has_first_fixed() { after.has_first_fixed() }
+
+      // NOTES.md has these two among its other rules.
       proved require if before.is_valid() { spares_down }
       proved require if before.is_valid() { down_while_silent }
 
-      // 16
+      // 13
       proved require if before.is_valid() and before.has_true_stop_times() {
         after.has_true_stop_times()
       }

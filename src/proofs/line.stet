@@ -105,13 +105,13 @@ proof fn standing_is_order(a: Waiting, b: Waiting, state: State) {
   turns_are_exact(b.backlog, b.weight, a.backlog, a.weight)
 }
 
-// Rule 13. A user's own waiting jobs stand in the order submitted.
+// Rule 11. A user's own waiting jobs stand in the order submitted.
 pub proof fn own_jobs_stay_in_order(state: State, older: Text, newer: Text) {
   require state.is_valid() and state.are_own_in_line(older, newer)
   claim state.is_ahead(older, newer) and not state.is_ahead(newer, older)
 }
 
-// Half of rule 12. Once a job's owner has no older job left, a newer job is only ahead of it if
+// Half of rule 10. Once a job's owner has no older job left, a newer job is only ahead of it if
 // that one's place is fixed. The other half is that fixing a place changes no order
 // (`keeps_order`).
 pub proof fn first_of_user_is_not_passed(state: State, id: Text, newer: Text) {
