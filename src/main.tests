@@ -1,5 +1,5 @@
 // These tests run the real server on a simulated network, disk and clock.
-import json
+import json { Json }
 import random
 import tasks
 import time
@@ -45,11 +45,40 @@ fn agent_with_key(name: Str, issued: Reply) -> TestClient {
 
 fn poll(agent: TestClient) -> Reply { agent.post("/agent/poll", "") }
 
+// Registers a machine, and returns its agent, which hasn't polled.
+fn new_agent(admin: TestClient, name: Str, cores: Int = 4, memory_mb: Int = 4_000) -> TestClient {
+  agent_with_key(name, register(admin, name, cores, memory_mb))
+}
+
 // Registers a machine, and returns its agent, which has polled once.
 fn add_machine(admin: TestClient, name: Str, cores: Int = 4) -> TestClient {
-  agent = agent_with_key(name, register(admin, name, cores))
+  agent = new_agent(admin, name, cores)
   expect poll(agent).status() == 200
   agent
+}
+
+// The same for m1, m2 and so on.
+fn add_machines(admin: TestClient, count: Size) -> List<TestClient> {
+  List.filled_by(count, i => add_machine(admin, "m{i + 1}"))
+}
+
+data ListedMachine is Json { name: Text, is_responsive: Bool, is_down: Bool, is_draining: Bool }
+
+fn listed_machine(user: TestClient, name: Str) -> ListedMachine {
+  machines = json.decode<List<ListedMachine>>(user.get("/machines").json_at("machines"))
+  machines.first_where(machine => machine.name == name) else panic("it isn't listed")
+}
+
+type Condition = responsive | unresponsive | down
+
+fn condition_of(user: TestClient, name: Str) -> Condition {
+  shown = listed_machine(user, name)
+  match (shown.is_responsive, shown.is_down) {
+    (true, false) => :responsive
+    (false, false) => :unresponsive
+    (false, true) => :down
+    (true, true) => panic("it's shown as both responsive and down")
+  }
 }
 
 fn job_body(machines: Int, cores: Int, seconds: Int, command: Str = "make") -> Text {
@@ -99,10 +128,10 @@ fn time_at(reply: Reply, path: Str) -> Moment {
 }
 
 // Lets time pass while these agents go on polling.
-fn pass_minutes(minutes: Int, agents: [TestClient]) {
-  for _ in 0..minutes {
-    wait(60s)
-    for agent in agents { _ = poll(agent) }
+fn pass(duration: Duration, polling: [TestClient], interval: Duration = 5s) {
+  for _ in 0..duration.seconds() / interval.seconds() {
+    wait(interval)
+    for agent in polling { _ = poll(agent) }
   }
 }
 
@@ -169,14 +198,14 @@ test "a machine is responsive for as long as its agent keeps polling" {
     m1 = add_machine(root, "m1")
     for _ in 0..5 {
       wait(60s)
-      expect root.get("/machines").json_at("machines.0.is_responsive") == "true"
+      expect condition_of(root, "m1") == :responsive
       _ = poll(m1)
     }
 
     wait(125s)
-    expect root.get("/machines").json_at("machines.0.is_responsive") == "false"
+    expect condition_of(root, "m1") == :unresponsive
     _ = poll(m1)
-    expect root.get("/machines").json_at("machines.0.is_responsive") == "true"
+    expect condition_of(root, "m1") == :responsive
   })
 }
 
@@ -226,7 +255,7 @@ test "a job waits until all of its machines answer, and then each agent is told 
   with_server(() => {
     root = log_in("root")
     m1 = add_machine(root, "m1")
-    m2 = agent_with_key("m2", register(root, "m2"))
+    m2 = new_agent(root, "m2")
     id = submit(root, 2, 3, 600)
     expect status(root, id) == "waiting" and assigned(m1) == []
 
@@ -295,7 +324,7 @@ test "a job that reaches its limit keeps its share until its agent has stopped i
     root = log_in("root")
     m1 = add_machine(root, "m1")
     (slow, next) = (submit(root, 1, 4, 50), submit(root, 1, 4, 60))
-    pass_minutes(1, [m1])
+    pass(1m, polling: [m1], interval: 1m)
     expect assigned(m1) == [slow] and poll(m1).text_at("assignments.0.action") == "stop"
 
     report(m1, slow, `{}`)
@@ -308,7 +337,7 @@ test "a machine that can't stop a job gets no more work until it has" {
     root = log_in("root")
     m1 = add_machine(root, "m1")
     stuck = submit(root, 1, 1, 10)
-    pass_minutes(3, [m1])
+    pass(3m, polling: [m1], interval: 1m)
     next = submit(root, 1, 1, 60)
     expect assigned(m1) == [stuck]
 
@@ -392,7 +421,7 @@ test "a large job keeps its hold through an outage, until the dead machine is dr
   with_server(() => {
     root = log_in("root")
     (m1, _) = (add_machine(root, "m1"), add_machine(root, "m2"))
-    pass_minutes(3, [m1])
+    pass(3m, polling: [m1], interval: 1m)
     (large, small) = (submit(root, 2, 4, 60), submit(root, 1, 1, 900))
     expect assigned(m1) == []
 
@@ -419,7 +448,7 @@ test "removing a drained machine ends its jobs and its key" {
 test "each waiting job shows its expected start, and why it isn't sooner" {
   with_server(() => {
     root = log_in("root")
-    _ = (add_machine(root, "m1"), add_machine(root, "m2"))
+    _ = add_machines(root, 2)
     _ = submit(root, 1, 4, 600)
     waiting = [
       (submit(root, 2, 4, 1_000), "first_in_line", 600s),
@@ -524,7 +553,7 @@ test "whatever fails, an accepted job is kept once, and is on all of its machine
 test "whatever fails, agents that repeat their reports end one job and start the next" {
   with_server(() => {
     root = log_in("root")
-    agents = [add_machine(root, "m1"), add_machine(root, "m2")]
+    agents = add_machines(root, 2)
     (first, next) = (submit(root, 2, 4, 3_600), submit(root, 2, 4, 3_600))
     replies = simulate(() => {
       tasks.map_index(2, i => agents[i].post("/agent/jobs/{first}/report", `{"exit_code":0}`))
@@ -620,20 +649,17 @@ test "no sequence of requests breaks a rule" (seed: request_search.Seed) {
 
 test "the server's own outage doesn't give away the machines that are held for a job" {
   with_server(() => {
-    root = log_in("root")
-    (m1, m2, m3) = (add_machine(root, "m1"), add_machine(root, "m2"), add_machine(root, "m3"))
-    (soon, late) = (submit(root, 1, 4, 1_000), submit(root, 1, 4, 9_000))
-    (large, _) = (submit(root, 2, 4, 60), submit(root, 1, 4, 5_000))
-
+    it = long_job_behind_b1()
     kill()
     wait(300s)
     start([])
     wait(5s)
 
-    // If m1 counted as dead until its poll, the large job would wait for m2, and m3 would be free.
-    expect assigned(m2) == [late] and assigned(m3) == [] and assigned(m1) == [soon]
-    report(m1, soon)
-    expect assigned(m3) == [large]
+    // m1 polls last, and isn't taken for dead meanwhile.
+    expect condition_of(it.root, "m1") == :responsive
+    expect it.running_on(1) == "A2" and it.running_on(2) == "" and it.running_on(0) == "A1"
+    report(it.agents[0], it.id("A1"))
+    expect it.running_on(2) == "B1"
   })
 }
 
@@ -644,7 +670,7 @@ test "a large job keeps its hold through an outage, even if another machine is d
     _ = register(root, "dead")
     (first, large) = (submit(root, 1, 2, 600), submit(root, 2, 4, 60))
     _ = submit(root, 1, 2, 9_000)
-    pass_minutes(3, [m1])
+    pass(3m, polling: [m1], interval: 1m)
     expect reason(root, large) == "machine_unresponsive" and assigned(m1) == [first]
 
     report(m1, first)
@@ -656,7 +682,7 @@ test "a large job keeps its hold through an outage, even if another machine is d
 test "jobs that run to their limits start when their owners were told that they would" {
   with_server(() => {
     root = log_in("root")
-    agents = [add_machine(root, "m1"), add_machine(root, "m2")]
+    agents = add_machines(root, 2)
     ids = [(1, 4, 120), (2, 4, 60), (1, 4, 180), (1, 4, 60), (1, 3, 120), (2, 2, 60)].map(
       ((machines, cores, seconds)) => submit(root, machines, cores, seconds)
     )
@@ -773,48 +799,37 @@ test "when a machine is removed just as its agent calls, the job ends in one way
   })
 }
 
-// The large job is held m1, once `soon` ends there, and m3. The last job would take m3 if m1
-// counted as dead. Returns the agents and `soon`.
-fn hold_m1_and_m3(root: TestClient) -> (List<TestClient>, Text) {
-  agents = ["m1", "m2", "m3"].map(name => add_machine(root, name))
-  (soon, _) = (submit(root, 1, 3, 1_000), submit(root, 1, 4, 9_000))
-  _ = (submit(root, 2, 4, 60), submit(root, 1, 4, 5_000))
-  (agents, soon)
-}
-
 test "a machine that was slow to stop a job stays responsive once it has reported it" {
   with_server(() => {
-    root = log_in("root")
-    (agents, _) = hold_m1_and_m3(root)
-    slow = submit(root, 1, 1, 1)
-    pass_minutes(1, agents)
+    var it = long_job_behind_b1(a1_cores: 3)
+    it.add("D1", 1, 1)
+    pass(1m, polling: it.agents, interval: 1m)
     wait(10s)
-    report(agents[0], slow, `{}`)
+    report(it.agents[0], it.id("D1"), `{}`)
 
     wait(55s)
-    expect assigned(agents[2]) == []
+    expect condition_of(it.root, "m1") == :responsive and it.running_on(2) == ""
   })
 }
 
 test "an agent has its full time to report a job that fell due while the server was down" {
   with_server(() => {
-    root = log_in("root")
-    (agents, _) = hold_m1_and_m3(root)
-    _ = submit(root, 1, 1, 10)
+    var it = long_job_behind_b1(a1_cores: 3)
+    it.add("D1", 1, 10)
     kill()
     wait(125s)
     start([])
-    for agent in agents { _ = poll(agent) }
+    for agent in it.agents { _ = poll(agent) }
 
     wait(10s)
-    expect assigned(agents[2]) == []
+    expect condition_of(it.root, "m1") == :responsive and it.running_on(2) == ""
   })
 }
 
 test "a job that's said to be about to start does start, though only time has passed" {
   with_server(() => {
     root = log_in("root")
-    agents = ["m1", "m2", "m3"].map(name => add_machine(root, name))
+    agents = add_machines(root, 3)
     _ = (submit(root, 1, 4, 10), submit(root, 1, 4, 20), submit(root, 2, 4, 60))
     long = submit(root, 1, 4, 900)
 
@@ -828,7 +843,7 @@ test "a job that's said to be about to start does start, though only time has pa
 test "a job that's due to stop counts as gone, even if its agent then fails to stop it" {
   with_server(() => {
     root = log_in("root")
-    agents = ["m1", "m2", "m3"].map(name => add_machine(root, name))
+    agents = add_machines(root, 3)
     (wide, large) = (submit(root, 2, 4, 600), submit(root, 2, 4, 60))
     _ = cancel(root, wide)
     long = submit(root, 1, 4, 900)
@@ -940,37 +955,25 @@ fn with_down_after(seconds: Int, scene: fn()) {
   scenarios.run(main, settings: admin_settings + ["DOWN_AFTER_SECONDS={seconds}"], scene)
 }
 
-// Returns the agents of m1 and m2, which have polled, and of m3, which hasn't.
-fn add_three_machines(root: TestClient) -> List<TestClient> {
-  agents = ["m1", "m2", "m3"].map(name => agent_with_key(name, register(root, name, 4, 8_000)))
-  for agent in agents[..2] { _ = poll(agent) }
-  agents
-}
-
-fn m3_is(root: TestClient, condition: Str) -> Bool {
-  json.decode<Bool>(root.get("/machines").json_at("machines.2.is_{condition}"))
-}
-
 test "a machine is down after 900 unresponsive seconds, and its job goes on" {
   with_server(() => {
     root = log_in("root")
-    agents = add_three_machines(root)
-    _ = poll(agents[2])
+    agents = add_machines(root, 3)
     id = submit(root, 3, 4, 86_400)
     work = poll(agents[2])
     expect work.text_at("assignments.0.action") == "run"
 
     // The second outage gets a whole new wait.
     for _ in 0..2 {
-      pass_minutes(1, agents[..2])
-      while m3_is(root, "responsive") { wait(500ms) }
-      pass_minutes(14, agents[..2])
+      pass(1m, polling: agents[..2], interval: 1m)
+      while condition_of(root, "m3") == :responsive { wait(500ms) }
+      pass(14m, polling: agents[..2], interval: 1m)
       wait(59s)
-      expect not m3_is(root, "down")
+      expect condition_of(root, "m3") == :unresponsive
       wait(6s)
-      expect m3_is(root, "down") and status(root, id) == "running"
+      expect condition_of(root, "m3") == :down and status(root, id) == "running"
       expect root.get("/machines").int_at("machines.2.assigned_cores") == 4
-      expect poll(agents[2]).body == work.body and not m3_is(root, "down")
+      expect poll(agents[2]).body == work.body and condition_of(root, "m3") == :responsive
       for agent in agents[..2] { expect assigned(agent) == [id] }
     }
   })
@@ -979,33 +982,32 @@ test "a machine is down after 900 unresponsive seconds, and its job goes on" {
 test "a machine that polls but can't stop a job goes down after the same wait" {
   with_down_after(100, () => {
     root = log_in("root")
-    agents = add_three_machines(root)
-    _ = poll(agents[2])
+    agents = add_machines(root, 3)
     stuck = submit(root, 3, 1, 10)
     for agent in agents[..2] { report(agent, stuck) }
-    pass_minutes(3, agents)
-    expect not m3_is(root, "responsive") and not m3_is(root, "down")
-    pass_minutes(1, agents)
-    expect m3_is(root, "down") and assigned(agents[2]) == [stuck]
+    pass(3m, polling: agents, interval: 1m)
+    expect condition_of(root, "m3") == :unresponsive
+    pass(1m, polling: agents, interval: 1m)
+    expect condition_of(root, "m3") == :down and assigned(agents[2]) == [stuck]
 
     report(agents[2], stuck, `{}`)
-    expect m3_is(root, "down")
-    expect assigned(agents[2]) == [] and not m3_is(root, "down")
+    expect condition_of(root, "m3") == :down
+    expect assigned(agents[2]) == [] and condition_of(root, "m3") == :responsive
   })
 }
 
 test "after a restart, a machine that was only unresponsive begins its wait again" {
   with_down_after(each(60, 86_400), () => {
     root = log_in("root")
-    _ = add_three_machines(root)
+    _ = (add_machines(root, 2), register(root, "m3"))
     wait(50s)
     send_sigterm()
     wait(1h)
     start(["DOWN_AFTER_SECONDS=60"])
     wait(55s)
-    expect not m3_is(root, "down")
+    expect condition_of(root, "m3") == :unresponsive
     wait(10s)
-    expect m3_is(root, "down")
+    expect condition_of(root, "m3") == :down
   })
 }
 
@@ -1033,7 +1035,7 @@ fn expect_outlook(user: TestClient, id: Str, why: Str, place: Int, start_json: S
 fn wait_out_m3(root: TestClient) -> (Text, Text) {
   (wide, small) = (submit(root, 3, 4, 3_600), submit(root, 1, 1, 600))
   expect reason(root, wide) == "machine_unresponsive" and reason(root, small) == "would_delay_first"
-  expect not m3_is(root, "down")
+  expect condition_of(root, "m3") == :unresponsive
   wait(10s)
   (wide, small)
 }
@@ -1041,9 +1043,11 @@ fn wait_out_m3(root: TestClient) -> (Text, Text) {
 test "once a machine is down, nothing is held for a job that needs it" {
   with_down_after(5, () => {
     root = log_in("root")
-    _ = add_three_machines(root)
+    _ = (add_machines(root, 2), register(root, "m3"))
     (wide, small) = wait_out_m3(root)
-    expect status(root, small) == "running" and m3_is(root, "down") and not m3_is(root, "draining")
+    expect status(root, small) == "running"
+      and condition_of(root, "m3") == :down
+      and not listed_machine(root, "m3").is_draining
     expect_outlook(root, wide, "too_few_machines", 1, "null", "[]")
     expect root.post("/jobs", job_body(3, 4, 3_600)).status() == 201
     expect root.delete("/machines/m3").status() == 409
@@ -1053,14 +1057,14 @@ test "once a machine is down, nothing is held for a job that needs it" {
 test "when a down machine comes back, the job that needs it is first again" {
   with_down_after(5, () => {
     root = log_in("root")
-    agents = add_three_machines(root)
+    agents = add_machines(root, 2) + [new_agent(root, "m3")]
     (wide, small) = wait_out_m3(root)
     pair = submit(root, 2, 4, 3_600)
     stop_at = poll(agents[0]).json_at("assignments.0.stop_at")
     expect_outlook(root, pair, "first_in_line", 2, stop_at, `["m1","m2"]`)
 
     _ = poll(agents[2])
-    expect not m3_is(root, "down") and status(root, small) == "running"
+    expect condition_of(root, "m3") == :responsive and status(root, small) == "running"
     expect_outlook(root, wide, "first_in_line", 1, stop_at, `["m1","m2","m3"]`)
     expect reason(root, pair) == "would_delay_first"
 
@@ -1072,7 +1076,8 @@ test "when a down machine comes back, the job that needs it is first again" {
 test "only its agent brings a down machine back, and that leaves it draining" {
   with_down_after(5, () => {
     root = log_in("root")
-    var m3 = add_three_machines(root)[2]
+    _ = add_machines(root, 2)
+    var m3 = new_agent(root, "m3")
     (wide, _) = wait_out_m3(root)
     for action in ["drain", "resume", "key"] {
       reply = root.post("/machines/m3/{action}", "")
@@ -1082,10 +1087,10 @@ test "only its agent brings a down machine back, and that leaves it draining" {
 
     power_loss()
     start([])
-    expect m3_is(root, "down") and reason(root, wide) == "too_few_machines"
+    expect condition_of(root, "m3") == :down and reason(root, wide) == "too_few_machines"
 
     _ = (root.post("/machines/m3/drain", ""), poll(m3))
-    expect not m3_is(root, "down") and m3_is(root, "draining")
+    expect condition_of(root, "m3") == :responsive and listed_machine(root, "m3").is_draining
     expect reason(root, wide) == "too_few_machines"
   })
 }
@@ -1094,7 +1099,7 @@ test "a machine that polls just as its wait runs out isn't left down" {
   with_down_after(5, () => {
     root = log_in("root")
     m1 = add_machine(root, "m1")
-    m2 = agent_with_key("m2", register(root, "m2"))
+    m2 = new_agent(root, "m2")
     due = checkpoint().at + 5_000
     (wide, small) = (submit(root, 2, 4, 3_600), submit(root, 1, 1, 600))
     simulate(only: [], () => {
@@ -1103,7 +1108,7 @@ test "a machine that polls just as its wait runs out isn't left down" {
     })
 
     wait(10s)
-    expect root.get("/machines").json_at("machines.1.is_down") == "false"
+    expect condition_of(root, "m2") == :responsive
     if assigned(m1) == [small] { report(m1, small) }
     expect assigned(m1) == [wide] and assigned(m2) == [wide]
   })
@@ -1112,10 +1117,10 @@ test "a machine that polls just as its wait runs out isn't left down" {
 test "whatever fails as a machine's wait runs out, it goes down and the next job starts" {
   with_down_after(2, () => {
     root = log_in("root")
-    _ = add_three_machines(root)
+    _ = (add_machines(root, 2), register(root, "m3"))
     (wide, small) = (submit(root, 3, 4, 3_600), submit(root, 1, 1, 3_600))
     simulate(() => wait(3s))
-    expect becomes_true(70s, () => m3_is(root, "down"))
+    expect becomes_true(70s, () => condition_of(root, "m3") == :down)
     expect status(root, small) == "running" and reason(root, wide) == "too_few_machines"
   })
 }
@@ -1123,19 +1128,19 @@ test "whatever fails as a machine's wait runs out, it goes down and the next job
 test "a machine begins its wait again even if the server restarts on a full disk" {
   with_down_after(60, () => {
     root = log_in("root")
-    _ = add_three_machines(root)
+    _ = (add_machines(root, 2), register(root, "m3"))
     kill()
     wait(1h)
     set_disk_fault(:full)
     start([])
     wait(5s)
-    expect not m3_is(root, "down")
+    expect condition_of(root, "m3") == :unresponsive
 
     set_disk_fault(:ok)
     wait(50s)
-    expect not m3_is(root, "down")
+    expect condition_of(root, "m3") == :unresponsive
     wait(15s)
-    expect m3_is(root, "down")
+    expect condition_of(root, "m3") == :down
   })
 }
 
@@ -1244,7 +1249,7 @@ fn is_fixed(user: TestClient, id: Str) -> Bool {
 test "the first blocked job's place is fixed, with those ahead of it, and stays so" {
   with_server(() => {
     root = log_in("root")
-    _ = (add_machine(root, "m1"), add_machine(root, "m2"))
+    _ = add_machines(root, 2)
     _ = (submit(root, 1, 4, 600), root.post("/machines/m2/drain", ""))
     wide = submit(root, 2, 4, 600)
     expect not is_fixed(root, wide)  // No job is blocked yet.
@@ -1272,10 +1277,7 @@ type Sharing {
 fn Sharing.new(machines: Size) -> Sharing {
   root = log_in("root")
   users = ["ann", "bo", "cy", "di"].map(name => add_user(root, name))
-  agents =
-    List.filled_by(machines, i => agent_with_key("m{i + 1}", register(root, "m{i + 1}", 4, 8_000)))
-  for agent in agents { _ = poll(agent) }
-  Sharing { root, agents, users, ids: Map() }
+  Sharing { root, agents: add_machines(root, machines), users, ids: Map() }
 }
 
 fn Sharing.add(edit self, names: Str, cores: Int, seconds: Int = 3_600, machines: Int = 1) {
@@ -1692,7 +1694,7 @@ test "when two limits and a submission come at once, both machines are told the 
 test "whatever fails, a new limit reaches the job and all of its machines, or none of them" {
   with_server(() => {
     root = log_in("root")
-    agents = [add_machine(root, "m1"), add_machine(root, "m2")]
+    agents = add_machines(root, 2)
     id = submit(root, 2, 4, 3_600)
     reply = simulate(() => set_limit(root, id, 7_200))
     job = root.get("/jobs/{id}")
@@ -1705,18 +1707,10 @@ test "whatever fails, a new limit reaches the job and all of its machines, or no
   })
 }
 
-// Lets time pass while the agents of these machines poll every five seconds.
-fn Sharing.pass(self, time: Duration, polling: [Size]) {
-  for _ in 0..time.seconds() / 5 {
-    wait(5s)
-    for machine in polling { _ = poll(@agents[machine]) }
-  }
-}
-
 // B1 is held m1, once A1 ends there in an hour, and m3. C1 would take m3 for 30 days.
-fn long_job_behind_b1() -> Sharing {
+fn long_job_behind_b1(a1_cores: Int = 4) -> Sharing {
   var it = Sharing(machines: 3)
-  it.add("A1", 4)
+  it.add("A1", a1_cores)
   it.add("A2", 4, 7_776_000)
   it.add("B1", 4, 600, machines: 2)
   it.add("C1", 4, 2_592_000)
@@ -1734,7 +1728,7 @@ fn Sharing.expect_b1_keeps_its_turn(self) {
 test "a reboot doesn't cost the first blocked job its turn, though it could do without that machine" {
   with_server(() => {
     it = long_job_behind_b1()
-    it.pass(125s, polling: [1, 2])
+    pass(125s, polling: it.agents[1..])
     expect status(it.root, it.id("C1")) == "waiting"
     expect it.reasons("B1 C1") == "first_in_line would_delay_first"
     expect it.start_of("B1") == it.stop_of("A2")
@@ -1750,7 +1744,7 @@ test "a reboot doesn't cost the first blocked job its turn, though it could do w
 test "during an outage, a job that's harmless whichever machines come back starts at once" {
   with_server(() => {
     var it = long_job_behind_b1()
-    it.pass(125s, polling: [1, 2])
+    pass(125s, polling: it.agents[1..])
     it.add("D1", 4, 600)
     expect it.running_on(2) == "D1" and it.reasons("C1") == "no_room"
   })
@@ -1759,12 +1753,11 @@ test "during an outage, a job that's harmless whichever machines come back start
 test "once a silent machine is down, nothing more is held in case it comes back" {
   with_down_after(10, () => {
     it = long_job_behind_b1()
-    it.pass(125s, polling: [1, 2])
-    m1 = it.root.get("/machines").json_at("machines.0")
-    expect m1.contains(`"is_responsive":false,"is_down":false`) and it.running_on(2) == ""
+    pass(125s, polling: it.agents[1..])
+    expect condition_of(it.root, "m1") == :unresponsive and it.running_on(2) == ""
 
-    it.pass(10s, polling: [1, 2])
-    expect it.root.get("/machines").json_at("machines.0.is_down") == "true"
+    pass(10s, polling: it.agents[1..])
+    expect condition_of(it.root, "m1") == :down
     expect it.running_on(2) == "C1" and it.reasons("B1") == "first_in_line"
     expect it.start_of("B1") == it.stop_of("A2")
   })
@@ -1783,7 +1776,7 @@ test "the first blocked job keeps its turn when no poll gets through, whichever 
       :no_network => wait(130s)
       :full_disk => {
         set_disk_fault(:full)
-        it.pass(125s, polling: [0, 1, 2])
+        pass(125s, polling: it.agents)
       }
       :restart_on_full_disk => {
         send_sigterm()
@@ -1800,7 +1793,7 @@ test "the first blocked job keeps its turn when no poll gets through, whichever 
       _ = poll(it.agents[machine])
     }
 
-    it.pass(10s, polling: [0, 1, 2])
+    pass(10s, polling: it.agents)
     it.expect_b1_keeps_its_turn()
   })
 }
@@ -1816,7 +1809,7 @@ test "a job that filled a gap can't have more time just because its machine is s
     for name in newcomers.words() { expect register(it.root, name).status() == 201 }
     it.expect_refused("C1", 7_776_000, "would_delay_first")
 
-    it.pass(125s, polling: [0])
+    pass(125s, polling: [it.agents[0]])
     refusal = it.set_limit("C1", 7_776_000)
     expect refusal.status() == 409 and refusal.text_at("error") == "would_delay_first"
     expect it.set_limit("C1", 2_000).status() == 200
@@ -1969,7 +1962,7 @@ fn add_largest_cluster(root: TestClient) -> List<TestClient> {
   var rng = random.new(1)
   List.filled_by(1_000, i => {
     memory_mb = if i == 0 { 40_000_000 } else { 9_980_000 + rng.below(20_001) }
-    agent_with_key("m{i}", register(root, "m{i}", 4_096, memory_mb))
+    new_agent(root, "m{i}", 4_096, memory_mb)
   })
 }
 
@@ -2036,7 +2029,7 @@ test "whichever request or timer lets a full line start, it goes through" {
   scenarios.run(main, settings: admin_settings, other_programs: add_small_jobs, () => {
     root = log_in("root")
     for name in ["ann", "bo", "cy", "di", "ed"] { _ = add_user(root, name) }
-    agents = List.filled_by(4, i => agent_with_key("m{i}", register(root, "m{i}", 4_096, 500_000)))
+    agents = List.filled_by(4, i => new_agent(root, "m{i}", 4_096, 500_000))
     for agent in agents { _ = poll(agent) }
     job = submit(root, 1, 1, 600)
     _ = (register(root, "spare"), root.post("/machines/spare/drain", ""))
@@ -2065,27 +2058,19 @@ test "whichever request or timer lets a full line start, it goes through" {
   })
 }
 
-// Whether the machine at this index is responsive, and whether it's down.
-fn condition_of(root: TestClient, machine: Size) -> (Bool, Bool) {
-  shown = root.get("/machines")
-  (
-    json.decode<Bool>(shown.json_at("machines.{machine}.is_responsive")),
-    json.decode<Bool>(shown.json_at("machines.{machine}.is_down")),
-  )
-}
-
 test "after the clock is set back, a dead machine gets no new job, and goes down" {
   with_server(() => {
     var it = Sharing(machines: 2)
     move_clock(-1h)
-    it.pass(150s, polling: [1])
-    expect condition_of(it.root, 0) == (false, false) and condition_of(it.root, 1) == (true, false)
+    pass(150s, polling: [it.agents[1]])
+    expect condition_of(it.root, "m1") == :unresponsive
+      and condition_of(it.root, "m2") == :responsive
     it.add("A1", 4, 60)
     expect it.running_on(1) == "A1"
 
     report(it.agents[1], it.id("A1"))
-    it.pass(910s, polling: [1])
-    expect condition_of(it.root, 0) == (false, true) and condition_of(it.root, 1) == (true, false)
+    pass(910s, polling: [it.agents[1]])
+    expect condition_of(it.root, "m1") == :down and condition_of(it.root, "m2") == :responsive
   })
 }
 
@@ -2100,7 +2085,7 @@ test "however a machine fails, setting the clock back only begins its waits agai
   (delay, is_restarted) = (each(0s, 60s, 140s), each(false, true))
   with_down_after(60, () => {
     root = log_in("root")
-    m1 = agent_with_key("m1", register(root, "m1"))
+    m1 = new_agent(root, "m1")
     if trouble is not :never_polled { _ = poll(m1) }
     job = submit(root, 1, 1, 86_400)
     if trouble is :ignores_cancel { _ = cancel(root, job) }
@@ -2123,7 +2108,8 @@ test "however a machine fails, setting the clock back only begins its waits agai
     for seconds in 10..=450 by 10 {
       wait(10s)
       if is_polling { expect poll(m1).json_at("assignments.0.stop_at") == stop_at }
-      (is_responsive, is_down) = condition_of(root, 0)
+      condition = condition_of(root, "m1")
+      (is_responsive, is_down) = (condition == :responsive, condition == :down)
       if trouble is not :never_polled and delay + 1s * seconds < 90s { expect is_responsive }
       if delay + 1s * seconds < if trouble is :never_polled { 60s } else { 150s } {
         expect not is_down
@@ -2143,8 +2129,8 @@ test "a small step back of the clock cuts no machine's wait short" {
     wait(20s)
     _ = register(root, "m2")
     wait(25s)
-    expect condition_of(root, 0) == (false, true) and condition_of(root, 1) == (false, false)
+    expect condition_of(root, "m1") == :down and condition_of(root, "m2") == :unresponsive
     wait(15s)
-    expect condition_of(root, 1) == (false, true)
+    expect condition_of(root, "m2") == :down
   })
 }
