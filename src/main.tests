@@ -1,19 +1,23 @@
 // These tests run the real server on a simulated network, disk and clock.
-import json { Json }
 import random
 import tasks
-import time
 import server/access_test { Customer }
 import server/request_search
 import server/rules
-import server/two_worlds
 import server/scenarios {
   Reply, TestClient, anonymous, as_user, becomes_true, checkpoint, count_writes_containing, day,
   kill, move_clock, power_loss, run_command, send_sigterm, set_disk_fault, start, wait,
 }
-
+import server/two_worlds
 import ./samples { need }
 import ./state { Job }
+import ./scenes/helpers {
+  add_machine, add_machines, add_user, agent_with_key, assigned, cancel, condition_of, id_of,
+  is_fixed, job_body, listed_machine, log_in, login_of, new_agent, new_password, pass, poll, reason,
+  register, report, reset_password, set_limit, set_weight, status, submit, time_at, try_log_in,
+  usage,
+}
+import ./scenes/test_cluster { TestCluster, ann_then_bo, long_job_behind_b1 }
 
 with scenarios
 
@@ -21,117 +25,12 @@ const admin_settings: List<Text> = ["ADMIN_NAME=root", "ADMIN_PASSWORD=root pass
 
 fn with_server(scene: fn()) { scenarios.run(main, settings: admin_settings, scene) }
 
-fn login_of(name: Str) -> Text {
-  json.object().put("name", name).put("password", "{name} password").finish()
-}
-
-fn log_in(name: Str) -> TestClient {
-  as_user(name).with_login(anonymous().post("/login", login_of(name)))
-}
-
-fn add_user(admin: TestClient, name: Str) -> TestClient {
-  expect admin.post("/users", login_of(name)).status() == 201
-  log_in(name)
-}
-
-fn register(admin: TestClient, name: Str, cores: Int = 4, memory_mb: Int = 4_000) -> Reply {
-  body = json.object().put("name", name).put("cores", cores).put("memory_mb", memory_mb).finish()
-  admin.post("/machines", body)
-}
-
-fn agent_with_key(name: Str, issued: Reply) -> TestClient {
-  as_user(name).with_header("authorization", "Bearer {issued.text_at("key")}")
-}
-
-fn poll(agent: TestClient) -> Reply { agent.post("/agent/poll", "") }
-
-// Registers a machine, and returns its agent, which hasn't polled.
-fn new_agent(admin: TestClient, name: Str, cores: Int = 4, memory_mb: Int = 4_000) -> TestClient {
-  agent_with_key(name, register(admin, name, cores, memory_mb))
-}
-
-// Registers a machine, and returns its agent, which has polled once.
-fn add_machine(admin: TestClient, name: Str, cores: Int = 4) -> TestClient {
-  agent = new_agent(admin, name, cores)
-  expect poll(agent).status() == 200
-  agent
-}
-
-// The same for m1, m2 and so on.
-fn add_machines(admin: TestClient, count: Size) -> List<TestClient> {
-  List.filled_by(count, i => add_machine(admin, "m{i + 1}"))
-}
-
-data ListedMachine is Json { name: Text, is_responsive: Bool, is_down: Bool, is_draining: Bool }
-
-fn listed_machine(user: TestClient, name: Str) -> ListedMachine {
-  machines = json.decode<List<ListedMachine>>(user.get("/machines").json_at("machines"))
-  machines.first_where(machine => machine.name == name) else panic("it isn't listed")
-}
-
-type Condition = responsive | unresponsive | down
-
-fn condition_of(user: TestClient, name: Str) -> Condition {
-  shown = listed_machine(user, name)
-  match (shown.is_responsive, shown.is_down) {
-    (true, false) => :responsive
-    (false, false) => :unresponsive
-    (false, true) => :down
-    (true, true) => panic("it's shown as both responsive and down")
-  }
-}
-
-fn job_body(machines: Int, cores: Int, seconds: Int, command: Str = "make") -> Text {
-  json.object()
-    .put("command", command)
-    .put("machines", machines)
-    .put("cores", cores)
-    .put("memory_mb", 100)
-    .put("limit_seconds", seconds)
-    .finish()
-}
-
-// Returns the new job's id.
-fn submit(user: TestClient, machines: Int, cores: Int, seconds: Int) -> Text {
-  reply = user.post("/jobs", job_body(machines, cores, seconds))
-  expect reply.status() == 201
-  reply.text_at("id")
-}
-
-fn status(user: TestClient, id: Str) -> Text { user.get("/jobs/{id}").text_at("status") }
-
-fn reason(user: TestClient, id: Str) -> Text { user.get("/jobs/{id}").text_at("outlook.reason") }
-
-// The ids of the jobs that a poll lists.
-fn assigned(agent: TestClient) -> List<Text> {
-  work = poll(agent)
-  List.filled_by(work.int_at("assignments.size"), i => work.text_at("assignments.{i}.job"))
-}
-
-fn report(agent: TestClient, id: Str, body: Str = `{"exit_code":0}`) {
-  expect agent.post("/agent/jobs/{id}/report", body).status() == 204
-}
-
-fn cancel(user: TestClient, id: Str) -> Reply { user.post("/jobs/{id}/cancel", "") }
-
 fn stop_what_is_due(agent: TestClient) {
   work = poll(agent)
   for i in 0..work.int_at("assignments.size") {
     if work.text_at("assignments.{i}.action") == "stop" {
       report(agent, work.text_at("assignments.{i}.job"), `{}`)
     }
-  }
-}
-
-fn time_at(reply: Reply, path: Str) -> Moment {
-  time.parse(reply.text_at(path)) else panic("that isn't a time")
-}
-
-// Lets time pass while these agents go on polling.
-fn pass(duration: Duration, polling: [TestClient], interval: Duration = 5s) {
-  for _ in 0..duration.seconds() / interval.seconds() {
-    wait(interval)
-    for agent in polling { _ = poll(agent) }
   }
 }
 
@@ -852,18 +751,6 @@ test "a job that's due to stop counts as gone, even if its agent then fails to s
   })
 }
 
-const new_password: Str = "a brand new password"
-
-fn try_log_in(name: Str, password: Str) -> Reply {
-  anonymous().post("/login", json.object().put("name", name).put("password", password).finish())
-}
-
-fn id_of(name: Str) -> Text { try_log_in(name, "{name} password").text_at("id") }
-
-fn reset_password(caller: TestClient, id: Str, password: Str = new_password) -> Reply {
-  caller.post("/users/{id}/password", json.object().put("password", password).finish())
-}
-
 test "a reset ends a user's password and tokens, and leaves them their jobs" {
   name = each("ann", "ann@example.com")
   with_server(() => {
@@ -1144,24 +1031,6 @@ test "a machine begins its wait again even if the server restarts on a full disk
   })
 }
 
-fn set_weight(caller: TestClient, id: Str, weight: Int) -> Reply {
-  caller.post("/users/{id}/weight", json.object().put("weight", weight).finish())
-}
-
-// Each account's name, weight, assigned cores and waiting cores.
-fn usage(caller: TestClient) -> List<(Text, Int, Int, Int)> {
-  reply = caller.get("/usage")
-  List.filled_by(
-    reply.int_at("users.size"),
-    i => (
-      reply.text_at("users.{i}.name"),
-      reply.int_at("users.{i}.weight"),
-      reply.int_at("users.{i}.assigned_cores"),
-      reply.int_at("users.{i}.waiting_cores"),
-    ),
-  )
-}
-
 test "a weight takes an administrator, a whole number from 1 to 100 and any account's id" {
   with_server(() => {
     root = log_in("root")
@@ -1242,10 +1111,6 @@ test "usage is paged like the list of users" {
   })
 }
 
-fn is_fixed(user: TestClient, id: Str) -> Bool {
-  json.decode<Bool>(user.get("/jobs/{id}").json_at("outlook.is_place_fixed"))
-}
-
 test "the first blocked job's place is fixed, with those ahead of it, and stays so" {
   with_server(() => {
     root = log_in("root")
@@ -1263,66 +1128,6 @@ test "the first blocked job's place is fixed, with those ahead of it, and stays 
     start([])
     expect [wide, next, last].map(id => is_fixed(root, id)) == [true, true, false]
   })
-}
-
-// Plays the cases for fair shares. Jobs A1, A2 and so on are ann's, B are bo's, C are cy's and D
-// are di's.
-type Sharing {
-  root: TestClient,
-  agents: List<TestClient>,
-  users: List<TestClient>,
-  ids: Map<Text, Text>,
-}
-
-fn Sharing.new(machines: Size) -> Sharing {
-  root = log_in("root")
-  users = ["ann", "bo", "cy", "di"].map(name => add_user(root, name))
-  Sharing { root, agents: add_machines(root, machines), users, ids: Map() }
-}
-
-fn Sharing.add(edit self, names: Str, cores: Int, seconds: Int = 3_600, machines: Int = 1) {
-  for name in names.words() {
-    @ids[name] = submit(@users[name[0] - 'A'], machines, cores, seconds)
-  }
-}
-
-fn Sharing.id(self, name: Str) -> Text { @ids.get(name) else panic("there's no such job") }
-fn Sharing.job(self, name: Str) -> Reply { @root.get("/jobs/{@id(name)}") }
-fn Sharing.start_of(self, name: Str) -> Moment { time_at(@job(name), "outlook.expected_start") }
-
-fn Sharing.stop_of(self, name: Str) -> Moment {
-  job = @job(name)
-  time_at(job, "started_at") + 1s * job.int_at("limit_seconds")
-}
-
-fn Sharing.reasons(self, names: Str) -> Text {
-  names.words().map(name => reason(@root, @id(name))).join(" ")
-}
-
-fn Sharing.running_on(self, machine: Size) -> Text {
-  ids = assigned(@agents[machine])
-  @ids.keys().filter(name => ids.has(@id(name))).join(" ")
-}
-
-// Each waiting job with its backlog, and a star if its place is fixed.
-fn Sharing.line(self) -> Text {
-  waiting = @ids.keys().filter(name => status(@root, @id(name)) == "waiting")
-  var shown = List<Text>.filled(waiting.size, "")
-  for name in waiting {
-    (job, star) = (@job(name), if is_fixed(@root, @id(name)) { "*" } else { "" })
-    shown[job.int_at("outlook.place_in_line") - 1] =
-      "{name}{star} ({job.int_at("outlook.backlog_cores")})"
-  }
-
-  shown.join(", ")
-}
-
-fn ann_then_bo() -> Sharing {
-  var it = Sharing(machines: 1)
-  it.add("A1", 2, 1_000)
-  it.add("A2", 2, 2_000)
-  it.add("A3 A4 A5 B1 B2", 2)
-  it
 }
 
 test "users take turns, and expected starts allow for the order changing" {
@@ -1377,7 +1182,7 @@ test "a weight reorders the waiting jobs at once, but not the first blocked one"
 
 test "gaps are filled in the order of the line" {
   with_server(() => {
-    var it = Sharing(machines: 2)
+    var it = TestCluster(machines: 2)
     it.add("A1", 4)
     it.add("A2", 4, machines: 2)
     it.add("B1", 4, 7_200)
@@ -1396,7 +1201,7 @@ test "gaps are filled in the order of the line" {
 
 test "a place stays fixed when a machine comes back and another job is first again" {
   with_server(() => {
-    var it = Sharing(machines: 2)
+    var it = TestCluster(machines: 2)
     it.add("A1", 4)
     _ = it.root.post("/machines/m2/drain", "")
     it.add("A2", 4, machines: 2)
@@ -1415,7 +1220,7 @@ test "a place stays fixed when a machine comes back and another job is first aga
 
 test "a backlog falls as each machine's share is freed" {
   with_server(() => {
-    var it = Sharing(machines: 2)
+    var it = TestCluster(machines: 2)
     it.add("A1", 3, machines: 2)
     it.add("C1", 4, machines: 2)
     it.add("A2 B1 B2", 4, 7_200)
@@ -1453,26 +1258,9 @@ test "when a report, a submission and a new weight come at once, the first block
   })
 }
 
-fn set_limit(caller: TestClient, id: Str, seconds: Int) -> Reply {
-  caller.post("/jobs/{id}/limit", json.object().put("limit_seconds", seconds).finish())
-}
-
-// The job's owner asks.
-fn Sharing.set_limit(self, name: Str, seconds: Int) -> Reply {
-  set_limit(@users[name[0] - 'A'], @id(name), seconds)
-}
-
-// What each of the machine's assignments says to do, and when to stop.
-fn Sharing.orders(self, machine: Size) -> List<(Text, Moment)> {
-  work = poll(@agents[machine])
-  List.filled_by(work.int_at("assignments.size"), i => {
-    (work.text_at("assignments.{i}.action"), time_at(work, "assignments.{i}.stop_at"))
-  })
-}
-
 test "a waiting job starts at once if its new limit lets it fill a gap" {
   with_server(() => {
-    var it = Sharing(machines: 1)
+    var it = TestCluster(machines: 1)
     it.add("A1", 2)
     it.add("B1", 4, 600)
     it.add("C1", 2, 7_200)
@@ -1502,18 +1290,9 @@ test "a waiting job keeps its place, fixed or not, whatever its limit" {
   })
 }
 
-// The reply is a 409 with this code, and the job and every poll are as they were.
-fn Sharing.expect_refused(self, name: Str, seconds: Int, code: Str) {
-  (job, polls) = (@job(name).body, @agents.map(agent => poll(agent).body))
-  reply = @set_limit(name, seconds)
-  expect reply.status() == 409 and reply.text_at("error") == code
-  expect not reply.text_at("message").is_empty()
-  expect @job(name).body == job and @agents.map(agent => poll(agent).body) == polls
-}
-
 test "a running job's new limit counts from its assignment, and outlasts a restart" {
   with_server(() => {
-    var it = Sharing(machines: 1)
+    var it = TestCluster(machines: 1)
     it.add("A1", 4)
     started = time_at(it.job("A1"), "started_at")
     wait(10s)
@@ -1535,7 +1314,7 @@ test "a running job's new limit counts from its assignment, and outlasts a resta
 
 test "expected starts follow a new limit at once" {
   with_server(() => {
-    var it = Sharing(machines: 1)
+    var it = TestCluster(machines: 1)
     it.add("A1", 4)
     it.add("B1 C1", 4, 600)
     first = time_at(it.set_limit("A1", 1_000), "started_at") + 1_000s
@@ -1548,7 +1327,7 @@ test "expected starts follow a new limit at once" {
 
 test "a longer limit may put back a job that isn't the first blocked one" {
   with_server(() => {
-    var it = Sharing(machines: 2)
+    var it = TestCluster(machines: 2)
     it.add("A1", 4, 1_000)
     it.add("A2", 4)
     it.add("B1", 4, 600)
@@ -1561,7 +1340,7 @@ test "a longer limit may put back a job that isn't the first blocked one" {
 
 test "a new limit goes to each machine that hasn't reported the job, and to no other" {
   with_server(() => {
-    var it = Sharing(machines: 2)
+    var it = TestCluster(machines: 2)
     it.add("A1", 4, 5, machines: 2)
     started = time_at(it.set_limit("A1", 3_600), "started_at")
     wait(10s)
@@ -1577,7 +1356,7 @@ test "a new limit goes to each machine that hasn't reported the job, and to no o
 
 test "a limit is refused if it has run out, or if its job is stopping or has ended" {
   with_server(() => {
-    var it = Sharing(machines: 2)
+    var it = TestCluster(machines: 2)
     it.add("A1", 4)
     it.add("A2", 4, 2)
     wait(5s)
@@ -1594,7 +1373,7 @@ test "a limit is refused if it has run out, or if its job is stopping or has end
 
 test "a limit takes the job's owner or an administrator, and a value that a submission could have" {
   with_server(() => {
-    var it = Sharing(machines: 1)
+    var it = TestCluster(machines: 1)
     it.add("A1", 4)
     (id, bo) = (it.id("A1"), it.users[1])
     hidden = set_limit(bo, id, 60)
@@ -1615,7 +1394,7 @@ test "a limit takes the job's owner or an administrator, and a value that a subm
 
 test "a job that filled a gap may use the rest of it, and no more" {
   with_server(() => {
-    var it = Sharing(machines: 1)
+    var it = TestCluster(machines: 1)
     it.add("A1", 2)
     it.add("B1", 4, 600)
     wait(10s)
@@ -1630,7 +1409,7 @@ test "a job that filled a gap may use the rest of it, and no more" {
 
 test "a job that never jumped the line can't put back the first blocked job either" {
   with_server(() => {
-    var it = Sharing(machines: 1)
+    var it = TestCluster(machines: 1)
     it.add("A1", 4)
     it.add("B1", 4, 600)
     it.expect_refused("A1", 3_601, "would_delay_first")
@@ -1643,7 +1422,7 @@ test "a job that never jumped the line can't put back the first blocked job eith
 
 test "a running job's new limit can open a gap, which is filled at once" {
   with_server(() => {
-    var it = Sharing(machines: 2)
+    var it = TestCluster(machines: 2)
     it.add("A1", 4)
     it.add("A2", 2, 1_000)
     it.add("B1", 4, 600)
@@ -1658,7 +1437,7 @@ test "a running job's new limit can open a gap, which is filled at once" {
 
 test "a job on a draining machine may have more time, and fails if its agent misses that" {
   with_server(() => {
-    var it = Sharing(machines: 1)
+    var it = TestCluster(machines: 1)
     it.add("A1", 4, 20)
     it.add("B1", 4)
     _ = it.root.post("/machines/m1/drain", "")
@@ -1672,7 +1451,7 @@ test "a job on a draining machine may have more time, and fails if its agent mis
 
 test "when two limits and a submission come at once, both machines are told the one that's shown" {
   with_server(() => {
-    var it = Sharing(machines: 2)
+    var it = TestCluster(machines: 2)
     it.add("A1", 4, machines: 2)
     (longer, shorter, next) = simulate(
       only: [],
@@ -1705,24 +1484,6 @@ test "whatever fails, a new limit reaches the job and all of its machines, or no
         == time_at(job, "started_at") + 1s * limit
     }
   })
-}
-
-// B1 is held m1, once A1 ends there in an hour, and m3. C1 would take m3 for 30 days.
-fn long_job_behind_b1(a1_cores: Int = 4) -> Sharing {
-  var it = Sharing(machines: 3)
-  it.add("A1", a1_cores)
-  it.add("A2", 4, 7_776_000)
-  it.add("B1", 4, 600, machines: 2)
-  it.add("C1", 4, 2_592_000)
-  expect it.running_on(0) == "A1" and it.running_on(1) == "A2"
-  it.expect_b1_keeps_its_turn()
-  it
-}
-
-fn Sharing.expect_b1_keeps_its_turn(self) {
-  expect status(@root, @id("C1")) == "waiting"
-  expect @reasons("B1 C1") == "first_in_line would_delay_first"
-  expect @start_of("B1") == @stop_of("A1")
 }
 
 test "a reboot doesn't cost the first blocked job its turn, though it could do without that machine" {
@@ -1801,7 +1562,7 @@ test "the first blocked job keeps its turn when no poll gets through, whichever 
 test "a job that filled a gap can't have more time just because its machine is silent" {
   newcomers = each("m3", "m3 m4")
   with_server(() => {
-    var it = Sharing(machines: 2)
+    var it = TestCluster(machines: 2)
     it.add("A1", 4)
     it.add("B1", 4, 600, machines: 2)
     it.add("C1", 4, 3_000)
@@ -2060,7 +1821,7 @@ test "whichever request or timer lets a full line start, it goes through" {
 
 test "after the clock is set back, a dead machine gets no new job, and goes down" {
   with_server(() => {
-    var it = Sharing(machines: 2)
+    var it = TestCluster(machines: 2)
     move_clock(-1h)
     pass(150s, polling: [it.agents[1]])
     expect condition_of(it.root, "m1") == :unresponsive
