@@ -1,21 +1,17 @@
 // These tests run the real server on a simulated network, disk and clock.
 import random
 import tasks
-import server/access_test { Customer }
-import server/request_search
 import server/rules
 import server/scenarios {
-  Reply, TestClient, anonymous, as_user, becomes_true, checkpoint, count_writes_containing, day,
-  kill, move_clock, power_loss, run_command, send_sigterm, set_disk_fault, start, wait,
+  Reply, TestClient, anonymous, becomes_true, checkpoint, count_writes_containing, day, kill,
+  move_clock, power_loss, run_command, send_sigterm, set_disk_fault, start, wait,
 }
-import server/two_worlds
 import ./samples { need }
 import ./state { Job }
 import ./scenes/helpers {
   add_machine, add_machines, add_user, agent_with_key, assigned, cancel, condition_of, id_of,
-  is_fixed, job_body, listed_machine, log_in, login_of, new_agent, new_password, pass, poll, reason,
-  register, report, reset_password, set_limit, set_weight, status, submit, time_at, try_log_in,
-  usage,
+  is_fixed, job_body, listed_machine, log_in, login_of, new_agent, pass, poll, reason, register,
+  report, set_limit, set_weight, status, submit, time_at, usage,
 }
 import ./scenes/test_cluster { TestCluster, ann_then_bo, long_job_behind_b1 }
 
@@ -23,7 +19,16 @@ with scenarios
 
 const admin_settings: List<Text> = ["ADMIN_NAME=root", "ADMIN_PASSWORD=root password"]
 
-fn with_server(scene: fn()) { scenarios.run(main, settings: admin_settings, scene) }
+pub fn with_server(scene: fn()) { scenarios.run(main, settings: admin_settings, scene) }
+
+pub fn with_down_after(seconds: Int, scene: fn()) {
+  scenarios.run(main, settings: admin_settings + ["DOWN_AFTER_SECONDS={seconds}"], scene)
+}
+
+// The scene can run `program` on the server's disk, with `run_command`.
+pub fn with_other_program(program: concurrent fn(Str) -> u8, autostart: Bool, scene: fn()) {
+  scenarios.run(main, autostart, settings: admin_settings, other_programs: program, scene)
+}
 
 fn stop_what_is_due(agent: TestClient) {
   work = poll(agent)
@@ -61,36 +66,6 @@ test "a machine needs a plain name, some cores and some memory" {
   })
 }
 
-test "only an administrator adds users and machines" {
-  with_server(() => {
-    ann = add_user(log_in("root"), "ann")
-    expect anonymous().post("/users", login_of("bo")).status() == 401
-    expect ann.post("/users", login_of("bo")).status() == 403
-    expect register(ann, "m1").status() == 403
-  })
-}
-
-test "a user replaces the password that they were given" {
-  with_server(() => {
-    ann = add_user(log_in("root"), "ann")
-    change = `{"old_password":"ann password","password":"only ann knows"}`
-    expect ann.post("/password", change).status() == 200
-    expect anonymous().post("/login", login_of("ann")).status() == 401
-    expect anonymous().post("/login", `{"name":"ann","password":"only ann knows"}`).status() == 200
-  })
-}
-
-test "an agent's key works only on the agent's routes, and only until it's replaced" {
-  with_server(() => {
-    root = log_in("root")
-    m1 = add_machine(root, "m1")
-    expect m1.get("/machines").status() == 401 and poll(root).status() == 401
-
-    renewed = agent_with_key("m1", root.post("/machines/m1/key", ""))
-    expect poll(m1).status() == 401 and poll(renewed).status() == 200
-  })
-}
-
 test "a machine is responsive for as long as its agent keeps polling" {
   with_server(() => {
     root = log_in("root")
@@ -105,21 +80,6 @@ test "a machine is responsive for as long as its agent keeps polling" {
     expect condition_of(root, "m1") == :unresponsive
     _ = poll(m1)
     expect condition_of(root, "m1") == :responsive
-  })
-}
-
-test "a job is shown to its owner and to administrators, and to nobody else" {
-  with_server(() => {
-    root = log_in("root")
-    (ann, bo) = (add_user(root, "ann"), add_user(root, "bo"))
-    _ = add_machine(root, "m1")
-    id = submit(ann, 1, 2, 60)
-    for viewer in [ann, root] {
-      expect viewer.get("/jobs/{id}").int_at("cores") == 2
-      expect viewer.get("/jobs").text_at("jobs.0.id") == id
-    }
-
-    expect bo.get("/jobs/{id}").status() == 404 and bo.get("/jobs").int_at("jobs.size") == 0
   })
 }
 
@@ -400,32 +360,6 @@ test "a job is forgotten 90 days after it ends, but never before it ends" {
   })
 }
 
-test "removing a user cancels their jobs, and nobody else's" {
-  with_server(() => {
-    root = log_in("root")
-    (ann, bo) = (add_user(root, "ann"), add_user(root, "bo"))
-    m1 = add_machine(root, "m1")
-    (running, waiting, other) = (submit(ann, 1, 2, 60), submit(ann, 1, 4, 60), submit(bo, 1, 2, 90))
-    ann_id = root.get("/users").text_at("users.1.id")
-    expect bo.delete("/users/{ann_id}").status() == 403
-    expect root.delete("/users/{ann_id}").status() == 204 and ann.get("/jobs").status() == 401
-
-    expect [running, waiting, other].map(id => status(root, id)) == ["stopping", "ended", "running"]
-    expect root.get("/jobs/{running}").text_at("owner") == "ann"
-    expect assigned(m1) == [running, other]
-  })
-}
-
-test "a user can be removed even if their name is an email address" {
-  with_server(() => {
-    root = log_in("root")
-    id = root.post("/users", login_of("ann@example.com")).text_at("id")
-    expect root.get("/users").contains(id) and root.delete("/users/{id}").status() == 204
-    expect root.get("/users").int_at("users.size") == 1
-      and root.delete("/users/{id}").status() == 404
-  })
-}
-
 fn submit_with_key(user: TestClient, i: Int) -> Reply {
   user.with_header("idempotency-key", "key-{i}").post("/jobs", job_body(2, 4, 3_600))
 }
@@ -466,84 +400,6 @@ test "whatever fails, agents that repeat their reports end one job and start the
     for agent in agents { _ = poll(agent) }
     expect agents.all(agent => assigned(agent) == [next])
   })
-}
-
-// Every user's jobs go to the same machine.
-fn with_cluster(scene: fn()) {
-  with_server(() => {
-    _ = add_machine(log_in("root"), "shared", cores: 100)
-    scene()
-  })
-}
-
-fn set_up_user(name: Str, job_cores: [Int]) -> Customer {
-  root = log_in("root")
-  (user, spare) = (add_user(root, name), log_in(name))
-  ids = job_cores.map(
-    cores => user.post("/jobs", job_body(1, cores, 60, "make {name}")).text_at("id")
-  )
-  expect set_limit(user, ids[ids.size - 1], 90).status() == 200
-
-  Customer {
-    people: [user],
-    staff: [root],
-    staff_only: ["/users/*", "POST DELETE /machines/*"],
-    leavers: [(spare, spare.new_request("POST", "/logout", ""))],
-  }
-}
-
-// A place in line may depend on other users' newer jobs, which this test would take for a leak. So
-// each user's first job runs at once, and the weights keep the second user's others at the back.
-fn set_up_weighted_user(name: Str) -> Customer {
-  root = log_in("root")
-  customer = set_up_user(name, [1, 60, 60])
-  _ = set_weight(root, id_of(name), if name == access_test.names[0] { 100 } else { 1 })
-  customer
-}
-
-test "each route keeps users apart" {
-  set_time_limit(5m)
-
-  // Everyone sees the machines' load. Agents serve all users, so the next test keeps them apart.
-  access_test.run(with_cluster, set_up_weighted_user, [
-    :shared_reply("GET /machines"),
-    :untested("/agent/*"),
-  ])
-}
-
-// Here a customer is one machine. Its jobs fill it, so the next customer's go to the next machine.
-fn set_up_machine(name: Str) -> Customer {
-  root = log_in("root")
-  agent = add_machine(root, "machine-{name}")
-  for _ in 0..2 { _ = root.post("/jobs", job_body(1, 2, 9_000, "make {name}")) }
-  expect assigned(agent).size == 2
-  Customer { people: [agent] }
-}
-
-test "each agent's route keeps machines apart" {
-  set_time_limit(5m)
-
-  access_test.run(with_server, set_up_machine, [
-    :untested("/jobs/*"),
-    :untested("/machines/*"),
-    :untested("/users/*"),
-    :untested("/usage"),
-    :untested("/password"),
-    :untested("/logout"),
-  ])
-}
-
-fn set_up_user_and_agent(name: Str) -> Customer {
-  agent = add_machine(log_in("root"), "machine-{name}")
-  var customer = set_up_user(name, [4, 4])
-  for id in assigned(agent) { report(agent, id) }
-  customer.people.push(agent)
-  customer
-}
-
-// This fails if a generated request breaks a rule in state.stet, causes a panic or gets a 500.
-test "no sequence of requests breaks a rule" (seed: request_search.Seed) {
-  request_search.run(with_server, seed, set_up_user_and_agent)
 }
 
 test "the server's own outage doesn't give away the machines that are held for a job" {
@@ -635,49 +491,6 @@ test "the line keeps its order when the clock is set back, even across a restart
   })
 }
 
-// The secret job runs on m1 or waits, and Bo and m2 have work of their own.
-test "nobody but its owner, its agent and the administrators can tell what a job runs" {
-  set_time_limit(5m)
-
-  machines = each(1, 2)
-  two_worlds.run(with_server, worlds => {
-    root = log_in("root")
-    (ann, bo) = (add_user(root, "ann"), add_user(root, "bo"))
-    m2 = add_machine(root, "m2")
-    _ = (submit(bo, 1, 4, 600), add_machine(root, "m1"))
-    secret = worlds.secretly_either(
-      owner: ann,
-      outsiders: [bo, m2, anonymous()],
-      () => ann.post("/jobs", job_body(machines, 4, 600, "pay the bonuses")),
-      () => ann.post("/jobs", job_body(machines, 4, 600, "plan the layoffs")),
-    )
-    _ = (submit(bo, 1, 4, 900), poll(m2))
-    for outsider in [bo, m2, anonymous()] { _ = set_limit(outsider, secret.text_at("id"), 60) }
-  })
-}
-
-test "an agent's key opens no route of a user's, and no user can act as an agent" {
-  with_server(() => {
-    root = log_in("root")
-    (ann, m1) = (add_user(root, "ann"), add_machine(root, "m1"))
-    id = submit(ann, 1, 4, 60)
-    for path in ["/jobs", "/jobs/{id}", "/machines", "/users"] {
-      expect m1.get(path).status() == 401
-    }
-
-    for path in ["/jobs", "/jobs/{id}/cancel", "/machines/m1/key", "/machines/m1/drain", "/users"] {
-      expect m1.post(path, "").status() == 401
-    }
-
-    for user in [ann, root, anonymous()] {
-      expect poll(user).status() == 401
-      expect user.post("/agent/jobs/{id}/report", `{"exit_code":0}`).status() == 401
-    }
-
-    expect status(ann, id) == "running"
-  })
-}
-
 test "when a machine is removed just as its agent calls, the job ends in one way or the other" {
   with_server(() => {
     root = log_in("root")
@@ -749,97 +562,6 @@ test "a job that's due to stop counts as gone, even if its agent then fails to s
     report(agents[0], wide, `{}`)
     expect assigned(agents[2]) == [long] and reason(root, large) == "awaiting_stop"
   })
-}
-
-test "a reset ends a user's password and tokens, and leaves them their jobs" {
-  name = each("ann", "ann@example.com")
-  with_server(() => {
-    root = log_in("root")
-    (ann, elsewhere, m1) = (add_user(root, name), log_in(name), add_machine(root, "m1"))
-    (running, waiting) = (submit(ann, 1, 4, 600), submit(ann, 1, 4, 600))
-    jobs_before = ann.get("/jobs").json_at("jobs")
-    expect reset_password(root, id_of(name)).status() == 204
-
-    for _ in 0..2 {
-      expect ann.get("/jobs").status() == 401 and elsewhere.get("/jobs").status() == 401
-      expect try_log_in(name, "{name} password").status() == 401
-      back = as_user(name).with_login(try_log_in(name, new_password))
-      expect back.get("/jobs").json_at("jobs") == jobs_before
-      expect assigned(m1) == [running] and status(back, waiting) == "waiting"
-
-      power_loss()
-      start([])
-    }
-  })
-}
-
-test "a reset takes an administrator, a good password and an ordinary user's id" {
-  with_server(() => {
-    root = log_in("root")
-    (ann, bo, m1) = (add_user(root, "ann"), add_user(root, "bo"), add_machine(root, "m1"))
-    for id in [id_of("ann"), id_of("bo"), id_of("root"), "unknown"] {
-      expect reset_password(bo, id).status() == 403
-      for stranger in [m1, anonymous()] { expect reset_password(stranger, id).status() == 401 }
-    }
-
-    for bad in ["x", "", "password", "x".repeat(4_097)] {
-      expect reset_password(root, id_of("ann"), bad).status() == 400
-    }
-
-    for id in ["unknown", "machine:m1"] { expect reset_password(root, id).status() == 404 }
-    expect reset_password(root, id_of("root")).status() == 403
-
-    for (name, user) in [("ann", ann), ("bo", bo), ("root", root)] {
-      expect user.get("/jobs").status() == 200
-      expect try_log_in(name, "{name} password").status() == 200
-    }
-  })
-}
-
-test "a new password isn't logged or saved, whether or not the reset is refused" {
-  with_server(() => {
-    root = log_in("root")
-    (ann, since) = (add_user(root, "ann"), checkpoint())
-    id = id_of("ann")
-    expect reset_password(ann, id).status() == 403 and reset_password(root, "no").status() == 404
-    for body in [`{"password":["NEW"]}`, `{"password":"NEW"`, `{"pasword":"NEW"}`] {
-      expect root.post("/users/{id}/password", body.replace("NEW", new_password)).status() == 400
-    }
-
-    expect reset_password(root.with_header("idempotency-key", "reset"), id).status() == 204
-    wait(10s)
-    expect since.was_logged(id) and count_writes_containing(id) > 0
-    expect since.places_reached(new_password) == [] and count_writes_containing(new_password) == 0
-  })
-}
-
-test "whoever uses the old password during a reset is shut out too" {
-  with_server(() => {
-    root = log_in("root")
-    ann = add_user(root, "ann")
-    id = id_of("ann")
-    (reset, login, change) = simulate(
-      only: [],
-      () => tasks.all(
-        () => reset_password(root, id),
-        () => try_log_in("ann", "ann password"),
-        () => ann.post(
-          "/password",
-          `{"old_password":"ann password","password":"a thief's choice"}`,
-        ),
-      ),
-    )
-    expect reset.status() == 204 and try_log_in("ann", new_password).status() == 200
-    for reply in [login, change] {
-      if reply.status() == 200 {
-        expect as_user("ann").with_login(reply).get("/jobs").status() == 401
-      }
-    }
-  })
-}
-
-fn with_down_after(seconds: Int, scene: fn()) {
-  scenarios.run(main, settings: admin_settings + ["DOWN_AFTER_SECONDS={seconds}"], scene)
 }
 
 test "a machine is down after 900 unresponsive seconds, and its job goes on" {
@@ -1577,112 +1299,6 @@ test "a job that filled a gap can't have more time just because its machine is s
 
     _ = poll(it.agents[1])
     expect it.start_of("B1") == it.stop_of("A1")
-  })
-}
-
-// Restarts the server with this as its ADMIN_NAME.
-fn appoint(name: Str) {
-  start(["ADMIN_NAME={name}", "ADMIN_PASSWORD={name} password"])
-}
-
-test "a new administrator removes the one who has left, for good" {
-  with_server(() => {
-    root = log_in("root")
-    _ = register(root, "m1")
-    (job, root_id) = (submit(root, 1, 4, 600), id_of("root"))
-    appoint("boss")
-    (boss, boss_id) = (log_in("boss"), id_of("boss"))
-    for refusal in [
-      root.delete("/users/{boss_id}"),
-      boss.delete("/users/{boss_id}"),
-      reset_password(boss, root_id),
-    ] {
-      expect refusal.status() == 403 and refusal.text_at("error") == "outranked"
-    }
-
-    expect boss.delete("/users/{root_id}").status() == 204
-    for name in ["boss", "root", "chief"] {
-      expect boss.get("/jobs/{job}").text_at("outcome") == "canceled"
-      expect root.get("/jobs").status() == 401
-        and try_log_in("root", "root password").status() == 401
-      appoint(name)
-    }
-
-    expect log_in("chief").delete("/users/{boss_id}").status() == 204
-    expect boss.get("/jobs").status() == 401
-  })
-}
-
-test "an account is removed just by a later administrator, or by any if it isn't one itself" {
-  set_time_limit(120s)
-
-  // They join in this order, which isn't that of their names, nor of the clock.
-  (names, admins) = (["root", "ann", "zed", "boss", "bo"], ["root", "zed", "boss"])
-  (caller, target) = (each(0..5), each(0..5))
-  with_server(() => {
-    for name in names[1..] {
-      move_clock(-1h)
-      if admins.has(name) { appoint(name) } else { _ = add_user(log_in("root"), name) }
-    }
-
-    (client, id) = (log_in(names[caller]), id_of(names[target]))
-    (by_admin, of_admin) = (admins.has(names[caller]), admins.has(names[target]))
-    if of_admin { expect reset_password(client, id).status() == 403 }
-
-    is_allowed = by_admin and (not of_admin or target < caller)
-    expect client.delete("/users/{id}").status() == if is_allowed { 204 } else { 403 }
-    for index, name in names {
-      expect try_log_in(name, "{name} password").status()
-        == if is_allowed and index == target { 401 } else { 200 }
-    }
-  })
-}
-
-test "when all of the administrators remove each other at once, just the latest is left" {
-  set_time_limit(120s)
-
-  names = ["root", "zed", "boss"]
-  with_server(() => {
-    for name in names[1..] { appoint(name) }
-    (admins, ids) = (names.map(name => log_in(name)), names.map(name => id_of(name)))
-    _ = simulate(
-      only: [],
-      () => tasks.map_index(9, i => admins[i / 3].delete("/users/{ids[i % 3]}")),
-    )
-    expect admins.map(admin => admin.get("/users").status()) == [401, 401, 200]
-  })
-}
-
-// Adds an administrator as older builds did, with the same role as any other.
-fn older_build(_name: Str) -> u8 {
-  with saved_state.Store = database.open() {
-    members.add_admin_from_env("OLDER_NAME", "OLDER_PASSWORD", database, role: 1)
-    database.close()
-  } catch _ {
-    return 1
-  }
-
-  0
-}
-
-test "the administrators that an older build added are in order too, and before any new one" {
-  scenarios.run(main, autostart: false, other_programs: older_build, () => {
-    for name in ["root", "zed", "boss"] {
-      settings = "DATA=data OLDER_NAME={name} 'OLDER_PASSWORD={name} password'"
-      expect run_command(settings, program: "older").exit_code == 0
-      wait(1s)
-    }
-
-    appoint("boss")
-    (root, zed, boss) = (id_of("root"), id_of("zed"), id_of("boss"))
-    expect log_in("boss").get("/users").int_at("users.2.role") == 1
-    expect reset_password(log_in("zed"), root).status() == 403
-    expect [boss, zed, root].map(id => log_in("zed").delete("/users/{id}").status())
-      == [403, 403, 204]
-
-    appoint("chief")
-    expect log_in("boss").delete("/users/{id_of("chief")}").status() == 403
-    for id in [boss, zed] { expect log_in("chief").delete("/users/{id}").status() == 204 }
   })
 }
 
