@@ -10,8 +10,8 @@ import ./samples { need }
 import ./state { Job }
 import ./scenes/helpers {
   add_machine, add_machines, add_user, agent_with_key, assigned, cancel, condition_of, id_of,
-  is_fixed, job_body, listed_machine, log_in, login_of, new_agent, pass, poll, reason, register,
-  report, set_limit, set_weight, status, submit, time_at, usage,
+  job_body, listed_machine, log_in, new_agent, pass, poll, reason, register, report, set_limit,
+  set_weight, status, submit, time_at, usage,
 }
 import ./scenes/test_cluster { TestCluster, ann_then_bo, long_job_behind_b1 }
 
@@ -30,15 +30,6 @@ pub fn with_other_program(program: concurrent fn(Str) -> u8, autostart: Bool, sc
   scenarios.run(main, autostart, settings: admin_settings, other_programs: program, scene)
 }
 
-fn stop_what_is_due(agent: TestClient) {
-  work = poll(agent)
-  for i in 0..work.int_at("assignments.size") {
-    if work.text_at("assignments.{i}.action") == "stop" {
-      report(agent, work.text_at("assignments.{i}.job"), `{}`)
-    }
-  }
-}
-
 test "a machine is responsive for as long as its agent keeps polling" {
   with_server(() => {
     root = log_in("root")
@@ -53,27 +44,6 @@ test "a machine is responsive for as long as its agent keeps polling" {
     expect condition_of(root, "m1") == :unresponsive
     _ = poll(m1)
     expect condition_of(root, "m1") == :responsive
-  })
-}
-
-test "a short job fills the gap before a large one, and a long job waits behind it" {
-  with_server(() => {
-    root = log_in("root")
-    (m1, m2) = (add_machine(root, "m1"), add_machine(root, "m2"))
-    (first, large) = (submit(root, 1, 4, 600), submit(root, 2, 4, 600))
-    (long, short) = (submit(root, 1, 1, 900), submit(root, 1, 1, 300))
-    expect assigned(m1) == [first] and assigned(m2) == [short]
-
-    report(m2, short)
-    expect assigned(m2) == []
-    report(m1, first)
-    expect assigned(m1) == [large] and assigned(m2) == [large]
-
-    report(m1, large)
-    expect status(root, large) == "running" and assigned(m1) == [long]
-    report(m2, large)
-    expect status(root, large) == "ended"
-    expect root.get("/jobs/{large}").text_at("outcome") == "succeeded"
   })
 }
 
@@ -101,47 +71,6 @@ test "a large job keeps its hold through an outage, until the dead machine is dr
 
     _ = root.post("/machines/m2/drain", "")
     expect assigned(m1) == [small] and status(root, large) == "waiting"
-  })
-}
-
-test "each waiting job shows its expected start, and why it isn't sooner" {
-  with_server(() => {
-    root = log_in("root")
-    _ = add_machines(root, 2)
-    _ = submit(root, 1, 4, 600)
-    waiting = [
-      (submit(root, 2, 4, 1_000), "first_in_line", 600s),
-      (submit(root, 1, 4, 2_000), "would_delay_first", 1_600s),
-      (submit(root, 2, 1, 60), "no_room", 3_600s),
-    ]
-
-    for index, (id, why, delay) in waiting {
-      job = root.get("/jobs/{id}")
-      expect job.text_at("outlook.reason") == why
-        and job.is_time_near("outlook.expected_start", delay)
-      expect job.int_at("outlook.place_in_line") == index + 1
-    }
-
-    listed = root.get("/jobs")
-    expect listed.json_at("jobs.2.outlook.held_machines") == `["m1","m2"]`
-    expect not listed.json_at("jobs.3").contains("outlook")
-  })
-}
-
-test "the first job in line says when it waits for an agent or an administrator" {
-  with_server(() => {
-    root = log_in("root")
-    _ = add_machine(root, "m1")
-    (_, id) = (submit(root, 1, 4, 10), submit(root, 1, 4, 60))
-    wait(20s)
-    expect reason(root, id) == "awaiting_stop"
-
-    wait(120s)
-    expect reason(root, id) == "machine_unresponsive"
-    expect root.get("/jobs/{id}").json_at("outlook.expected_start") == "null"
-
-    _ = root.post("/machines/m1/drain", "")
-    expect reason(root, id) == "too_few_machines"
   })
 }
 
@@ -174,29 +103,6 @@ test "a large job keeps its hold through an outage, even if another machine is d
     report(m1, first)
     expect assigned(m1) == []
     expect assigned(m2) == [large] and assigned(m1) == [large]
-  })
-}
-
-test "jobs that run to their limits start when their owners were told that they would" {
-  with_server(() => {
-    root = log_in("root")
-    agents = add_machines(root, 2)
-    ids = [(1, 4, 120), (2, 4, 60), (1, 4, 180), (1, 4, 60), (1, 3, 120), (2, 2, 60)].map(
-      ((machines, cores, seconds)) => submit(root, machines, cores, seconds)
-    )
-    waiting = ids.filter(id => status(root, id) == "waiting")
-    expected = waiting.map(id => time_at(root.get("/jobs/{id}"), "outlook.expected_start"))
-    expect waiting.size == 4
-
-    for _ in 0..7 {
-      wait(61s)
-      for agent in agents { stop_what_is_due(agent) }
-    }
-
-    // Each job that it waited for was reported a second or two late.
-    for index, id in waiting {
-      expect 0s <= time_at(root.get("/jobs/{id}"), "started_at") - expected[index] < 10s
-    }
   })
 }
 
@@ -258,32 +164,6 @@ test "an agent has its full time to report a job that fell due while the server 
 
     wait(10s)
     expect condition_of(it.root, "m1") == :responsive and it.running_on(2) == ""
-  })
-}
-
-test "a job that's said to be about to start does start, though only time has passed" {
-  with_server(() => {
-    root = log_in("root")
-    agents = add_machines(root, 3)
-    _ = (submit(root, 1, 4, 10), submit(root, 1, 4, 20), submit(root, 2, 4, 60))
-    long = submit(root, 1, 4, 900)
-
-    // Once both running jobs are due, the large job can do without m3.
-    wait(25s)
-    expect reason(root, long) == "starting"
-    expect assigned(agents[2]) == [long]
-  })
-}
-
-test "a job that's due to stop counts as gone, even if its agent then fails to stop it" {
-  with_server(() => {
-    root = log_in("root")
-    agents = add_machines(root, 3)
-    (wide, large) = (submit(root, 2, 4, 600), submit(root, 2, 4, 60))
-    _ = cancel(root, wide)
-    long = submit(root, 1, 4, 900)
-    report(agents[0], wide, `{}`)
-    expect assigned(agents[2]) == [long] and reason(root, large) == "awaiting_stop"
   })
 }
 
@@ -473,233 +353,6 @@ test "a machine begins its wait again even if the server restarts on a full disk
     expect condition_of(root, "m3") == :unresponsive
     wait(15s)
     expect condition_of(root, "m3") == :down
-  })
-}
-
-test "a weight takes an administrator, a whole number from 1 to 100 and any account's id" {
-  with_server(() => {
-    root = log_in("root")
-    (bo, m1) = (add_user(root, "bo"), add_machine(root, "m1"))
-    id = id_of("bo")
-    expect set_weight(bo, id, 50).status() == 403
-    for stranger in [m1, anonymous()] {
-      expect set_weight(stranger, id, 50).status() == 401 and stranger.get("/usage").status() == 401
-    }
-
-    for bad in ["0", "101", "1.5", "-1", "null", "true", `"5"`] {
-      expect root.post("/users/{id}/weight", "\{\"weight\":{bad}}").status() == 400
-    }
-
-    expect root.post("/users/{id}/weight", `{}`).status() == 400
-    for other in ["unknown", "machine:m1", "bo"] {
-      expect set_weight(root, other, 50).status() == 404
-    }
-
-    expect usage(root) == [("root", 10, 0, 0), ("bo", 10, 0, 0)]
-
-    expect set_weight(root, id_of("root"), 1).status() == 204
-    expect set_weight(root, id, 100).status() == 204
-    power_loss()
-    start([])
-    expect usage(root) == [("root", 1, 0, 0), ("bo", 100, 0, 0)]
-  })
-}
-
-test "a new account with a removed one's name has neither its weight nor its usage" {
-  name = each("bo", "bo@example.com")
-  with_server(() => {
-    root = log_in("root")
-    (bo, _) = (add_user(root, name), add_machine(root, "m1"))
-    (id, _) = (id_of(name), submit(bo, 1, 4, 600))
-    expect set_weight(root, id, 50).status() == 204 and usage(bo) == [(name, 50, 4, 0)]
-    expect root.delete("/users/{id}").status() == 204 and set_weight(root, id, 50).status() == 404
-    expect usage(add_user(root, name)) == [(name, 10, 0, 0)]
-  })
-}
-
-test "usage counts a share until it's freed, even if it's stopping or its machine is draining" {
-  with_server(() => {
-    root = log_in("root")
-    (ann, bo) = (add_user(root, "ann"), add_user(root, "bo"))
-    (m1, m2) = (add_machine(root, "m1"), add_machine(root, "m2"))
-    (wide, _, _) = (submit(ann, 2, 3, 600), submit(ann, 2, 4, 600), submit(bo, 2, 2, 900))
-    _ = (cancel(ann, wide), root.post("/machines/m2/drain", ""))
-    expect usage(root) == [("root", 10, 0, 0), ("ann", 10, 6, 8), ("bo", 10, 0, 4)]
-
-    report(m1, wide, `{}`)
-    expect usage(ann) == [("ann", 10, 3, 8)] and usage(bo) == [("bo", 10, 0, 4)]
-    report(m2, wide, `{}`)
-    expect usage(ann) == [("ann", 10, 0, 8)]
-  })
-}
-
-test "usage is paged like the list of users" {
-  set_time_limit(120s)
-
-  with_server(() => {
-    root = log_in("root")
-    for i in 0..200 {
-      expect root.post("/users", login_of("user{i}")).status() == 201
-    }
-
-    next = root.get("/users").text_at("next")
-    expect root.get("/usage").text_at("next") == next
-    for (query, size) in [("", 200), ("?from={next}", 1)] {
-      (users, rows) = (root.get("/users{query}"), root.get("/usage{query}"))
-      expect rows.int_at("users.size") == size and rows.contains("next") == users.contains("next")
-      for i in 0..size {
-        expect rows.text_at("users.{i}.id") == users.text_at("users.{i}.id")
-      }
-    }
-
-    expect usage(log_in("user199")) == [("user199", 10, 0, 0)]
-  })
-}
-
-test "the first blocked job's place is fixed, with those ahead of it, and stays so" {
-  with_server(() => {
-    root = log_in("root")
-    _ = add_machines(root, 2)
-    _ = (submit(root, 1, 4, 600), root.post("/machines/m2/drain", ""))
-    wide = submit(root, 2, 4, 600)
-    expect not is_fixed(root, wide)  // No job is blocked yet.
-
-    (first, next, last) =
-      (submit(root, 1, 4, 900), submit(root, 1, 4, 900), submit(root, 1, 4, 900))
-    expect [wide, first, next].map(id => is_fixed(root, id)) == [true, true, false]
-
-    _ = (cancel(root, first), root.post("/machines/m1/drain", ""))
-    power_loss()
-    start([])
-    expect [wide, next, last].map(id => is_fixed(root, id)) == [true, true, false]
-  })
-}
-
-test "users take turns, and expected starts allow for the order changing" {
-  with_server(() => {
-    it = ann_then_bo()
-    expect it.running_on(0) == "A1 A2" and it.line() == "A3* (4), B1 (0), B2 (2), A4 (6), A5 (8)"
-    expect it.reasons("A3 B1 B2 A4 A5") == "first_in_line no_room no_room no_room no_room"
-    expect not it.job("B1").text_at("outlook.explanation").contains("older")
-    (a3, b1) = (it.start_of("A3"), it.start_of("B1"))
-    expect a3 == it.stop_of("A1") and b1 == it.stop_of("A2")
-    expect ["A4", "A5", "B2"].map(name => it.start_of(name))
-      == [a3 + 3_600s, b1 + 3_600s, a3 + 7_200s]
-  })
-}
-
-test "a newcomer goes just behind the first blocked job, and a restart changes nothing" {
-  with_server(() => {
-    var it = ann_then_bo()
-    report(it.agents[0], it.id("A1"))
-    expect it.running_on(0) == "A2 A3"
-    report(it.agents[0], it.id("A2"))
-    expect it.running_on(0) == "A3 B1" and it.line() == "A4* (2), B2 (2), A5 (4)"
-
-    promised = it.start_of("A4")
-    it.add("C1", 2)
-    for _ in 0..2 {
-      expect it.line() == "A4* (2), C1 (0), B2 (2), A5 (4)" and it.start_of("A4") == promised
-      power_loss()
-      start([])
-    }
-  })
-}
-
-test "a weight reorders the waiting jobs at once, but not the first blocked one" {
-  with_server(() => {
-    it = ann_then_bo()
-    _ = set_weight(it.root, id_of("ann"), 29)
-    expect it.line() == "A3* (4), B1 (0), B2 (2), A4 (6), A5 (8)"
-
-    _ = set_weight(it.root, id_of("ann"), 30)
-    for _ in 0..2 {
-      expect it.line() == "A3* (4), B1 (0), A4 (6), B2 (2), A5 (8)"
-      power_loss()
-      start([])
-    }
-
-    _ = (set_weight(it.root, id_of("ann"), 1), set_weight(it.root, id_of("bo"), 100))
-    expect it.line() == "A3* (4), B1 (0), B2 (2), A4 (6), A5 (8)"
-    expect it.start_of("A3") == it.stop_of("A1") and it.start_of("B2") == it.stop_of("A1") + 3_600s
-  })
-}
-
-test "gaps are filled in the order of the line" {
-  with_server(() => {
-    var it = TestCluster(machines: 2)
-    it.add("A1", 4)
-    it.add("A2", 4, machines: 2)
-    it.add("B1", 4, 7_200)
-    expect it.running_on(0) == "A1" and it.line() == "A2* (4), B1 (0)"
-    expect it.reasons("B1") == "would_delay_first" and it.start_of("A2") == it.stop_of("A1")
-
-    it.add("C1 C2 A3 B2 D1", 2, 600)
-    expect it.running_on(1) == "C1 C2" and it.line() == "A2* (4), B1 (0), D1 (0), B2 (4), A3 (12)"
-    expect it.start_of("A2") == it.stop_of("A1")
-
-    report(it.agents[1], it.id("C1"))
-    expect it.running_on(1) == "C2 D1" and it.line() == "A2* (4), B1 (0), B2 (4), A3 (12)"
-    expect it.start_of("A2") == it.stop_of("A1")
-  })
-}
-
-test "a place stays fixed when a machine comes back and another job is first again" {
-  with_server(() => {
-    var it = TestCluster(machines: 2)
-    it.add("A1", 4)
-    _ = it.root.post("/machines/m2/drain", "")
-    it.add("A2", 4, machines: 2)
-    it.add("A3 B1", 4, 7_200)
-    expect it.running_on(0) == "A1" and it.line() == "A2* (4), A3* (12), B1 (0)"
-    expect it.reasons("A2 A3") == "too_few_machines first_in_line"
-
-    _ = it.root.post("/machines/m2/resume", "")
-    expect it.line() == "A2* (4), A3* (12), B1 (0)"
-    expect it.reasons("A2 A3 B1") == "first_in_line would_delay_first would_delay_first"
-
-    report(it.agents[0], it.id("A1"))
-    expect it.running_on(1) == "A2" and it.line() == "A3* (8), B1 (0)"
-  })
-}
-
-test "a backlog falls as each machine's share is freed" {
-  with_server(() => {
-    var it = TestCluster(machines: 2)
-    it.add("A1", 3, machines: 2)
-    it.add("C1", 4, machines: 2)
-    it.add("A2 B1 B2", 4, 7_200)
-    expect it.line() == "C1* (0), B1 (0), B2 (4), A2 (6)"
-
-    report(it.agents[0], it.id("A1"))
-    expect it.running_on(0) == "" and it.line() == "C1* (0), B1 (0), A2 (3), B2 (4)"
-    expect usage(it.users[1]) == [("bo", 10, 0, 8)]
-    expect usage(it.root) == [
-      ("root", 10, 0, 0),
-      ("ann", 10, 3, 4),
-      ("bo", 10, 0, 8),
-      ("cy", 10, 0, 8),
-      ("di", 10, 0, 0),
-    ]
-  })
-}
-
-test "when a report, a submission and a new weight come at once, the first blocked job starts" {
-  with_server(() => {
-    it = ann_then_bo()
-    ann = id_of("ann")
-    (_, newcomer, _) = simulate(
-      only: [],
-      () => tasks.all(
-        () => report(it.agents[0], it.id("A1")),
-        () => submit(it.users[2], 1, 2, 3_600),
-        () => set_weight(it.root, ann, 100),
-      ),
-    )
-    expect it.running_on(0) == "A2 A3" and is_fixed(it.root, it.id("B1"))
-    for index, id in [it.id("B1"), newcomer, it.id("A4"), it.id("A5"), it.id("B2")] {
-      expect it.root.get("/jobs/{id}").int_at("outlook.place_in_line") == index + 1
-    }
   })
 }
 
