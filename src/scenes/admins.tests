@@ -2,7 +2,7 @@
 import tasks
 import server/members
 import server/saved_state
-import server/scenarios { move_clock, run_command, start, wait }
+import server/scenarios { as_user, move_clock, run_command, start, wait }
 import ../main { with_other_program, with_server }
 import ../state { database }
 import ./helpers { add_user, id_of, log_in, register, reset_password, submit, try_log_in }
@@ -51,6 +51,25 @@ test "a new administrator removes the one who has left, for good" {
 
     expect log_in("chief").delete("/users/{boss_id}").status() == 204
     expect boss.get("/jobs").status() == 401
+  })
+}
+
+test "a user who has a removed administrator's name stays a user, whatever ADMIN_NAME says" {
+  with_server(() => {
+    appoint("boss")
+    boss = log_in("boss")
+    expect boss.delete("/users/{id_of("root")}").status() == 204
+    expect boss.post("/users", `{"name":"root","password":"another password"}`).status() == 201
+
+    appoint("root")
+    expect try_log_in("root", "root password").status() == 401
+    login = try_log_in("root", "another password")
+    expect login.status() == 200 and as_user("root").with_login(login).get("/users").status() == 403
+
+    users = boss.get("/users")
+    expect users.int_at("users.size") == 2
+    expect users.text_at("users.0.name") == "boss" and users.int_at("users.0.role") == 2
+    expect users.text_at("users.1.name") == "root" and users.int_at("users.1.role") == 0
   })
 }
 

@@ -5,6 +5,7 @@ import ./helpers {
   add_machine, add_machines, assigned, cancel, log_in, poll, reason, report, status, submit,
   time_at,
 }
+import ./test_cluster { TestCluster }
 
 with scenarios
 
@@ -26,6 +27,20 @@ test "a short job fills the gap before a large one, and a long job waits behind 
     report(m2, large)
     expect status(root, large) == "ended"
     expect root.get("/jobs/{large}").text_at("outcome") == "succeeded"
+  })
+}
+
+test "a long job may take the memory that the first blocked job leaves, and no more" {
+  with_server(() => {
+    var it = TestCluster(machines: 1)
+    it.add("A1", 1, memory_mb: 3_000)
+    it.add("A2", 1, 600, memory_mb: 3_500)
+    it.add("A3", 1, 7_200, memory_mb: 501)
+    expect it.running_on(0) == "A1" and it.reasons("A2 A3") == "first_in_line would_delay_first"
+
+    it.add("A4", 1, 7_200, memory_mb: 500)
+    expect status(it.root, it.id("A4")) == "running" and it.running_on(0) == "A1 A4"
+    expect it.reasons("A2 A3") == "first_in_line no_room" and it.start_of("A2") == it.stop_of("A1")
   })
 }
 

@@ -7,8 +7,8 @@ import ../main { with_other_program }
 import ../samples { need }
 import ../state { Job, database }
 import ./helpers {
-  add_user, cancel, id_of, job_body, log_in, new_agent, poll, register, report, set_limit,
-  set_weight, submit, usage,
+  add_user, cancel, id_of, log_in, new_agent, poll, register, report, set_limit, set_weight, submit,
+  usage,
 }
 
 with scenarios
@@ -61,8 +61,7 @@ fn fill_the_line(settings: [Text] = []) {
 }
 
 fn submit_to_m0(user: TestClient, cores: Int) {
-  body = job_body(1, cores, 3_600).replace(`"memory_mb":100`, `"memory_mb":30000000`)
-  expect user.post("/jobs", body).status() == 201
+  _ = submit(user, 1, cores, 3_600, memory_mb: 30_000_000)
 }
 
 // The five users' running jobs take one core each.

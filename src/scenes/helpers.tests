@@ -102,19 +102,31 @@ pub fn condition_of(user: TestClient, name: Str) -> Condition {
 
 // ## Jobs
 
-pub fn job_body(machines: Int, cores: Int, seconds: Int, command: Str = "make") -> Text {
+pub fn job_body(
+  machines: Int,
+  cores: Int,
+  seconds: Int,
+  command: Str = "make",
+  memory_mb: Int = 100,
+) -> Text {
   json.object()
     .put("command", command)
     .put("machines", machines)
     .put("cores", cores)
-    .put("memory_mb", 100)
+    .put("memory_mb", memory_mb)
     .put("limit_seconds", seconds)
     .finish()
 }
 
 // Returns the new job's id.
-pub fn submit(user: TestClient, machines: Int, cores: Int, seconds: Int) -> Text {
-  reply = user.post("/jobs", job_body(machines, cores, seconds))
+pub fn submit(
+  user: TestClient,
+  machines: Int,
+  cores: Int,
+  seconds: Int,
+  memory_mb: Int = 100,
+) -> Text {
+  reply = user.post("/jobs", job_body(machines, cores, seconds, memory_mb: memory_mb))
   expect reply.status() == 201
   reply.text_at("id")
 }

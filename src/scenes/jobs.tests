@@ -6,6 +6,7 @@ import ./helpers {
   add_machine, add_machines, add_user, assigned, cancel, job_body, log_in, new_agent, pass, poll,
   register, report, status, submit,
 }
+import ./test_cluster { TestCluster }
 
 with scenarios
 
@@ -120,6 +121,24 @@ test "a job that reaches its limit keeps its share until its agent has stopped i
 
     report(m1, slow, `{}`)
     expect root.get("/jobs/{slow}").text_at("outcome") == "timed_out" and assigned(m1) == [next]
+  })
+}
+
+test "a job has timed out only if its agent stopped it once its limit had passed" {
+  with_server(() => {
+    var it = TestCluster(machines: 1)
+    it.add("A1 A2 A3 A4", 1, 5)
+    pass(4s, polling: it.agents, interval: 2s)
+    report(it.agents[0], it.id("A1"), `{}`)
+
+    pass(2s, polling: it.agents, interval: 2s)
+    for (name, body) in [("A2", `{}`), ("A3", `{"exit_code":0}`), ("A4", `{"exit_code":1}`)] {
+      expect status(it.root, it.id(name)) == "stopping"
+      report(it.agents[0], it.id(name), body)
+    }
+
+    expect ["A1", "A2", "A3", "A4"].map(name => it.job(name).text_at("outcome"))
+      == ["failed", "timed_out", "succeeded", "failed"]
   })
 }
 

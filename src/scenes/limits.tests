@@ -215,6 +215,17 @@ test "a job that never jumped the line can't put back the first blocked job eith
   })
 }
 
+test "a shorter limit that brings the first blocked job forward can't be raised back" {
+  with_server(() => {
+    var it = TestCluster(machines: 1)
+    it.add("A1", 4)
+    it.add("A2", 4, 600)
+    expect it.set_limit("A1", 1_000).status() == 200
+    it.expect_refused("A1", 3_600, "would_delay_first")
+    expect it.start_of("A2") == time_at(it.job("A1"), "started_at") + 1_000s
+  })
+}
+
 test "a job that filled a gap can't have more time just because its machine is silent" {
   newcomers = each("m3", "m3 m4")
   with_server(() => {

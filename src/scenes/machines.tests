@@ -2,7 +2,11 @@
 import tasks
 import server/scenarios { anonymous, kill, start }
 import ../main { with_server }
-import ./helpers { add_machine, assigned, log_in, poll, register, report, submit }
+import ./helpers {
+  add_machine, agent_with_key, assigned, job_body, log_in, new_agent, poll, register, report,
+  status, submit,
+}
+import ./test_cluster { TestCluster }
 
 with scenarios
 
@@ -61,6 +65,42 @@ test "removing a drained machine ends its jobs and its key" {
     expect poll(m2).text_at("assignments.0.action") == "stop"
     report(m2, id, `{}`)
     expect root.get("/jobs/{id}").text_at("outcome") == "machine_removed"
+  })
+}
+
+test "a machine that's removed and registered again has a new key, and none of its old jobs" {
+  with_server(() => {
+    var it = TestCluster(machines: 1)
+    it.add("A1", 4)
+    it.add("A2", 4, 600)
+    expect it.root.post("/machines/m1/drain", "").status() == 200
+    expect it.root.delete("/machines/m1").status() == 204
+    ended = it.job("A1")
+    expect ended.text_at("status") == "ended" and ended.text_at("outcome") == "machine_removed"
+    expect it.reasons("A2") == "too_few_machines"
+    refusal = it.users[0].post("/jobs", job_body(1, 4, 600))
+    expect refusal.status() == 422 and refusal.text_at("error") == "never_fits"
+
+    m1 = new_agent(it.root, "m1")
+    expect it.reasons("A2") == "machine_unresponsive"
+    expect poll(it.agents[0]).status() == 401 and assigned(m1) == [it.id("A2")]
+    report(m1, it.id("A1"))
+    expect it.job("A1").body == ended.body
+  })
+}
+
+test "a machine's job goes on when its key is replaced, and only the new key can report it" {
+  with_server(() => {
+    var it = TestCluster(machines: 1)
+    it.add("A1", 4)
+    (id, work) = (it.id("A1"), poll(it.agents[0]))
+    m1 = agent_with_key("m1", it.root.post("/machines/m1/key", ""))
+    expect it.agents[0].post("/agent/jobs/{id}/report", `{"exit_code":0}`).status() == 401
+    expect status(it.root, id) == "running"
+
+    expect assigned(m1) == [id] and poll(m1).body == work.body
+    report(m1, id)
+    expect it.job("A1").text_at("outcome") == "succeeded"
   })
 }
 

@@ -20,9 +20,16 @@ pub fn TestCluster.new(machines: Size) -> TestCluster {
   TestCluster { root, agents: add_machines(root, machines), users, ids: Map() }
 }
 
-pub fn TestCluster.add(edit self, names: Str, cores: Int, seconds: Int = 3_600, machines: Int = 1) {
+pub fn TestCluster.add(
+  edit self,
+  names: Str,
+  cores: Int,
+  seconds: Int = 3_600,
+  machines: Int = 1,
+  memory_mb: Int = 100,
+) {
   for name in names.words() {
-    @ids[name] = submit(@users[name[0] - 'A'], machines, cores, seconds)
+    @ids[name] = submit(@users[name[0] - 'A'], machines, cores, seconds, memory_mb)
   }
 }
 

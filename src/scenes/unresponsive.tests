@@ -4,7 +4,7 @@ import ../main { with_server }
 import ./helpers {
   add_machine, assigned, condition_of, log_in, pass, poll, reason, register, report, status, submit,
 }
-import ./test_cluster { long_job_behind_b1 }
+import ./test_cluster { TestCluster, long_job_behind_b1 }
 
 with scenarios
 
@@ -121,6 +121,21 @@ test "during an outage, a job that's harmless whichever machines come back start
     pass(125s, polling: it.agents[1..])
     it.add("D1", 4, 600)
     expect it.running_on(2) == "D1" and it.reasons("C1") == "no_room"
+  })
+}
+
+test "a machine that has never polled keeps a short job out of a gap, until it's drained" {
+  with_server(() => {
+    var it = TestCluster(machines: 2)
+    it.add("A1", 4)
+    it.add("A2", 4, 600, machines: 2)
+    expect register(it.root, "m3").status() == 201
+    it.add("A3", 4, 60)
+    expect it.running_on(0) == "A1" and it.reasons("A2 A3") == "first_in_line would_delay_first"
+
+    expect it.root.post("/machines/m3/drain", "").status() == 200
+    expect status(it.root, it.id("A3")) == "running" and it.running_on(1) == "A3"
+    expect it.start_of("A2") == it.stop_of("A1")
   })
 }
 
