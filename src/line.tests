@@ -1,8 +1,8 @@
 import error
 import ./outlook { outlooks }
 import ./queue
-import ./samples { at, need, share }
-import ./state { Assignment, Job, Machine, Part, Run }
+import ./samples { at, job_of, need, share }
+import ./state { Assignment, Machine, Part, Run }
 
 // What an older build saved, with one machine of 4 cores. Each job is its id, its machines and its
 // limit, and takes 2 cores. The id ends with its owner. The first two jobs are running.
@@ -15,8 +15,8 @@ fn older_data(jobs: [(Text, Int, Int)]) -> State {
   })
 
   for index, (id, machines, seconds) in jobs {
-    (owner, wanted) = (id[1..], need(machines, 2, seconds))
-    var job = Job { owner, owner_name: owner, command: "make", need: wanted, submitted_at: at(0) }
+    wanted = need(machines, 2, seconds)
+    var job = job_of(id[1..], wanted)
     if index < 2 {
       job.run = Run { started_at: at(0), parts: [Part { machine: "m1" }] }
       state.assignments.insert(("m1", id), Assignment { share: wanted.share, stop_at: at(seconds) })

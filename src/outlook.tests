@@ -4,8 +4,8 @@ import sim
 import ./dispatch { dispatch }
 import ./play { Ask, Event, Extra, Play, opening }
 import ./queue
-import ./samples { at, need, share }
-import ./state { Job, Machine }
+import ./samples { at, job_of, need, share }
+import ./state { Machine }
 
 fn after_events(events: [Event]) -> Play {
   var play = Play {}
@@ -81,15 +81,7 @@ test "a script behind someone's sweep of 1,500 jobs waits one hour, and not 37" 
 
   for i in 0..=1_500 {
     (owner, seconds) = if i < 1_500 { ("ann", 3_600) } else { ("bo", 60) }
-    job = Job {
-      owner,
-      owner_name: owner,
-      command: "make",
-      need: need(1, 1, seconds),
-      submitted_at: at(0),
-    }
-
-    queue.submit(edit play.state, i.zero_pad(4), job, at(0))
+    queue.submit(edit play.state, i.zero_pad(4), job_of(owner, need(1, 1, seconds)), at(0))
   }
 
   script = all_outlooks(play).get("1500") else panic("it's waiting")

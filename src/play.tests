@@ -2,8 +2,8 @@
 // and come and go. An agent only reports when an event says so, and so may be late.
 import ./queue
 import ./resources { Need }
-import ./samples { at, share }
-import ./state { Job, Machine, State, Weight }
+import ./samples { at, job_of, share }
+import ./state { Machine, State, Weight }
 
 pub type Few = Int where 1 <= it <= 3
 pub type Which = Int where 0 <= it <= 3
@@ -104,8 +104,7 @@ fn Play.submit(edit self, ask: Ask) {
     limit_seconds: ask.seconds,
   }
 
-  owner = "u{ask.user}"
-  job = Job { owner, owner_name: owner, command: "make", need, submitted_at: at(@now) }
+  job = job_of("u{ask.user}", need, at(@now))
   large = @state.machines.all().values().count(machine => {
     machine.capacity.cores >= ask.cores and machine.capacity.memory_mb >= ask.memory
   })

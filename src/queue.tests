@@ -1,7 +1,7 @@
 import random
 import tasks
 import ./resources { Need }
-import ./samples { at, need, share }
+import ./samples { at, job_of, need, share }
 
 // Machines m0, m1 and so on, with 4 cores each. Their agents haven't polled yet.
 fn cluster(size: Int) -> State {
@@ -16,8 +16,7 @@ fn cluster(size: Int) -> State {
 // Returns the new job's id, or the code that it's refused with.
 fn try_submit(edit state: State, owner: Str, wanted: Need, now: Moment = at(0)) -> Text {
   id = state.jobs.size().zero_pad(4)
-  job = Job { owner, owner_name: owner, command: "make", need: wanted, submitted_at: now }
-  submit(edit state, id, job, now) catch e { return e.client_code() }
+  submit(edit state, id, job_of(owner, wanted, now), now) catch e { return e.client_code() }
   id
 }
 
@@ -230,8 +229,7 @@ fn behind_widest_jobs(line: [Need]) -> State {
 
   for cores in [1, 4] { _ = try_submit(edit state, "ann", need(1_000, cores, 60)) }
   for index, wanted in line {
-    job = Job { owner: "bo", owner_name: "bo", command: "make", need: wanted, submitted_at: at(0) }
-    state.jobs.insert((2 + index).zero_pad(4), job)
+    state.jobs.insert((2 + index).zero_pad(4), job_of("bo", wanted))
   }
 
   state
@@ -304,15 +302,11 @@ test "all of the machines can go down at once quickly, however long the line is"
   expect down == (0, 1_000)
 }
 
-fn job_of(owner: Str, command_size: Int, wanted: Need = need(1, 1, 60)) -> Job {
-  command = "x".repeat(command_size)
-  Job { owner, owner_name: owner, command, need: wanted, submitted_at: at(0) }
-}
-
 test "submitting and canceling jobs doesn't fill the store" {
   var state = cluster(1)
+  largest = job_of("ann", need(1, 1, 60), command: "x".repeat(4_096))
   for i in 0..15_000 {
-    submit(edit state, i.zero_pad(5), job_of("ann", 4_096), at(0))
+    submit(edit state, i.zero_pad(5), largest, at(0))
     cancel(edit state, i.zero_pad(5), at(0))
   }
 
@@ -323,11 +317,15 @@ test "a user can always submit more, and loses only their own jobs that ended lo
   set_time_limit(120s)
 
   var rng = random.new(each(1, 2)), state = cluster(1_000)
-  for id, owner in ["bo", "ann", "ann"] { submit(edit state, "0{id}", job_of(owner, 1), at(0)) }
+  for id, owner in ["bo", "ann", "ann"] {
+    submit(edit state, "0{id}", job_of(owner, need(1, 1, 60), command: "x"), at(0))
+  }
+
   cancel(edit state, "00", at(0))
   ids = List.filled_by(800, i => "1{i.zero_pad(3)}")
   for second, id in ids {
-    job = job_of("ann", 1 + rng.below(4_096), need(1_000 - rng.below(500), 1, 60))
+    command = "x".repeat(1 + rng.below(4_096))
+    job = job_of("ann", need(1_000 - rng.below(500), 1, 60), command: command)
     submit(edit state, id, job, at(second))
     expect state.bytes_of("ann") <= 50_000_000
     cancel(edit state, id, at(second))

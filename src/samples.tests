@@ -1,12 +1,17 @@
-// Short ways to write the scheduler's values in tests.
+// Short ways to write jobs and the scheduler's values in tests.
 import ./node { Hold, Node }
 import ./resources { Cores, MachineCount, Megabytes, Need, Resources, Seconds }
+import ./state { Command, Job }
 
 pub fn at(seconds: Int) -> Moment { Moment.from_seconds(seconds) }
 pub fn share(cores: Cores, memory_mb: Megabytes) -> Resources { Resources { cores, memory_mb } }
 
 pub fn need(machines: MachineCount, cores: Cores, seconds: Seconds) -> Need {
   Need { machines, share: share(cores, 1), limit_seconds: seconds }
+}
+
+pub fn job_of(owner: Str, wanted: Need, now: Moment = at(0), command: Command = "make") -> Job {
+  Job { owner, owner_name: owner, command, need: wanted, submitted_at: now }
 }
 
 // A machine with 4 cores. Each hold is its cores, and the second at which it ends.

@@ -1,5 +1,5 @@
 // These tests break each rule in `State.rules` on purpose, which the routes never do.
-import ./samples { at, need, share }
+import ./samples { at, job_of, need, share }
 
 // Ann's job "a" has 3 cores of m1's 4, and her job "b" is waiting for 2 cores on each machine.
 fn sample() -> State {
@@ -15,13 +15,7 @@ fn sample() -> State {
 }
 
 fn add_job(edit state: State, id: Str, wanted: Need) {
-  state.jobs.insert(id, Job {
-    owner: "ann",
-    owner_name: "ann",
-    command: "make",
-    need: wanted,
-    submitted_at: at(0),
-  })
+  state.jobs.insert(id, job_of("ann", wanted))
 }
 
 fn start(edit state: State, id: Str, machines: [Str], second: Int = 0) {

@@ -4,8 +4,8 @@ import server/rules
 import server/saved_state
 import server/scenarios { TestClient, run_command, send_sigterm, start, wait }
 import ../main { with_other_program }
-import ../samples { need }
-import ../state { Job, database }
+import ../samples { job_of, need }
+import ../state { database }
 import ./helpers {
   add_user, cancel, id_of, log_in, new_agent, poll, register, report, set_limit, set_weight, submit,
   usage,
@@ -23,15 +23,9 @@ fn add_small_jobs(_name: Str) -> u8 {
     for user in users {
       database.change(rules.no_caller(), (state, tx) => {
         tx.act_for(operator, user.id)
-        for _ in 0..8_990 / users.size {
-          state.jobs.insert(tx.new_id(), Job {
-            owner: user.id,
-            owner_name: user.name,
-            command: "x".repeat(4_096),
-            need: need(1, 1, 7_200),
-            submitted_at: tx.now,
-          })
-        }
+        var job = job_of(user.id, need(1, 1, 7_200), tx.now, command: "x".repeat(4_096))
+        job.owner_name = user.name
+        for _ in 0..8_990 / users.size { state.jobs.insert(tx.new_id(), job) }
       })
     }
 
