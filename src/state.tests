@@ -28,10 +28,17 @@ fn start(edit state: State, id: Str, machines: [Str], second: Int = 0) {
   state.jobs.put(id, job)
 }
 
-// Returns the rule that refuses this edit of the sample, or "" if none does.
-fn broken_by(make_edit: fn(edit State), user: Str = "ann", role: Int = 0) -> Text {
-  var after = sample(), tx = saved_state.fake_tx(user, at(0), role)
-  before = copy after
+// Returns the rule that refuses this edit, or "" if none does. It's an edit of the sample, unless
+// there's another state to begin `from`.
+fn broken_by(
+  make_edit: fn(edit State),
+  user: Str = "ann",
+  role: Int = 0,
+  from: State? = none,
+  second: Int = 0,
+) -> Text {
+  before = from else sample()
+  var after = copy before, tx = saved_state.fake_tx(user, at(second), role)
   make_edit(edit after)
   saved_state.run_rules(before, after, edit tx)
   tx.broken_rule.map(rule => "{rule.text()}") else ""
@@ -71,25 +78,25 @@ test "only its owner or an administrator changes a job's limit" {
 }
 
 test "a job's limit is final once it should stop" {
-  var before = sample(), tx = saved_state.fake_tx("ann", at(60))
+  var before = sample()
   _ = before.jobs.update("b", job => { job.outcome = :canceled })
-  var after = copy before
-  set_limit(edit after, each("a", "b"), 90)
-  saved_state.run_rules(before, after, edit tx)
-  expect tx.broken_rule is some(rule) and rule.text().contains("once it should stop")
+  id = each("a", "b")
+  expect broken_by(state => set_limit(edit state, id, 90), from: before, second: 60)
+    .contains("once it should stop")
 }
 
 test "a new limit reaches every machine that has the job" {
-  var before = sample(), tx = saved_state.fake_tx("ann", at(0))
+  var before = sample()
   add_job(edit before, "c", need(2, 1, 60))
   start(edit before, "c", ["m1", "m2"])
   (limit, second) = (each(30, 90), each(30, 60, 90))
-  var after = copy before
-  set_limit(edit after, "c", limit)
-  _ = after.assignments.update(("m1", "c"), held => { held.stop_at = at(limit) })
-  _ = after.assignments.update(("m2", "c"), held => { held.stop_at = at(second) })
-  saved_state.run_rules(before, after, edit tx)
-  expect (tx.broken_rule is none) == (second == limit)
+  broken = broken_by(state => {
+    set_limit(edit state, "c", limit)
+    _ = state.assignments.update(("m1", "c"), held => { held.stop_at = at(limit) })
+    _ = state.assignments.update(("m2", "c"), held => { held.stop_at = at(second) })
+  }, from: before)
+
+  expect (broken == "") == (second == limit)
 }
 
 test "a machine is never assigned more than it has" {
@@ -131,22 +138,20 @@ test "only its owner cancels a job" {
 }
 
 test "a draining machine gets no new work" {
-  var before = sample(), tx = saved_state.fake_tx("ann", at(0))
+  var before = sample()
   _ = before.machines.update("m2", machine => { machine.is_draining = true })
   add_job(edit before, "c", need(1, 1, 60))
-  var after = copy before
-  start(edit after, "c", ["m2"])
-  saved_state.run_rules(before, after, edit tx)
-  expect tx.broken_rule is some(rule) and rule.text().contains("draining")
+  expect broken_by(state => start(edit state, "c", ["m2"]), from: before).contains("draining")
 }
 
 test "a job's outcome is final" {
-  var before = sample(), tx = saved_state.fake_tx("ann", at(0))
+  var before = sample()
   _ = before.jobs.update("a", job => { job.outcome = :failed })
-  var after = copy before
-  _ = after.jobs.update("a", job => { job.outcome = :succeeded })
-  saved_state.run_rules(before, after, edit tx)
-  expect tx.broken_rule is some(rule) and rule.text().contains("final")
+  broken = broken_by(state => {
+    _ = state.jobs.update("a", job => { job.outcome = :succeeded })
+  }, from: before)
+
+  expect broken.contains("final")
 }
 
 test "a share is freed only by its own agent" {
@@ -220,35 +225,35 @@ test "a down machine gets no new work" {
 
 test "a down machine is unresponsive, and stays down until it isn't" {
   (was_down, is_down, is_responsive) = (each(false, true), each(false, true), each(false, true))
-  var before = sample(), tx = saved_state.fake_tx("root", at(0), admin_role)
+  var before = sample()
   _ = before.machines.update("m2", machine => { machine.is_down = was_down })
-  var after = copy before
-  _ = after.machines.update("m2", machine => {
-    machine.is_down = is_down
-    if is_responsive { machine.responsive_until = at(120) }
-  })
+  broken = broken_by(state => {
+    _ = state.machines.update("m2", machine => {
+      machine.is_down = is_down
+      if is_responsive { machine.responsive_until = at(120) }
+    })
+  }, "root", admin_role, from: before)
 
-  saved_state.run_rules(before, after, edit tx)
   is_wrong = (was_down, is_down, is_responsive) is (_, true, true) | (true, false, false)
-  expect (tx.broken_rule is some(rule) and rule.text().contains("stays down")) == is_wrong
+  expect broken.contains("stays down") == is_wrong
 }
 
 test "a place stays fixed for as long as its job waits" {
   (place, is_canceled) = (each(none, some(1), some(2)), each(false, true))
-  var before = sample(), tx = saved_state.fake_tx("ann", at(0))
+  var before = sample()
   before.fixed_places.put("b", 1)
-  var after = copy before
-  if is_canceled {
-    _ = after.jobs.update("b", job => { job.outcome = :canceled })
-  }
+  broken = broken_by(state => {
+    if is_canceled {
+      _ = state.jobs.update("b", job => { job.outcome = :canceled })
+    }
 
-  if place is some(number) {
-    after.fixed_places.put("b", number)
-  } else {
-    after.fixed_places.remove("b")
-  }
+    if place is some(number) {
+      state.fixed_places.put("b", number)
+    } else {
+      state.fixed_places.remove("b")
+    }
+  }, from: before)
 
-  saved_state.run_rules(before, after, edit tx)
   is_wrong = (place, is_canceled) is (some(2), _) | (none, false)
-  expect (tx.broken_rule is some(rule) and rule.text().contains("stays fixed")) == is_wrong
+  expect broken.contains("stays fixed") == is_wrong
 }
