@@ -254,6 +254,32 @@ test "whatever happens, no job delays the first blocked one, and none waits for 
   _ = play_and_check(opening(machines, line) + events)
 }
 
+test "if agents are punctual, the first blocked job starts by the time that it could first fit" (
+  machines: [Extra; 4],
+  line: [Ask; 6],
+  events: List<Event>,
+) {
+  set_time_limit(120s)
+
+  var play = Play {}
+  for event in opening(machines, line) + events + List.filled(10, Event.second_passed) {
+    before = copy play
+    play.apply(event)
+    play.report_due_parts()
+
+    // Only a change to the machines in service may put it back.
+    if machines_in_service(before) == machines_in_service(play) {
+      expect_promise_kept(before, play)
+    }
+
+    // Once the responsive machines have room for it, it isn't left waiting.
+    first = blocked_jobs(play).first() else continue
+    if first_fit(hosts_in_service(play.state), first.need, [], play.now) is some(second) {
+      expect second > play.now
+    }
+  }
+}
+
 test "wherever the clock moves, the next poll fills any gap that it has opened" (
   machines: [Extra; 4],
   line: [Ask; 10],

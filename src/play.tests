@@ -97,6 +97,11 @@ pub fn Play.apply(edit self, event: Event) {
   }
 }
 
+// Plays agents that never run late. Each report is a change of its own.
+pub fn Play.report_due_parts(edit self) {
+  while not @due_parts().is_empty() { @apply(:reported_due(0)) }
+}
+
 fn Play.submit(edit self, ask: Ask) {
   need = Need {
     machines: ask.machines,

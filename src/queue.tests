@@ -1,5 +1,6 @@
 import random
 import tasks
+import ./play { Play, Which }
 import ./resources { Need }
 import ./samples { at, job_of, need, share }
 
@@ -42,98 +43,19 @@ test "a cluster has at most 1,000 machines" {
   }
 }
 
-type Few = Int where 1 <= it <= 3
-type Which = Int where 0 <= it <= 2
-
-type Event =
-  | submitted(machines: Few, cores: Few, seconds: Few)
-  | finished_early(Which)
-  | canceled(Which)
-  | drained(Which, Bool)
-  | second_passed
-
-fn responsive_cluster() -> State {
-  var state = cluster(3)
-  for name in state.machines.all().keys() { note_poll(edit state, name, at(0)) }
-  state
-}
-
-// Plays agents that never run late: each reports every part that's due to stop.
-fn stop_due_parts(edit state: State, now: Moment) {
-  for ((machine, id), held) in state.assignments.all().to_list() {
-    if held.stop_at <= now { report(edit state, machine, id, none, now) }
-  }
-}
-
-// The first second from `now` on at which the job would fit, read from the stored rows alone.
-fn first_fit(state: State, wanted: Need, now: Int) -> Int? {
-  in_service = state.machines.all().to_list().filter(((_, machine)) => not machine.is_draining)
-  for second in now..=now + 3 {
-    with_room = in_service.count(((name, machine)) => {
-      held = state.assignments.all().under(name).values().filter(it => it.stop_at > at(second))
-      held.sum(it => it.share.cores) + wanted.share.cores <= machine.capacity.cores
-    })
-
-    if with_room >= wanted.machines { return second }
-  }
-
-  none
-}
-
-// The oldest waiting job that the machines in service could hold, and when it would first fit.
-fn first_blocked(state: State, now: Int) -> (Text, Int)? {
-  for (id, job) in state.jobs.all().to_list() {
-    if job.is_waiting() and first_fit(state, job.need, now) is some(second) { return (id, second) }
-  }
-
-  none
-}
-
-test "whatever happens, the first blocked job starts by the time that it could first fit" (
-  events: List<Event>,
-) {
-  var state = responsive_cluster(), now = 0
-  for event in events {
-    promised = first_blocked(state, now)
-    match event {
-      :submitted(machines, cores, seconds) => {
-        _ = try_submit(edit state, "ann", need(machines, cores, seconds), at(now))
-      }
-      :finished_early(which) => if state.assignments.all().keys().get(which) is some((name, id)) {
-        report(edit state, name, id, 0, at(now))
-      }
-      :canceled(which) => {
-        live = state.jobs.all().to_list().filter(((_, job)) => job.outcome is none)
-        if live.get(which) is some((id, _)) { cancel(edit state, id, at(now)) }
-      }
-      :drained(which, is_draining) => set_draining(edit state, "m{which}", is_draining, at(now))
-      :second_passed => now += 1
-    }
-
-    stop_due_parts(edit state, at(now))
-    first = first_blocked(state, now)
-    if first is some((_, second)) { expect second > now }  // It isn't waiting for nothing.
-
-    // Only a change to the machines in service may put it back.
-    if event is not :drained(_, _)
-        and promised is some((id, second))
-        and state.jobs.get(id)?.is_waiting() == true {
-      expect first is some((still_first, new_second)) and still_first == id and new_second <= second
-    }
-  }
-}
-
 test "a stream of small jobs can't keep a large one waiting" {
-  var state = responsive_cluster()
-  for seconds in [10, 20, 30] { _ = try_submit(edit state, "ann", need(1, 3, seconds)) }
-  large = try_submit(edit state, "bo", need(3, 4, 5))
+  var play = Play { state: cluster(3) }
+  for which in 0..3 { play.apply(:polled(which)) }
+  for seconds in [10, 20, 30] { _ = try_submit(edit play.state, "ann", need(1, 3, seconds)) }
+  large = try_submit(edit play.state, "bo", need(3, 4, 5))
   for second in 0..40 {
-    stop_due_parts(edit state, at(second))
-    _ = try_submit(edit state, "ann", need(1, 1, 7), at(second))
+    play.report_due_parts()
+    _ = try_submit(edit play.state, "ann", need(1, 1, 7), at(second))
+    play.apply(:second_passed)
   }
 
-  expect state.jobs.get(large)?.run?.started_at == at(30)
-  passed_it = state.jobs.all()
+  expect play.state.jobs.get(large)?.run?.started_at == at(30)
+  passed_it = play.state.jobs.all()
     .after(large)
     .values()
     .count(job => { job.run is some(run) and run.started_at < at(30) })
