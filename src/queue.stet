@@ -1,5 +1,5 @@
 // What each event does to the stored queue. Each function is given the time, and uses no port.
-part proofs/limit
+part proofs/limit, proofs/queue
 
 import error
 import ./dispatch { delays_first, dispatch, fixing_keeps_promise, only_starts }
@@ -86,19 +86,6 @@ fn make_room_for(edit state: State, job: Job) {
   }
 }
 
-// Nothing has changed, except that some of this owner's ended jobs are gone.
-spec fn only_forgets(before: State, after: State, owner: Str) -> Bool {
-  identical(after.machines, before.machines)
-    and identical(after.assignments, before.assignments)
-    and every id: Text {
-      after.jobs.row(id) == before.jobs.row(id)
-        or (after.jobs.row(id) is none
-          and before.jobs.row(id) is some(was)
-          and was.owner == owner
-          and was.ended_at is not none)
-    }
-}
-
 pub fn cancel(edit state: State, id: Str, now: Moment) {
   job = error.found(state.jobs.get(id))
   if job.outcome == :canceled { return }
@@ -183,11 +170,8 @@ pub fn remove_user(edit state: State, owner: Str, now: Moment) {
   for id in state.jobs.all_with_key(it => it.unended_parts, owner).keys() {
     invariant identical(state.machines, old state.machines) and only_frees(old state, state)
     invariant if (old state).is_valid() { state.is_valid() }
-
     invariant only_ends_as(old state, state, :canceled) and keeps_time(old state, state)
-    invariant every key: (Text, Text) {
-      (state.assignments.row(key) is none) == ((old state).assignments.row(key) is none)
-    }
+    invariant has_same_shares(old state, state)
 
     cut_short(edit state, id, :canceled, now)
   }
@@ -254,65 +238,12 @@ fn cut_short(edit state: State, id: Str, outcome: Outcome, now: Moment) {
   claim if (old state).is_valid() { state.is_valid() }
   claim only_ends_as(old state, state, outcome) and state.jobs.differs_only_at(old state.jobs, id)
   claim keeps_time(old state, state)
-  claim every key: (Text, Text) {
-    (state.assignments.row(key) is none) == ((old state).assignments.row(key) is none)
-  }
+  claim has_same_shares(old state, state)
 
   var job = state.jobs.get(id) else panic("a job that hasn't ended is stored")
   stop(edit state, id, edit job, outcome, now)
   save_job(edit state, id, job, now)
   state.fixed_places.remove(id)
-}
-
-// Jobs may have ended, and shares may have been freed or become due sooner, but nothing has
-// started.
-spec fn only_frees(before: State, after: State) -> Bool {
-  every name: Text {
-    every id: Text {
-      if after.assignments.row((name, id)) is some(held) {
-        before.assignments.row((name, id)) is some(was)
-          and held.share == was.share
-          and held.stop_at <= was.stop_at
-      }
-    }
-  }
-    and holds_no_more(before, after)
-    and fixes_nothing(before, after)
-    and every name: Text {
-      after.cores_on(name) <= before.cores_on(name)
-        and after.memory_on(name) <= before.memory_on(name)
-    }
-    and every id: Text {
-      after.jobs.row(id) == before.jobs.row(id)
-        or (before.jobs.row(id) is some(was)
-          and after.jobs.row(id) is some(job)
-          and goes_on(was, job))
-    }
-}
-
-// It's the same job, with the same start, and any outcome that it had.
-spec fn goes_on(was: Job, job: Job) -> Bool {
-  not job.is_waiting()
-    and job.run?.started_at == was.run?.started_at
-    and job
-      == Job { ..was, run: job.run, outcome: was.outcome else job.outcome, ended_at: job.ended_at }
-}
-
-// Only a job that has an outcome is due to stop any sooner.
-spec fn keeps_time(before: State, after: State) -> Bool {
-  every key: (Text, Text) {
-    if after.assignments.row(key) is some(held) {
-      before.assignments.row(key) == held or after.jobs.row(key.1)?.outcome is not none
-    }
-  }
-}
-
-// No job has been given any other outcome.
-spec fn only_ends_as(before: State, after: State, outcome: Outcome) -> Bool {
-  every id: Text {
-    after.jobs.row(id)?.outcome == before.jobs.row(id)?.outcome
-      or after.jobs.row(id)?.outcome == outcome
-  }
 }
 
 // Settles a job's outcome, unless something else already has, and has its agents stop what's left.
@@ -321,10 +252,7 @@ fn stop(edit state: State, id: Str, edit job: Job, outcome: Outcome, now: Moment
   claim job == Job { ..old job, outcome: (old job).outcome else outcome }
   claim identical(state.machines, old state.machines) and identical(state.jobs, old state.jobs)
   claim only_frees(old state, state)
-  claim every key: (Text, Text) {
-    (state.assignments.row(key) is none) == ((old state).assignments.row(key) is none)
-  }
-
+  claim has_same_shares(old state, state)
   claim every key: (Text, Text) {
     if key.1 != id {
       state.assignments.row(key) == (old state).assignments.row(key)
@@ -508,23 +436,6 @@ fn hear_from(edit state: State, name: Str, now: Moment) {
   state.machines.put(name, machine)
 }
 
-// No machine has changed, except that this one may be responsive for longer, and no longer down.
-spec fn only_hears(before: State, after: State, name: Str) -> Bool {
-  every other: Text {
-    after.machines.row(other) == before.machines.row(other)
-      or (other == name
-        and before.machines.row(other) is some(was)
-        and after.machines.row(other) is some(machine)
-        and machine.responsive_until is not none
-        and machine == Machine {
-          ..was,
-          responsive_until: machine.responsive_until,
-          down_at: none,
-          is_down: false,
-        })
-  }
-}
-
 // No agent could poll while the server was down, so that time isn't held against them.
 pub fn note_restart(edit state: State, now: Moment, down_after: Duration) {
   claim if (old state).is_valid() { keeps_promise(old state, state, now) }
@@ -587,12 +498,6 @@ fn await_stops_again(edit state: State, now: Moment) {
   }
 }
 
-spec fn keeps_stop_times(before: State, after: State) -> Bool {
-  every key: (Text, Text) {
-    after.assignments.row(key)?.stop_at == before.assignments.row(key)?.stop_at
-  }
-}
-
 pub fn mark_unresponsive(edit state: State, name: Str, now: Moment, down_after: Duration) {
   if not is_responsive(state, name) { return }
   _ = state.machines.update(name, machine => {
@@ -634,28 +539,4 @@ fn end_waits(edit state: State, now: Moment) {
       machine.is_down = true
     })
   }
-}
-
-spec fn after_wait(row: Machine?, now: Moment) -> Machine? {
-  if row is some(machine) and machine.down_at is some(time) and time <= now {
-    Machine { ..machine, down_at: none, is_down: true }
-  } else {
-    row
-  }
-}
-
-// Rule 9. Every job and share is as it was, except that waiting jobs may have started. The others
-// keep their order.
-spec fn disturbs_no_job(before: State, after: State) -> Bool {
-  every key: (Text, Text) {
-    if before.assignments.row(key) is some(held) { after.assignments.row(key) == held }
-  }
-    and every id: Text {
-      after.jobs.row(id) == before.jobs.row(id)
-        or (before.jobs.row(id) is some(was)
-          and after.jobs.row(id) is some(job)
-          and was.is_waiting()
-          and job == Job { ..was, run: job.run })
-    }
-    and if before.is_line_upgraded { keeps_order(before, after) }
 }

@@ -1,0 +1,120 @@
+// The terms of the claims in queue.stet.
+part of queue
+
+// Nothing has changed, except that some of this owner's ended jobs are gone.
+spec fn only_forgets(before: State, after: State, owner: Str) -> Bool {
+  identical(after.machines, before.machines)
+    and identical(after.assignments, before.assignments)
+    and every id: Text {
+      after.jobs.row(id) == before.jobs.row(id)
+        or (after.jobs.row(id) is none
+          and before.jobs.row(id) is some(was)
+          and was.owner == owner
+          and was.ended_at is not none)
+    }
+}
+
+// Jobs may have ended, and shares may have been freed or become due sooner, but nothing has
+// started.
+spec fn only_frees(before: State, after: State) -> Bool {
+  every name: Text {
+    every id: Text {
+      if after.assignments.row((name, id)) is some(held) {
+        before.assignments.row((name, id)) is some(was)
+          and held.share == was.share
+          and held.stop_at <= was.stop_at
+      }
+    }
+  }
+    and holds_no_more(before, after)
+    and fixes_nothing(before, after)
+    and every name: Text {
+      after.cores_on(name) <= before.cores_on(name)
+        and after.memory_on(name) <= before.memory_on(name)
+    }
+    and every id: Text {
+      after.jobs.row(id) == before.jobs.row(id)
+        or (before.jobs.row(id) is some(was)
+          and after.jobs.row(id) is some(job)
+          and goes_on(was, job))
+    }
+}
+
+// It's the same job, with the same start, and any outcome that it had.
+spec fn goes_on(was: Job, job: Job) -> Bool {
+  not job.is_waiting()
+    and job.run?.started_at == was.run?.started_at
+    and job
+      == Job { ..was, run: job.run, outcome: was.outcome else job.outcome, ended_at: job.ended_at }
+}
+
+// No share has been given out or freed.
+spec fn has_same_shares(before: State, after: State) -> Bool {
+  every key: (Text, Text) {
+    (after.assignments.row(key) is none) == (before.assignments.row(key) is none)
+  }
+}
+
+// Only a job that has an outcome is due to stop any sooner.
+spec fn keeps_time(before: State, after: State) -> Bool {
+  every key: (Text, Text) {
+    if after.assignments.row(key) is some(held) {
+      before.assignments.row(key) == held or after.jobs.row(key.1)?.outcome is not none
+    }
+  }
+}
+
+// No job has been given any other outcome.
+spec fn only_ends_as(before: State, after: State, outcome: Outcome) -> Bool {
+  every id: Text {
+    after.jobs.row(id)?.outcome == before.jobs.row(id)?.outcome
+      or after.jobs.row(id)?.outcome == outcome
+  }
+}
+
+// No machine has changed, except that this one may be responsive for longer, and no longer down.
+spec fn only_hears(before: State, after: State, name: Str) -> Bool {
+  every other: Text {
+    after.machines.row(other) == before.machines.row(other)
+      or (other == name
+        and before.machines.row(other) is some(was)
+        and after.machines.row(other) is some(machine)
+        and machine.responsive_until is not none
+        and machine == Machine {
+          ..was,
+          responsive_until: machine.responsive_until,
+          down_at: none,
+          is_down: false,
+        })
+  }
+}
+
+spec fn keeps_stop_times(before: State, after: State) -> Bool {
+  every key: (Text, Text) {
+    after.assignments.row(key)?.stop_at == before.assignments.row(key)?.stop_at
+  }
+}
+
+spec fn after_wait(row: Machine?, now: Moment) -> Machine? {
+  if row is some(machine) and machine.down_at is some(time) and time <= now {
+    Machine { ..machine, down_at: none, is_down: true }
+  } else {
+    row
+  }
+}
+
+// Rule 9. Every job and share is as it was, except that waiting jobs may have started. The others
+// keep their order.
+spec fn disturbs_no_job(before: State, after: State) -> Bool {
+  every key: (Text, Text) {
+    if before.assignments.row(key) is some(held) { after.assignments.row(key) == held }
+  }
+    and every id: Text {
+      after.jobs.row(id) == before.jobs.row(id)
+        or (before.jobs.row(id) is some(was)
+          and after.jobs.row(id) is some(job)
+          and was.is_waiting()
+          and job == Job { ..was, run: job.run })
+    }
+    and if before.is_line_upgraded { keeps_order(before, after) }
+}
