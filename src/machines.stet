@@ -5,8 +5,8 @@ import json { Json }
 import server/auth
 import server/http { Created, Reply, Request, Response, SignedIn, Staff }
 import server/verbs { Verbs }
+import ./cluster
 import ./outage { down_after }
-import ./queue
 import ./resources { Cores, Megabytes, Resources }
 import ./round_limits { runs_a_round }
 import ./state { database, Machine, State }
@@ -73,7 +73,7 @@ fn add(admin: Staff<Text>, request: Request, new: NewMachine) -> Response {
     key = auth.new_token()
     capacity = Resources { cores: new.cores, memory_mb: new.memory_mb }
     machine = Machine { capacity, key_hash: codec.hex(key.hash) }
-    queue.add_machine(edit state, new.name, machine, tx.now, down_after())
+    cluster.add_machine(edit state, new.name, machine, tx.now, down_after())
     Created(view(state, new.name, machine)).respond().with_token("key", key)
   })
 }
@@ -98,14 +98,14 @@ fn resume(admin: Staff<Text>, request: Request, name: Str) -> Response {
 
 fn set_draining(admin: Staff<Text>, request: Request, name: Str, is_draining: Bool) -> Response {
   database.write(request, admin, (state, tx) => {
-    queue.set_draining(edit state, name, is_draining, tx.now)
+    cluster.set_draining(edit state, name, is_draining, tx.now)
     http.json_of(200, view(state, name, error.found(state.machines.get(name))))
   })
 }
 
 fn remove(admin: Staff<Text>, request: Request, name: Str) -> Response {
   database.write(request, admin, (state, tx) => {
-    queue.remove_machine(edit state, name, tx.now)
+    cluster.remove_machine(edit state, name, tx.now)
     http.empty(204)
   })
 }

@@ -1,5 +1,6 @@
 // Plays random events on a stored queue. Its machines differ, run short of memory as well as cores,
 // and come and go. An agent only reports when an event says so, and so may be late.
+import ./cluster
 import ./queue
 import ./resources { Need }
 import ./samples { at, job_of, share }
@@ -89,7 +90,7 @@ pub fn Play.apply(edit self, event: Event) {
     :went_quiet(which) => queue.mark_unresponsive(edit @state, "m{which}", now, down_after)
     :waits_checked => queue.mark_down(edit @state, now, clock: now)
     :drained(which, is_draining) => if @state.machines.has("m{which}") {
-      queue.set_draining(edit @state, "m{which}", is_draining, now)
+      cluster.set_draining(edit @state, "m{which}", is_draining, now)
     }
     :replaced(which, extra) => @replace("m{which}", extra)
     :second_passed => @now += 1
@@ -122,8 +123,8 @@ fn Play.submit(edit self, ask: Ask) {
 fn Play.replace(edit self, name: Str, extra: Extra) {
   found = @state.machines.get(name) else {
     machine = Machine { capacity: share(1 + extra.cores, 1 + extra.memory), key_hash: name }
-    return queue.add_machine(edit @state, name, machine, at(@now), down_after)
+    return cluster.add_machine(edit @state, name, machine, at(@now), down_after)
   }
 
-  if found.is_draining { queue.remove_machine(edit @state, name, at(@now)) }
+  if found.is_draining { cluster.remove_machine(edit @state, name, at(@now)) }
 }

@@ -1,18 +1,9 @@
 import random
 import tasks
+import ./cluster { set_draining }
 import ./play { Play, Which }
 import ./resources { Need }
-import ./samples { at, job_of, need, share }
-
-// Machines m0, m1 and so on, with 4 cores each. Their agents haven't polled yet.
-fn cluster(size: Int) -> State {
-  var state = State {}
-  for i in 0..size {
-    state.machines.insert("m{i}", Machine { capacity: share(4, 100), key_hash: "{i}" })
-  }
-
-  state
-}
+import ./samples { at, job_of, need, share, with_machines }
 
 // Returns the new job's id, or the code that it's refused with.
 fn try_submit(edit state: State, owner: Str, wanted: Need, now: Moment = at(0)) -> Text {
@@ -22,7 +13,7 @@ fn try_submit(edit state: State, owner: Str, wanted: Need, now: Moment = at(0)) 
 }
 
 test "quotas count each machine of each job that hasn't ended" {
-  var state = cluster(1_000)
+  var state = with_machines(1_000)
   for owner in ["a", "b", "c", "d", "e"] {
     for _ in 0..2 { _ = try_submit(edit state, owner, need(1_000, 1, 60)) }
     expect try_submit(edit state, owner, need(1, 1, 60)) == "over_quota"
@@ -33,18 +24,8 @@ test "quotas count each machine of each job that hasn't ended" {
   expect try_submit(edit state, "a", need(1_000, 1, 60)) == "0010"
 }
 
-test "a cluster has at most 1,000 machines" {
-  var state = cluster(999)
-  machine = Machine { capacity: share(1, 1), key_hash: "new" }
-  add_machine(edit state, "last", machine, at(0), 900s)
-  expect add_machine(edit state, "extra", machine, at(0), 900s) fails error.Error {
-    status: 409,
-    ..,
-  }
-}
-
 test "a stream of small jobs can't keep a large one waiting" {
-  var play = Play { state: cluster(3) }
+  var play = Play { state: with_machines(3) }
   for which in 0..3 { play.apply(:polled(which)) }
   for seconds in [10, 20, 30] { _ = try_submit(edit play.state, "ann", need(1, 3, seconds)) }
   large = try_submit(edit play.state, "bo", need(3, 4, 5))
@@ -65,7 +46,7 @@ test "a stream of small jobs can't keep a large one waiting" {
 }
 
 test "a job whose id would jump the line isn't saved" {
-  var state = cluster(1)
+  var state = with_machines(1)
   _ = try_submit(edit state, "ann", need(1, 1, 60))
   job = state.jobs.get("0000") else panic("it was just submitted")
   expect submit(edit state, "0", job, at(0)) fails error.Error { status: 500, .. }
@@ -113,7 +94,7 @@ test "a machine turns unresponsive just when it has kept the server waiting for 
   first_limit: Pause,
   events: List<AgentEvent>,
 ) {
-  var state = cluster(1), seen = Seen {}
+  var state = with_machines(1), seen = Seen {}
   for event in [AgentEvent.polled, :given_job(first_limit)] + events + [AgentEvent.waited(130)] {
     now = at(seen.now)
     match event {
@@ -144,7 +125,7 @@ test "a machine turns unresponsive just when it has kept the server waiting for 
 
 // 1,000 machines run job "0000", and job "0001" waits for them all. These jobs wait behind it.
 fn behind_widest_jobs(line: [Need]) -> State {
-  var state = cluster(1_000)
+  var state = with_machines(1_000)
   for name in state.machines.all().keys() {
     _ = state.machines.update(name, machine => { machine.responsive_until = at(120) })
   }
@@ -225,7 +206,7 @@ test "all of the machines can go down at once quickly, however long the line is"
 }
 
 test "submitting and canceling jobs doesn't fill the store" {
-  var state = cluster(1)
+  var state = with_machines(1)
   largest = job_of("ann", need(1, 1, 60), command: "x".repeat(4_096))
   for i in 0..15_000 {
     submit(edit state, i.zero_pad(5), largest, at(0))
@@ -238,7 +219,7 @@ test "submitting and canceling jobs doesn't fill the store" {
 test "a user can always submit more, and loses only their own jobs that ended longest ago" {
   set_time_limit(120s)
 
-  var rng = random.new(each(1, 2)), state = cluster(1_000)
+  var rng = random.new(each(1, 2)), state = with_machines(1_000)
   for id, owner in ["bo", "ann", "ann"] {
     submit(edit state, "0{id}", job_of(owner, need(1, 1, 60), command: "x"), at(0))
   }
