@@ -3,9 +3,8 @@ import codec
 import json { Json }
 import server/auth
 import server/http { Request, Response, SignedIn }
-import server/jobs as timers
 import server/verbs { Verbs }
-import ./outage { down_after }
+import ./liveness
 import ./queue
 import ./round_limits { runs_a_round }
 import ./state { agent_prefix, Assignment, database, machine_of_agent, State }
@@ -14,17 +13,6 @@ pub fn add_routes(edit router: http.Router<Text>) {
   router.with(http.Options { ..runs_a_round, caller_kinds: ["agent"] }, group => {
     group.write("POST /agent/poll", poll)
     group.write("POST /agent/jobs/:id/report", report)
-  })
-
-  router.background(() => {
-    timers.when_due(
-      database,
-      s => s.machines.times(it => it.goes_quiet),
-      (state, tx, name) => {
-        tx.allow_when_full()
-        queue.mark_unresponsive(edit state, name, tx.now, down_after())
-      },
-    )
   })
 }
 
@@ -75,7 +63,7 @@ fn poll(agent: SignedIn<Text>, request: Request) -> Work {
   name = machine_of(agent.id)
   database.change(agent, (state, tx) => {
     tx.allow_when_full()
-    queue.note_poll(edit state, name, tx.now)
+    liveness.note_poll(edit state, name, tx.now)
   })
 
   now = Clock.now()

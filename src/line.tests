@@ -1,5 +1,6 @@
 import error
 import ./outlook { outlooks }
+import ./liveness
 import ./queue
 import ./samples { at, job_of, need, share }
 import ./state { Assignment, Machine, Part, Run }
@@ -42,8 +43,8 @@ fn open_older(jobs: [(Text, Int, Int)], how: Opening) -> State {
   var state = older_data(jobs)
   match how {
     :nothing_saved => {}
-    :restart_saved => queue.note_restart(edit state, at(0), 900s)
-    :poll_saved => queue.note_poll(edit state, "m1", at(0))
+    :restart_saved => liveness.note_restart(edit state, at(0), 900s)
+    :poll_saved => liveness.note_poll(edit state, "m1", at(0))
   }
 
   expect state.is_line_upgraded == (how is not :nothing_saved)

@@ -6,7 +6,7 @@ import server/auth
 import server/http { Created, Reply, Request, Response, SignedIn, Staff }
 import server/verbs { Verbs }
 import ./cluster
-import ./outage { down_after }
+import ./liveness { down_after }
 import ./resources { Cores, Megabytes, Resources }
 import ./round_limits { runs_a_round }
 import ./state { database, Machine, State }

@@ -1,10 +1,12 @@
 // A batch queue with backfill. NOTES.md lists the rules that must always hold.
 //
-// accounts, agents, jobs and machines have the routes, which edit the stored data (state) through
-// queue. After each edit, dispatch runs the scheduler, which is round, reservation and node. For
-// reads, forecast and outlook play the same scheduler forward. stored_facts and promise define
-// what's proved of the stored data, and proofs/ has the lemmas. outage times the wait after which a
-// machine is down, and admins keeps the administrators in order.
+// - accounts, agents, jobs and machines have the routes, and admins keeps administrators in order.
+// - They edit the stored data (state) through queue for jobs, cluster for machines, and liveness
+//   for whether a machine's agent is alive.
+// - After each edit, dispatch runs the scheduler, which is round, reservation and node.
+// - For reads, forecast and outlook play the same scheduler forward.
+// - stored_facts and promise define what's proved of the stored data, and proofs/ has the other
+//   terms and the lemmas.
 
 import cores
 import settings
@@ -18,19 +20,17 @@ import ./accounts
 import ./admins
 import ./agents
 import ./jobs
+import ./liveness { DownAfter }
 import ./machines
-import ./outage { DownAfter }
-import ./queue
 import ./round_limits { round_cpu }
 import ./state { admin_role, database }
 
-fn add_routes(edit router: http.Router<Text>, is_restart_noted: Bool) {
+fn add_routes(edit router: http.Router<Text>, is_restart_saved: Bool) {
   accounts.add_routes(edit router)
   agents.add_routes(edit router)
   jobs.add_routes(edit router)
   machines.add_routes(edit router)
-  router.background(() => outage.mark_machines_down(is_restart_noted))
-  router.background(outage.watch_the_clock)
+  liveness.add_timers(edit router, is_restart_saved)
   router.health("/healthz", () => true)
 }
 
@@ -41,8 +41,8 @@ fn sign_in(request: http.SignInRequest) -> auth.SignIn<Text> {
 }
 
 // If this can't be saved, as on a full disk, the server should still start and answer reads.
-fn try_note_restart() -> Bool {
-  outage.note_restart() catch e {
+fn try_save_restart() -> Bool {
+  liveness.save_restart() catch e {
     Log.line("couldn't give the agents time to poll again: {e}")
     return false
   }
@@ -66,7 +66,7 @@ fn main() {
   http_config.validate(host)
   with settings.Given = settings.give(wait), saved_state.Store = database.open() {
     admins.add_from_env()
-    is_restart_noted = try_note_restart()
+    is_restart_saved = try_save_restart()
     cores.each(config.core_count(port), _ => {
       http.serve(
         host,
@@ -74,7 +74,7 @@ fn main() {
         http_config,
         sign_in,
         http.coded_errors,
-        router => add_routes(edit router, is_restart_noted),
+        router => add_routes(edit router, is_restart_saved),
         store: database.upkeep(),
       )
     })

@@ -1,6 +1,7 @@
 // Plays random events on a stored queue. Its machines differ, run short of memory as well as cores,
 // and come and go. An agent only reports when an event says so, and so may be late.
 import ./cluster
+import ./liveness
 import ./queue
 import ./resources { Need }
 import ./samples { at, job_of, share }
@@ -85,10 +86,10 @@ pub fn Play.apply(edit self, event: Event) {
     :user_removed => queue.remove_user(edit @state, "u1", now)
     :weighed(user, weight) => queue.set_weight(edit @state, "u{user}", weight, now)
     :polled(which) => if @state.machines.has("m{which}") {
-      queue.note_poll(edit @state, "m{which}", now)
+      liveness.note_poll(edit @state, "m{which}", now)
     }
-    :went_quiet(which) => queue.mark_unresponsive(edit @state, "m{which}", now, down_after)
-    :waits_checked => queue.mark_down(edit @state, now, clock: now)
+    :went_quiet(which) => liveness.mark_unresponsive(edit @state, "m{which}", now, down_after)
+    :waits_checked => liveness.mark_down(edit @state, due_by: now, now: now)
     :drained(which, is_draining) => if @state.machines.has("m{which}") {
       cluster.set_draining(edit @state, "m{which}", is_draining, now)
     }

@@ -1,17 +1,17 @@
-// What each event does to the stored queue. Each function is given the time, and uses no port.
+// A job's life, from its submission until it's forgotten, and what each event in it does to the
+// stored data. Each function is given the time, and uses no port.
 part proofs/limit, proofs/queue
 
 import error
 import ./dispatch { delays_first, dispatch, fixing_keeps_promise, only_starts }
 import ./line { counts_the_same, keeps_order, only_fixes, same_turns, upgrade_line }
+import ./liveness
 import ./promise {
   delays_no_first, fixes_nothing, holds_no_more, in_service, is_first, is_in_line, keeps_promise,
   kept_in_turn, kept_if_nothing_is_taken, takes_nothing,
 }
-import ./resources { Need, Resources, Seconds }
-import ./state {
-  Assignment, everyone, first_stays_fixed, Job, Machine, max_bytes_per_user, Outcome, State, Weight,
-}
+import ./resources { Need, Seconds }
+import ./state { Assignment, everyone, Job, max_bytes_per_user, Outcome, State, Weight }
 
 // These limit the jobs that haven't ended, counting each once for every machine that it needs. That
 // also bounds the work of one round of scheduling, and the rows that it writes.
@@ -188,9 +188,7 @@ pub fn report(edit state: State, machine: Str, id: Str, exit_code: Int?, now: Mo
   held = state.assignments.get((machine, id)) else return  // It was already reported.
 
   end_part(edit state, machine, id, at, exit_code, now)
-
-  // Polls earned the agent no time while this job was overdue, so the report makes up for them.
-  if held.due_at() < now and is_responsive(state, machine) { hear_from(edit state, machine, now) }
+  liveness.note_report(edit state, machine, held, now)
   prove takes_nothing(old state, state)
   prove if (old state).is_valid() { state.is_valid() }
   dispatch(edit state, now)
@@ -318,173 +316,4 @@ pub fn give_up_on(edit state: State, name: Str, now: Moment) {
   }
 
   prove every (key, _) in state.assignments.entries() { key.0 != name }
-}
-
-// A machine is unresponsive once its agent has gone this long without polling, or without reporting
-// a job that it should have stopped.
-const patience = 120s
-
-// Polls are saved no more often than this, so that most of them write nothing.
-const poll_saved_every = 30s
-
-// A gap can open just because the clock has moved, so polls run a round, but at most this often.
-const round_every = 1s
-
-pub fn note_poll(edit state: State, name: Str, now: Moment) {
-  claim if (old state).is_valid() { disturbs_no_job(old state, state) }
-  claim if (old state).is_valid() { state.is_valid() and keeps_promise(old state, state, now) }
-  claim if (old state).is_valid() and (old state).has_first_fixed() { state.has_first_fixed() }
-  claim if (old state).is_valid() {
-    only_starts(State { ..old state, machines: state.machines }, state, now)
-  }
-
-  claim only_hears(old state, state, name)
-  claim if (old state).is_valid() and (old state).fits_machines() { state.fits_machines() }
-
-  was_responsive = is_responsive(state, name)
-  hear_from(edit state, name, now)
-  if (is_responsive(state, name) and not was_responsive) or is_round_due(state, now) {
-    state.polled_round_at = now
-    dispatch(edit state, now)
-  }
-}
-
-fn is_round_due(state: State, now: Moment) -> Bool {
-  is_recent = state.polled_round_at is some(last) and last <= now < last + round_every
-  not is_recent and state.jobs.count_by(it => it.waiting, everyone) > 0
-}
-
-fn is_responsive(state: State, name: Str) -> Bool {
-  state.machines.get(name)?.responsive_until is not none
-}
-
-// Gives the agent more time, as far as the jobs that it has yet to report allow.
-fn hear_from(edit state: State, name: Str, now: Moment) {
-  claim only_hears(old state, state, name)
-  claim if (old state).is_valid() { state.is_valid() }
-
-  // Only a machine that has just become responsive can have come back into service.
-  claim if (old state).is_valid() and is_responsive(state, name) == is_responsive(old state, name) {
-    every share: Resources { state.machines_for(share) == (old state).machines_for(share) }
-  }
-
-  var machine = state.machines.get(name) else panic("an agent's machine is registered")
-  var until = now + patience
-  for held in state.assignments.all().under(name).values() {
-    awaited_since = max(held.due_at(), state.up_since else held.due_at())
-    until = min(until, awaited_since + patience)
-  }
-
-  is_saved = machine.responsive_until is some(saved) and saved <= until < saved + poll_saved_every
-  if is_saved or until <= now { return }
-
-  machine.responsive_until = until
-  machine.down_at = none
-  machine.is_down = false
-  state.machines.put(name, machine)
-}
-
-// No agent could poll while the server was down, so that time isn't held against them.
-pub fn note_restart(edit state: State, now: Moment, down_after: Duration) {
-  claim if (old state).is_valid() { keeps_promise(old state, state, now) }
-  claim if (old state).is_valid() and (old state).has_first_fixed() { state.has_first_fixed() }
-
-  upgrade_line(edit state)
-  spec upgraded = state
-  state.up_since = now
-  for name in state.machines.all().keys() {
-    invariant every share: Resources { state.machines_for(share) == upgraded.machines_for(share) }
-
-    _ = state.machines.update(name, machine => {
-      if machine.responsive_until is not none {
-        machine.responsive_until = now + patience
-      } else if not machine.is_down {
-        machine.down_at = now + down_after
-      }
-    })
-  }
-
-  proof fixing_keeps_promise(old state, state, now)
-}
-
-// The waits are stored as times, so setting the clock back stretches them. This begins again any
-// that would now end later than a new one, and otherwise changes nothing.
-pub fn shorten_waits(edit state: State, now: Moment, down_after: Duration) {
-  claim if (old state).is_valid() { state.is_valid() and takes_nothing(old state, state) }
-  claim if (old state).has_first_fixed() { state.has_first_fixed() }
-
-  state.up_since = state.up_since.map(time => min(time, now))
-  (quiet_at, down_at) = (now + patience, now + down_after)
-  stretched = state.machines.all_by(it => it.goes_quiet.index).after(quiet_at).keys()
-    + state.machines.all_by(it => it.goes_down.index).after(down_at).keys()
-  for name in stretched {
-    invariant every share: Resources {
-      state.machines_for(share) == (old state).machines_for(share)
-    }
-
-    _ = state.machines.update(name, machine => {
-      machine.responsive_until = machine.responsive_until.map(time => min(time, quiet_at))
-      machine.down_at = machine.down_at.map(time => min(time, down_at))
-    })
-  }
-
-  await_stops_again(edit state, now)
-  proof first_stays_fixed(old state, state)
-}
-
-// A time limit follows the clock, but a job that has an outcome is due to stop whatever that says.
-fn await_stops_again(edit state: State, now: Moment) {
-  claim identical(state, State { ..old state, assignments: state.assignments })
-  claim only_frees(old state, state) and keeps_stop_times(old state, state)
-
-  for (key, held) in state.assignments.all().to_list() {
-    invariant only_frees(old state, state) and keeps_stop_times(old state, state)
-
-    if held.due_at() > now and state.has_outcome(key.1) {
-      _ = state.assignments.update(key, it => { it.due_again_at = now })
-    }
-  }
-}
-
-pub fn mark_unresponsive(edit state: State, name: Str, now: Moment, down_after: Duration) {
-  if not is_responsive(state, name) { return }
-  _ = state.machines.update(name, machine => {
-    machine.responsive_until = none
-    machine.down_at = now + down_after
-  })
-
-  dispatch(edit state, now)
-}
-
-// Marks every machine whose wait has run out. After a restart that may be all of them at once, and
-// a round for each would take too long. The waits go by the `clock`, which is behind `now` for up
-// to a minute after it's set back.
-pub fn mark_down(edit state: State, now: Moment, clock: Moment) {
-  claim if (old state).is_valid() { disturbs_no_job(old state, state) }
-
-  end_waits(edit state, clock)
-  prove takes_nothing(old state, state)
-  prove if (old state).is_valid() { state.is_valid() }
-  dispatch(edit state, now)
-}
-
-fn end_waits(edit state: State, now: Moment) {
-  claim identical(state.jobs, old state.jobs)
-    and identical(state.assignments, old state.assignments)
-  claim every name: Text {
-    state.machines.row(name) == after_wait((old state).machines.row(name), now)
-  }
-
-  due = state.machines.all_by(it => it.goes_down.index).through(now).keys()
-  for done, name in due {
-    invariant every other: Text {
-      was = (old state).machines.row(other)
-      state.machines.row(other) == if due[..done].has(other) { after_wait(was, now) } else { was }
-    }
-
-    _ = state.machines.update(name, machine => {
-      machine.down_at = none
-      machine.is_down = true
-    })
-  }
 }
