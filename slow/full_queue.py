@@ -165,18 +165,18 @@ def mass_outage():
     assert cluster.call("GET", f"/jobs/{small}", cluster.root)["status"] == "waiting"
     cluster.timed("POST", f"/jobs/{running}/limit", cluster.root, limit_seconds=7000)
 
-    quiet_at, down_at, give_up_at = {}, {}, time.time() + 400
+    unresponsive_at, down_at, give_up_at = {}, {}, time.time() + 400
     while len(down_at) < 999:
         assert time.time() < give_up_at
         cluster.call("POST", "/agent/poll", cluster.keys["m0"])
         for machine in cluster.call("GET", "/machines", cluster.root)["machines"]:
             if not machine["is_responsive"]:
-                quiet_at.setdefault(machine["name"], time.time())
+                unresponsive_at.setdefault(machine["name"], time.time())
             if machine["is_down"]:
                 down_at.setdefault(machine["name"], time.time())
         time.sleep(0.05)
 
-    late = max(down_at[name] - quiet_at[name] for name in down_at) - DOWN_AFTER_SECONDS
+    late = max(down_at[name] - unresponsive_at[name] for name in down_at) - DOWN_AFTER_SECONDS
     print(f"  each went down at most {1000 * late:.0f} ms late", flush=True)
     assert late < 5
     assert cluster.timed("GET", f"/jobs/{wide}", cluster.root)["outlook"]["reason"] == "too_few_machines"
@@ -208,8 +208,8 @@ def whole_line_starts_on_a_busy_server():
     assert cluster.running_cores() == 8990
 
 
-def whole_line_starts_beside_a_silent_machine():
-    """The whole line starts on a few machines, each job weighed against the return of a silent one."""
+def whole_line_starts_beside_an_unresponsive_machine():
+    """The whole line starts on a few machines, each job weighed against the return of an unresponsive one."""
     cluster = Cluster(machines=4, cores=4096, take_turns=True)
     running = cluster.submit_as_root(4, 1, 600_000)
     wide = cluster.submit_as_root(4, 4096, 1)
@@ -218,7 +218,7 @@ def whole_line_starts_beside_a_silent_machine():
         last = cluster.submit(1, 1, 7200)
     assert cluster.running_cores() == 0
 
-    cluster.register("silent", 4096, 10**6)
+    cluster.register("unresponsive", 4096, 10**6)
     cluster.timed("POST", f"/jobs/{running}/limit", cluster.root, limit_seconds=3500)
     cluster.timed("GET", f"/jobs/{last}", cluster.root)
     cluster.timed("POST", f"/jobs/{wide}/cancel", cluster.root)
@@ -233,7 +233,7 @@ SCENES = [
     whole_line_is_fixed_at_once,
     mass_outage,
     whole_line_starts_on_a_busy_server,
-    whole_line_starts_beside_a_silent_machine,
+    whole_line_starts_beside_an_unresponsive_machine,
 ]
 
 for scene in SCENES:

@@ -32,7 +32,7 @@ fn subsets(hosts: [Host]) -> List<List<Text>> {
   sets
 }
 
-// When the job could start, if the machines in `back` answer again.
+// When the job could start, if just the machines in `back` become responsive.
 fn first_fit(hosts: [Host], need: Need, back: [Text], now: Int) -> Int? {
   ends = hosts.flat_map(host => host.tasks.map(task => task.end)).filter(end => end > now)
   for second in [now] + ends.sorted() {
@@ -43,8 +43,8 @@ fn first_fit(hosts: [Host], need: Need, back: [Text], now: Int) -> Int? {
   none
 }
 
-// When it could start after each recovery that would let it, whether all of the silent machines
-// come back, some or none.
+// When it could start after each recovery that would let it, whether all of the unresponsive
+// machines come back, some or none.
 fn first_fits(hosts: [Host], need: Need, now: Int) -> List<Int> {
   subsets(hosts.filter(host => not host.is_up))
     .filter_map(back => first_fit(hosts, need, back, now))
@@ -310,28 +310,28 @@ test "as machines go down and come back, no job is delayed, stopped or left wait
 test "a limit is refused only if it has to be, and then any job that can start does" (
   machines: [Extra; 4],
   line: [Ask; 8],
-  quiet: List<Which>,
+  unresponsive: List<Which>,
   limits: [(u8, Limit); 8],
 ) {
   set_time_limit(120s)
 
-  silences = quiet.first_items(3).map(which => Event.went_quiet(which))
+  outages = unresponsive.first_items(3).map(which => Event.went_unresponsive(which))
   changes = limits.map(((which, seconds)) => Event.limited(which, seconds))
   _ = play_and_check(
-    opening(machines, line) + changes[..4] + silences + [Event.second_passed] + changes[4..]
+    opening(machines, line) + changes[..4] + outages + [Event.second_passed] + changes[4..]
   )
 }
 
-test "whichever silent machines come back, no job that started or got more time delays the first" (
+test "whichever unresponsive machines come back, no start or longer limit delays the first job" (
   machines: [Extra; 4],
   line: [Ask; 5],
-  quiet: [Which; 2],
+  unresponsive: [Which; 2],
   later: [(Ask, u8, Limit); 5],
   events: List<Event>,
 ) {
   set_time_limit(120s)
 
-  var during = quiet.map(which => Event.went_quiet(which))
+  var during = unresponsive.map(which => Event.went_unresponsive(which))
   for (ask, which, seconds) in later { during += [Event.submitted(ask), :limited(which, seconds)] }
   _ = play_and_check(opening(machines, line) + during + events)
 }

@@ -37,7 +37,7 @@ test "an overdue job is expected to stop at once" {
   expect seconds_of(starts_of([four_cores([(4, -5)])], [need(1, 4, 9)], at(0))) == [0]
 }
 
-test "a job has no start if it's too large, or waits on a machine that isn't answering" {
+test "a job has no start if it's too large, or waits on an unresponsive machine" {
   expect seconds_of(starts_of([four_cores([])], five_jobs[..2], at(0))) == [-1, 0]
   nodes = [four_cores([]), four_cores([], is_responsive: false)]
   expect seconds_of(starts_of(nodes, five_jobs[..2], at(0))) == [-1, -1]

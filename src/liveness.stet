@@ -1,4 +1,4 @@
-// Whether each machine's agent is alive. In this order below, a machine is:
+// Times each machine's agent. A machine is:
 // - responsive until `responsive_until`, which its agent's polls keep moving on;
 // - then unresponsive until `down_at`. It gets no new work, but may come back at any moment;
 // - then down, and out of service.
@@ -113,7 +113,7 @@ pub fn mark_unresponsive(edit state: State, name: Str, now: Moment, down_after: 
 fn watch_for_unresponsive() {
   timers.when_due(
     database,
-    s => s.machines.times(it => it.goes_quiet),
+    s => s.machines.times(it => it.goes_unresponsive),
     (state, tx, name) => {
       tx.allow_when_full()
       mark_unresponsive(edit state, name, tx.now, down_after())
@@ -228,8 +228,8 @@ pub fn shorten_waits(edit state: State, clock: Moment, down_after: Duration) {
   claim if (old state).has_first_fixed() { state.has_first_fixed() }
 
   state.up_since = state.up_since.map(time => min(time, clock))
-  (quiet_at, down_at) = (clock + patience, clock + down_after)
-  stretched = state.machines.all_by(it => it.goes_quiet.index).after(quiet_at).keys()
+  (unresponsive_at, down_at) = (clock + patience, clock + down_after)
+  stretched = state.machines.all_by(it => it.goes_unresponsive.index).after(unresponsive_at).keys()
     + state.machines.all_by(it => it.goes_down.index).after(down_at).keys()
   for name in stretched {
     invariant every share: Resources {
@@ -237,7 +237,7 @@ pub fn shorten_waits(edit state: State, clock: Moment, down_after: Duration) {
     }
 
     _ = state.machines.update(name, machine => {
-      machine.responsive_until = machine.responsive_until.map(time => min(time, quiet_at))
+      machine.responsive_until = machine.responsive_until.map(time => min(time, unresponsive_at))
       machine.down_at = machine.down_at.map(time => min(time, down_at))
     })
   }

@@ -12,7 +12,7 @@ data Seen {
   up_since: Int = 0,
   polled: Int = 0,
   heard: Int = 0,
-  went_quiet: Int = 0,
+  went_unresponsive: Int = 0,
   is_down: Bool = false,
 }
 
@@ -27,7 +27,10 @@ fn Seen.wait_since(self, last: Int, state: State) -> Int {
 // Lets a second pass, and does what the timers would.
 fn Seen.tick(edit self, edit state: State) {
   @now += 1
-  if not is_responsive(state, "m0") and @now - max(@went_quiet, @up_since) >= 60 { @is_down = true }
+  if not is_responsive(state, "m0") and @now - max(@went_unresponsive, @up_since) >= 60 {
+    @is_down = true
+  }
+
   mark_down(edit state, due_by: at(@now), now: at(@now))
   expect state.machines.get("m0")?.is_down == @is_down
 
@@ -35,7 +38,7 @@ fn Seen.tick(edit self, edit state: State) {
   if until <= at(@now) {
     expect @wait_since(@polled, state) >= 90
     mark_unresponsive(edit state, "m0", at(@now), short_wait)
-    @went_quiet = @now
+    @went_unresponsive = @now
   } else {
     expect @wait_since(@heard, state) < 120
   }

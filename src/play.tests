@@ -23,8 +23,8 @@ pub type Event =
   | user_removed
   | weighed(user: Few, Weight)
   | polled(Which)
-  | went_quiet(Which)
-  | waits_checked  // Those that went quiet a second ago or more go down.
+  | went_unresponsive(Which)
+  | waits_checked  // Those that went unresponsive a second ago or more go down.
   | drained(Which, Bool)
   | replaced(Which, Extra)  // It's removed if it's draining, and added if it's missing.
   | second_passed
@@ -43,7 +43,7 @@ pub fn opening(machines: [Extra; 4], line: [Ask]) -> List<Event> {
 
 // The events that take these machines down together.
 pub fn outage(machines: [Which]) -> List<Event> {
-  machines.map(which => Event.went_quiet(which)) + [Event.second_passed, :waits_checked]
+  machines.map(which => Event.went_unresponsive(which)) + [Event.second_passed, :waits_checked]
 }
 
 // The machine and the job of each part that should have stopped.
@@ -88,7 +88,8 @@ pub fn Play.apply(edit self, event: Event) {
     :polled(which) => if @state.machines.has("m{which}") {
       liveness.note_poll(edit @state, "m{which}", now)
     }
-    :went_quiet(which) => liveness.mark_unresponsive(edit @state, "m{which}", now, down_after)
+    :went_unresponsive(which) =>
+      liveness.mark_unresponsive(edit @state, "m{which}", now, down_after)
     :waits_checked => liveness.mark_down(edit @state, due_by: now, now: now)
     :drained(which, is_draining) => if @state.machines.has("m{which}") {
       cluster.set_draining(edit @state, "m{which}", is_draining, now)

@@ -6,7 +6,7 @@ import ./state { Machine, State }
 
 // No change puts back the first blocked job. It stays first, and could start no later. Both sides
 // are judged on the machines as the change leaves them, so this covers the jobs that start as a
-// machine falls silent or comes back.
+// machine becomes unresponsive or comes back.
 pub spec fn keeps_promise(before: State, after: State, now: Moment) -> Bool {
   opaque
 
@@ -74,7 +74,7 @@ pub spec fn is_in_line(state: State, id: Text) -> Bool {
     and in_service(state).count(host => host.capacity.covers(job.need.share)) >= job.need.machines
 }
 
-// Whether the job could start at `time`, on the machines that are answering and those that come
+// Whether the job could start at `time`, on the responsive machines and those that come
 // `back`, if every job runs until it has to stop and no other starts.
 pub spec fn can_start(state: State, need: Need, back: [Text], time: Moment) -> Bool {
   hosts_ready(state, back, need.share, time) >= need.machines

@@ -9,8 +9,8 @@ import ./resources { Need, Resources }
 pub data Reservation {
   need: Need,
   start: Moment,
-  unresponsive: Size = 0,  // how many of those machines aren't answering
-  soonest: Moment,         // when it could start if every machine that isn't answering came back
+  unresponsive: Size = 0,  // how many of those machines are unresponsive
+  soonest: Moment,         // when it could start if every unresponsive machine came back
 }
 
 // Whether the job could have this machine when it's due to start.
@@ -60,7 +60,7 @@ pub spec fn is_missed(made: Reservation, node: Node, hold: Hold) -> Bool {
   }
 }
 
-// How many of the machines that are answering, or of those that aren't, have room at `time`.
+// How many of the responsive machines, or of the unresponsive ones, have room at `time`.
 pub spec fn count_ready(nodes: [Node], is_responsive: Bool, share: Resources, time: Moment) -> Int {
   nodes.count(node => node.is_responsive == is_responsive and node.fits_at(share, time))
 }
@@ -112,18 +112,19 @@ pub fn reserve(nodes: [Node], need: Need, now: Moment) -> Reservation? {
   claim (result is not none) == has_enough(nodes, need)
   claim if result is some(made) { made.need == need and is_earliest(nodes, made, now) }
 
-  answering = openings(nodes, true, need.share, now)
-  silent = openings(nodes, false, need.share, now)
-  unresponsive = max(need.machines - answering.size, 0)
+  responsive_times = openings(nodes, true, need.share, now)
+  unresponsive_times = openings(nodes, false, need.share, now)
+  unresponsive = max(need.machines - responsive_times.size, 0)
   start = max(
-    try first_with(answering, need.machines - unresponsive, now),
-    try first_with(silent, unresponsive, now),
+    try first_with(responsive_times, need.machines - unresponsive, now),
+    try first_with(unresponsive_times, unresponsive, now),
   )
 
-  soonest = if silent.is_empty() {
+  soonest = if unresponsive_times.is_empty() {
     start
   } else {
-    first_with(answering + silent, need.machines, now) else panic("there are enough machines")
+    first_with(responsive_times + unresponsive_times, need.machines, now)
+      else panic("there are enough machines")
   }
 
   Reservation { need, start, unresponsive, soonest }
@@ -170,12 +171,12 @@ pub spec fn keeps_start(before: [Node], after: [Node], need: Need, now: Moment) 
   }
 }
 
-// How many machines have room at `time`, of those that are answering or that come `back`.
+// How many machines have room at `time`, of those that are responsive or that come `back`.
 pub spec fn count_usable(nodes: [Node], back: [Text], share: Resources, time: Moment) -> Int {
   nodes.count(node => (node.is_responsive or back.has(node.name)) and node.fits_at(share, time))
 }
 
-// When each large enough machine first has room, of those that are answering or those that aren't.
+// When each large enough machine first has room, of the responsive ones or the unresponsive.
 fn openings(nodes: [Node], is_responsive: Bool, share: Resources, now: Moment) -> List<Moment> {
   claim result.size == count_large(nodes, is_responsive, share)
   claim every time: Moment {

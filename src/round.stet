@@ -242,7 +242,7 @@ spec fn are_distinct(indexes: [Size]) -> Bool {
   }
 }
 
-// `chosen` is as many different machines as the job needs, and each is answering.
+// `chosen` is as many different machines as the job needs, and each is responsive.
 pub spec fn is_gang(nodes: [Node], chosen: [Size], need: Need) -> Bool {
   chosen.size == need.machines
     and are_distinct(chosen)

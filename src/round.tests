@@ -25,7 +25,7 @@ test "a job that the machines could never hold doesn't block the line" {
     == [:too_few_machines, :start([0])]
 }
 
-test "nothing starts on a machine that isn't answering" {
+test "nothing starts on an unresponsive machine" {
   expect decide_all([four_cores([], is_responsive: false)], [need(1, 1, 60)]) is [:first_blocked(_)]
 }
 
@@ -53,9 +53,9 @@ test "nothing takes a held machine while the blocked job waits for an overdue on
     == [promised(need(2, 4, 60), 0), :would_delay_first]
 }
 
-test "a job leaves any machine that the blocked job could use if a silent one came back" {
-  silent = four_cores([(4, 50)], is_responsive: false)
-  nodes = [silent, four_cores([(4, 900)]), four_cores([(2, 70)]), four_cores([])]
+test "a job leaves any machine that the blocked job could use if an unresponsive one came back" {
+  unresponsive = four_cores([(4, 50)], is_responsive: false)
+  nodes = [unresponsive, four_cores([(4, 900)]), four_cores([(2, 70)]), four_cores([])]
   line = [need(3, 4, 60), need(1, 4, 71), need(2, 2, 71), need(1, 2, 70), need(1, 4, 70)]
   expect decide_all(nodes, line)[1..]
     == [:would_delay_first, :would_delay_first, :start([2]), :start([3])]
@@ -77,7 +77,7 @@ fn Host.admits(self, cores: Int, memory: Int, second: Int? = none) -> Bool {
     and tasks.sum(task => task.memory) + memory <= 1 + @extra_memory
 }
 
-// When the job could start, if the machines in `back` answer again.
+// When the job could start, if just the machines in `back` become responsive.
 fn model_start(hosts: [Host], ask: Ask, back: [Size]) -> Int? {
   for second in 0..=4 {
     var ready = 0
@@ -93,7 +93,7 @@ fn model_start(hosts: [Host], ask: Ask, back: [Size]) -> Int? {
   none
 }
 
-// Every set of the silent machines: all, some or none.
+// Every set of the unresponsive machines: all, some or none.
 fn recoveries(hosts: [Host]) -> List<List<Size>> {
   var sets: List<List<Size>> = [[]]
   for index, host in hosts {
@@ -108,7 +108,7 @@ fn model_starts(hosts: [Host], ask: Ask) -> List<Int> {
   recoveries(hosts).filter_map(back => model_start(hosts, ask, back))
 }
 
-// The start that it's told, which relies on as few silent machines as it can.
+// The start that it's told, which relies on as few unresponsive machines as it can.
 fn model_promise(hosts: [Host], ask: Ask) -> Int? {
   recoveries(hosts)
     .filter_map(back => model_start(hosts, ask, back).map(second => (back.size, second)))

@@ -29,14 +29,14 @@ pub data GoingDown {}
 
 pub data MachineIndexes {
   key_hash: store.Index<Text>,
-  goes_quiet: store.Due,
+  goes_unresponsive: store.Due,
   goes_down: store.Due<GoingDown>,
 }
 
 pub MachineIndexes is store.Indexes<Text, Machine> {
   fn add_keys(edit self, _name: Text, machine: Machine) {
     @key_hash.add_unique(machine.key_hash)
-    @goes_quiet.add(machine.responsive_until)
+    @goes_unresponsive.add(machine.responsive_until)
     @goes_down.add(machine.down_at)
   }
 }
@@ -367,7 +367,7 @@ pub State is saved_state.Stored {
 
     tx.guard_rule("a down machine gets no new work", spares_down)
 
-    down_while_silent = machines.all_changes(before.machines, (_, was, now) => match now {
+    down_while_unresponsive = machines.all_changes(before.machines, (_, was, now) => match now {
       some(machine) if was?.is_down == true => machine.is_down == (machine.responsive_until is none)
       some(machine) => not machine.is_down or machine.responsive_until is none
       none => true
@@ -375,7 +375,7 @@ pub State is saved_state.Stored {
 
     tx.guard_rule(
       "a down machine is unresponsive, and stays down until it isn't",
-      down_while_silent,
+      down_while_unresponsive,
     )
 
     keeps_outcome = jobs.all_changes(before.jobs, (_, was, now) => {
@@ -449,7 +449,7 @@ pub State is saved_state.Stored {
 
       // NOTES.md has these two among its other rules.
       proved require if before.is_valid() { spares_down }
-      proved require if before.is_valid() { down_while_silent }
+      proved require if before.is_valid() { down_while_unresponsive }
 
       // 13
       proved require if before.is_valid() and before.has_true_stop_times() {

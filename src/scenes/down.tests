@@ -149,7 +149,7 @@ test "once a machine is down, nothing is held for a job that needs it" {
   })
 }
 
-test "once a silent machine is down, nothing more is held in case it comes back" {
+test "once an unresponsive machine is down, nothing more is held in case it comes back" {
   with_down_after(10, () => {
     it = long_job_behind_b1()
     pass(125s, polling: it.agents[1..])

@@ -73,7 +73,7 @@ type Trigger =
   | machine_removed
   | poll
   | report
-  | machine_silent
+  | machine_unresponsive
   | machine_down
 
 test "on a full queue, the first blocked job can be canceled, or lose a machine that it needs" {
@@ -131,7 +131,7 @@ test "whichever request or timer lets a full line start, it goes through" {
       :machine_removed => expect root.delete("/machines/spare").status() == 204
       :poll => expect poll(agents[0]).status() == 200
       :report => report(agents[0], job)
-      :machine_silent => wait(125s)
+      :machine_unresponsive => wait(125s)
       :machine_down => wait(10s)
     }
 

@@ -226,7 +226,7 @@ test "a shorter limit that brings the first blocked job forward can't be raised 
   })
 }
 
-test "a job that filled a gap can't have more time just because its machine is silent" {
+test "a job that filled a gap can't have more time just because its machine is unresponsive" {
   newcomers = each("m3", "m3 m4")
   with_server(() => {
     var it = TestCluster(machines: 2)
