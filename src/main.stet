@@ -3,7 +3,7 @@
 // - accounts, agents, jobs and machines have the routes, and admins keeps administrators in order.
 // - They edit the stored data (state) through queue for jobs, cluster for machines, and liveness
 //   for whether a machine's agent is alive.
-// - After each edit, dispatch runs the scheduler, which is round, reservation and node.
+// - After each edit, dispatch runs the scheduler, which is round, backfill, reservation and node.
 // - For reads, forecast and outlook play the same scheduler forward.
 // - stored_facts and promise define what's proved of the stored data, and proofs/ has the other
 //   terms and the lemmas.

@@ -22,7 +22,9 @@ pub spec fn keeps_promise(before: State, after: State, now: Moment) -> Bool {
 pub spec fn starts_no_later(before: State, after: State, need: Need, now: Moment) -> Bool {
   every back: List<Text> {
     every time: Moment {
-      if time >= now and can_start(before, need, back, time) { can_start(after, need, back, time) }
+      if time >= now and can_start_with_these_back(before, need, back, time) {
+        can_start_with_these_back(after, need, back, time)
+      }
     }
   }
 }
@@ -74,9 +76,14 @@ pub spec fn is_in_line(state: State, id: Text) -> Bool {
     and in_service(state).count(host => host.capacity.covers(job.need.share)) >= job.need.machines
 }
 
-// Whether the job could start at `time`, on the responsive machines and those that come
-// `back`, if every job runs until it has to stop and no other starts.
-pub spec fn can_start(state: State, need: Need, back: [Text], time: Moment) -> Bool {
+// Whether the job could start at `time`, on the responsive machines and those that come `back`, if
+// every job runs until it has to stop and no other starts.
+pub spec fn can_start_with_these_back(
+  state: State,
+  need: Need,
+  back: [Text],
+  time: Moment,
+) -> Bool {
   hosts_ready(state, back, need.share, time) >= need.machines
 }
 

@@ -1,7 +1,7 @@
 // The earliest start of a job that can't start now.
 part proofs/reservation
 
-import ./node { Hold, Node, held_cores, held_memory }
+import ./node { Node }
 import ./resources { Need, Resources }
 
 // A promise that enough machines will have room for `need` at `start`. It doesn't name them, so a
@@ -18,90 +18,6 @@ pub fn Reservation.can_use(self, node: Node) -> Bool {
   claim result == ((node.is_responsive or @unresponsive > 0) and node.fits_at(@need.share, @start))
 
   (node.is_responsive or @unresponsive > 0) and node.free_at(@start).fits(@need.share)
-}
-
-// Whether the job could have this machine, but not once it has `hold` too.
-pub fn Reservation.would_lose(self, node: Node, hold: Hold) -> Bool {
-  claim result == is_lost(node, @need.share, hold, @start)
-
-  takes_room(node, @need.share, hold, @start)
-}
-
-// The same, at any time before `start` at which the job could start if unresponsive machines came
-// back. Just enough of them might, so it has no machine to spare then.
-pub fn Reservation.could_miss(self, node: Node, hold: Hold) -> Bool {
-  claim result == is_missed(self, node, hold)
-
-  if @soonest >= min(@start, hold.until) { return false }
-  time = node.room_from(@need.share, @soonest) else return false
-  time < @start and takes_room(node, @need.share, hold, time)
-}
-
-fn takes_room(node: Node, share: Resources, hold: Hold, time: Moment) -> Bool {
-  claim result == is_lost(node, share, hold, time)
-
-  if hold.until <= time { return false }
-  room = node.free_at(time)
-  room.fits(share) and not room.less(hold.share).fits(share)
-}
-
-// The machine has room for `share` at `time`, but not once it has `hold` too.
-pub spec fn is_lost(node: Node, share: Resources, hold: Hold, time: Moment) -> Bool {
-  cores = share.cores + hold.share.cores + held_cores(node.holds, time)
-  memory_mb = share.memory_mb + hold.share.memory_mb + held_memory(node.holds, time)
-  node.fits_at(share, time)
-    and hold.until > time
-    and (cores > node.capacity.cores or memory_mb > node.capacity.memory_mb)
-}
-
-pub spec fn is_missed(made: Reservation, node: Node, hold: Hold) -> Bool {
-  any time: Moment {
-    made.soonest <= time < made.start and is_lost(node, made.need.share, hold, time)
-  }
-}
-
-// How many of the responsive machines, or of the unresponsive ones, have room at `time`.
-pub spec fn count_ready(nodes: [Node], is_responsive: Bool, share: Resources, time: Moment) -> Int {
-  nodes.count(node => node.is_responsive == is_responsive and node.fits_at(share, time))
-}
-
-// The same, if they were idle.
-pub spec fn count_large(nodes: [Node], is_responsive: Bool, share: Resources) -> Int {
-  nodes.count(node => node.is_responsive == is_responsive and node.capacity.covers(share))
-}
-
-pub spec fn has_enough(nodes: [Node], need: Need) -> Bool {
-  nodes.count(node => node.capacity.covers(need.share)) >= need.machines
-}
-
-// How many unresponsive machines the job can't do without.
-pub spec fn shortfall(nodes: [Node], need: Need) -> Int {
-  max(need.machines - count_large(nodes, true, need.share), 0)
-}
-
-// Whether the job could start at `time`, if every job runs until it has to stop and no other
-// starts.
-pub spec fn could_start(nodes: [Node], made: Reservation, time: Moment) -> Bool {
-  count_ready(nodes, true, made.need.share, time) >= made.need.machines - made.unresponsive
-    and count_ready(nodes, false, made.need.share, time) >= made.unresponsive
-}
-
-// The same, if every unresponsive machine came back.
-pub spec fn might_start(nodes: [Node], need: Need, time: Moment) -> Bool {
-  count_ready(nodes, true, need.share, time) + count_ready(nodes, false, need.share, time)
-    >= need.machines
-}
-
-// The job could start when it's promised, and at no time before that. So too for its `soonest`.
-pub spec fn is_earliest(nodes: [Node], made: Reservation, now: Moment) -> Bool {
-  made.unresponsive == shortfall(nodes, made.need)
-    and now <= made.soonest <= made.start
-    and every time: Moment {
-      if time >= now {
-        could_start(nodes, made, time) == (time >= made.start)
-          and might_start(nodes, made.need, time) == (time >= made.soonest)
-      }
-    }
 }
 
 // Returns none if the job wouldn't fit even on idle machines.
@@ -138,7 +54,8 @@ pub fn is_put_back(before: [Node], after: [Node], need: Need, now: Moment) -> Bo
 
   soonest = reserve(before, need, now)?.soonest else return false
 
-  // Until the responsive machines are enough by themselves, it may need any machine that has room.
+  // As in backfill.stet, no set of machines lets it start before `soonest`. From then until the
+  // responsive ones are enough by themselves, it may need any machine that has room.
   assured = first_with(openings(after, true, need.share, now), need.machines, now)
   for index, node in before {
     invariant every i in 0..index {
@@ -152,28 +69,6 @@ pub fn is_put_back(before: [Node], after: [Node], need: Need, now: Moment) -> Bo
 
   proof loses_nothing(before, after, need, now, soonest, assured)
   false
-}
-
-pub spec fn are_same_machines(before: [Node], after: [Node]) -> Bool {
-  after.size == before.size and every i in 0..before.size {
-    after[i].name == before[i].name and after[i].is_responsive == before[i].is_responsive
-  }
-}
-
-// Whichever machines come back, the job could still start at any time at which it could have.
-pub spec fn keeps_start(before: [Node], after: [Node], need: Need, now: Moment) -> Bool {
-  every back: List<Text> {
-    every time: Moment {
-      if time >= now and count_usable(before, back, need.share, time) >= need.machines {
-        count_usable(after, back, need.share, time) >= need.machines
-      }
-    }
-  }
-}
-
-// How many machines have room at `time`, of those that are responsive or that come `back`.
-pub spec fn count_usable(nodes: [Node], back: [Text], share: Resources, time: Moment) -> Int {
-  nodes.count(node => (node.is_responsive or back.has(node.name)) and node.fits_at(share, time))
 }
 
 // When each large enough machine first has room, of the responsive ones or the unresponsive.
@@ -216,4 +111,72 @@ fn first_with(times: [Moment], wanted: Size, now: Moment) -> Moment? {
   }
 
   max(first, now)
+}
+
+// ## The terms of the claims
+
+// How many of the responsive machines, or of the unresponsive ones, have room at `time`.
+pub spec fn count_ready(nodes: [Node], is_responsive: Bool, share: Resources, time: Moment) -> Int {
+  nodes.count(node => node.is_responsive == is_responsive and node.fits_at(share, time))
+}
+
+// The same, if they were idle.
+pub spec fn count_large(nodes: [Node], is_responsive: Bool, share: Resources) -> Int {
+  nodes.count(node => node.is_responsive == is_responsive and node.capacity.covers(share))
+}
+
+pub spec fn has_enough(nodes: [Node], need: Need) -> Bool {
+  nodes.count(node => node.capacity.covers(need.share)) >= need.machines
+}
+
+// How many unresponsive machines the job can't do without.
+pub spec fn shortfall(nodes: [Node], need: Need) -> Int {
+  max(need.machines - count_large(nodes, true, need.share), 0)
+}
+
+// Whether the job could start at `time`, if only as many unresponsive machines come back as it
+// can't do without. That supposes that every job runs until it has to stop, and no other starts.
+pub spec fn can_start_with_fewest_back(nodes: [Node], made: Reservation, time: Moment) -> Bool {
+  count_ready(nodes, true, made.need.share, time) >= made.need.machines - made.unresponsive
+    and count_ready(nodes, false, made.need.share, time) >= made.unresponsive
+}
+
+// The same, if every unresponsive machine came back.
+pub spec fn can_start_with_all_back(nodes: [Node], need: Need, time: Moment) -> Bool {
+  count_ready(nodes, true, need.share, time) + count_ready(nodes, false, need.share, time)
+    >= need.machines
+}
+
+// The job could start when it's promised, and at no time before that. So too for its `soonest`.
+pub spec fn is_earliest(nodes: [Node], made: Reservation, now: Moment) -> Bool {
+  made.unresponsive == shortfall(nodes, made.need)
+    and now <= made.soonest <= made.start
+    and every time: Moment {
+      if time >= now {
+        can_start_with_fewest_back(nodes, made, time) == (time >= made.start)
+          and can_start_with_all_back(nodes, made.need, time) == (time >= made.soonest)
+      }
+    }
+}
+
+pub spec fn are_same_machines(before: [Node], after: [Node]) -> Bool {
+  after.size == before.size and every i in 0..before.size {
+    after[i].name == before[i].name and after[i].is_responsive == before[i].is_responsive
+  }
+}
+
+// Whichever machines come back, the job could still start at any time at which it could have.
+pub spec fn keeps_start(before: [Node], after: [Node], need: Need, now: Moment) -> Bool {
+  every back: List<Text> {
+    every time: Moment {
+      if time >= now and count_usable(before, back, need.share, time) >= need.machines {
+        count_usable(after, back, need.share, time) >= need.machines
+      }
+    }
+  }
+}
+
+// How many machines have room at `time`, of those that are responsive or that come `back`.
+pub spec fn count_usable(nodes: [Node], back: [Text], share: Resources, time: Moment) -> Int {
+  nodes.count(node => (node.is_responsive or back.has(node.name)) and node.fits_at(share, time))
 }

@@ -1,10 +1,14 @@
 // One round of scheduling, which decides about each waiting job in the order of the line.
 part proofs/round
 
+import ./backfill {
+  can_take, costs_a_spare, costs_at_most_a_spare, costs_nothing, costs_nothing_spec,
+  takes_room_at_spec, takes_room_before_start_spec,
+}
 import ./node { Hold, Node }
 import ./reservation {
-  Reservation, could_start, count_back, count_large, count_ready, count_usable, has_enough,
-  is_earliest, is_lost, is_missed, keeps_start, might_start, reserve, shortfall, usable_adds_up,
+  Reservation, can_start_with_fewest_back, count_back, count_large, count_ready, count_usable,
+  has_enough, is_earliest, keeps_start, reserve, shortfall, usable_adds_up,
 }
 import ./resources { Need, Resources }
 
@@ -147,27 +151,29 @@ pub fn Round.decide(edit self, need: Need) -> Decision {
     return :start(chosen)
   }
 
-  // The job takes what the first blocked job won't miss, and then any machines that it can spare.
-  harmless = @nodes.count(node => is_gap(node, hold, reservation))
-  lost = max(need.machines - harmless, 0)
-  if lost > @spare
-      or (lost > 0 and lost > @nodes.count(node => is_spare(node, hold, reservation))) {
+  // The job takes machines that cost the first blocked job nothing, and then any that it can spare.
+  // backfill.stet says why that delays nothing.
+  gap_count = @nodes.count(node => costs_nothing(node, hold, reservation))
+  spares_needed = max(need.machines - gap_count, 0)
+  if spares_needed > @spare
+      or (spares_needed > 0
+        and spares_needed > @nodes.count(node => costs_a_spare(node, hold, reservation))) {
     proof no_better_choice(@nodes, need, @now, reservation)
     return :would_delay_first
   }
 
-  gaps = tightest(@nodes, need.machines - lost, node => is_gap(node, hold, reservation))
-  spared = tightest(@nodes, lost, node => is_spare(node, hold, reservation))
+  gaps =
+    tightest(@nodes, need.machines - spares_needed, node => costs_nothing(node, hold, reservation))
+  spares = tightest(@nodes, spares_needed, node => costs_a_spare(node, hold, reservation))
   spec before = @nodes
-  prove gaps.count(index => is_lost(before[index], reservation.need.share, hold, reservation.start))
-    == 0
-  prove spared.count(
-    index => is_lost(before[index], reservation.need.share, hold, reservation.start)
-  ) == lost
-  chosen = gaps + spared
+  spec (share, start) = (reservation.need.share, reservation.start)
+  prove gaps.count(index => takes_room_at_spec(before[index], share, hold, start)) == 0
+  prove spares.count(index => takes_room_at_spec(before[index], share, hold, start))
+    == spares_needed
+  chosen = gaps + spares
   hold_on(edit @nodes, chosen, hold)
   proof delays_nothing(before, @nodes, chosen, hold, reservation, @now)
-  @spare -= lost
+  @spare -= spares_needed
   @refused.clear()
   :start(chosen)
 }
@@ -184,18 +190,6 @@ fn Round.block(edit self, need: Need) -> Decision {
   ready = @nodes.count(node => node.is_responsive and made.can_use(node))
   @spare = ready - (need.machines - made.unresponsive)
   :first_blocked(made)
-}
-
-fn can_take(node: Node, share: Resources) -> Bool { node.is_responsive and node.has_room(share) }
-
-// The machine can take `hold`, and the first blocked job would never miss that room.
-fn is_gap(node: Node, hold: Hold, made: Reservation) -> Bool {
-  can_take(node, hold.share) and not made.would_lose(node, hold) and not made.could_miss(node, hold)
-}
-
-// It would miss that room only at its start, when other machines may do as well.
-fn is_spare(node: Node, hold: Hold, made: Reservation) -> Bool {
-  can_take(node, hold.share) and made.would_lose(node, hold) and not made.could_miss(node, hold)
 }
 
 fn hold_for(need: Need, start: Moment) -> Hold {
@@ -235,6 +229,8 @@ fn hold_on(edit nodes: List<Node>, chosen: [Size], hold: Hold) {
     nodes[index].hold(hold)
   }
 }
+
+// ## The terms of the claims
 
 spec fn are_distinct(indexes: [Size]) -> Bool {
   every i in 0..indexes.size {
@@ -283,19 +279,11 @@ spec fn is_delayed(before: [Node], after: [Node], need: Need, time: Moment) -> B
 // spare.
 spec fn must_wait(nodes: [Node], need: Need, now: Moment, made: Reservation) -> Bool {
   hold = hold_for(need, now)
-  allowed = nodes.count(node => is_allowed(node, hold, made))
-  harmless = nodes.count(node => is_harmless(node, hold, made))
+  usable = nodes.count(node => costs_at_most_a_spare(node, hold, made))
+  gaps = nodes.count(node => costs_nothing_spec(node, hold, made))
   spare =
     count_ready(nodes, true, made.need.share, made.start) - (made.need.machines - made.unresponsive)
-  allowed < need.machines or need.machines - harmless > spare
-}
-
-spec fn is_allowed(node: Node, hold: Hold, made: Reservation) -> Bool {
-  can_take(node, hold.share) and not is_missed(made, node, hold)
-}
-
-spec fn is_harmless(node: Node, hold: Hold, made: Reservation) -> Bool {
-  is_allowed(node, hold, made) and not is_lost(node, made.need.share, hold, made.start)
+  usable < need.machines or need.machines - gaps > spare
 }
 
 // The round has promised this job the earliest start that it had on the `loaded` nodes, and has

@@ -50,7 +50,7 @@ proof fn loses_nothing(
   }
 
   require every time: Moment {
-    if time >= now and might_start(before, need, time) { time >= soonest }
+    if time >= now and can_start_with_all_back(before, need, time) { time >= soonest }
   }
 
   require every time: Moment {

@@ -1,7 +1,7 @@
 // The lemmas behind the claims in round.stet.
 part of round
 
-// Any choice takes a machine that the first blocked job could miss, or more than it can spare.
+// Any choice takes the first blocked job's room before its start, or more than it can spare.
 proof fn no_better_choice(nodes: [Node], need: Need, now: Moment, made: Reservation) {
   require is_earliest(nodes, made, now) and must_wait(nodes, need, now, made)
   claim always_delays(nodes, need, made.need, now)
@@ -30,10 +30,11 @@ proof fn choice_delays(
   claim any time: Moment { time >= now and is_delayed(nodes, after, made.need, time) }
 
   spec hold = hold_for(need, now)
-  if chosen.find_where(index => is_missed(made, nodes[index], hold)) is some(at) {
+  if chosen.find_where(index => takes_room_before_start_spec(nodes[index], hold, made))
+      is some(at) {
     prove every time: Moment {
       if made.soonest <= time < made.start
-          and is_lost(nodes[chosen[at]], made.need.share, hold, time) {
+          and takes_room_at_spec(nodes[chosen[at]], made.need.share, hold, time) {
         is_delayed(nodes, after, made.need, time)
       }
     } by {
@@ -43,7 +44,7 @@ proof fn choice_delays(
     }
   } else {
     usable_after(nodes, after, chosen, hold, made.need.share, made.start)
-    prove every index in chosen { is_allowed(nodes[index], hold, made) } by {
+    prove every index in chosen { costs_at_most_a_spare(nodes[index], hold, made) } by {
       had_room(nodes[index], after[index], hold)
     }
 
@@ -60,26 +61,29 @@ proof fn one_is_lost(
   time: Moment,
 ) {
   require 0 <= at < chosen.size and every index in chosen { index < nodes.size }
-  require is_lost(nodes[chosen[at]], share, hold, time)
-  claim chosen.count(index => is_lost(nodes[index], share, hold, time)) >= 1
+  require takes_room_at_spec(nodes[chosen[at]], share, hold, time)
+  claim chosen.count(index => takes_room_at_spec(nodes[index], share, hold, time)) >= 1
 }
 
 proof fn ready_is_large(nodes: [Node], share: Resources, time: Moment) {
   claim count_ready(nodes, true, share, time) <= count_large(nodes, true, share)
 }
 
-// A choice has at most the harmless machines, so it takes the rest from the first blocked job.
+// Only so many machines cost nothing, so a choice takes the rest from the first blocked job.
 proof fn fewest_lost(nodes: [Node], chosen: [Size], hold: Hold, made: Reservation) {
   require are_distinct(chosen)
-  require every index in chosen { index < nodes.size and is_allowed(nodes[index], hold, made) }
-  claim chosen.size <= nodes.count(node => is_allowed(node, hold, made))
-  claim chosen.count(index => is_lost(nodes[index], made.need.share, hold, made.start))
-    >= chosen.size - nodes.count(node => is_harmless(node, hold, made))
+  require every index in chosen {
+    index < nodes.size and costs_at_most_a_spare(nodes[index], hold, made)
+  }
 
-  spec allowed = nodes.map(node => is_allowed(node, hold, made))
-  count_chosen(allowed, chosen)
-  spec harmless = nodes.map(node => is_harmless(node, hold, made))
-  count_chosen(harmless, chosen)
+  claim chosen.size <= nodes.count(node => costs_at_most_a_spare(node, hold, made))
+  claim chosen.count(index => takes_room_at_spec(nodes[index], made.need.share, hold, made.start))
+    >= chosen.size - nodes.count(node => costs_nothing_spec(node, hold, made))
+
+  spec usable = nodes.map(node => costs_at_most_a_spare(node, hold, made))
+  count_chosen(usable, chosen)
+  spec gaps = nodes.map(node => costs_nothing_spec(node, hold, made))
+  count_chosen(gaps, chosen)
 }
 
 // No more of the chosen flags are set than of them all.
@@ -94,7 +98,7 @@ proof fn count_chosen(flags: [Bool], chosen: [Size]) {
   }
 }
 
-// A start that takes only what the first blocked job won't miss or can spare leaves it as it was.
+// A start that costs the first blocked job nothing, or only spares, leaves it as it was.
 proof fn delays_nothing(
   before: [Node],
   after: [Node],
@@ -103,12 +107,13 @@ proof fn delays_nothing(
   made: Reservation,
   now: Moment,
 ) {
-  spec lost = chosen.count(index => is_lost(before[index], made.need.share, hold, made.start))
+  spec lost =
+    chosen.count(index => takes_room_at_spec(before[index], made.need.share, hold, made.start))
   spec ready = count_ready(before, true, made.need.share, made.start)
 
   require are_distinct(chosen) and is_held(before, after, chosen, hold)
   require every index in chosen {
-    index < before.size and is_allowed(before[index], hold, made)
+    index < before.size and costs_at_most_a_spare(before[index], hold, made)
   }
 
   require is_earliest(before, made, now) and ready - lost >= made.need.machines - made.unresponsive
@@ -145,7 +150,7 @@ spec fn stays_ready(before: [Node], after: [Node], made: Reservation, time: Mome
   count_ready(after, false, share, time) == count_ready(before, false, share, time)
     and count_ready(after, true, share, time) <= count_ready(before, true, share, time)
     and if time >= made.start {
-      could_start(after, made, time)
+      can_start_with_fewest_back(after, made, time)
     } else {
       time < made.soonest
         or count_ready(after, true, share, time) == count_ready(before, true, share, time)
@@ -162,17 +167,19 @@ proof fn ready_at(
 ) {
   require are_distinct(chosen) and is_held(before, after, chosen, hold)
   require every index in chosen {
-    index < before.size and is_allowed(before[index], hold, made)
+    index < before.size and costs_at_most_a_spare(before[index], hold, made)
   }
 
-  require could_start(after, made, made.start)
+  require can_start_with_fewest_back(after, made, made.start)
   claim stays_ready(before, after, made, time)
 
   usable_after(before, after, chosen, hold, made.need.share, time)
   if time >= made.start {
     ready_stays(after, made.need.share, made.start, time)
   } else if time >= made.soonest {
-    prove every index in chosen { not is_lost(before[index], made.need.share, hold, time) }
+    prove every index in chosen {
+      not takes_room_at_spec(before[index], made.need.share, hold, time)
+    }
   }
 }
 
@@ -206,7 +213,7 @@ proof fn same_back(
   claim count_back(after, back, share, time) == count_back(before, back, share, time)
 }
 
-// The machines that lose their room are just those of the chosen that `is_lost` says do.
+// The machines that lose their room are just those of the chosen that `takes_room_at_spec` says do.
 proof fn usable_after(
   before: [Node],
   after: [Node],
@@ -219,7 +226,7 @@ proof fn usable_after(
   require every index in chosen { index < before.size and before[index].is_responsive }
   claim count_ready(after, true, share, time)
     == count_ready(before, true, share, time)
-      - chosen.count(index => is_lost(before[index], share, hold, time))
+      - chosen.count(index => takes_room_at_spec(before[index], share, hold, time))
   claim count_ready(after, false, share, time) == count_ready(before, false, share, time)
 
   if chosen.last() is some(last) {
@@ -238,7 +245,7 @@ proof fn usable_after(
 proof fn usable_after_one(before: Node, after: Node, hold: Hold, share: Resources, time: Moment) {
   require after.adds(before, hold)
   claim Int(after.fits_at(share, time))
-    == Int(before.fits_at(share, time)) - Int(is_lost(before, share, hold, time))
+    == Int(before.fits_at(share, time)) - Int(takes_room_at_spec(before, share, hold, time))
 }
 
 proof fn had_room(before: Node, after: Node, hold: Hold) {
