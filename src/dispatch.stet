@@ -9,10 +9,9 @@ import ./line {
 import ./node { Hold, Node, held_cores, held_memory }
 import ./promise {
   delays_no_first, hosts_ready, fixes_nothing, keeps_fixed, kept_if_nothing_is_taken, has_room,
-  host_of, in_service, is_first, is_in_line, keeps_promise, kept_in_turn, starts_no_later,
-  takes_nothing,
+  host_of, in_service, is_first, keeps_promise, kept_in_turn, starts_no_later, takes_nothing,
 }
-import ./reservation { count_usable, has_enough, is_put_back, keeps_start }
+import ./reservation { could_hold, count_usable, could_hold_spec, is_put_back, keeps_start }
 import ./resources { Need, Resources }
 import ./round { Round, is_held }
 import ./state { Assignment, Job, Machine, Part, Run, State }
@@ -54,7 +53,7 @@ fn start_jobs(edit state: State, line: [Waiting], now: Moment) -> Size? {
   spec loaded = round.nodes
 
   // The first job that the machines could hold either starts or is promised a start.
-  spec first = line.find_where(job => has_enough(loaded, job.need)) else line.size
+  spec first = line.find_where(job => could_hold_spec(loaded, job.need)) else line.size
   for at, Waiting { id, need, .. } in line {
     // The round's nodes and the stored rows stay in step.
     invariant identical(state.machines, old state.machines)
@@ -70,9 +69,9 @@ fn start_jobs(edit state: State, line: [Waiting], now: Moment) -> Size? {
     invariant fixes_nothing(old state, state)
     invariant (first_blocked is none) == (round.reservation is none)
     invariant if first_blocked is some(index) {
-      index < at and is_in_line(state, line[index].id)
+      index < at and state.could_hold(line[index].id)
     } else {
-      every i in 0..at { not is_in_line(state, line[i].id) }
+      every i in 0..at { not state.could_hold(line[i].id) }
     }
 
     invariant if at <= first {
@@ -83,7 +82,7 @@ fn start_jobs(edit state: State, line: [Waiting], now: Moment) -> Size? {
     }
 
     spec nodes = round.nodes
-    proof same_sizes(nodes, in_service(state), need.share)
+    proof same_sizes(nodes, state, need.share)
     if round.try_start(need) is some(chosen) {
       spec before = state
       names = chosen.map(index => round.nodes[index].name)
@@ -152,15 +151,13 @@ pub fn delays_first(before: State, after: State, now: Moment) -> Bool {
   (nodes, line) = (nodes_in_service(before), waiting_line(before))
   prove every id: Text {
     if before.is_valid() and is_first(before, id) {
-      line.find_where(job => has_enough(nodes, job.need)) is some(at) and line[at].id == id
+      line.find_where(job => could_hold_spec(nodes, job.need)) is some(at) and line[at].id == id
     }
   } by {
     first_is_found(before, nodes, line, id)
   }
 
-  first = line.find_where(job => {
-    nodes.count(node => node.capacity.covers(job.need.share)) >= job.need.machines
-  }) else return false
+  first = line.find_where(job => could_hold(nodes, job.need)) else return false
 
   edited = nodes_in_service(after)
   proof start_is_kept(before, after, nodes, edited, line[first].need, now)
@@ -169,12 +166,15 @@ pub fn delays_first(before: State, after: State, now: Moment) -> Bool {
 
 pub fn nodes_in_service(state: State) -> List<Node> {
   claim mirrors(result, state)
+  claim every need: Need {
+    could_hold_spec(result, need) == (state.machines_for(need.share) >= need.machines)
+  } by {
+    same_sizes(result, state, need.share)
+  }
 
   // Rule 8. A round holds machines only for a job that its nodes are enough for.
   claim every need: Need {
-    if has_enough(result, need) { needs_no_down_machine(state, need) }
-  } by {
-    same_sizes(result, in_service(state), need.share)
+    if could_hold_spec(result, need) { needs_no_down_machine(state, need) }
   }
 
   rows = state.machines.all().to_list().filter(((_, machine)) => machine.is_in_service())

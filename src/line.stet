@@ -1,8 +1,10 @@
 // The order of the line: first the fixed places, and then each user in turn, by their weights.
 part proofs/line
 
-import ./resources { Need, Resources }
-import ./state { everyone, Machine, State, Weight }
+import ./dispatch { nodes_in_service }
+import ./reservation { could_hold }
+import ./resources { Need }
+import ./state { everyone, State, Weight }
 
 pub data Waiting {
   id: Text,
@@ -108,19 +110,8 @@ pub fn upgrade_line(edit state: State) {
 
   if state.is_line_upgraded { return }
   state.is_line_upgraded = true
-  machines = state.machines.all().values().filter(machine => machine.is_in_service())
-  line = oldest_first(state)
-  first = line.find_where(job => {
-    machines.count(machine => machine.capacity.covers(job.need.share)) >= job.need.machines
-  })
-
-  prove every share: Resources {
-    state.machines_for(share) == machines.count(machine => machine.capacity.covers(share))
-  } by {
-    counts_machines(state, machines, share)
-  }
-
-  if first is some(at) {
+  (nodes, line) = (nodes_in_service(state), oldest_first(state))
+  if line.find_where(job => could_hold(nodes, job.need)) is some(at) {
     fix_places(edit state, line[..=at])
     prove state.could_hold(line[at].id) and state.fixed_places.row(line[at].id) is not none
   }

@@ -65,15 +65,9 @@ pub spec fn host_of(name: Text, machine: Machine) -> Host {
 // It's the first job in line that the machines in service could hold. `State.has_first_fixed` says
 // that there's no such job whose place isn't fixed.
 pub spec fn is_first(state: State, id: Text) -> Bool {
-  is_in_line(state, id) and state.fixed_places.row(id) is not none and every other: Text {
-    if state.is_fixed_ahead(other, id) { not is_in_line(state, other) }
+  state.could_hold(id) and state.fixed_places.row(id) is not none and every other: Text {
+    if state.is_fixed_ahead(other, id) { not state.could_hold(other) }
   }
-}
-
-pub spec fn is_in_line(state: State, id: Text) -> Bool {
-  state.jobs.row(id) is some(job)
-    and job.is_waiting()
-    and in_service(state).count(host => host.capacity.covers(job.need.share)) >= job.need.machines
 }
 
 // Whether the job could start at `time`, on the responsive machines and those that come `back`, if

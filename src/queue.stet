@@ -7,8 +7,8 @@ import ./dispatch { delays_first, dispatch, fixing_keeps_promise, only_starts }
 import ./line { counts_the_same, keeps_order, only_fixes, same_turns, upgrade_line }
 import ./liveness
 import ./promise {
-  delays_no_first, fixes_nothing, holds_no_more, in_service, is_first, is_in_line, keeps_promise,
-  kept_in_turn, kept_if_nothing_is_taken, takes_nothing,
+  delays_no_first, fixes_nothing, holds_no_more, in_service, is_first, keeps_promise, kept_in_turn,
+  kept_if_nothing_is_taken, takes_nothing,
 }
 import ./resources { Need, Seconds }
 import ./state { Assignment, everyone, Job, max_bytes_per_user, Outcome, State, Weight }

@@ -20,12 +20,19 @@ pub fn Reservation.can_use(self, node: Node) -> Bool {
   (node.is_responsive or @unresponsive > 0) and node.free_at(@start).fits(@need.share)
 }
 
-// Returns none if the job wouldn't fit even on idle machines.
+// Whether the job would fit on these machines if they were idle, and all responsive.
+pub fn could_hold(nodes: [Node], need: Need) -> Bool {
+  claim result == could_hold_spec(nodes, need)
+
+  nodes.count(node => node.capacity.covers(need.share)) >= need.machines
+}
+
+// Returns none if the machines couldn't hold the job.
 //
 // Its start relies on as few unresponsive machines as it can. If it relied on more, a dead machine
 // would look idle, and the job would wait for it while later jobs kept the live ones busy.
 pub fn reserve(nodes: [Node], need: Need, now: Moment) -> Reservation? {
-  claim (result is not none) == has_enough(nodes, need)
+  claim (result is not none) == could_hold_spec(nodes, need)
   claim if result is some(made) { made.need == need and is_earliest(nodes, made, now) }
 
   responsive_times = openings(nodes, true, need.share, now)
@@ -125,7 +132,7 @@ pub spec fn count_large(nodes: [Node], is_responsive: Bool, share: Resources) ->
   nodes.count(node => node.is_responsive == is_responsive and node.capacity.covers(share))
 }
 
-pub spec fn has_enough(nodes: [Node], need: Need) -> Bool {
+pub spec fn could_hold_spec(nodes: [Node], need: Need) -> Bool {
   nodes.count(node => node.capacity.covers(need.share)) >= need.machines
 }
 

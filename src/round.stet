@@ -8,7 +8,7 @@ import ./backfill {
 import ./node { Hold, Node }
 import ./reservation {
   Reservation, can_start_with_fewest_back, count_back, count_large, count_ready, count_usable,
-  has_enough, is_earliest, keeps_start, reserve, shortfall, usable_adds_up,
+  could_hold, could_hold_spec, is_earliest, keeps_start, reserve, shortfall, usable_adds_up,
 }
 import ./resources { Need, Resources }
 
@@ -54,7 +54,7 @@ const max_refused = 100
 // that's no smaller than one that has to wait, which is most of a long line.
 pub fn Round.try_start(edit self, need: Need) -> List<Size>? {
   claim @now == old @now
-  claim if result is not none { has_enough(old @nodes, need) }
+  claim if result is not none { could_hold_spec(old @nodes, need) }
   claim if result is some(chosen) {
     is_gang(old @nodes, chosen, need) and is_held(old @nodes, @nodes, chosen, hold_for(need, @now))
   } else {
@@ -62,7 +62,7 @@ pub fn Round.try_start(edit self, need: Need) -> List<Size>? {
   }
 
   // The first job that's blocked is promised its earliest start, and no later job changes that.
-  claim if result is none and old @reservation is none and has_enough(old @nodes, need) {
+  claim if result is none and old @reservation is none and could_hold_spec(old @nodes, need) {
     @promises(old @nodes, need)
   } else {
     @reservation == old @reservation
@@ -126,7 +126,7 @@ pub fn Round.decide(edit self, need: Need) -> Decision {
   // A blocked job goes without that promise only if one ahead of it has it, or if it could never
   // fit.
   claim if result is :no_room { old @reservation is not none }
-  claim (result is :too_few_machines) == not has_enough(old @nodes, need)
+  claim (result is :too_few_machines) == not could_hold_spec(old @nodes, need)
 
   // A job that has room starts, unless every choice of machines would delay the first blocked job.
   claim (result is :start(_) | :would_delay_first)
@@ -180,10 +180,7 @@ pub fn Round.decide(edit self, need: Need) -> Decision {
 
 // Decides about a job that has no room now.
 fn Round.block(edit self, need: Need) -> Decision {
-  if @nodes.count(node => node.capacity.covers(need.share)) < need.machines {
-    return :too_few_machines
-  }
-
+  if not could_hold(@nodes, need) { return :too_few_machines }
   if @reservation is not none { return :no_room }
   made = reserve(@nodes, need, @now) else panic("there are enough machines")
   @reservation = made

@@ -61,7 +61,7 @@ proof fn promise_is_saved(
   require mirrors(loaded, before) and mirrors(round.nodes, after)
   require has_each_job(line, before) and is_in_order(line, before) and fixes_nothing(before, after)
   require identical(after.machines, before.machines)
-  require first == (line.find_where(job => has_enough(loaded, job.need)) else line.size)
+  require first == (line.find_where(job => could_hold_spec(loaded, job.need)) else line.size)
   require if first < line.size {
     after.jobs.row(line[first].id)?.is_waiting() == false
       or round.promises(loaded, line[first].need)
@@ -90,12 +90,13 @@ proof fn promise_is_saved(
 proof fn first_is_found(state: State, nodes: [Node], line: [Waiting], id: Text) {
   require mirrors(nodes, state) and state.is_valid() and is_first(state, id)
   require has_each_job(line, state) and is_in_order(line, state)
-  claim line.find_where(job => has_enough(nodes, job.need)) is some(first) and line[first].id == id
+  claim line.find_where(job => could_hold_spec(nodes, job.need)) is some(first)
+    and line[first].id == id
 
   prove every i in 0..line.size {
-    has_enough(nodes, line[i].need) == is_in_line(state, line[i].id)
+    could_hold_spec(nodes, line[i].need) == state.could_hold(line[i].id)
   } by {
-    same_sizes(nodes, in_service(state), line[i].need.share)
+    same_sizes(nodes, state, line[i].need.share)
   }
 }
 
@@ -124,10 +125,13 @@ proof fn start_is_kept(
   }
 }
 
-proof fn same_sizes(nodes: [Node], hosts: [promise.Host], share: Resources) {
-  require nodes.size == hosts.size and every i in 0..nodes.size { is_host(nodes[i], hosts[i]) }
-  claim nodes.count(node => node.capacity.covers(share))
-    == hosts.count(host => host.capacity.covers(share))
+// The nodes could hold just the jobs that `State.could_hold` says of the rows.
+proof fn same_sizes(nodes: [Node], state: State, share: Resources) {
+  require mirrors(nodes, state)
+  claim nodes.count(node => node.capacity.covers(share)) == state.machines_for(share)
+
+  prove nodes.count(node => node.capacity.covers(share))
+    == in_service(state).count(host => host.capacity.covers(share))
 }
 
 proof fn same_room(nodes: [Node], state: State, back: [Text], share: Resources, time: Moment) {

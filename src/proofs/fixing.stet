@@ -15,9 +15,9 @@ spec fn has_started_jobs(
     and counts_the_same(before, after)
     and fixes_nothing(before, after)
     and if first_blocked is some(at) {
-      at < line.size and is_in_line(after, line[at].id)
+      at < line.size and after.could_hold(line[at].id)
     } else {
-      every i in 0..line.size { not is_in_line(after, line[i].id) }
+      every i in 0..line.size { not after.could_hold(line[i].id) }
     }
 }
 
@@ -72,14 +72,8 @@ proof fn first_is_fixed(
   claim if before.is_valid() { after.has_first_fixed() }
 
   if before.is_valid() {
-    prove every id: Text { after.could_hold(id) == is_in_line(started, id) } by {
-      if after.jobs.row(id) is some(job) { same_machines_for(after, job.need.share) }
-    }
+    prove every id: Text { after.could_hold(id) == started.could_hold(id) }
   }
-}
-
-proof fn same_machines_for(state: State, share: Resources) {
-  claim state.machines_for(share) == in_service(state).count(host => host.capacity.covers(share))
 }
 
 proof fn order_is_kept(

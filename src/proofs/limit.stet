@@ -45,7 +45,7 @@ proof fn limit_disturbs_nothing(before: State, after: State, id: Str, limit: Sec
   }
 
   if before.is_valid() {
-    prove every other: Text { is_in_line(after, other) == is_in_line(before, other) }
+    prove every other: Text { after.could_hold(other) == before.could_hold(other) }
     same_turns(before, after)
   }
 }

@@ -207,9 +207,3 @@ pub spec fn has_own_in_order(front: [Waiting], state: State) -> Bool {
     }
   }
 }
-
-proof fn counts_machines(state: State, machines: [Machine], share: Resources) {
-  require machines
-    == state.machines.entries().map(row => row.1).filter(machine => machine.is_in_service())
-  claim state.machines_for(share) == machines.count(machine => machine.capacity.covers(share))
-}
