@@ -234,7 +234,7 @@ others, so that it counts as the newest.
 - That a limit is refused only when it has to be, that one which has run out is refused, and that no
   other job is disturbed. The same random events include new limits. That a job shows its stored limit
   is tested through the routes.
-- That the first blocked job of older data stays first (src/line.tests).
+- That the first blocked job of older data stays first (src/older_data.tests).
 - Which outcome a job gets, that its agents are told its other machines, and that a list of jobs
   leaves none out.
 - The expected starts, by playing the queue forward (src/outlook.tests).

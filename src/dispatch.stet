@@ -3,8 +3,7 @@ part proofs/dispatch, proofs/fixing, proofs/mirror
 
 import ./line {
   Waiting, counts_the_same, fix_places, fixes, has_each_job, has_own_in_order, is_in_order,
-  keeps_order, one_is_ahead, only_fixes, own_jobs_stay_in_order, same_turns, upgrade_line,
-  waiting_line,
+  keeps_order, line_to_act_on, one_is_ahead, only_fixes, own_jobs_stay_in_order, same_turns,
 }
 import ./node { Hold, Node, held_cores, held_memory }
 import ./promise {
@@ -30,17 +29,16 @@ pub fn dispatch(edit state: State, now: Moment) {
     }
   }
 
-  upgrade_line(edit state)
-  spec upgraded = state
-  line = waiting_line(state)
+  line = line_to_act_on(edit state)
+  spec lined_up = state
   first_blocked = start_jobs(edit state, line, now)
   spec started = state
-  proof front_has_own_in_order(upgraded, started, line, first_blocked, now)
+  proof front_has_own_in_order(lined_up, started, line, first_blocked, now)
   if first_blocked is some(at) { fix_places(edit state, line[..=at]) }
 
-  proof first_is_fixed(upgraded, started, state, line, first_blocked, now)
-  proof order_is_kept(upgraded, started, state, line, first_blocked, now)
-  proof promise_is_kept(old state, upgraded, started, state, now)
+  proof first_is_fixed(lined_up, started, state, line, first_blocked, now)
+  proof order_is_kept(lined_up, started, state, line, first_blocked, now)
+  proof promise_is_kept(old state, lined_up, started, state, now)
 }
 
 // Returns where the first blocked job is in the line, if there is one.
@@ -144,11 +142,12 @@ spec fn is_start(was: Job, job: Job, now: Moment) -> Bool {
 }
 
 // Whether an edit to running jobs' shares puts back the first blocked job's earliest start.
-pub fn delays_first(before: State, after: State, now: Moment) -> Bool {
+pub fn delays_first(before: State, after: State, line: [Waiting], now: Moment) -> Bool {
+  proved require has_each_job(line, before) and is_in_order(line, before)
   proved require identical(after.machines, before.machines)
   claim if before.is_valid() and not result { delays_no_first(before, after, now) }
 
-  (nodes, line) = (nodes_in_service(before), waiting_line(before))
+  nodes = nodes_in_service(before)
   prove every id: Text {
     if before.is_valid() and is_first(before, id) {
       line.find_where(job => could_hold_spec(nodes, job.need)) is some(at) and line[at].id == id

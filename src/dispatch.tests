@@ -1,6 +1,7 @@
 // Checks rules 3, 4 and 8 to 13 in NOTES.md after each of many random events, with a slow model
 // that reads the stored rows, and tries every second at which a task ends, and every set of
 // machines.
+import ./line { line_to_show }
 import ./order_model { line_between }
 import ./play { Ask, Event, Extra, Few, Limit, Play, Which, opening, outage }
 import ./resources { Resources }
@@ -167,13 +168,13 @@ fn expect_jobs_go_on(before: Play, after: Play) {
     expect job == Job { ..was, run: was.run else job?.run }
   }
 
-  still_waiting = waiting_line(before.state).filter(job => after.state.is_waiting(job.id))
-  expect waiting_line(after.state).map(job => job.id) == still_waiting.map(job => job.id)
+  still_waiting = line_to_show(before.state).filter(job => after.state.is_waiting(job.id))
+  expect line_to_show(after.state).map(job => job.id) == still_waiting.map(job => job.id)
 }
 
 // The line is the model's, and just the places up to the first blocked job's have been fixed.
 fn expect_fair_order(before: Play, after: Play) {
-  line = waiting_line(after.state)
+  line = line_to_show(after.state)
   met = line_between(before.state, after.state).filter(place => after.state.is_waiting(place.id))
   expect line.map(job => (job.id, job.backlog)) == met.map(place => (place.id, place.backlog))
 
@@ -189,7 +190,7 @@ fn expect_fair_order(before: Play, after: Play) {
 
 // Rules 3, 10 and 11, which say nothing of backlogs, weights or fixed places.
 fn expect_nobody_overtaken(before: Play, after: Play) {
-  (was, line) = (waiting_line(before.state).map(job => job.id), waiting_line(after.state))
+  (was, line) = (line_to_show(before.state).map(job => job.id), line_to_show(after.state))
   (first, jobs) = (blocked_jobs(before).first()?.id, before.state.jobs.all().to_list())
   for index, job in line {
     expect line[..index].all(ahead => ahead.owner != job.owner or ahead.id < job.id)

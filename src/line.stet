@@ -1,8 +1,7 @@
 // The order of the line: first the fixed places, and then each user in turn, by their weights.
 part proofs/line
 
-import ./dispatch { nodes_in_service }
-import ./reservation { could_hold }
+import ./older_data { upgrade_line }
 import ./resources { Need }
 import ./state { everyone, State, Weight }
 
@@ -19,8 +18,23 @@ pub data Waiting {
 // since two such fractions that differ at all differ by more than that.
 pub fn turn_of(backlog: Int, weight: Weight) -> Int { backlog * 10_000 / weight }
 
-// The waiting jobs, from the first place to the last.
-pub fn waiting_line(state: State) -> List<Waiting> {
+// The waiting jobs, from the first place to the last, for a change that goes by that order. Older
+// data has the right order only once it's been upgraded.
+pub fn line_to_act_on(edit state: State) -> List<Waiting> {
+  upgrade_line(edit state)
+  waiting_line(state)
+}
+
+// The same, for a read, which can save nothing.
+pub fn line_to_show(state: State) -> List<Waiting> {
+  if state.is_line_upgraded { return waiting_line(state) }
+  var unsaved = copy state
+
+  // allow(lost-edit): the first change that can be saved upgrades the stored data.
+  line_to_act_on(edit unsaved)
+}
+
+fn waiting_line(state: State) -> List<Waiting> {
   claim has_each_job(result, state) and is_in_order(result, state)
 
   var line = oldest_first(state)
@@ -36,7 +50,7 @@ fn Waiting.standing(self) -> (Int, Int) {
   if @fixed_place is some(place) { (0, place) } else { (1, turn_of(@backlog, @weight)) }
 }
 
-fn oldest_first(state: State) -> List<Waiting> {
+pub fn oldest_first(state: State) -> List<Waiting> {
   claim has_each_job(result, state) and is_oldest_first(result)
 
   var line = List<Waiting>(), totals = Map<Text, Int>()
@@ -93,26 +107,5 @@ pub fn fix_places(edit state: State, front: [Waiting]) {
     if not state.fixed_places.has(job.id) and state.is_waiting(job.id) {
       state.fixed_places.put(job.id, last + 1 + at)
     }
-  }
-}
-
-// In an older build's data the oldest job came first, and no place was fixed. This fixes them up to
-// the job that was first blocked, so that it stays first. The server does that as it starts, but on
-// a full disk it's left to the first round that can be saved.
-pub fn upgrade_line(edit state: State) {
-  claim only_fixes(old state, state) and state.is_line_upgraded
-  claim if (old state).is_line_upgraded { identical(state, old state) }
-  claim if (old state).is_valid() { state.is_valid() }
-  claim if (old state).is_valid()
-      and ((old state).has_first_fixed() or not (old state).is_line_upgraded) {
-    state.has_first_fixed()
-  }
-
-  if state.is_line_upgraded { return }
-  state.is_line_upgraded = true
-  (nodes, line) = (nodes_in_service(state), oldest_first(state))
-  if line.find_where(job => could_hold(nodes, job.need)) is some(at) {
-    fix_places(edit state, line[..=at])
-    prove state.could_hold(line[at].id) and state.fixed_places.row(line[at].id) is not none
   }
 }

@@ -14,7 +14,8 @@ import server/http
 import server/jobs as timers
 import server/rules
 import ./dispatch { dispatch, fixing_keeps_promise, only_starts }
-import ./line { keeps_order, upgrade_line }
+import ./line { keeps_order }
+import ./older_data { upgrade_line }
 import ./promise { keeps_promise, takes_nothing }
 import ./queue { only_frees }
 import ./resources { Resources }

@@ -2,7 +2,7 @@
 import json { Json }
 import ./dispatch { nodes_in_service }
 import ./forecast { Held, expected_starts }
-import ./line { upgrade_line, waiting_line }
+import ./line { line_to_show }
 import ./node { Node }
 import ./reservation { Reservation }
 import ./round { Decision, Round }
@@ -34,15 +34,9 @@ pub Outlook is Json { writes_null = true }
 pub fn outlooks(state: State, ids: [Text], now: Moment) -> Map<Text, Outlook> {
   wanted = Set.of(ids.filter(id => state.is_waiting(id)))
   if wanted.is_empty() { return Map() }
-  if state.is_line_upgraded { return outlooks_of(state, wanted, now) }
 
-  // A full disk has kept the upgrade from being saved.
-  outlooks_of(upgraded(copy state), wanted, now)
-}
-
-fn outlooks_of(state: State, wanted: Set<Text>, now: Moment) -> Map<Text, Outlook> {
   var found = Map<Text, Outlook>()
-  (nodes, line) = (nodes_in_service(state), waiting_line(state))
+  (nodes, line) = (nodes_in_service(state), line_to_show(state))
   starts = expected_starts(nodes, line, held_shares(state), now)
   var round = Round(nodes, now), decisions = List<Decision>()
   for job in line { decisions.push(round.decide(job.need)) }
@@ -76,11 +70,6 @@ fn held_shares(state: State) -> List<Held> {
     cores: assignment.share.cores,
     until: assignment.stop_at,
   })
-}
-
-fn upgraded(take state: State) -> State {
-  upgrade_line(edit state)
-  state
 }
 
 fn reason_for(decision: Decision, now: Moment) -> Reason {

@@ -4,7 +4,7 @@ part proofs/limit, proofs/queue
 
 import error
 import ./dispatch { delays_first, dispatch, fixing_keeps_promise, only_starts }
-import ./line { counts_the_same, keeps_order, only_fixes, same_turns, upgrade_line }
+import ./line { counts_the_same, keeps_order, line_to_act_on, only_fixes, same_turns }
 import ./liveness
 import ./promise {
   delays_no_first, fixes_nothing, holds_no_more, in_service, is_first, keeps_promise, kept_in_turn,
@@ -125,13 +125,12 @@ pub fn set_limit(edit state: State, id: Str, limit: Seconds, now: Moment) {
     )
   }
 
-  // Older data has the right job first only once it's been upgraded.
-  upgrade_line(edit state)
-  upgraded = copy state
+  line = line_to_act_on(edit state)
+  lined_up = copy state
   save_limit(edit state, id, limit)
 
   // Rule 3. The store discards the edits of a change that fails.
-  if delays_first(upgraded, state, now) {
+  if delays_first(lined_up, state, line, now) {
     fail error.conflict(
       "Running to that limit would delay the job that's first in line.",
       code: "would_delay_first",
@@ -139,9 +138,9 @@ pub fn set_limit(edit state: State, id: Str, limit: Seconds, now: Moment) {
   }
 
   spec edited = state
-  proof limit_disturbs_nothing(upgraded, edited, id, limit, now)
+  proof limit_disturbs_nothing(lined_up, edited, id, limit, now)
   dispatch(edit state, now)
-  proof limit_keeps_line(old state, upgraded, edited, state, id, limit, now)
+  proof limit_keeps_line(old state, lined_up, edited, state, id, limit, now)
 }
 
 fn save_limit(edit state: State, id: Str, limit: Seconds) {

@@ -156,7 +156,7 @@ pub type State {
 
   pub up_since: Moment? = none,  // when the server last started, or earlier if the clock went back
   pub polled_round_at: Moment? = none,  // when a poll last ran the scheduler
-  pub is_line_upgraded: Bool = false,  // Older builds had no fixed places. See `upgrade_line`.
+  pub is_line_upgraded: Bool = false,  // Older builds had no fixed places. See older_data.stet.
 }
 
 pub State is store.Tables

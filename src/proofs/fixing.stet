@@ -114,14 +114,14 @@ proof fn order_is_kept(
 
 proof fn promise_is_kept(
   before: State,
-  upgraded: State,
+  lined_up: State,
   started: State,
   after: State,
   now: Moment,
 ) {
-  require only_fixes(before, upgraded) and only_fixes(started, after)
+  require only_fixes(before, lined_up) and only_fixes(started, after)
   require if before.is_valid() {
-    only_starts(upgraded, started, now) and keeps_promise(upgraded, started, now)
+    only_starts(lined_up, started, now) and keeps_promise(lined_up, started, now)
   }
 
   claim if before.is_valid() { only_starts(before, after, now) }
@@ -129,15 +129,15 @@ proof fn promise_is_kept(
     if before.is_valid() and takes_nothing(earlier, before) { keeps_promise(earlier, after, now) }
   }
 
-  fixing_keeps_promise(before, upgraded, now)
+  fixing_keeps_promise(before, lined_up, now)
   fixing_keeps_promise(started, after, now)
   prove every earlier: State {
     if before.is_valid() and takes_nothing(earlier, before) { keeps_promise(earlier, after, now) }
   } by {
     // The promise is carried through the caller's edit, and then through each step of the round.
     kept_if_nothing_is_taken(earlier, before, now)
-    kept_in_turn(earlier, before, upgraded, now)
-    kept_in_turn(earlier, upgraded, started, now)
+    kept_in_turn(earlier, before, lined_up, now)
+    kept_in_turn(earlier, lined_up, started, now)
     kept_in_turn(earlier, started, after, now)
   }
 }

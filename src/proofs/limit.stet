@@ -50,20 +50,20 @@ proof fn limit_disturbs_nothing(before: State, after: State, id: Str, limit: Sec
   }
 }
 
-// Joins the steps of `set_limit`: the upgrade, the edit and the round.
+// Joins the steps of `set_limit`: reading the line, the edit and the round.
 proof fn limit_keeps_line(
   before: State,
-  upgraded: State,
+  lined_up: State,
   edited: State,
   after: State,
   id: Str,
   limit: Seconds,
   now: Moment,
 ) {
-  require only_fixes(before, upgraded)
+  require only_fixes(before, lined_up)
   require if before.is_valid() {
-    only_sets_limit(upgraded, edited, id, limit)
-      and keeps_promise(upgraded, edited, now)
+    only_sets_limit(lined_up, edited, id, limit)
+      and keeps_promise(lined_up, edited, now)
       and only_starts(edited, after, now)
       and keeps_promise(edited, after, now)
   }
@@ -71,8 +71,8 @@ proof fn limit_keeps_line(
   claim if before.is_valid() { keeps_promise(before, after, now) }
 
   if before.is_valid() {
-    fixing_keeps_promise(before, upgraded, now)
-    kept_in_turn(before, upgraded, edited, now)  // through the edit
+    fixing_keeps_promise(before, lined_up, now)
+    kept_in_turn(before, lined_up, edited, now)  // through the edit
     kept_in_turn(before, edited, after, now)     // and through the round
   }
 }
