@@ -151,7 +151,7 @@ The numbers are those of the rules in NOTES.md. Every rule on who may see or do 
 sign-in, and each route to pass on the real caller. Those two are only tested.
 
 **Proved of the stored data,** for every route and timer, including any that's added later
-(`State.rules` in src/state.stet):
+(src/stored_rules.stet):
 - No machine is assigned more cores or memory than it has (1).
 - A job starts on exactly as many machines as it asked for, with the share that it asked for on each,
   planned for its full limit. It gets nothing more later, except time from a new limit (2).

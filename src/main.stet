@@ -5,8 +5,8 @@
 //   for whether a machine's agent is alive.
 // - After each edit, dispatch runs the scheduler, which is round, backfill, reservation and node.
 // - For reads, forecast and outlook play the same scheduler forward.
-// - stored_facts and promise define what's proved of the stored data, and proofs/ has the other
-//   terms and the lemmas.
+// - stored_rules says what's checked and proved of every change, in the terms of stored_facts and
+//   promise. proofs/ has the other terms, and the lemmas.
 
 import cores
 import settings

@@ -1,4 +1,4 @@
-// These tests break each rule in `State.rules` on purpose, which the routes never do.
+// These tests break each rule in stored_rules.stet on purpose, which the routes never do.
 import ./samples { at, job_of, need, share }
 
 // Ann's job "a" has 3 cores of m1's 4, and her job "b" is waiting for 2 cores on each machine.

@@ -98,7 +98,7 @@ pub spec fn State.has_true_stop_times(self) -> Bool {
   }
 }
 
-// What's true of the stored data between changes. The proofs of `State.rules` start from this.
+// What's true of the stored data between changes. The proofs in stored_rules.stet start from this.
 pub spec fn State.is_valid(self) -> Bool {
   every name: Text {
     every id: Text {

@@ -155,7 +155,8 @@ test "each agent's route keeps machines apart" {
   ])
 }
 
-// This fails if a generated request breaks a rule in state.stet, causes a panic or gets a 500.
+// This fails if a generated request breaks a rule in stored_rules.stet, causes a panic or gets
+// a 500.
 test "no sequence of requests breaks a rule" (seed: request_search.Seed) {
   request_search.run(with_server, seed, set_up_user_and_agent)
 }
