@@ -1,10 +1,19 @@
 # Batch queue with backfill
 
-An HTTP batch queue. Users take turns in one line. When the first job doesn't fit, the queue works
-out its earliest start and holds machines for it. Jobs behind it fill the idle capacity, but only if
-running to their full limits wouldn't delay it.
+This is an HTTP service for a company whose people share a set of machines, and run both quick scripts
+and large jobs that need several machines at once. A user submits a command with the cores, memory and
+time that it needs, and is told when it should start and why it has to wait. An administrator makes
+the accounts and registers the machines. On each machine an *agent*, which you supply, polls for its
+jobs, runs them and reports how they ended.
+
+Users take turns in one line. The first job in it that can't start yet, but that the machines could
+hold, is the *first blocked job*. The queue works out its earliest start and holds machines for it, so
+small jobs can't keep a large one waiting. Jobs behind it fill the idle capacity, but only if running
+to their full limits wouldn't delay it. That's called *backfill*.
 
 ## Running it
+
+Build the server, which takes a few minutes, and start it with its first administrator:
 
     stet build
     ADMIN_NAME=root ADMIN_PASSWORD='a long password' tmp/main
@@ -14,7 +23,7 @@ It listens on `HOST` and `PORT` (127.0.0.1:8080), and keeps its data in the fold
 won't start unless that's a whole number from 1 to 86,400. Allow it 512 MB of memory for a full queue,
 and more for the jobs that have ended, since it refuses writes with 507 when memory is short.
 
-In another shell, log in, register a machine, and play its agent:
+In another shell, log in, register a machine, and play its agent with `curl`:
 
     api() { curl -s "127.0.0.1:8080$2" -H "Authorization: Bearer $1" ${3:+--json "$3"}; echo; }
     field() { sed "s/.*\"$1\":\"\([^\"]*\)\".*/\1/"; }
@@ -23,15 +32,24 @@ In another shell, log in, register a machine, and play its agent:
     KEY=$(api $ROOT /machines '{"name":"m1","cores":8,"memory_mb":32000}' | field key)
     api $KEY /agent/poll '{}'
 
+Within two minutes, submit three jobs. `build` takes half of the machine, `train` has to wait for all
+of it, and `lint` is short enough to fill the gap:
+
     job() { api $ROOT /jobs "{\"command\":\"$1\",\"cores\":$2,\"memory_mb\":1000,\"limit_seconds\":$3}" | field id; }
     BUILD=$(job build 4 3600)
-    TRAIN=$(job train 8 7200)   # This waits for the whole machine.
-    LINT=$(job lint 2 300)      # This fits in the gap.
-    api $ROOT /jobs/$TRAIN      # Its outlook says "first_in_line", and a start in an hour.
+    TRAIN=$(job train 8 7200)
+    LINT=$(job lint 2 300)
+    api $ROOT /jobs/$TRAIN
 
-    api $KEY /agent/poll '{}'   # build and lint
+The reply says that `train` is `first_in_line`, and is expected to start in an hour. The agent's next
+poll lists `build` and `lint`. Once it has reported those, the poll after that lists `train`:
+
+    api $KEY /agent/poll '{}'
     for id in $BUILD $LINT; do api $KEY /agent/jobs/$id/report '{"exit_code":0}'; done
-    api $KEY /agent/poll '{}'   # train
+    api $KEY /agent/poll '{}'
+
+Nobody can sign up by themselves, since a job runs a command on the company's machines. Add each user
+with `POST /users`.
 
 **When an administrator leaves,** a later one can remove them. If there isn't one yet:
 
@@ -45,6 +63,25 @@ In another shell, log in, register a machine, and play its agent:
 
 Removing yourself or a later administrator gets 403, as does setting any administrator's password.
 
+## Limits
+
+- There may be 1,000 machines, each with up to 4,096 cores and 1,000,000,000 MB.
+- A command may have 4,096 bytes, and a time limit may be 90 days.
+- A job that the registered machines could never hold is refused with 422.
+- A user may have 2,000 jobs that haven't ended, and the whole queue 10,000. Each job counts once for
+  every machine that it needs. Past that, a submission gets 409.
+- Jobs that can't start still count toward a full queue. So ten jobs that each need all 1,000 machines
+  fill it while one is draining, and then nobody can submit another.
+- A job is forgotten 90 days after it ends, or sooner if its owner's jobs would take over 50 MB.
+- On a very long line, an expected start can be days out, and the answer doesn't say so. Many readers
+  at once also make it slow. With 9,900 jobs, 100 readers usually waited 1.5 s, and at worst 12 s.
+
+`slow/full_queue.py tmp/main` fills the queue to these limits, in about ten minutes. On four cores, a
+write then took up to about 0.3 s, and reading expected starts up to about 0.7 s. A write that starts
+9,000 jobs takes about a second, or 6 s on a very busy server, and other writes wait for it. In the
+worst case, each job in a full line is smaller than all before it. The reports of a 1,000-machine job
+can then hold up other writes for about a minute.
+
 ## The order of the line
 
 A waiting job's *backlog* is the cores that its owner's older jobs hold or are waiting for. Each
@@ -55,6 +92,9 @@ first, and the line is reordered as jobs end.
 The exception is a *fixed* place. As soon as a job is the first blocked job, its place is fixed, along
 with those of any jobs ahead of it that lack machines in service. Fixed places come before all
 others, and last until the job starts or is canceled.
+
+A machine is *in service* unless it's draining or down. A job that can't do without one that's out of
+service holds nothing and stays in line, and later jobs pass it until enough machines are back.
 
 Say that there's one machine with 4 cores, and each job takes 2. Ann submits A1 to A5, and then Bo
 submits B1 and B2. A1 and A2 run, and the line is:
@@ -95,7 +135,9 @@ send an `Idempotency-Key` header. A list that has a `next` goes on at `?from=NEX
 | | `POST /agent/jobs/:id/report` | Takes `exit_code`, or `{}` if the agent stopped the job or never launched it |
 
 A job's `status` is `waiting`, `running`, `stopping` or `ended`. Its `outcome` is `succeeded`,
-`failed`, `timed_out`, `canceled` or `machine_removed`.
+`failed`, `timed_out`, `canceled` or `machine_removed`. A job that its agent stops before `stop_at`,
+unasked, shows `failed` and not `timed_out`. That can happen if the agent's clock is fast, or if it has
+missed a longer limit.
 
 **A time limit counts from assignment,** and the job is only launched at its agent's next poll. So
 allow for that wait in `limit_seconds`, or a very short job may time out without ever running.
@@ -119,7 +161,7 @@ words. The first blocked job also has `held_machines`, which are those that it c
 |-|-|
 | `first_in_line` | Is the first blocked job. Later jobs and longer limits can't push its start back, while agents answer and report on time |
 | `awaiting_stop` | Is that job, and only waits for agents to report jobs that are due to stop |
-| `machine_unresponsive` | Is that job, and needs a machine that isn't responding, but isn't down yet |
+| `machine_unresponsive` | Is that job, and needs a machine that's unresponsive, but isn't down yet |
 | `no_room` | Is behind that job, and doesn't fit now |
 | `would_delay_first` | Fits now, but would delay that job, or could if unresponsive machines come back |
 | `too_few_machines` | Wouldn't fit on the machines that aren't draining or down, even if they were idle |
@@ -140,10 +182,8 @@ enforces the limits: it kills the job at `stop_at` or on `stop`, and then report
 without one, or without reporting a job that it should have stopped. Until it's down, it may come
 back, as after a reboot. So no job passes the first blocked job, or gets more time, if that would
 delay it when all, some or none of the unresponsive machines return. After `DOWN_AFTER_SECONDS` of
-that, the machine is *down*, and out of service until it's responsive again. A job that can't do
-without it then holds nothing, and stays in line. Jobs that are already on it keep their shares. To
-give up on those, drain the machine and remove it. Setting the clock back can begin these two waits
-again, and adds about 5 seconds more at most.
+that, the machine is *down*, and out of service until it's responsive again. Jobs that are already on
+it keep their shares. To give up on those, drain the machine and remove it.
 
 ## How sure it is
 
@@ -250,12 +290,3 @@ others, so that it counts as the newest.
 - That each route and timer goes through when it lets 8,990 jobs start (14). Such a change may take
   60 s of CPU time (src/round_limits.stet), and a new route that runs a round has to ask for that.
 - The quotas, and surviving crashes and disk faults.
-
-`slow/full_queue.py tmp/main` fills the queue to its limits, in about ten minutes. There, on four cores,
-a write took up to about 0.3 s, and reading expected starts usually up to about 0.3 s, or 0.7 s when 40
-users shared one core. Each report runs a round, which usually takes 10 to 25 ms, since it skips any job
-that's no smaller than one that has to wait. If each job in a full line is smaller than all before it,
-none is skipped, and the reports of a 1,000-machine job can hold up other writes for about a minute.
-When 999 machines died at once with such a line, each was down within 0.7 s of its wait running out.
-A write that starts 9,000 jobs takes about a second, and other writes wait for it. It took 6 s with
-four busy programs for each core.
