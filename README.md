@@ -187,106 +187,47 @@ it keep their shares. To give up on those, drain the machine and remove it.
 
 ## How sure it is
 
-The numbers are those of the rules in NOTES.md. Every rule on who may see or do something trusts
-sign-in, and each route to pass on the real caller. Those two are only tested.
-
-**Proved of the stored data,** for every route and timer, including any that's added later
-(src/stored_rules.stet):
-- No machine is assigned more cores or memory than it has (1).
-- A job starts on exactly as many machines as it asked for, with the share that it asked for on each,
-  planned for its full limit. It gets nothing more later, except time from a new limit (2).
-- Until a job has an outcome, each share that it still has is due to stop at its start plus its
-  limit (13).
-- Only its owner or an administrator changes a job's limit, and not once it's stopping or has
-  ended (7).
+**These are proved of every route and timer,** including any that's added later (src/stored_rules.stet):
+- No machine is assigned more cores or memory than it has. One that's draining or down gets no new job.
+- A job starts at most once, on all of its machines together, with the cores and memory that it asked
+  for. It's kept until it has ended, and its outcome is final.
+- Until a job has an outcome, it's due to stop on every machine at its start plus its limit. It keeps
+  its share of a machine until that agent reports it, or the machine is removed.
 - The first blocked job stays first until it starts or is canceled, or machines enter or leave service.
-  No job that starts or gets more time puts back its earliest start, whichever of the unresponsive
-  machines in service come back (3). That includes the change in which a machine falls silent or
-  returns. A new limit is checked against those starts on every call. The real start can still be later:
-  - The earliest start supposes that agents report each job by its limit.
-  - A machine that it would have used may not come back.
-  - A job isn't protected until it's first, or while it lacks machines in service, as during a drain.
-    Jobs that start or get more time meanwhile can delay it.
-- The first blocked job's place is always fixed. A fixed place lasts as long as its job waits, and no
-  job moves ahead of it in line (3).
-- A user's own waiting jobs stand in the order submitted (11, with src/proofs/line.stet).
-- Only an administrator changes a weight.
-- A machine that's draining or down gets no new job, though those that it has may get more time (5).
-- A job keeps its share of a machine until that agent reports it, or the machine is removed. Its
-  `stop_at` comes forward only with a shorter limit, or once it has an outcome (5).
-- A down machine stays down until it's responsive again, and no longer.
-- A job is kept until it has ended, with the owner, command, machine count, cores and memory that it
-  was submitted with. It starts at most once, and its outcome is final (6 and 12).
-- Only its owner or an administrator cancels a job, and only its own agents say that it succeeded,
-  failed or timed out. Its one other outcome needs the removal of a machine that it's on, and only an
-  administrator manages machines (7).
+  No job that starts or gets more time puts back its earliest start, whichever unresponsive machines
+  come back. For a new limit, that holds because it's checked on every call.
+- No job moves ahead of a fixed place, and a user's own waiting jobs stand in the order submitted.
+- Only its owner or an administrator cancels a job or changes its limit, and only its own agents say
+  whether it succeeded. Only an administrator manages machines or changes a weight.
 
-These proofs start from an empty store, and show that each change leaves it in order
-(src/stored_facts.stet). Nothing checks that of data which an older build saved. They trust Stet's
-store, and say nothing of a change that's refused or panics, which saves nothing.
+The first blocked job can still start late, if an agent reports late or a machine doesn't come back.
+A job also isn't protected until it's first, or while it lacks machines in service, as during a drain.
 
-**Proved of one round of scheduling** (src/node.stet, src/reservation.stet and src/round.stet), for
-any machines and any line of jobs:
-- It promises the first blocked job the earliest time at which that could start on the machines that
-  it may rely on (NOTES.md says which). Whatever it starts later in the same round, that job can still
-  start as early, whichever unresponsive machines come back, even if every job runs to its limit (3).
-- A job that has room starts, unless every choice of machines would delay the first blocked job in
-  one of those events (4).
+**These are proved of the functions that do the work,** but using them correctly is only tested:
+- The line is in the order described above, and a round of scheduling doesn't reorder it.
+- In a round, a job that has room starts, unless every choice of machines could delay the first
+  blocked job. Machines are never held for a job that needs one that's down.
+- Draining a machine, or its going down or coming back, disturbs no running job.
+- A user who isn't an administrator finds only their own jobs, and someone else's seems not to exist.
+  Any user can still tell how busy the queue is.
+- A poll lists all of that machine's jobs and no others, with the share and `stop_at` that were assigned.
 
-**Proved of single functions:**
-- The scheduler is given just the machines in service, with their stored loads, and every waiting job
-  in the order described above, with the right backlogs, compared exactly (src/dispatch.stet and
-  src/line.stet).
-- A round leaves the jobs that still wait in the order that they had, whatever it starts or fixes,
-  once older data has been upgraded (src/dispatch.stet).
-- If a job's owner has no older job left, any newer job that's ahead of it has a fixed place
-  (src/proofs/line.stet). Rule 10 follows from these two, but that last step is only tested.
-- A round holds machines only for a job that can do without any that's down (8, src/dispatch.stet and
-  src/round.stet).
-- The timer marks as down just the machines whose stored wait has run out. Neither that nor a poll
-  disturbs a running job or reorders the line, though waiting jobs may start (9, src/queue.stet).
-- A limit that's accepted is the one that the job then has, and the jobs that still wait keep their
-  order, once older data has been upgraded (12, src/queue.stet).
-- Draining a machine leaves every running job as it was (5, src/queue.stet).
-- Making room for a user's new job forgets only their own jobs that have ended (6, src/queue.stet).
-- Looking up or listing jobs gives a user only their own, unless they're an administrator, and someone
-  else's job gets the very same refusal as one that doesn't exist (7, src/jobs.stet).
-- A poll lists all of that machine's jobs, and no others, with the cores, memory and `stop_at` that
-  were assigned. It says to stop any that has an outcome (1 and 7, src/agents.stet). That it says
-  `run` for the others, until their limits pass, is only tested.
+The proofs start from an empty store, so they don't cover data that an older build saved. They trust
+Stet's store, and that each route passes on the real caller. The server also checks most of the first
+list on every change, and refuses a change that fails. That a user's jobs take at most 50 MB, and that
+a new job counts as the newest, are checked in that way but not proved.
 
-The last two trust each route to send that answer. They don't hide how busy the queue is, which any
-user can tell from the machines' load and their own jobs' outlooks.
+**Everything else is only tested.** Random events are compared with slow models of the scheduler
+(src/dispatch.tests), and the whole server runs on a simulated network, disk and clock (src/scenes).
+Those and the other tests cover:
+- that a job starts as soon as any event lets it, even if 8,990 start at once;
+- that a job which passes the first blocked job doesn't delay it in the very change that makes it first;
+- that no newer job overtakes a waiting job whose owner has no older one left;
+- that valid requests are accepted, and a new limit is refused only when it has to be;
+- expected starts and their reasons, `GET /usage`, and which outcome a job gets;
+- when a machine becomes unresponsive or down, also after the clock is set back;
+- signing in, what each route sends to whom, and who may set a password or remove an administrator;
+- the limits, opening older data, and surviving crashes and disk faults.
 
-**Checked on every change,** which is refused otherwise: the rules on stored data above, apart from
-those on the first blocked job and on a user's own order. That a fixed place lasts is checked too. That
-a user's jobs take at most 50 MB is only checked. Each submission checks that its id sorts after all
-others, so that it counts as the newest.
-
-**Only tested:**
-- That a round is run after every event that could let a job start, and is asked about every waiting
-  job. So that's rule 4 from one event to the next, and rule 3 in a change that makes another job the
-  first. Random events on an uneven cluster are compared with a model that tries every choice of
-  machines, and every set of silent ones that could come back (src/dispatch.tests).
-- That no place is fixed beyond the first blocked job's, and what an outlook and `GET /usage` show.
-  The same random events, with three users and changing weights, are compared with a slow model of the
-  order (src/order_model.tests).
-- That a limit is refused only when it has to be, that one which has run out is refused, and that no
-  other job is disturbed. The same random events include new limits. That a job shows its stored limit
-  is tested through the routes.
-- That the first blocked job of older data stays first (src/older_data.tests).
-- Which outcome a job gets, that its agents are told its other machines, and that a list of jobs
-  leaves none out.
-- The expected starts, by playing the queue forward (src/outlook.tests).
-- That new ids do sort last, even across a restart with the clock set back.
-- That valid requests are accepted, signing in, and what each route sends to other users and agents.
-- That only an administrator sets someone else's password (15), and what a reset does. Stet's
-  server/members checks the role, and package.stet keeps the opt-out from that check to
-  src/admins.stet, which may not set passwords.
-- That only a later administrator removes an administrator (16). Among those that an older build added,
-  that trusts the clock not to have been set back past the earlier one in between.
-- When a machine counts as unresponsive, when its wait begins and ends, and that the timer then runs,
-  also after the clock is set back.
-- That each route and timer goes through when it lets 8,990 jobs start (14). Such a change may take
-  60 s of CPU time (src/round_limits.stet), and a new route that runs a round has to ask for that.
-- The quotas, and surviving crashes and disk faults.
+`stet prove --thorough` checks the proofs, and `stet test --thorough --scripts` runs the tests.
+NOTES.md lists the exact rules.
