@@ -2,7 +2,7 @@
 // time, and uses no port.
 import error
 import ./dispatch { dispatch }
-import ./promise { takes_nothing }
+import ./promise { keeps_promise, takes_nothing }
 import ./queue { give_up_on }
 import ./state { Machine, State }
 
@@ -37,6 +37,10 @@ pub fn set_draining(edit state: State, name: Str, is_draining: Bool, now: Moment
 
   claim if succeeds and (old state).is_valid() {
     state.machines.row(name)?.is_draining == is_draining
+  }
+
+  claim if succeeds and (old state).is_valid() {
+    state.is_valid() and state.has_first_fixed() and keeps_promise(old state, state, now)
   }
 
   is_found = state.machines.update(name, machine => { machine.is_draining = is_draining })

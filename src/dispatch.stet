@@ -137,7 +137,7 @@ spec fn needs_no_down_machine(state: State, need: Need) -> Bool {
     >= need.machines
 }
 
-spec fn is_start(was: Job, job: Job, now: Moment) -> Bool {
+pub spec fn is_start(was: Job, job: Job, now: Moment) -> Bool {
   was.is_waiting() and job.run?.started_at == now and job == Job { ..was, run: job.run }
 }
 
@@ -204,7 +204,7 @@ fn node_for(state: State, name: Str, machine: Machine) -> Node {
   node
 }
 
-fn assignment_for(need: Need, start: Moment) -> Assignment {
+pub fn assignment_for(need: Need, start: Moment) -> Assignment {
   Assignment { share: need.share, stop_at: need.deadline(start) }
 }
 

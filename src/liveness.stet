@@ -143,6 +143,13 @@ pub fn down_after() -> Duration { settings.Given<DownAfter>.get().wait }
 // a restart that may be all of them at once, and a round for each would take too long.
 pub fn mark_down(edit state: State, due_by: Moment, now: Moment) {
   claim if (old state).is_valid() { disturbs_no_job(old state, state) }
+  claim if (old state).is_valid() {
+    state.is_valid() and state.has_first_fixed() and keeps_promise(old state, state, now)
+  }
+
+  claim if (old state).is_valid() {
+    only_starts(State { ..old state, machines: state.machines }, state, now)
+  }
 
   end_waits(edit state, due_by)
   prove takes_nothing(old state, state)

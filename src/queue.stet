@@ -3,7 +3,9 @@
 part proofs/limit, proofs/queue
 
 import error
-import ./dispatch { delays_first, dispatch, fixing_keeps_promise, only_starts }
+import ./dispatch {
+  assignment_for, delays_first, dispatch, fixing_keeps_promise, is_start, only_starts,
+}
 import ./line { counts_the_same, keeps_order, line_to_act_on, only_fixes, same_turns }
 import ./liveness
 import ./promise {
@@ -99,6 +101,15 @@ pub fn cancel(edit state: State, id: Str, now: Moment) {
 
 pub fn set_limit(edit state: State, id: Str, limit: Seconds, now: Moment) {
   claim if succeeds and (old state).is_valid() { keeps_promise(old state, state, now) }
+  claim if succeeds and (old state).is_valid() and (old state).fits_machines() {
+    state.fits_machines()
+  }
+
+  claim if succeeds and (old state).is_valid() and not identical(state, old state) {
+    state.is_valid()
+      and state.has_first_fixed()
+      and sets_limit_and_starts(old state, state, id, limit, now)
+  }
 
   // Rule 12.
   claim if succeeds and (old state).is_valid() and (old state).is_line_upgraded {
@@ -141,6 +152,7 @@ pub fn set_limit(edit state: State, id: Str, limit: Seconds, now: Moment) {
   proof limit_disturbs_nothing(lined_up, edited, id, limit, now)
   dispatch(edit state, now)
   proof limit_keeps_line(old state, lined_up, edited, state, id, limit, now)
+  proof limit_then_round(old state, lined_up, edited, state, id, limit, now)
 }
 
 fn save_limit(edit state: State, id: Str, limit: Seconds) {

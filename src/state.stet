@@ -262,6 +262,8 @@ pub State is saved_state.Stored {
     share_rules(before, after, edit tx)
     outcome_rules(before, after, edit tx)
     line_rules(before, after, edit tx)
-    proved require if must_prove(before, tx) { after.is_valid() }
+    if not tx.skips_proof {
+      proved require if before.is_valid() { after.is_valid() }
+    }
   }
 }

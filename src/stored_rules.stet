@@ -2,11 +2,8 @@
 //
 // `guard_rule` and `keeps_rule` check a rule as the server runs, and refuse a change that breaks
 // it. `proved require` proves that no route or timer can break it, including any that's added
-// later.
+// later. The proofs start from valid data. Only the tests that break a rule on purpose skip them.
 part of state
-
-// The proofs start from valid data, and leave out the tests that break a rule on purpose.
-spec fn must_prove(before: State, tx: Tx) -> Bool { before.is_valid() and not tx.skips_proof }
 
 fn machine_rules(before: State, after: State, edit tx: Tx) {
   State { machines, assignments, .. } = after
@@ -26,7 +23,9 @@ fn machine_rules(before: State, after: State, edit tx: Tx) {
     ((name, _), _, _) => after.is_within_capacity(name),
   ) and machines.all_changes(before.machines, (name, _, _) => after.is_within_capacity(name))
   tx.guard_rule("a machine is never assigned more than it has", within_capacity)
-  proved require if must_prove(before, tx) and before.fits_machines() { after.fits_machines() }
+  if not tx.skips_proof {
+    proved require if before.is_valid() and before.fits_machines() { after.fits_machines() }
+  }
 
   // Rule 5.
   spares_draining = assignments.all_changes(before.assignments, ((name, _), was, _) => {
@@ -34,14 +33,18 @@ fn machine_rules(before: State, after: State, edit tx: Tx) {
   })
 
   tx.guard_rule("a draining machine gets no new work", spares_draining)
-  proved require if must_prove(before, tx) { spares_draining }
+  if not tx.skips_proof {
+    proved require if before.is_valid() { spares_draining }
+  }
 
   spares_down = assignments.all_changes(before.assignments, ((name, _), was, _) => {
     was is not none or machines.get(name)?.is_down == false
   })
 
   tx.guard_rule("a down machine gets no new work", spares_down)
-  proved require if must_prove(before, tx) { spares_down }
+  if not tx.skips_proof {
+    proved require if before.is_valid() { spares_down }
+  }
 
   down_while_unresponsive = machines.all_changes(before.machines, (_, was, now) => match now {
     some(machine) if was?.is_down == true => machine.is_down == (machine.responsive_until is none)
@@ -53,7 +56,9 @@ fn machine_rules(before: State, after: State, edit tx: Tx) {
     "a down machine is unresponsive, and stays down until it isn't",
     down_while_unresponsive,
   )
-  proved require if must_prove(before, tx) { down_while_unresponsive }
+  if not tx.skips_proof {
+    proved require if before.is_valid() { down_while_unresponsive }
+  }
 }
 
 fn job_rules(before: State, after: State, edit tx: Tx) {
@@ -72,7 +77,9 @@ fn job_rules(before: State, after: State, edit tx: Tx) {
     "a job stays as its owner submitted it, but for its limit, and is kept until it has ended",
     as_submitted,
   )
-  proved require if must_prove(before, tx) { as_submitted }
+  if not tx.skips_proof {
+    proved require if before.is_valid() { as_submitted }
+  }
 
   // Rule 7.
   limited_by_owner = jobs.all_changes(before.jobs, (_, was, now) => match (was, now) {
@@ -86,7 +93,9 @@ fn job_rules(before: State, after: State, edit tx: Tx) {
     "only its owner or an administrator changes a job's limit, and not once it should stop",
     limited_by_owner,
   )
-  proved require if must_prove(before, tx) { limited_by_owner }
+  if not tx.skips_proof {
+    proved require if before.is_valid() { limited_by_owner }
+  }
 
   // An older build may have saved more, which then mustn't grow.
   within_allowance =
@@ -106,8 +115,10 @@ fn job_rules(before: State, after: State, edit tx: Tx) {
   })
 
   tx.guard_rule("a job starts once, with all of its machines", starts_once and starts_whole)
-  proved require if must_prove(before, tx) { starts_once }
-  proved require if must_prove(before, tx) { are_started_whole(before, after) }
+  if not tx.skips_proof {
+    proved require if before.is_valid() { starts_once }
+    proved require if before.is_valid() { are_started_whole(before, after) }
+  }
 }
 
 fn share_rules(before: State, after: State, edit tx: Tx) {
@@ -128,7 +139,9 @@ fn share_rules(before: State, after: State, edit tx: Tx) {
     },
   )
   tx.guard_rule("a job is given what it asked for as it starts, and no more later", only_at_start)
-  proved require if must_prove(before, tx) { only_at_start }
+  if not tx.skips_proof {
+    proved require if before.is_valid() { only_at_start }
+  }
 
   // Rules 5 and 7.
   keeps_its_time = assignments.all_changes(before.assignments, ((_, id), was, now) => {
@@ -140,7 +153,9 @@ fn share_rules(before: State, after: State, edit tx: Tx) {
   })
 
   tx.guard_rule("a job keeps its full time until it has an outcome", keeps_its_time)
-  proved require if must_prove(before, tx) { keeps_its_time }
+  if not tx.skips_proof {
+    proved require if before.is_valid() { keeps_its_time }
+  }
 
   // Rule 13.
   moves_together = jobs.all_changes(before.jobs, (id, was, now) => {
@@ -152,8 +167,10 @@ fn share_rules(before: State, after: State, edit tx: Tx) {
   })
 
   tx.guard_rule("a new limit reaches every machine that has the job", moves_together)
-  proved require if must_prove(before, tx) and before.has_true_stop_times() {
-    after.has_true_stop_times()
+  if not tx.skips_proof {
+    proved require if before.is_valid() and before.has_true_stop_times() {
+      after.has_true_stop_times()
+    }
   }
 
   // Rules 5 and 7.
@@ -163,7 +180,9 @@ fn share_rules(before: State, after: State, edit tx: Tx) {
   })
 
   tx.guard_rule("a share is freed only by its own agent, or with its machine", freed_by_agent)
-  proved require if must_prove(before, tx) { freed_by_agent }
+  if not tx.skips_proof {
+    proved require if before.is_valid() { freed_by_agent }
+  }
 }
 
 fn outcome_rules(before: State, after: State, edit tx: Tx) {
@@ -179,7 +198,9 @@ fn outcome_rules(before: State, after: State, edit tx: Tx) {
   })
 
   tx.guard_rule("a job's outcome is final, and it holds nothing once it has ended", ends_once)
-  proved require if must_prove(before, tx) { keeps_outcome }
+  if not tx.skips_proof {
+    proved require if before.is_valid() { keeps_outcome }
+  }
 
   // Rule 7.
   canceled_by_owner = tx.role >= admin_role or jobs.all_changes(before.jobs, (_, was, now) => {
@@ -187,7 +208,9 @@ fn outcome_rules(before: State, after: State, edit tx: Tx) {
   })
 
   tx.guard_rule("only its owner or an administrator cancels a job", canceled_by_owner)
-  proved require if must_prove(before, tx) { canceled_by_owner }
+  if not tx.skips_proof {
+    proved require if before.is_valid() { canceled_by_owner }
+  }
 
   // Rule 7.
   agent = machine_of_agent(tx.user_id)
@@ -198,7 +221,9 @@ fn outcome_rules(before: State, after: State, edit tx: Tx) {
   })
 
   tx.guard_rule("only a job's own agents say how it went", reported_by_agent)
-  proved require if must_prove(before, tx) { reported_by_agent }
+  if not tx.skips_proof {
+    proved require if before.is_valid() { reported_by_agent }
+  }
 
   // Rules 5 and 7.
   lost_with_machine = jobs.all_changes(before.jobs, (id, was, now) => {
@@ -208,7 +233,9 @@ fn outcome_rules(before: State, after: State, edit tx: Tx) {
   })
 
   tx.guard_rule("a job is given up on only if it loses a machine", lost_with_machine)
-  proved require if must_prove(before, tx) { lost_with_machine }
+  if not tx.skips_proof {
+    proved require if before.is_valid() { lost_with_machine }
+  }
 }
 
 fn line_rules(before: State, after: State, edit tx: Tx) {

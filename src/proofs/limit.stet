@@ -18,6 +18,45 @@ spec fn only_sets_limit(before: State, after: State, id: Str, limit: Seconds) ->
     }
 }
 
+// The same, for a job that wasn't due to stop, except that waiting jobs may then have started. This
+// is what the rules on stored data need to know of `set_limit`.
+spec fn sets_limit_and_starts(
+  before: State,
+  after: State,
+  id: Str,
+  limit: Seconds,
+  now: Moment,
+) -> Bool {
+  identical(after.machines, before.machines)
+    and before.jobs.row(id) is some(limited)
+    and not limited.should_stop(now)
+    and every other: Text {
+      row = if other == id { some(limited.with_limit(limit)) } else { before.jobs.row(other) }
+      after.jobs.row(other) == row
+        or (row is some(was)
+          and after.jobs.row(other) is some(job)
+          and is_start(was, job, now)
+          and after.machine_count(other) == job.need.machines)
+    }
+    and every name: Text {
+      every other: Text {
+        (was, held) = (before.assignments.row((name, other)), after.assignments.row((name, other)))
+        if was is none {
+          held is none
+            or (before.machines.row(name)?.is_in_service() == true
+              and before.waits(other)
+              and after.jobs.row(other) is some(job)
+              and job.run is not none
+              and held == assignment_for(job.need, now))
+        } else if other == id and limited.with_limit(limit).deadline() is some(time) {
+          held == stopping_at(was, time)
+        } else {
+          held == was
+        }
+      }
+    }
+}
+
 spec fn stopping_at(row: Assignment?, stop_at: Moment) -> Assignment? {
   held = row else return none
   Assignment { ..held, stop_at }
@@ -75,4 +114,21 @@ proof fn limit_keeps_line(
     kept_in_turn(before, lined_up, edited, now)  // through the edit
     kept_in_turn(before, edited, after, now)     // and through the round
   }
+}
+
+proof fn limit_then_round(
+  before: State,
+  lined_up: State,
+  edited: State,
+  after: State,
+  id: Str,
+  limit: Seconds,
+  now: Moment,
+) {
+  require only_fixes(before, lined_up) and before.jobs.row(id)?.should_stop(now) == false
+  require if before.is_valid() {
+    only_sets_limit(lined_up, edited, id, limit) and only_starts(edited, after, now)
+  }
+
+  claim if before.is_valid() { sets_limit_and_starts(before, after, id, limit, now) }
 }
