@@ -153,6 +153,7 @@ pub fn delays_first(before: State, after: State, line: [Waiting], now: Moment) -
       line.find_where(job => could_hold_spec(nodes, job.need)) is some(at) and line[at].id == id
     }
   } by {
+    // The search below finds the job that the rule is about.
     first_is_found(before, nodes, line, id)
   }
 

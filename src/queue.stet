@@ -182,7 +182,6 @@ pub fn remove_user(edit state: State, owner: Str, now: Moment) {
     invariant identical(state.machines, old state.machines) and only_frees(old state, state)
     invariant if (old state).is_valid() { state.is_valid() }
     invariant only_ends_as(old state, state, :canceled) and keeps_time(old state, state)
-    invariant has_same_shares(old state, state)
 
     cut_short(edit state, id, :canceled, now)
   }

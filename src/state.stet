@@ -169,11 +169,13 @@ pub fn State.assignments_on(self, machine: Str) -> List<((Text, Text), Assignmen
   rows = @assignments.all().under(machine).to_list()
   spec all = @assignments.entries()
   spec own = all.filter(row => row.0.0 == machine)
+
+  // Both lists are sorted, and each row of one is in the other.
   prove all.strictly_sorted((a, b) => a.0 < b.0)
   prove own.strictly_sorted((a, b) => a.0 < b.0)
   prove rows.strictly_sorted((a, b) => a.0 < b.0)
   prove every row in rows { own.has(row) }
-  prove every row in own { rows.has(row) }
+  prove every row in own { rows.has(row) }  // This is the other direction.
   proof same_members_sorted(rows, own, (a, b) => a.0 < b.0)
   rows
 }

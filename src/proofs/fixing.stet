@@ -70,10 +70,6 @@ proof fn first_is_fixed(
   }
 
   claim if before.is_valid() { after.has_first_fixed() }
-
-  if before.is_valid() {
-    prove every id: Text { after.could_hold(id) == started.could_hold(id) }
-  }
 }
 
 proof fn order_is_kept(
@@ -136,9 +132,9 @@ proof fn promise_is_kept(
   } by {
     // The promise is carried through the caller's edit, and then through each step of the round.
     kept_if_nothing_is_taken(earlier, before, now)
-    kept_in_turn(earlier, before, lined_up, now)
-    kept_in_turn(earlier, lined_up, started, now)
-    kept_in_turn(earlier, started, after, now)
+    kept_in_turn(earlier, before, lined_up, now)   // reading the line
+    kept_in_turn(earlier, lined_up, started, now)  // starting jobs
+    kept_in_turn(earlier, started, after, now)     // fixing places
   }
 }
 

@@ -116,6 +116,7 @@ proof fn limit_keeps_line(
   }
 }
 
+// Joins the same steps, for what they do to the rows.
 proof fn limit_then_round(
   before: State,
   lined_up: State,
