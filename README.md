@@ -207,6 +207,7 @@ A job also isn't protected until it's first, or while it lacks machines in servi
 - The line is in the order described above, and a round of scheduling doesn't reorder it.
 - In a round, a job that has room starts, unless every choice of machines could delay the first
   blocked job. Machines are never held for a job that needs one that's down.
+- A new limit that's accepted is the one that the job then has, and costs no job its place.
 - Draining a machine, or its going down or coming back, disturbs no running job.
 - A user who isn't an administrator finds only their own jobs, and someone else's seems not to exist.
   Any user can still tell how busy the queue is.
@@ -221,7 +222,7 @@ a new job counts as the newest, are checked in that way but not proved.
 (src/dispatch.tests), and the whole server runs on a simulated network, disk and clock (src/scenes).
 Those and the other tests cover:
 - that a job starts as soon as any event lets it, even if 8,990 start at once;
-- that a job which passes the first blocked job doesn't delay it in the very change that makes it first;
+- that the first blocked job isn't delayed in the very change that makes it first;
 - that no newer job overtakes a waiting job whose owner has no older one left;
 - that valid requests are accepted, and a new limit is refused only when it has to be;
 - expected starts and their reasons, `GET /usage`, and which outcome a job gets;
